@@ -31,6 +31,7 @@ pub table Construct         | description: Str {
   relaxed_decorator         | "an expression as a decorator"
   starred_iterable          | "bare * unpacking after for ... in"
   parenthesized_with        | "parentheses around with ... as"
+  bare_walrus_item          | "bare := in a set or a subscript"
   match_statement           | "a match statement"
   except_star               | "except*"
   starred_subscript         | "* in a subscript or an annotation"

@@ -1,0 +1,43 @@
+"""The Python side of parser.stet."""
+import ast
+import importlib.util
+import warnings
+
+from find_syntax import find_syntax, guess_syntax
+from stet import Content, Parsed
+
+# The newest grammar whose constructs find_syntax knows.
+GRAMMAR = (3, 11)
+
+# A script's own warnings, such as for "\d", aren't this program's to print.
+warnings.simplefilter("ignore")
+
+
+def parse(source):
+    lines = split_lines(source)
+    try:
+        tree = ast.parse(source, feature_version=GRAMMAR)
+        # Some mistakes, such as a return outside a function, are only found by compiling.
+        compile(source, "script", "exec", dont_inherit=True)
+    except SyntaxError as error:
+        line = max(error.lineno or 1, 1)
+        return Parsed(lines, guess_syntax(lines, line, error.msg), Content.refused(line, valid(error.msg)))
+    except ValueError as error:
+        return Parsed(lines, [], Content.refused(1, valid(str(error))))
+    except (RecursionError, MemoryError):
+        return Parsed(lines, [], Content.refused(1, "it's nested too deeply"))
+    return Parsed(lines, find_syntax(tree, source, lines), Content.understood)
+
+
+def split_lines(source):
+    """Decodes and splits the source as Python does. Unlike splitlines, that ignores form feeds."""
+    try:
+        text = importlib.util.decode_source(source)
+    except (SyntaxError, ValueError, LookupError):
+        text = source.decode("utf-8-sig", "replace").replace("\r\n", "\n").replace("\r", "\n")
+    return valid(text).split("\n")
+
+
+def valid(text):
+    """Replaces any lone surrogates, which can't be passed to Stet."""
+    return text.encode("utf-8", "replace").decode()

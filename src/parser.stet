@@ -1,0 +1,17 @@
+// Reads Python source with Python's own ast module. parser.py answers the port, in a sandbox that
+// has no files and no network, and it never runs the source.
+import ./syntax { Use }
+
+pub data Parsed {
+  lines: List<Text>,
+  // Every construct in the file, wherever it stands. If the file was refused, this has only what
+  // could be recognized on the line that the parser stopped at.
+  syntax: List<Use>,
+  content: Content,
+}
+
+pub type Content = understood | refused(line: Int, reason: Text)
+
+pub port Parser {
+  parse(source: [u8]) readonly -> Parsed
+}

@@ -1,0 +1,100 @@
+fn constructs(source: Str) -> Text {
+  parsed = Parser.parse(source)
+  if parsed.content is :refused(_, reason) { return "refused: {reason}" }
+  parsed.syntax.map(use => copy use.construct.name).join(" ")
+}
+
+test "each construct is found" {
+  (source, expected) = each(
+    ("print(1, end='')", "print_function"),
+    ("def f(a: int): pass", "function_annotation"),
+    ("def f(*, a): pass", "keyword_only_parameter"),
+    ("def f(a):\n def g():\n  nonlocal a", "nonlocal_statement"),
+    ("raise a from b", "raise_from"),
+    ("a, *b = c", "starred_target"),
+    ("class A(metaclass=B): pass", "class_keyword"),
+    ("def f(): ...", "ellipsis"),
+    ("# café", "undeclared_utf8"),
+    ("def f(): yield from a", "yield_from"),
+    ("def f():\n yield\n return 1", "generator_return"),
+    ("a @= b", "matrix_multiply"),
+    ("[*a, b]", "extended_unpacking"),
+    (`{**a}`, "extended_unpacking"),
+    ("f(*a, b)", "extended_unpacking"),
+    ("f(**a, **b)", "extended_unpacking"),
+    ("f(*a,)", "extended_unpacking"),
+    (`f"x={x!r} {{x=}} {a==b}"`, "f_string"),
+    (`f"é {x = :>5}"`, "f_string f_string_equals undeclared_utf8"),
+    (`f"{f(a=1)=}"`, "f_string f_string_equals"),
+    ("a: int = 1", "variable_annotation"),
+    ("1_000", "numeric_underscore"),
+    ("async def f(): yield", "async_function async_generator"),
+    ("async def f(): [a async for a in b]", "async_comprehension async_function"),
+    ("def f(\n **a,\n): pass", "comma_after_star"),
+    ("from __future__ import annotations", "future_annotations"),
+    ("if (a := 1): pass", "walrus"),
+    ("lambda a, /: a", "positional_only_parameter"),
+    ("def f(): return (a), *b", "extended_unpacking starred_return"),
+    ("def f(): return (a, *b)", "extended_unpacking"),
+    ("for a in b:\n try: pass\n finally: continue", "continue_in_finally"),
+    ("@a[0].b\ndef f(): pass", "relaxed_decorator"),
+    ("for a in *b, *c: pass", "extended_unpacking starred_iterable"),
+    ("with (a as b, c as d): pass", "parenthesized_with"),
+    ("with (  # (\n a,\n c as d,\n): pass", "parenthesized_with"),
+    ("a[b := 1]", "bare_walrus_item walrus"),
+    ("a[(b := 1)]", "walrus"),
+    ("match a:\n case 1: pass", "match_statement"),
+    ("try: pass\nexcept* A: pass", "except_star"),
+    ("a[*b]", "extended_unpacking starred_subscript"),
+  )
+  expect constructs(source) == expected
+}
+
+test "old syntax that looks new isn't reported" {
+  source = each(
+    "from __future__ import print_function\nprint(1, end='')",
+    "# -*- coding: utf-8 -*-\n# café",
+    "a[..., 1]",
+    "f(a, *b, c=1, **d)",
+    "def f(a, *b, **c):  # one, two\n pass",
+    "def f():\n def g(): yield\n return g",
+    "match = a_1 + 10",
+    "@a.b(c[0])\ndef f(): pass",
+    "with (a) as b, (c) as d: pass",
+    "with a as (b, c): pass",
+    "try: pass\nfinally:\n for a in b: continue",
+    "",
+  )
+  expect constructs(source) == ""
+}
+
+test "lines are decoded and counted as Python does it" {
+  parsed = Parser.parse(concat(["# coding: latin-1\r\n", [12], "a = 1\r(b := '", [0xe9], "')"]))
+  expect parsed.syntax == [Use { line: 3, construct: :walrus }]
+  expect parsed.lines[2] == "(b := 'é')"
+}
+
+test "syntax that's too old or too new to parse is still named" {
+  (source, construct) = each(
+    ("\nprint 'a'", syntax.Construct.print_statement),
+    ("\ntype A = int", syntax.Construct.type_statement),
+    ("\ndef f[T](a): pass", syntax.Construct.type_parameters),
+  )
+  parsed = Parser.parse(source)
+  expect parsed.content is :refused(2, _) and parsed.syntax == [Use { line: 2, construct }]
+}
+
+test "what Python can't compile is refused" {
+  source: List<u8> = each(
+    concat(["def ("]),
+    concat(["return 1"]),
+    concat([`f"{a["b"]}"`]),
+    concat(["a = 1", [0]]),
+    concat(["a = '", [0xff], "'"]),
+    concat(["# coding: nonsense\n"]),
+    concat(["# coding: hex\n"]),
+    concat(["-".repeat(100_000), "1"]),
+    concat(["a", "+a".repeat(100_000)]),
+  )
+  expect Parser.parse(source).content is :refused(_, _)
+}
