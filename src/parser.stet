@@ -15,3 +15,8 @@ pub type Content = understood | refused(line: Int, reason: Text)
 pub port Parser {
   parse(source: [u8]) readonly -> Parsed
 }
+
+// Stands for a file whose bytes couldn't be read.
+pub fn unread(reason: Str) -> Parsed {
+  Parsed { lines: [], syntax: [], content: :refused(1, reason) }
+}

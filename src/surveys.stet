@@ -1,0 +1,43 @@
+// Checks every script against every image.
+import ./checker
+import ./features { Table }
+import ./images { Image }
+import ./projects { Project }
+import ./verdicts { Finding }
+import ./versions { Version }
+
+pub data Cell { image: Image, findings: List<Finding> }
+pub data Row { script: Text, cells: List<Cell> }
+pub data Survey { images: List<Image>, rows: List<Row> }
+
+pub fn run(project: Project, scripts: [Text], known: Table, images: [Image]) -> Survey {
+  var rows = scripts.map(script => Row { script, cells: [] })
+  var by_version = Map<Version, List<List<Finding>>>()
+  for image in images {
+    if not by_version.has(image.python) {
+      by_version[image.python] = checker.check(project, scripts, known, image.python)
+    }
+
+    for at, findings in by_version[image.python] { rows[at].cells.push(Cell { image, findings }) }
+  }
+
+  Survey { images, rows }
+}
+
+pub fn Cell.runs(self) -> Bool { verdicts.verdict(@findings) == :runs }
+
+// The oldest version, among the images', that runs the script.
+pub fn Row.oldest(self) -> Version? {
+  claim (result is none) == every cell in @cells { not cell.findings.is_empty() }
+  claim if result is some(oldest) {
+    (any cell in @cells { cell.findings.is_empty() and cell.image.python == oldest })
+      and every cell in @cells {
+        not cell.findings.is_empty() or not cell.image.python.is_before(oldest)
+      }
+  }
+
+  working = @cells.filter(cell => cell.runs())
+  (try working.min_by(cell => cell.image.python.rank())).image.python
+}
+
+pub fn Survey.all_run(self) -> Bool { @rows.all(row => row.cells.all(cell => cell.runs())) }
