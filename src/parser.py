@@ -1,9 +1,11 @@
 """The Python side of parser.stet."""
 import ast
 import importlib.util
+import sys
 import warnings
 
 from find_syntax import find_syntax, guess_syntax
+from outliner import Outliner
 from stet import Content, Parsed
 
 # The newest grammar whose constructs find_syntax knows.
@@ -19,6 +21,7 @@ def parse(source):
         tree = ast.parse(source, feature_version=GRAMMAR)
         # Some mistakes, such as a return outside a function, are only found by compiling.
         compile(source, "script", "exec", dont_inherit=True)
+        return Parsed(lines, find_syntax(tree, source, lines), Content.understood(outline(tree)))
     except SyntaxError as error:
         line = max(error.lineno or 1, 1)
         return Parsed(lines, guess_syntax(lines, line, error.msg), Content.refused(line, valid(error.msg)))
@@ -26,7 +29,19 @@ def parse(source):
         return Parsed(lines, [], Content.refused(1, valid(str(error))))
     except (RecursionError, MemoryError):
         return Parsed(lines, [], Content.refused(1, "it's nested too deeply"))
-    return Parsed(lines, find_syntax(tree, source, lines), Content.understood)
+
+
+def outline(tree):
+    """The outliner takes several frames for each level that Python's own limit let through.
+
+    The limit is the whole process's, which is safe because the program parses one file at a time.
+    """
+    limit = sys.getrecursionlimit()
+    sys.setrecursionlimit(limit * 20)
+    try:
+        return Outliner(tree).outline()
+    finally:
+        sys.setrecursionlimit(limit)
 
 
 def split_lines(source):

@@ -1,5 +1,6 @@
 // Reads Python source with Python's own ast module. parser.py answers the port, in a sandbox that
 // has no files and no network, and it never runs the source.
+import ./outlines { Outline }
 import ./syntax { Use }
 
 pub data Parsed {
@@ -10,7 +11,7 @@ pub data Parsed {
   content: Content,
 }
 
-pub type Content = understood | refused(line: Int, reason: Text)
+pub type Content = understood(Outline) | refused(line: Int, reason: Text)
 
 pub port Parser {
   parse(source: [u8]) readonly -> Parsed

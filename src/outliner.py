@@ -1,0 +1,354 @@
+"""Reduces an ast to the Outline of outlines.stet. Nothing here depends on a version or the table."""
+import ast
+import builtins
+import sys
+
+from find_syntax import is_future, own_nodes, parameters
+from stet import (Attempt, Branch, Call, Comparison, Constant, Expr, Function, Handler, Import, Keyword, Operands,
+                  Outline, Parameter, Statement, Target)
+
+BUILTINS = {*dir(builtins), *"basestring buffer cmp execfile file intern long raw_input reduce reload unichr".split(),
+            *"unicode xrange exit quit WindowsError".split()}
+TYPES = {"bool", "bytes", "dict", "float", "int", "list", "set", "str", "tuple"}
+
+# Each operator's Comparison, and whether it's negated.
+COMPARISONS = {
+    ast.Lt: (Comparison.less, False), ast.GtE: (Comparison.less, True),
+    ast.LtE: (Comparison.at_most, False), ast.Gt: (Comparison.at_most, True),
+    ast.Eq: (Comparison.equal, False), ast.NotEq: (Comparison.equal, True),
+    ast.Is: (Comparison.equal, False), ast.IsNot: (Comparison.equal, True),
+    ast.In: (Comparison.member, False), ast.NotIn: (Comparison.member, True),
+}
+
+
+class Outliner:
+    def __init__(self, tree):
+        self.tree = tree
+        self.expressions, self.blocks, self.functions = [], [], []
+        self.names, self.attributes, self.shared, self.methods = set(), set(), set(), set()
+        self.bound = []  # Every binding so far in the current scope, in order.
+        self.ever_bound = set()
+        self.function_name = None
+        self.in_annotation = False
+        futures = {name.name for node in tree.body if is_future(node) for name in node.names}
+        self.evaluates_annotations = "annotations" not in futures
+        self.unknown = self.add(Expr.other([]))
+        self.none = self.add(Expr.constant(Constant.nothing))
+
+    def outline(self):
+        top = self.block(self.tree.body)
+        return Outline(top, self.expressions, self.blocks, self.functions, self.names, self.attributes, self.shared,
+                       self.ever_bound & BUILTINS, self.methods)
+
+    def add(self, expression):
+        self.expressions.append(expression)
+        return len(self.expressions) - 1
+
+    def add_block(self, statements):
+        self.blocks.append(statements)
+        return len(self.blocks) - 1
+
+    def bind(self, name):
+        self.bound.append(name)
+        self.ever_bound.add(name)
+        return name
+
+    def bound_since(self, mark):
+        return list(dict.fromkeys(self.bound[mark:]))
+
+    def scope(self, build, function_name):
+        outer = self.bound, self.function_name
+        self.bound, self.function_name = [], function_name
+        block = self.add_block(build())
+        self.bound, self.function_name = outer
+        return block
+
+    # Statements
+
+    def block(self, nodes):
+        return self.add_block(self.statements(nodes))
+
+    def statements(self, nodes):
+        return [statement for node in nodes for statement in self.statement(node)]
+
+    def statement(self, node):
+        match node:
+            case ast.Assign():
+                return [self.assign(node.targets, self.expr(node.value))]
+            case ast.AnnAssign():
+                # A local variable's annotation is never evaluated.
+                annotations = self.annotations([node.annotation] if self.function_name is None else [])
+                assignment = [self.assign([node.target], self.expr(node.value))] if node.value else []
+                return assignment + [Statement.evaluate(each) for each in annotations]
+            case ast.AugAssign():
+                operation = ast.copy_location(ast.BinOp(node.target, node.op, node.value), node)
+                return [self.assign([node.target], self.expr(operation))]
+            case ast.Import():
+                return [self.load(name.lineno, 0, name.name, None, name.asname) for name in node.names]
+            case ast.ImportFrom():
+                return [self.load(name.lineno, node.level, node.module, name.name, name.asname) for name in node.names]
+            case ast.If():
+                return [self.branch(self.expr(node.test), lambda: self.statements(node.body), node.orelse)]
+            case ast.Assert():
+                failure = Statement.throw(node.lineno, "AssertionError", self.other([node.msg]))
+                return [self.branch(self.add(Expr.negation(self.expr(node.test))), lambda: [failure])]
+            case ast.While():
+                step = self.repeat(lambda: [self.branch(self.expr(node.test), lambda: self.statements(node.body))])
+                return [step, *self.perhaps(node.orelse)]
+            case ast.For() | ast.AsyncFor():
+                return [*self.each(node, lambda: self.statements(node.body)), *self.perhaps(node.orelse)]
+            case ast.With() | ast.AsyncWith():
+                return self.within(node)
+            case ast.Try() | ast.TryStar():
+                return [self.attempt(node.body, node.handlers, node.orelse, node.finalbody)]
+            case ast.Match():
+                cases = [self.branch(self.unknown, lambda: self.case(case)) for case in node.cases]
+                return [Statement.evaluate(self.expr(node.subject)), *cases]
+            case ast.FunctionDef() | ast.AsyncFunctionDef():
+                return [Statement.define(self.function(node, self.bind(node.name)))]
+            case ast.ClassDef():
+                self.methods.update(each.name for each in node.body if isinstance(each, ast.FunctionDef))
+                header = self.exprs(node.decorator_list + node.bases + [each.value for each in node.keywords])
+                body = self.scope(lambda: self.statements(node.body), None)
+                return [Statement.define_class(self.bind(node.name), header, body)]
+            case ast.Return():
+                return [Statement.give(self.expr(node.value) if node.value else self.none)]
+            case ast.Break() | ast.Continue():
+                return [Statement.jump]
+            case ast.Raise():
+                return [Statement.evaluate(self.other([node.cause])), self.throw(node)]
+            case ast.Global() | ast.Nonlocal():
+                self.shared.update(node.names)
+                return []
+            case ast.Expr():
+                return [Statement.evaluate(self.expr(node.value))]
+            case ast.Delete():
+                return [Statement.evaluate(self.other(t for t in node.targets if not isinstance(t, ast.Name)))]
+            case ast.Pass():
+                return []
+        raise SyntaxError(f"{type(node).__name__} is newer than this tool", ("", node.lineno, 0, ""))
+
+    def assign(self, targets, value):
+        return Statement.assign([self.target(each) for each in targets], value)
+
+    def target(self, node):
+        match node:
+            case ast.Name():
+                return Target.variable(self.bind(node.id))
+            case ast.Tuple() | ast.List():
+                return Target.unpack([self.target(each) for each in node.elts])
+            case ast.Starred():
+                return Target.rest(self.target(node.value))
+            case ast.Attribute():
+                return Target.attribute(self.expr(node.value), node.attr)
+        return Target.other(self.expr(node))
+
+    def load(self, line, level, module, member, alias):
+        path = module.split(".") if module else []
+        if member != "*":
+            self.bind(alias or member or path[0])
+        is_standard = level == 0 and path[0] in sys.stdlib_module_names
+        return Statement.load(Import(line, level, path, member, alias, is_standard))
+
+    def branch(self, condition, build, orelse=()):
+        mark = len(self.bound)
+        yes, no = self.add_block(build()), self.block(orelse)
+        return Statement.branch(Branch(condition, yes, no, self.bound_since(mark)))
+
+    def perhaps(self, nodes):
+        return [self.branch(self.unknown, lambda: self.statements(nodes))] if nodes else []
+
+    def repeat(self, build):
+        mark = len(self.bound)
+        return Statement.repeat(self.add_block(build()), self.bound_since(mark))
+
+    def each(self, loop, build):
+        items = Statement.evaluate(self.expr(loop.iter))
+        return [items, self.repeat(lambda: [self.assign([loop.target], self.unknown), *build()])]
+
+    def within(self, node):
+        entered = [self.assign([i.optional_vars] if i.optional_vars else [], self.expr(i.context_expr)) for i in node.items]
+        for item in node.items:
+            if isinstance(item.context_expr, ast.Call) and last_name(item.context_expr.func) == "suppress":
+                handler = ast.ExceptHandler(ast.Tuple(item.context_expr.args), None, [])
+                return [*entered, self.attempt(node.body, [handler], [], [])]
+        return entered + self.statements(node.body)
+
+    def attempt(self, body, handlers, orelse, finalbody):
+        mark = len(self.bound)
+        has_calls = any(isinstance(each, ast.Call) for node in body for each in ast.walk(node))
+        parts = self.block(body), has_calls, [self.handler(each) for each in handlers], self.block(orelse)
+        binds = self.bound_since(mark)
+        return Statement.attempt(Attempt(*parts, self.block(finalbody), binds))
+
+    def handler(self, node):
+        if node.type is None:
+            return Handler(["BaseException"], self.block(node.body))
+        errors = node.type.elts if isinstance(node.type, ast.Tuple) else [node.type]
+        caught = self.assign([ast.Name(node.name)] if node.name else [], self.other(errors))
+        return Handler([last_name(each) for each in errors], self.add_block([caught, *self.statements(node.body)]))
+
+    def case(self, node):
+        patterns = [each for each in ast.walk(node.pattern) if isinstance(each, ast.pattern)]
+        names = [name for each in patterns if (name := getattr(each, "name", None) or getattr(each, "rest", None))]
+        values = self.other(child for each in patterns for child in ast.iter_child_nodes(each))
+        guard = self.expr(node.guard) if node.guard else self.unknown
+        return [self.assign(map(ast.Name, names), values), self.branch(guard, lambda: self.statements(node.body))]
+
+    def throw(self, node):
+        if node.exc is None:
+            return Statement.rethrow
+        is_call = isinstance(node.exc, ast.Call)
+        error = last_name(node.exc.func if is_call else node.exc)
+        if error == "SystemExit":
+            return Statement.throw(node.lineno, error, self.expr(node.exc.args[0]) if is_call and node.exc.args else self.none)
+        return Statement.throw(node.lineno, error, self.expr(node.exc))
+
+    def function(self, node, name):
+        args = node.args
+        positional = args.posonlyargs + args.args
+        presets = dict(zip(reversed(positional), reversed(args.defaults))) | dict(zip(args.kwonlyargs, args.kw_defaults))
+        declared = [Parameter(each.arg, each in positional, self.expr(presets[each]) if presets.get(each) else None)
+                    for each in parameters(node)]
+        decorators = getattr(node, "decorator_list", [])
+        annotations = [getattr(node, "returns", None), *(each.annotation for each in parameters(node))]
+        header = self.exprs(decorators) + self.annotations(annotations)
+        nodes = [ast.Return(node.body)] if isinstance(node, ast.Lambda) else node.body
+        body = self.scope(lambda: self.statements(nodes), name)
+        is_lazy = isinstance(node, ast.AsyncFunctionDef) or any(
+            isinstance(each, (ast.Yield, ast.YieldFrom)) for each in own_nodes(node))
+        self.functions.append(Function(node.lineno, name, header, declared, body, bool(decorators), is_lazy))
+        return len(self.functions) - 1
+
+    def annotations(self, nodes):
+        outer, self.in_annotation = self.in_annotation, True
+        evaluated = self.exprs(node for node in nodes if node and self.evaluates_annotations)
+        self.in_annotation = outer
+        return evaluated
+
+    # Expressions
+
+    def exprs(self, nodes):
+        return [self.expr(node) for node in nodes]
+
+    def other(self, nodes):
+        return self.add(Expr.other(self.exprs(node for node in nodes if isinstance(node, ast.expr))))
+
+    def expr(self, node):
+        match node:
+            case ast.Constant():
+                return self.constant(node.value)
+            case ast.Name():
+                if node.id != self.function_name:
+                    self.names.add(node.id)
+                return self.add(Expr.variable(node.lineno, node.id))
+            case ast.Attribute():
+                if node.attr != self.function_name:
+                    self.attributes.add(node.attr)
+                return self.add(Expr.attribute(node.end_lineno, self.expr(node.value), node.attr))
+            case ast.JoinedStr():
+                return self.add(Expr.formatted(self.exprs(node.values)))
+            case ast.BinOp(op=ast.Mod() | ast.Add()) if is_text(node):
+                return self.add(Expr.formatted(self.exprs([node.left, node.right])))
+            case ast.Call(func=ast.Attribute(attr="format", value=ast.Constant())):
+                return self.add(Expr.formatted([self.call(node)]))
+            case ast.Call():
+                return self.call(node)
+            case ast.Subscript(slice=ast.Slice(lower=lower, upper=upper, step=None)) if is_count(lower) and is_count(upper):
+                return self.add(Expr.slice(self.expr(node.value), lower.value if lower else 0, upper and upper.value))
+            case ast.Subscript():
+                return self.add(Expr.index(node.lineno, self.expr(node.value), self.expr(node.slice)))
+            case ast.Tuple() if not any(isinstance(each, ast.Starred) for each in node.elts):
+                return self.add(Expr.tuple(self.exprs(node.elts)))
+            case ast.Compare():
+                return self.compare(node)
+            case ast.BoolOp():
+                return self.chain(Expr.both if isinstance(node.op, ast.And) else Expr.either, self.exprs(node.values))
+            case ast.UnaryOp(op=ast.Not()):
+                return self.add(Expr.negation(self.expr(node.operand)))
+            case ast.IfExp():
+                return self.add(Expr.choice(*self.exprs([node.test, node.body, node.orelse])))
+            case ast.BinOp(op=ast.BitOr()) if kind := self.union_kind([node.left, node.right]):
+                return self.add(Expr.union(node.lineno, kind, self.exprs([node.left, node.right])))
+            case ast.Lambda():
+                return self.add(Expr.anonymous(self.function(node, "<lambda>")))
+            case ast.ListComp() | ast.SetComp() | ast.GeneratorExp() | ast.DictComp():
+                return self.add(Expr.comprehension(self.scope(lambda: self.generate(node, 0), self.function_name)))
+            case ast.NamedExpr():
+                return self.add(Expr.walrus(self.bind(node.target.id), self.expr(node.value)))
+        return self.other(ast.iter_child_nodes(node))
+
+    def constant(self, value):
+        match value:
+            case None:
+                return self.none
+            case bool():
+                return self.add(Expr.constant(Constant.truth(value)))
+            case int() if value < 2**63:
+                return self.add(Expr.constant(Constant.number(value)))
+            case str():
+                # Versions and names are ASCII, and other text may not be valid Unicode.
+                return self.add(Expr.constant(Constant.text(value)) if value.isascii() else Expr.formatted([]))
+        return self.unknown
+
+    def call(self, node):
+        is_starred = any(isinstance(each, ast.Starred) for each in node.args) or any(not k.arg for k in node.keywords)
+        keywords = [Keyword(each.lineno, each.arg or "**", self.expr(each.value)) for each in node.keywords]
+        return self.add(Expr.call(Call(node.lineno, self.expr(node.func), self.exprs(node.args), keywords, is_starred)))
+
+    def compare(self, node):
+        left, tests = self.expr(node.left), []
+        for operator, operand in zip(node.ops, node.comparators):
+            comparison, is_negated = COMPARISONS[type(operator)]
+            if comparison == Comparison.member and isinstance(operand, (ast.List, ast.Set)):
+                operand = ast.Tuple(operand.elts)
+            right = self.expr(operand)
+            test = self.add(Expr.compare(left, comparison, right))
+            tests.append(self.add(Expr.negation(test)) if is_negated else test)
+            left = right
+        return self.chain(Expr.both, tests)
+
+    def chain(self, join, operands):
+        result = operands.pop()
+        for operand in reversed(operands):
+            result = self.add(join(operand, result))
+        return result
+
+    def union_kind(self, operands):
+        if self.in_annotation or any(map(is_type, operands)):
+            return Operands.types
+        if any(isinstance(each, (ast.Dict, ast.DictComp)) or is_call_of(each, "dict") for each in operands):
+            return Operands.dicts
+        return None
+
+    def generate(self, node, depth):
+        if depth == len(node.generators):
+            return [Statement.evaluate(self.other(ast.iter_child_nodes(node)))]
+        loop = node.generators[depth]
+        condition = ast.BoolOp(ast.And(), loop.ifs) if loop.ifs else ast.Constant(True)
+        return self.each(loop, lambda: [self.branch(self.expr(condition), lambda: self.generate(node, depth + 1))])
+
+
+def last_name(node):
+    return getattr(node, "id", None) or getattr(node, "attr", "")
+
+
+def is_call_of(node, name):
+    return isinstance(node, ast.Call) and last_name(node.func) == name
+
+
+def is_count(node):
+    return node is None or isinstance(node, ast.Constant) and type(node.value) is int and node.value < 2**63
+
+
+def is_text(node):
+    while isinstance(node, ast.BinOp):
+        node = node.left
+    return isinstance(node, ast.JoinedStr) or isinstance(node, ast.Constant) and isinstance(node.value, str)
+
+
+def is_type(node):
+    """Says whether a node can only be None or a type, as in `int | None` or `list[int] | Path`."""
+    if isinstance(node, ast.Subscript):
+        node = node.value
+    return isinstance(node, ast.Constant) and node.value is None or isinstance(node, ast.Name) and node.id in TYPES

@@ -1,0 +1,117 @@
+// A file's code, reduced to what can matter to a version of Python. outliner.py builds it.
+//
+// The parts refer to each other by their positions in the Outline's lists. A nested value could
+// only cross from Python to a depth that a long elif chain exceeds.
+import ./features { Operands }
+
+pub type ExprId = Size
+pub type BlockId = Size
+pub type FunctionId = Size
+
+pub data Outline {
+  top: BlockId,
+  expressions: List<Expr>,
+  blocks: List<List<Statement>>,
+  functions: List<Function>,
+  // The names and attributes that the file reads anywhere, apart from a function's own name.
+  mentioned_names: Set<Text>,
+  mentioned_attributes: Set<Text>,
+  // What the file declares global or nonlocal, and so may change at any call.
+  shared_names: Set<Text>,
+  // The built-ins that the file binds, which still mean something where it doesn't.
+  shadowed_builtins: Set<Text>,
+  method_names: Set<Text>,
+}
+
+pub type Constant = number(Int) | text(Text) | truth(Bool) | nothing
+
+// The other operators are negations of these.
+pub type Comparison = less | at_most | equal | member
+
+pub type Expr =
+  | constant(Constant)
+  | variable(line: Int, identifier: Text)
+  | attribute(line: Int, owner: ExprId, member: Text)
+  | call(Call)
+  | index(line: Int, owner: ExprId, key: ExprId)
+  | slice(owner: ExprId, start: Int, end: Int?)
+  | tuple(List<ExprId>)
+  | compare(ExprId, Comparison, ExprId)
+  | both(ExprId, ExprId)
+  | either(ExprId, ExprId)
+  | negation(ExprId)
+  | choice(condition: ExprId, yes: ExprId, no: ExprId)
+  | union(line: Int, kind: Operands, parts: List<ExprId>)
+  | formatted(parts: List<ExprId>)  // A string that is made from these.
+  | anonymous(FunctionId)
+  | comprehension(BlockId)
+  | walrus(identifier: Text, value: ExprId)
+  | other(parts: List<ExprId>)
+
+pub data Call {
+  line: Int,
+  callee: ExprId,
+  arguments: List<ExprId>,
+  keywords: List<Keyword>,
+  is_starred: Bool,  // With * or **, it isn't known which parameter gets which argument.
+}
+
+pub data Keyword { line: Int, name: Text, value: ExprId }
+
+pub type Statement =
+  | evaluate(ExprId)
+  | assign(targets: List<Target>, value: ExprId)
+  | load(Import)
+  | branch(Branch)
+  | repeat(body: BlockId, binds: List<Text>)
+  | attempt(Attempt)
+  | define(FunctionId)
+  | define_class(identifier: Text, header: List<ExprId>, body: BlockId)
+  | give(ExprId)                                  // return
+  | jump                                          // break or continue
+  | throw(line: Int, error: Text, value: ExprId)  // For SystemExit, the value is the status.
+  | rethrow
+
+pub type Target =
+  | variable(Text)
+  | unpack(List<Target>)
+  | rest(Target)  // *others
+  | attribute(owner: ExprId, member: Text)
+  | other(ExprId)
+
+// "from ..a.b import c as d" has level 2, the path a and b, the member c and the alias d.
+pub data Import {
+  line: Int,
+  level: Size,
+  path: List<Text>,
+  member: Text?,
+  alias: Text?,
+  is_standard: Bool,  // The parser's own Python has a module by the path's first name.
+}
+
+// `binds` lists the names that any part of a statement may bind.
+pub data Branch { condition: ExprId, yes: BlockId, no: BlockId, binds: List<Text> }
+
+pub data Attempt {
+  body: BlockId,
+  has_calls: Bool,
+  handlers: List<Handler>,
+  otherwise: BlockId,
+  cleanup: BlockId,
+  binds: List<Text>,
+}
+
+// A bare "except:" has the error BaseException.
+pub data Handler { errors: List<Text>, body: BlockId }
+
+pub data Function {
+  line: Int,
+  name: Text,
+  header: List<ExprId>,  // The decorators, and the annotations that Python evaluates.
+  parameters: List<Parameter>,
+  body: BlockId,
+  is_decorated: Bool,
+  is_lazy: Bool,  // Calling a generator or a coroutine doesn't run its body.
+}
+
+pub data Parameter { name: Text, is_positional: Bool, preset: ExprId? }
