@@ -33,7 +33,7 @@ pub Feature is Shown {
 pub type Absence = arrives_in(Version) | removed_in(Version)
 
 // A feature has several spans if it was removed and brought back, or added to several series.
-pub data Table { spans: Map<Feature, List<Span>> }
+pub type Table { pub readonly spans: Map<Feature, List<Span>>, paths: Set<Text> }
 
 pub spec fn rules_out(features: Table, feature: Feature, version: Version) -> Bool {
   features.spans.get(feature) is some(spans)
@@ -42,6 +42,9 @@ pub spec fn rules_out(features: Table, feature: Feature, version: Version) -> Bo
 }
 
 pub fn Table.lists(self, feature: Feature) -> Bool { @spans.has(feature) }
+
+// Says whether any row is about this function or class, or about something in it.
+pub fn Table.knows_path(self, path: Str) -> Bool { @paths.has(path) }
 
 // Returns none if the version has the feature, or the table doesn't list it.
 pub fn Table.absence(self, feature: Feature, version: Version) -> Absence? {
@@ -71,7 +74,19 @@ pub fn parse(text: Str) -> Table {
     fail sheets.Mistake { line: 1, message: "no features are listed" }
   }
 
-  Table { spans }
+  Table { spans, paths: paths_in(spans.keys()) }
+}
+
+fn paths_in(features: [Feature]) -> Set<Text> {
+  var paths = Set<Text>()
+  for feature in features {
+    if feature is :module(path) | :name(path) | :argument(path, _) | :subscript(path) {
+      parts = path.split('.').list()
+      for size in 1..=parts.size { paths.add(parts[..size].join(".")) }
+    }
+  }
+
+  paths
 }
 
 fn read_feature(row: Row) -> Feature {

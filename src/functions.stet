@@ -1,0 +1,56 @@
+part of checker
+
+// A function that has been defined. `node` stands for any call of it.
+type Closure { module: Size, function: FunctionId, scope: Size, node: Size }
+
+fn Checker.define(edit self, id: FunctionId) {
+  function = copy @outline().functions[id]
+  @evaluate_all(function.header)
+  @evaluate_all(function.parameters.filter_map(parameter => parameter.preset))
+
+  // A method can't see the names in its class's body.
+  var scope = @frame().scope
+  while @scopes[scope].is_class {
+    scope = @scopes[scope].parent else panic("a class is in a module")
+  }
+
+  node = @new_node()
+  @closures.push(Closure { module: @frame().module, function: id, scope, node })
+  @link(@frame().node, function.line, node)
+  @bind(function.name, unknown())
+}
+
+// This comes last, when the names that the functions use have their final values.
+fn Checker.walk_closures(edit self) {
+  while @walked_closures < @closures.size {
+    closure = @closures[@walked_closures]
+    @walked_closures += 1
+    scope = @new_scope(closure.scope)
+    @frames.push(Frame { module: closure.module, scope, node: closure.node })
+    function = copy @outline().functions[closure.function]
+    for parameter in function.parameters { @set(parameter.name, unknown()) }
+    @run_block(function.body)
+    _ = @frames.pop()
+  }
+}
+
+fn Checker.run_call(edit self, call: Call) -> Value {
+  callee = @evaluate(call.callee)
+  @evaluate_all(call.arguments)
+  @evaluate_all(call.keywords.map(keyword => keyword.value))
+  var made = List<Reference>()
+  for reference in callee.references() {
+    :library(path) = reference
+    for keyword in call.keywords { _ = @need(keyword.line, :argument(path, keyword.name)) }
+
+    // An instance has its class's attributes, as in pathlib.Path(".").walk.
+    if last_name(path).get(0) is some('A'..='Z') { made.push(reference) }
+  }
+
+  :one_of(made)
+}
+
+fn last_name(path: Str) -> Str {
+  (whole, last) = path.cut_last('.')
+  last else whole
+}

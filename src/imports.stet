@@ -1,0 +1,57 @@
+part of checker
+
+type Module {
+  file: Text,
+  scope: Size,
+  starred: List<Text> = [],  // The libraries that it has imported everything from.
+}
+
+// Returns the script's node in the graph.
+fn Checker.run_script(edit self, file: Str) -> Size {
+  scope = @new_scope(none)
+  node = @new_node()
+  @modules.push(Module { file, scope })
+  @frames.push(Frame { module: @modules.size - 1, scope, node })
+  @nodes[node].faults = verdicts.syntax_faults(file, @project.files[file].syntax, @known, @version)
+  if @project.files[file].content is :refused(line, reason) {
+    if @nodes[node].faults.is_empty() { @blame(line, :unreadable(copy reason)) }
+  } else {
+    for name in copy @outline().shared_names { @set(name, unknown()) }
+    @run_block(@outline().top)
+  }
+
+  _ = @frames.pop()
+  @walk_closures()
+  node
+}
+
+fn Checker.run_import(edit self, request: Import) {
+  if request.level > 0 {
+    return @bind(request.alias else request.member else "*", unknown())
+  }
+
+  path = request.path.join(".")
+  is_there = @need_module(request.line, request.path)
+  match request.member {
+    none => if request.alias is some(alias) {
+      @bind(alias, library(path))
+    } else {
+      @bind(request.path[0], library(request.path[0]))
+    }
+    some("*") => @module().starred.push(path)
+    some(member) => {
+      inner = member_path(path, member)
+      if is_there { _ = @need(request.line, @feature_at(inner)) }
+      @bind(request.alias else member, library(inner))
+    }
+  }
+}
+
+// Only the outermost package that's missing is to blame.
+fn Checker.need_module(edit self, line: Int, path: [Text]) -> Bool {
+  for size in 1..=path.size {
+    if not @need(line, :module(path[..size].join("."))) { return false }
+  }
+
+  true
+}

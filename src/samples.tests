@@ -1,0 +1,54 @@
+// Helpers for tests that check Python source against a small table.
+import ./checker
+import ./features
+import ./parser { Parsed, Parser }
+import ./projects { Project }
+import ./versions { Version }
+import ./verdicts
+
+const table_csv = """
+  kind,name,introduced,removed
+  syntax,walrus,3.8,
+  module,imp,,3.12
+  module,tomllib,3.11,
+  module,importlib.metadata,3.8,
+  name,math.isqrt,3.8,
+  name,time.clock,,3.8
+  name,collections.Mapping,,3.10
+  name,pathlib.Path.walk,3.12,
+  name,aiter,3.10,
+  method,str.removeprefix,3.9,
+  argument,shutil.copytree(dirs_exist_ok),3.8,
+  subscript,list,3.9,
+  union,types,3.10,
+  union,dicts,3.9,
+  """
+
+// Checks the first file on 3.7 to 3.12. Returns the versions that fail, and the places to blame, as
+// in "3.7 3.8 at a.py:1 b.py:2", or "ok".
+pub fn outcome_of(files: [(Str, Str)]) -> Text {
+  known = features.parse(table_csv)
+  var parsed = Map<Text, Parsed>()
+  for (path, source) in files { parsed[path] = Parser.parse(source) }
+  project = Project { files: parsed }
+
+  var failing = List<Text>(), places = List<Text>()
+  for minor in u8(7)..=12 {
+    version = Version { major: 3, minor }
+    findings = checker.check(project, [copy files[0].0], known, version)[0]
+    match verdicts.verdict(findings) {
+      :runs => {}
+      :breaks => failing.push("{version}")
+      :unknown => failing.push("{version}?")
+    }
+
+    for finding in findings {
+      places.push_unique("{finding.fault.place.file}:{finding.fault.place.line}")
+    }
+  }
+
+  if failing.is_empty() { "ok" } else { "{failing.join(" ")} at {places.sorted().join(" ")}" }
+}
+
+// The same for one file, as in "3.7 3.8 at 1 2".
+pub fn outcome(source: Str) -> Text { outcome_of([("a.py", source)]).replace("a.py:", "") }

@@ -1,0 +1,70 @@
+// Names, and how their values come together where paths through the code meet.
+part of checker
+
+type Scope { names: Map<Text, Value> = Map(), parent: Size?, is_class: Bool = false }
+
+// Where one way through a statement ended, with the values of the names that the statement binds.
+type Ending { is_live: Bool, values: List<Value?> }
+
+fn Checker.scope(self) -> edit Scope { @scopes[@frames[@frames.size - 1].scope] }
+
+fn Checker.new_scope(edit self, parent: Size?, is_class: Bool = false) -> Size {
+  @scopes.push(Scope { parent, is_class })
+  @scopes.size - 1
+}
+
+fn Checker.look_up(self, name: Str) -> Value? {
+  var at = @frame().scope
+  loop {
+    if @scopes[at].names.get(name) is some(value) { return value }
+    at = try @scopes[at].parent
+  }
+}
+
+fn Checker.bind(edit self, name: Str, value: Value) {
+  if not @frame().is_live { return }
+  if not @outline().shared_names.has(name) { return @set(name, value) }
+
+  // Any call may rebind a global or nonlocal name, so it keeps every value that it's given.
+  merged = values.join(@look_up(name) else unknown(), value)
+  @set(name, merged)
+  top = @module().scope
+  @scopes[top].names[name] = merged
+}
+
+fn Checker.set(edit self, name: Str, value: Value?) {
+  if value is some(bound) {
+    @scope().names[name] = bound
+  } else {
+    _ = @scope().names.swap_remove(name)
+  }
+}
+
+fn Checker.save(self, binds: [Text]) -> Ending {
+  Ending { is_live: @frame().is_live, values: binds.map(name => copy @scope().names.get(name)) }
+}
+
+fn Checker.restore(edit self, binds: [Text], ending: Ending) {
+  @frame().is_live = ending.is_live
+  for at, name in binds { @set(name, ending.values[at]) }
+}
+
+// Carries on from all of these at once. A name that only a finished path bound keeps its value,
+// since a function that the path defined may use it later.
+fn Checker.converge(edit self, binds: [Text], endings: [Ending]) {
+  @frame().is_live = endings.any(ending => ending.is_live)
+  for at, name in binds {
+    @set(name, merge(endings, at, is_live: true) else merge(endings, at, is_live: false))
+  }
+}
+
+fn merge(endings: [Ending], at: Int, is_live: Bool) -> Value? {
+  var merged: Value? = none
+  for ending in endings {
+    if ending.is_live == is_live and ending.values[at] is some(value) {
+      merged = values.join(merged else value, value)
+    }
+  }
+
+  merged
+}

@@ -1,0 +1,82 @@
+part of checker
+
+fn Checker.run_block(edit self, block: BlockId) {
+  for statement in copy @outline().blocks[block] {
+    if not @frame().is_live { return }
+    @run(statement)
+  }
+}
+
+fn Checker.run(edit self, statement: Statement) {
+  match statement {
+    :evaluate(id) => _ = @evaluate(id)
+    :assign(targets, id) => {
+      value = @evaluate(id)
+      for target in targets { @assign(target, value) }
+    }
+    :load(request) => @run_import(request)
+    :branch(branch) => @run_branch(branch)
+    :repeat(body, binds) => @run_loop(body, binds)
+    :attempt(attempt) => @run_attempt(attempt)
+    :define(function) => @define(function)
+    :define_class(name, header, body) => {
+      @evaluate_all(header)
+      @run_in_new_scope(body, is_class: true)
+      @bind(name, unknown())
+    }
+    :give(id) | :throw(_, _, id) => {
+      _ = @evaluate(id)
+      @frame().is_live = false
+    }
+    :jump | :rethrow => @frame().is_live = false
+  }
+}
+
+fn Checker.assign(edit self, target: Target, value: Value) {
+  match target {
+    :variable(name) => @bind(name, value)
+    :unpack(targets) => for part in targets { @assign(part, unknown()) }
+    :rest(part) => @assign(part, unknown())
+    :attribute(id, _) | :other(id) => _ = @evaluate(id)
+  }
+}
+
+fn Checker.run_in_new_scope(edit self, body: BlockId, is_class: Bool) {
+  outer = @frame().scope
+  inner = @new_scope(outer, is_class)
+  @frame().scope = inner
+  @run_block(body)
+  @frame().scope = outer
+}
+
+fn Checker.run_branch(edit self, branch: Branch) {
+  _ = @evaluate(branch.condition)
+  @run_any(branch.binds, [branch.yes, branch.no])
+}
+
+// Walks each block from the same start, since any one of them may be the one that runs.
+fn Checker.run_any(edit self, binds: [Text], blocks: [BlockId]) {
+  start = @save(binds)
+  var endings = List<Ending>()
+  for block in blocks {
+    @restore(binds, start)
+    @run_block(block)
+    endings.push(@save(binds))
+  }
+
+  @converge(binds, endings)
+}
+
+fn Checker.run_loop(edit self, body: BlockId, binds: [Text]) {
+  start = @save(binds)
+  @run_block(body)
+  @converge(binds, [start, Ending { ..@save(binds), is_live: true }])
+}
+
+fn Checker.run_attempt(edit self, attempt: Attempt) {
+  @run_loop(attempt.body, attempt.binds)
+  @run_any(attempt.binds, [attempt.otherwise] + attempt.handlers.map(handler => handler.body))
+  is_live = replace(edit @frame().is_live, true)
+  @run_block(attempt.cleanup)
+  if not is_live { @frame().is_live = false }
+}
