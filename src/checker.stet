@@ -2,14 +2,14 @@
 //
 // It walks the code in the order that Python would run it, and keeps what it can tell of each
 // name's value. Where it can't tell which way the code goes, it walks every way.
-part expressions, functions, imports, scopes, statements
+part branches, expressions, functions, imports, scopes, statements
 
 import ./features { Feature, Table }
 import ./outlines {
   Attempt, BlockId, Branch, Call, ExprId, FunctionId, Import, Outline, Statement, Target,
 }
 import ./projects { Project }
-import ./values { Reference, Value, library, unknown }
+import ./values { Basis, Reference, Value, library, unknown }
 import ./verdicts { Cause, Fault, Finding, Link, Node, Place }
 import ./versions { Version }
 

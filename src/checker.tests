@@ -64,3 +64,73 @@ test "an annotation that Python never evaluates doesn't count" {
   expect outcome("from __future__ import annotations\ndef f(a: list[int] | None): pass") == "ok"
   expect outcome("def f(a: 'list[int]'):\n  b: list[int] = []") == "ok"
 }
+
+test "new syntax counts inside a version check, and a library call doesn't" {
+  check = "import math, sys\nif sys.version_info >= (3, 8):\n  "
+  expect outcome(check + "(a := 1)") == "3.7 at 3"
+  expect outcome(check + "math.isqrt(4)") == "ok"
+  expect outcome(check + "import tomllib") == "3.8 3.9 3.10 at 3"
+  expect outcome(check + "pass\nelse:\n  math.isqrt(4)") == "3.7 at 5"
+  expect outcome(check + "pass\nmath.isqrt(4)") == "3.7 at 4"
+}
+
+// Returns the versions on which the condition may hold. One of the two uses fails on each of them.
+fn may_hold(condition: Str) -> Text {
+  prelude = "import math, platform, sys, time, typing\nfrom sys import version_info as v\n"
+  outcome("{prelude}{condition}: math.isqrt; time.clock").cut_text(" at ").0
+}
+
+test "a version check is worked out as Python would" {
+  (condition, expected) = each(
+    ("sys.version_info >= (3, 10)", "3.10 3.11 3.12"),
+    ("sys.version_info > (3, 10)", "3.10 3.11 3.12"),
+    ("sys.version_info[:2] > (3, 10)", "3.11 3.12"),
+    ("sys.version_info <= (3, 9)", "3.7 3.8"),
+    ("sys.version_info == (3, 9)", "ok"),
+    ("v >= (3, 11, 1)", "3.12"),
+    ("(3, 9) <= v < (3, 11)", "3.9 3.10"),
+    ("v[0] == 3 and v.minor != 8 and not v[1] > 9", "3.7 3.9"),
+    ("(v.major, v.minor) in [(3, 7), (3, 10)] or v[0:2] == (3, 12)", "3.7 3.10 3.12"),
+    ("sys.hexversion >= 0x030B0000", "3.11 3.12"),
+    ("sys.version.startswith('3.1')", "3.10 3.11 3.12"),
+    ("int(platform.python_version_tuple()[1]) < 9", "3.7 3.8"),
+    ("sys.version[:3] >= '3.8'", "3.8 3.9"),
+    ("platform.python_version() >= '3.9'", "3.9"),
+    ("a and v >= (3, 11)", "3.11 3.12"),
+    ("not (a or v >= (3, 8))", "3.7"),
+    ("typing.TYPE_CHECKING", "ok"),
+    ("__name__ != '__main__'", "ok"),
+  )
+  expect may_hold("if {condition}") == expected
+}
+
+test "a check that's kept in a variable guards as well" {
+  setup = each(
+    "NEW = v >= (3, 11)",
+    "LEAST = (3, 11)\nNEW = v >= LEAST",
+    "major, minor, *_ = v\nNEW = minor >= 11",
+    "NEW = False\nif v >= (3, 11): NEW = True",
+    "NEW = 1 if v >= (3, 11) else 0",
+  )
+  expect may_hold("{setup}\nif NEW") == "3.11 3.12"
+  expect may_hold("{setup}\ndef f():\n  if not NEW: return\n  while a") == "3.11 3.12"
+}
+
+test "what the version doesn't decide is no guard" {
+  code = each(
+    "if a or v >= (3, 11)",
+    "if v >= a",
+    "DEBUG = False\nif DEBUG",
+    "NEW = v >= (3, 11)\nif a: NEW = True\nif NEW",
+    "NEW = v >= (3, 11)\nfor NEW in a: pass\nif NEW",
+    "NEW = v >= (3, 11)\ndef f():\n  global NEW\n  NEW = True\nf()\nif NEW",
+    "name = a or ('x' if v >= (3, 11) else 'y')\nif name == 'z'",
+  )
+  expect may_hold(code) == "3.7 3.8 3.9 3.10 3.11 3.12"
+}
+
+test "a check guards the rest of an expression" {
+  prelude = "import math, sys\nnew = sys.version_info >= (3, 8)\n"
+  code = each("new and math.isqrt", "not new or math.isqrt", "math.isqrt if new else 0")
+  expect outcome(prelude + code) == "ok"
+}

@@ -1,42 +1,53 @@
 part of checker
 
-fn Checker.evaluate_all(edit self, ids: [ExprId]) {
-  for id in ids { _ = @evaluate(id) }
+fn Checker.evaluate_all(edit self, ids: [ExprId]) -> List<Value> { ids.map(id => @evaluate(id)) }
+
+// For a value that's made of these parts in some way that isn't followed.
+fn Checker.evaluate_parts(edit self, ids: [ExprId]) -> Value {
+  _ = @evaluate_all(ids)
+  unknown()
 }
 
 fn Checker.evaluate(edit self, id: ExprId) -> Value {
   match copy @outline().expressions[id] {
-    :constant(_) => {}
-    :variable(line, name) => return @read_variable(line, name)
-    :attribute(line, owner, member) => return @read_attribute(line, @evaluate(owner), member)
-    :call(call) => return @run_call(call)
-    :index(line, owner, key) => {
-      if @evaluate(owner) is :reference(:library(path)) { _ = @need(line, :subscript(path)) }
-      _ = @evaluate(key)
-    }
-    :slice(operand, _, _) | :negation(operand) => _ = @evaluate(operand)
-    :compare(left, _, right) => @evaluate_all([left, right])
-    :both(left, right) | :either(left, right) =>
-      return values.join(@evaluate(left), @evaluate(right))
-    :choice(condition, yes, no) => {
-      _ = @evaluate(condition)
-      return values.join(@evaluate(yes), @evaluate(no))
-    }
+    :constant(constant) => Value { shape: :constant(constant) }
+    :variable(line, name) => @read_variable(line, name)
+    :attribute(line, owner, member) => @read_attribute(line, @evaluate(owner), member)
+    :call(call) => @run_call(call)
+    :index(line, owner, key) => @read_item(line, @evaluate(owner), @evaluate(key))
+    :slice(owner, start, end) => @evaluate(owner).slice(start, end) else unknown()
+    :tuple(parts) => values.tuple(@evaluate_all(parts))
+    :compare(left, comparison, right) =>
+      values.compare(@evaluate(left), comparison, @evaluate(right)) else unknown()
+    :both(left, right) => @short_circuit(left, right, stops_at: false)
+    :either(left, right) => @short_circuit(left, right, stops_at: true)
+    :negation(operand) => @evaluate(operand).negated() else unknown()
+    :choice(condition, yes, no) => @choose(@evaluate(condition), yes, no)
     :union(line, kind, parts) => {
-      @evaluate_all(parts)
       _ = @need(line, :union(kind))
+      @evaluate_parts(parts)
     }
-    :anonymous(function) => @define(function)
-    :comprehension(body) => @run_in_new_scope(body, is_class: false)
+    :anonymous(function) => {
+      @define(function)
+      unknown()
+    }
+    :comprehension(body) => {
+      @run_in_new_scope(body, is_class: false)
+      unknown()
+    }
     :walrus(name, operand) => {
       value = @evaluate(operand)
       @bind(name, values.join(value, @look_up(name) else unknown()))
-      return value
+      value
     }
-    :tuple(parts) | :formatted(parts) | :other(parts) => @evaluate_all(parts)
+    :formatted(parts) | :other(parts) => @evaluate_parts(parts)
   }
+}
 
-  unknown()
+fn Checker.read_item(edit self, line: Int, owner: Value, key: Value) -> Value {
+  if owner.shape is :reference(:library(path)) { _ = @need(line, :subscript(path)) }
+  :constant(:number(index)) = key.shape else return unknown()
+  owner.item(index) else unknown()
 }
 
 // A name that the file hasn't bound comes from an "import *", or else is a built-in.
@@ -45,12 +56,13 @@ fn Checker.read_variable(edit self, line: Int, name: Str) -> Value {
   starred = @module().starred.map(module => "{module}.{name}")
   path = copy (starred.last_where(path => @known.knows_path(path)) else name)
   _ = @need(line, :name(path))
-  library(path)
+  values.of_library(path, @version)
 }
 
 fn Checker.read_attribute(edit self, line: Int, owner: Value, member: Str) -> Value {
   if not @outline().method_names.has(member) { _ = @need(line, :method(member)) }
-  if owner is :reference(reference) { return @read_member(line, reference, member) }
+  if owner.field(member) is some(field) { return field }
+  if owner.shape is :reference(reference) { return @read_member(line, reference, member) }
   var found = unknown()
   for reference in owner.references() {
     found = values.join(found, @read_member(line, reference, member))
@@ -63,7 +75,7 @@ fn Checker.read_member(edit self, line: Int, owner: Reference, member: Str) -> V
   :library(parent) = owner
   path = member_path(parent, member)
   _ = @need(line, @feature_at(path))
-  library(path)
+  values.of_library(path, @version)
 }
 
 // The table names the built-ins without their module.

@@ -5,8 +5,8 @@ type Closure { module: Size, function: FunctionId, scope: Size, node: Size }
 
 fn Checker.define(edit self, id: FunctionId) {
   function = copy @outline().functions[id]
-  @evaluate_all(function.header)
-  @evaluate_all(function.parameters.filter_map(parameter => parameter.preset))
+  _ = @evaluate_all(function.header)
+  _ = @evaluate_all(function.parameters.filter_map(parameter => parameter.preset))
 
   // A method can't see the names in its class's body.
   var scope = @frame().scope
@@ -35,19 +35,33 @@ fn Checker.walk_closures(edit self) {
 }
 
 fn Checker.run_call(edit self, call: Call) -> Value {
-  callee = @evaluate(call.callee)
-  @evaluate_all(call.arguments)
-  @evaluate_all(call.keywords.map(keyword => keyword.value))
-  var made = List<Reference>()
-  for reference in callee.references() {
-    :library(path) = reference
-    for keyword in call.keywords { _ = @need(keyword.line, :argument(path, keyword.name)) }
-
-    // An instance has its class's attributes, as in pathlib.Path(".").walk.
-    if last_name(path).get(0) is some('A'..='Z') { made.push(reference) }
+  var receiver = unknown(), method = "", callee = unknown()
+  if copy @outline().expressions[call.callee] is :attribute(line, owner, member) {
+    receiver = @evaluate(owner)
+    method = member
+    callee = @read_attribute(line, receiver, member)
+  } else {
+    callee = @evaluate(call.callee)
   }
 
-  :one_of(made)
+  arguments = @evaluate_all(call.arguments)
+  _ = @evaluate_all(call.keywords.map(keyword => keyword.value))
+  if callee.shape is :reference(reference) { return @call(call, reference, arguments) }
+  var result = receiver.call_method(method, arguments) else unknown()
+  for reference in callee.references() {
+    result = values.join(result, @call(call, reference, arguments))
+  }
+
+  result
+}
+
+fn Checker.call(edit self, call: Call, callee: Reference, arguments: [Value]) -> Value {
+  :library(path) = callee
+  for keyword in call.keywords { _ = @need(keyword.line, :argument(path, keyword.name)) }
+
+  // An instance has its class's attributes, as in pathlib.Path(".").walk.
+  if last_name(path).get(0) is some('A'..='Z') { return Value { shape: :one_of([callee]) } }
+  values.call_library(path, arguments, @version) else unknown()
 }
 
 fn last_name(path: Str) -> Str {

@@ -16,6 +16,7 @@ fn Checker.run_script(edit self, file: Str) -> Size {
   if @project.files[file].content is :refused(line, reason) {
     if @nodes[node].faults.is_empty() { @blame(line, :unreadable(copy reason)) }
   } else {
+    @set("__name__", Value { shape: values.text("__main__"), basis: :fixed })
     for name in copy @outline().shared_names { @set(name, unknown()) }
     @run_block(@outline().top)
   }
@@ -42,7 +43,7 @@ fn Checker.run_import(edit self, request: Import) {
     some(member) => {
       inner = member_path(path, member)
       if is_there { _ = @need(request.line, @feature_at(inner)) }
-      @bind(request.alias else member, library(inner))
+      @bind(request.alias else member, values.of_library(inner, @version))
     }
   }
 }

@@ -26,7 +26,7 @@ fn Checker.bind(edit self, name: Str, value: Value) {
   if not @outline().shared_names.has(name) { return @set(name, value) }
 
   // Any call may rebind a global or nonlocal name, so it keeps every value that it's given.
-  merged = values.join(@look_up(name) else unknown(), value)
+  merged = values.join(@look_up(name) else unknown(), value.loosened())
   @set(name, merged)
   top = @module().scope
   @scopes[top].names[name] = merged
@@ -58,13 +58,25 @@ fn Checker.converge(edit self, binds: [Text], endings: [Ending]) {
   }
 }
 
+// A constant that only some of the paths bound isn't kept, since on the others the name may be
+// a global or a built-in.
 fn merge(endings: [Ending], at: Int, is_live: Bool) -> Value? {
-  var merged: Value? = none
+  var merged: Value? = none, is_always_bound = is_live
   for ending in endings {
-    if ending.is_live == is_live and ending.values[at] is some(value) {
+    if ending.is_live != is_live { continue }
+    if ending.values[at] is some(value) {
       merged = values.join(merged else value, value)
+    } else {
+      is_always_bound = false
     }
   }
 
-  merged
+  if is_always_bound { merged } else { merged?.loosened() }
+}
+
+// For code that may start partway through other code that binds these names, as a loop's does.
+fn Checker.loosen(edit self, binds: [Text]) {
+  for name in binds {
+    if @scope().names.get(name) is some(value) { @set(name, value.loosened()) }
+  }
 }

@@ -20,7 +20,7 @@ fn Checker.run(edit self, statement: Statement) {
     :attempt(attempt) => @run_attempt(attempt)
     :define(function) => @define(function)
     :define_class(name, header, body) => {
-      @evaluate_all(header)
+      _ = @evaluate_all(header)
       @run_in_new_scope(body, is_class: true)
       @bind(name, unknown())
     }
@@ -35,7 +35,13 @@ fn Checker.run(edit self, statement: Statement) {
 fn Checker.assign(edit self, target: Target, value: Value) {
   match target {
     :variable(name) => @bind(name, value)
-    :unpack(targets) => for part in targets { @assign(part, unknown()) }
+    :unpack(targets) => {
+      var is_in_step = true
+      for at, part in targets {
+        if part is :rest(_) { is_in_step = false }
+        @assign(part, if is_in_step { value.item(at) else unknown() } else { unknown() })
+      }
+    }
     :rest(part) => @assign(part, unknown())
     :attribute(id, _) | :other(id) => _ = @evaluate(id)
   }
@@ -49,25 +55,8 @@ fn Checker.run_in_new_scope(edit self, body: BlockId, is_class: Bool) {
   @frame().scope = outer
 }
 
-fn Checker.run_branch(edit self, branch: Branch) {
-  _ = @evaluate(branch.condition)
-  @run_any(branch.binds, [branch.yes, branch.no])
-}
-
-// Walks each block from the same start, since any one of them may be the one that runs.
-fn Checker.run_any(edit self, binds: [Text], blocks: [BlockId]) {
-  start = @save(binds)
-  var endings = List<Ending>()
-  for block in blocks {
-    @restore(binds, start)
-    @run_block(block)
-    endings.push(@save(binds))
-  }
-
-  @converge(binds, endings)
-}
-
 fn Checker.run_loop(edit self, body: BlockId, binds: [Text]) {
+  @loosen(binds)
   start = @save(binds)
   @run_block(body)
   @converge(binds, [start, Ending { ..@save(binds), is_live: true }])

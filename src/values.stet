@@ -1,27 +1,209 @@
 // What's known of a Python value without running anything.
+import ./outlines { Comparison, Constant }
+import ./versions { Version }
 
 // Something whose use may count against a script.
 pub type Reference = library(path: Text)
 
-pub type Value =
+pub type Shape =
+  | constant(Constant)
+  | tuple(List<Shape>)
+  | truthy(Bool)  // All that's known is how an `if` would take it.
   | reference(Reference)
   | one_of(List<Reference>)  // Any of these, or anything else.
 
-pub fn unknown() -> Value { :one_of([]) }
+// Why a value is what it is. A setting such as DEBUG = False is only `written`, and never decides
+// a branch, since somebody will change it. TYPE_CHECKING is `fixed`.
+pub type Basis = written | fixed | version
 
-pub fn library(path: Str) -> Value { :reference(:library(path)) }
+pub data Value { shape: Shape, basis: Basis = :written }
+
+pub fn unknown() -> Value { Value { shape: :one_of([]) } }
+
+pub fn library(path: Str) -> Value { Value { shape: :reference(:library(path)) } }
+
+pub fn boolean(is_true: Bool, basis: Basis) -> Value {
+  Value { shape: :constant(:truth(is_true)), basis }
+}
+
+pub fn text(content: Str) -> Shape { :constant(:text(content)) }
+
+fn number(n: Int) -> Shape { :constant(:number(n)) }
+
+pub fn tuple(items: [Value]) -> Value {
+  var basis = Basis.written
+  for item in items { basis = firmer(basis, item.basis) }
+  Value { shape: :tuple(items.map(item => item.shape)), basis }
+}
+
+pub fn firmer(a: Basis, b: Basis) -> Basis {
+  if Int(a) > Int(b) { a } else { b }
+}
 
 pub fn Value.references(self) -> List<Reference> {
-  match self {
+  match @shape {
     :reference(reference) => [reference]
     :one_of(references) => references
+    :constant(_) | :tuple(_) | :truthy(_) => []
   }
+}
+
+// Forgets a constant that may have changed since, and keeps track of any references.
+pub fn Value.loosened(self) -> Value {
+  if @shape is :reference(_) { self } else { Value { shape: :one_of(@references()) } }
 }
 
 // A value that may be either of these.
 pub fn join(a: Value, b: Value) -> Value {
-  if a == b { return a }
+  if a.shape == b.shape {
+    return if Int(a.basis) < Int(b.basis) { a } else { b }
+  }
+
   var references = a.references()
   for reference in b.references() { references.push_unique(reference) }
-  :one_of(references)
+  Value { shape: :one_of(references) }
+}
+
+// Returns which way a branch on this value goes, if that can be relied on.
+pub fn Value.decision(self) -> Bool? {
+  if @basis == :written { return none }
+  match @shape {
+    :constant(:number(n)) => n != 0
+    :constant(:text(content)) => not content.is_empty()
+    :constant(:truth(is_true)) | :truthy(is_true) => is_true
+    :constant(:nothing) => false
+    :tuple(items) => not items.is_empty()
+    :reference(_) | :one_of(_) => none
+  }
+}
+
+pub fn Value.negated(self) -> Value? { boolean(not try @decision(), @basis) }
+
+// Returns the value of a name in the library, which is a constant if it tells the version.
+pub fn of_library(path: Str, version: Version) -> Value {
+  parts = [number(version.major), number(version.minor), number(version.micro)]
+  shape: Shape = match path {
+    "sys.version_info" => :tuple([parts[0], parts[1], parts[2], text("final"), number(0)])
+    "sys.hexversion" => number(version.rank() * 256 + 0xf0)
+    "sys.version" => text("{in_full(version)} (main)")
+    "six.PY2" => :constant(:truth(version.major == 2))
+    "six.PY3" => :constant(:truth(version.major == 3))
+    "typing.TYPE_CHECKING" => return boolean(false, :fixed)
+    else => return library(path)
+  }
+
+  Value { shape, basis: :version }
+}
+
+fn in_full(version: Version) -> Text { "{version.major}.{version.minor}.{version.micro}" }
+
+// The result of one of the few library calls that version checks are written with.
+pub fn call_library(path: Str, arguments: [Value], version: Version) -> Value? {
+  full = Value { shape: text(in_full(version)), basis: :version }
+  match (path, arguments) {
+    ("platform.python_version", []) => full
+    ("platform.python_version_tuple", []) => full.call_method("split", [Value { shape: text(".") }])
+    ("tuple", [items]) if items.shape is :tuple(_) => items
+    ("int", [digits]) => {
+      :constant(:text(content)) = digits.shape else return none
+      Value { ..digits, shape: number(try content.to_int()) }
+    }
+    else => none
+  }
+}
+
+pub fn Value.call_method(self, method: Str, arguments: [Value]) -> Value? {
+  :constant(:text(content)) = @shape else return none
+  [argument] = arguments else return none
+  :constant(:text(given)) = argument.shape else return none
+  match method {
+    "startswith" => boolean(content.starts_with(given), @basis)
+    "split" if given == "." => Value { ..self, shape: :tuple(content.split('.').map(text)) }
+    else => none
+  }
+}
+
+// The named fields of sys.version_info.
+pub fn Value.field(self, name: Str) -> Value? {
+  if @basis != :version or @shape is not :tuple([_, _, _, _, _]) { return none }
+  @item(try ["major", "minor", "micro"].find_where(field => field == name))
+}
+
+pub fn Value.item(self, index: Int) -> Value? {
+  match @shape {
+    :tuple(items) => Value { ..self, shape: try items.get(index) }
+    :constant(:text(content)) => Value {
+      ..self,
+      shape: text(try content.slice(index, try index.checked_add(1))),
+    }
+    else => none
+  }
+}
+
+// As in Python, a slice stops at the end of what it's taken from.
+pub fn Value.slice(self, start: Int, end: Int?) -> Value? {
+  match @shape {
+    :tuple(items) => {
+      kept = items.first_items(end else items.size)
+      Value { ..self, shape: :tuple(kept[min(start, kept.size)..]) }
+    }
+    :constant(:text(content)) => {
+      kept = content.first_bytes(end else content.size)
+      Value { ..self, shape: text(kept[min(start, kept.size)..]) }
+    }
+    else => none
+  }
+}
+
+pub fn compare(left: Value, comparison: Comparison, right: Value) -> Value? {
+  holds = match comparison {
+    :less => try order(left.shape, right.shape) == :before
+    :at_most => try order(left.shape, right.shape) != :after
+    :equal => try is_equal(left.shape, right.shape)
+    :member => try is_member(left.shape, right.shape)
+  }
+
+  boolean(holds, firmer(left.basis, right.basis))
+}
+
+type Order = before | same | after
+
+fn order_of<T: Ordered>(a: T, b: T) -> Order {
+  if a < b { :before } else if b < a { :after } else { :same }
+}
+
+// This follows Python even where a script's author wouldn't want it to. As text, "3.10" is before
+// "3.9", and the five parts of sys.version_info are never equal to (3, 9).
+fn order(left: Shape, right: Shape) -> Order? {
+  match (left, right) {
+    (:constant(:number(a)), :constant(:number(b))) => order_of(a, b)
+    (:constant(:text(a)), :constant(:text(b))) => order_of(a, b)
+    (:constant(:truth(a)), :constant(:truth(b))) => order_of(a, b)
+    (:tuple(a), :tuple(b)) => {
+      for at in 0..min(a.size, b.size) {
+        found = try order(a[at], b[at])
+        if found != :same { return found }
+      }
+
+      order_of(a.size, b.size)
+    }
+    else => none
+  }
+}
+
+fn is_equal(left: Shape, right: Shape) -> Bool? {
+  match (left, right) {
+    (:constant(:nothing), :constant(other)) | (:constant(other), :constant(:nothing)) =>
+      other == :nothing
+    else => try order(left, right) == :same
+  }
+}
+
+fn is_member(item: Shape, collection: Shape) -> Bool? {
+  :tuple(items) = collection else return none
+  for each_item in items {
+    if try is_equal(item, each_item) { return true }
+  }
+
+  false
 }

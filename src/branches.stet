@@ -1,0 +1,52 @@
+// Version checks. Where the version decides a condition, only the side that it chooses is walked.
+part of checker
+
+fn Checker.run_branch(edit self, branch: Branch) {
+  condition = @evaluate(branch.condition)
+  is_taken = condition.decision() else return @run_any(branch.binds, [branch.yes, branch.no])
+  @run_block(if is_taken { branch.yes } else { branch.no })
+  if condition.basis == :version { @settle(branch.binds) }
+}
+
+// Walks each block from the same start, since any one of them may be the one that runs.
+fn Checker.run_any(edit self, binds: [Text], blocks: [BlockId]) {
+  start = @save(binds)
+  var endings = List<Ending>()
+  for block in blocks {
+    @restore(binds, start)
+    @run_block(block)
+    endings.push(@save(binds))
+  }
+
+  @converge(binds, endings)
+}
+
+// The version has chosen these names' values, so a test of one of them is a version check too.
+fn Checker.settle(edit self, binds: [Text]) {
+  for name in binds {
+    if @scope().names.get(name) is some(value) { @set(name, Value { ..value, basis: :version }) }
+  }
+}
+
+fn Checker.choose(edit self, condition: Value, yes: ExprId, no: ExprId) -> Value {
+  is_taken = condition.decision() else return values.join(@evaluate(yes), @evaluate(no))
+  chosen = @evaluate(if is_taken { yes } else { no })
+  if condition.basis == :version { Value { ..chosen, basis: :version } } else { chosen }
+}
+
+// `and` stops at the first false operand, and `or` at the first true one.
+fn Checker.short_circuit(edit self, left: ExprId, right: ExprId, stops_at: Bool) -> Value {
+  first = @evaluate(left)
+  if first.decision() == stops_at { return first }
+  second = @evaluate(right)
+  if first.decision() is not none {
+    if second.decision() is none { return second }
+    return Value { ..second, basis: values.firmer(first.basis, second.basis) }
+  }
+
+  if second.decision() == stops_at {
+    return Value { shape: :truthy(stops_at), basis: second.basis }
+  }
+
+  values.join(first.loosened(), second.loosened())
+}
