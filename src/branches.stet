@@ -24,26 +24,47 @@ fn Checker.run_any(edit self, binds: [Text], blocks: [BlockId]) {
 // The version has chosen these names' values, so a test of one of them is a version check too.
 fn Checker.settle(edit self, binds: [Text]) {
   for name in binds {
-    if @scope().names.get(name) is some(value) { @set(name, Value { ..value, basis: :version }) }
+    if @scope().names.get(name) is some(value) {
+      @set(name, @chosen(value))
+    } else if @look_up(name) is none and not @may_be_inherited(name) {
+      @set(name, Value { shape: :undefined, basis: :version })
+    }
   }
 }
 
+fn Checker.may_be_inherited(self, name: Str) -> Bool {
+  @outline().shadowed_builtins.has(name) or not @module().starred.is_empty()
+}
+
+// A chosen reference is taken to be true. That's so of the modules and functions that the table
+// lists, but needn't be of something like sys.argv.
+fn Checker.chosen(self, value: Value) -> Value {
+  if value.shape is :reference(:library(path)) and not @known.covers(path) { return value }
+  Value { ..value, basis: :version }
+}
+
 fn Checker.choose(edit self, condition: Value, yes: ExprId, no: ExprId) -> Value {
-  is_taken = condition.decision() else return values.join(@evaluate(yes), @evaluate(no))
-  chosen = @evaluate(if is_taken { yes } else { no })
-  if condition.basis == :version { Value { ..chosen, basis: :version } } else { chosen }
+  is_taken =
+    condition.decision() else return values.join(@evaluate_perhaps(yes), @evaluate_perhaps(no))
+  value = @evaluate(if is_taken { yes } else { no })
+  if condition.basis == :version { @chosen(value) } else { value }
+}
+
+fn Checker.evaluate_perhaps(edit self, id: ExprId) -> Value {
+  @perhaps(checker => checker.evaluate(id))
 }
 
 // `and` stops at the first false operand, and `or` at the first true one.
 fn Checker.short_circuit(edit self, left: ExprId, right: ExprId, stops_at: Bool) -> Value {
   first = @evaluate(left)
   if first.decision() == stops_at { return first }
-  second = @evaluate(right)
   if first.decision() is not none {
-    if second.decision() is none { return second }
-    return Value { ..second, basis: values.firmer(first.basis, second.basis) }
+    rest = @evaluate(right)
+    if rest.decision() is none { return rest }
+    return Value { ..rest, basis: values.firmer(first.basis, rest.basis) }
   }
 
+  second = @evaluate_perhaps(right)
   if second.decision() == stops_at {
     return Value { shape: :truthy(stops_at), basis: second.basis }
   }

@@ -2,11 +2,11 @@
 //
 // It walks the code in the order that Python would run it, and keeps what it can tell of each
 // name's value. Where it can't tell which way the code goes, it walks every way.
-part branches, expressions, functions, imports, scopes, statements
+part branches, expressions, fallbacks, functions, imports, scopes, statements
 
 import ./features { Feature, Table }
 import ./outlines {
-  Attempt, BlockId, Branch, Call, ExprId, FunctionId, Import, Outline, Statement, Target,
+  Attempt, BlockId, Branch, Call, ExprId, FunctionId, Handler, Import, Outline, Statement, Target,
 }
 import ./projects { Project }
 import ./values { Basis, Reference, Value, library, unknown }
@@ -31,6 +31,8 @@ type Frame {
   scope: Size,
   node: Size,
   is_live: Bool = true,  // This is false after a return or a raise, until another path comes in.
+  guards: List<Guard> = [],
+  hazards: Hazards = Hazards {},
 }
 
 // Returns what was found for each script, in the same order.
@@ -69,15 +71,25 @@ fn Checker.link(edit self, from: Size, line: Int, to: Size) {
   @nodes[from].links.push(link)
 }
 
-// Notes that the code uses a feature, and returns whether this version has it.
-fn Checker.need(edit self, line: Int, feature: Feature) -> Bool {
+// Notes that the code uses a feature, which raises the error if it's missing. Returns whether this
+// version has it.
+fn Checker.need(edit self, line: Int, feature: Feature, error: Str) -> Bool {
+  if not @known.lists(feature) { return true }
+  @frame().hazards.by_version.add(error)
   absence = @known.absence(feature, @version) else return true
-  @blame(line, :lacks(feature, absence))
+  @raise(line, :lacks(feature, absence), error)
   false
 }
 
-fn Checker.blame(edit self, line: Int, cause: Cause) {
-  fault = Fault { place: @place(line), cause }
+// Walks code that may not run, so that the path goes on even if that code would end it.
+fn Checker.perhaps(edit self, walk: fn(edit Checker) -> Value) -> Value {
+  is_live = @frame().is_live
+  value = walk(edit self)
+  @frame().is_live = is_live
+  value
+}
+
+fn Checker.record(edit self, fault: Fault) {
   node = @frame().node
   @nodes[node].faults.push(fault)
 }

@@ -134,3 +134,78 @@ test "a check guards the rest of an expression" {
   code = each("new and math.isqrt", "not new or math.isqrt", "math.isqrt if new else 0")
   expect outcome(prelude + code) == "ok"
 }
+
+// Writes a try statement on two lines, which are lines 2 and 3.
+fn attempt(body: Str, errors: Str, fallback: Str) -> Text {
+  "import collections, math, shutil, sys, time\ntry: {body}\nexcept {errors}: {fallback}\n"
+}
+
+test "a fallback guards what it catches" {
+  (body, errors) = each(
+    ("import tomllib", "ImportError"),
+    ("import tomllib", "ModuleNotFoundError"),
+    ("import tomllib", ""),
+    ("from math import isqrt", "(OSError, ImportError)"),
+    ("root = math.isqrt", "Exception"),
+    ("math.isqrt(4)", "AttributeError"),
+    ("aiter", "NameError"),
+    ("shutil.copytree(dirs_exist_ok=True)", "TypeError"),
+    ("import tomllib; math.isqrt(4)", "ImportError"),
+  )
+  expect outcome(attempt(body, errors, "import backport")) == "ok"
+  expect outcome("import contextlib\nwith contextlib.suppress(ImportError): import imp") == "ok"
+}
+
+test "a handler for something else is no guard" {
+  (body, errors) = each(
+    ("from math import isqrt", "ModuleNotFoundError"),
+    ("math.isqrt(4)", "ImportError"),
+    ("math.isqrt(4)", "Exception"),
+    ("(a := 1)", "SyntaxError"),
+    ("root = lambda: math.isqrt(4)", "AttributeError"),
+    ("a and aiter; math.isqrt", "NameError"),
+  )
+  expect outcome(attempt(body, errors, "pass")) == "3.7 at 2"
+  expect outcome(attempt("pass", "ImportError", "pass") + "else: import imp") == "3.12 at 4"
+}
+
+test "a fallback counts only on the versions that reach it" {
+  expect outcome(attempt("import tomllib", "ImportError", "import imp")) == "ok"
+  expect outcome(attempt("math.isqrt(4)", "AttributeError", "time.clock()")) == "ok"
+  expect outcome(attempt("import tomllib", "ImportError", "collections.Mapping")) == "3.10 at 3"
+  expect outcome(attempt("import tomllib", "ImportError", "pass") + "else: aiter") == "ok"
+}
+
+test "a handler that something besides the version can reach counts everywhere" {
+  (body, errors) = each(
+    ("import yaml", "ImportError"),
+    ("import tomllib, yaml", "ImportError"),
+    ("import tomllib; raise ImportError", "ImportError"),
+    ("import tomllib; f()", "(ImportError, OSError)"),
+  )
+  expect outcome(attempt(body, errors, "import imp")) == "3.12 at 3"
+}
+
+test "what a fallback leaves behind is a version check" {
+  flagged = attempt("import tomllib; found = True", "ImportError", "found = False")
+  expect outcome(flagged + "if found: aiter(tomllib.load)") == "ok"
+  expect outcome(flagged + "if not found: import imp") == "ok"
+  emptied = attempt("import tomllib", "ImportError", "tomllib = None")
+  expect outcome(emptied + "if tomllib is not None: aiter(tomllib.load)\nelse: import imp") == "ok"
+}
+
+test "a guarded import doesn't excuse an unguarded use" {
+  old = "3.7 3.8 3.9 3.10"
+  expect outcome(attempt("import tomllib", "ImportError", "pass") + "tomllib.load") == "{old} at 4"
+  expect outcome(attempt("import tomllib as t", "ImportError", "t = None") + "t.load")
+    == "{old} at 4"
+  expect outcome(attempt("f = math.isqrt", "AttributeError", "f = None") + "f(4)") == "3.7 at 4"
+  check = "import sys\nif sys.version_info >= (3, 11): "
+  expect outcome(check + "import tomllib\ndef f(): tomllib.load") == "{old} at 3"
+  expect outcome(check + "from io import open\nopen()") == "ok"
+}
+
+test "a library isn't taken to be true just because a version check chose it" {
+  expect may_hold("if v >= (3,): arguments = sys.argv\nif not arguments")
+    == "3.7 3.8 3.9 3.10 3.11 3.12"
+}

@@ -24,7 +24,7 @@ fn Checker.evaluate(edit self, id: ExprId) -> Value {
     :negation(operand) => @evaluate(operand).negated() else unknown()
     :choice(condition, yes, no) => @choose(@evaluate(condition), yes, no)
     :union(line, kind, parts) => {
-      _ = @need(line, :union(kind))
+      _ = @need(line, :union(kind), "TypeError")
       @evaluate_parts(parts)
     }
     :anonymous(function) => {
@@ -45,27 +45,38 @@ fn Checker.evaluate(edit self, id: ExprId) -> Value {
 }
 
 fn Checker.read_item(edit self, line: Int, owner: Value, key: Value) -> Value {
-  if owner.shape is :reference(:library(path)) { _ = @need(line, :subscript(path)) }
+  if owner.shape is :reference(:library(path)) { _ = @need(line, :subscript(path), "TypeError") }
   :constant(:number(index)) = key.shape else return unknown()
   owner.item(index) else unknown()
 }
 
 // A name that the file hasn't bound comes from an "import *", or else is a built-in.
 fn Checker.read_variable(edit self, line: Int, name: Str) -> Value {
-  if @look_up(name) is some(value) { return value }
+  if @look_up(name) is some(value) { return @defined(line, name, value, "NameError") }
   starred = @module().starred.map(module => "{module}.{name}")
   path = copy (starred.last_where(path => @known.knows_path(path)) else name)
-  _ = @need(line, :name(path))
+  _ = @need(line, :name(path), "NameError")
   values.of_library(path, @version)
 }
 
+fn Checker.defined(edit self, line: Int, name: Str, value: Value, error: Str) -> Value {
+  if value.shape != :undefined { return value }
+  @frame().hazards.by_version.add(error)
+  @raise(line, :undefined(name), error)
+  unknown()
+}
+
 fn Checker.read_attribute(edit self, line: Int, owner: Value, member: Str) -> Value {
-  if not @outline().method_names.has(member) { _ = @need(line, :method(member)) }
+  if not @outline().method_names.has(member) { _ = @need(line, :method(member), "AttributeError") }
+  if owner.is_chosen_none() and not member.starts_with("__") {
+    @raise(line, :left_none(member), "AttributeError")
+  }
+
   if owner.field(member) is some(field) { return field }
   if owner.shape is :reference(reference) { return @read_member(line, reference, member) }
   var found = unknown()
   for reference in owner.references() {
-    found = values.join(found, @read_member(line, reference, member))
+    found = values.join(found, @perhaps(checker => checker.read_member(line, reference, member)))
   }
 
   found
@@ -74,7 +85,7 @@ fn Checker.read_attribute(edit self, line: Int, owner: Value, member: Str) -> Va
 fn Checker.read_member(edit self, line: Int, owner: Reference, member: Str) -> Value {
   :library(parent) = owner
   path = member_path(parent, member)
-  _ = @need(line, @feature_at(path))
+  _ = @need(line, @feature_at(path), "AttributeError")
   values.of_library(path, @version)
 }
 

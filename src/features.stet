@@ -46,6 +46,12 @@ pub fn Table.lists(self, feature: Feature) -> Bool { @spans.has(feature) }
 // Says whether any row is about this function or class, or about something in it.
 pub fn Table.knows_path(self, path: Str) -> Bool { @paths.has(path) }
 
+// Says whether this is listed, or is in a module that is.
+pub fn Table.covers(self, path: Str) -> Bool {
+  (parent, last) = path.cut_last('.')
+  @lists(:name(path)) or @lists(:module(path)) or (last is not none and @lists(:module(parent)))
+}
+
 // Returns none if the version has the feature, or the table doesn't list it.
 pub fn Table.absence(self, feature: Feature, version: Version) -> Absence? {
   claim (result is not none) == rules_out(self, feature, version)

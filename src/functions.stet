@@ -8,6 +8,8 @@ fn Checker.define(edit self, id: FunctionId) {
   _ = @evaluate_all(function.header)
   _ = @evaluate_all(function.parameters.filter_map(parameter => parameter.preset))
 
+  if not @frame().is_live { return }
+
   // A method can't see the names in its class's body.
   var scope = @frame().scope
   while @scopes[scope].is_class {
@@ -46,10 +48,11 @@ fn Checker.run_call(edit self, call: Call) -> Value {
 
   arguments = @evaluate_all(call.arguments)
   _ = @evaluate_all(call.keywords.map(keyword => keyword.value))
+  if callee.is_chosen_none() { @raise(call.line, :left_none("a function"), "TypeError") }
   if callee.shape is :reference(reference) { return @call(call, reference, arguments) }
   var result = receiver.call_method(method, arguments) else unknown()
   for reference in callee.references() {
-    result = values.join(result, @call(call, reference, arguments))
+    result = values.join(result, @perhaps(checker => checker.call(call, reference, arguments)))
   }
 
   result
@@ -57,7 +60,9 @@ fn Checker.run_call(edit self, call: Call) -> Value {
 
 fn Checker.call(edit self, call: Call, callee: Reference, arguments: [Value]) -> Value {
   :library(path) = callee
-  for keyword in call.keywords { _ = @need(keyword.line, :argument(path, keyword.name)) }
+  for keyword in call.keywords {
+    _ = @need(keyword.line, :argument(path, keyword.name), "TypeError")
+  }
 
   // An instance has its class's attributes, as in pathlib.Path(".").walk.
   if last_name(path).get(0) is some('A'..='Z') { return Value { shape: :one_of([callee]) } }

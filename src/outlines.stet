@@ -104,6 +104,18 @@ pub data Attempt {
 // A bare "except:" has the error BaseException.
 pub data Handler { errors: List<Text>, body: BlockId }
 
+pub fn Handler.is_broad(self) -> Bool { @errors.has("Exception") or @errors.has("BaseException") }
+
+pub fn Handler.names(self, error: Str) -> Bool {
+  @errors.any(name => name == error or (name == "ImportError" and error == "ModuleNotFoundError"))
+}
+
+// "except Exception" around real work is there to log a crash, so it isn't taken for a fallback.
+pub fn Attempt.handler_for(self, error: Str) -> Size? {
+  at = try @handlers.find_where(handler => handler.names(error) or handler.is_broad())
+  if @handlers[at].names(error) or not @has_calls { at } else { none }
+}
+
 pub data Function {
   line: Int,
   name: Text,

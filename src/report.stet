@@ -63,6 +63,8 @@ fn describe(cause: Cause) -> Text {
   match cause {
     :lacks(feature, :arrives_in(version)) => "{feature} needs {version}"
     :lacks(feature, :removed_in(version)) => "{feature} was removed in {version}"
+    :undefined(name) => "{name} is only defined on other versions"
+    :left_none(member) => "{member} is read from a fallback of None"
     :unreadable(reason) => "couldn't be read: {reason}"
   }
 }

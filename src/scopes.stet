@@ -40,8 +40,13 @@ fn Checker.set(edit self, name: Str, value: Value?) {
   }
 }
 
-fn Checker.save(self, binds: [Text]) -> Ending {
-  Ending { is_live: @frame().is_live, values: binds.map(name => copy @scope().names.get(name)) }
+fn Checker.save(self, binds: [Text]) -> Ending { @save_in(@frame().scope, binds) }
+
+fn Checker.save_in(self, scope: Size, binds: [Text]) -> Ending {
+  Ending {
+    is_live: @frame().is_live,
+    values: binds.map(name => copy @scopes[scope].names.get(name)),
+  }
 }
 
 fn Checker.restore(edit self, binds: [Text], ending: Ending) {

@@ -24,8 +24,13 @@ fn Checker.run(edit self, statement: Statement) {
       @run_in_new_scope(body, is_class: true)
       @bind(name, unknown())
     }
-    :give(id) | :throw(_, _, id) => {
+    :give(id) => {
       _ = @evaluate(id)
+      @frame().is_live = false
+    }
+    :throw(_, error, id) => {
+      _ = @evaluate(id)
+      @frame().hazards.otherwise.add(error)
       @frame().is_live = false
     }
     :jump | :rethrow => @frame().is_live = false
@@ -60,12 +65,4 @@ fn Checker.run_loop(edit self, body: BlockId, binds: [Text]) {
   start = @save(binds)
   @run_block(body)
   @converge(binds, [start, Ending { ..@save(binds), is_live: true }])
-}
-
-fn Checker.run_attempt(edit self, attempt: Attempt) {
-  @run_loop(attempt.body, attempt.binds)
-  @run_any(attempt.binds, [attempt.otherwise] + attempt.handlers.map(handler => handler.body))
-  is_live = replace(edit @frame().is_live, true)
-  @run_block(attempt.cleanup)
-  if not is_live { @frame().is_live = false }
 }

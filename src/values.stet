@@ -9,6 +9,7 @@ pub type Shape =
   | constant(Constant)
   | tuple(List<Shape>)
   | truthy(Bool)  // All that's known is how an `if` would take it.
+  | undefined     // This version skipped the code that binds the name.
   | reference(Reference)
   | one_of(List<Reference>)  // Any of these, or anything else.
 
@@ -44,13 +45,17 @@ pub fn Value.references(self) -> List<Reference> {
   match @shape {
     :reference(reference) => [reference]
     :one_of(references) => references
-    :constant(_) | :tuple(_) | :truthy(_) => []
+    :constant(_) | :tuple(_) | :truthy(_) | :undefined => []
   }
 }
 
 // Forgets a constant that may have changed since, and keeps track of any references.
 pub fn Value.loosened(self) -> Value {
-  if @shape is :reference(_) { self } else { Value { shape: :one_of(@references()) } }
+  if @shape is :reference(_) {
+    Value { shape: @shape }
+  } else {
+    Value { shape: :one_of(@references()) }
+  }
 }
 
 // A value that may be either of these.
@@ -59,6 +64,8 @@ pub fn join(a: Value, b: Value) -> Value {
     return if Int(a.basis) < Int(b.basis) { a } else { b }
   }
 
+  if a.shape == :undefined { return b.loosened() }
+  if b.shape == :undefined { return a.loosened() }
   var references = a.references()
   for reference in b.references() { references.push_unique(reference) }
   Value { shape: :one_of(references) }
@@ -73,9 +80,12 @@ pub fn Value.decision(self) -> Bool? {
     :constant(:truth(is_true)) | :truthy(is_true) => is_true
     :constant(:nothing) => false
     :tuple(items) => not items.is_empty()
-    :reference(_) | :one_of(_) => none
+    :reference(_) => true
+    :one_of(_) | :undefined => none
   }
 }
+
+pub fn Value.is_chosen_none(self) -> Bool { @shape == :constant(:nothing) and @basis == :version }
 
 pub fn Value.negated(self) -> Value? { boolean(not try @decision(), @basis) }
 
@@ -159,6 +169,7 @@ pub fn compare(left: Value, comparison: Comparison, right: Value) -> Value? {
   holds = match comparison {
     :less => try order(left.shape, right.shape) == :before
     :at_most => try order(left.shape, right.shape) != :after
+    :equal if right.shape == :constant(:nothing) and left.decision() == true => false
     :equal => try is_equal(left.shape, right.shape)
     :member => try is_member(left.shape, right.shape)
   }

@@ -5,7 +5,11 @@ import ./versions { Version }
 
 pub data Place { file: Text, line: Int }
 
-pub type Cause = lacks(Feature, Absence) | unreadable(reason: Text)
+pub type Cause =
+  | lacks(Feature, Absence)
+  | undefined(name: Text)    // A version check or a fallback skipped the code that binds it.
+  | left_none(member: Text)  // A fallback put None in place of a library, and that's used anyway.
+  | unreadable(reason: Text)
 
 pub data Fault { place: Place, cause: Cause }
 

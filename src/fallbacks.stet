@@ -1,0 +1,99 @@
+// try statements. A missing feature raises an error, which a handler may be there to catch.
+part of checker
+
+// What a missing feature can raise.
+const version_errors: List<Text> = [
+  "ImportError", "ModuleNotFoundError", "AttributeError", "NameError", "TypeError", "SyntaxError",
+]
+
+// A try statement whose body is being walked.
+type Guard { attempt: Attempt, scope: Size, catches: List<Catch> = [] }
+
+// A fault that a handler caught, and the state that the handler starts from.
+type Catch { handler: Size, fault: Fault, start: Ending }
+
+// The errors that some code could raise.
+type Hazards {
+  by_version: Set<Text> = Set(),  // It would raise these on a version that lacked what it uses.
+  otherwise: Set<Text> = Set(),   // It may raise these on any version.
+}
+
+// Returns the innermost guard that catches the error, and its handler.
+fn Checker.catcher(self, error: Str) -> (Size, Size)? {
+  for depth, guard in reverse @frame().guards {
+    if guard.attempt.handlers.any(handler => handler.names(error) or handler.is_broad()) {
+      return (depth, try guard.attempt.handler_for(error))
+    }
+  }
+
+  none
+}
+
+// A fault that's caught ends the path. After one that isn't, the walk goes on, to find the others.
+fn Checker.raise(edit self, line: Int, cause: Cause, error: Str) {
+  if not @frame().is_live { return }
+  fault = Fault { place: @place(line), cause }
+  (depth, handler) = @catcher(error) else return @record(fault)
+  guard = @frame().guards[depth]
+  start = @save_in(guard.scope, guard.attempt.binds)
+  @frame().guards[depth].catches.push(Catch { handler, fault, start })
+  @frame().is_live = false
+}
+
+fn Checker.run_attempt(edit self, attempt: Attempt) {
+  binds = attempt.binds
+  before = @save(binds)
+  outer = replace(edit @frame().hazards, Hazards {})
+  guard = Guard { attempt, scope: @frame().scope }
+  @frame().guards.push(guard)
+  @run_block(attempt.body)
+  catches = (@frame().guards.pop() else panic("the guard was pushed above")).catches
+  hazards = replace(edit @frame().hazards, outer)
+  @frame().hazards.add_uncaught(hazards, attempt)
+
+  after_body = @save(binds)
+  @run_block(attempt.otherwise)
+  var endings: List<Ending> = [@save(binds)]
+  for at, handler in attempt.handlers {
+    if is_only_a_fallback(attempt, at, hazards) {
+      @converge(binds, catches.filter(caught => caught.handler == at).map(caught => caught.start))
+    } else {
+      @converge(binds, [before, Ending { ..after_body, is_live: true }])
+      @loosen(binds)
+    }
+
+    if not @frame().is_live { continue }
+    @run_block(handler.body)
+    endings.push(@save(binds))
+  }
+
+  @converge(binds, endings)
+  if hazards.by_version.any(error => attempt.handler_for(error) is not none) { @settle(binds) }
+  @run_cleanup(attempt.cleanup)
+}
+
+// A fallback runs only on the versions that need it. Any other handler may run on all of them.
+fn is_only_a_fallback(attempt: Attempt, at: Size, hazards: Hazards) -> Bool {
+  handler = attempt.handlers[at]
+  is_narrow = if handler.is_broad() {
+    not attempt.has_calls
+  } else {
+    handler.errors.all(error => version_errors.has(error))
+  }
+
+  is_narrow
+    and hazards.by_version.any(error => attempt.handler_for(error) == at)
+    and not hazards.otherwise.any(error => attempt.handler_for(error) == at)
+}
+
+fn Hazards.add_uncaught(edit self, inner: Hazards, attempt: Attempt) {
+  @by_version.add_all(inner.by_version.filter(error => attempt.handler_for(error) is none))
+  @otherwise.add_all(inner.otherwise.filter(error => attempt.handler_for(error) is none))
+}
+
+// A finally block runs however the statement is left.
+fn Checker.run_cleanup(edit self, block: BlockId) {
+  is_live = replace(edit @frame().is_live, true)
+  @run_block(block)
+  if not is_live { @frame().is_live = false }
+}
