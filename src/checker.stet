@@ -8,7 +8,7 @@ import ./features { Feature, Table }
 import ./outlines {
   Attempt, BlockId, Branch, Call, ExprId, FunctionId, Handler, Import, Outline, Statement, Target,
 }
-import ./projects { Project }
+import ./projects { Location, Project }
 import ./values { Basis, Reference, Value, library, unknown }
 import ./verdicts { Cause, Fault, Finding, Link, Node, Place }
 import ./versions { Version }
@@ -19,56 +19,107 @@ type Checker {
   version: Version,
   nodes: List<Node> = [],
   modules: List<Module> = [],
+  loaded: Map<Loading, Size> = Map(),
+  unchecked: Set<Text> = Set(),
   scopes: List<Scope> = [],
   closures: List<Closure> = [],
   walked_closures: Size = 0,
   frames: List<Frame> = [],
 }
 
-// A module's top level or a function's body, while it's being walked.
-type Frame {
-  module: Size,
-  scope: Size,
-  node: Size,
-  is_live: Bool = true,  // This is false after a return or a raise, until another path comes in.
-  guards: List<Guard> = [],
+// The two nodes for a module's top level or a function's body. A try around an import or a call
+// only guards `now`, and not the functions that the code leaves behind to be called `later`.
+type Body { now: Size, later: Size }
+
+// What an import or a call needs to know of a body.
+type Summary {
+  body: Body,
+  errors: Set<Text> = Set(),  // What its faults raise, as far as the first that's sure to be hit.
+  is_doomed: Bool = false,    // One of them is sure to be hit.
   hazards: Hazards = Hazards {},
 }
 
-// Returns what was found for each script, in the same order.
-pub fn check(
-  project: Project,
-  scripts: [Text],
-  known: Table,
-  version: Version,
-) -> List<List<Finding>> {
+// A body that's being walked.
+type Frame {
+  module: Size,
+  scope: Size,
+  body: Body,
+  is_live: Bool = true,  // This is false after a return or a raise, until another path comes in.
+  doubt: Int = 0,        // How many of the enclosing statements may pass this code by.
+  guards: List<Guard> = [],
+  hazards: Hazards = Hazards {},
+  errors: Set<Text> = Set(),
+  is_doomed: Bool = false,
+}
+
+pub data Checked {
+  findings: List<List<Finding>>,  // for each script, in order
+  unchecked: Set<Text>,  // imports that aren't in the project, the standard library or the table
+}
+
+pub fn check(project: Project, scripts: [Text], known: Table, version: Version) -> Checked {
   var checker = Checker { project, known, version }
-  scripts.map(script => {
+  findings = scripts.map(script => {
     start = checker.run_script(script)
     verdicts.findings(checker.nodes, start)
   })
+
+  Checked { findings, unchecked: checker.unchecked }
 }
 
 fn Checker.frame(self) -> edit Frame { @frames[@frames.size - 1] }
 
 fn Checker.module(self) -> edit Module { @modules[@frames[@frames.size - 1].module] }
 
+fn Checker.file(self) -> Str {
+  @module().loading.location.file else panic("only a module with a file is walked")
+}
+
 fn Checker.outline(self) -> read Outline {
   :understood(outline) =
-    @project.files[@module().file].content else panic("only a file that was understood is walked")
+    @project.files[@file()].content else panic("only a file that was understood is walked")
   outline
 }
 
-fn Checker.place(self, line: Int) -> Place { Place { file: @module().file, line } }
+fn Checker.place(self, line: Int) -> Place { Place { file: @file(), line } }
 
 fn Checker.new_node(edit self) -> Size {
   @nodes.push(Node {})
   @nodes.size - 1
 }
 
-fn Checker.link(edit self, from: Size, line: Int, to: Size) {
+fn Checker.new_body(edit self) -> Body { Body { now: @new_node(), later: @new_node() } }
+
+// Makes the node stand for all of a body.
+fn Checker.fill_with(edit self, node: Size, place: Place, body: Body) {
+  @nodes[node].links.extend([Link { place, to: body.now }, Link { place, to: body.later }])
+}
+
+fn Checker.finish_frame(edit self) -> Summary {
+  frame = @frames.pop() else panic("a body is being walked")
+  Summary {
+    body: frame.body,
+    errors: frame.errors,
+    is_doomed: frame.is_doomed,
+    hazards: frame.hazards,
+  }
+}
+
+// Runs another body from this line.
+fn Checker.enter(edit self, line: Int, summary: Summary) {
+  if not @frame().is_live { return }
+  @frame().hazards.by_version.add_all(summary.hazards.by_version)
+  @frame().hazards.otherwise.add_all(summary.hazards.otherwise)
+  link = Link { place: @place(line), to: summary.body.now }
+  @throw(:link(link), summary.errors.keys(), is_certain: summary.is_doomed)
+  @leave_for_later(line, summary.body.later)
+}
+
+fn Checker.leave_for_later(edit self, line: Int, to: Size) {
+  if not @frame().is_live { return }
   link = Link { place: @place(line), to }
-  @nodes[from].links.push(link)
+  later = @frame().body.later
+  @nodes[later].links.push(link)
 }
 
 // Notes that the code uses a feature, which raises the error if it's missing. Returns whether this
@@ -84,12 +135,9 @@ fn Checker.need(edit self, line: Int, feature: Feature, error: Str) -> Bool {
 // Walks code that may not run, so that the path goes on even if that code would end it.
 fn Checker.perhaps(edit self, walk: fn(edit Checker) -> Value) -> Value {
   is_live = @frame().is_live
+  @frame().doubt += 1
   value = walk(edit self)
+  @frame().doubt -= 1
   @frame().is_live = is_live
   value
-}
-
-fn Checker.record(edit self, fault: Fault) {
-  node = @frame().node
-  @nodes[node].faults.push(fault)
 }

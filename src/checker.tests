@@ -1,4 +1,4 @@
-import ./samples { outcome }
+import ./samples { outcome, outcome_of }
 
 test "an unguarded use of the library counts, however it's named" {
   (source, expected) = each(
@@ -208,4 +208,68 @@ test "a guarded import doesn't excuse an unguarded use" {
 test "a library isn't taken to be true just because a version check chose it" {
   expect may_hold("if v >= (3,): arguments = sys.argv\nif not arguments")
     == "3.7 3.8 3.9 3.10 3.11 3.12"
+}
+
+test "an import brings in each file that Python would run" {
+  (source, expected) = each(
+    ("import helper", "3.12 at helper.py:1"),
+    ("from helper import *", "3.12 at helper.py:1"),
+    ("def f(): import helper", "3.12 at helper.py:1"),
+    ("import pkg", "3.7 at pkg/__init__.py:1"),
+    ("from pkg import old", "3.7 3.12 at pkg/__init__.py:1 pkg/old.py:1"),
+    ("import pkg.inner.up", "3.7 3.12 at pkg/__init__.py:1 pkg/old.py:1"),
+    ("import plain.folder", "3.12 at plain/folder.py:1"),
+    ("import tomllib, time", "ok"),
+    ("import broken", "3.7? 3.8? 3.9? 3.10? 3.11? 3.12? at broken.py:1"),
+    ("import plain.absent", "3.7? 3.8? 3.9? 3.10? 3.11? 3.12? at a.py:1"),
+    ("from .. import outside", "3.7? 3.8? 3.9? 3.10? 3.11? 3.12? at a.py:1"),
+  )
+  files = [
+    ("a.py", source),
+    ("helper.py", "import imp"),
+    ("pkg.py", "import imp"),
+    ("pkg/__init__.py", "(a := 1)"),
+    ("pkg/old.py", "import imp"),
+    ("pkg/inner/up.py", "from ..old import a"),
+    ("plain/folder.py", "import imp"),
+    ("tomllib.py", ""),
+    ("time.py", "import imp"),
+    ("broken.py", "def ("),
+  ]
+  expect outcome_of(files) == expected
+}
+
+fn with_helper(script: Str, helper: Str) -> Text {
+  outcome_of([("a.py", script), ("b.py", helper)])
+}
+
+test "a cycle of imports loses nothing" {
+  expect with_helper("import b\n(a := 1)", "import a\nimport imp") == "3.7 3.12 at a.py:2 b.py:2"
+}
+
+test "a guarded import of a local file guards its syntax too" {
+  expect with_helper("import sys\nif sys.version_info >= (3, 8): import b", "(a := 1)") == "ok"
+  expect with_helper(attempt("import b", "SyntaxError", "time.clock"), "(a := 1)") == "ok"
+  expect with_helper(attempt("import b", "ImportError", "pass"), "(a := 1)") == "3.7 at b.py:1"
+  expect with_helper(attempt("import b", "ImportError", "pass"), "def (").starts_with("3.7? ")
+}
+
+test "a try around an import guards what runs at once, and not what's called later" {
+  script = attempt("import b", "(ImportError, AttributeError)", "pass")
+  expect with_helper(script, "import tomllib\naiter\ndef f(): aiter") == "ok"
+  expect with_helper(script, "import math\ndef f(): math.isqrt") == "3.7 at b.py:2"
+  expect with_helper(script, "if a: import tomllib\ndef f(): aiter") == "3.7 3.8 3.9 at b.py:2"
+}
+
+test "checks and libraries are followed through another file's names" {
+  helper = "import sys, math as m\nNEW = sys.version_info >= (3, 11)\nif NEW: import tomllib"
+  expect with_helper("from b import NEW\nif NEW: import tomllib", helper) == "ok"
+  expect with_helper("import b\nif b.NEW: b.tomllib.load", helper) == "ok"
+  expect with_helper("from b import *\nm.isqrt", helper) == "3.7 at a.py:2"
+  expect with_helper("from b import tomllib", helper) == "3.7 3.8 3.9 3.10 at a.py:1"
+}
+
+test "an imported file's main block doesn't run" {
+  expect with_helper("import b", "if __name__ == '__main__': import imp") == "ok"
+  expect outcome("if __name__ == '__main__': import imp") == "3.12 at 1"
 }

@@ -67,7 +67,10 @@ fn Checker.defined(edit self, line: Int, name: Str, value: Value, error: Str) ->
 }
 
 fn Checker.read_attribute(edit self, line: Int, owner: Value, member: Str) -> Value {
-  if not @outline().method_names.has(member) { _ = @need(line, :method(member), "AttributeError") }
+  if owner.shape is not :reference(:module(_)) and not @outline().method_names.has(member) {
+    _ = @need(line, :method(member), "AttributeError")
+  }
+
   if owner.is_chosen_none() and not member.starts_with("__") {
     @raise(line, :left_none(member), "AttributeError")
   }
@@ -83,10 +86,14 @@ fn Checker.read_attribute(edit self, line: Int, owner: Value, member: Str) -> Va
 }
 
 fn Checker.read_member(edit self, line: Int, owner: Reference, member: Str) -> Value {
-  :library(parent) = owner
-  path = member_path(parent, member)
-  _ = @need(line, @feature_at(path), "AttributeError")
-  values.of_library(path, @version)
+  match owner {
+    :module(module) => @read_local(line, module, member, "AttributeError")
+    :library(parent) => {
+      path = member_path(parent, member)
+      _ = @need(line, @feature_at(path), "AttributeError")
+      values.of_library(path, @version)
+    }
+  }
 }
 
 // The table names the built-ins without their module.

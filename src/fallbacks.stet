@@ -9,8 +9,11 @@ const version_errors: List<Text> = [
 // A try statement whose body is being walked.
 type Guard { attempt: Attempt, scope: Size, catches: List<Catch> = [] }
 
-// A fault that a handler caught, and the state that the handler starts from.
-type Catch { handler: Size, fault: Fault, start: Ending }
+// A fault, or an import or a call that may lead to some.
+type Step = fault(Fault) | link(Link)
+
+// What a handler caught, and the state that the handler starts from.
+type Catch { handler: Size, step: Step, start: Ending }
 
 // The errors that some code could raise.
 type Hazards {
@@ -29,15 +32,37 @@ fn Checker.catcher(self, error: Str) -> (Size, Size)? {
   none
 }
 
-// A fault that's caught ends the path. After one that isn't, the walk goes on, to find the others.
 fn Checker.raise(edit self, line: Int, cause: Cause, error: Str) {
+  @throw(:fault(Fault { place: @place(line), cause }), [error], is_certain: true)
+}
+
+// This alone decides what a try statement excuses. A step goes into the graph unless it raises
+// errors and every one of them is caught. The walk goes on after one that isn't, to find the
+// others.
+fn Checker.throw(edit self, step: Step, errors: [Text], is_certain: Bool) {
   if not @frame().is_live { return }
-  fault = Fault { place: @place(line), cause }
-  (depth, handler) = @catcher(error) else return @record(fault)
-  guard = @frame().guards[depth]
-  start = @save_in(guard.scope, guard.attempt.binds)
-  @frame().guards[depth].catches.push(Catch { handler, fault, start })
-  @frame().is_live = false
+  catchers = errors.filter_map(error => @catcher(error))
+  if errors.is_empty() or catchers.size < errors.size { return @record(step, errors, is_certain) }
+  for (depth, handler) in catchers {
+    guard = @frame().guards[depth]
+    start = @save_in(guard.scope, guard.attempt.binds)
+    @frame().guards[depth].catches.push(Catch { handler, step, start })
+  }
+
+  if is_certain { @frame().is_live = false }
+}
+
+fn Checker.record(edit self, step: Step, errors: [Text], is_certain: Bool) {
+  node = @frame().body.now
+  match step {
+    :fault(fault) => @nodes[node].faults.push(fault)
+    :link(link) => @nodes[node].links.push(link)
+  }
+
+  edit frame = @frame()
+  if frame.is_doomed { return }
+  frame.errors.extend(errors)
+  frame.is_doomed = is_certain and frame.doubt == 0
 }
 
 fn Checker.run_attempt(edit self, attempt: Attempt) {
@@ -46,19 +71,20 @@ fn Checker.run_attempt(edit self, attempt: Attempt) {
   outer = replace(edit @frame().hazards, Hazards {})
   guard = Guard { attempt, scope: @frame().scope }
   @frame().guards.push(guard)
+  @frame().doubt += 1
   @run_block(attempt.body)
   catches = (@frame().guards.pop() else panic("the guard was pushed above")).catches
   hazards = replace(edit @frame().hazards, outer)
   @frame().hazards.add_uncaught(hazards, attempt)
 
-  after_body = @save(binds)
+  interrupted: List<Ending> = [before, Ending { ..@save(binds), is_live: true }]
   @run_block(attempt.otherwise)
   var endings: List<Ending> = [@save(binds)]
   for at, handler in attempt.handlers {
     if is_only_a_fallback(attempt, at, hazards) {
       @converge(binds, catches.filter(caught => caught.handler == at).map(caught => caught.start))
     } else {
-      @converge(binds, [before, Ending { ..after_body, is_live: true }])
+      @converge(binds, interrupted)
       @loosen(binds)
     }
 
@@ -67,6 +93,7 @@ fn Checker.run_attempt(edit self, attempt: Attempt) {
     endings.push(@save(binds))
   }
 
+  @frame().doubt -= 1
   @converge(binds, endings)
   if hazards.by_version.any(error => attempt.handler_for(error) is not none) { @settle(binds) }
   @run_cleanup(attempt.cleanup)

@@ -18,7 +18,7 @@ fn Checker.define(edit self, id: FunctionId) {
 
   node = @new_node()
   @closures.push(Closure { module: @frame().module, function: id, scope, node })
-  @link(@frame().node, function.line, node)
+  @leave_for_later(function.line, node)
   @bind(function.name, unknown())
 }
 
@@ -28,11 +28,13 @@ fn Checker.walk_closures(edit self) {
     closure = @closures[@walked_closures]
     @walked_closures += 1
     scope = @new_scope(closure.scope)
-    @frames.push(Frame { module: closure.module, scope, node: closure.node })
+    body = @new_body()
+    @frames.push(Frame { module: closure.module, scope, body })
     function = copy @outline().functions[closure.function]
     for parameter in function.parameters { @set(parameter.name, unknown()) }
     @run_block(function.body)
-    _ = @frames.pop()
+    @fill_with(closure.node, @place(function.line), body)
+    _ = @finish_frame()
   }
 }
 
@@ -59,7 +61,7 @@ fn Checker.run_call(edit self, call: Call) -> Value {
 }
 
 fn Checker.call(edit self, call: Call, callee: Reference, arguments: [Value]) -> Value {
-  :library(path) = callee
+  :library(path) = callee else return unknown()
   for keyword in call.keywords {
     _ = @need(keyword.line, :argument(path, keyword.name), "TypeError")
   }

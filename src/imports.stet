@@ -1,40 +1,155 @@
+// Import statements, of the library and of the project's own files.
 part of checker
 
+// Python has loaded these before a script starts, so a file of the same name can't replace one.
+const preloaded: List<Text> = [
+  "abc", "builtins", "codecs", "errno", "gc", "io", "itertools", "os", "site", "stat", "sys",
+  "time",
+]
+
+// A file's imports depend on the folder of the script that's running, and its code may depend on
+// whether it's that script.
+type Loading { location: Location, script_folder: Text, is_script: Bool = false }
+
 type Module {
-  file: Text,
+  loading: Loading,
   scope: Size,
+  summary: Summary,
   starred: List<Text> = [],  // The libraries that it has imported everything from.
 }
 
 // Returns the script's node in the graph.
 fn Checker.run_script(edit self, file: Str) -> Size {
-  scope = @new_scope(none)
-  node = @new_node()
-  @modules.push(Module { file, scope })
-  @frames.push(Frame { module: @modules.size - 1, scope, node })
-  @nodes[node].faults = verdicts.syntax_faults(file, @project.files[file].syntax, @known, @version)
-  if @project.files[file].content is :refused(line, reason) {
-    if @nodes[node].faults.is_empty() {
-      @record(Fault { place: @place(line), cause: :unreadable(reason) })
-    }
-  } else {
-    @set("__name__", Value { shape: values.text("__main__"), basis: :fixed })
-    for name in copy @outline().shared_names { @set(name, unknown()) }
-    @run_block(@outline().top)
-  }
-
-  _ = @frames.pop()
+  location = Location { file, package: none }
+  module = @load(Loading { location, script_folder: projects.folder_of(file), is_script: true })
   @walk_closures()
+  node = @new_node()
+  @fill_with(node, Place { file, line: 1 }, @modules[module].summary.body)
   node
 }
 
-fn Checker.run_import(edit self, request: Import) {
-  if request.level > 0 {
-    return @bind(request.alias else request.member else "*", unknown())
+// Walks a module's top level, the first time that it's asked for. In a cycle of imports, the
+// second request gets a module that's only partly walked, but whose nodes are filled in later.
+fn Checker.load(edit self, loading: Loading) -> Size {
+  if @loaded.get(loading) is some(earlier) { return earlier }
+  module = @modules.size
+  scope = @new_scope(none)
+  body = @new_body()
+  @loaded[loading] = module
+  @modules.push(Module { loading, scope, summary: Summary { body } })
+  file = loading.location.file else return module
+
+  @frames.push(Frame { module, scope, body })
+  faults = verdicts.syntax_faults(file, @project.files[file].syntax, @known, @version)
+  @frame().hazards.by_version.add("SyntaxError")
+  for fault in faults { @throw(:fault(fault), ["SyntaxError"], is_certain: true) }
+  if @project.files[file].content is :refused(line, reason) {
+    if faults.is_empty() { @raise_unreadable(line, copy reason, error: "unknown") }
+  } else {
+    name = if loading.is_script { "__main__" } else { "imported" }
+    @set("__name__", Value { shape: values.text(name), basis: :fixed })
+    for shared_name in copy @outline().shared_names { @set(shared_name, unknown()) }
+    @run_block(@outline().top)
   }
 
+  @modules[module].summary = @finish_frame()
+  module
+}
+
+fn Checker.raise_unreadable(edit self, line: Int, reason: Str, error: Str) {
+  @throw(
+    :fault(Fault { place: @place(line), cause: :unreadable(reason) }),
+    [error],
+    is_certain: false,
+  )
+}
+
+fn Checker.run_import(edit self, request: Import) {
+  if @locate(request) is some(top) { @import_local(request, top) } else { @import_library(request) }
+}
+
+// Finds the local package or module that an import starts from.
+fn Checker.locate(self, request: Import) -> Location? {
+  loading = @module().loading
+  if request.level > 0 { return @project.package_above(@file(), request.level) }
+  name = request.path[0]
+  if preloaded.has(name) { return none }
+  found = try @project.find_top(loading.script_folder, name)
+
+  // A folder with no __init__.py gives way to any real module.
+  if found.file is none and @is_known_library(request) { none } else { found }
+}
+
+fn Checker.is_known_library(self, request: Import) -> Bool {
+  request.is_standard or @known.knows_path(request.path[0])
+}
+
+fn Checker.import_local(edit self, request: Import, top: Location) {
+  line = request.line
+  first = @enter_module(line, top)
+  var last = first
+  for name in request.path[if request.level > 0 { 0 } else { 1 }..] {
+    last = @enter_submodule(line, last, name) else return @import_missing(request)
+  }
+
+  match request.member {
+    none => if request.alias is some(alias) {
+      @bind(alias, values.module(last))
+    } else {
+      @bind(request.path[0], values.module(first))
+    }
+    some("*") => {
+      for name, value in copy @scopes[@modules[last].scope].names {
+        if not name.starts_with("_") and value.shape != :undefined { @bind(name, value) }
+      }
+
+      starred = copy @modules[last].starred
+      @module().starred.extend(starred)
+    }
+    some(member) => {
+      if not @scopes[@modules[last].scope].names.has(member) {
+        _ = @enter_submodule(line, last, member)
+      }
+
+      @bind(request.alias else member, @read_local(line, last, member, "ImportError"))
+    }
+  }
+}
+
+fn Checker.enter_module(edit self, line: Int, location: Location) -> Size {
+  module = @load(Loading { location, script_folder: @module().loading.script_folder })
+  @frame().hazards.by_version.add("ModuleNotFoundError")
+  @enter(line, copy @modules[module].summary)
+  module
+}
+
+fn Checker.enter_submodule(edit self, line: Int, parent: Size, name: Str) -> Size? {
+  location = try @project.find_in(try @modules[parent].loading.location.package, name)
+  module = @enter_module(line, location)
+  scope = @modules[parent].scope
+  if not @scopes[scope].names.has(name) { @scopes[scope].names[name] = values.module(module) }
+  module
+}
+
+fn Checker.read_local(edit self, line: Int, module: Size, member: Str, error: Str) -> Value {
+  value = copy @scopes[@modules[module].scope].names.get(member) else return unknown()
+  @defined(line, member, value, error)
+}
+
+// The module should be in the project. It may be compiled, or made at run time, so this isn't
+// called a failure.
+fn Checker.import_missing(edit self, request: Import) {
+  name = ".".repeat(request.level) + request.path.join(".")
+  @frame().hazards.otherwise.add("ModuleNotFoundError")
+  @raise_unreadable(request.line, "there's no source for {name}", error: "ModuleNotFoundError")
+  @bind(request.alias else request.member else request.path[0], unknown())
+}
+
+fn Checker.import_library(edit self, request: Import) {
+  if request.level > 0 { return @import_missing(request) }
   path = request.path.join(".")
-  if not request.is_standard and not @known.knows_path(request.path[0]) {
+  if not @is_known_library(request) {
+    @unchecked.add(request.path[0])
     @frame().hazards.otherwise.add("ModuleNotFoundError")  // It may not be installed.
   }
 

@@ -1,4 +1,4 @@
-// oldest --table FILE --images FILE FOLDER [SCRIPT...]
+// oldest --table FILE --images FILE [--lib DIR]... FOLDER [SCRIPT...]
 import cli
 import io
 import system
@@ -11,14 +11,19 @@ import ./surveys
 
 // Shows which laptop images can run each Python script in FOLDER, or just the SCRIPTs named in it.
 data Options {
-  table: cli.File,   // a CSV with the columns kind, name, introduced and removed
-  images: cli.File,  // a CSV with the columns image and python
+  table: cli.File,        // a CSV with the columns kind, name, introduced and removed
+  images: cli.File,       // a CSV with the columns image and python
+  libraries: List<Text>,  // a folder inside FOLDER that the scripts add to sys.path
   folder: cli.File,
   scripts: List<Text>,
 }
 
 Options is cli.Cli {
-  table as "--table FILE", images as "--images FILE", folder as "FOLDER", scripts as "SCRIPT"
+  table as "--table FILE",
+  images as "--images FILE",
+  libraries as "--lib DIR",
+  folder as "FOLDER",
+  scripts as "SCRIPT"
 }
 
 type BadInput { message: Text }
@@ -27,10 +32,27 @@ fn bad_sheet(file: cli.File, mistake: sheets.Mistake) -> BadInput {
   BadInput { message: "{file.text()}:{mistake.line}: {mistake.message}" }
 }
 
+// Spells a path inside FOLDER as the project does, so that "./lib/" is "lib" and "." is "".
+fn tidy(path: Str) -> Text {
+  path.split('/').filter(name => name is not "" | ".").join("/")
+}
+
+fn load_project(options: Options) -> Project {
+  libraries: List<Text> = options.libraries.map(name => tidy(name))
+  project = projects.load(options.folder.path(), libraries)
+  if libraries.first_where(folder => not project.has_folder(folder)) is some(missing) {
+    fail BadInput {
+      message: "{options.folder.text()} has no folder of Python files named {missing}",
+    }
+  }
+
+  project
+}
+
 fn choose_scripts(project: Project, options: Options) -> List<Text> {
   var scripts = List<Text>()
   for name in options.scripts {
-    script = name.trim_prefix("./")
+    script = tidy(name)
     if not project.files.has(script) {
       fail BadInput { message: "{options.folder.text()} has no script named {name}" }
     }
@@ -55,7 +77,7 @@ fn run(options: Options) -> u8 {
     fail bad_sheet(options.images, mistake)
   }
 
-  project = projects.load(options.folder.path())
+  project = load_project(options)
   survey = surveys.run(project, choose_scripts(project, options), known, laptops)
   io.write_stdout(report.write(survey, project)) catch e {
     return io.report(3, "oldest: the output is incomplete: {e}")

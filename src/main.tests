@@ -92,3 +92,30 @@ test "bad input exits with 2, and prints no grid" with scenarios {
     expect run_command("s").exit_code == 2
   })
 }
+
+test "a failure in an import shows the way to it, and unknown imports are listed" with scenarios {
+  with_tool(() => {
+    write_file("s/jobs/wifi.py", "import requests\nimport network\n")
+    write_file("s/lib/network.py", "\n\nimport legacy\n")
+    write_file("s/lib/legacy.py", "import imp\n")
+    expected = """
+      Script        library  lab  cart  staff  Oldest
+                    3.7.3    3.9  3.10  3.12
+      fine.py       ok       ok   ok    ok     3.7.3
+      jobs/wifi.py  ok       ok   ok    FAIL   3.7.3
+
+      jobs/wifi.py
+        lib/legacy.py:1: the module imp was removed in 3.12
+            | import imp
+            reached through jobs/wifi.py:2, lib/network.py:3
+            fails on staff
+
+      Not checked, as they aren't in the folder, the standard library or the table:
+        requests
+
+      """
+    expect run_command("{inputs} --lib ./lib/ s")
+      == CommandResult { exit_code: 1, stdout: expected }
+    expect run_command("{inputs} --lib x s") == refusal("s has no folder of Python files named x")
+  })
+}

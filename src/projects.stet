@@ -3,9 +3,29 @@ import io
 import ./parser { Parsed, Parser }
 
 // Paths are relative to the folder, and have slashes.
-pub data Project { files: Map<Text, Parsed> }
+pub type Project {
+  pub readonly files: Map<Text, Parsed>,
+  folders: Set<Text>,     // Those that have a file somewhere below them.
+  libraries: List<Text>,  // Folders to import from, after a script's own.
+}
 
-pub fn load(folder: Path) -> Project {
+// A module has a file, a package has a folder, and a package with an __init__.py has both.
+pub data Location { file: Text?, package: Text? }
+
+pub fn Project.new(take files: Map<Text, Parsed>, libraries: [Text]) -> Project {
+  var folders = Set<Text>()
+  for path, _ in files {
+    var folder = folder_of(path)
+    while not folder.is_empty() {
+      folders.add(folder)
+      folder = folder_of(folder)
+    }
+  }
+
+  Project { files, folders, libraries }
+}
+
+pub fn load(folder: Path, libraries: [Text]) -> Project {
   var files = Map<Text, Parsed>()
   for entry in io.walk(folder, enter: below => is_searched(folder, below)) {
     if entry.stat.kind is not :file | :link or file_name(entry.name).starts_with(".") { continue }
@@ -14,7 +34,7 @@ pub fn load(folder: Path) -> Project {
     }
   }
 
-  Project { files }
+  Project.new(files, libraries)
 }
 
 // Leaves out hidden folders and virtual environments.
@@ -51,12 +71,53 @@ fn file_name(path: Str) -> Str {
   name else whole
 }
 
-// Every file that isn't part of a package, in order of their paths.
+// Every file that isn't part of a package or a library, in order of their paths.
 pub fn Project.scripts(self) -> List<Text> {
   @files.keys().filter(path => not @is_in_package(path)).sorted()
 }
 
 fn Project.is_in_package(self, path: Str) -> Bool {
   folder = folder_of(path)
-  not folder.is_empty() and (@files.has("{folder}/__init__.py") or @is_in_package(folder))
+  if folder.is_empty() { return false }
+  @files.has("{folder}/__init__.py") or @libraries.has(folder) or @is_in_package(folder)
+}
+
+pub fn Project.has_folder(self, folder: Str) -> Bool { folder.is_empty() or @folders.has(folder) }
+
+fn join(folder: Str, name: Str) -> Text {
+  if folder.is_empty() { name } else { "{folder}/{name}" }
+}
+
+// Looks for a module in Python's order: a package, a file, and then a plain folder.
+pub fn Project.find_in(self, folder: Str, name: Str) -> Location? {
+  path = join(folder, name)
+  if @files.has("{path}.py") and not @files.has("{path}/__init__.py") {
+    return Location { file: "{path}.py", package: none }
+  }
+
+  if @folders.has(path) { @package_at(path) } else { none }
+}
+
+fn Project.package_at(self, folder: Str) -> Location {
+  file = join(folder, "__init__.py")
+  Location { file: if @files.has(file) { file } else { none }, package: folder }
+}
+
+// Finds the first name of an absolute import.
+pub fn Project.find_top(self, script_folder: Str, name: Str) -> Location? {
+  var searched: List<Text> = [script_folder]
+  searched.extend(@libraries)
+  found = searched.filter_map(folder => @find_in(folder, name))
+  found.first_where(location => location.file is not none) else found.first()
+}
+
+// Finds the package that a relative import with this many dots starts from.
+pub fn Project.package_above(self, file: Str, level: Int) -> Location? {
+  var path = file
+  for _ in 0..level {
+    if path.is_empty() { return none }
+    path = folder_of(path)
+  }
+
+  @package_at(path)
 }

@@ -3,15 +3,17 @@ import printf
 import unicode
 import ./projects { Project }
 import ./surveys { Row, Survey }
-import ./verdicts { Cause, Fault }
+import ./verdicts { Cause, Fault, Finding, Place }
 
 pub fn write(survey: Survey, project: Project) -> Text {
-  var report = grid(survey)
-  for row in survey.rows {
-    for line in explain(row, project) { report.add("{printf.replace_control_chars(line)}\n") }
+  var lines = survey.rows.flat_map(row => explain(row, project))
+  if not survey.unchecked.is_empty() {
+    lines.push("")
+    lines.push("Not checked, as they aren't in the folder, the standard library or the table:")
+    lines.push("  {survey.unchecked.join(", ")}")
   }
 
-  report
+  grid(survey) + lines.map(line => "{printf.replace_control_chars(line)}\n").join("")
 }
 
 fn grid(survey: Survey) -> Text {
@@ -34,29 +36,51 @@ fn grid_line(first: Str, cells: [Text], last: Str) -> List<Text> {
   line
 }
 
+type Impact { images: List<Text> = [], through: List<Place> }
+
 // Each fault is listed once, with all the images that it affects.
 fn explain(row: Row, project: Project) -> List<Text> {
-  var affected = Map<Fault, List<Text>>()
+  var impacts = Map<Fault, Impact>()
   for cell in row.cells {
     for finding in cell.findings {
-      affected.get_or_insert(finding.fault, []).push_unique(cell.image.name)
+      edit impact =
+        impacts.get_or_insert_by(finding.fault, () => Impact { through: crossings(finding) })
+      impact.images.push_unique(cell.image.name)
     }
   }
 
-  if affected.is_empty() { return [] }
+  if impacts.is_empty() { return [] }
   var lines: List<Text> = ["", row.script]
-  for fault in affected.keys().sorted_by(fault => (fault.place.file[..], fault.place.line)) {
-    lines.push("  {fault.place.file}:{fault.place.line}: {describe(fault.cause)}")
+  for fault in impacts.keys().sorted_by(
+    fault => (fault.place.file != row.script, fault.place.file[..], fault.place.line)
+  ) {
+    lines.push("  {fault.place}: {describe(fault.cause)}")
     source = project.files[fault.place.file].lines.get(fault.place.line - 1)
     if source is some(text) and not text.is_blank() {
       lines.push("      | {text.trim().replace("\t", " ")}")
     }
 
+    impact = impacts[fault]
+    if not impact.through.is_empty() {
+      lines.push("      reached through {impact.through.map(place => "{place}").join(", ")}")
+    }
+
     outcome = if fault.cause is :unreadable(_) { "unknown" } else { "fails" }
-    lines.push("      {outcome} on {affected[fault].join(", ")}")
+    lines.push("      {outcome} on {impact.images.join(", ")}")
   }
 
   lines
+}
+
+// The lines at which the route to a fault leaves one file for another.
+fn crossings(finding: Finding) -> List<Place> {
+  places = finding.route.map(link => link.place) + [finding.fault.place]
+  var found = List<Place>()
+  for at in 1..places.size {
+    if places[at - 1].file != places[at].file { found.push(places[at - 1]) }
+  }
+
+  found
 }
 
 fn describe(cause: Cause) -> Text {

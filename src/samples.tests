@@ -30,12 +30,12 @@ pub fn outcome_of(files: [(Str, Str)]) -> Text {
   known = features.parse(table_csv)
   var parsed = Map<Text, Parsed>()
   for (path, source) in files { parsed[path] = Parser.parse(source) }
-  project = Project { files: parsed }
+  project = Project.new(parsed, [])
 
   var failing = List<Text>(), places = List<Text>()
   for minor in u8(7)..=12 {
     version = Version { major: 3, minor }
-    findings = checker.check(project, [copy files[0].0], known, version)[0]
+    findings = checker.check(project, [copy files[0].0], known, version).findings[0]
     match verdicts.verdict(findings) {
       :runs => {}
       :breaks => failing.push("{version}")

@@ -63,6 +63,6 @@ fn Checker.run_in_new_scope(edit self, body: BlockId, is_class: Bool) {
 fn Checker.run_loop(edit self, body: BlockId, binds: [Text]) {
   @loosen(binds)
   start = @save(binds)
-  @run_block(body)
+  @run_in_doubt(body)
   @converge(binds, [start, Ending { ..@save(binds), is_live: true }])
 }

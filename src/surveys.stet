@@ -8,20 +8,22 @@ import ./versions { Version }
 
 pub data Cell { image: Image, findings: List<Finding> }
 pub data Row { script: Text, cells: List<Cell> }
-pub data Survey { images: List<Image>, rows: List<Row> }
+pub data Survey { images: List<Image>, rows: List<Row>, unchecked: List<Text> }
 
 pub fn run(project: Project, scripts: [Text], known: Table, images: [Image]) -> Survey {
   var rows = scripts.map(script => Row { script, cells: [] })
-  var by_version = Map<Version, List<List<Finding>>>()
+  var by_version = Map<Version, checker.Checked>(), unchecked = Set<Text>()
   for image in images {
     if not by_version.has(image.python) {
       by_version[image.python] = checker.check(project, scripts, known, image.python)
     }
 
-    for at, findings in by_version[image.python] { rows[at].cells.push(Cell { image, findings }) }
+    checked = by_version[image.python]
+    unchecked.add_all(checked.unchecked)
+    for at, findings in checked.findings { rows[at].cells.push(Cell { image, findings }) }
   }
 
-  Survey { images, rows }
+  Survey { images, rows, unchecked: unchecked.keys().sorted() }
 }
 
 pub fn Cell.runs(self) -> Bool { verdicts.verdict(@findings) == :runs }

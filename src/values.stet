@@ -3,7 +3,7 @@ import ./outlines { Comparison, Constant }
 import ./versions { Version }
 
 // Something whose use may count against a script.
-pub type Reference = library(path: Text)
+pub type Reference = library(path: Text) | module(Size)
 
 pub type Shape =
   | constant(Constant)
@@ -22,6 +22,8 @@ pub data Value { shape: Shape, basis: Basis = :written }
 pub fn unknown() -> Value { Value { shape: :one_of([]) } }
 
 pub fn library(path: Str) -> Value { Value { shape: :reference(:library(path)) } }
+
+pub fn module(index: Size) -> Value { Value { shape: :reference(:module(index)) } }
 
 pub fn boolean(is_true: Bool, basis: Basis) -> Value {
   Value { shape: :constant(:truth(is_true)), basis }

@@ -5,6 +5,10 @@ import ./versions { Version }
 
 pub data Place { file: Text, line: Int }
 
+pub Place is Shown {
+  fn text(self) -> Text { "{@file}:{@line}" }
+}
+
 pub type Cause =
   | lacks(Feature, Absence)
   | undefined(name: Text)    // A version check or a fallback skipped the code that binds it.
