@@ -29,6 +29,7 @@ fn Checker.run_in_doubt(edit self, block: BlockId) {
 
 // The version has chosen these names' values, so a test of one of them is a version check too.
 fn Checker.settle(edit self, binds: [Text]) {
+  @frame().has_version_check = true
   for name in binds {
     if @scope().names.get(name) is some(value) {
       @set(name, @chosen(value))

@@ -6,7 +6,8 @@ part branches, expressions, fallbacks, functions, imports, scopes, statements
 
 import ./features { Feature, Table }
 import ./outlines {
-  Attempt, BlockId, Branch, Call, ExprId, FunctionId, Handler, Import, Outline, Statement, Target,
+  Attempt, BlockId, Branch, Call, ExprId, Function, FunctionId, Import, Outline, Parameter,
+  Statement, Target,
 }
 import ./projects { Location, Project }
 import ./values { Basis, Reference, Value, library, unknown }
@@ -37,6 +38,7 @@ type Summary {
   errors: Set<Text> = Set(),  // What its faults raise, as far as the first that's sure to be hit.
   is_doomed: Bool = false,    // One of them is sure to be hit.
   hazards: Hazards = Hazards {},
+  result: Value = unknown(),
 }
 
 // A body that's being walked.
@@ -50,6 +52,8 @@ type Frame {
   hazards: Hazards = Hazards {},
   errors: Set<Text> = Set(),
   is_doomed: Bool = false,
+  returned: List<Value> = [],
+  has_version_check: Bool = false,
 }
 
 pub data Checked {
@@ -71,13 +75,17 @@ fn Checker.frame(self) -> edit Frame { @frames[@frames.size - 1] }
 
 fn Checker.module(self) -> edit Module { @modules[@frames[@frames.size - 1].module] }
 
-fn Checker.file(self) -> Str {
-  @module().loading.location.file else panic("only a module with a file is walked")
+fn Checker.file(self) -> Str { @file_of(@frame().module) }
+
+fn Checker.file_of(self, module: Size) -> Str {
+  @modules[module].loading.location.file else panic("only a module with a file is walked")
 }
 
-fn Checker.outline(self) -> read Outline {
+fn Checker.outline(self) -> read Outline { @outline_of(@frame().module) }
+
+fn Checker.outline_of(self, module: Size) -> read Outline {
   :understood(outline) =
-    @project.files[@file()].content else panic("only a file that was understood is walked")
+    @project.files[@file_of(module)].content else panic("only a file that was understood is walked")
   outline
 }
 

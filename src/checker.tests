@@ -273,3 +273,59 @@ test "an imported file's main block doesn't run" {
   expect with_helper("import b", "if __name__ == '__main__': import imp") == "ok"
   expect outcome("if __name__ == '__main__': import imp") == "3.12 at 1"
 }
+
+const new_way =
+  "import math, sys\ndef new(): return math.isqrt(4)\nNEW = sys.version_info >= (3, 8)\n"
+
+test "a guard around a call guards the function" {
+  code = each(
+    "if NEW: new()",
+    "def main():\n  if NEW: new()\nmain()",
+    "root = new if NEW else None",
+    "try: new()\nexcept AttributeError: pass",
+    "class A:\n  def _new(self): new()\n  def run(self):\n    if NEW: self._new()",
+    "def run(is_new):\n  if is_new: new()\nrun(NEW)",
+  )
+  expect outcome(new_way + code) == "ok"
+}
+
+test "a function counts if any way of calling it is unguarded" {
+  code = each(
+    "",
+    "if NEW: new()\nnew()",
+    "try: new()\nexcept AttributeError: pass\nnew()",
+    "try: atexit.register(new)\nexcept AttributeError: pass",
+    "def steps(): yield new()\ntry: s = steps()\nexcept AttributeError: pass",
+    "def ping(): pong()\ndef pong(): ping(); new()\nping()",
+    "@command\ndef run(): new()\nif NEW: run()",
+    "class A:\n  def _new(self): new()\n  def run(self): self._new()",
+    "def outer():\n  if a:\n    def one(): two()\n    def two(): new()\n    return one\nouter()",
+    "def run():\n  if ON: new()\nON = NEW\nrun()\nON = a\nrun()\nON = NEW",
+    "def run(is_new=NEW):\n  if is_new: new()\nrun(*a)",
+  )
+  expect outcome(new_way + code) == "3.7 at 2"
+}
+
+test "a version check may be a function" {
+  expect may_hold("def new(): return v >= (3, 11)\nif new()") == "3.11 3.12"
+  expect may_hold("def new():\n  if v >= (3, 11): return True\n  return False\nif new()")
+    == "3.11 3.12"
+  at_least = "def at_least(major, minor=12): return v >= (major, minor)\n"
+  expect may_hold(at_least + "if at_least(3, 11)") == "3.11 3.12"
+  expect may_hold(at_least + "if at_least(major=3)") == "3.12"
+}
+
+test "a helper's functions count against its importer, unless the helper guards them" {
+  expect with_helper("import b", new_way) == "3.7 at b.py:2"
+  expect with_helper("import b", new_way + "if NEW: new()") == "ok"
+  expect with_helper("import b\nb.new()", new_way + "if NEW: new()") == "3.7 at b.py:2"
+}
+
+test "a chain of calls deeper than is followed still counts" {
+  var source = "def f0(): import imp\n"
+  for depth in 1..=300 {
+    source.add("def f{depth}(): f{depth - 1}(); f{depth - 1}()\n")
+  }
+
+  expect outcome(source + "f300()") == "3.12 at 1"
+}

@@ -11,8 +11,9 @@ fn Checker.evaluate_parts(edit self, ids: [ExprId]) -> Value {
 fn Checker.evaluate(edit self, id: ExprId) -> Value {
   match copy @outline().expressions[id] {
     :constant(constant) => Value { shape: :constant(constant) }
-    :variable(line, name) => @read_variable(line, name)
-    :attribute(line, owner, member) => @read_attribute(line, @evaluate(owner), member)
+    :variable(line, name) => @let_escape(line, @read_variable(line, name))
+    :attribute(line, owner, member) =>
+      @let_escape(line, @read_attribute(line, @evaluate(owner), member))
     :call(call) => @run_call(call)
     :index(line, owner, key) => @read_item(line, @evaluate(owner), @evaluate(key))
     :slice(owner, start, end) => @evaluate(owner).slice(start, end) else unknown()
@@ -71,6 +72,7 @@ fn Checker.read_attribute(edit self, line: Int, owner: Value, member: Str) -> Va
     _ = @need(line, :method(member), "AttributeError")
   }
 
+  if @is_private_method(member) { @leave_for_later(line, @private_method(member)) }
   if owner.is_chosen_none() and not member.starts_with("__") {
     @raise(line, :left_none(member), "AttributeError")
   }
@@ -88,6 +90,7 @@ fn Checker.read_attribute(edit self, line: Int, owner: Value, member: Str) -> Va
 fn Checker.read_member(edit self, line: Int, owner: Reference, member: Str) -> Value {
   match owner {
     :module(module) => @read_local(line, module, member, "AttributeError")
+    :function(_) => unknown()
     :library(parent) => {
       path = member_path(parent, member)
       _ = @need(line, @feature_at(path), "AttributeError")

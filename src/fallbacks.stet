@@ -62,7 +62,7 @@ fn Checker.record(edit self, step: Step, errors: [Text], is_certain: Bool) {
   edit frame = @frame()
   if frame.is_doomed { return }
   frame.errors.extend(errors)
-  frame.is_doomed = is_certain and frame.doubt == 0
+  frame.is_doomed = is_certain and frame.doubt == 0 and frame.returned.is_empty()
 }
 
 fn Checker.run_attempt(edit self, attempt: Attempt) {

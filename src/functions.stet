@@ -1,13 +1,24 @@
+// Functions and calls. A function counts wherever it's called or passed on, so a guard around the
+// call guards its body.
 part of checker
 
-// A function that has been defined. `node` stands for any call of it.
-type Closure { module: Size, function: FunctionId, scope: Size, node: Size }
+// Past this depth a call isn't followed at once, but its function still counts in full.
+const max_followed_calls = 200
+
+// A function that has been defined. `node` stands for a call of it from anywhere, at any time.
+type Closure {
+  module: Size,
+  function: FunctionId,
+  scope: Size,
+  presets: List<Value?>,
+  node: Size,
+  is_running: Bool = false,
+}
 
 fn Checker.define(edit self, id: FunctionId) {
   function = copy @outline().functions[id]
   _ = @evaluate_all(function.header)
-  _ = @evaluate_all(function.parameters.filter_map(parameter => parameter.preset))
-
+  presets = function.parameters.map(parameter => parameter.preset.map(preset => @evaluate(preset)))
   if not @frame().is_live { return }
 
   // A method can't see the names in its class's body.
@@ -17,42 +28,114 @@ fn Checker.define(edit self, id: FunctionId) {
   }
 
   node = @new_node()
-  @closures.push(Closure { module: @frame().module, function: id, scope, node })
-  @leave_for_later(function.line, node)
-  @bind(function.name, unknown())
+  @closures.push(Closure { module: @frame().module, function: id, scope, presets, node })
+  @bind(
+    function.name,
+    if function.is_decorated { unknown() } else { values.function(@closures.size - 1) },
+  )
+  if not @has_visible_callers(function) {
+    @leave_for_later(function.line, node)
+  } else if @scope().is_class {
+    link = Link { place: @place(function.line), to: node }
+    uses = @private_method(function.name)
+    @nodes[uses].links.push(link)
+  }
+}
+
+// Any other function may be called by a framework, by its name in a string or from another file,
+// so it counts wherever it's defined.
+fn Checker.has_visible_callers(self, function: Function) -> Bool {
+  if function.is_decorated { return false }
+  if not @scope().is_class { return @outline().mentioned_names.has(function.name) }
+  @is_private_method(function.name) and @outline().mentioned_attributes.has(function.name)
+}
+
+fn Checker.is_private_method(self, name: Str) -> Bool {
+  name.starts_with("_") and not name.ends_with("__") and @outline().method_names.has(name)
+}
+
+// Returns the node that stands for all of this file's methods with the name.
+fn Checker.private_method(edit self, name: Str) -> Size {
+  if @module().private_methods.get(name) is some(known_node) { return known_node }
+  node = @new_node()
+  @module().private_methods[name] = node
+  node
+}
+
+// A function that's stored or passed on may be called after any try around this line has ended.
+fn Checker.let_escape(edit self, line: Int, value: Value) -> Value {
+  for reference in value.references() {
+    if reference is :function(closure) { @leave_for_later(line, @closures[closure].node) }
+  }
+
+  value
 }
 
 // This comes last, when the names that the functions use have their final values.
 fn Checker.walk_closures(edit self) {
   while @walked_closures < @closures.size {
-    closure = @closures[@walked_closures]
+    closure = copy @closures[@walked_closures]
+    summary = @walk_function(@walked_closures, closure.presets.map(_ => unknown()))
+    place = Place { file: @file_of(closure.module), line: @function_of(closure).line }
+    @fill_with(closure.node, place, summary.body)
     @walked_closures += 1
-    scope = @new_scope(closure.scope)
-    body = @new_body()
-    @frames.push(Frame { module: closure.module, scope, body })
-    function = copy @outline().functions[closure.function]
-    for parameter in function.parameters { @set(parameter.name, unknown()) }
-    @run_block(function.body)
-    @fill_with(closure.node, @place(function.line), body)
-    _ = @finish_frame()
   }
 }
 
+fn Checker.function_of(self, closure: Closure) -> read Function {
+  @outline_of(closure.module).functions[closure.function]
+}
+
+fn Checker.walk_function(edit self, index: Size, arguments: [Value]) -> Summary {
+  closure = copy @closures[index]
+  key = (index, copy arguments)
+  if @scopes[closure.scope].calls.get(key) is some(earlier) { return earlier }
+
+  function = copy @function_of(closure)
+  scope = @new_scope(closure.scope)
+  body = @new_body()
+  @frames.push(Frame { module: closure.module, scope, body })
+  for at, parameter in function.parameters { @set(parameter.name, arguments[at]) }
+  @closures[index].is_running = true
+  @run_block(function.body)
+  @closures[index].is_running = false
+  result = @returned_value()
+  summary = Summary { ..@finish_frame(), result }
+  @scopes[closure.scope].calls[key] = summary
+  summary
+}
+
+fn Checker.returned_value(self) -> Value {
+  var returned = copy @frame().returned
+  if @frame().is_live { returned.push(Value { shape: :constant(:nothing) }) }
+  var result = returned.pop() else return unknown()
+  for value in returned { result = values.join(result, value) }
+  if @frame().has_version_check { @chosen(result) } else { result }
+}
+
+type Arguments { positional: List<Value>, named: List<Value> }
+
 fn Checker.run_call(edit self, call: Call) -> Value {
   var receiver = unknown(), method = "", callee = unknown()
-  if copy @outline().expressions[call.callee] is :attribute(line, owner, member) {
-    receiver = @evaluate(owner)
-    method = member
-    callee = @read_attribute(line, receiver, member)
-  } else {
-    callee = @evaluate(call.callee)
+  match copy @outline().expressions[call.callee] {
+    :variable(line, name) => callee = @read_variable(line, name)
+    :attribute(line, owner, member) => {
+      receiver = @evaluate(owner)
+      method = member
+      callee = @read_attribute(line, receiver, member)
+    }
+    else => callee = @evaluate(call.callee)
   }
 
-  arguments = @evaluate_all(call.arguments)
-  _ = @evaluate_all(call.keywords.map(keyword => keyword.value))
+  positional = @evaluate_all(call.arguments)
+  arguments = Arguments {
+    positional,
+    named: call.keywords.map(keyword => @evaluate(keyword.value)),
+  }
+
   if callee.is_chosen_none() { @raise(call.line, :left_none("a function"), "TypeError") }
   if callee.shape is :reference(reference) { return @call(call, reference, arguments) }
-  var result = receiver.call_method(method, arguments) else unknown()
+  var result = receiver.call_method(method, arguments.positional) else unknown()
   for reference in callee.references() {
     result = values.join(result, @perhaps(checker => checker.call(call, reference, arguments)))
   }
@@ -60,14 +143,47 @@ fn Checker.run_call(edit self, call: Call) -> Value {
   result
 }
 
-fn Checker.call(edit self, call: Call, callee: Reference, arguments: [Value]) -> Value {
-  :library(path) = callee else return unknown()
+fn Checker.call(edit self, call: Call, callee: Reference, arguments: Arguments) -> Value {
+  match callee {
+    :library(path) => @call_library(call, path, arguments.positional)
+    :function(closure) => @call_function(call, closure, arguments)
+    :module(_) => unknown()
+  }
+}
+
+fn Checker.call_function(edit self, call: Call, index: Size, arguments: Arguments) -> Value {
+  closure = copy @closures[index]
+  function = @function_of(closure)
+  if function.is_lazy or closure.is_running or @frames.size > max_followed_calls {
+    @leave_for_later(call.line, closure.node)
+    return unknown()
+  }
+
+  var passed = List<Value>()
+  for at, parameter in function.parameters {
+    given = argument_for(parameter, at, call, arguments) else closure.presets[at] else unknown()
+    passed.push(given.as_argument())
+  }
+
+  summary = @walk_function(index, passed)
+  @enter(call.line, summary)
+  summary.result
+}
+
+// Returns none if the call leaves the parameter to its default.
+fn argument_for(parameter: Parameter, at: Int, call: Call, arguments: Arguments) -> Value? {
+  if call.is_starred { return unknown() }
+  if parameter.is_positional and at < arguments.positional.size { return arguments.positional[at] }
+  arguments.named[try call.keywords.find_where(keyword => keyword.name == parameter.name)]
+}
+
+fn Checker.call_library(edit self, call: Call, path: Str, arguments: [Value]) -> Value {
   for keyword in call.keywords {
     _ = @need(keyword.line, :argument(path, keyword.name), "TypeError")
   }
 
   // An instance has its class's attributes, as in pathlib.Path(".").walk.
-  if last_name(path).get(0) is some('A'..='Z') { return Value { shape: :one_of([callee]) } }
+  if last_name(path).get(0) is some('A'..='Z') { return Value { shape: :one_of([:library(path)]) } }
   values.call_library(path, arguments, @version) else unknown()
 }
 

@@ -16,6 +16,7 @@ type Module {
   scope: Size,
   summary: Summary,
   starred: List<Text> = [],  // The libraries that it has imported everything from.
+  private_methods: Map<Text, Size> = Map(),
 }
 
 // Returns the script's node in the graph.

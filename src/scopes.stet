@@ -1,7 +1,13 @@
 // Names, and how their values come together where paths through the code meet.
 part of checker
 
-type Scope { names: Map<Text, Value> = Map(), parent: Size?, is_class: Bool = false }
+type Scope {
+  names: Map<Text, Value> = Map(),
+  parent: Size?,
+  is_class: Bool = false,
+  // The walks of functions that were defined here, which are good until one of the names changes.
+  calls: Map<(Size, List<Value>), Summary> = Map(),
+}
 
 // Where one way through a statement ended, with the values of the names that the statement binds.
 type Ending { is_live: Bool, values: List<Value?> }
@@ -33,6 +39,7 @@ fn Checker.bind(edit self, name: Str, value: Value) {
 }
 
 fn Checker.set(edit self, name: Str, value: Value?) {
+  if not @scope().calls.is_empty() { @scope().calls = Map() }
   if value is some(bound) {
     @scope().names[name] = bound
   } else {

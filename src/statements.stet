@@ -25,7 +25,8 @@ fn Checker.run(edit self, statement: Statement) {
       @bind(name, unknown())
     }
     :give(id) => {
-      _ = @evaluate(id)
+      value = @evaluate(id)
+      if @frame().is_live { @frame().returned.push(value) }
       @frame().is_live = false
     }
     :throw(_, error, id) => {

@@ -3,7 +3,7 @@ import ./outlines { Comparison, Constant }
 import ./versions { Version }
 
 // Something whose use may count against a script.
-pub type Reference = library(path: Text) | module(Size)
+pub type Reference = library(path: Text) | module(Size) | function(Size)
 
 pub type Shape =
   | constant(Constant)
@@ -24,6 +24,8 @@ pub fn unknown() -> Value { Value { shape: :one_of([]) } }
 pub fn library(path: Str) -> Value { Value { shape: :reference(:library(path)) } }
 
 pub fn module(index: Size) -> Value { Value { shape: :reference(:module(index)) } }
+
+pub fn function(index: Size) -> Value { Value { shape: :reference(:function(index)) } }
 
 pub fn boolean(is_true: Bool, basis: Basis) -> Value {
   Value { shape: :constant(:truth(is_true)), basis }
@@ -60,8 +62,18 @@ pub fn Value.loosened(self) -> Value {
   }
 }
 
+// Keeps only what a version check could use, since a function is walked again for each new list of
+// arguments. A function that's passed has escaped, so it counts already.
+pub fn Value.as_argument(self) -> Value {
+  match @shape {
+    :constant(:number(_)) | :tuple(_) | :reference(:library(_) | :module(_)) => self
+    :constant(_) | :truthy(_) if @basis != :written => self
+    else => unknown()
+  }
+}
+
 // A value that may be either of these.
-pub fn join(a: Value, b: Value) -> Value {
+pub fn join(take a: Value, b: Value) -> Value {
   if a.shape == b.shape {
     return if Int(a.basis) < Int(b.basis) { a } else { b }
   }
