@@ -1,11 +1,27 @@
 // Version checks. Where the version decides a condition, only the side that it chooses is walked.
 part of checker
 
-fn Checker.run_branch(edit self, branch: Branch) {
+// Returns the block that the version skipped, if it did.
+fn Checker.run_branch(edit self, branch: Branch) -> BlockId? {
   condition = @evaluate(branch.condition)
-  is_taken = condition.decision() else return @run_any(branch.binds, [branch.yes, branch.no])
-  @run_block(if is_taken { branch.yes } else { branch.no })
-  if condition.basis == :version { @settle(branch.binds) }
+  if not @frame().is_live { return none }
+  is_taken = condition.decision() else {
+    @run_any(branch.binds, [branch.yes, branch.no])
+    return none
+  }
+
+  (taken, skipped) = if is_taken { (branch.yes, branch.no) } else { (branch.no, branch.yes) }
+  mark = @mark()
+  @run_block(taken)
+  if condition.basis != :version { return none }
+  @settle(branch.binds)
+
+  // If both sides raise, the version only chose how to report something else.
+  last = @last_statement(skipped)
+  also_raises =
+    last is some(:rethrow) or (last is some(:throw(_, error, _)) and error != "SystemExit")
+  if not also_raises { @blame_surrender(mark) }
+  skipped
 }
 
 // Walks each block from the same start, since any one of them may be the one that runs.
@@ -66,7 +82,9 @@ fn Checker.short_circuit(edit self, left: ExprId, right: ExprId, stops_at: Bool)
   first = @evaluate(left)
   if first.decision() == stops_at { return first }
   if first.decision() is not none {
+    mark = @mark()
     rest = @evaluate(right)
+    if first.basis == :version { @blame_surrender(mark) }
     if rest.decision() is none { return rest }
     return Value { ..rest, basis: values.firmer(first.basis, rest.basis) }
   }

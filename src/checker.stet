@@ -2,7 +2,7 @@
 //
 // It walks the code in the order that Python would run it, and keeps what it can tell of each
 // name's value. Where it can't tell which way the code goes, it walks every way.
-part branches, expressions, fallbacks, functions, imports, scopes, statements
+part branches, exits, expressions, fallbacks, functions, imports, scopes, statements
 
 import ./features { Feature, Table }
 import ./outlines {
@@ -39,6 +39,8 @@ type Summary {
   is_doomed: Bool = false,    // One of them is sure to be hit.
   hazards: Hazards = Hazards {},
   result: Value = unknown(),
+  halt: Halt? = none,
+  has_version_check: Bool = false,
 }
 
 // A body that's being walked.
@@ -53,6 +55,8 @@ type Frame {
   errors: Set<Text> = Set(),
   is_doomed: Bool = false,
   returned: List<Value> = [],
+  exits: List<Exit> = [],
+  work: Int = 0,  // How many calls it has made, apart from apologies.
   has_version_check: Bool = false,
 }
 
@@ -110,12 +114,14 @@ fn Checker.finish_frame(edit self) -> Summary {
     errors: frame.errors,
     is_doomed: frame.is_doomed,
     hazards: frame.hazards,
+    has_version_check: frame.has_version_check,
   }
 }
 
 // Runs another body from this line.
 fn Checker.enter(edit self, line: Int, summary: Summary) {
   if not @frame().is_live { return }
+  if summary.has_version_check { @frame().has_version_check = true }
   @frame().hazards.by_version.add_all(summary.hazards.by_version)
   @frame().hazards.otherwise.add_all(summary.hazards.otherwise)
   link = Link { place: @place(line), to: summary.body.now }

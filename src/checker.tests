@@ -329,3 +329,48 @@ test "a chain of calls deeper than is followed still counts" {
 
   expect outcome(source + "f300()") == "3.12 at 1"
 }
+
+test "a script that turns a version away doesn't run on it" {
+  (code, lines) = each(
+    ("if not NEW: sys.exit('too old')", "4"),
+    ("if not NEW: print('too old'); sys.exit()", "4"),
+    ("if not NEW: notify(); exit(-1)", "4"),
+    ("if not NEW: raise RuntimeError", "4"),
+    ("if not NEW: notify(); raise SystemExit('%s is too old' % a)", "4"),
+    ("assert NEW", "4"),
+    ("NEW or sys.exit(1)", "4"),
+    ("def die(why): notify(); sys.exit(why)\nif not NEW: die('too old')", "5"),
+    ("def need(least):\n  if sys.version_info < least: sys.exit(1)\nneed((3, 8))", "5"),
+    ("def check():\n  if NEW: return\n  sys.exit(1)\nif a: check()", "2 6"),
+    ("def main():\n  if not NEW: return 1\n  new()\nsys.exit(main())", "7"),
+    ("if NEW: sys.exit(new())\nsys.exit('too old')", "5"),
+  )
+  expect outcome("{new_way}{code}\nnew()") == "3.7 at {lines}"
+}
+
+test "an exit that isn't a refusal doesn't count" {
+  code = each(
+    "if NEW: sys.exit(new())",
+    "if NEW: new(); sys.exit(0)",
+    "def main(): new(); sys.exit()\nif NEW: main()",
+    "if NEW:\n  if not new(): sys.exit(1)",
+    "if a:\n  if NEW: raise A(new())\n  else: raise A",
+    "try: assert NEW; new()\nexcept AssertionError: pass",
+    "try:\n  if not NEW: raise ImportError\n  new()\nexcept ImportError: pass",
+  )
+  expect outcome(new_way + code) == "ok"
+}
+
+test "a handler that gives up is no fallback" {
+  handler =
+    each("raise", "sys.exit('too old')", "print('too old'); sys.exit()", "raise A from None")
+  expect outcome(attempt("from math import isqrt", "ImportError", handler)) == "3.7 at 2"
+  emptied = attempt("from math import isqrt", "ImportError", "isqrt = None")
+  expect outcome(emptied + "if not isqrt: sys.exit(1)") == "3.7 at 4"
+}
+
+test "a helper that gives up can still be guarded by its importer" {
+  helper = attempt("math.isqrt", "AttributeError", "raise ImportError")
+  expect with_helper("import b", helper) == "3.7 at b.py:2"
+  expect with_helper(attempt("import b", "ImportError", "pass"), helper) == "ok"
+}

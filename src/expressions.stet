@@ -41,7 +41,8 @@ fn Checker.evaluate(edit self, id: ExprId) -> Value {
       @bind(name, values.join(value, @look_up(name) else unknown()))
       value
     }
-    :formatted(parts) | :other(parts) => @evaluate_parts(parts)
+    :formatted(parts) => Value { ..@evaluate_parts(parts), shape: :some_text }
+    :other(parts) => @evaluate_parts(parts)
   }
 }
 

@@ -13,7 +13,7 @@ type Guard { attempt: Attempt, scope: Size, catches: List<Catch> = [] }
 type Step = fault(Fault) | link(Link)
 
 // What a handler caught, and the state that the handler starts from.
-type Catch { handler: Size, step: Step, start: Ending }
+type Catch { handler: Size, step: Step, error: Text, start: Ending }
 
 // The errors that some code could raise.
 type Hazards {
@@ -43,13 +43,13 @@ fn Checker.throw(edit self, step: Step, errors: [Text], is_certain: Bool) {
   if not @frame().is_live { return }
   catchers = errors.filter_map(error => @catcher(error))
   if errors.is_empty() or catchers.size < errors.size { return @record(step, errors, is_certain) }
-  for (depth, handler) in catchers {
+  for at, (depth, handler) in catchers {
     guard = @frame().guards[depth]
     start = @save_in(guard.scope, guard.attempt.binds)
-    @frame().guards[depth].catches.push(Catch { handler, step, start })
+    @frame().guards[depth].catches.push(Catch { handler, step, error: errors[at], start })
   }
 
-  if is_certain { @frame().is_live = false }
+  if is_certain and catchers.last() is some((depth, _)) { @end_path(:caught(depth)) }
 }
 
 fn Checker.record(edit self, step: Step, errors: [Text], is_certain: Bool) {
@@ -68,35 +68,64 @@ fn Checker.record(edit self, step: Step, errors: [Text], is_certain: Bool) {
 fn Checker.run_attempt(edit self, attempt: Attempt) {
   binds = attempt.binds
   before = @save(binds)
-  outer = replace(edit @frame().hazards, Hazards {})
-  guard = Guard { attempt, scope: @frame().scope }
-  @frame().guards.push(guard)
   @frame().doubt += 1
-  @run_block(attempt.body)
-  catches = (@frame().guards.pop() else panic("the guard was pushed above")).catches
-  hazards = replace(edit @frame().hazards, outer)
-  @frame().hazards.add_uncaught(hazards, attempt)
-
+  (catches, hazards) = @run_guarded(attempt)
   interrupted: List<Ending> = [before, Ending { ..@save(binds), is_live: true }]
   @run_block(attempt.otherwise)
-  var endings: List<Ending> = [@save(binds)]
+
+  var endings: List<Ending> = [@save(binds)], unhandled = List<Catch>()
   for at, handler in attempt.handlers {
+    own = catches.filter(caught => caught.handler == at)
     if is_only_a_fallback(attempt, at, hazards) {
-      @converge(binds, catches.filter(caught => caught.handler == at).map(caught => caught.start))
+      @converge(binds, own.map(caught => caught.start))
     } else {
       @converge(binds, interrupted)
       @loosen(binds)
     }
 
     if not @frame().is_live { continue }
-    @run_block(handler.body)
+    unhandled.extend(@run_handler(handler.body, own))
     endings.push(@save(binds))
   }
 
   @frame().doubt -= 1
   @converge(binds, endings)
   if hazards.by_version.any(error => attempt.handler_for(error) is not none) { @settle(binds) }
+  for caught in unhandled { @throw_again(caught) }
   @run_cleanup(attempt.cleanup)
+}
+
+// Walks a try statement's body, and returns what was caught and what might have been.
+fn Checker.run_guarded(edit self, attempt: Attempt) -> (List<Catch>, Hazards) {
+  outer = replace(edit @frame().hazards, Hazards {})
+  guard = Guard { attempt, scope: @frame().scope }
+  mark = @mark()
+  @frame().guards.push(guard)
+  @run_block(attempt.body)
+  catches = (@frame().guards.pop() else panic("the guard was pushed above")).catches
+  @forget_exits(mark, :caught(@frame().guards.size))
+  hazards = replace(edit @frame().hazards, outer)
+  @frame().hazards.add_uncaught(hazards, attempt)
+  (catches, hazards)
+}
+
+// A handler that gives up is no fallback, so this returns what it caught, with the error it raised.
+fn Checker.run_handler(edit self, body: BlockId, catches: [Catch]) -> List<Catch> {
+  mark = @mark()
+  @run_block(body)
+  match @surrender(mark) {
+    none => []
+    some(:rethrown) => catches
+    some(:failed(_, error)) => catches.map(caught => Catch { ..caught, error })
+    some(_) => catches.map(caught => Catch { ..caught, error: "SystemExit" })
+  }
+}
+
+fn Checker.throw_again(edit self, caught: Catch) {
+  is_live = replace(edit @frame().is_live, true)
+  @frame().hazards.by_version.add(caught.error)
+  @throw(caught.step, [caught.error], is_certain: not is_live)
+  @frame().is_live = is_live
 }
 
 // A fallback runs only on the versions that need it. Any other handler may run on all of them.

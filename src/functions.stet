@@ -100,7 +100,8 @@ fn Checker.walk_function(edit self, index: Size, arguments: [Value]) -> Summary 
   @run_block(function.body)
   @closures[index].is_running = false
   result = @returned_value()
-  summary = Summary { ..@finish_frame(), result }
+  halt = @halt()
+  summary = Summary { ..@finish_frame(), result, halt }
   @scopes[closure.scope].calls[key] = summary
   summary
 }
@@ -116,12 +117,15 @@ fn Checker.returned_value(self) -> Value {
 type Arguments { positional: List<Value>, named: List<Value> }
 
 fn Checker.run_call(edit self, call: Call) -> Value {
-  var receiver = unknown(), method = "", callee = unknown()
+  var receiver = unknown(), called = "", callee = unknown()
   match copy @outline().expressions[call.callee] {
-    :variable(line, name) => callee = @read_variable(line, name)
+    :variable(line, name) => {
+      called = name
+      callee = @read_variable(line, name)
+    }
     :attribute(line, owner, member) => {
       receiver = @evaluate(owner)
-      method = member
+      called = member
       callee = @read_attribute(line, receiver, member)
     }
     else => callee = @evaluate(call.callee)
@@ -133,9 +137,10 @@ fn Checker.run_call(edit self, call: Call) -> Value {
     named: call.keywords.map(keyword => @evaluate(keyword.value)),
   }
 
+  if not apologies.has(called) { @frame().work += 1 }
   if callee.is_chosen_none() { @raise(call.line, :left_none("a function"), "TypeError") }
   if callee.shape is :reference(reference) { return @call(call, reference, arguments) }
-  var result = receiver.call_method(method, arguments.positional) else unknown()
+  var result = receiver.call_method(called, arguments.positional) else unknown()
   for reference in callee.references() {
     result = values.join(result, @perhaps(checker => checker.call(call, reference, arguments)))
   }
@@ -167,6 +172,12 @@ fn Checker.call_function(edit self, call: Call, index: Size, arguments: Argument
 
   summary = @walk_function(index, passed)
   @enter(call.line, summary)
+  match summary.halt {
+    some(:failing(error)) => @end_path(:failed(call.line, error))
+    some(:finishing) => @end_path(:finished(call.line))
+    none => {}
+  }
+
   summary.result
 }
 
@@ -181,6 +192,8 @@ fn Checker.call_library(edit self, call: Call, path: Str, arguments: [Value]) ->
   for keyword in call.keywords {
     _ = @need(keyword.line, :argument(path, keyword.name), "TypeError")
   }
+
+  if exit_functions.any(name => name == path) { @quit(call.line, arguments.first() else unknown()) }
 
   // An instance has its class's attributes, as in pathlib.Path(".").walk.
   if last_name(path).get(0) is some('A'..='Z') { return Value { shape: :one_of([:library(path)]) } }

@@ -51,6 +51,10 @@ fn Checker.load(edit self, loading: Loading) -> Size {
     @set("__name__", Value { shape: values.text(name), basis: :fixed })
     for shared_name in copy @outline().shared_names { @set(shared_name, unknown()) }
     @run_block(@outline().top)
+
+    // This catches a refusal that's spelled in any other way.
+    is_refusal = @frame().has_version_check and @halt() is some(:failing(_))
+    if is_refusal and not @frame().is_doomed { @blame_surrender(Mark {}) }
   }
 
   @modules[module].summary = @finish_frame()

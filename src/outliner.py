@@ -266,6 +266,8 @@ class Outliner:
                 return self.chain(Expr.both if isinstance(node.op, ast.And) else Expr.either, self.exprs(node.values))
             case ast.UnaryOp(op=ast.Not()):
                 return self.add(Expr.negation(self.expr(node.operand)))
+            case ast.UnaryOp(op=ast.USub(), operand=ast.Constant(value=int(number))) if number < 2**63:
+                return self.add(Expr.constant(Constant.number(-number)))
             case ast.IfExp():
                 return self.add(Expr.choice(*self.exprs([node.test, node.body, node.orelse])))
             case ast.BinOp(op=ast.BitOr()) if kind := self.union_kind([node.left, node.right]):

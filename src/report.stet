@@ -89,6 +89,7 @@ fn describe(cause: Cause) -> Text {
     :lacks(feature, :removed_in(version)) => "{feature} was removed in {version}"
     :undefined(name) => "{name} is only defined on other versions"
     :left_none(member) => "{member} is read from a fallback of None"
+    :stops => "a version check stops the script here"
     :unreadable(reason) => "couldn't be read: {reason}"
   }
 }

@@ -1,13 +1,21 @@
 part of checker
 
 fn Checker.run_block(edit self, block: BlockId) {
+  // After "if NEW: return", the rest of the block is for the other versions.
+  var rest: Mark? = none
   for statement in copy @outline().blocks[block] {
-    if not @frame().is_live { return }
-    @run(statement)
+    if not @frame().is_live { break }
+    skipped = @run(statement)
+    if skipped is some(other) and @last_statement(other) is some(:give(_)) { rest = @mark() }
   }
+
+  if rest is some(mark) { @blame_surrender(mark) }
 }
 
-fn Checker.run(edit self, statement: Statement) {
+fn Checker.last_statement(self, block: BlockId) -> Statement? { @outline().blocks[block].last() }
+
+// Returns the block that the version skipped, if the statement is a version check.
+fn Checker.run(edit self, statement: Statement) -> BlockId? {
   match statement {
     :evaluate(id) => _ = @evaluate(id)
     :assign(targets, id) => {
@@ -15,7 +23,7 @@ fn Checker.run(edit self, statement: Statement) {
       for target in targets { @assign(target, value) }
     }
     :load(request) => @run_import(request)
-    :branch(branch) => @run_branch(branch)
+    :branch(branch) => return @run_branch(branch)
     :repeat(body, binds) => @run_loop(body, binds)
     :attempt(attempt) => @run_attempt(attempt)
     :define(function) => @define(function)
@@ -27,15 +35,19 @@ fn Checker.run(edit self, statement: Statement) {
     :give(id) => {
       value = @evaluate(id)
       if @frame().is_live { @frame().returned.push(value) }
-      @frame().is_live = false
+      @end_path(:returned)
     }
-    :throw(_, error, id) => {
+    :throw(line, "SystemExit", id) => @quit(line, @evaluate(id))
+    :throw(line, error, id) => {
       _ = @evaluate(id)
       @frame().hazards.otherwise.add(error)
-      @frame().is_live = false
+      @end_path(:failed(line, error))
     }
-    :jump | :rethrow => @frame().is_live = false
+    :jump => @end_path(:jumped)
+    :rethrow => @end_path(:rethrown)
   }
+
+  none
 }
 
 fn Checker.assign(edit self, target: Target, value: Value) {
@@ -64,6 +76,8 @@ fn Checker.run_in_new_scope(edit self, body: BlockId, is_class: Bool) {
 fn Checker.run_loop(edit self, body: BlockId, binds: [Text]) {
   @loosen(binds)
   start = @save(binds)
+  mark = @mark()
   @run_in_doubt(body)
+  @forget_exits(mark, :jumped)
   @converge(binds, [start, Ending { ..@save(binds), is_live: true }])
 }

@@ -9,7 +9,8 @@ pub type Shape =
   | constant(Constant)
   | tuple(List<Shape>)
   | truthy(Bool)  // All that's known is how an `if` would take it.
-  | undefined     // This version skipped the code that binds the name.
+  | some_text
+  | undefined  // This version skipped the code that binds the name.
   | reference(Reference)
   | one_of(List<Reference>)  // Any of these, or anything else.
 
@@ -49,7 +50,7 @@ pub fn Value.references(self) -> List<Reference> {
   match @shape {
     :reference(reference) => [reference]
     :one_of(references) => references
-    :constant(_) | :tuple(_) | :truthy(_) | :undefined => []
+    :constant(_) | :tuple(_) | :truthy(_) | :some_text | :undefined => []
   }
 }
 
@@ -68,6 +69,7 @@ pub fn Value.as_argument(self) -> Value {
   match @shape {
     :constant(:number(_)) | :tuple(_) | :reference(:library(_) | :module(_)) => self
     :constant(_) | :truthy(_) if @basis != :written => self
+    :constant(:text(_)) | :some_text => Value { shape: :some_text }
     else => unknown()
   }
 }
@@ -95,7 +97,16 @@ pub fn Value.decision(self) -> Bool? {
     :constant(:nothing) => false
     :tuple(items) => not items.is_empty()
     :reference(_) => true
-    :one_of(_) | :undefined => none
+    :one_of(_) | :some_text | :undefined => none
+  }
+}
+
+// sys.exit takes a message, or any number but 0, to mean an error.
+pub fn Value.is_error_status(self) -> Bool {
+  match @shape {
+    :constant(:number(status)) => status != 0
+    :constant(:text(_) | :truth(true)) | :some_text => true
+    else => false
   }
 }
 
@@ -153,6 +164,7 @@ pub fn Value.field(self, name: Str) -> Value? {
   @item(try ["major", "minor", "micro"].find_where(field => field == name))
 }
 
+// An index from the end gives none.
 pub fn Value.item(self, index: Int) -> Value? {
   match @shape {
     :tuple(items) => Value { ..self, shape: try items.get(index) }

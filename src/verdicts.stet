@@ -13,6 +13,7 @@ pub type Cause =
   | lacks(Feature, Absence)
   | undefined(name: Text)    // A version check or a fallback skipped the code that binds it.
   | left_none(member: Text)  // A fallback put None in place of a library, and that's used anyway.
+  | stops                    // The script refuses this version itself.
   | unreadable(reason: Text)
 
 pub data Fault { place: Place, cause: Cause }

@@ -1,0 +1,86 @@
+// Scripts that stop on purpose. One that says "Python 3.8 is needed" and exits hasn't run, however
+// politely it went.
+part of checker
+
+// How a path ended.
+type Exit =
+  | returned
+  | jumped
+  | caught(depth: Size)
+  | rethrown
+  | finished(line: Int)  // It exited, and not with a status that's known to be an error.
+  | failed(line: Int, error: Text)
+
+// How a function that never returns, such as die(), ends its caller's path.
+type Halt = finishing | failing(error: Text)
+
+// A point in a walk, to ask what has happened since.
+type Mark { exits: Size = 0, work: Int = 0 }
+
+const exit_functions: List<Text> = ["sys.exit", "exit", "quit", "os._exit"]
+
+// The last names of the calls that a script makes to apologize, which don't count as work.
+const apologies: List<Text> = [
+  "print", "write", "flush", "format", "input", "info", "warn", "warning", "error", "critical",
+  "exit", "quit", "_exit", "python_version",
+]
+
+fn Checker.mark(self) -> Mark { Mark { exits: @frame().exits.size, work: @frame().work } }
+
+fn Checker.end_path(edit self, exit: Exit) {
+  if not @frame().is_live { return }
+  @frame().exits.push(exit)
+  @frame().is_live = false
+}
+
+// Drops the exits since the mark that only led to the end of the statement that's just been walked.
+fn Checker.forget_exits(edit self, mark: Mark, exit: Exit) {
+  recent = @frame().exits.split_off(mark.exits)
+  @frame().exits.extend(recent.filter(other => other != exit))
+}
+
+fn Checker.quit(edit self, line: Int, status: Value) {
+  is_error = status.is_error_status()
+  if is_error and status.basis == :version { @throw_stop(line, "SystemExit") }
+  @end_path(if is_error { :failed(line, "SystemExit") } else { :finished(line) })
+}
+
+fn Checker.throw_stop(edit self, line: Int, error: Str) {
+  @frame().hazards.by_version.add(error)
+  @raise(line, :stops, error)
+}
+
+// Returns the last exit, if every path since the mark has given up. A clean exit is giving up only
+// if nothing was done but to apologize.
+fn Checker.surrender(self, mark: Mark) -> Exit? {
+  if @frame().is_live { return none }
+  exits = @frame().exits[mark.exits..]
+  is_idle = @frame().work == mark.work
+  gave_up =
+    exits.all(exit => exit is :failed(_, _) | :rethrown or (is_idle and exit is :finished(_)))
+  if gave_up { exits.last() } else { none }
+}
+
+// The version chose the code since the mark, so it's at fault if that code gave up.
+fn Checker.blame_surrender(edit self, mark: Mark) {
+  (line, error) = match @surrender(mark) {
+    some(:failed(at, raised)) => (at, raised)
+    some(:finished(at)) => (at, copy "SystemExit")
+    else => return
+  }
+
+  @frame().is_live = true
+  @throw_stop(line, error)
+  @frame().is_live = false
+}
+
+// Returns none if the function that's been walked may return.
+fn Checker.halt(self) -> Halt? {
+  if @frame().is_live or not @frame().returned.is_empty() { return none }
+  exits = @frame().exits
+  if exits.all(exit => exit is :failed(_, _)) and exits.last() is some(:failed(_, error)) {
+    return :failing(error)
+  }
+
+  :finishing
+}
