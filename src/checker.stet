@@ -2,7 +2,7 @@
 //
 // It walks the code in the order that Python would run it, and keeps what it can tell of each
 // name's value. Where it can't tell which way the code goes, it walks every way.
-part branches, exits, expressions, fallbacks, functions, imports, scopes, statements
+part branches, exits, expressions, fallbacks, functions, imports, probes, scopes, statements
 
 import ./features { Feature, Table }
 import ./outlines {

@@ -374,3 +374,28 @@ test "a helper that gives up can still be guarded by its importer" {
   expect with_helper("import b", helper) == "3.7 at b.py:2"
   expect with_helper(attempt("import b", "ImportError", "pass"), helper) == "ok"
 }
+
+test "asking whether a feature is there is a version check" {
+  (condition, expected) = each(
+    ("hasattr(time, 'clock')", "3.7"),
+    ("not hasattr(str, 'removeprefix')", "3.7 3.8"),
+    ("getattr(math, 'isqrt', None) is None", "3.7"),
+    ("importlib.util.find_spec('tomllib') is not None", "3.11 3.12"),
+    ("hasattr(sys, 'frozen')", "3.7 3.8 3.9 3.10 3.11 3.12"),
+  )
+  expect may_hold("import importlib.util\nif {condition}") == expected
+}
+
+test "a feature that's named in a string counts" {
+  expect outcome("import math\ngetattr(math, 'isqrt')") == "3.7 at 2"
+  expect outcome("__import__('imp')\n__import__('math').isqrt") == "3.7 3.12 at 1 2"
+  expect with_helper("import importlib\nimportlib.import_module('b')", "import imp")
+    == "3.12 at b.py:1"
+  expect outcome(attempt("__import__('imp')", "ImportError", "__import__('')")) == "ok"
+}
+
+test "a script may fill a gap in the library itself" {
+  shim = "import collections\nif not hasattr(collections, 'Mapping'): collections.Mapping = dict\n"
+  expect outcome(shim + "collections.Mapping") == "ok"
+  expect outcome("import math\nmath.isqrt\nmath.isqrt = f") == "3.7 at 2"
+}

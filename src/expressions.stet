@@ -94,7 +94,7 @@ fn Checker.read_member(edit self, line: Int, owner: Reference, member: Str) -> V
     :function(_) => unknown()
     :library(parent) => {
       path = member_path(parent, member)
-      _ = @need(line, @feature_at(path), "AttributeError")
+      if not @module().patched.has(path) { _ = @need(line, @feature_at(path), "AttributeError") }
       values.of_library(path, @version)
     }
   }

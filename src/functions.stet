@@ -197,7 +197,9 @@ fn Checker.call_library(edit self, call: Call, path: Str, arguments: [Value]) ->
 
   // An instance has its class's attributes, as in pathlib.Path(".").walk.
   if last_name(path).get(0) is some('A'..='Z') { return Value { shape: :one_of([:library(path)]) } }
-  values.call_library(path, arguments, @version) else unknown()
+  @probe(call.line, path, arguments)
+    else values.call_library(path, arguments, @version)
+    else unknown()
 }
 
 fn last_name(path: Str) -> Str {

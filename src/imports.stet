@@ -15,7 +15,8 @@ type Module {
   loading: Loading,
   scope: Size,
   summary: Summary,
-  starred: List<Text> = [],  // The libraries that it has imported everything from.
+  starred: List<Text> = [],    // The libraries that it has imported everything from.
+  patched: Set<Text> = Set(),  // What it has assigned to in the library.
   private_methods: Map<Text, Size> = Map(),
 }
 
@@ -86,7 +87,7 @@ fn Checker.locate(self, request: Import) -> Location? {
 }
 
 fn Checker.is_known_library(self, request: Import) -> Bool {
-  request.is_standard or @known.knows_path(request.path[0])
+  @project.standard_modules.has(request.path[0]) or @known.knows_path(request.path[0])
 }
 
 fn Checker.import_local(edit self, request: Import, top: Location) {
@@ -168,7 +169,10 @@ fn Checker.import_library(edit self, request: Import) {
     some("*") => @module().starred.push(path)
     some(member) => {
       inner = member_path(path, member)
-      if is_there { _ = @need(request.line, @feature_at(inner), "ImportError") }
+      if is_there and not @module().patched.has(inner) {
+        _ = @need(request.line, @feature_at(inner), "ImportError")
+      }
+
       @bind(request.alias else member, values.of_library(inner, @version))
     }
   }

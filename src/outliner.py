@@ -1,7 +1,6 @@
 """Reduces an ast to the Outline of outlines.stet. Nothing here depends on a version or the table."""
 import ast
 import builtins
-import sys
 
 from find_syntax import is_future, own_nodes, parameters
 from stet import (Attempt, Branch, Call, Comparison, Constant, Expr, Function, Handler, Import, Keyword, Operands,
@@ -147,8 +146,7 @@ class Outliner:
         path = module.split(".") if module else []
         if member != "*":
             self.bind(alias or member or path[0])
-        is_standard = level == 0 and path[0] in sys.stdlib_module_names
-        return Statement.load(Import(line, level, path, member, alias, is_standard))
+        return Statement.load(Import(line, level, path, member, alias))
 
     def branch(self, condition, build, orelse=()):
         mark = len(self.bound)

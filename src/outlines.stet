@@ -80,14 +80,7 @@ pub type Target =
   | other(ExprId)
 
 // "from ..a.b import c as d" has level 2, the path a and b, the member c and the alias d.
-pub data Import {
-  line: Int,
-  level: Size,
-  path: List<Text>,
-  member: Text?,
-  alias: Text?,
-  is_standard: Bool,  // The parser's own Python has a module by the path's first name.
-}
+pub data Import { line: Int, level: Size, path: List<Text>, member: Text?, alias: Text? }
 
 // `binds` lists the names that any part of a statement may bind.
 pub data Branch { condition: ExprId, yes: BlockId, no: BlockId, binds: List<Text> }

@@ -8,22 +8,8 @@ fn outline_of(source: Str) -> Outline {
 test "an import keeps its level, path, member and alias" {
   outline = outline_of("from ..a.b import (\n c as d)\nimport os.path")
   expect outline.blocks[outline.top] == [
-    :load(Import {
-      line: 2,
-      level: 2,
-      path: ["a", "b"],
-      member: "c",
-      alias: "d",
-      is_standard: false,
-    }),
-    :load(Import {
-      line: 3,
-      level: 0,
-      path: ["os", "path"],
-      member: none,
-      alias: none,
-      is_standard: true,
-    }),
+    :load(Import { line: 2, level: 2, path: ["a", "b"], member: "c", alias: "d" }),
+    :load(Import { line: 3, level: 0, path: ["os", "path"], member: none, alias: none }),
   ]
 }
 

@@ -31,6 +31,10 @@ def parse(source):
         return Parsed(lines, [], Content.refused(1, "it's nested too deeply"))
 
 
+def standard_modules():
+    return set(sys.stdlib_module_names)
+
+
 def outline(tree):
     """The outliner takes several frames for each level that Python's own limit let through.
 

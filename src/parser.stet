@@ -15,6 +15,9 @@ pub type Content = understood(Outline) | refused(line: Int, reason: Text)
 
 pub port Parser {
   parse(source: [u8]) readonly -> Parsed
+
+  // The top-level modules that come with the parser's own Python.
+  standard_modules() readonly -> Set<Text>
 }
 
 // Stands for a file whose bytes couldn't be read.

@@ -5,6 +5,7 @@ import ./parser { Parsed, Parser }
 // Paths are relative to the folder, and have slashes.
 pub type Project {
   pub readonly files: Map<Text, Parsed>,
+  pub readonly standard_modules: Set<Text>,
   folders: Set<Text>,     // Those that have a file somewhere below them.
   libraries: List<Text>,  // Folders to import from, after a script's own.
 }
@@ -22,7 +23,7 @@ pub fn Project.new(take files: Map<Text, Parsed>, libraries: [Text]) -> Project 
     }
   }
 
-  Project { files, folders, libraries }
+  Project { files, standard_modules: Parser.standard_modules(), folders, libraries }
 }
 
 pub fn load(folder: Path, libraries: [Text]) -> Project {

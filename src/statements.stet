@@ -61,7 +61,8 @@ fn Checker.assign(edit self, target: Target, value: Value) {
       }
     }
     :rest(part) => @assign(part, unknown())
-    :attribute(id, _) | :other(id) => _ = @evaluate(id)
+    :attribute(owner, member) => @patch(@evaluate(owner), member)
+    :other(id) => _ = @evaluate(id)
   }
 }
 

@@ -101,6 +101,10 @@ pub fn Value.decision(self) -> Bool? {
   }
 }
 
+pub fn Value.as_text(self) -> Str? {
+  if @shape is :constant(:text(content)) { content } else { none }
+}
+
 // sys.exit takes a message, or any number but 0, to mean an error.
 pub fn Value.is_error_status(self) -> Bool {
   match @shape {
@@ -140,17 +144,16 @@ pub fn call_library(path: Str, arguments: [Value], version: Version) -> Value? {
     ("platform.python_version_tuple", []) => full.call_method("split", [Value { shape: text(".") }])
     ("tuple", [items]) if items.shape is :tuple(_) => items
     ("int", [digits]) => {
-      :constant(:text(content)) = digits.shape else return none
-      Value { ..digits, shape: number(try content.to_int()) }
+      Value { ..digits, shape: number(try (try digits.as_text()).to_int()) }
     }
     else => none
   }
 }
 
 pub fn Value.call_method(self, method: Str, arguments: [Value]) -> Value? {
-  :constant(:text(content)) = @shape else return none
+  content = try @as_text()
   [argument] = arguments else return none
-  :constant(:text(given)) = argument.shape else return none
+  given = try argument.as_text()
   match method {
     "startswith" => boolean(content.starts_with(given), @basis)
     "split" if given == "." => Value { ..self, shape: :tuple(content.split('.').map(text)) }

@@ -1,0 +1,60 @@
+// Calls that name a feature in a string, to ask whether it's there or to fetch it.
+part of checker
+
+// Returns none if the call isn't one of those.
+fn Checker.probe(edit self, line: Int, function: Str, arguments: [Value]) -> Value? {
+  match (function, arguments) {
+    ("hasattr", [owner, name]) =>
+      values.boolean(try @has_attribute(owner, try name.as_text()), :version)
+    ("getattr", [owner, name]) =>
+      @let_escape(line, @read_attribute(line, owner, try name.as_text()))
+    ("getattr", [owner, name, fallback]) => {
+      member = try name.as_text()
+      is_there = try @has_attribute(owner, member)
+      @chosen(if is_there { @read_attribute(line, owner, member) } else { fallback })
+    }
+    ("importlib.util.find_spec", [name]) => {
+      module = Feature.module(try name.as_text())
+      is_there = try @has(module)
+      Value { shape: if is_there { :truthy(true) } else { :constant(:nothing) }, basis: :version }
+    }
+    ("importlib.import_module", [name]) => @import_by_name(line, try name.as_text())
+    ("__import__", [name]) => {
+      path = try name.as_text()
+      _ = @import_by_name(line, path)
+      @import_by_name(line, path.cut('.').0)
+    }
+    else => none
+  }
+}
+
+// Returns none if the table doesn't say.
+fn Checker.has(self, feature: Feature) -> Bool? {
+  if @known.lists(feature) { @known.absence(feature, @version) is none } else { none }
+}
+
+fn Checker.has_attribute(self, owner: Value, member: Str) -> Bool? {
+  if owner.references() is [:library(parent)] {
+    path = member_path(parent, member)
+    if @module().patched.has(path) { return none }
+    if @has(@feature_at(path)) is some(is_there) { return is_there }
+  }
+
+  @has(:method(member))
+}
+
+// After "collections.Mapping = collections.abc.Mapping", this file may use the old name.
+fn Checker.patch(edit self, owner: Value, member: Str) {
+  if owner.shape is :reference(:library(parent)) and @frame().is_live {
+    @module().patched.add(member_path(parent, member))
+  }
+}
+
+// This acts as "import a.b as result", with a name for the result that no script can have.
+fn Checker.import_by_name(edit self, line: Int, name: Str) -> Value? {
+  path: List<Text> = name.split('.').map(part => copy part)
+  if path.any(part => part.is_empty()) { return none }
+  alias = "<imported>"
+  @run_import(Import { line, level: 0, path, member: none, alias })
+  @scope().names.swap_remove(alias)
+}
