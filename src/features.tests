@@ -51,3 +51,10 @@ test "a row that could never match, or makes no sense, is refused" {
 }
 
 expect parse(heading) fails sheets.Mistake { line: 1, .. }
+
+const example_table: [u8] = embed "../example/features.csv"
+
+test "the example table has a row for every construct" {
+  known = parse(example_table.utf8() else panic("it's ASCII"))
+  expect known.lists(:syntax(each(Construct.all)))
+}

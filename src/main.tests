@@ -119,3 +119,10 @@ test "a failure in an import shows the way to it, and unknown imports are listed
     expect run_command("{inputs} --lib x s") == refusal("s has no folder of Python files named x")
   })
 }
+
+test "syntax that the table forgot is pointed out" with scenarios {
+  with_tool(() => {
+    write_file("s/a.py", "f''")
+    expect run_command("{inputs} s").stdout.ends_with("no row for this syntax:\n  f_string\n")
+  })
+}

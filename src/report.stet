@@ -13,6 +13,12 @@ pub fn write(survey: Survey, project: Project) -> Text {
     lines.push("  {survey.unchecked.join(", ")}")
   }
 
+  if not survey.unlisted.is_empty() {
+    lines.push("")
+    lines.push("Not checked, as the table has no row for this syntax:")
+    lines.push("  {survey.unlisted.map(construct => copy construct.name).join(", ")}")
+  }
+
   grid(survey) + lines.map(line => "{printf.replace_control_chars(line)}\n").join("")
 }
 

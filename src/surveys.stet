@@ -3,12 +3,20 @@ import ./checker
 import ./features { Table }
 import ./images { Image }
 import ./projects { Project }
+import ./syntax { Construct }
 import ./verdicts { Finding }
 import ./versions { Version }
 
 pub data Cell { image: Image, findings: List<Finding> }
 pub data Row { script: Text, cells: List<Cell> }
-pub data Survey { images: List<Image>, rows: List<Row>, unchecked: List<Text> }
+
+// The last two are what the scripts use that had to be taken on trust.
+pub data Survey {
+  images: List<Image>,
+  rows: List<Row>,
+  unchecked: List<Text>,
+  unlisted: List<Construct>,
+}
 
 pub fn run(project: Project, scripts: [Text], known: Table, images: [Image]) -> Survey {
   var rows = scripts.map(script => Row { script, cells: [] })
@@ -23,7 +31,19 @@ pub fn run(project: Project, scripts: [Text], known: Table, images: [Image]) -> 
     for at, findings in checked.findings { rows[at].cells.push(Cell { image, findings }) }
   }
 
-  Survey { images, rows, unchecked: unchecked.keys().sorted() }
+  Survey {
+    images,
+    rows,
+    unchecked: unchecked.keys().sorted(),
+    unlisted: unlisted_syntax(project, known),
+  }
+}
+
+fn unlisted_syntax(project: Project, known: Table) -> List<Construct> {
+  Construct.all.filter(construct => {
+    not known.lists(:syntax(construct))
+      and project.files.any((_, parsed) => parsed.syntax.any(use => use.construct == construct))
+  })
 }
 
 pub fn Cell.runs(self) -> Bool { verdicts.verdict(@findings) == :runs }

@@ -1,0 +1,5 @@
+import subprocess
+
+
+def run(*command):
+    return subprocess.run(command, check=True, capture_output=True).stdout
