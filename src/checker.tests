@@ -202,6 +202,7 @@ test "a guarded import doesn't excuse an unguarded use" {
   expect outcome(attempt("f = math.isqrt", "AttributeError", "f = None") + "f(4)") == "3.7 at 4"
   check = "import sys\nif sys.version_info >= (3, 11): "
   expect outcome(check + "import tomllib\ndef f(): tomllib.load") == "{old} at 3"
+  expect outcome(check + "f = 1\nelse: exec('f = 2')\nprint(f)") == "ok"
   expect outcome(check + "from io import open\nopen()") == "ok"
 }
 
