@@ -30,17 +30,11 @@ fn Checker.run_any(edit self, binds: [Text], blocks: [BlockId]) {
   var endings = List<Ending>()
   for block in blocks {
     @restore(binds, start)
-    @run_in_doubt(block)
+    @run_block(block)
     endings.push(@save(binds))
   }
 
   @converge(binds, endings)
-}
-
-fn Checker.run_in_doubt(edit self, block: BlockId) {
-  @frame().doubt += 1
-  @run_block(block)
-  @frame().doubt -= 1
 }
 
 // The version has chosen these names' values, so a test of one of them is a version check too.

@@ -35,7 +35,7 @@ type Body { now: Size, later: Size }
 // What an import or a call needs to know of a body.
 type Summary {
   body: Body,
-  errors: Set<Text> = Set(),  // What its faults raise, as far as the first that's sure to be hit.
+  errors: Set<Text> = Set(),  // What its faults raise, apart from those behind another.
   is_doomed: Bool = false,    // One of them is sure to be hit.
   hazards: Hazards = Hazards {},
   result: Value = unknown(),
@@ -49,11 +49,11 @@ type Frame {
   scope: Size,
   body: Body,
   is_live: Bool = true,  // This is false after a return or a raise, until another path comes in.
-  doubt: Int = 0,        // How many of the enclosing statements may pass this code by.
+  is_doomed: Bool = false,  // The path has hit a fault, and is only walked to find the others.
+  may_return: Bool = false,  // Some path has returned without hitting one.
   guards: List<Guard> = [],
   hazards: Hazards = Hazards {},
   errors: Set<Text> = Set(),
-  is_doomed: Bool = false,
   returned: List<Value> = [],
   exits: List<Exit> = [],
   work: Int = 0,  // How many calls it has made, apart from apologies.
@@ -112,7 +112,7 @@ fn Checker.finish_frame(edit self) -> Summary {
   Summary {
     body: frame.body,
     errors: frame.errors,
-    is_doomed: frame.is_doomed,
+    is_doomed: not frame.may_return and (frame.is_doomed or not frame.is_live),
     hazards: frame.hazards,
     has_version_check: frame.has_version_check,
   }
@@ -148,10 +148,8 @@ fn Checker.need(edit self, line: Int, feature: Feature, error: Str) -> Bool {
 
 // Walks code that may not run, so that the path goes on even if that code would end it.
 fn Checker.perhaps(edit self, walk: fn(edit Checker) -> Value) -> Value {
-  is_live = @frame().is_live
-  @frame().doubt += 1
+  start = @save([])
   value = walk(edit self)
-  @frame().doubt -= 1
-  @frame().is_live = is_live
+  @restore([], start)
   value
 }

@@ -400,3 +400,8 @@ test "a script may fill a gap in the library itself" {
   expect outcome(shim + "collections.Mapping") == "ok"
   expect outcome("import math\nmath.isqrt\nmath.isqrt = f") == "3.7 at 2"
 }
+
+test "nothing after a function's first sure fault decides what it raises" {
+  inner = "  try: math.isqrt\n  except AttributeError: import tomllib; sys.exit(1)\n"
+  expect outcome("def f():\n" + inner + attempt("f()", "ImportError", "pass")) == "ok"
+}

@@ -41,15 +41,24 @@ fn Checker.raise(edit self, line: Int, cause: Cause, error: Str) {
 // others.
 fn Checker.throw(edit self, step: Step, errors: [Text], is_certain: Bool) {
   if not @frame().is_live { return }
-  catchers = errors.filter_map(error => @catcher(error))
-  if errors.is_empty() or catchers.size < errors.size { return @record(step, errors, is_certain) }
-  for at, (depth, handler) in catchers {
+  var uncaught = List<Text>(), outermost: Size? = none
+  for error in errors {
+    (depth, handler) = @catcher(error) else {
+      uncaught.push(error)
+      continue
+    }
+
     guard = @frame().guards[depth]
     start = @save_in(guard.scope, guard.attempt.binds)
-    @frame().guards[depth].catches.push(Catch { handler, step, error: errors[at], start })
+    @frame().guards[depth].catches.push(Catch { handler, step: copy step, error, start })
+    outermost = min(outermost else depth, depth)
   }
 
-  if is_certain and catchers.last() is some((depth, _)) { @end_path(:caught(depth)) }
+  if uncaught.is_empty() and outermost is some(depth) {
+    if is_certain { @end_path(:caught(depth)) }
+  } else {
+    @record(step, uncaught, is_certain)
+  }
 }
 
 fn Checker.record(edit self, step: Step, errors: [Text], is_certain: Bool) {
@@ -62,13 +71,12 @@ fn Checker.record(edit self, step: Step, errors: [Text], is_certain: Bool) {
   edit frame = @frame()
   if frame.is_doomed { return }
   frame.errors.extend(errors)
-  frame.is_doomed = is_certain and frame.doubt == 0 and frame.returned.is_empty()
+  frame.is_doomed = is_certain and not errors.is_empty()
 }
 
 fn Checker.run_attempt(edit self, attempt: Attempt) {
   binds = attempt.binds
   before = @save(binds)
-  @frame().doubt += 1
   (catches, hazards) = @run_guarded(attempt)
   interrupted: List<Ending> = [before, Ending { ..@save(binds), is_live: true }]
   @run_block(attempt.otherwise)
@@ -85,10 +93,13 @@ fn Checker.run_attempt(edit self, attempt: Attempt) {
 
     if not @frame().is_live { continue }
     unhandled.extend(@run_handler(handler.body, own))
+    if @last_statement(handler.body) is some(:rethrow) {
+      @frame().hazards.otherwise.add_all(hazards.otherwise)
+    }
+
     endings.push(@save(binds))
   }
 
-  @frame().doubt -= 1
   @converge(binds, endings)
   if hazards.by_version.any(error => attempt.handler_for(error) is not none) { @settle(binds) }
   for caught in unhandled { @throw_again(caught) }
@@ -109,23 +120,29 @@ fn Checker.run_guarded(edit self, attempt: Attempt) -> (List<Catch>, Hazards) {
   (catches, hazards)
 }
 
-// A handler that gives up is no fallback, so this returns what it caught, with the error it raised.
+// A handler that gives up is no fallback. This then returns what it caught, to be thrown again from
+// where the handler ended, with the error that it raised.
 fn Checker.run_handler(edit self, body: BlockId, catches: [Catch]) -> List<Catch> {
   mark = @mark()
   @run_block(body)
-  match @surrender(mark) {
-    none => []
-    some(:rethrown) => catches
-    some(:failed(_, error)) => catches.map(caught => Catch { ..caught, error })
-    some(_) => catches.map(caught => Catch { ..caught, error: "SystemExit" })
-  }
+  exit = @surrender(mark) else return []
+  catches.map(caught => {
+    error: Text = match exit {
+      :rethrown => caught.error
+      :failed(_, raised) => raised
+      else => "SystemExit"
+    }
+
+    Catch { ..caught, error, start: Ending { ..@save([]), is_live: true } }
+  })
 }
 
 fn Checker.throw_again(edit self, caught: Catch) {
-  is_live = replace(edit @frame().is_live, true)
+  after = @save([])
+  @restore([], caught.start)
   @frame().hazards.by_version.add(caught.error)
-  @throw(caught.step, [caught.error], is_certain: not is_live)
-  @frame().is_live = is_live
+  @throw(caught.step, [caught.error], is_certain: not after.is_live)
+  @restore([], after)
 }
 
 // A fallback runs only on the versions that need it. Any other handler may run on all of them.

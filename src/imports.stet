@@ -55,7 +55,7 @@ fn Checker.load(edit self, loading: Loading) -> Size {
 
     // This catches a refusal that's spelled in any other way.
     is_refusal = @frame().has_version_check and @halt() is some(:failing(_))
-    if is_refusal and not @frame().is_doomed { @blame_surrender(Mark {}) }
+    if is_refusal and @frame().errors.is_empty() { @blame_surrender(Mark {}) }
   }
 
   @modules[module].summary = @finish_frame()

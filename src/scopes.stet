@@ -10,7 +10,7 @@ type Scope {
 }
 
 // Where one way through a statement ended, with the values of the names that the statement binds.
-type Ending { is_live: Bool, values: List<Value?> }
+type Ending { is_live: Bool, is_doomed: Bool, values: List<Value?> }
 
 fn Checker.scope(self) -> edit Scope { @scopes[@frames[@frames.size - 1].scope] }
 
@@ -52,12 +52,14 @@ fn Checker.save(self, binds: [Text]) -> Ending { @save_in(@frame().scope, binds)
 fn Checker.save_in(self, scope: Size, binds: [Text]) -> Ending {
   Ending {
     is_live: @frame().is_live,
+    is_doomed: @frame().is_doomed,
     values: binds.map(name => copy @scopes[scope].names.get(name)),
   }
 }
 
 fn Checker.restore(edit self, binds: [Text], ending: Ending) {
   @frame().is_live = ending.is_live
+  @frame().is_doomed = ending.is_doomed
   for at, name in binds { @set(name, ending.values[at]) }
 }
 
@@ -65,6 +67,7 @@ fn Checker.restore(edit self, binds: [Text], ending: Ending) {
 // since a function that the path defined may use it later.
 fn Checker.converge(edit self, binds: [Text], endings: [Ending]) {
   @frame().is_live = endings.any(ending => ending.is_live)
+  @frame().is_doomed = endings.all(ending => ending.is_doomed or not ending.is_live)
   for at, name in binds {
     @set(name, merge(endings, at, is_live: true) else merge(endings, at, is_live: false))
   }

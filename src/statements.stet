@@ -34,7 +34,9 @@ fn Checker.run(edit self, statement: Statement) -> BlockId? {
     }
     :give(id) => {
       value = @evaluate(id)
-      if @frame().is_live { @frame().returned.push(value) }
+      if not @frame().is_live { return none }
+      @frame().returned.push(value)
+      if not @frame().is_doomed { @frame().may_return = true }
       @end_path(:returned)
     }
     :throw(line, "SystemExit", id) => @quit(line, @evaluate(id))
@@ -78,7 +80,7 @@ fn Checker.run_loop(edit self, body: BlockId, binds: [Text]) {
   @loosen(binds)
   start = @save(binds)
   mark = @mark()
-  @run_in_doubt(body)
+  @run_block(body)
   @forget_exits(mark, :jumped)
   @converge(binds, [start, Ending { ..@save(binds), is_live: true }])
 }
