@@ -405,3 +405,8 @@ test "nothing after a function's first sure fault decides what it raises" {
   inner = "  try: math.isqrt\n  except AttributeError: import tomllib; sys.exit(1)\n"
   expect outcome("def f():\n" + inner + attempt("f()", "ImportError", "pass")) == "ok"
 }
+
+test "a fault in a finally block isn't hidden by an earlier one that's guarded" {
+  helper = "import math\ntry: import tomllib\nfinally: math.isqrt"
+  expect with_helper(attempt("import b", "ImportError", "pass"), helper) == "3.7 at b.py:2 b.py:3"
+}

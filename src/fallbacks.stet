@@ -164,9 +164,12 @@ fn Hazards.add_uncaught(edit self, inner: Hazards, attempt: Attempt) {
   @otherwise.add_all(inner.otherwise.filter(error => attempt.handler_for(error) is none))
 }
 
-// A finally block runs however the statement is left.
+// A finally block runs however the statement is left, and what it raises replaces any earlier
+// error.
 fn Checker.run_cleanup(edit self, block: BlockId) {
-  is_live = replace(edit @frame().is_live, true)
+  before = @save([])
+  @restore([], Ending { is_live: true, is_doomed: false, values: [] })
   @run_block(block)
-  if not is_live { @frame().is_live = false }
+  if not before.is_live { @frame().is_live = false }
+  if before.is_doomed { @frame().is_doomed = true }
 }
