@@ -80,7 +80,7 @@ fn explain(row: Row, project: Project) -> List<Text> {
 
 // The lines at which the route to a fault leaves one file for another.
 fn crossings(finding: Finding) -> List<Place> {
-  places = finding.route.map(link => link.place) + [finding.fault.place]
+  places = finding.route.links().map(link => link.place) + [finding.fault.place]
   var found = List<Place>()
   for at in 1..places.size {
     if places[at - 1].file != places[at].file { found.push(places[at - 1]) }

@@ -24,8 +24,21 @@ pub data Link { place: Place, to: Size }
 // A piece of code, such as a module's top level, as it behaves on one version.
 pub data Node { faults: List<Fault> = [], links: List<Link> = [] }
 
+// A chain of links. Routes share their beginnings, so a deep chain costs no more than its length.
+pub type Route = start | after(Frozen<Route>, Link)
+
+pub fn Route.links(self) -> List<Link> {
+  var links = List<Link>(), rest = Frozen.of(self)
+  while rest is :after(before, link) {
+    links.push(link)
+    rest = before
+  }
+
+  links.reversed()
+}
+
 // A fault, and the links that lead to it from the script.
-pub data Finding { fault: Fault, route: List<Link> }
+pub data Finding { fault: Fault, route: Route }
 
 pub table Verdict | label: Str {
   runs            | "ok"
@@ -57,8 +70,8 @@ pub fn syntax_faults(file: Str, used: [Use], known: Table, version: Version) -> 
   faults
 }
 
-spec fn end_of(start: Int, route: [Link]) -> Int {
-  if route.size == 0 { start } else { route[route.size - 1].to }
+spec fn end_of(start: Int, route: Route) -> Int {
+  if route is :after(_, link) { link.to } else { start }
 }
 
 spec fn links_of(nodes: [Node], at: Int) -> [Link] {
@@ -70,26 +83,24 @@ spec fn faults_of(nodes: [Node], at: Int) -> [Fault] {
 }
 
 // Each link leaves the node that the one before it came to.
-spec fn is_route(nodes: [Node], start: Int, route: [Link]) -> Bool {
-  if route.size == 0 { return true }
-  before = route[..route.size - 1]
-  is_route(nodes, start, before)
-    and links_of(nodes, end_of(start, before)).has(route[route.size - 1])
+spec fn is_route(nodes: [Node], start: Int, route: Route) -> Bool {
+  :after(before, link) = route else return true
+  is_route(nodes, start, before) and links_of(nodes, end_of(start, before)).has(link)
 }
 
-spec fn is_closed(nodes: [Node], routes: Map<Size, List<Link>>) -> Bool {
+spec fn is_closed(nodes: [Node], routes: Map<Size, Route>) -> Bool {
   every at, _ in routes {
     every link in links_of(nodes, at) { routes.has(link.to) }
   }
 }
 
 // Returns a shortest route to each node that can be reached.
-fn find_routes(nodes: [Node], start: Size) -> Map<Size, List<Link>> {
+fn find_routes(nodes: [Node], start: Size) -> Map<Size, Route> {
   claim result.has(start) and is_closed(nodes, result)
   claim every at, route in result { is_route(nodes, start, route) and end_of(start, route) == at }
 
-  var routes = Map<Size, List<Link>>(), order: List<Size> = [start], done = 0
-  routes[start] = []
+  var routes = Map<Size, Route>(), order: List<Size> = [start], done = 0
+  routes[start] = :start
   while done < order.size {
     invariant 0 <= done <= order.size and routes.has(start)
     invariant every at, _ in routes { order.has(at) }
@@ -102,7 +113,7 @@ fn find_routes(nodes: [Node], start: Size) -> Map<Size, List<Link>> {
     }
 
     from = order[done]
-    so_far = copy routes[from]
+    so_far = Frozen.of(routes[from])
     for position, link in nodes[from].links {
       invariant done < order.size and order[done] == from and routes.has(start)
       invariant every at, _ in routes { order.has(at) }
@@ -117,8 +128,7 @@ fn find_routes(nodes: [Node], start: Size) -> Map<Size, List<Link>> {
       invariant every i in 0..position { routes.has(nodes[from].links[i].to) }
 
       if routes.has(link.to) { continue }
-      prove (so_far + [link])[..so_far.size] == so_far
-      routes[link.to] = so_far + [link]
+      routes[link.to] = :after(so_far, link)
       order.push(link.to)
     }
 
@@ -128,11 +138,11 @@ fn find_routes(nodes: [Node], start: Size) -> Map<Size, List<Link>> {
   routes
 }
 
-proof fn stays_inside(nodes: [Node], routes: Map<Size, List<Link>>, start: Size, route: [Link]) {
+proof fn stays_inside(nodes: [Node], routes: Map<Size, Route>, start: Size, route: Route) {
   require routes.has(start), is_closed(nodes, routes)
   claim if is_route(nodes, start, route) { routes.has(end_of(start, route)) }
 
-  if route.size > 0 { stays_inside(nodes, routes, start, route[..route.size - 1]) }
+  if route is :after(before, _) { stays_inside(nodes, routes, start, before) }
 }
 
 spec fn reports(found: [Finding], fault: Fault) -> Bool {
@@ -146,7 +156,7 @@ spec fn is_real(nodes: [Node], start: Int, finding: Finding) -> Bool {
 
 pub fn findings(nodes: [Node], start: Size) -> List<Finding> {
   // No fault is missed, however long the chain of imports, and whatever cycles it has.
-  claim every route: [Link] {
+  claim every route: Route {
     if is_route(nodes, start, route) {
       every fault in faults_of(nodes, end_of(start, route)) { reports(result, fault) }
     }
@@ -160,7 +170,7 @@ pub fn findings(nodes: [Node], start: Size) -> List<Finding> {
   claim every finding in result { is_real(nodes, start, finding) }
 
   routes = find_routes(nodes, start)
-  prove every route: [Link] {
+  prove every route: Route {
     if is_route(nodes, start, route) { routes.has(end_of(start, route)) }
   } by {
     stays_inside(nodes, routes, start, route)
@@ -181,7 +191,7 @@ pub fn findings(nodes: [Node], start: Size) -> List<Finding> {
   found
 }
 
-fn add_findings(edit found: List<Finding>, faults: [Fault], route: [Link]) {
+fn add_findings(edit found: List<Finding>, faults: [Fault], route: Route) {
   claim every fault in faults { reports(found, fault) }
   claim every fault: Fault {
     if reports(old found, fault) { reports(found, fault) }

@@ -10,7 +10,9 @@ test "a fault is found once, through a cycle, and only by what leads to it" {
     Node { faults: [broken], links: [link(3)] },
     Node {},
   ]
-  expect findings(nodes, 0) == [Finding { fault: broken, route: [link(1), link(2)] }]
+  expect findings(nodes, 0) is [found]
+    and found.fault == broken
+    and found.route.links() == [link(1), link(2)]
   expect verdict(findings(nodes, 1)) == :breaks
   expect verdict(findings(nodes, 3)) == :runs
 }
