@@ -1,0 +1,34 @@
+#!/usr/bin/env python3
+"""Runs the built program on far more, longer and deeper scripts than a district would have."""
+import os
+import subprocess
+
+FILES = {
+    "long.py": "".join(f"def f{n}(a):\n    return f{max(n - 1, 0)}(a)\nif a{n}: b{n} = {n}\n" for n in range(5000))
+    + "f4999(1)\nimport imp\n",
+    "elifs.py": "if a: pass\n" + "elif a: b = 1\n" * 900 + "else: import imp\n",
+    "sum.py": "a = __import__('imp')" + " + a" * 2000 + "\n",
+    "either.py": "a or " * 20000 + "__import__('imp')\n",
+    "imports.py": "import chain.m0\n",
+    "chain/__init__.py": "",
+    "chain/m1000.py": "import imp\n",
+}
+FILES |= {f"chain/m{n}.py": f"from . import m{n + 1}\n" for n in range(1000)}
+FILES |= {f"job{n}.py": "import long\nlong.f100(1)\n" for n in range(200)}
+
+os.makedirs("scripts/chain")
+for path, source in FILES.items():
+    with open(f"scripts/{path}", "w") as file:
+        file.write(source)
+with open("table.csv", "w") as file:
+    file.write("kind,name,introduced,removed\nmodule,imp,,3.12\n")
+with open("images.csv", "w") as file:
+    file.write("image,python\n" + "".join(f"image{minor},3.{minor}\n" for minor in range(9, 13)))
+
+command = [os.environ["PROGRAM"], "--table", "table.csv", "--images", "images.csv", "scripts"]
+result = subprocess.run(command, capture_output=True, text=True)
+assert (result.returncode, result.stderr) == (1, ""), result.stderr
+rows = [row.split() for row in result.stdout.split("\n\n")[0].splitlines()[2:]]
+assert len(rows) == 205, len(rows)
+for row in rows:
+    assert row[1:] == ["ok", "ok", "ok", "FAIL", "3.9"], row
