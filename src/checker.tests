@@ -13,6 +13,7 @@ test "an unguarded use of the library counts, however it's named" {
     ("import builtins\nbuiltins.aiter\naiter(a)", "3.7 3.8 3.9 at 2 3"),
     ("from pathlib import Path\nhome = Path()\nhome.walk()", "3.7 3.8 3.9 3.10 3.11 at 3"),
     ("(a\n  .strip()\n  .removeprefix('x'))", "3.7 3.8 at 3"),
+    ("(home / 'a').unlink(missing_ok=True)", "3.7 at 1"),
     ("def f(a: list[int]): pass", "3.7 3.8 at 1"),
     ("a: A | B\nisinstance(a, int | None)", "3.7 3.8 3.9 at 1 2"),
     (`a |= {}`, "3.7 3.8 at 1"),

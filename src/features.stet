@@ -33,7 +33,11 @@ pub Feature is Shown {
 pub type Absence = arrives_in(Version) | removed_in(Version)
 
 // A feature has several spans if it was removed and brought back, or added to several series.
-pub type Table { pub readonly spans: Map<Feature, List<Span>>, paths: Set<Text> }
+pub type Table {
+  pub readonly spans: Map<Feature, List<Span>>,
+  paths: Set<Text>,
+  method_arguments: Map<(Text, Text), Feature>,
+}
 
 pub spec fn rules_out(features: Table, feature: Feature, version: Version) -> Bool {
   features.spans.get(feature) is some(spans)
@@ -45,6 +49,11 @@ pub fn Table.lists(self, feature: Feature) -> Bool { @spans.has(feature) }
 
 // Says whether any row is about this function or class, or about something in it.
 pub fn Table.knows_path(self, path: Str) -> Bool { @paths.has(path) }
+
+// Finds a row such as pathlib.Path.unlink(missing_ok) for a call on a value of unknown type.
+pub fn Table.method_argument(self, method: Str, keyword: Str) -> Feature? {
+  @method_arguments.get((copy method, copy keyword))
+}
 
 // Says whether this is listed, or is in a module that is.
 pub fn Table.covers(self, path: Str) -> Bool {
@@ -80,7 +89,11 @@ pub fn parse(text: Str) -> Table {
     fail sheets.Mistake { line: 1, message: "no features are listed" }
   }
 
-  Table { spans, paths: paths_in(spans.keys()) }
+  Table {
+    spans,
+    paths: paths_in(spans.keys()),
+    method_arguments: method_arguments_in(spans.keys()),
+  }
 }
 
 fn paths_in(features: [Feature]) -> Set<Text> {
@@ -93,6 +106,23 @@ fn paths_in(features: [Feature]) -> Set<Text> {
   }
 
   paths
+}
+
+fn method_arguments_in(features: [Feature]) -> Map<(Text, Text), Feature> {
+  var found = Map<(Text, Text), Feature>()
+  for feature in features {
+    :argument(path, keyword) = feature else continue
+    (owner, some(method)) = path.cut_last('.') else continue
+    if is_class(owner) { found[(copy method, copy keyword)] = feature }
+  }
+
+  found
+}
+
+// This goes by Python's custom of naming a class with a capital.
+pub fn is_class(path: Str) -> Bool {
+  (whole, last) = path.cut_last('.')
+  (last else whole).get(0) is some('A'..='Z')
 }
 
 fn read_feature(row: Row) -> Feature {

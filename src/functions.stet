@@ -140,6 +140,13 @@ fn Checker.run_call(edit self, call: Call) -> Value {
   if not apologies.has(called) { @frame().work += 1 }
   if callee.is_chosen_none() { @raise(call.line, :left_none("a function"), "TypeError") }
   if callee.shape is :reference(reference) { return @call(call, reference, arguments) }
+  if callee.references().is_empty() and not @outline().method_names.has(called) {
+    for keyword in call.keywords {
+      feature = @known.method_argument(called, keyword.name) else continue
+      _ = @need(keyword.line, feature, "TypeError")
+    }
+  }
+
   var result = receiver.call_method(called, arguments.positional) else unknown()
   for reference in callee.references() {
     result = values.join(result, @perhaps(checker => checker.call(call, reference, arguments)))
@@ -196,13 +203,8 @@ fn Checker.call_library(edit self, call: Call, path: Str, arguments: [Value]) ->
   if exit_functions.any(name => name == path) { @quit(call.line, arguments.first() else unknown()) }
 
   // An instance has its class's attributes, as in pathlib.Path(".").walk.
-  if last_name(path).get(0) is some('A'..='Z') { return Value { shape: :one_of([:library(path)]) } }
+  if features.is_class(path) { return Value { shape: :one_of([:library(path)]) } }
   @probe(call.line, path, arguments)
     else values.call_library(path, arguments, @version)
     else unknown()
-}
-
-fn last_name(path: Str) -> Str {
-  (whole, last) = path.cut_last('.')
-  last else whole
 }

@@ -19,6 +19,7 @@ const table_csv = """
   name,aiter,3.10,
   method,str.removeprefix,3.9,
   argument,shutil.copytree(dirs_exist_ok),3.8,
+  argument,pathlib.Path.unlink(missing_ok),3.8,
   subscript,list,3.9,
   union,types,3.10,
   union,dicts,3.9,
