@@ -96,6 +96,7 @@ test "a version check is worked out as Python would" {
     ("sys.version.startswith('3.1')", "3.10 3.11 3.12"),
     ("int(platform.python_version_tuple()[1]) < 9", "3.7 3.8"),
     ("sys.version[:3] >= '3.8'", "3.8 3.9"),
+    ("3 < float(sys.version[:3]) < 3.8", "3.7 3.10 3.11 3.12"),
     ("platform.python_version() >= '3.9'", "3.9"),
     ("a and v >= (3, 11)", "3.11 3.12"),
     ("not (a or v >= (3, 8))", "3.7"),

@@ -286,6 +286,8 @@ class Outliner:
                 return self.add(Expr.constant(Constant.truth(value)))
             case int() if value < 2**63:
                 return self.add(Expr.constant(Constant.number(value)))
+            case float():
+                return self.add(Expr.constant(Constant.real(repr(value))))
             case str():
                 # Versions and names are ASCII, and other text may not be valid Unicode.
                 return self.add(Expr.constant(Constant.text(value)) if value.isascii() else Expr.formatted([]))

@@ -23,7 +23,8 @@ pub data Outline {
   method_names: Set<Text>,
 }
 
-pub type Constant = number(Int) | text(Text) | truth(Bool) | nothing
+// A float is kept as Python prints it.
+pub type Constant = number(Int) | real(Text) | text(Text) | truth(Bool) | nothing
 
 // The other operators are negations of these.
 pub type Comparison = less | at_most | equal | member

@@ -97,7 +97,7 @@ pub fn Value.decision(self) -> Bool? {
     :constant(:nothing) => false
     :tuple(items) => not items.is_empty()
     :reference(_) => true
-    :one_of(_) | :some_text | :undefined => none
+    :constant(:real(_)) | :one_of(_) | :some_text | :undefined => none
   }
 }
 
@@ -143,6 +143,7 @@ pub fn call_library(path: Str, arguments: [Value], version: Version) -> Value? {
     ("platform.python_version", []) => full
     ("platform.python_version_tuple", []) => full.call_method("split", [Value { shape: text(".") }])
     ("tuple", [items]) if items.shape is :tuple(_) => items
+    ("float", [digits]) => Value { ..digits, shape: :constant(:real(try digits.as_text())) }
     ("int", [digits]) => {
       Value { ..digits, shape: number(try (try digits.as_text()).to_int()) }
     }
@@ -218,6 +219,10 @@ fn order(left: Shape, right: Shape) -> Order? {
   match (left, right) {
     (:constant(:number(a)), :constant(:number(b))) => order_of(a, b)
     (:constant(:text(a)), :constant(:text(b))) => order_of(a, b)
+    (:constant(:real(_)), :constant(_)) | (:constant(_), :constant(:real(_))) => {
+      (a, b) = (try to_float(left), try to_float(right))
+      if a < b { :before } else if a > b { :after } else if a == b { :same } else { none }
+    }
     (:constant(:truth(a)), :constant(:truth(b))) => order_of(a, b)
     (:tuple(a), :tuple(b)) => {
       for at in 0..min(a.size, b.size) {
@@ -227,6 +232,14 @@ fn order(left: Shape, right: Shape) -> Order? {
 
       order_of(a.size, b.size)
     }
+    else => none
+  }
+}
+
+fn to_float(shape: Shape) -> F64? {
+  match shape {
+    :constant(:number(n)) => F64(n)
+    :constant(:real(digits)) => digits.to_float()
     else => none
   }
 }
