@@ -5,7 +5,8 @@
   Here it does, since "a script never supports a version that one of its unconditional imports rules
   out". A guard around the import, or around the helper's own calls of the function, lifts that.
 - **What of a file that the ast module can't read,** such as one for Python 2 only, or for a Python
-  newer than the parser? The grid shows `?`, and never `ok`.
+  newer than the parser? The grid shows `?`, and never `ok`. If it stopped at a print statement, a
+  type statement or type parameters, the versions that lack those show `FAIL`.
 - **What of a name that the table doesn't list?** It's taken to be on every image.
 
 ## Rules that must always hold
@@ -16,3 +17,31 @@
 5. Every failure in the grid comes with the lines responsible.
 6. A script isn't called fine if it, or a file that it imports, couldn't be read.
 7. Checking a script never runs it.
+
+## Other rules
+- An image's version `3.8` means 3.8.0. A feature is gone in the version that removes it, and may have
+  several rows.
+- The scripts are the .py and .pyw files, and those with no extension and a `#!` line for Python,
+  outside packages and `--lib` folders. Hidden files and folders, virtual environments, links to
+  folders and extensionless files that can't be opened are left out. A link out of the folder is `?`.
+- A local module is looked for beside the running script, and then in the `--lib` folders. It hides a
+  standard module of the same name, apart from a few such as sys and os. A missing module inside a
+  local package is `?`.
+- Third-party imports, and syntax that the table has no row for, are listed after the grid, and don't
+  affect it or the exit code.
+- An imported file's `if __name__ == "__main__":` block doesn't count, and nor does
+  `if TYPE_CHECKING:`. A setting such as `DEBUG = False` guards nothing, and nor does a flag that's kept
+  in an attribute or declared `global`.
+- A function counts where it's called or passed on. One that its own file never mentions, a decorated
+  one, a lambda and a public method count wherever they're defined.
+- A bare `except` or `except Exception` guards a block only if the block makes no calls.
+- A handler for the error that a listed feature would raise is taken to run only where the feature is
+  missing, unless the block also imports a third-party module or raises that error itself.
+- A name that a version check or a fallback left undefined, or None, fails where it's used.
+- Giving up means raising, exiting with a message or an error status, or exiting after nothing but
+  printing. Nothing after that point is reported for the version.
+- Types aren't inferred, apart from a direct call of a library class. So `(a / b).walk()` only matches a
+  `method` row, and `a | b` is a union only in an annotation or beside None, a built-in type or a
+  literal dict.
+- Code in strings, and names that are built at run time, aren't seen. A version check that's spelled in
+  a way that can't be worked out guards nothing, and an exit under it isn't taken for a refusal.
