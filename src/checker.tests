@@ -412,3 +412,8 @@ test "a fault in a finally block isn't hidden by an earlier one that's guarded" 
   helper = "import math\ntry: import tomllib\nfinally: math.isqrt"
   expect with_helper(attempt("import b", "ImportError", "pass"), helper) == "3.7 at b.py:2 b.py:3"
 }
+
+test "no handler makes an unreadable import ok, since nobody knows what it does" {
+  errors = each("", "Exception", "SyntaxError")
+  expect with_helper(attempt("import b", errors, "pass"), "def (").starts_with("3.7? ")
+}

@@ -46,7 +46,9 @@ fn Checker.load(edit self, loading: Loading) -> Size {
   @frame().hazards.by_version.add("SyntaxError")
   for fault in faults { @throw(:fault(fault), ["SyntaxError"], is_certain: true) }
   if @project.files[file].content is :refused(line, reason) {
-    if faults.is_empty() { @raise_unreadable(line, copy reason, error: "unknown") }
+    // The file may well load on this version, so a try around its import excuses nothing.
+    unreadable = Fault { place: @place(line), cause: :unreadable(reason) }
+    if faults.is_empty() { @nodes[body.later].faults.push(unreadable) }
   } else {
     name = if loading.is_script { "__main__" } else { "imported" }
     @set("__name__", Value { shape: values.text(name), basis: :fixed })
@@ -60,14 +62,6 @@ fn Checker.load(edit self, loading: Loading) -> Size {
 
   @modules[module].summary = @finish_frame()
   module
-}
-
-fn Checker.raise_unreadable(edit self, line: Int, reason: Str, error: Str) {
-  @throw(
-    :fault(Fault { place: @place(line), cause: :unreadable(reason) }),
-    [error],
-    is_certain: false,
-  )
 }
 
 fn Checker.run_import(edit self, request: Import) {
@@ -147,7 +141,8 @@ fn Checker.read_local(edit self, line: Int, module: Size, member: Str, error: St
 fn Checker.import_missing(edit self, request: Import) {
   name = ".".repeat(request.level) + request.path.join(".")
   @frame().hazards.otherwise.add("ModuleNotFoundError")
-  @raise_unreadable(request.line, "there's no source for {name}", error: "ModuleNotFoundError")
+  fault = Fault { place: @place(request.line), cause: :unreadable("there's no source for {name}") }
+  @throw(:fault(fault), ["ModuleNotFoundError"], is_certain: false)
   @bind(request.alias else request.member else request.path[0], unknown())
 }
 
