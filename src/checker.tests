@@ -417,3 +417,16 @@ test "no handler makes an unreadable import ok, since nobody knows what it does"
   errors = each("", "Exception", "SyntaxError")
   expect with_helper(attempt("import b", errors, "pass"), "def (").starts_with("3.7? ")
 }
+
+test "an unreadable import counts even if a try catches what fails after it" {
+  (helper, expected) = each(
+    ("import broken\nimport tomllib", "3.7? 3.8? 3.9? 3.10? 3.11? 3.12? at broken.py:1"),
+    (
+      "class A:\n  def load(self): import broken\nA().load()\nimport tomllib",
+      "3.7? 3.8? 3.9? 3.10? 3.11? 3.12? at broken.py:1",
+    ),
+    ("import tomllib\nimport broken", "3.11? 3.12? at broken.py:1"),
+  )
+  script = attempt("import b", "ImportError", "pass")
+  expect outcome_of([("a.py", script), ("b.py", helper), ("broken.py", "def (")]) == expected
+}
