@@ -4,6 +4,8 @@
 The real interpreter runs each one with a made-up sys.version_info, and a made-up library that has
 only that version's features. No script that crashes may be "ok". Half of the scripts depend on
 nothing but the version, and for those a script that doesn't crash has to be "ok" too.
+
+Further scripts also import files that the program can't read. None that runs one may be "ok".
 """
 import builtins
 import os
@@ -16,6 +18,7 @@ CASES = int(os.environ.get("CASES", 1500))
 MINORS = range(7, 13)
 MODULES = {"since9": range(9, 99), "since10": range(10, 99), "until11": range(11)}
 NAMES = {"since8": range(8, 99), "since11": range(11, 99), "until10": range(10)}
+UNREAD = {"garbled": ("garbled.py", "def (")}
 TABLE = """kind,name,introduced,removed
 syntax,walrus,3.8,
 module,since9,3.9,
@@ -30,8 +33,8 @@ name,lib.until10,,3.10
 class Writer:
     """Writes one file. An exact one has nothing that the checker is documented to be wary of."""
 
-    def __init__(self, rng, is_exact, helpers):
-        self.rng, self.is_exact, self.helpers, self.functions = rng, is_exact, helpers, 0
+    def __init__(self, rng, is_exact, helpers, unread):
+        self.rng, self.is_exact, self.helpers, self.unread, self.functions = rng, is_exact, helpers, unread, 0
 
     def file(self):
         return "\n".join(["import sys, lib", f"FLAG = {self.comparison()}", *self.block(3)]) + "\n"
@@ -63,11 +66,25 @@ class Writer:
     def statement(self, depth):
         rng = self.rng
         kinds = ["use", "pass", "pass", "helper"] + (["if", "if", "try", "try", "call", "flag"] if depth else [])
+        if self.unread:
+            kinds += ["unread", "optional"] + ([] if self.is_exact else ["indirect"])
         match rng.choice(kinds + (["loop", "cleanup", "set"] if depth and not self.is_exact else [])):
             case "use":
                 return [self.use()[0] if rng.random() < 0.9 else "(x := 1)"]
             case "helper" if self.helpers:
                 return [f"import {rng.choice(self.helpers)}"]
+            case "optional" if self.helpers:
+                return ["try:", f"    import {rng.choice(self.helpers)}", "except (ImportError, AttributeError):", "    pass"]
+            case "unread":
+                return [f"import {rng.choice(self.unread)}"]
+            case "indirect":
+                load = f"import {rng.choice(self.unread)}"
+                return rng.choice([
+                    [f"def callback(_): {load}", "list(map(callback, [1]))"],
+                    [f"def steps(): {load}; yield", "list(steps())"],
+                    ["class Public:", f"    def load(self): {load}", "Public().load()"],
+                    ["class Private:", f"    def _load(self): {load}", "Private()._load()"],
+                ])
             case "if":
                 yes = self.block(depth - 1)
                 return self.under(f"if {self.condition()}:", yes) + self.under("else:", self.block(depth - 1))
@@ -96,7 +113,9 @@ class Writer:
         return ["pass"]
 
 
-def really_runs(script, sources, minor, rng):
+def really_run(script, sources, minor, rng):
+    """Returns the cell that this run calls for."""
+
     def leave(status):
         raise SystemExit(status)
 
@@ -105,6 +124,8 @@ def really_runs(script, sources, minor, rng):
     vars(loaded["lib"]).update({name: lambda: None for name in NAMES if minor in NAMES[name]})
 
     def load(name, *_):
+        if name in UNREAD:
+            loaded[name] = types.ModuleType(name)
         if name not in loaded:
             if name not in sources:
                 raise ModuleNotFoundError(name)
@@ -119,20 +140,23 @@ def really_runs(script, sources, minor, rng):
     try:
         load(script)
     except (ImportError, AttributeError, SyntaxError, SystemExit):
-        return False
-    return True
+        return "FAIL"
+    return "?" if loaded.keys() & UNREAD else "ok"
 
 
 def main():
     rng = random.Random(int(os.environ.get("SEED", 1)))
     cases = {}
-    for case in range(CASES):
+    for case in range(CASES + CASES // 2):
         names = [f"case{case}_{part}" for part in "abc"]
-        sources = {name: Writer(rng, case % 2 == 0, names[at + 1:]).file() for at, name in enumerate(names)}
-        cases[names[0]] = case % 2 == 0, sources
+        is_exact = case % 2 == 0
+        unread = [] if case < CASES else list(UNREAD)
+        sources = {name: Writer(rng, is_exact, names[at + 1:], unread).file() for at, name in enumerate(names)}
+        cases[names[0]] = is_exact, unread, sources
 
     os.mkdir("scripts")
-    files = {f"scripts/{name}.py": source for _, sources in cases.values() for name, source in sources.items()}
+    files = {f"scripts/{name}.py": source for *_, sources in cases.values() for name, source in sources.items()}
+    files |= {f"scripts/{path}": source for path, source in UNREAD.values()}
     files |= {"table.csv": TABLE, "images.csv": "image,python\n" + "".join(f"i{m},3.{m}\n" for m in MINORS)}
     for path, text in files.items():
         with open(path, "w") as file:
@@ -142,12 +166,13 @@ def main():
     assert (result.returncode, result.stderr) == (1, ""), result.stderr
     grid = {row.split()[0]: row.split()[1:-1] for row in result.stdout.split("\n\n")[0].splitlines()[2:]}
 
-    for script, (is_exact, sources) in cases.items():
+    for script, (is_exact, unread, sources) in cases.items():
+        cells = ["ok", "?", "FAIL"] if unread else ["ok", "FAIL"]
         for minor, cell in zip(MINORS, grid[f"{script}.py"], strict=True):
-            runs = all(really_runs(script, sources, minor, rng) for _ in range(1 if is_exact else 4))
-            if cell not in (["FAIL"] if not runs else ["ok"] if is_exact else ["ok", "FAIL"]):
+            worst = max((really_run(script, sources, minor, rng) for _ in range(1 if is_exact else 4)), key=cells.index)
+            if cell not in ([worst] if is_exact else cells[cells.index(worst):]):
                 listing = "".join(f"\n# {name}.py\n{source}" for name, source in sources.items())
-                sys.exit(f"{script} is {cell} on 3.{minor}, but it {'runs' if runs else 'crashes'}\n{listing}")
+                sys.exit(f"{script} is {cell} on 3.{minor}, but a real run makes it {worst}\n{listing}")
 
 
 main()
