@@ -19,6 +19,9 @@ type Checker {
   known: read Table,
   version: Version,
   nodes: List<Node> = [],
+  // The same nodes, with only what couldn't be read, and with links that no try can cut.
+  unread: List<Node> = [],
+  has_unread: Bool = false,  // Until then, searching those would be a waste of time.
   modules: List<Module> = [],
   loaded: Map<Loading, Size> = Map(),
   unchecked: Set<Text> = Set(),
@@ -69,7 +72,9 @@ pub fn check(project: Project, scripts: [Text], known: Table, version: Version) 
   var checker = Checker { project, known, version }
   findings = scripts.map(script => {
     start = checker.run_script(script)
-    verdicts.findings(checker.nodes, start)
+    var found = verdicts.findings(checker.nodes, start)
+    if checker.has_unread { found.append(verdicts.findings(checker.unread, start)) }
+    found
   })
 
   Checked { findings, unchecked: checker.unchecked }
@@ -97,14 +102,21 @@ fn Checker.place(self, line: Int) -> Place { Place { file: @file(), line } }
 
 fn Checker.new_node(edit self) -> Size {
   @nodes.push(Node {})
+  @unread.push(Node {})
   @nodes.size - 1
 }
 
 fn Checker.new_body(edit self) -> Body { Body { now: @new_node(), later: @new_node() } }
 
+fn Checker.add_link(edit self, from: Size, link: Link) {
+  @nodes[from].links.push(link)
+  @unread[from].links.push(link)
+}
+
 // Makes the node stand for all of a body.
 fn Checker.fill_with(edit self, node: Size, place: Place, body: Body) {
-  @nodes[node].links.extend([Link { place, to: body.now }, Link { place, to: body.later }])
+  @nodes[node].links.push(Link { place, to: body.now })
+  @add_link(node, Link { place, to: body.later })
 }
 
 fn Checker.finish_frame(edit self) -> Summary {
@@ -125,6 +137,13 @@ fn Checker.enter(edit self, line: Int, summary: Summary) {
   @frame().hazards.by_version.add_all(summary.hazards.by_version)
   @frame().hazards.otherwise.add_all(summary.hazards.otherwise)
   link = Link { place: @place(line), to: summary.body.now }
+
+  // Even if the body is sure to fail, and that's caught, it runs as far as the failure.
+  if not @frame().is_doomed {
+    later = @frame().body.later
+    @unread[later].links.push(Link { ..link, to: summary.body.later })
+  }
+
   @throw(:link(link), summary.errors.keys(), is_certain: summary.is_doomed)
   @leave_for_later(line, summary.body.later)
 }
@@ -134,6 +153,17 @@ fn Checker.leave_for_later(edit self, line: Int, to: Size) {
   link = Link { place: @place(line), to }
   later = @frame().body.later
   @nodes[later].links.push(link)
+  if not @frame().is_doomed { @unread[later].links.push(link) }
+}
+
+// Notes code that may run and couldn't be read. Nobody knows what it does, so no try excuses it.
+fn Checker.leave_unread(edit self, line: Int, reason: Str) {
+  if not @frame().is_live { return }
+  fault = Fault { place: @place(line), cause: :unreadable(reason) }
+  later = @frame().body.later
+  @nodes[later].faults.push(fault)
+  if not @frame().is_doomed { @unread[later].faults.push(fault) }
+  @has_unread = true
 }
 
 // Notes that the code uses a feature, which raises the error if it's missing. Returns whether this

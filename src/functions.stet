@@ -38,7 +38,7 @@ fn Checker.define(edit self, id: FunctionId) {
   } else if @scope().is_class {
     link = Link { place: @place(function.line), to: node }
     uses = @private_method(function.name)
-    @nodes[uses].links.push(link)
+    @add_link(uses, link)
   }
 }
 

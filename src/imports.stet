@@ -46,9 +46,7 @@ fn Checker.load(edit self, loading: Loading) -> Size {
   @frame().hazards.by_version.add("SyntaxError")
   for fault in faults { @throw(:fault(fault), ["SyntaxError"], is_certain: true) }
   if @project.files[file].content is :refused(line, reason) {
-    // The file may well load on this version, so a try around its import excuses nothing.
-    unreadable = Fault { place: @place(line), cause: :unreadable(reason) }
-    if faults.is_empty() { @nodes[body.later].faults.push(unreadable) }
+    if faults.is_empty() { @leave_unread(line, reason) }
   } else {
     name = if loading.is_script { "__main__" } else { "imported" }
     @set("__name__", Value { shape: values.text(name), basis: :fixed })
