@@ -126,3 +126,155 @@ test "syntax that the table forgot is pointed out" with scenarios {
     expect run_command("{inputs} s").stdout.ends_with("no row for this syntax:\n  f_string\n")
   })
 }
+
+const small_table = """
+  kind,name,introduced,removed
+  module,zoneinfo,3.9,
+  module,tomllib,3.11,
+  method,dict.iteritems,,3.0
+  method,dict.has_key,,3.0
+
+  """
+
+// Replaces the tables with ones for two images, old and new, and adds these files to the folder.
+fn write_folder(files: [(Str, Str)]) {
+  write_file("table.csv", small_table)
+  write_file("images.csv", "image,python\nnew,3.10\nold,3.8\n")
+  for (path, source) in files { write_file("s/{path}", source) }
+}
+
+test "a helper in another folder is unknown, until --lib names that folder" with scenarios {
+  with_tool(() => {
+    script = """
+      import os, sys
+      sys.path.insert(0, os.path.join(os.path.dirname(__file__), "lib"))
+      import tz
+      """
+    write_folder([("a.py", script), ("lib/tz.py", "import zoneinfo\n")])
+    unknown = """
+      Script  old  new   Oldest
+              3.8  3.10
+      a.py    ?    ?     none
+
+      a.py
+        a.py:3: couldn't be read: tz may be local; try --lib lib
+            | import tz
+            unknown on old, new
+
+      """
+    expect run_command("{inputs} s a.py") == CommandResult { exit_code: 1, stdout: unknown }
+    followed = """
+      Script   old   new   Oldest
+               3.8   3.10
+      a.py     FAIL  ok    3.10
+      fine.py  ok    ok    3.8
+
+      a.py
+        lib/tz.py:1: the module zoneinfo needs 3.9
+            | import zoneinfo
+            reached through a.py:3
+            fails on old
+
+      """
+    expect run_command("{inputs} --lib lib s") == CommandResult { exit_code: 1, stdout: followed }
+  })
+}
+
+test "each folder that may hold an import is named, and hidden ones aren't" with scenarios {
+  with_tool(() => {
+    write_folder([
+      ("wifi/join.py", "import settings\nfrom district.net import up\nimport requests\n"),
+      ("settings.py", "import tomllib\n"),
+      ("lib/settings.py", ""),
+      ("common/district/net.py", "up = 1\n"),
+      (".old/requests.py", ""),
+    ])
+    expected = """
+      Script        old  new   Oldest
+                    3.8  3.10
+      wifi/join.py  ?    ?     none
+
+      wifi/join.py
+        wifi/join.py:1: couldn't be read: settings may be local; try --lib . or --lib lib
+            | import settings
+            unknown on old, new
+        wifi/join.py:2: couldn't be read: district may be local; try --lib common
+            | from district.net import up
+            unknown on old, new
+
+      Not checked, as they aren't in the folder, the standard library or the table:
+        requests
+
+      """
+    expect run_command("{inputs} s wifi/join.py")
+      == CommandResult { exit_code: 1, stdout: expected }
+  })
+}
+
+test "a version check skips an unknown import, and a try doesn't excuse it" with scenarios {
+  with_tool(() => {
+    write_folder([
+      ("checked.py", "import sys\nif sys.version_info >= (3, 10):\n    import tz\n"),
+      ("tried.py", "try:\n    import tz\nexcept ImportError:\n    tz = None\n"),
+      ("lib/tz.py", "import zoneinfo\n"),
+    ])
+    expected = """
+      Script      old  new   Oldest
+                  3.8  3.10
+      checked.py  ok   ?     3.8
+      tried.py    ?    ?     none
+
+      checked.py
+        checked.py:3: couldn't be read: tz may be local; try --lib lib
+            | import tz
+            unknown on new
+
+      tried.py
+        tried.py:2: couldn't be read: tz may be local; try --lib lib
+            | import tz
+            unknown on old, new
+
+      """
+    expect run_command("{inputs} s checked.py tried.py")
+      == CommandResult { exit_code: 1, stdout: expected }
+  })
+}
+
+test "an unknown import passes on to importers, and gives way to a failure" with scenarios {
+  with_tool(() => {
+    write_folder([
+      ("a.py", "import helper\nimport zoneinfo\n"),
+      ("helper.py", "import tz\n"),
+      ("lib/tz.py", ""),
+    ])
+    expected = """
+      Script  old   new   Oldest
+              3.8   3.10
+      a.py    FAIL  ?     none
+
+      a.py
+        a.py:2: the module zoneinfo needs 3.9
+            | import zoneinfo
+            fails on old
+        helper.py:1: couldn't be read: tz may be local; try --lib lib
+            | import tz
+            reached through a.py:1
+            unknown on old, new
+
+      """
+    expect run_command("{inputs} s a.py") == CommandResult { exit_code: 1, stdout: expected }
+  })
+}
+
+test "a standard module, or one that the table knows, isn't taken for a helper" with scenarios {
+  with_tool(() => {
+    write_folder([
+      ("a.py", "import docker\nimport json\n"),
+      ("tools/docker.py", "import tomllib\n"),
+      ("tools/json.py", "import tomllib\n"),
+    ])
+    write_file("table.csv", small_table + "module,docker,,\n")
+    expected = "Script  old  new   Oldest\n        3.8  3.10\na.py    ok   ok    3.8\n"
+    expect run_command("{inputs} s a.py") == CommandResult { exit_code: 0, stdout: expected }
+  })
+}
