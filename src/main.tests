@@ -278,3 +278,79 @@ test "a standard module, or one that the table knows, isn't taken for a helper" 
     expect run_command("{inputs} s a.py") == CommandResult { exit_code: 0, stdout: expected }
   })
 }
+
+// These have few names, so that they often meet. "-old" sorts before ".".
+table SampleFolder | text: Str {
+  named            | "tz"
+  library          | "lib"
+  dashed           | "-old"
+  hidden           | ".git"
+  environment      | "env"
+}
+
+table SampleFile | text: Str     | source: Str {
+  named          | "tz.py"       | ""
+  package        | "__init__.py" | ""
+  longer         | "pytz.py"     | ""
+  windowed       | "tz.pyw"      | ""
+  command        | "run"         | "#!/usr/bin/env python3\n"
+  notes          | "tz.txt"      | ""
+}
+
+type SamplePath { folders: List<SampleFolder>, file: SampleFile } where folders.size <= 3
+
+// The ticket's rule, worked out from the paths alone: the folders that hold a match for tz.
+fn folders_with_tz(paths: [SamplePath]) -> List<Text> {
+  var found = List<Text>()
+  for path in paths {
+    if path.file == :notes or path.folders.any(name => name is :hidden | :environment) { continue }
+    names = path.folders.map(folder => copy folder.text)
+    if path.file == :named { found.push_unique(names.join("/")) }
+    for at, name in names {
+      if name == "tz" { found.push_unique(names[..at].join("/")) }
+    }
+  }
+
+  found.sorted().map(folder => if folder.is_empty() { "." } else { folder })
+}
+
+fn write_sample(path: SamplePath) {
+  var folder = "s"
+  for name in path.folders {
+    folder.add("/{name.text}")
+    if name == :environment { write_file("{folder}/pyvenv.cfg", "") }
+  }
+
+  write_file("{folder}/{path.file.text}", path.file.source)
+}
+
+test "an import is unknown if it's anywhere in the folder, and listed as absent only if it's not" (
+  paths: List<SamplePath>,
+) with scenarios {
+  with_tool(() => {
+    write_folder([("jobs/a.py", "import tz\n")])
+    for path in paths { write_sample(path) }
+    folders = folders_with_tz(paths)
+    result = run_command("{inputs} s jobs/a.py")
+    explanation = result.stdout.cut_text("\n\n").1 else ""
+    if folders.is_empty() {
+      expect result.exit_code == 0 and explanation.starts_with("Not checked")
+      expect explanation.ends_with("the table:\n  tz\n")
+      return
+    }
+
+    expected = """
+      jobs/a.py
+        jobs/a.py:1: couldn't be read: tz may be local; try --lib {folders.join(" or --lib ")}
+            | import tz
+            unknown on old, new
+
+      """
+    expect result.exit_code == 1 and explanation == expected
+
+    // Each piece of advice works.
+    for folder in folders {
+      expect run_command("{inputs} --lib={folder} s jobs/a.py").exit_code == 0
+    }
+  })
+}

@@ -5,7 +5,8 @@ The real interpreter runs each one with a made-up sys.version_info, and a made-u
 only that version's features. No script that crashes may be "ok". Half of the scripts depend on
 nothing but the version, and for those a script that doesn't crash has to be "ok" too.
 
-Further scripts also import files that the program can't read. None that runs one may be "ok".
+Further scripts also import files that the program can't read, or that are in other folders. None
+that runs one may be "ok".
 """
 import builtins
 import os
@@ -18,7 +19,7 @@ CASES = int(os.environ.get("CASES", 1500))
 MINORS = range(7, 13)
 MODULES = {"since9": range(9, 99), "since10": range(10, 99), "until11": range(11)}
 NAMES = {"since8": range(8, 99), "since11": range(11, 99), "until10": range(10)}
-UNREAD = {"garbled": ("garbled.py", "def (")}
+UNREAD = {"garbled": ("garbled.py", "def ("), "elsewhere": ("other/elsewhere.py", ""), "deep": ("a/b/deep/c/d.py", "")}
 TABLE = """kind,name,introduced,removed
 syntax,walrus,3.8,
 module,since9,3.9,
@@ -150,15 +151,16 @@ def main():
     for case in range(CASES + CASES // 2):
         names = [f"case{case}_{part}" for part in "abc"]
         is_exact = case % 2 == 0
-        unread = [] if case < CASES else list(UNREAD)
+        # A file in another folder may not be found, so the checker is wary of any handler around it.
+        unread = [] if case < CASES else ["garbled"] if is_exact else list(UNREAD)
         sources = {name: Writer(rng, is_exact, names[at + 1:], unread).file() for at, name in enumerate(names)}
         cases[names[0]] = is_exact, unread, sources
 
-    os.mkdir("scripts")
     files = {f"scripts/{name}.py": source for *_, sources in cases.values() for name, source in sources.items()}
     files |= {f"scripts/{path}": source for path, source in UNREAD.values()}
     files |= {"table.csv": TABLE, "images.csv": "image,python\n" + "".join(f"i{m},3.{m}\n" for m in MINORS)}
     for path, text in files.items():
+        os.makedirs(os.path.dirname(path) or ".", exist_ok=True)
         with open(path, "w") as file:
             file.write(text)
     command = [os.environ["PROGRAM"], "--table", "table.csv", "--images", "images.csv", "scripts"]
