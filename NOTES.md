@@ -1,13 +1,7 @@
 # Notes
 
 ## Open questions about the spec
-- **Does a helper's function count against a script that imports the helper and never calls it?**
-  Here it does, since "a script never supports a version that one of its unconditional imports rules
-  out". A guard around the import, or around the helper's own calls of the function, lifts that.
-- **What of a file that the ast module can't read,** such as one for Python 2 only, or for a Python
-  newer than the parser? The grid shows `?`, and never `ok`. If it stopped at a print statement, a
-  type statement or type parameters, the versions that lack those show `FAIL`.
-- **What of a name that the table doesn't list?** It's taken to be on every image.
+None.
 
 ## Rules that must always hold
 1. Version 3.10 always sorts after 3.9.
@@ -17,8 +11,16 @@
 5. Every failure in the grid comes with the lines responsible.
 6. A script isn't called fine if it, or a file that it imports, couldn't be read.
 7. Checking a script never runs it.
+8. A script is never ok on a version where it may run an unknown import, as README.md defines it.
+9. A name that's listed as not being in the folder really isn't there.
 
 ## Other rules
+- A helper's function counts against a script that imports the helper, even one that never calls it.
+  A guard around the import, or around the helper's own calls of the function, lifts that.
+- A file that the ast module can't read, such as one for Python 2 only, or for a Python newer than the
+  parser, shows `?`, and never `ok`. If it stopped at a print statement, a type statement or type
+  parameters, the versions that lack those show `FAIL`.
+- A name that the table doesn't list is taken to be on every image.
 - An image's version `3.8` means 3.8.0. A feature is gone in the version that removes it, and may have
   several rows.
 - The scripts are the .py and .pyw files, and those with no extension and a `#!` line for Python,
@@ -27,6 +29,10 @@
 - A local module is looked for beside the running script, and then in the `--lib` folders. It hides a
   standard module of the same name, apart from a few such as sys and os. A missing module inside a
   local package is `?`.
+- A .pyw or extensionless file makes its folder a match for an unknown import, but isn't one itself.
+- An unknown import may not be found, so an `except ImportError` around it counts on every version.
+- If a `try` catches a helper's or a function's sure failure, an unknown or unreadable import before
+  that failure still gives `?`, and one after it doesn't.
 - Third-party imports, and syntax that the table has no row for, are listed after the grid, and don't
   affect it or the exit code.
 - An imported file's `if __name__ == "__main__":` block doesn't count, and nor does

@@ -430,3 +430,22 @@ test "an unreadable import counts even if a try catches what fails after it" {
   script = attempt("import b", "ImportError", "pass")
   expect outcome_of([("a.py", script), ("b.py", helper), ("broken.py", "def (")]) == expected
 }
+
+fn with_helper_elsewhere(script: Str, helper: Str = "") -> Text {
+  outcome_of([("a.py", script), ("b.py", helper), ("lib/tz.py", "")])
+}
+
+test "an unknown import counts however it's spelled, and wherever it may run" {
+  source =
+    each("import tz.zones as z", "from tz import *", "__import__('tz')", "def f(): import tz")
+  expect with_helper_elsewhere(source) == "3.7? 3.8? 3.9? 3.10? 3.11? 3.12? at a.py:1"
+  expect with_helper_elsewhere(attempt("import b", "ImportError", "pass"), "import tz, tomllib")
+    == "3.7? 3.8? 3.9? 3.10? 3.11? 3.12? at b.py:1"
+  expect with_helper_elsewhere(attempt("import tomllib, tz", "ImportError", "pass"))
+    == "3.11? 3.12? at a.py:2"
+}
+
+test "an unknown import may not be found, so its fallback counts" {
+  expect with_helper_elsewhere(attempt("import tz", "ImportError", "import imp"))
+    == "3.7? 3.8? 3.9? 3.10? 3.11? 3.12 at a.py:2 a.py:3"
+}

@@ -148,7 +148,7 @@ fn Checker.import_library(edit self, request: Import) {
   if request.level > 0 { return @import_missing(request) }
   path = request.path.join(".")
   if not @is_known_library(request) {
-    @unchecked.add(request.path[0])
+    @import_unfound(request.line, request.path[0])
     @frame().hazards.otherwise.add("ModuleNotFoundError")  // It may not be installed.
   }
 
@@ -168,6 +168,18 @@ fn Checker.import_library(edit self, request: Import) {
 
       @bind(request.alias else member, values.of_library(inner, @version))
     }
+  }
+}
+
+// A script may add any folder to sys.path, so a name is only taken for a third party's if the
+// project has it nowhere.
+fn Checker.import_unfound(edit self, line: Int, name: Str) {
+  folders = @project.folders_holding(name)
+  if folders.is_empty() {
+    @unchecked.add(name)
+  } else {
+    options = folders.map(folder => "--lib {if folder.is_empty() { "." } else { folder }}")
+    @leave_unread(line, "{name} may be local; try {options.join(" or ")}")
   }
 }
 

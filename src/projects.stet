@@ -6,8 +6,9 @@ import ./parser { Parsed, Parser }
 pub type Project {
   pub readonly files: Map<Text, Parsed>,
   pub readonly standard_modules: Set<Text>,
-  folders: Set<Text>,     // Those that have a file somewhere below them.
-  libraries: List<Text>,  // Folders to import from, after a script's own.
+  folders: Set<Text>,             // Those that have a file somewhere below them.
+  libraries: List<Text>,          // Folders to import from, after a script's own.
+  holders: Map<Text, Set<Text>>,  // For each name, the folders that it could be imported from.
 }
 
 // A module has a file, a package has a folder, and a package with an __init__.py has both.
@@ -23,7 +24,12 @@ pub fn Project.new(take files: Map<Text, Parsed>, libraries: [Text]) -> Project 
     }
   }
 
-  Project { files, standard_modules: Parser.standard_modules(), folders, libraries }
+  var holders = Map<Text, Set<Text>>()
+  for path in folders.keys() + files.keys().filter_map(file => copy file.strip_suffix(".py")) {
+    holders.get_or_insert(file_name(path), Set()).add(folder_of(path))
+  }
+
+  Project { files, standard_modules: Parser.standard_modules(), folders, libraries, holders }
 }
 
 pub fn load(folder: Path, libraries: [Text]) -> Project {
@@ -110,6 +116,12 @@ pub fn Project.find_top(self, script_folder: Str, name: Str) -> Location? {
   searched.extend(@libraries)
   found = searched.filter_map(folder => @find_in(folder, name))
   found.first_where(location => location.file is not none) else found.first()
+}
+
+// Returns every folder that has NAME.py or a folder NAME, in order of their paths.
+pub fn Project.folders_holding(self, name: Str) -> List<Text> {
+  folders = @holders.get(name) else return []
+  folders.keys().sorted()
 }
 
 // Finds the package that a relative import with this many dots starts from.
