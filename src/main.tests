@@ -354,3 +354,39 @@ test "an import is unknown if it's anywhere in the folder, and listed as absent 
     }
   })
 }
+
+test "a module's function isn't taken for a removed method" with scenarios {
+  with_tool(() => {
+    write_folder([
+      (
+        "both.py",
+        "import six\nimport six as compat\nd = \{}\nsix.iteritems(d)\ncompat.iteritems(d)\n",
+      ),
+      ("env.py", "import os\nos.environ.has_key(\"A\")\n"),
+      ("plain.py", "d = \{}\nd.iteritems()\n"),
+    ])
+    expected = """
+      Script    old   new   Oldest
+                3.8   3.10
+      both.py   ok    ok    3.8
+      env.py    FAIL  FAIL  none
+      fine.py   ok    ok    3.8
+      plain.py  FAIL  FAIL  none
+
+      env.py
+        env.py:2: the method has_key was removed in 3.0
+            | os.environ.has_key("A")
+            fails on old, new
+
+      plain.py
+        plain.py:2: the method iteritems was removed in 3.0
+            | d.iteritems()
+            fails on old, new
+
+      Not checked, as they aren't in the folder, the standard library or the table:
+        six
+
+      """
+    expect run_command("{inputs} s") == CommandResult { exit_code: 1, stdout: expected }
+  })
+}
