@@ -449,3 +449,73 @@ test "an unknown import may not be found, so its fallback counts" {
   expect with_helper_elsewhere(attempt("import tz", "ImportError", "import imp"))
     == "3.7? 3.8? 3.9? 3.10? 3.11? 3.12 at a.py:2 a.py:3"
 }
+
+// Each of these has the lines that give a receiver its value, and then the receiver.
+const imported_modules: List<(Text, Text)> = [
+  ("import six", "six"),
+  ("import six as m", "m"),
+  ("import os.path as m", "m"),
+  ("import future.utils", "future"),
+  ("import future.utils", "future.utils"),
+  ("import a1.b1.c1", "a1.b1"),
+  ("import b", "b"),
+  ("from b import six", "six"),
+  ("import six\nm = six", "m"),
+  ("if a: import six", "six"),
+  ("if a: import six as m\nelse: import b as m", "m"),
+  ("try: import six\nexcept ImportError: import other as six", "six"),
+  ("try: import six\nexcept ImportError: six = None", "six"),
+  ("try: import future.utils\nexcept ImportError: future = None", "future.utils"),
+  ("six = None\ndef load():\n  global six\n  import six\nload()", "six"),
+]
+
+const other_receivers: List<(Text, Text)> = [
+  ("", "six"),
+  ("d = dict()", "d"),
+  ("d = None", "d"),
+  ("import os", "os.environ"),
+  ("import os.path", "os.environ"),
+  ("import six", "six.load()"),
+  ("import b", "b.d"),
+  ("from os import environ", "environ"),
+  ("import six\nfrom other import six", "six"),
+  ("import six\nsix = dict()", "six"),
+  ("import six\nm = six if a else dict()", "m"),
+  ("import six\nm = six.table if a else six", "m"),
+  ("import six\nfor six in a: pass", "six"),
+  ("if a: import six as m\nelse: m = dict()", "m"),
+  ("try: import six\nexcept ImportError: six = dict()", "six"),
+  ("import six\ndef load():\n  global six\n  six = dict()\nload()", "six"),
+]
+
+// Returns the versions that fail.
+fn after_setup(setup: Str, use: Str, receiver: Str) -> Text {
+  with_helper("{setup}\n{use.replace("RECEIVER", receiver)}", "import six\nd = dict()")
+    .cut_text(" at ").0
+}
+
+test "a method row matches a name unless it's read from an imported module" {
+  use = each(
+    "RECEIVER.removeprefix(a)",
+    "f = RECEIVER.removeprefix",
+    "getattr(RECEIVER, 'removeprefix')",
+    "def f(): RECEIVER.removeprefix(a)",
+    "def f(given): given.removeprefix(a)\nf(RECEIVER)",
+  )
+  for (setup, receiver) in imported_modules {
+    expect (setup, after_setup(setup, use, receiver)) == (setup, "ok")
+  }
+
+  for (setup, receiver) in other_receivers {
+    expect (setup, after_setup(setup, use, receiver)) == (setup, "3.7 3.8")
+  }
+}
+
+test "a method row doesn't say what an imported module has" {
+  (setup, receiver) = each(imported_modules)
+  use = each(
+    "if hasattr(RECEIVER, 'removeprefix'): import math; math.isqrt",
+    "if getattr(RECEIVER, 'removeprefix', None): import math; math.isqrt",
+  )
+  expect after_setup(setup, use, receiver) == "3.7"
+}
