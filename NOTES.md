@@ -49,5 +49,9 @@ None.
 - Types aren't inferred, apart from a direct call of a library class. So `(a / b).walk()` only matches a
   `method` row, and `a | b` is a union only in an annotation or beside None, a built-in type or a
   literal dict.
+- A `method` row doesn't match a name that's read from an imported module, such as `six.iteritems`, or
+  `future.utils.iteritems` after `import future.utils`. That holds through variables, `import_module`
+  and a fallback of None, but not if the receiver may also be something else. What `from X import Y`
+  takes from a library may be anything, so `Y.iteritems` matches.
 - Code in strings, and names that are built at run time, aren't seen. A version check that's spelled in
   a way that can't be worked out guards nothing, and an exit under it isn't taken for a refusal.

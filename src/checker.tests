@@ -519,3 +519,13 @@ test "a method row doesn't say what an imported module has" {
   )
   expect after_setup(setup, use, receiver) == "3.7"
 }
+
+test "a method row doesn't match on a local module whose source is missing" {
+  expect with_helper("import b.moves\nb.removeprefix(a)", "")
+    == "3.7? 3.8? 3.9? 3.10? 3.11? 3.12? at a.py:1"
+}
+
+test "other kinds of row still match on an imported module" {
+  expect outcome("import other\nother.path().unlink(missing_ok=True)") == "3.7 at 2"
+  expect outcome("try: import math\nexcept ImportError: math = None\nmath.isqrt") == "3.7 at 3"
+}

@@ -10,7 +10,7 @@ fn Checker.evaluate_parts(edit self, ids: [ExprId]) -> Value {
 
 fn Checker.evaluate(edit self, id: ExprId) -> Value {
   match copy @outline().expressions[id] {
-    :constant(constant) => Value { shape: :constant(constant) }
+    :constant(constant) => values.constant(constant)
     :variable(line, name) => @let_escape(line, @read_variable(line, name))
     :attribute(line, owner, member) =>
       @let_escape(line, @read_attribute(line, @evaluate(owner), member))
@@ -69,7 +69,7 @@ fn Checker.defined(edit self, line: Int, name: Str, value: Value, error: Str) ->
 }
 
 fn Checker.read_attribute(edit self, line: Int, owner: Value, member: Str) -> Value {
-  if owner.shape is not :reference(:module(_)) and not @outline().method_names.has(member) {
+  if not owner.is_module() and not @outline().method_names.has(member) {
     _ = @need(line, :method(member), "AttributeError")
   }
 
@@ -80,7 +80,7 @@ fn Checker.read_attribute(edit self, line: Int, owner: Value, member: Str) -> Va
 
   if owner.field(member) is some(field) { return field }
   if owner.shape is :reference(reference) { return @read_member(line, reference, member) }
-  var found = unknown()
+  var found = if owner.is_module() { values.blank() } else { unknown() }
   for reference in owner.references() {
     found = values.join(found, @perhaps(checker => checker.read_member(line, reference, member)))
   }
@@ -95,7 +95,8 @@ fn Checker.read_member(edit self, line: Int, owner: Reference, member: Str) -> V
     :library(parent) => {
       path = member_path(parent, member)
       if not @module().patched.has(path) { _ = @need(line, @feature_at(path), "AttributeError") }
-      values.of_library(path, @version)
+      value = values.of_library(path, @version)
+      if @module().submodules.has(path) { value.as_module() } else { value }
     }
   }
 }

@@ -108,7 +108,7 @@ fn Checker.walk_function(edit self, index: Size, arguments: [Value]) -> Summary 
 
 fn Checker.returned_value(self) -> Value {
   var returned = copy @frame().returned
-  if @frame().is_live { returned.push(Value { shape: :constant(:nothing) }) }
+  if @frame().is_live { returned.push(values.constant(:nothing)) }
   var result = returned.pop() else return unknown()
   for value in returned { result = values.join(result, value) }
   if @frame().has_version_check { @chosen(result) } else { result }

@@ -15,8 +15,9 @@ type Module {
   loading: Loading,
   scope: Size,
   summary: Summary,
-  starred: List<Text> = [],    // The libraries that it has imported everything from.
-  patched: Set<Text> = Set(),  // What it has assigned to in the library.
+  starred: List<Text> = [],       // The libraries that it has imported everything from.
+  patched: Set<Text> = Set(),     // What it has assigned to in the library.
+  submodules: Set<Text> = Set(),  // "import a.b.c" shows that a.b and a.b.c are modules.
   private_methods: Map<Text, Size> = Map(),
 }
 
@@ -50,7 +51,7 @@ fn Checker.load(edit self, loading: Loading) -> Size {
   } else {
     name = if loading.is_script { "__main__" } else { "imported" }
     @set("__name__", Value { shape: values.text(name), basis: :fixed })
-    for shared_name in copy @outline().shared_names { @set(shared_name, unknown()) }
+    for shared_name in copy @outline().shared_names { @set(shared_name, values.blank()) }
     @run_block(@outline().top)
 
     // This catches a refusal that's spelled in any other way.
@@ -141,7 +142,8 @@ fn Checker.import_missing(edit self, request: Import) {
   @frame().hazards.otherwise.add("ModuleNotFoundError")
   fault = Fault { place: @place(request.line), cause: :unreadable("there's no source for {name}") }
   @throw(:fault(fault), ["ModuleNotFoundError"], is_certain: false)
-  @bind(request.alias else request.member else request.path[0], unknown())
+  value = if request.member is none { unknown().as_module() } else { unknown() }
+  @bind(request.alias else request.member else request.path[0], value)
 }
 
 fn Checker.import_library(edit self, request: Import) {
@@ -155,9 +157,10 @@ fn Checker.import_library(edit self, request: Import) {
   is_there = @need_module(request.line, request.path)
   match request.member {
     none => if request.alias is some(alias) {
-      @bind(alias, library(path))
+      @bind(alias, library(path).as_module())
     } else {
-      @bind(request.path[0], library(request.path[0]))
+      @bind(request.path[0], library(request.path[0]).as_module())
+      for size in 2..=request.path.size { @module().submodules.add(request.path[..size].join(".")) }
     }
     some("*") => @module().starred.push(path)
     some(member) => {

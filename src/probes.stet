@@ -40,7 +40,7 @@ fn Checker.has_attribute(self, owner: Value, member: Str) -> Bool? {
     if @has(@feature_at(path)) is some(is_there) { return is_there }
   }
 
-  @has(:method(member))
+  if owner.is_module() { none } else { @has(:method(member)) }
 }
 
 // After "collections.Mapping = collections.abc.Mapping", this file may use the old name.

@@ -18,13 +18,25 @@ pub type Shape =
 // a branch, since somebody will change it. TYPE_CHECKING is `fixed`.
 pub type Basis = written | fixed | version
 
-pub data Value { shape: Shape, basis: Basis = :written }
+// Whether a value is sure to be a module, whose names are no methods. A shape can't tell, as `six`
+// and `os.environ` are both paths in the library. Where paths meet, the later of these wins, so a
+// module with a fallback of None is still a module.
+pub type Kind = blank | module | other
+
+pub data Value { shape: Shape, basis: Basis = :written, kind: Kind = :other }
 
 pub fn unknown() -> Value { Value { shape: :one_of([]) } }
 
+// A variable that has yet to be given any of its values.
+pub fn blank() -> Value { Value { ..unknown(), kind: :blank } }
+
+pub fn constant(content: Constant) -> Value {
+  Value { shape: :constant(content), kind: if content == :nothing { :blank } else { :other } }
+}
+
 pub fn library(path: Str) -> Value { Value { shape: :reference(:library(path)) } }
 
-pub fn module(index: Size) -> Value { Value { shape: :reference(:module(index)) } }
+pub fn module(index: Size) -> Value { Value { shape: :reference(:module(index)), kind: :module } }
 
 pub fn function(index: Size) -> Value { Value { shape: :reference(:function(index)) } }
 
@@ -46,6 +58,10 @@ pub fn firmer(a: Basis, b: Basis) -> Basis {
   if Int(a) > Int(b) { a } else { b }
 }
 
+pub fn Value.as_module(self) -> Value { Value { ..self, kind: :module } }
+
+pub fn Value.is_module(self) -> Bool { @kind == :module or @shape is :reference(:module(_)) }
+
 pub fn Value.references(self) -> List<Reference> {
   match @shape {
     :reference(reference) => [reference]
@@ -57,9 +73,9 @@ pub fn Value.references(self) -> List<Reference> {
 // Forgets a constant that may have changed since, and keeps track of any references.
 pub fn Value.loosened(self) -> Value {
   if @shape is :reference(_) {
-    Value { shape: @shape }
+    Value { shape: @shape, kind: @kind }
   } else {
-    Value { shape: :one_of(@references()) }
+    Value { shape: :one_of(@references()), kind: @kind }
   }
 }
 
@@ -70,21 +86,22 @@ pub fn Value.as_argument(self) -> Value {
     :constant(:number(_)) | :tuple(_) | :reference(:library(_) | :module(_)) => self
     :constant(_) | :truthy(_) if @basis != :written => self
     :constant(:text(_)) | :some_text => Value { shape: :some_text }
-    else => unknown()
+    else => if @is_module() { unknown().as_module() } else { unknown() }
   }
 }
 
 // A value that may be either of these.
 pub fn join(take a: Value, b: Value) -> Value {
+  kind = if Int(a.kind) > Int(b.kind) { a.kind } else { b.kind }
   if a.shape == b.shape {
-    return if Int(a.basis) < Int(b.basis) { a } else { b }
+    return Value { ..a, basis: if Int(a.basis) < Int(b.basis) { a.basis } else { b.basis }, kind }
   }
 
   if a.shape == :undefined { return b.loosened() }
   if b.shape == :undefined { return a.loosened() }
   var references = a.references()
   for reference in b.references() { references.push_unique(reference) }
-  Value { shape: :one_of(references) }
+  Value { shape: :one_of(references), kind }
 }
 
 // Returns which way a branch on this value goes, if that can be relied on.
