@@ -1,5 +1,5 @@
 #!/usr/bin/env python3
-"""Compares the built program's grid with what happens when random scripts really run.
+"""Compares the built program's report with what happens when random scripts really run.
 
 The real interpreter runs each one with a made-up sys.version_info, and a made-up library that has
 only that version's features. No script that crashes may be "ok". Half of the scripts depend on
@@ -7,19 +7,30 @@ nothing but the version, and for those a script that doesn't crash has to be "ok
 
 Further scripts also import files that the program can't read, or that are in other folders. None
 that runs one may be "ok".
+
+The report has to name the line at which each run crashed, and every line that it names has to hold
+what it's blamed for.
 """
 import builtins
 import os
 import random
+import re
 import subprocess
 import sys
+import traceback
 import types
+from collections import namedtuple
 
 CASES = int(os.environ.get("CASES", 1500))
 MINORS = range(7, 13)
 MODULES = {"since9": range(9, 99), "since10": range(10, 99), "until11": range(11)}
 NAMES = {"since8": range(8, 99), "since11": range(11, 99), "until10": range(10)}
-UNREAD = {"garbled": ("garbled.py", "def ("), "elsewhere": ("other/elsewhere.py", ""), "deep": ("a/b/deep/c/d.py", "")}
+# Each has a path, a source, and the reason that the report should give.
+UNREAD = {
+    "garbled": ("garbled.py", "def (", "invalid syntax"),
+    "elsewhere": ("other/elsewhere.py", "", "elsewhere may be local; try --lib other"),
+    "deep": ("a/b/deep/c/d.py", "", "deep may be local; try --lib a/b"),
+}
 TABLE = """kind,name,introduced,removed
 syntax,walrus,3.8,
 module,since9,3.9,
@@ -115,7 +126,8 @@ class Writer:
 
 
 def really_run(script, sources, minor, rng):
-    """Returns the cell that this run calls for."""
+    """Returns the cell that this run calls for, and the places that the report has to name."""
+    unread = set()
 
     def leave(status):
         raise SystemExit(status)
@@ -126,23 +138,109 @@ def really_run(script, sources, minor, rng):
 
     def load(name, *_):
         if name in UNREAD:
+            importer = sys._getframe(1)
+            unread.add(("garbled.py", 1) if name == "garbled" else (importer.f_code.co_filename, importer.f_lineno))
             loaded[name] = types.ModuleType(name)
         if name not in loaded:
-            if name not in sources:
+            path = f"{name}.py"
+            if path not in sources:
                 raise ModuleNotFoundError(name)
-            if ":=" in sources[name] and minor < 8:
-                raise SyntaxError(name)
+            if ":=" in sources[path] and minor < 8:
+                raise SyntaxError(name, (path, 0, 0, ""))
             module = types.ModuleType(name)
             module.__builtins__ = {**vars(builtins), "__import__": load, "coin": lambda: rng.random() < 0.5}
-            exec(sources[name], vars(module))
+            exec(compile(sources[path], path, "exec"), vars(module))
             loaded[name] = module
         return loaded[name]
 
     try:
-        load(script)
-    except (ImportError, AttributeError, SyntaxError, SystemExit):
-        return "FAIL"
-    return "?" if loaded.keys() & UNREAD else "ok"
+        load(script.removesuffix(".py"))
+    except (ImportError, AttributeError, SyntaxError, SystemExit) as error:
+        return "FAIL", crash_places(error, sources)
+    return "?" if unread else "ok", unread
+
+
+def crash_places(error, sources):
+    while isinstance(error, SystemExit):
+        error = error.__context__  # A handler that gives up leaves the blame with what it caught.
+    if isinstance(error, SyntaxError):
+        lines = sources[error.filename].splitlines()
+        return {(error.filename, number) for number, line in enumerate(lines, 1) if ":=" in line}
+    places = [(frame.f_code.co_filename, line) for frame, line in traceback.walk_tb(error.__traceback__)]
+    return {[place for place in places if place[0] in sources][-1]}
+
+
+Entry = namedtuple("Entry", "place message quote through outcome minors")
+ENTRY = re.compile(r"  (\S+): (.*)\n +\| (.*)\n(?: +reached through (.*)\n)? +(fails|unknown) on (.*)\n")
+
+
+def read_report(text):
+    """Returns each script's cells, and the entries that explain them."""
+
+    def place(spelling):
+        path, line = spelling.split(":")
+        return path, int(line)
+
+    grid, *sections = text.rstrip().split("\n\n")
+    cells = {row.split()[0]: row.split()[1:-1] for row in grid.splitlines()[2:]}
+    entries = {script: [] for script in cells}
+    for section in sections:
+        script, body = f"{section}\n".split("\n", 1)
+        assert not ENTRY.sub("", body), section
+        for at, message, quote, through, outcome, images in ENTRY.findall(body):
+            route = [place(each) for each in through.split(", ") if each]
+            minors = [int(image.removeprefix("i")) for image in images.split(", ")]
+            entries[script].append(Entry(place(at), message, quote, route, outcome, minors))
+    return cells, entries
+
+
+def fair_messages(line, minor):
+    """Yields what a line could be blamed for on a version, going by its text alone."""
+    words = re.findall(r"\w+|:=", line)
+    features = [(":=", "the := operator", range(8, 99))]
+    features += [(name, f"the module {name}", span) for name, span in MODULES.items()]
+    features += [(name, f"lib.{name}", span) for name, span in NAMES.items()]
+    for word, title, span in features:
+        if word in words and minor not in span:
+            yield f"{title} needs 3.{span.start}" if minor < span.start else f"{title} was removed in 3.{span.stop}"
+    for name, (_, _, reason) in UNREAD.items():
+        if line == "def (" if name == "garbled" else name in words:
+            yield f"couldn't be read: {reason}"
+    if re.search(r"(sys\.exit\(1\)|f\d+\(\))$", line):  # The function may be one that exits.
+        yield "a version check stops the script here"
+
+
+def check_entry(entry, script, files):
+    def line_at(path, number):
+        return files[path].splitlines()[number - 1].strip()
+
+    assert entry.quote == line_at(*entry.place), f"{entry} misquotes its line"
+    assert (entry.outcome == "unknown") == entry.message.startswith("couldn't be read"), entry
+    for minor in entry.minors:
+        assert entry.message in fair_messages(entry.quote, minor), f"{entry} is unfair on 3.{minor}"
+
+    # The route starts in the script, and each line of it imports the next file.
+    places = [*entry.through, entry.place]
+    assert places[0][0] == script, f"{entry} has no route from the script"
+    for place, (next_path, _) in zip(places, places[1:]):
+        assert f"import {next_path.removesuffix('.py')}" in line_at(*place), f"{entry} has a wrong route"
+
+
+def check_script(script, is_exact, has_unread, files, cells, entries, rng):
+    for entry in entries:
+        check_entry(entry, script, files)
+    ranks = ["ok", "?", "FAIL"] if has_unread else ["ok", "FAIL"]
+    for minor, cell in zip(MINORS, cells, strict=True):
+        named = {entry.place: entry.outcome for entry in entries if minor in entry.minors}
+        explained = "FAIL" if "fails" in named.values() else "?" if named else "ok"
+        assert cell == explained, f"it's {cell} on 3.{minor}, but its lines make it {explained}"
+
+        runs = [really_run(script, files, minor, rng) for _ in range(1 if is_exact else 4)]
+        worst = max((outcome for outcome, _ in runs), key=ranks.index)
+        allowed = [worst] if is_exact else ranks[ranks.index(worst):]
+        assert cell in allowed, f"it's {cell} on 3.{minor}, but a real run makes it {worst}"
+        for _, places in runs:
+            assert places <= named.keys(), f"on 3.{minor}, the report leaves out {places - named.keys()}"
 
 
 def main():
@@ -153,28 +251,27 @@ def main():
         is_exact = case % 2 == 0
         # A file in another folder may not be found, so the checker is wary of any handler around it.
         unread = [] if case < CASES else ["garbled"] if is_exact else list(UNREAD)
-        sources = {name: Writer(rng, is_exact, names[at + 1:], unread).file() for at, name in enumerate(names)}
-        cases[names[0]] = is_exact, unread, sources
+        sources = {f"{name}.py": Writer(rng, is_exact, names[at + 1:], unread).file() for at, name in enumerate(names)}
+        cases[f"{names[0]}.py"] = is_exact, bool(unread), sources
 
-    files = {f"scripts/{name}.py": source for *_, sources in cases.values() for name, source in sources.items()}
-    files |= {f"scripts/{path}": source for path, source in UNREAD.values()}
-    files |= {"table.csv": TABLE, "images.csv": "image,python\n" + "".join(f"i{m},3.{m}\n" for m in MINORS)}
-    for path, text in files.items():
+    files = {path: source for *_, sources in cases.values() for path, source in sources.items()}
+    files |= {path: source for path, source, _ in UNREAD.values()}
+    inputs = {"table.csv": TABLE, "images.csv": "image,python\n" + "".join(f"i{m},3.{m}\n" for m in MINORS)}
+    for path, text in (inputs | {f"scripts/{path}": source for path, source in files.items()}).items():
         os.makedirs(os.path.dirname(path) or ".", exist_ok=True)
         with open(path, "w") as file:
             file.write(text)
     command = [os.environ["PROGRAM"], "--table", "table.csv", "--images", "images.csv", "scripts"]
     result = subprocess.run(command, capture_output=True, text=True)
     assert (result.returncode, result.stderr) == (1, ""), result.stderr
-    grid = {row.split()[0]: row.split()[1:-1] for row in result.stdout.split("\n\n")[0].splitlines()[2:]}
+    cells, entries = read_report(result.stdout)
 
-    for script, (is_exact, unread, sources) in cases.items():
-        cells = ["ok", "?", "FAIL"] if unread else ["ok", "FAIL"]
-        for minor, cell in zip(MINORS, grid[f"{script}.py"], strict=True):
-            worst = max((really_run(script, sources, minor, rng) for _ in range(1 if is_exact else 4)), key=cells.index)
-            if cell not in ([worst] if is_exact else cells[cells.index(worst):]):
-                listing = "".join(f"\n# {name}.py\n{source}" for name, source in sources.items())
-                sys.exit(f"{script} is {cell} on 3.{minor}, but a real run makes it {worst}\n{listing}")
+    for script, (is_exact, has_unread, sources) in cases.items():
+        try:
+            check_script(script, is_exact, has_unread, files, cells[script], entries[script], rng)
+        except AssertionError as error:
+            listing = "".join(f"\n# {path}\n{source}" for path, source in sources.items())
+            sys.exit(f"{script}: {error}\n{listing}")
 
 
 main()
