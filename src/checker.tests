@@ -372,6 +372,27 @@ test "a handler that gives up is no fallback" {
   expect outcome(emptied + "if not isqrt: sys.exit(1)") == "3.7 at 4"
 }
 
+test "a handler gives up even if an outer one may catch something on the way" {
+  inner = "  try: math.isqrt\n  except AttributeError:\n    if a: import tomllib\n    raise\n"
+  expect outcome("import math\ntry:\n{inner}except ImportError: pass") == "3.7 at 3"
+}
+
+test "a handler gives up even if it may call a function that raises again" {
+  helper = """
+    def load():
+      try: import tomllib
+      except ImportError: raise
+    import math, sys
+    try: math.isqrt
+    except AttributeError:
+      if a: load()
+      sys.exit(1)
+    """
+  expect with_helper("import b", helper) == "3.7 at b.py:2 b.py:5"
+  again = "def again(): raise\n"
+  expect outcome(again + attempt("math.isqrt", "AttributeError", "again()")) == "3.7 at 3"
+}
+
 test "a helper that gives up can still be guarded by its importer" {
   helper = attempt("math.isqrt", "AttributeError", "raise ImportError")
   expect with_helper("import b", helper) == "3.7 at b.py:2"

@@ -12,7 +12,7 @@ type Exit =
   | failed(line: Int, error: Text)
 
 // How a function that never returns, such as die(), ends its caller's path.
-type Halt = finishing | failing(error: Text)
+type Halt = finishing | failing(error: Text) | rethrowing
 
 // A point in a walk, to ask what has happened since.
 type Mark { exits: Size = 0, work: Int = 0 }
@@ -51,14 +51,16 @@ fn Checker.throw_stop(edit self, line: Int, error: Str) {
 }
 
 // Returns the last exit, if every path since the mark has given up. A clean exit is giving up only
-// if nothing was done but to apologize.
+// if nothing was done but to apologize. A fault that's caught on the way doesn't excuse the end.
 fn Checker.surrender(self, mark: Mark) -> Exit? {
   if @frame().is_live { return none }
   exits = @frame().exits[mark.exits..]
   is_idle = @frame().work == mark.work
-  gave_up =
-    exits.all(exit => exit is :failed(_, _) | :rethrown or (is_idle and exit is :finished(_)))
-  if gave_up { exits.last() } else { none }
+  gave_up = exits.all(exit => {
+    exit is :failed(_, _) | :rethrown | :caught(_) or (is_idle and exit is :finished(_))
+  })
+
+  if gave_up and exits.last() is not some(:caught(_)) { exits.last() } else { none }
 }
 
 // The version chose the code since the mark, so it's at fault if that code gave up.
@@ -78,9 +80,10 @@ fn Checker.blame_surrender(edit self, mark: Mark) {
 fn Checker.halt(self) -> Halt? {
   if @frame().is_live or not @frame().returned.is_empty() { return none }
   exits = @frame().exits
-  if exits.all(exit => exit is :failed(_, _)) and exits.last() is some(:failed(_, error)) {
-    return :failing(error)
+  if exits.any(exit => exit is not :failed(_, _) | :rethrown) { return :finishing }
+  match exits.last() {
+    some(:failed(_, error)) => :failing(error)
+    some(:rethrown) => :rethrowing
+    else => :finishing
   }
-
-  :finishing
 }

@@ -181,6 +181,7 @@ fn Checker.call_function(edit self, call: Call, index: Size, arguments: Argument
   @enter(call.line, summary)
   match summary.halt {
     some(:failing(error)) => @end_path(:failed(call.line, error))
+    some(:rethrowing) => @end_path(:rethrown)
     some(:finishing) => @end_path(:finished(call.line))
     none => {}
   }
