@@ -19,9 +19,6 @@ type Checker {
   known: read Table,
   version: Version,
   nodes: List<Node> = [],
-  // The same nodes, with only what couldn't be read, and with links that no try can cut.
-  unread: List<Node> = [],
-  has_unread: Bool = false,  // Until then, searching those would be a waste of time.
   modules: List<Module> = [],
   loaded: Map<Loading, Size> = Map(),
   unchecked: Set<Text> = Set(),
@@ -31,9 +28,13 @@ type Checker {
   frames: List<Frame> = [],
 }
 
-// The two nodes for a module's top level or a function's body. A try around an import or a call
-// only guards `now`, and not the functions that the code leaves behind to be called `later`.
-type Body { now: Size, later: Size }
+// The nodes for a module's top level or a function's body. A try around an import or a call only
+// guards `now`, and not the functions that the code leaves behind to be called `later`.
+type Body { now: Size, later: Later }
+
+// If a body is sure to fail, and that's caught, it leaves nothing behind. But it has run as far as
+// the failure, so `early` has the part of the `whole` that counts even then.
+type Later { whole: Size, early: Size }
 
 // What an import or a call needs to know of a body.
 type Summary {
@@ -72,9 +73,7 @@ pub fn check(project: Project, scripts: [Text], known: Table, version: Version) 
   var checker = Checker { project, known, version }
   findings = scripts.map(script => {
     start = checker.run_script(script)
-    var found = verdicts.findings(checker.nodes, start)
-    if checker.has_unread { found.append(verdicts.findings(checker.unread, start)) }
-    found
+    verdicts.findings(checker.nodes, start)
   })
 
   Checked { findings, unchecked: checker.unchecked }
@@ -102,21 +101,26 @@ fn Checker.place(self, line: Int) -> Place { Place { file: @file(), line } }
 
 fn Checker.new_node(edit self) -> Size {
   @nodes.push(Node {})
-  @unread.push(Node {})
   @nodes.size - 1
 }
 
-fn Checker.new_body(edit self) -> Body { Body { now: @new_node(), later: @new_node() } }
+fn Checker.new_later(edit self) -> Later { Later { whole: @new_node(), early: @new_node() } }
 
-fn Checker.add_link(edit self, from: Size, link: Link) {
-  @nodes[from].links.push(link)
-  @unread[from].links.push(link)
+fn Checker.new_body(edit self) -> Body { Body { now: @new_node(), later: @new_later() } }
+
+fn Checker.add_link(edit self, from: Size, place: Place, to: Size) {
+  @nodes[from].links.push(Link { place, to })
 }
 
-// Makes the node stand for all of a body.
-fn Checker.fill_with(edit self, node: Size, place: Place, body: Body) {
-  @nodes[node].links.push(Link { place, to: body.now })
-  @add_link(node, Link { place, to: body.later })
+fn Checker.add_links(edit self, from: Later, place: Place, to: Later) {
+  @add_link(from.whole, place, to.whole)
+  @add_link(from.early, place, to.early)
+}
+
+// Makes the nodes stand for all of a body.
+fn Checker.fill_with(edit self, nodes: Later, place: Place, body: Body) {
+  @add_link(nodes.whole, place, body.now)
+  @add_links(nodes, place, body.later)
 }
 
 fn Checker.finish_frame(edit self) -> Summary {
@@ -136,24 +140,23 @@ fn Checker.enter(edit self, line: Int, summary: Summary) {
   if summary.has_version_check { @frame().has_version_check = true }
   @frame().hazards.by_version.add_all(summary.hazards.by_version)
   @frame().hazards.otherwise.add_all(summary.hazards.otherwise)
-  link = Link { place: @place(line), to: summary.body.now }
-
-  // Even if the body is sure to fail, and that's caught, it runs as far as the failure.
-  if not @frame().is_doomed {
-    later = @frame().body.later
-    @unread[later].links.push(Link { ..link, to: summary.body.later })
-  }
-
+  place = @place(line)
+  from = @frame().body.later
+  to = summary.body.later
+  if not @frame().is_doomed { @add_link(from.early, place, to.early) }
+  link = Link { place, to: summary.body.now }
   @throw(:link(link), summary.errors.keys(), is_certain: summary.is_doomed)
-  @leave_for_later(line, summary.body.later)
+
+  // The path has ended if the body is sure to fail, and that's caught.
+  @add_link(from.whole, place, if @frame().is_live { to.whole } else { to.early })
 }
 
-fn Checker.leave_for_later(edit self, line: Int, to: Size) {
+fn Checker.leave_for_later(edit self, line: Int, to: Later) {
   if not @frame().is_live { return }
-  link = Link { place: @place(line), to }
-  later = @frame().body.later
-  @nodes[later].links.push(link)
-  if not @frame().is_doomed { @unread[later].links.push(link) }
+  place = @place(line)
+  from = @frame().body.later
+  @add_link(from.whole, place, to.whole)
+  if not @frame().is_doomed { @add_link(from.early, place, to.early) }
 }
 
 // Notes code that may run and couldn't be read. Nobody knows what it does, so no try excuses it.
@@ -161,9 +164,8 @@ fn Checker.leave_unread(edit self, line: Int, reason: Str) {
   if not @frame().is_live { return }
   fault = Fault { place: @place(line), cause: :unreadable(reason) }
   later = @frame().body.later
-  @nodes[later].faults.push(fault)
-  if not @frame().is_doomed { @unread[later].faults.push(fault) }
-  @has_unread = true
+  @nodes[later.whole].faults.push(fault)
+  if not @frame().is_doomed { @nodes[later.early].faults.push(fault) }
 }
 
 // Notes that the code uses a feature, which raises the error if it's missing. Returns whether this

@@ -452,6 +452,18 @@ test "an unreadable import counts even if a try catches what fails after it" {
   expect outcome_of([("a.py", script), ("b.py", helper), ("broken.py", "def (")]) == expected
 }
 
+test "an unreadable import counts through any number of caught failures" {
+  script = attempt("import b", "ImportError", "pass")
+  helper = attempt("import c", "ImportError", "import tomllib")
+  files: [(Str, Str); 4] = [
+    ("a.py", script),
+    ("b.py", helper),
+    ("c.py", "import broken\nimport tomllib"),
+    ("broken.py", "def ("),
+  ]
+  expect outcome_of(files) == "3.7? 3.8? 3.9? 3.10? 3.11? 3.12? at broken.py:1"
+}
+
 fn with_helper_elsewhere(script: Str, helper: Str = "") -> Text {
   outcome_of([("a.py", script), ("b.py", helper), ("lib/tz.py", "")])
 }

@@ -5,13 +5,13 @@ part of checker
 // Past this depth a call isn't followed at once, but its function still counts in full.
 const max_followed_calls = 200
 
-// A function that has been defined. `node` stands for a call of it from anywhere, at any time.
+// A function that has been defined. `nodes` stand for a call of it from anywhere, at any time.
 type Closure {
   module: Size,
   function: FunctionId,
   scope: Size,
   presets: List<Value?>,
-  node: Size,
+  nodes: Later,
   is_running: Bool = false,
 }
 
@@ -27,18 +27,17 @@ fn Checker.define(edit self, id: FunctionId) {
     scope = @scopes[scope].parent else panic("a class is in a module")
   }
 
-  node = @new_node()
-  @closures.push(Closure { module: @frame().module, function: id, scope, presets, node })
+  nodes = @new_later()
+  @closures.push(Closure { module: @frame().module, function: id, scope, presets, nodes })
   @bind(
     function.name,
     if function.is_decorated { unknown() } else { values.function(@closures.size - 1) },
   )
   if not @has_visible_callers(function) {
-    @leave_for_later(function.line, node)
+    @leave_for_later(function.line, nodes)
   } else if @scope().is_class {
-    link = Link { place: @place(function.line), to: node }
     uses = @private_method(function.name)
-    @add_link(uses, link)
+    @add_links(uses, @place(function.line), nodes)
   }
 }
 
@@ -54,18 +53,18 @@ fn Checker.is_private_method(self, name: Str) -> Bool {
   name.starts_with("_") and not name.ends_with("__") and @outline().method_names.has(name)
 }
 
-// Returns the node that stands for all of this file's methods with the name.
-fn Checker.private_method(edit self, name: Str) -> Size {
-  if @module().private_methods.get(name) is some(known_node) { return known_node }
-  node = @new_node()
-  @module().private_methods[name] = node
-  node
+// Returns the nodes that stand for all of this file's methods with the name.
+fn Checker.private_method(edit self, name: Str) -> Later {
+  if @module().private_methods.get(name) is some(earlier) { return earlier }
+  nodes = @new_later()
+  @module().private_methods[name] = nodes
+  nodes
 }
 
 // A function that's stored or passed on may be called after any try around this line has ended.
 fn Checker.let_escape(edit self, line: Int, value: Value) -> Value {
   for reference in value.references() {
-    if reference is :function(closure) { @leave_for_later(line, @closures[closure].node) }
+    if reference is :function(closure) { @leave_for_later(line, @closures[closure].nodes) }
   }
 
   value
@@ -77,7 +76,7 @@ fn Checker.walk_closures(edit self) {
     closure = copy @closures[@walked_closures]
     summary = @walk_function(@walked_closures, closure.presets.map(_ => unknown()))
     place = Place { file: @file_of(closure.module), line: @function_of(closure).line }
-    @fill_with(closure.node, place, summary.body)
+    @fill_with(closure.nodes, place, summary.body)
     @walked_closures += 1
   }
 }
@@ -167,7 +166,7 @@ fn Checker.call_function(edit self, call: Call, index: Size, arguments: Argument
   closure = copy @closures[index]
   function = @function_of(closure)
   if function.is_lazy or closure.is_running or @frames.size > max_followed_calls {
-    @leave_for_later(call.line, closure.node)
+    @leave_for_later(call.line, closure.nodes)
     return unknown()
   }
 

@@ -18,7 +18,7 @@ type Module {
   starred: List<Text> = [],       // The libraries that it has imported everything from.
   patched: Set<Text> = Set(),     // What it has assigned to in the library.
   submodules: Set<Text> = Set(),  // "import a.b.c" shows that a.b and a.b.c are modules.
-  private_methods: Map<Text, Size> = Map(),
+  private_methods: Map<Text, Later> = Map(),
 }
 
 // Returns the script's node in the graph.
@@ -26,9 +26,9 @@ fn Checker.run_script(edit self, file: Str) -> Size {
   location = Location { file, package: none }
   module = @load(Loading { location, script_folder: projects.folder_of(file), is_script: true })
   @walk_closures()
-  node = @new_node()
-  @fill_with(node, Place { file, line: 1 }, @modules[module].summary.body)
-  node
+  nodes = @new_later()
+  @fill_with(nodes, Place { file, line: 1 }, @modules[module].summary.body)
+  nodes.whole
 }
 
 // Walks a module's top level, the first time that it's asked for. In a cycle of imports, the
