@@ -159,6 +159,12 @@ fn Checker.leave_for_later(edit self, line: Int, to: Later) {
   if not @frame().is_doomed { @add_link(from.early, place, to.early) }
 }
 
+// A function that may have been called by now counts even if the body goes on to fail.
+fn Checker.may_call(edit self, line: Int, function: Later) {
+  if not @frame().is_live or @frame().is_doomed { return }
+  @add_link(@frame().body.later.early, @place(line), function.whole)
+}
+
 // Notes code that may run and couldn't be read. Nobody knows what it does, so no try excuses it.
 fn Checker.leave_unread(edit self, line: Int, reason: Str) {
   if not @frame().is_live { return }

@@ -464,6 +464,39 @@ test "an unreadable import counts through any number of caught failures" {
   expect outcome_of(files) == "3.7? 3.8? 3.9? 3.10? 3.11? 3.12? at broken.py:1"
 }
 
+test "what a body may have called counts, even if a try catches what fails after it" {
+  code = each(
+    "def new(_): math.isqrt\nlist(map(new, a))",
+    "def new(_): math.isqrt\nsorted(a, key=new if b else None)",
+    "def steps(): yield math.isqrt\nfor a in steps(): pass",
+    "sorted(a, key=lambda _: math.isqrt)",
+  )
+  script = attempt("import b", "ImportError", "pass")
+  expect with_helper(script, "import math\n{code}\nimport tomllib") == "3.7 at b.py:2"
+  expect with_helper(script, "import math, tomllib\n{code}") == "ok"
+}
+
+test "a call of a lambda is followed, like any other" {
+  script = attempt("import b", "ImportError", "pass")
+  helper = "import math\nnew = lambda: math.isqrt\nnew()\nimport tomllib"
+  expect with_helper(script, helper) == "3.7 at b.py:2 b.py:4"
+  expect may_hold("new = lambda: v >= (3, 11)\nif new()") == "3.11 3.12"
+}
+
+test "a method counts before a caught failure only if it's called there" {
+  name = each("new", "_new")
+  script = attempt("import b", "ImportError", "pass")
+  class = "import math\nclass A:\n  def {name}(self): math.isqrt\n"
+  expect with_helper(script, "{class}A().{name}()\nimport tomllib") == "3.7 at b.py:3"
+  expect with_helper(script, "{class}import tomllib\nA().{name}()") == "ok"
+}
+
+test "a function that's only defined or stored before a caught failure doesn't count" {
+  code = each("def new(): math.isqrt", "def new(): math.isqrt\na = [new]", "a = lambda: math.isqrt")
+  script = attempt("import b", "ImportError", "pass")
+  expect with_helper(script, "import math\n{code}\nimport tomllib") == "ok"
+}
+
 fn with_helper_elsewhere(script: Str, helper: Str = "") -> Text {
   outcome_of([("a.py", script), ("b.py", helper), ("lib/tz.py", "")])
 }

@@ -28,10 +28,7 @@ fn Checker.evaluate(edit self, id: ExprId) -> Value {
       _ = @need(line, :union(kind), "TypeError")
       @evaluate_parts(parts)
     }
-    :anonymous(function) => {
-      @define(function)
-      unknown()
-    }
+    :anonymous(function) => @define(function)
     :comprehension(body) => {
       @run_in_new_scope(body, is_class: false)
       unknown()
@@ -73,7 +70,7 @@ fn Checker.read_attribute(edit self, line: Int, owner: Value, member: Str) -> Va
     _ = @need(line, :method(member), "AttributeError")
   }
 
-  if @is_private_method(member) { @leave_for_later(line, @private_method(member)) }
+  if @is_private_method(member) { @leave_for_later(line, @methods_named(member)) }
   if owner.is_chosen_none() and not member.starts_with("__") {
     @raise(line, :left_none(member), "AttributeError")
   }

@@ -15,11 +15,12 @@ type Closure {
   is_running: Bool = false,
 }
 
-fn Checker.define(edit self, id: FunctionId) {
+// Returns the function as a value.
+fn Checker.define(edit self, id: FunctionId) -> Value {
   function = copy @outline().functions[id]
   _ = @evaluate_all(function.header)
   presets = function.parameters.map(parameter => parameter.preset.map(preset => @evaluate(preset)))
-  if not @frame().is_live { return }
+  if not @frame().is_live { return unknown() }
 
   // A method can't see the names in its class's body.
   var scope = @frame().scope
@@ -29,16 +30,15 @@ fn Checker.define(edit self, id: FunctionId) {
 
   nodes = @new_later()
   @closures.push(Closure { module: @frame().module, function: id, scope, presets, nodes })
-  @bind(
-    function.name,
-    if function.is_decorated { unknown() } else { values.function(@closures.size - 1) },
-  )
-  if not @has_visible_callers(function) {
-    @leave_for_later(function.line, nodes)
-  } else if @scope().is_class {
-    uses = @private_method(function.name)
-    @add_links(uses, @place(function.line), nodes)
+  value = if function.is_decorated { unknown() } else { values.function(@closures.size - 1) }
+  @bind(function.name, value)
+  if not @has_visible_callers(function) { @leave_for_later(function.line, nodes) }
+  if @scope().is_class {
+    namesakes = @methods_named(function.name)
+    @add_links(namesakes, @place(function.line), nodes)
   }
+
+  value
 }
 
 // Any other function may be called by a framework, by its name in a string or from another file,
@@ -54,10 +54,10 @@ fn Checker.is_private_method(self, name: Str) -> Bool {
 }
 
 // Returns the nodes that stand for all of this file's methods with the name.
-fn Checker.private_method(edit self, name: Str) -> Later {
-  if @module().private_methods.get(name) is some(earlier) { return earlier }
+fn Checker.methods_named(edit self, name: Str) -> Later {
+  if @module().methods.get(name) is some(earlier) { return earlier }
   nodes = @new_later()
-  @module().private_methods[name] = nodes
+  @module().methods[name] = nodes
   nodes
 }
 
@@ -68,6 +68,13 @@ fn Checker.let_escape(edit self, line: Int, value: Value) -> Value {
   }
 
   value
+}
+
+// Whatever is given a function may call it at once.
+fn Checker.hand_over(edit self, line: Int, value: Value) {
+  for reference in value.references() {
+    if reference is :function(closure) { @may_call(line, @closures[closure].nodes) }
+  }
 }
 
 // This comes last, when the names that the functions use have their final values.
@@ -136,6 +143,13 @@ fn Checker.run_call(edit self, call: Call) -> Value {
     named: call.keywords.map(keyword => @evaluate(keyword.value)),
   }
 
+  for argument in arguments.positional { @hand_over(call.line, argument) }
+  for argument in arguments.named { @hand_over(call.line, argument) }
+  if @outline().expressions[call.callee] is :attribute(_, _, _)
+      and @outline().method_names.has(called) {
+    @may_call(call.line, @methods_named(called))
+  }
+
   if not apologies.has(called) { @frame().work += 1 }
   if callee.is_chosen_none() { @raise(call.line, :left_none("a function"), "TypeError") }
   if callee.shape is :reference(reference) { return @call(call, reference, arguments) }
@@ -167,6 +181,7 @@ fn Checker.call_function(edit self, call: Call, index: Size, arguments: Argument
   function = @function_of(closure)
   if function.is_lazy or closure.is_running or @frames.size > max_followed_calls {
     @leave_for_later(call.line, closure.nodes)
+    @may_call(call.line, closure.nodes)
     return unknown()
   }
 

@@ -18,7 +18,7 @@ type Module {
   starred: List<Text> = [],       // The libraries that it has imported everything from.
   patched: Set<Text> = Set(),     // What it has assigned to in the library.
   submodules: Set<Text> = Set(),  // "import a.b.c" shows that a.b and a.b.c are modules.
-  private_methods: Map<Text, Later> = Map(),
+  methods: Map<Text, Later> = Map(),
 }
 
 // Returns the script's node in the graph.

@@ -26,7 +26,7 @@ fn Checker.run(edit self, statement: Statement) -> BlockId? {
     :branch(branch) => return @run_branch(branch)
     :repeat(body, binds) => @run_loop(body, binds)
     :attempt(attempt) => @run_attempt(attempt)
-    :define(function) => @define(function)
+    :define(function) => _ = @define(function)
     :define_class(name, header, body) => {
       _ = @evaluate_all(header)
       @run_in_new_scope(body, is_class: true)

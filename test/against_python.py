@@ -45,8 +45,9 @@ name,lib.until10,,3.10
 class Writer:
     """Writes one file. An exact one has nothing that the checker is documented to be wary of."""
 
-    def __init__(self, rng, is_exact, helpers, unread):
+    def __init__(self, rng, is_exact, helpers, unread, is_script):
         self.rng, self.is_exact, self.helpers, self.unread, self.functions = rng, is_exact, helpers, unread, 0
+        self.may_be_tried = not is_script  # A try, here or in an importer, may be around what's written next.
 
     def file(self):
         return "\n".join(["import sys, lib", f"FLAG = {self.comparison()}", *self.block(3)]) + "\n"
@@ -75,28 +76,55 @@ class Writer:
     def under(self, heading, lines):
         return [heading, *("    " + line for line in lines)]
 
+    def tried(self, depth):
+        outer, self.may_be_tried = self.may_be_tried, True
+        lines = self.block(depth)
+        self.may_be_tried = outer
+        return lines
+
+    def new_name(self, letter):
+        self.functions += 1
+        return f"{letter}{self.functions}"
+
+    def expression(self):
+        use = f"lib.{self.rng.choice(list(NAMES))}()"
+        return self.rng.choice([use, f"({self.condition()}) and {use}", f"{use} if {self.condition()} else 0"])
+
+    def indirect(self, body):
+        """Runs the body, or else an expression, by some way other than a plain call."""
+        name = self.new_name("g")
+        method = lambda title: self.under(f"class C{name}:", self.under(f"def {title}(self):", body))
+        return self.rng.choice([
+            self.under(f"def {name}(_):", body) + [f"list(map({name}, [1]))"],
+            self.under(f"def {name}():", [*body, "yield"]) + [f"list({name}())"],
+            method(name) + [f"C{name}().{name}()"],
+            method(f"_{name}") + [f"C{name}()._{name}()"],
+            [f"{name} = lambda: {self.expression()}", f"{name}()"],
+            [f"sorted([1], key=lambda _: {self.expression()})"],
+            [f"list({self.expression()} for _ in [1])"],
+        ])
+
     def statement(self, depth):
         rng = self.rng
-        kinds = ["use", "pass", "pass", "helper"] + (["if", "if", "try", "try", "call", "flag"] if depth else [])
+        kinds = ["use", "pass", "pass", "helper", "optional"]
+        kinds += ["if", "if", "try", "try", "call", "flag"] if depth else []
         if self.unread:
-            kinds += ["unread", "optional"] + ([] if self.is_exact else ["indirect"])
+            kinds += ["unread"]
+        # The checker doesn't know when these run, so no try around them is a guard.
+        if not (self.is_exact and self.may_be_tried):
+            kinds += ["indirect"] if depth or self.unread else []
         match rng.choice(kinds + (["loop", "cleanup", "set"] if depth and not self.is_exact else [])):
             case "use":
                 return [self.use()[0] if rng.random() < 0.9 else "(x := 1)"]
             case "helper" if self.helpers:
                 return [f"import {rng.choice(self.helpers)}"]
             case "optional" if self.helpers:
-                return ["try:", f"    import {rng.choice(self.helpers)}", "except (ImportError, AttributeError):", "    pass"]
+                errors = rng.choice(["ImportError", "(ImportError, AttributeError)"])
+                return self.under("try:", [f"import {rng.choice(self.helpers)}"]) + [f"except {errors}: pass"]
             case "unread":
                 return [f"import {rng.choice(self.unread)}"]
             case "indirect":
-                load = f"import {rng.choice(self.unread)}"
-                return rng.choice([
-                    [f"def callback(_): {load}", "list(map(callback, [1]))"],
-                    [f"def steps(): {load}; yield", "list(steps())"],
-                    ["class Public:", f"    def load(self): {load}", "Public().load()"],
-                    ["class Private:", f"    def _load(self): {load}", "Private()._load()"],
-                ])
+                return self.indirect(self.block(depth - 1) if depth else [f"import {rng.choice(self.unread)}"])
             case "if":
                 yes = self.block(depth - 1)
                 return self.under(f"if {self.condition()}:", yes) + self.under("else:", self.block(depth - 1))
@@ -105,10 +133,9 @@ class Writer:
                 if not self.is_exact:
                     error = rng.choice([error, "ModuleNotFoundError", "(ImportError, AttributeError)", "SyntaxError"])
                 handler = self.block(depth - 1) + rng.choice([[], [], [], ["raise"], ["sys.exit(1)"]])
-                return self.under("try:", [use, *self.block(depth - 1)]) + self.under(f"except {error}:", handler)
+                return self.under("try:", [use, *self.tried(depth - 1)]) + self.under(f"except {error}:", handler)
             case "call":
-                self.functions += 1
-                name = f"f{self.functions}"
+                name = self.new_name("f")
                 body = rng.choice([[], [f"if {self.condition()}: return"]]) + self.block(depth - 1)
                 return self.under(f"def {name}():", body) + [rng.choice(["", f"if {self.condition()}: "]) + f"{name}()"]
             case "flag":
@@ -126,8 +153,16 @@ class Writer:
 
 
 def really_run(script, sources, minor, rng):
-    """Returns the cell that this run calls for, and the places that the report has to name."""
-    unread = set()
+    """Returns the cell that this run calls for, the places that the report has to name, and those
+    that it may name in their stead."""
+    unread, indirect = set(), set()
+
+    def fail(error):
+        # The checker blames a use in a function that's run indirectly, and not a handler that it leads to.
+        stack = [(frame.f_code, line) for frame, line in traceback.walk_stack(None) if frame.f_code.co_filename in sources]
+        if any(re.fullmatch(r"_?g\d+|<lambda>", code.co_name) for code, _ in stack):
+            indirect.update(syntax_places(error, sources) or [(stack[0][0].co_filename, stack[0][1])])
+        raise error
 
     def leave(status):
         raise SystemExit(status)
@@ -135,6 +170,7 @@ def really_run(script, sources, minor, rng):
     loaded = {name: types.ModuleType(name) for name in ["sys", "lib", *(m for m in MODULES if minor in MODULES[m])]}
     vars(loaded["sys"]).update(version_info=(3, minor, 0, "final", 0), exit=leave)
     vars(loaded["lib"]).update({name: lambda: None for name in NAMES if minor in NAMES[name]})
+    vars(loaded["lib"]).update(__getattr__=lambda name: fail(AttributeError(name)))
 
     def load(name, *_):
         if name in UNREAD:
@@ -144,9 +180,9 @@ def really_run(script, sources, minor, rng):
         if name not in loaded:
             path = f"{name}.py"
             if path not in sources:
-                raise ModuleNotFoundError(name)
+                fail(ModuleNotFoundError(name))
             if ":=" in sources[path] and minor < 8:
-                raise SyntaxError(name, (path, 0, 0, ""))
+                fail(SyntaxError(name, (path, 0, 0, "")))
             module = types.ModuleType(name)
             module.__builtins__ = {**vars(builtins), "__import__": load, "coin": lambda: rng.random() < 0.5}
             exec(compile(sources[path], path, "exec"), vars(module))
@@ -156,18 +192,20 @@ def really_run(script, sources, minor, rng):
     try:
         load(script.removesuffix(".py"))
     except (ImportError, AttributeError, SyntaxError, SystemExit) as error:
-        return "FAIL", crash_places(error, sources)
-    return "?" if unread else "ok", unread
+        return "FAIL", crash_places(error, sources), indirect
+    return "?" if unread else "ok", unread, indirect
 
 
 def crash_places(error, sources):
     while isinstance(error, SystemExit):
         error = error.__context__  # A handler that gives up leaves the blame with what it caught.
-    if isinstance(error, SyntaxError):
-        lines = sources[error.filename].splitlines()
-        return {(error.filename, number) for number, line in enumerate(lines, 1) if ":=" in line}
     places = [(frame.f_code.co_filename, line) for frame, line in traceback.walk_tb(error.__traceback__)]
-    return {[place for place in places if place[0] in sources][-1]}
+    return syntax_places(error, sources) or {[place for place in places if place[0] in sources][-1]}
+
+
+def syntax_places(error, sources):
+    lines = sources[error.filename].splitlines() if isinstance(error, SyntaxError) else []
+    return {(error.filename, number) for number, line in enumerate(lines, 1) if ":=" in line}
 
 
 Entry = namedtuple("Entry", "place message quote through outcome minors")
@@ -236,11 +274,12 @@ def check_script(script, is_exact, has_unread, files, cells, entries, rng):
         assert cell == explained, f"it's {cell} on 3.{minor}, but its lines make it {explained}"
 
         runs = [really_run(script, files, minor, rng) for _ in range(1 if is_exact else 4)]
-        worst = max((outcome for outcome, _ in runs), key=ranks.index)
+        worst = max((outcome for outcome, *_ in runs), key=ranks.index)
         allowed = [worst] if is_exact else ranks[ranks.index(worst):]
         assert cell in allowed, f"it's {cell} on 3.{minor}, but a real run makes it {worst}"
-        for _, places in runs:
-            assert places <= named.keys(), f"on 3.{minor}, the report leaves out {places - named.keys()}"
+        for _, places, indirect in runs:
+            missing = places - named.keys()
+            assert not missing or indirect & named.keys(), f"on 3.{minor}, the report leaves out {missing}"
 
 
 def main():
@@ -251,7 +290,8 @@ def main():
         is_exact = case % 2 == 0
         # A file in another folder may not be found, so the checker is wary of any handler around it.
         unread = [] if case < CASES else ["garbled"] if is_exact else list(UNREAD)
-        sources = {f"{name}.py": Writer(rng, is_exact, names[at + 1:], unread).file() for at, name in enumerate(names)}
+        writers = [Writer(rng, is_exact, names[at + 1:], unread, is_script=at == 0) for at in range(3)]
+        sources = {f"{name}.py": writer.file() for name, writer in zip(names, writers)}
         cases[f"{names[0]}.py"] = is_exact, bool(unread), sources
 
     files = {path: source for *_, sources in cases.values() for path, source in sources.items()}
