@@ -33,7 +33,7 @@ None.
 - An unknown import may not be found, so an `except ImportError` around it counts on every version.
 - If a `try` catches a helper's or a function's sure failure, an unknown or unreadable import before
   that failure still gives `?`, and one after it doesn't. So too a callback that was passed, a
-  generator that was made or a method of the same file that was called before it still counts. Other
+  generator that was made or a method of the same file that was used before it still counts. Other
   ways to run a function there, such as a constructor, a decorator or a list of handlers, aren't seen.
 - Third-party imports, and syntax that the table has no row for, are listed after the grid, and don't
   affect it or the exit code.
@@ -42,6 +42,8 @@ None.
   in an attribute or declared `global`.
 - A function counts where it's called or passed on. One that its own file never mentions, a decorated
   one, a lambda and a public method count wherever they're defined.
+- A `try` doesn't guard the body of a callback, a method, a lambda, a generator or a generator
+  expression that's assigned or returned, since those may run after it.
 - A bare `except` or `except Exception` guards a block only if the block makes no calls.
 - A handler for the error that a listed feature would raise is taken to run only where the feature is
   missing, unless the block also imports a third-party module or raises that error itself.

@@ -309,6 +309,22 @@ test "a function counts if any way of calling it is unguarded" {
   expect outcome(new_way + code) == "3.7 at 2"
 }
 
+test "a generator expression that's kept runs after the try around it" {
+  (body, expected) = each(
+    ("roots = (math.isqrt(n) for n in a)", "3.7 at 2"),
+    ("self.roots: A = (n for n in a if math.isqrt(n))", "3.7 at 2"),
+    ("roots = (m for n in a for m in math.isqrt(n))", "3.7 at 2"),
+    ("roots = (n for n in math.isqrt(a))", "ok"),
+    ("roots = [math.isqrt(n) for n in a]", "ok"),
+    ("total = sum(math.isqrt(n) for n in a)", "ok"),
+    ("roots = (math.isqrt(n) for math in a)", "ok"),
+  )
+  expect outcome(attempt(body, "AttributeError", "pass")) == expected
+  returned = "def roots(): return (math.isqrt(n) for n in a)\n"
+  expect outcome(returned + attempt("b = roots()", "AttributeError", "pass")) == "3.7 at 1"
+  expect outcome(new_way + "if NEW: roots = (new() for n in a)") == "ok"
+}
+
 test "a version check may be a function" {
   expect may_hold("def new(): return v >= (3, 11)\nif new()") == "3.11 3.12"
   expect may_hold("def new():\n  if v >= (3, 11): return True\n  return False\nif new()")
@@ -483,12 +499,13 @@ test "a call of a lambda is followed, like any other" {
   expect may_hold("new = lambda: v >= (3, 11)\nif new()") == "3.11 3.12"
 }
 
-test "a method counts before a caught failure only if it's called there" {
+test "a method counts before a caught failure only if it's used there" {
   name = each("new", "_new")
   script = attempt("import b", "ImportError", "pass")
   class = "import math\nclass A:\n  def {name}(self): math.isqrt\n"
-  expect with_helper(script, "{class}A().{name}()\nimport tomllib") == "3.7 at b.py:3"
-  expect with_helper(script, "{class}import tomllib\nA().{name}()") == "ok"
+  use = each("A().{name}()", "atexit.register(A().{name})")
+  expect with_helper(script, "{class}{use}\nimport tomllib") == "3.7 at b.py:3"
+  expect with_helper(script, "{class}import tomllib\n{use}") == "ok"
 }
 
 test "a function that's only defined or stored before a caught failure doesn't count" {

@@ -66,7 +66,9 @@ fn Checker.defined(edit self, line: Int, name: Str, value: Value, error: Str) ->
 }
 
 fn Checker.read_attribute(edit self, line: Int, owner: Value, member: Str) -> Value {
-  if not owner.is_module() and not @outline().method_names.has(member) {
+  if @outline().method_names.has(member) {
+    @may_call(line, @methods_named(member))
+  } else if not owner.is_module() {
     _ = @need(line, :method(member), "AttributeError")
   }
 

@@ -145,10 +145,6 @@ fn Checker.run_call(edit self, call: Call) -> Value {
 
   for argument in arguments.positional { @hand_over(call.line, argument) }
   for argument in arguments.named { @hand_over(call.line, argument) }
-  if @outline().expressions[call.callee] is :attribute(_, _, _)
-      and @outline().method_names.has(called) {
-    @may_call(call.line, @methods_named(called))
-  }
 
   if not apologies.has(called) { @frame().work += 1 }
   if callee.is_chosen_none() { @raise(call.line, :left_none("a function"), "TypeError") }

@@ -73,11 +73,11 @@ class Outliner:
     def statement(self, node):
         match node:
             case ast.Assign():
-                return [self.assign(node.targets, self.expr(node.value))]
+                return [self.assign(node.targets, self.kept(node.value))]
             case ast.AnnAssign():
                 # A local variable's annotation is never evaluated.
                 annotations = self.annotations([node.annotation] if self.function_name is None else [])
-                assignment = [self.assign([node.target], self.expr(node.value))] if node.value else []
+                assignment = [self.assign([node.target], self.kept(node.value))] if node.value else []
                 return assignment + [Statement.evaluate(each) for each in annotations]
             case ast.AugAssign():
                 operation = ast.copy_location(ast.BinOp(node.target, node.op, node.value), node)
@@ -111,7 +111,7 @@ class Outliner:
                 body = self.scope(lambda: self.statements(node.body), None)
                 return [Statement.define_class(self.bind(node.name), header, body)]
             case ast.Return():
-                return [Statement.give(self.expr(node.value) if node.value else self.none)]
+                return [Statement.give(self.kept(node.value) if node.value else self.none)]
             case ast.Break() | ast.Continue():
                 return [Statement.jump]
             case ast.Raise():
@@ -277,6 +277,21 @@ class Outliner:
             case ast.NamedExpr():
                 return self.add(Expr.walrus(self.bind(node.target.id), self.expr(node.value)))
         return self.other(ast.iter_child_nodes(node))
+
+    def kept(self, node):
+        """As in Python, a generator expression is a call of a generator, with its first iterable.
+
+        That only matters if it's assigned or returned. Any other is taken to be used up at once.
+        """
+        if not isinstance(node, ast.GeneratorExp):
+            return self.expr(node)
+        first = node.generators[0]
+        items = self.expr(first.iter)
+        first.iter = ast.Constant(None)
+        body = self.scope(lambda: self.generate(node, 0), self.function_name)
+        self.functions.append(Function(node.lineno, "<genexpr>", [], [], body, False, True))
+        generator = self.add(Expr.anonymous(len(self.functions) - 1))
+        return self.add(Expr.call(Call(node.lineno, generator, [items], [], False)))
 
     def constant(self, value):
         match value:

@@ -104,6 +104,17 @@ class Writer:
             [f"list({self.expression()} for _ in [1])"],
         ])
 
+    def deferred(self, body):
+        """Leaves the body, or else an expression, to be run when the script has ended."""
+        name = self.new_name("g")
+        return self.rng.choice([
+            self.under(f"def {name}():", body) + [f"at_exit({name})"],
+            self.under(f"def {name}():", [*body, "yield"]) + [f"at_exit(list, {name}())"],
+            self.under(f"class C{name}:", self.under(f"def _{name}(self):", body)) + [f"at_exit(C{name}()._{name})"],
+            [f"at_exit(lambda: {self.expression()})"],
+            [f"{name} = ({self.expression()} for _ in [1])", f"at_exit(list, {name})"],
+        ])
+
     def statement(self, depth):
         rng = self.rng
         kinds = ["use", "pass", "pass", "helper", "optional"]
@@ -112,7 +123,7 @@ class Writer:
             kinds += ["unread"]
         # The checker doesn't know when these run, so no try around them is a guard.
         if not (self.is_exact and self.may_be_tried):
-            kinds += ["indirect"] if depth or self.unread else []
+            kinds += ["indirect", "deferred"] if depth else ["indirect"] if self.unread else []
         match rng.choice(kinds + (["loop", "cleanup", "set"] if depth and not self.is_exact else [])):
             case "use":
                 return [self.use()[0] if rng.random() < 0.9 else "(x := 1)"]
@@ -125,6 +136,8 @@ class Writer:
                 return [f"import {rng.choice(self.unread)}"]
             case "indirect":
                 return self.indirect(self.block(depth - 1) if depth else [f"import {rng.choice(self.unread)}"])
+            case "deferred":
+                return self.deferred(self.block(depth - 1))
             case "if":
                 yes = self.block(depth - 1)
                 return self.under(f"if {self.condition()}:", yes) + self.under("else:", self.block(depth - 1))
@@ -155,12 +168,12 @@ class Writer:
 def really_run(script, sources, minor, rng):
     """Returns the cell that this run calls for, the places that the report has to name, and those
     that it may name in their stead."""
-    unread, indirect = set(), set()
+    unread, indirect, pending = set(), set(), []
 
     def fail(error):
         # The checker blames a use in a function that's run indirectly, and not a handler that it leads to.
         stack = [(frame.f_code, line) for frame, line in traceback.walk_stack(None) if frame.f_code.co_filename in sources]
-        if any(re.fullmatch(r"_?g\d+|<lambda>", code.co_name) for code, _ in stack):
+        if any(re.fullmatch(r"_?g\d+|<lambda>|<genexpr>", code.co_name) for code, _ in stack):
             indirect.update(syntax_places(error, sources) or [(stack[0][0].co_filename, stack[0][1])])
         raise error
 
@@ -171,6 +184,9 @@ def really_run(script, sources, minor, rng):
     vars(loaded["sys"]).update(version_info=(3, minor, 0, "final", 0), exit=leave)
     vars(loaded["lib"]).update({name: lambda: None for name in NAMES if minor in NAMES[name]})
     vars(loaded["lib"]).update(__getattr__=lambda name: fail(AttributeError(name)))
+
+    def at_exit(function, *arguments):
+        pending.append((function, arguments))
 
     def load(name, *_):
         if name in UNREAD:
@@ -184,13 +200,15 @@ def really_run(script, sources, minor, rng):
             if ":=" in sources[path] and minor < 8:
                 fail(SyntaxError(name, (path, 0, 0, "")))
             module = types.ModuleType(name)
-            module.__builtins__ = {**vars(builtins), "__import__": load, "coin": lambda: rng.random() < 0.5}
+            module.__builtins__ = dict(vars(builtins), __import__=load, at_exit=at_exit, coin=lambda: rng.random() < 0.5)
             exec(compile(sources[path], path, "exec"), vars(module))
             loaded[name] = module
         return loaded[name]
 
     try:
         load(script.removesuffix(".py"))
+        for function, arguments in pending:
+            function(*arguments)
     except (ImportError, AttributeError, SyntaxError, SystemExit) as error:
         return "FAIL", crash_places(error, sources), indirect
     return "?" if unread else "ok", unread, indirect
