@@ -44,7 +44,7 @@ fn Checker.settle(edit self, binds: [Text]) {
     if @scope().names.get(name) is some(value) {
       @set(name, @chosen(value))
     } else if @look_up(name) is none and not @may_be_inherited(name) {
-      @set(name, Value { shape: :undefined, basis: :version })
+      @set(name, values.undefined())
     }
   }
 }

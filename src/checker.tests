@@ -242,6 +242,18 @@ test "an import brings in each file that Python would run" {
   expect outcome_of(files) == expected
 }
 
+test "a submodule counts even if a guarded import has already named it" {
+  (script, package, expected) = each(
+    ("try: import pkg.old\nexcept ImportError: pass\nfrom pkg import old", "", "3.12"),
+    ("def f(): import pkg.old\ntry: f()\nexcept ImportError: from pkg import old", "", "3.12"),
+    ("from pkg import old", "try: from . import old\nexcept ImportError: old = None", "ok"),
+    ("from pkg import old", "import sys\nif sys.version_info[1] == 9: from . import old", "3.12"),
+    ("from pkg import old", "def old(): pass", "ok"),
+  )
+  files = [("a.py", script), ("pkg/__init__.py", package), ("pkg/old.py", "import imp")]
+  expect outcome_of(files).cut_text(" at ").0 == expected
+}
+
 fn with_helper(script: Str, helper: Str) -> Text {
   outcome_of([("a.py", script), ("b.py", helper)])
 }

@@ -105,14 +105,21 @@ fn Checker.import_local(edit self, request: Import, top: Location) {
       starred = copy @modules[last].starred
       @module().starred.extend(starred)
     }
-    some(member) => {
-      if not @scopes[@modules[last].scope].names.has(member) {
-        _ = @enter_submodule(line, last, member)
-      }
-
-      @bind(request.alias else member, @read_local(line, last, member, "ImportError"))
-    }
+    some(member) => @bind(request.alias else member, @import_member(line, last, member))
   }
+}
+
+// Python imports a submodule unless the package has something else by that name. Finding the module
+// itself there proves nothing, since another script or a guarded import may have left it.
+fn Checker.import_member(edit self, line: Int, package: Size, member: Str) -> Value {
+  existing = copy @scopes[@modules[package].scope].names.get(member) else values.undefined()
+  is_unbound = existing.shape == :undefined
+  if is_unbound or existing.references().any(reference => reference is :module(_)) {
+    submodule = @enter_submodule(line, package, member)
+    if is_unbound and submodule is some(module) { return values.module(module) }
+  }
+
+  @read_local(line, package, member, "ImportError")
 }
 
 fn Checker.enter_module(edit self, line: Int, location: Location) -> Size {

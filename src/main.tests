@@ -120,6 +120,17 @@ test "a failure in an import shows the way to it, and unknown imports are listed
   })
 }
 
+test "a submodule counts against each script that imports it" with scenarios {
+  with_tool(() => {
+    write_file("s/pkg/__init__.py", "")
+    write_file("s/pkg/old.py", "import imp\n")
+    for name in ["a", "b"] { write_file("s/{name}.py", "from pkg import old\n") }
+    rows = run_command("{inputs} s a.py b.py").stdout.lines()
+    expect rows[2] == "a.py    ok       ok   ok    FAIL   3.7.3"
+    expect rows[3] == "b.py    ok       ok   ok    FAIL   3.7.3"
+  })
+}
+
 test "syntax that the table forgot is pointed out" with scenarios {
   with_tool(() => {
     write_file("s/a.py", "f''")

@@ -30,6 +30,8 @@ pub fn unknown() -> Value { Value { shape: :one_of([]) } }
 // A variable that has yet to be given any of its values.
 pub fn blank() -> Value { Value { ..unknown(), kind: :blank } }
 
+pub fn undefined() -> Value { Value { shape: :undefined, basis: :version } }
+
 pub fn constant(content: Constant) -> Value {
   Value { shape: :constant(content), kind: if content == :nothing { :blank } else { :other } }
 }

@@ -8,10 +8,14 @@ nothing but the version, and for those a script that doesn't crash has to be "ok
 Further scripts also import files that the program can't read, or that are in other folders. None
 that runs one may be "ok".
 
+Others come in pairs that share packages and a --lib folder, which Python's own importer searches.
+
 The report has to name the line at which each run crashed, and every line that it names has to hold
 what it's blamed for.
 """
 import builtins
+import functools
+import importlib.machinery
 import os
 import random
 import re
@@ -45,12 +49,17 @@ name,lib.until10,,3.10
 class Writer:
     """Writes one file. An exact one has nothing that the checker is documented to be wary of."""
 
-    def __init__(self, rng, is_exact, helpers, unread, is_script):
-        self.rng, self.is_exact, self.helpers, self.unread, self.functions = rng, is_exact, helpers, unread, 0
+    def __init__(self, rng, is_exact, imports, unread, is_script):
+        self.rng, self.is_exact, self.imports, self.unread, self.functions = rng, is_exact, imports, unread, 0
         self.may_be_tried = not is_script  # A try, here or in an importer, may be around what's written next.
 
-    def file(self):
-        return "\n".join(["import sys, lib", f"FLAG = {self.comparison()}", *self.block(3)]) + "\n"
+    def file(self, top=(), kinds=None):
+        """If there are kinds, it has a few shallow statements of those kinds."""
+        if kinds:
+            body = [line for _ in range(self.rng.randint(0, 3)) for line in self.statement(1, kinds)]
+        else:
+            body = self.block(3)
+        return "\n".join(["import sys, lib", *top, f"FLAG = {self.comparison()}", *body]) + "\n"
 
     def comparison(self):
         subject = self.rng.choice(["sys.version_info", "sys.version_info[:2]"])
@@ -115,8 +124,7 @@ class Writer:
             [f"{name} = ({self.expression()} for _ in [1])", f"at_exit(list, {name})"],
         ])
 
-    def statement(self, depth):
-        rng = self.rng
+    def kinds(self, depth):
         kinds = ["use", "pass", "pass", "helper", "optional"]
         kinds += ["if", "if", "try", "try", "call", "flag"] if depth else []
         if self.unread:
@@ -124,14 +132,18 @@ class Writer:
         # The checker doesn't know when these run, so no try around them is a guard.
         if not (self.is_exact and self.may_be_tried):
             kinds += ["indirect", "deferred"] if depth else ["indirect"] if self.unread else []
-        match rng.choice(kinds + (["loop", "cleanup", "set"] if depth and not self.is_exact else [])):
+        return kinds + (["loop", "cleanup", "set"] if depth and not self.is_exact else [])
+
+    def statement(self, depth, kinds=None):
+        rng = self.rng
+        match rng.choice(kinds or self.kinds(depth)):
             case "use":
                 return [self.use()[0] if rng.random() < 0.9 else "(x := 1)"]
-            case "helper" if self.helpers:
-                return [f"import {rng.choice(self.helpers)}"]
-            case "optional" if self.helpers:
+            case "helper" if self.imports:
+                return [rng.choice(self.imports)]
+            case "optional" if self.imports:
                 errors = rng.choice(["ImportError", "(ImportError, AttributeError)"])
-                return self.under("try:", [f"import {rng.choice(self.helpers)}"]) + [f"except {errors}: pass"]
+                return self.under("try:", [rng.choice(self.imports)]) + [f"except {errors}: pass"]
             case "unread":
                 return [f"import {rng.choice(self.unread)}"]
             case "indirect":
@@ -165,6 +177,72 @@ class Writer:
         return ["pass"]
 
 
+Case = namedtuple("Case", "scripts is_exact has_unread sources")
+
+
+def flat_case(rng, number, is_exact, has_unread):
+    names = [f"case{number}_{part}" for part in "abc"]
+    # A file in another folder may not be found, so the checker is wary of any handler around it.
+    unread = [] if not has_unread else ["garbled"] if is_exact else list(UNREAD)
+    sources = {}
+    for at, name in enumerate(names):
+        imports = [f"import {later}" for later in names[at + 1:]]
+        sources[f"{name}.py"] = Writer(rng, is_exact, imports, unread, is_script=at == 0).file()
+    return Case([f"{names[0]}.py"], is_exact, has_unread, sources)
+
+
+def spellings(target, importer):
+    """Yields the ways to import a module from a file, given their paths as lists of names."""
+    *parents, name = target
+    yield f"import {'.'.join(target)}"
+    yield f"from {'.'.join(target)} import sys as _"
+    if parents:
+        yield f"from {'.'.join(parents)} import {name}"
+    for size in range(1, len(importer)):
+        if parents[:size] == importer[:size]:
+            dots = "." * (len(importer) - size)
+            yield f"from {dots}{'.'.join(parents[size:])} import {name}"
+            yield f"from {dots}{'.'.join(target[size:])} import sys as _"
+
+
+def package_case(rng, number, is_exact):
+    """Each file imports later ones. The package `plain` has no __init__.py."""
+    home, package, plain, single = (f"{name}{number}" for name in ["case", "package", "plain", "single"])
+    anywhere = lambda: rng.choice([home, "shared"])
+    root = anywhere()
+    files = [(home, ["first"]), (home, ["second"])]
+    files += [(root, [package, *path.split("/")]) for path in "__init__ a inner/__init__ inner/b c".split()]
+    files += [(root, [plain, "d"]), (root, [plain, "e"]), (anywhere(), [single])]
+    modules = [[name for name in path if name != "__init__"] for _, path in files]
+
+    # Python prefers a package to a file, and the script's folder to --lib, so it never runs these.
+    decoys = [f"{root}/{package}.py"] + ([f"shared/{single}.py"] if files[-1][0] == home else [])
+    sources = dict.fromkeys(decoys, "import since10, until11\n")
+    for at, (folder, path) in enumerate(files):
+        imports = [spelling for target in modules[max(at + 1, 2):] for spelling in spellings(target, path)]
+        writer = Writer(rng, is_exact, imports, [], is_script=at < 2)
+        kinds = ["helper", "helper", "optional", "if", "call", "pass"] + ([] if at < 2 else ["use", "try"])
+        sources[f"{folder}/{'/'.join(path)}.py"] = writer.file(kinds=kinds)
+    return Case([f"{home}/first.py", f"{home}/second.py"], is_exact, False, sources)
+
+
+class Loader(importlib.machinery.SourceFileLoader):
+    execute = None  # Each run sets this.
+
+    def exec_module(self, module):
+        try:
+            Loader.execute(os.path.relpath(self.path, "scripts"), vars(module))
+        except BaseException:
+            # Python would keep these, and let a second import through. But a package that fails
+            # rules out whatever imports from it.
+            for name in [name for name in sys.modules if name.startswith(f"{module.__name__}.")]:
+                del sys.modules[name]
+            raise
+
+
+compiled = functools.cache(lambda source, path: compile(source, path, "exec"))
+
+
 def really_run(script, sources, minor, rng):
     """Returns the cell that this run calls for, the places that the report has to name, and those
     that it may name in their stead."""
@@ -188,29 +266,33 @@ def really_run(script, sources, minor, rng):
     def at_exit(function, *arguments):
         pending.append((function, arguments))
 
-    def load(name, *_):
+    def load(name, scope, _, members, level):
         if name in UNREAD:
             importer = sys._getframe(1)
             unread.add(("garbled.py", 1) if name == "garbled" else (importer.f_code.co_filename, importer.f_lineno))
             loaded[name] = types.ModuleType(name)
-        if name not in loaded:
-            path = f"{name}.py"
-            if path not in sources:
-                fail(ModuleNotFoundError(name))
-            if ":=" in sources[path] and minor < 8:
-                fail(SyntaxError(name, (path, 0, 0, "")))
-            module = types.ModuleType(name)
-            module.__builtins__ = dict(vars(builtins), __import__=load, at_exit=at_exit, coin=lambda: rng.random() < 0.5)
-            exec(compile(sources[path], path, "exec"), vars(module))
-            loaded[name] = module
-        return loaded[name]
+        if name in MODULES and name not in loaded:
+            fail(ModuleNotFoundError(name))
+        return loaded.get(name) or __import__(name, scope, None, members, level)
 
+    def execute(path, scope):
+        if ":=" in sources[path] and minor < 8:
+            fail(SyntaxError(path, (path, 0, 0, "")))
+        scope["__builtins__"] = dict(vars(builtins), __import__=load, at_exit=at_exit, coin=lambda: rng.random() < 0.5)
+        exec(compiled(sources[path], path), scope)
+
+    Loader.execute = execute
+    sys.path = [os.path.abspath(f"scripts/{folder}") for folder in [os.path.dirname(script), "shared"]]
+    imported = set(sys.modules)
     try:
-        load(script.removesuffix(".py"))
+        execute(script, {"__name__": "__main__"})
         for function, arguments in pending:
             function(*arguments)
     except (ImportError, AttributeError, SyntaxError, SystemExit) as error:
         return "FAIL", crash_places(error, sources), indirect
+    finally:
+        for name in sys.modules.keys() - imported:
+            del sys.modules[name]
     return "?" if unread else "ok", unread, indirect
 
 
@@ -279,21 +361,24 @@ def check_entry(entry, script, files):
     places = [*entry.through, entry.place]
     assert places[0][0] == script, f"{entry} has no route from the script"
     for place, (next_path, _) in zip(places, places[1:]):
-        assert f"import {next_path.removesuffix('.py')}" in line_at(*place), f"{entry} has a wrong route"
+        *_, package, name = f"/{next_path}".removesuffix(".py").split("/")
+        words = re.findall(r"\w+|(?<=from )\.", line_at(*place))
+        is_named = name in words if name != "__init__" else package in words or "." in words
+        assert "import" in words and is_named, f"{entry} has a wrong route"
 
 
-def check_script(script, is_exact, has_unread, files, cells, entries, rng):
+def check_script(script, case, files, cells, entries, rng):
     for entry in entries:
         check_entry(entry, script, files)
-    ranks = ["ok", "?", "FAIL"] if has_unread else ["ok", "FAIL"]
+    ranks = ["ok", "?", "FAIL"] if case.has_unread else ["ok", "FAIL"]
     for minor, cell in zip(MINORS, cells, strict=True):
         named = {entry.place: entry.outcome for entry in entries if minor in entry.minors}
         explained = "FAIL" if "fails" in named.values() else "?" if named else "ok"
         assert cell == explained, f"it's {cell} on 3.{minor}, but its lines make it {explained}"
 
-        runs = [really_run(script, files, minor, rng) for _ in range(1 if is_exact else 4)]
+        runs = [really_run(script, files, minor, rng) for _ in range(1 if case.is_exact else 4)]
         worst = max((outcome for outcome, *_ in runs), key=ranks.index)
-        allowed = [worst] if is_exact else ranks[ranks.index(worst):]
+        allowed = [worst] if case.is_exact else ranks[ranks.index(worst):]
         assert cell in allowed, f"it's {cell} on 3.{minor}, but a real run makes it {worst}"
         for _, places, indirect in runs:
             missing = places - named.keys()
@@ -302,34 +387,29 @@ def check_script(script, is_exact, has_unread, files, cells, entries, rng):
 
 def main():
     rng = random.Random(int(os.environ.get("SEED", 1)))
-    cases = {}
-    for case in range(CASES + CASES // 2):
-        names = [f"case{case}_{part}" for part in "abc"]
-        is_exact = case % 2 == 0
-        # A file in another folder may not be found, so the checker is wary of any handler around it.
-        unread = [] if case < CASES else ["garbled"] if is_exact else list(UNREAD)
-        writers = [Writer(rng, is_exact, names[at + 1:], unread, is_script=at == 0) for at in range(3)]
-        sources = {f"{name}.py": writer.file() for name, writer in zip(names, writers)}
-        cases[f"{names[0]}.py"] = is_exact, bool(unread), sources
+    cases = [flat_case(rng, n, is_exact=n % 2 == 0, has_unread=n >= CASES) for n in range(CASES + CASES // 2)]
+    cases += [package_case(rng, n, is_exact=n % 2 == 0) for n in range(CASES // 3)]
 
-    files = {path: source for *_, sources in cases.values() for path, source in sources.items()}
+    files = {path: source for case in cases for path, source in case.sources.items()}
     files |= {path: source for path, source, _ in UNREAD.values()}
     inputs = {"table.csv": TABLE, "images.csv": "image,python\n" + "".join(f"i{m},3.{m}\n" for m in MINORS)}
     for path, text in (inputs | {f"scripts/{path}": source for path, source in files.items()}).items():
         os.makedirs(os.path.dirname(path) or ".", exist_ok=True)
         with open(path, "w") as file:
             file.write(text)
-    command = [os.environ["PROGRAM"], "--table", "table.csv", "--images", "images.csv", "scripts"]
+    command = [os.environ["PROGRAM"], "--table", "table.csv", "--images", "images.csv", "--lib", "shared", "scripts"]
     result = subprocess.run(command, capture_output=True, text=True)
     assert (result.returncode, result.stderr) == (1, ""), result.stderr
     cells, entries = read_report(result.stdout)
 
-    for script, (is_exact, has_unread, sources) in cases.items():
-        try:
-            check_script(script, is_exact, has_unread, files, cells[script], entries[script], rng)
-        except AssertionError as error:
-            listing = "".join(f"\n# {path}\n{source}" for path, source in sources.items())
-            sys.exit(f"{script}: {error}\n{listing}")
+    sys.path_hooks = [importlib.machinery.FileFinder.path_hook((Loader, [".py"]))]
+    for case in cases:
+        for script in case.scripts:
+            try:
+                check_script(script, case, files, cells[script], entries[script], rng)
+            except AssertionError as error:
+                listing = "".join(f"\n# {path}\n{source}" for path, source in case.sources.items())
+                sys.exit(f"{script}: {error}\n{listing}")
 
 
 main()
