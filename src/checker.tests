@@ -254,6 +254,17 @@ test "a submodule counts even if a guarded import has already named it" {
   expect outcome_of(files).cut_text(" at ").0 == expected
 }
 
+test "a star brings in the submodules that a package lists" {
+  (listed, expected) = each(
+    ("__all__ = ['f', 'old']", "3.12 at pkg/old.py:1"),
+    ("__all__ = ('old',)", "3.12 at pkg/old.py:1"),
+    ("__all__ = ['f']", "ok"),
+    ("", "ok"),
+  )
+  files = [("a.py", "from pkg import *"), ("pkg/__init__.py", listed), ("pkg/old.py", "import imp")]
+  expect outcome_of(files) == expected
+}
+
 fn with_helper(script: Str, helper: Str) -> Text {
   outcome_of([("a.py", script), ("b.py", helper)])
 }

@@ -23,7 +23,7 @@ type Module {
 
 // Returns the script's node in the graph.
 fn Checker.run_script(edit self, file: Str) -> Size {
-  location = Location { file, package: none }
+  location = Location { file }
   module = @load(Loading { location, script_folder: projects.folder_of(file), is_script: true })
   @walk_closures()
   nodes = @new_later()
@@ -70,7 +70,10 @@ fn Checker.run_import(edit self, request: Import) {
 // Finds the local package or module that an import starts from.
 fn Checker.locate(self, request: Import) -> Location? {
   loading = @module().loading
-  if request.level > 0 { return @project.package_above(@file(), request.level) }
+  if request.level > 0 {
+    return @project.package_above(loading.script_folder, @file(), request.level)
+  }
+
   name = request.path[0]
   if preloaded.has(name) { return none }
   found = try @project.find_top(loading.script_folder, name)
@@ -98,6 +101,7 @@ fn Checker.import_local(edit self, request: Import, top: Location) {
       @bind(request.path[0], values.module(first))
     }
     some("*") => {
+      for name in @listed_names(last) { _ = @import_member(line, last, name) }
       for name, value in copy @scopes[@modules[last].scope].names {
         if not name.starts_with("_") and value.shape != :undefined { @bind(name, value) }
       }
@@ -107,6 +111,14 @@ fn Checker.import_local(edit self, request: Import, top: Location) {
     }
     some(member) => @bind(request.alias else member, @import_member(line, last, member))
   }
+}
+
+// The names in a package's __all__, which "import *" may have to import.
+fn Checker.listed_names(self, package: Size) -> List<Text> {
+  if @modules[package].loading.location.folders.is_empty() { return [] }
+  listed = @scopes[@modules[package].scope].names.get("__all__") else return []
+  :tuple(items) = listed.shape else return []
+  items.filter_map(item => if item is :constant(:text(name)) { copy name } else { none })
 }
 
 // Python imports a submodule unless the package has something else by that name. Finding the module
@@ -130,7 +142,7 @@ fn Checker.enter_module(edit self, line: Int, location: Location) -> Size {
 }
 
 fn Checker.enter_submodule(edit self, line: Int, parent: Size, name: Str) -> Size? {
-  location = try @project.find_in(try @modules[parent].loading.location.package, name)
+  location = try @project.find(@modules[parent].loading.location.folders, name)
   module = @enter_module(line, location)
   scope = @modules[parent].scope
   if not @scopes[scope].names.has(name) { @scopes[scope].names[name] = values.module(module) }

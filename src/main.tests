@@ -131,6 +131,16 @@ test "a submodule counts against each script that imports it" with scenarios {
   })
 }
 
+test "a package with no __init__.py may lie partly in a --lib folder" with scenarios {
+  with_tool(() => {
+    write_file("s/a.py", each("from plain import old", "import plain.old", "import plain.new"))
+    write_file("s/plain/new.py", "from . import old\n")
+    write_file("s/lib/plain/old.py", "import imp\n")
+    rows = run_command("{inputs} --lib lib s a.py").stdout.lines()
+    expect rows[2] == "a.py    ok       ok   ok    FAIL   3.7.3"
+  })
+}
+
 test "syntax that the table forgot is pointed out" with scenarios {
   with_tool(() => {
     write_file("s/a.py", "f''")

@@ -72,6 +72,8 @@ class Outliner:
 
     def statement(self, node):
         match node:
+            case ast.Assign(targets=[ast.Name(id="__all__")], value=ast.List(elts=names)):
+                return [self.assign(node.targets, self.expr(ast.Tuple(names)))]
             case ast.Assign():
                 return [self.assign(node.targets, self.kept(node.value))]
             case ast.AnnAssign():

@@ -11,8 +11,9 @@ pub type Project {
   holders: Map<Text, Set<Text>>,  // For each name, the folders that it could be imported from.
 }
 
-// A module has a file, a package has a folder, and a package with an __init__.py has both.
-pub data Location { file: Text?, package: Text? }
+// A module has a file, and a package has a file and a folder. A package with no __init__.py has no
+// file, and is made of every folder by its name that was searched.
+pub data Location { file: Text?, folders: List<Text> = [] }
 
 pub fn Project.new(take files: Map<Text, Parsed>, libraries: [Text]) -> Project {
   var folders = Set<Text>()
@@ -96,10 +97,10 @@ fn join(folder: Str, name: Str) -> Text {
 }
 
 // Looks for a module in Python's order: a package, a file, and then a plain folder.
-pub fn Project.find_in(self, folder: Str, name: Str) -> Location? {
+fn Project.find_in(self, folder: Str, name: Str) -> Location? {
   path = join(folder, name)
   if @files.has("{path}.py") and not @files.has("{path}/__init__.py") {
-    return Location { file: "{path}.py", package: none }
+    return Location { file: "{path}.py" }
   }
 
   if @folders.has(path) { @package_at(path) } else { none }
@@ -107,15 +108,26 @@ pub fn Project.find_in(self, folder: Str, name: Str) -> Location? {
 
 fn Project.package_at(self, folder: Str) -> Location {
   file = join(folder, "__init__.py")
-  Location { file: if @files.has(file) { file } else { none }, package: folder }
+  Location { file: if @files.has(file) { file } else { none }, folders: [folder] }
+}
+
+// Looks for a module in each of the folders in turn.
+pub fn Project.find(self, folders: [Text], name: Str) -> Location? {
+  found = folders.filter_map(folder => @find_in(folder, name))
+  if found.is_empty() { return none }
+  found.first_where(location => location.file is not none)
+    else Location { file: none, folders: found.flat_map(location => location.folders) }
+}
+
+fn Project.search_path(self, script_folder: Str) -> List<Text> {
+  var folders: List<Text> = [script_folder]
+  folders.extend(@libraries)
+  folders
 }
 
 // Finds the first name of an absolute import.
 pub fn Project.find_top(self, script_folder: Str, name: Str) -> Location? {
-  var searched: List<Text> = [script_folder]
-  searched.extend(@libraries)
-  found = searched.filter_map(folder => @find_in(folder, name))
-  found.first_where(location => location.file is not none) else found.first()
+  @find(@search_path(script_folder), name)
 }
 
 // Returns every folder that has NAME.py or a folder NAME, in order of their paths.
@@ -125,12 +137,19 @@ pub fn Project.folders_holding(self, name: Str) -> List<Text> {
 }
 
 // Finds the package that a relative import with this many dots starts from.
-pub fn Project.package_above(self, file: Str, level: Int) -> Location? {
+pub fn Project.package_above(self, script_folder: Str, file: Str, level: Int) -> Location? {
   var path = file
   for _ in 0..level {
     if path.is_empty() { return none }
     path = folder_of(path)
   }
 
-  @package_at(path)
+  package = @package_at(path)
+  if package.file is not none { return package }
+  roots = @search_path(script_folder)
+  names = roots.filter_map(root => path.strip_prefix(join(root, "")))
+  var folders = names.flat_map(name => roots.map(root => join(root, name)))
+  folders.retain(folder => @folders.has(folder))
+  folders.push_unique(path)
+  Location { file: none, folders }
 }

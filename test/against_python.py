@@ -206,13 +206,13 @@ def spellings(target, importer):
 
 
 def package_case(rng, number, is_exact):
-    """Each file imports later ones. The package `plain` has no __init__.py."""
+    """Each file imports later ones. The package `plain` has no __init__.py, and may be in both folders."""
     home, package, plain, single = (f"{name}{number}" for name in ["case", "package", "plain", "single"])
     anywhere = lambda: rng.choice([home, "shared"])
     root = anywhere()
     files = [(home, ["first"]), (home, ["second"])]
     files += [(root, [package, *path.split("/")]) for path in "__init__ a inner/__init__ inner/b c".split()]
-    files += [(root, [plain, "d"]), (root, [plain, "e"]), (anywhere(), [single])]
+    files += [(anywhere(), [plain, "d"]), (anywhere(), [plain, "e"]), (anywhere(), [single])]
     modules = [[name for name in path if name != "__init__"] for _, path in files]
 
     # Python prefers a package to a file, and the script's folder to --lib, so it never runs these.
@@ -222,7 +222,10 @@ def package_case(rng, number, is_exact):
         imports = [spelling for target in modules[max(at + 1, 2):] for spelling in spellings(target, path)]
         writer = Writer(rng, is_exact, imports, [], is_script=at < 2)
         kinds = ["helper", "helper", "optional", "if", "call", "pass"] + ([] if at < 2 else ["use", "try"])
-        sources[f"{folder}/{'/'.join(path)}.py"] = writer.file(kinds=kinds)
+        top = [f"from {package} import *"] if at < 2 and rng.random() < 0.2 else []
+        if path == [package, "__init__"]:
+            top = [f"__all__ = {rng.sample(['a', 'inner', 'c'], rng.randint(0, 2))}"]
+        sources[f"{folder}/{'/'.join(path)}.py"] = writer.file(top, kinds)
     return Case([f"{home}/first.py", f"{home}/second.py"], is_exact, False, sources)
 
 
@@ -362,9 +365,9 @@ def check_entry(entry, script, files):
     assert places[0][0] == script, f"{entry} has no route from the script"
     for place, (next_path, _) in zip(places, places[1:]):
         *_, package, name = f"/{next_path}".removesuffix(".py").split("/")
-        words = re.findall(r"\w+|(?<=from )\.", line_at(*place))
+        words = re.findall(r"\w+|\*|(?<=from )\.", line_at(*place))
         is_named = name in words if name != "__init__" else package in words or "." in words
-        assert "import" in words and is_named, f"{entry} has a wrong route"
+        assert "import" in words and (is_named or "*" in words), f"{entry} has a wrong route"
 
 
 def check_script(script, case, files, cells, entries, rng):
