@@ -32,6 +32,10 @@ None.
 - A package with no `__init__.py` is made of every folder by its name, beside the script and in the
   `--lib` folders. `from package import *` imports the submodules in a literal `__all__`.
 - A .pyw or extensionless file makes its folder a match for an unknown import, but isn't one itself.
+- A cycle of imports is walked once, from the first of its files that any script imports. If it has a
+  fault, a `try` may not count as a guard inside its other files, or around an import of one of them.
+  The lines that are listed are those of that order, and another order may crash at others first.
+  A package's own modules may import from it without making a cycle.
 - An unknown import may not be found, so an `except ImportError` around it counts on every version.
 - If a `try` catches a helper's or a function's sure failure, an unknown or unreadable import before
   that failure still gives `?`, and one after it doesn't. So too a callback that was passed, a

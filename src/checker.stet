@@ -44,6 +44,7 @@ type Summary {
   hazards: Hazards = Hazards {},
   result: Value = unknown(),
   halt: Halt? = none,
+  unfinished: Set<Size> = Set(),  // The modules that it imported while they were being walked.
   has_version_check: Bool = false,
 }
 
@@ -60,6 +61,7 @@ type Frame {
   errors: Set<Text> = Set(),
   returned: List<Value> = [],
   exits: List<Exit> = [],
+  unfinished: Set<Size> = Set(),
   work: Int = 0,  // How many calls it has made, apart from apologies.
   has_version_check: Bool = false,
 }
@@ -130,6 +132,7 @@ fn Checker.finish_frame(edit self) -> Summary {
     errors: frame.errors,
     is_doomed: not frame.may_return and (frame.is_doomed or not frame.is_live),
     hazards: frame.hazards,
+    unfinished: frame.unfinished,
     has_version_check: frame.has_version_check,
   }
 }
@@ -140,12 +143,14 @@ fn Checker.enter(edit self, line: Int, summary: Summary) {
   if summary.has_version_check { @frame().has_version_check = true }
   @frame().hazards.by_version.add_all(summary.hazards.by_version)
   @frame().hazards.otherwise.add_all(summary.hazards.otherwise)
+  @frame().unfinished.add_all(summary.unfinished)
   place = @place(line)
   from = @frame().body.later
   to = summary.body.later
   if not @frame().is_doomed { @add_link(from.early, place, to.early) }
   link = Link { place, to: summary.body.now }
   @throw(:link(link), summary.errors.keys(), is_certain: summary.is_doomed)
+  if @leads_back(summary) { @add_link(@frame().body.now, place, summary.body.now) }
 
   // The path has ended if the body is sure to fail, and that's caught.
   @add_link(from.whole, place, if @frame().is_live { to.whole } else { to.early })

@@ -273,6 +273,14 @@ test "a cycle of imports loses nothing" {
   expect with_helper("import b\n(a := 1)", "import a\nimport imp") == "3.7 3.12 at a.py:2 b.py:2"
 }
 
+test "a try guards a cycle, and a package whose modules import from it" {
+  script = attempt("import b", "ImportError", "pass")
+  expect outcome_of([("a.py", script), ("b.py", "import c"), ("c.py", "import b, imp")]) == "ok"
+  package = "from . import c\nfrom .c import f\nimport imp"
+  expect outcome_of([("a.py", script), ("b/__init__.py", package), ("b/c.py", "from . import d")])
+    == "ok"
+}
+
 test "a guarded import of a local file guards its syntax too" {
   expect with_helper("import sys\nif sys.version_info >= (3, 8): import b", "(a := 1)") == "ok"
   expect with_helper(attempt("import b", "SyntaxError", "time.clock"), "(a := 1)") == "ok"

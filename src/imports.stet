@@ -15,6 +15,7 @@ type Module {
   loading: Loading,
   scope: Size,
   summary: Summary,
+  is_being_walked: Bool = false,
   starred: List<Text> = [],       // The libraries that it has imported everything from.
   patched: Set<Text> = Set(),     // What it has assigned to in the library.
   submodules: Set<Text> = Set(),  // "import a.b.c" shows that a.b and a.b.c are modules.
@@ -42,6 +43,7 @@ fn Checker.load(edit self, loading: Loading) -> Size {
   @modules.push(Module { loading, scope, summary: Summary { body } })
   file = loading.location.file else return module
 
+  @modules[module].is_being_walked = true
   @frames.push(Frame { module, scope, body })
   faults = verdicts.syntax_faults(file, @project.files[file].syntax, @known, @version)
   @frame().hazards.by_version.add("SyntaxError")
@@ -60,7 +62,32 @@ fn Checker.load(edit self, loading: Loading) -> Size {
   }
 
   @modules[module].summary = @finish_frame()
+  @modules[module].is_being_walked = false
+  @close_cycle(module)
   module
+}
+
+// Says whether a body imports a module that's waiting for this one. What that module will raise
+// isn't known yet, so no try here can be said to catch it.
+fn Checker.leads_back(self, summary: Summary) -> Bool {
+  summary.unfinished.any(module => module != @frame().module and @modules[module].is_being_walked)
+}
+
+// A cycle is walked once, from the module that's imported first. Entered at another, it would run
+// in another order, so if it has a fault, it's not known which error the others raise.
+fn Checker.close_cycle(edit self, first: Size) {
+  if not @modules[first].summary.unfinished.has(first) { return }
+  outer = copy @modules[first].summary.unfinished
+  has_fault = @modules[first..].any(module => {
+    module.summary.unfinished.has(first) and not module.summary.errors.is_empty()
+  })
+
+  for at in first + 1..@modules.size {
+    edit summary = @modules[at].summary
+    if not summary.unfinished.has(first) { continue }
+    summary.unfinished.add_all(outer)
+    if has_fault { summary.errors.add("<any error>") }
+  }
 }
 
 fn Checker.run_import(edit self, request: Import) {
@@ -137,6 +164,12 @@ fn Checker.import_member(edit self, line: Int, package: Size, member: Str) -> Va
 fn Checker.enter_module(edit self, line: Int, location: Location) -> Size {
   module = @load(Loading { location, script_folder: @module().loading.script_folder })
   @frame().hazards.by_version.add("ModuleNotFoundError")
+
+  // A package always starts before its own modules, so their imports of it can't change the order.
+  if @modules[module].is_being_walked and not location.holds(@file()) {
+    @frame().unfinished.add(module)
+  }
+
   @enter(line, copy @modules[module].summary)
   module
 }

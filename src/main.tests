@@ -131,6 +131,30 @@ test "a submodule counts against each script that imports it" with scenarios {
   })
 }
 
+test "a cycle that another script has entered elsewhere can't hide a fault" with scenarios {
+  with_tool(() => {
+    write_file("s/a.py", "import b\nimport c\n")
+    write_file("s/b.py", "import a\nimport imp\n")
+    write_file("s/c.py", "import sys\nif sys.version_info >= (3, 12): sys.exit(1)\n")
+    write_file("s/first.py", "import a\n")
+    write_file("s/second.py", "try: import b\nexcept ImportError: pass\n")
+    rows = run_command("{inputs} s {each("", "first.py ")}second.py").stdout.lines()
+    expect rows.has("second.py  ok       ok   ok    FAIL   3.7.3")
+  })
+}
+
+test "a try inside a cycle can't hide a fault from a script that enters it there" with scenarios {
+  with_tool(() => {
+    write_file("s/a.py", "(n := 1)\nimport b\n")
+    write_file("s/b.py", "try: import c\nexcept RuntimeError: pass\n")
+    write_file("s/c.py", "import a, sys\nif sys.version_info < (3, 8): raise RuntimeError\n")
+    write_file("s/first.py", "import a\n")
+    write_file("s/second.py", "import b\n")
+    rows = run_command("{inputs} s {each("", "first.py ")}second.py").stdout.lines()
+    expect rows.has("second.py  FAIL     ok   ok    ok     3.9")
+  })
+}
+
 test "a package with no __init__.py may lie partly in a --lib folder" with scenarios {
   with_tool(() => {
     write_file("s/a.py", each("from plain import old", "import plain.old", "import plain.new"))

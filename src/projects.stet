@@ -15,6 +15,10 @@ pub type Project {
 // file, and is made of every folder by its name that was searched.
 pub data Location { file: Text?, folders: List<Text> = [] }
 
+pub fn Location.holds(self, file: Str) -> Bool {
+  @folders.any(folder => file.starts_with(join(folder, "")))
+}
+
 pub fn Project.new(take files: Map<Text, Parsed>, libraries: [Text]) -> Project {
   var folders = Set<Text>()
   for path, _ in files {

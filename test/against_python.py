@@ -177,7 +177,7 @@ class Writer:
         return ["pass"]
 
 
-Case = namedtuple("Case", "scripts is_exact has_unread sources")
+Case = namedtuple("Case", "scripts is_exact has_unread sources has_cycles", defaults=[False])
 
 
 def flat_case(rng, number, is_exact, has_unread):
@@ -205,8 +205,8 @@ def spellings(target, importer):
             yield f"from {dots}{'.'.join(target[size:])} import sys as _"
 
 
-def package_case(rng, number, is_exact):
-    """Each file imports later ones. The package `plain` has no __init__.py, and may be in both folders."""
+def package_case(rng, number, is_exact, has_cycles):
+    """The package `plain` has no __init__.py, and may be in both folders."""
     home, package, plain, single = (f"{name}{number}" for name in ["case", "package", "plain", "single"])
     anywhere = lambda: rng.choice([home, "shared"])
     root = anywhere()
@@ -219,14 +219,15 @@ def package_case(rng, number, is_exact):
     decoys = [f"{root}/{package}.py"] + ([f"shared/{single}.py"] if files[-1][0] == home else [])
     sources = dict.fromkeys(decoys, "import since10, until11\n")
     for at, (folder, path) in enumerate(files):
-        imports = [spelling for target in modules[max(at + 1, 2):] for spelling in spellings(target, path)]
+        targets = modules[2 if has_cycles else max(at + 1, 2):]
+        imports = [spelling for target in targets for spelling in spellings(target, path)]
         writer = Writer(rng, is_exact, imports, [], is_script=at < 2)
         kinds = ["helper", "helper", "optional", "if", "call", "pass"] + ([] if at < 2 else ["use", "try"])
         top = [f"from {package} import *"] if at < 2 and rng.random() < 0.2 else []
         if path == [package, "__init__"]:
             top = [f"__all__ = {rng.sample(['a', 'inner', 'c'], rng.randint(0, 2))}"]
         sources[f"{folder}/{'/'.join(path)}.py"] = writer.file(top, kinds)
-    return Case([f"{home}/first.py", f"{home}/second.py"], is_exact, False, sources)
+    return Case([f"{home}/first.py", f"{home}/second.py"], is_exact, False, sources, has_cycles)
 
 
 class Loader(importlib.machinery.SourceFileLoader):
@@ -383,6 +384,8 @@ def check_script(script, case, files, cells, entries, rng):
         worst = max((outcome for outcome, *_ in runs), key=ranks.index)
         allowed = [worst] if case.is_exact else ranks[ranks.index(worst):]
         assert cell in allowed, f"it's {cell} on 3.{minor}, but a real run makes it {worst}"
+        if case.has_cycles and script != case.scripts[0]:
+            continue  # A cycle's lines are those of the order in which the first script ran it.
         for _, places, indirect in runs:
             missing = places - named.keys()
             assert not missing or indirect & named.keys(), f"on 3.{minor}, the report leaves out {missing}"
@@ -391,7 +394,7 @@ def check_script(script, case, files, cells, entries, rng):
 def main():
     rng = random.Random(int(os.environ.get("SEED", 1)))
     cases = [flat_case(rng, n, is_exact=n % 2 == 0, has_unread=n >= CASES) for n in range(CASES + CASES // 2)]
-    cases += [package_case(rng, n, is_exact=n % 2 == 0) for n in range(CASES // 3)]
+    cases += [package_case(rng, n, is_exact=n % 3 == 0, has_cycles=n % 3 == 1) for n in range(CASES // 3)]
 
     files = {path: source for case in cases for path, source in case.sources.items()}
     files |= {path: source for path, source, _ in UNREAD.values()}
