@@ -4,8 +4,16 @@ import ./versions { Version }
 
 pub data Image { name: Text, python: Version }
 
+spec fn is_oldest_first(images: [Image]) -> Bool {
+  every later in 0..images.size {
+    every earlier in 0..later { not images[later].python.is_before(images[earlier].python) }
+  }
+}
+
 // Reads a CSV with the columns image and python, and returns the oldest first.
 pub fn parse(text: Str) -> List<Image> {
+  claim if succeeds { is_oldest_first(result) }
+
   var images = List<Image>(), names = Set<Text>()
   for row in sheets.rows(text, ["image", "python"]) {
     name = row.cells[0]
@@ -21,9 +29,7 @@ pub fn parse(text: Str) -> List<Image> {
 
 pub fn oldest_first(images: [Image]) -> List<Image> {
   claim is_permutation(result, images)
-  claim every later in 0..result.size {
-    every earlier in 0..later { not result[later].python.is_before(result[earlier].python) }
-  }
+  claim is_oldest_first(result)
 
   images.sorted_by(image => image.python.rank())
 }

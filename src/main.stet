@@ -69,6 +69,17 @@ fn choose_scripts(project: Project, options: Options) -> List<Text> {
 }
 
 fn run(options: Options) -> u8 {
+  // The survey that's reported is the one that decides the exit code.
+  claim before report.write(shown, _) {
+    last surveys.run returned survey and identical(survey, shown)
+  }
+
+  claim if succeeds and result != 3 {
+    io.write_stdout returned _
+      and last surveys.run returned survey
+      and result == if surveys.is_all_ok(survey) { 0 } else { 1 }
+  }
+
   known = features.parse(io.read_text(options.table.path())) catch sheets.Mistake(mistake) {
     fail bad_sheet(options.table, mistake)
   }
@@ -87,6 +98,8 @@ fn run(options: Options) -> u8 {
 }
 
 fn main() -> u8 {
+  claim after run(_) returned code { result == code }
+
   options = cli.read<Options>("oldest") catch e { return cli.report(e) }
   run(options) catch e {
     match e {

@@ -19,17 +19,34 @@ pub data Survey {
 }
 
 pub fn run(project: Project, scripts: [Text], known: Table, images: [Image]) -> Survey {
-  var rows = scripts.map(script => Row { script, cells: [] })
+  // There's a row for each script, and in it a cell for each image, under that image's heading.
+  claim result.images == images and result.rows.size == scripts.size
+  claim every at, row in result.rows { row.script == scripts[at] and row.cells.size == images.size }
+
+  // A cell has what was found for its own script, on its own image's version.
+  claim every at, row in result.rows {
+    every column, cell in row.cells {
+      cell.image == images[column]
+        and cell.findings == checker.check(project, scripts, known, cell.image.python).findings[at]
+    }
+  }
+
   var by_version = Map<Version, checker.Checked>(), unchecked = Set<Text>()
   for image in images {
-    if not by_version.has(image.python) {
-      by_version[image.python] = checker.check(project, scripts, known, image.python)
+    invariant every version, checked in by_version {
+      identical(checked, checker.check(project, scripts, known, version))
     }
 
-    checked = by_version[image.python]
+    if by_version.has(image.python) { continue }
+    checked = checker.check(project, scripts, known, image.python)
     unchecked.add_all(checked.unchecked)
-    for at, findings in checked.findings { rows[at].cells.push(Cell { image, findings }) }
+    by_version[image.python] = checked
   }
+
+  rows = List.filled_by(scripts.size, at => Row {
+    script: scripts[at],
+    cells: images.map(image => Cell { image, findings: by_version[image.python].findings[at] }),
+  })
 
   Survey {
     images,
@@ -62,4 +79,14 @@ pub fn Row.oldest(self) -> Version? {
   (try working.min_by(cell => cell.image.python.rank())).image.python
 }
 
-pub fn Survey.all_run(self) -> Bool { @rows.all(row => row.cells.all(cell => cell.runs())) }
+pub spec fn is_all_ok(survey: Survey) -> Bool {
+  every row in survey.rows {
+    every cell in row.cells { cell.findings.is_empty() }
+  }
+}
+
+pub fn Survey.all_run(self) -> Bool {
+  claim result == is_all_ok(self)
+
+  @rows.all(row => row.cells.all(cell => cell.runs()))
+}
