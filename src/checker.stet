@@ -2,7 +2,7 @@
 //
 // It walks the code in the order that Python would run it, and keeps what it can tell of each
 // name's value. Where it can't tell which way the code goes, it walks every way.
-part branches, exits, expressions, fallbacks, functions, imports, probes, scopes, statements
+part branches, exits, expressions, fallbacks, functions, growth, imports, probes, scopes, statements
 
 import ./features { Feature, Table }
 import ./outlines {
@@ -27,6 +27,9 @@ type Checker {
   walked_closures: Size = 0,
   frames: List<Frame> = [],
 }
+  claim every method except [frame, module, scope, finish_frame, perhaps] {
+    carries_on(old self, self)
+  }
 
 // The nodes for a module's top level or a function's body. A try around an import or a call only
 // guards `now`, and not the functions that the code leaves behind to be called `later`.
