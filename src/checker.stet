@@ -2,16 +2,27 @@
 //
 // It walks the code in the order that Python would run it, and keeps what it can tell of each
 // name's value. Where it can't tell which way the code goes, it walks every way.
-part branches, exits, expressions, fallbacks, functions, growth, imports, probes, scopes, statements
+part accounts
+part branches
+part exits
+part expressions
+part fallbacks
+part functions
+part growth
+part imports
+part probes
+part scopes
+part statements
 
-import ./features { Feature, Table }
+import ./features { Feature, Table, rules_out }
 import ./outlines {
   Attempt, BlockId, Branch, Call, ExprId, Function, FunctionId, Import, Outline, Parameter,
   Statement, Target,
 }
 import ./projects { Location, Project }
+import ./syntax { Use }
 import ./values { Basis, Reference, Value, library, unknown }
-import ./verdicts { Cause, Fault, Finding, Link, Node, Place }
+import ./verdicts { Cause, Fault, Finding, Link, Node, Place, blames }
 import ./versions { Version }
 
 type Checker {
@@ -75,11 +86,15 @@ pub data Checked {
 }
 
 pub fn check(project: Project, scripts: [Text], known: Table, version: Version) -> Checked {
-  var checker = Checker { project, known, version }
-  findings = scripts.map(script => {
-    start = checker.run_script(script)
-    verdicts.findings(checker.nodes, start)
-  })
+  claim result.findings.size == scripts.size
+
+  // New syntax is reported at its line, whatever is around it, and an unreadable script isn't ok.
+  claim every at, script in scripts {
+    reports_file(project, known, version, script, result.findings[at])
+  }
+
+  var checker = Checker { project, known, version }, findings = List<List<Finding>>()
+  for script in scripts { findings.push(checker.check_script(script)) }
 
   Checked { findings, unchecked: checker.unchecked }
 }
@@ -114,6 +129,8 @@ fn Checker.new_later(edit self) -> Later { Later { whole: @new_node(), early: @n
 fn Checker.new_body(edit self) -> Body { Body { now: @new_node(), later: @new_later() } }
 
 fn Checker.add_link(edit self, from: Size, place: Place, to: Size) {
+  claim has_link(@nodes, from, to)
+
   @nodes[from].links.push(Link { place, to })
 }
 

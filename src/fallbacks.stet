@@ -36,10 +36,22 @@ fn Checker.raise(edit self, line: Int, cause: Cause, error: Str) {
   @throw(:fault(Fault { place: @place(line), cause }), [error], is_certain: true)
 }
 
+spec fn is_recorded(checker: Checker, step: Step) -> Bool {
+  frame = checker.frames.last() else return false
+  node = checker.nodes.get(frame.body.now) else return false
+  match step {
+    :fault(fault) => node.faults.has(fault)
+    :link(link) => node.links.has(link)
+  }
+}
+
 // This alone decides what a try statement excuses. A step goes into the graph unless it raises
 // errors and every one of them is caught. The walk goes on after one that isn't, to find the
 // others.
 fn Checker.throw(edit self, step: Step, errors: [Text], is_certain: Bool) {
+  // With no try around it, nothing is excused.
+  claim if is_unguarded(old @frames) { is_unguarded(@frames) and is_recorded(self, step) }
+
   if not @frame().is_live { return }
   var uncaught = List<Text>(), outermost: Size? = none
   for error in errors {

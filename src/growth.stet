@@ -58,4 +58,8 @@ spec fn carries_on(was: Checker, now: Checker) -> Bool {
   keeps_nodes(was.nodes, now.nodes)
     and keeps_modules(was.modules, now.modules)
     and keeps_frames(was.frames, now.frames)
+    and identical(now.project, was.project)
+    and identical(now.known, was.known)
+    and now.version == was.version
+    and (not is_sound(was) or is_sound(now))
 }

@@ -22,49 +22,107 @@ type Module {
   methods: Map<Text, Later> = Map(),
 }
 
-// Returns the script's node in the graph.
-fn Checker.run_script(edit self, file: Str) -> Size {
-  location = Location { file }
-  module = @load(Loading { location, script_folder: projects.folder_of(file), is_script: true })
+fn Checker.check_script(edit self, file: Str) -> List<Finding> {
+  claim if is_sound(old self) and is_idle(old @modules) {
+    reports_file(@project, @known, @version, file, result)
+  }
+
+  module = @load(script_loading(file))
   @walk_closures()
-  nodes = @new_later()
-  @fill_with(nodes, Place { file, line: 1 }, @modules[module].summary.body)
-  nodes.whole
+  start = @new_later()
+  body = @modules[module].summary.body
+  @fill_with(start, Place { file, line: 1 }, body)
+  prove if is_sound(old self) and is_idle(old @modules) {
+    @modules[module].loading == script_loading(file) and is_idle(@modules)
+  }
+
+  proof verdicts.reaches_itself(@nodes, start.whole)
+  proof follow(@nodes, start.whole, start.whole, body.now)
+  proof follow(@nodes, start.whole, start.whole, body.later.whole)
+  found = verdicts.findings(@nodes, start.whole)
+  proof reached_faults_are_reported(@project, @known, @version, @nodes, file, body, found)
+  found
+}
+
+fn script_loading(file: Str) -> Loading {
+  Loading { location: Location { file }, script_folder: projects.folder_of(file), is_script: true }
 }
 
 // Walks a module's top level, the first time that it's asked for. In a cycle of imports, the
 // second request gets a module that's only partly walked, but whose nodes are filled in later.
 fn Checker.load(edit self, loading: Loading) -> Size {
+  claim if is_sound(old self) {
+    result < @modules.size and @modules[result].loading == loading
+  }
+
+  claim identical(@frames, old @frames)
+
   if @loaded.get(loading) is some(earlier) { return earlier }
   module = @modules.size
   scope = @new_scope(none)
   body = @new_body()
+  spec before = self
+  has_file = loading.location.file is not none
   @loaded[loading] = module
-  @modules.push(Module { loading, scope, summary: Summary { body } })
-  file = loading.location.file else return module
+  @modules.push(Module { loading, scope, summary: Summary { body }, is_being_walked: has_file })
+  prove if is_sound(before) { is_sound(self) }
+  if not has_file { return module }
 
-  @modules[module].is_being_walked = true
-  @frames.push(Frame { module, scope, body })
-  faults = verdicts.syntax_faults(file, @project.files[file].syntax, @known, @version)
-  @frame().hazards.by_version.add("SyntaxError")
-  for fault in faults { @throw(:fault(fault), ["SyntaxError"], is_certain: true) }
-  if @project.files[file].content is :refused(line, reason) {
-    if faults.is_empty() { @leave_unread(line, reason) }
-  } else {
-    name = if loading.is_script { "__main__" } else { "imported" }
-    @set("__name__", Value { shape: values.text(name), basis: :fixed })
-    for shared_name in copy @outline().shared_names { @set(shared_name, values.blank()) }
-    @run_block(@outline().top)
-
-    // This catches a refusal that's spelled in any other way.
-    is_refusal = @frame().has_version_check and @halt() is some(:failing(_))
-    if is_refusal and @frame().errors.is_empty() { @blame_surrender(Mark {}) }
-  }
-
-  @modules[module].summary = @finish_frame()
+  spec started = @modules
+  summary = @walk_file(Frame { module, scope, body })
+  spec walked = self
+  prove @modules[module].loading == loading and @modules[module].summary.body == body
+  @modules[module].summary = summary
   @modules[module].is_being_walked = false
+  prove keeps_modules(before.modules, @modules)
+  prove if is_sound(walked) { is_sound(self) }
   @close_cycle(module)
   module
+}
+
+fn Checker.walk_file(edit self, take frame: Frame) -> Summary {
+  proved require frame.is_live and frame.guards.is_empty()
+  claim identical(@frames, old @frames) and result.body == frame.body
+  claim if (old @modules).get(frame.module)?.loading.location.file is some(file) {
+    has_own_faults(@project, @known, @version, @nodes, file, frame.body)
+  }
+
+  @frames.push(frame)
+  @compile()
+  if @project.files[@file()].content is :understood(_) { @run_top_level() }
+  @finish_frame()
+}
+
+// Python refuses a file with new syntax before it runs any of it, so nothing in it is a guard.
+fn Checker.compile(edit self) {
+  proved require is_unguarded(@frames)
+  claim is_unguarded(@frames)
+  claim has_own_faults(@project, @known, @version, @nodes, (old self).file(), @frame().body)
+
+  file = copy @file()
+  faults = verdicts.syntax_faults(file, @project.files[file].syntax, @known, @version)
+  @frame().hazards.by_version.add("SyntaxError")
+  for at, fault in faults {
+    invariant is_unguarded(@frames)
+    invariant every earlier in 0..at { is_recorded(self, :fault(faults[earlier])) }
+
+    @throw(:fault(fault), ["SyntaxError"], is_certain: true)
+  }
+
+  if faults.is_empty() and @project.files[file].content is :refused(line, reason) {
+    @leave_unread(line, reason)
+  }
+}
+
+fn Checker.run_top_level(edit self) {
+  name = if @module().loading.is_script { "__main__" } else { "imported" }
+  @set("__name__", Value { shape: values.text(name), basis: :fixed })
+  for shared_name in copy @outline().shared_names { @set(shared_name, values.blank()) }
+  @run_block(@outline().top)
+
+  // This catches a refusal that's spelled in any other way.
+  is_refusal = @frame().has_version_check and @halt() is some(:failing(_))
+  if is_refusal and @frame().errors.is_empty() { @blame_surrender(Mark {}) }
 }
 
 // Says whether a body imports a module that's waiting for this one. What that module will raise

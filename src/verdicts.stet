@@ -46,17 +46,24 @@ pub table Verdict | label: Str {
   unknown         | "?"
 }
 
+pub spec fn blames(fault: Fault, file: Str, use: Use) -> Bool {
+  fault.place.file == file
+    and fault.place.line == use.line
+    and fault.cause is :lacks(:syntax(construct), _)
+    and construct == use.construct
+}
+
 // Python compiles a whole file before it runs any of it, so this knows nothing of guards.
 pub fn syntax_faults(file: Str, used: [Use], known: Table, version: Version) -> List<Fault> {
   claim every use in used {
     if rules_out(known, :syntax(use.construct), version) {
-      any fault in result { fault.place.line == use.line and fault.cause is :lacks(_, _) }
+      any fault in result { blames(fault, file, use) }
     }
   }
 
   claim every fault in result {
     any use in used {
-      fault.place.line == use.line and rules_out(known, :syntax(use.construct), version)
+      blames(fault, file, use) and rules_out(known, :syntax(use.construct), version)
     }
   }
 
@@ -78,7 +85,7 @@ spec fn links_of(nodes: [Node], at: Int) -> [Link] {
   if 0 <= at < nodes.size { nodes[at].links } else { [] }
 }
 
-spec fn faults_of(nodes: [Node], at: Int) -> [Fault] {
+pub spec fn faults_of(nodes: [Node], at: Int) -> [Fault] {
   if 0 <= at < nodes.size { nodes[at].faults } else { [] }
 }
 
@@ -86,6 +93,29 @@ spec fn faults_of(nodes: [Node], at: Int) -> [Fault] {
 spec fn is_route(nodes: [Node], start: Int, route: Route) -> Bool {
   :after(before, link) = route else return true
   is_route(nodes, start, before) and links_of(nodes, end_of(start, before)).has(link)
+}
+
+pub spec fn reaches(nodes: [Node], start: Int, at: Int) -> Bool {
+  opaque
+  any route: Route { is_route(nodes, start, route) and end_of(start, route) == at }
+}
+
+pub proof fn reaches_itself(nodes: [Node], start: Int) {
+  claim reaches(nodes, start, start)
+  prove is_route(nodes, start, :start) and end_of(start, :start) == start
+}
+
+pub proof fn reaches_further(nodes: [Node], start: Int, from: Int, link: Link) {
+  require reaches(nodes, start, from), 0 <= from < nodes.size, nodes[from].links.has(link)
+  claim reaches(nodes, start, link.to)
+  prove every route: Route {
+    if is_route(nodes, start, route) and end_of(start, route) == from {
+      reaches(nodes, start, link.to)
+    }
+  } by {
+    longer = Route.after(Frozen.of(route), link)
+    prove is_route(nodes, start, longer) and end_of(start, longer) == link.to
+  }
 }
 
 spec fn is_closed(nodes: [Node], routes: Map<Size, Route>) -> Bool {
@@ -142,7 +172,7 @@ proof fn stays_inside(nodes: [Node], routes: Map<Size, Route>, start: Size, rout
   if route is :after(before, _) { stays_inside(nodes, routes, start, before) }
 }
 
-spec fn reports(found: [Finding], fault: Fault) -> Bool {
+pub spec fn reports(found: [Finding], fault: Fault) -> Bool {
   any finding in found { finding.fault == fault }
 }
 
@@ -161,6 +191,12 @@ pub fn findings(nodes: [Node], start: Size) -> List<Finding> {
 
   claim every at, _ in find_routes(nodes, start) {
     every fault in faults_of(nodes, at) { reports(result, fault) }
+  }
+
+  claim every at: Int {
+    if reaches(nodes, start, at) {
+      every fault in faults_of(nodes, at) { reports(result, fault) }
+    }
   }
 
   // No script is blamed for code that it can't reach.
