@@ -4,6 +4,7 @@
 // name's value. Where it can't tell which way the code goes, it walks every way.
 part accounts
 part branches
+part chains
 part exits
 part expressions
 part fallbacks
@@ -159,6 +160,9 @@ fn Checker.finish_frame(edit self) -> Summary {
 
 // Runs another body from this line.
 fn Checker.enter(edit self, line: Int, summary: Summary) {
+  claim if is_unguarded(old @frames) { is_unguarded(@frames) }
+  claim if is_unguarded(old @frames) { links_bodies(@nodes, @frame().body, summary.body) }
+
   if not @frame().is_live { return }
   if summary.has_version_check { @frame().has_version_check = true }
   @frame().hazards.by_version.add_all(summary.hazards.by_version)
@@ -192,6 +196,9 @@ fn Checker.may_call(edit self, line: Int, function: Later) {
 
 // Notes code that may run and couldn't be read. Nobody knows what it does, so no try excuses it.
 fn Checker.leave_unread(edit self, line: Int, reason: Str) {
+  claim if (old self).frame().is_live { has_fault(@nodes, @frame().body.later.whole) }
+  claim identical(@frames, old @frames)
+
   if not @frame().is_live { return }
   fault = Fault { place: @place(line), cause: :unreadable(reason) }
   later = @frame().body.later
@@ -202,6 +209,12 @@ fn Checker.leave_unread(edit self, line: Int, reason: Str) {
 // Notes that the code uses a feature, which raises the error if it's missing. Returns whether this
 // version has it.
 fn Checker.need(edit self, line: Int, feature: Feature, error: Str) -> Bool {
+  claim result == not rules_out(@known, feature, @version)
+  claim if is_unguarded(old @frames) { is_unguarded(@frames) }
+
+  // With no try around it, a use of a missing feature counts.
+  claim if is_unguarded(old @frames) and not result { has_fault(@nodes, @frame().body.now) }
+
   if not @known.lists(feature) { return true }
   @frame().hazards.by_version.add(error)
   absence = @known.absence(feature, @version) else return true

@@ -44,6 +44,18 @@ proof fn modules_stay_kept(first: [Module], second: [Module], third: [Module]) {
   }
 }
 
+spec fn keeps_bodies(was: [Module], now: [Module]) -> Bool {
+  opaque
+  was.size <= now.size and every at in 0..was.size {
+    now[at].loading == was[at].loading and now[at].summary.body == was[at].summary.body
+  }
+}
+
+proof fn kept_modules_keep_their_bodies(was: [Module], now: [Module]) {
+  about keeps_modules(was, now)
+  claim if keeps_modules(was, now) { keeps_bodies(was, now) }
+}
+
 // The walk is still in the same body, under as many try statements, and its callers are untouched.
 spec fn keeps_frames(was: [Frame], now: [Frame]) -> Bool {
   top = was.size - 1

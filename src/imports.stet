@@ -149,36 +149,99 @@ fn Checker.close_cycle(edit self, first: Size) {
 }
 
 fn Checker.run_import(edit self, request: Import) {
-  if @locate(request) is some(top) { @import_local(request, top) } else { @import_library(request) }
+  claim if is_unguarded(old @frames) { is_unguarded(@frames) }
+  claim if is_sound(old self) and is_unguarded(old @frames) { counts_here(self, request) }
+
+  if locate(@project, @known, @module().loading, request) is some(top) {
+    @import_local(request, top)
+  } else {
+    @import_library(request)
+  }
 }
 
 // Finds the local package or module that an import starts from.
-fn Checker.locate(self, request: Import) -> Location? {
-  loading = @module().loading
+fn locate(project: Project, known: Table, importer: Loading, request: Import) -> Location? {
   if request.level > 0 {
-    return @project.package_above(loading.script_folder, @file(), request.level)
+    return project.package_above(importer.script_folder, try importer.location.file, request.level)
   }
 
   name = request.path[0]
   if preloaded.has(name) { return none }
-  found = try @project.find_top(loading.script_folder, name)
+  found = try project.find_top(importer.script_folder, name)
 
   // A folder with no __init__.py gives way to any real module.
-  if found.file is none and @is_known_library(request) { none } else { found }
+  if found.file is none and is_known_library(project, known, name) { none } else { found }
 }
 
-fn Checker.is_known_library(self, request: Import) -> Bool {
-  @project.standard_modules.has(request.path[0]) or @known.knows_path(request.path[0])
+fn is_known_library(project: Project, known: Table, name: Str) -> Bool {
+  project.standard_modules.has(name) or known.knows_path(name)
 }
 
 fn Checker.import_local(edit self, request: Import, top: Location) {
-  line = request.line
-  first = @enter_module(line, top)
-  var last = first
-  for name in request.path[if request.level > 0 { 0 } else { 1 }..] {
-    last = @enter_submodule(line, last, name) else return @import_missing(request)
+  claim if is_unguarded(old @frames) { is_unguarded(@frames) }
+  claim if is_sound(old self) and is_unguarded(old @frames) {
+    links_path(self, top, inner_names(request))
   }
 
+  first = @enter_module(request.line, top)
+  last = @enter_path(request.line, first, inner_names(request)) else return @import_missing(request)
+  @bind_local(request, first, last)
+}
+
+// The names of the submodules that an import goes through, below where it starts.
+fn inner_names(request: Import) -> [Text] {
+  if request.level > 0 {
+    request.path
+  } else {
+    request.path.last_items(max(request.path.size - 1, 0))
+  }
+}
+
+// Returns the last of the modules, unless one is missing.
+fn Checker.enter_path(edit self, line: Int, first: Size, names: [Text]) -> Size? {
+  claim if is_unguarded(old @frames) { is_unguarded(@frames) }
+  claim if is_sound(old self)
+      and is_unguarded(old @frames)
+      and (old @modules).get(first) is some(top) {
+    every depth in 1..=names.size {
+      if descend(@project, top.loading.location, names, depth) is some(location) {
+        links_here(self, location)
+      }
+    }
+  }
+
+  spec is_followed = is_sound(self) and is_unguarded(@frames) and first < @modules.size
+  spec top = (old @modules).get(first)?.loading.location else Location { file: none }
+  var last = first
+  for at, name in names {
+    invariant carries_on(old self, self)
+    invariant if is_unguarded(old @frames) { is_unguarded(@frames) }
+    invariant if is_followed {
+      last < @modules.size and descend(@project, top, names, at) == @modules[last].loading.location
+    }
+
+    invariant every depth in 1..=at {
+      if is_followed and descend(@project, top, names, depth) is some(location) {
+        links_here(self, location)
+      }
+    }
+
+    last = @enter_submodule(line, last, name) else {
+      proof if is_followed {
+        nothing_is_below_a_missing_module(@project, top, names, at + 1)
+      }
+
+      return none
+    }
+  }
+
+  last
+}
+
+fn Checker.bind_local(edit self, request: Import, first: Size, last: Size) {
+  claim if is_unguarded(old @frames) { is_unguarded(@frames) }
+
+  line = request.line
   match request.member {
     none => if request.alias is some(alias) {
       @bind(alias, values.module(last))
@@ -209,6 +272,8 @@ fn Checker.listed_names(self, package: Size) -> List<Text> {
 // Python imports a submodule unless the package has something else by that name. Finding the module
 // itself there proves nothing, since another script or a guarded import may have left it.
 fn Checker.import_member(edit self, line: Int, package: Size, member: Str) -> Value {
+  claim if is_unguarded(old @frames) { is_unguarded(@frames) }
+
   existing = copy @scopes[@modules[package].scope].names.get(member) else values.undefined()
   is_unbound = existing.shape == :undefined
   if is_unbound or existing.references().any(reference => reference is :module(_)) {
@@ -220,6 +285,13 @@ fn Checker.import_member(edit self, line: Int, package: Size, member: Str) -> Va
 }
 
 fn Checker.enter_module(edit self, line: Int, location: Location) -> Size {
+  claim if is_unguarded(old @frames) { is_unguarded(@frames) }
+  claim if is_sound(old self) {
+    result < @modules.size and @modules[result].loading.location == location
+  }
+
+  claim if is_sound(old self) and is_unguarded(old @frames) { links_here(self, location) }
+
   module = @load(Loading { location, script_folder: @module().loading.script_folder })
   @frame().hazards.by_version.add("ModuleNotFoundError")
 
@@ -233,6 +305,20 @@ fn Checker.enter_module(edit self, line: Int, location: Location) -> Size {
 }
 
 fn Checker.enter_submodule(edit self, line: Int, parent: Size, name: Str) -> Size? {
+  claim if is_unguarded(old @frames) { is_unguarded(@frames) }
+  claim if is_sound(old self)
+      and is_unguarded(old @frames)
+      and (old @modules).get(parent) is some(package) {
+    if @project.find(package.loading.location.folders, name) is some(location) {
+      result is some(module)
+        and module < @modules.size
+        and @modules[module].loading.location == location
+        and links_here(self, location)
+    } else {
+      result is none
+    }
+  }
+
   location = try @project.find(@modules[parent].loading.location.folders, name)
   module = @enter_module(line, location)
   scope = @modules[parent].scope
@@ -248,6 +334,8 @@ fn Checker.read_local(edit self, line: Int, module: Size, member: Str, error: St
 // The module should be in the project. It may be compiled, or made at run time, so this isn't
 // called a failure.
 fn Checker.import_missing(edit self, request: Import) {
+  claim if is_unguarded(old @frames) { is_unguarded(@frames) }
+
   name = ".".repeat(request.level) + request.path.join(".")
   @frame().hazards.otherwise.add("ModuleNotFoundError")
   fault = Fault { place: @place(request.line), cause: :unreadable("there's no source for {name}") }
@@ -257,9 +345,14 @@ fn Checker.import_missing(edit self, request: Import) {
 }
 
 fn Checker.import_library(edit self, request: Import) {
+  claim if is_unguarded(old @frames) { is_unguarded(@frames) }
+  claim if is_unguarded(old @frames) and is_bad_library(@project, @known, @version, request) {
+    is_faulty(@nodes, @frame().body)
+  }
+
   if request.level > 0 { return @import_missing(request) }
   path = request.path.join(".")
-  if not @is_known_library(request) {
+  if not is_known_library(@project, @known, request.path[0]) {
     @import_unfound(request.line, request.path[0])
     @frame().hazards.otherwise.add("ModuleNotFoundError")  // It may not be installed.
   }
@@ -298,9 +391,16 @@ fn Checker.import_unfound(edit self, line: Int, name: Str) {
 
 // Only the outermost package that's missing is to blame.
 fn Checker.need_module(edit self, line: Int, path: [Text]) -> Bool {
+  claim if is_unguarded(old @frames) { is_unguarded(@frames) }
+  claim if is_unguarded(old @frames) and lacks_module(@known, @version, path) {
+    has_fault(@nodes, @frame().body.now)
+  }
+
   for size in 1..=path.size {
-    if not @need(line, :module(path[..size].join(".")), "ModuleNotFoundError") { return false }
+    if not @need(line, module_at(path, size), "ModuleNotFoundError") { return false }
   }
 
   true
 }
+
+fn module_at(path: [Text], size: Int) -> Feature { :module(path.first_items(size).join(".")) }
