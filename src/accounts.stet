@@ -2,17 +2,18 @@
 // claims.
 part of checker
 
+// What a check starts from, and never changes.
+pub spec data Given { project: Project, known: Table, version: Version }
+
+spec fn Checker.given(self) -> Given {
+  Given { project: @project, known: @known, version: @version }
+}
+
 // The parser reported this construct in the file, and the version lacks it.
-spec fn is_new_syntax(
-  project: Project,
-  known: Table,
-  version: Version,
-  file: Text,
-  use: Use,
-) -> Bool {
-  project.files.get(file) is some(parsed)
+spec fn is_new_syntax(given: Given, file: Text, use: Use) -> Bool {
+  given.project.files.get(file) is some(parsed)
     and parsed.syntax.has(use)
-    and rules_out(known, :syntax(use.construct), version)
+    and rules_out(given.known, :syntax(use.construct), given.version)
 }
 
 spec fn is_refused(project: Project, file: Text) -> Bool {
@@ -53,31 +54,29 @@ spec fn is_faulty(nodes: [Node], body: Body) -> Bool {
   has_fault(nodes, body.now) or has_fault(nodes, body.later.whole)
 }
 
-spec fn has_own_faults(
-  project: Project,
-  known: Table,
-  version: Version,
-  nodes: [Node],
-  file: Text,
-  body: Body,
-) -> Bool {
+spec fn has_own_faults(given: Given, nodes: [Node], file: Text, body: Body) -> Bool {
   (every use: Use {
-    if is_new_syntax(project, known, version, file, use) { has_use(nodes, body.now, file, use) }
-  }) and (not is_refused(project, file) or is_faulty(nodes, body))
+    if is_new_syntax(given, file, use) { has_use(nodes, body.now, file, use) }
+  }) and (not is_refused(given.project, file) or is_faulty(nodes, body))
 }
 
-spec fn accounts_for_all(
-  project: Project,
-  known: Table,
-  version: Version,
+spec fn is_accounted_for(
+  given: Given,
   nodes: [Node],
   modules: [Module],
+  loading: Loading,
+  body: Body,
 ) -> Bool {
+  file = loading.location.file else return true
+  has_own_faults(given, nodes, file, body)
+    and counts_opening_imports(given, nodes, modules, loading, body)
+}
+
+spec fn accounts_for_all(given: Given, nodes: [Node], modules: [Module]) -> Bool {
   opaque
   every module in modules {
-    if not module.is_being_walked and module.loading.location.file is some(file) {
-      has_own_faults(project, known, version, nodes, file, module.summary.body)
-    }
+    module.is_being_walked
+      or is_accounted_for(given, nodes, modules, module.loading, module.summary.body)
   }
 }
 
@@ -88,9 +87,7 @@ spec fn is_indexed(loaded: Map<Loading, Size>, modules: [Module]) -> Bool {
 
 spec fn is_sound(checker: Checker) -> Bool {
   is_indexed(checker.loaded, checker.modules)
-    and accounts_for_all(
-      checker.project, checker.known, checker.version, checker.nodes, checker.modules,
-    )
+    and accounts_for_all(checker.given(), checker.nodes, checker.modules)
 }
 
 spec fn is_idle(modules: [Module]) -> Bool {
@@ -102,17 +99,10 @@ spec fn is_unguarded(frames: [Frame]) -> Bool {
   frames.last() is some(frame) and frame.is_live and frame.guards.is_empty()
 }
 
-proof fn accounts_stay(
-  project: Project,
-  known: Table,
-  version: Version,
-  was: [Node],
-  now: [Node],
-  modules: [Module],
-) {
-  about accounts_for_all(project, known, version, was, modules), keeps_nodes(was, now)
-  claim if accounts_for_all(project, known, version, was, modules) and keeps_nodes(was, now) {
-    accounts_for_all(project, known, version, now, modules)
+proof fn accounts_stay(given: Given, was: [Node], now: [Node], modules: [Module]) {
+  about accounts_for_all(given, was, modules), keeps_nodes(was, now)
+  claim if accounts_for_all(given, was, modules) and keeps_nodes(was, now) {
+    accounts_for_all(given, now, modules)
   }
 }
 
@@ -125,42 +115,29 @@ proof fn follow(nodes: [Node], start: Int, from: Int, to: Int) {
   }
 }
 
-// What was found for a script includes the faults of this file.
-pub spec fn reports_file(
-  project: Project,
-  known: Table,
-  version: Version,
-  file: Text,
-  found: [Finding],
-) -> Bool {
-  (every use: Use {
-    if is_new_syntax(project, known, version, file, use) {
-      any finding in found { blames(finding.fault, file, use) }
-    }
-  }) and (not is_refused(project, file) or found.size > 0)
+proof fn accounts_outlast_edits(given: Given, nodes: [Node], was: [Module], now: [Module]) {
+  about accounts_for_all(given, nodes, was), keeps_modules(was, now)
+  claim if accounts_for_all(given, nodes, was)
+      and keeps_modules(was, now)
+      and was.size == now.size {
+    accounts_for_all(given, nodes, now)
+  }
 }
 
-// Each of the node's faults was found.
-spec fn covers(found: [Finding], nodes: [Node], at: Int) -> Bool {
-  every fault in verdicts.faults_of(nodes, at) { verdicts.reports(found, fault) }
-}
-
-proof fn reached_faults_are_reported(
-  project: Project,
-  known: Table,
-  version: Version,
-  nodes: [Node],
-  file: Text,
-  body: Body,
-  found: [Finding],
-) {
-  require covers(found, nodes, body.now), covers(found, nodes, body.later.whole)
-  claim if has_own_faults(project, known, version, nodes, file, body) {
-    reports_file(project, known, version, file, found)
+proof fn a_walk_ends(given: Given, nodes: [Node], was: [Module], now: [Module], done: Size) {
+  require accounts_for_all(given, nodes, was), keeps_bodies(was, now), was.size == now.size
+  require done < now.size,
+    is_accounted_for(given, nodes, was, was[done].loading, was[done].summary.body)
+  require every at in 0..now.size {
+    at == done or now[at].is_being_walked == was[at].is_being_walked
   }
 
-  prove if has_fault(nodes, body.now) { verdicts.reports(found, nodes[body.now].faults[0]) }
-  prove if has_fault(nodes, body.later.whole) {
-    verdicts.reports(found, nodes[body.later.whole].faults[0])
+  claim accounts_for_all(given, nodes, now)
+
+  prove every at in 0..now.size {
+    now[at].is_being_walked
+      or is_accounted_for(given, nodes, now, now[at].loading, now[at].summary.body)
+  } by {
+    prove now[at].loading == was[at].loading and now[at].summary.body == was[at].summary.body
   }
 }

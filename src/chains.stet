@@ -60,10 +60,11 @@ spec fn lacks_module(known: Table, version: Version, path: [Text]) -> Bool {
 }
 
 // If it isn't local, this imports a module that the version lacks, or one that's unknown.
-spec fn is_bad_library(project: Project, known: Table, version: Version, request: Import) -> Bool {
+spec fn is_bad_library(given: Given, request: Import) -> Bool {
   name = request.path.first() else return false
-  is_unknown = not is_known_library(project, known, name) and project.folders_holding(name).size > 0
-  request.level == 0 and (is_unknown or lacks_module(known, version, request.path))
+  is_unknown = not is_known_library(given.project, given.known, name)
+    and given.project.folders_holding(name).size > 0
+  request.level == 0 and (is_unknown or lacks_module(given.known, given.version, request.path))
 }
 
 // The body that's being walked leads to the module at this location.
@@ -82,13 +83,119 @@ spec fn links_path(checker: Checker, top: Location, names: [Text]) -> Bool {
   }
 }
 
+// The import runs the module at this location, as its last name or as a package on the way.
+spec fn runs(
+  project: Project,
+  known: Table,
+  importer: Loading,
+  request: Import,
+  location: Location,
+) -> Bool {
+  top = locate(project, known, importer, request) else return false
+  names = inner_names(request)
+  any depth in 0..=names.size { descend(project, top, names, depth) == location }
+}
+
+spec fn is_bad_import(given: Given, importer: Loading, request: Import) -> Bool {
+  locate(given.project, given.known, importer, request) is none and is_bad_library(given, request)
+}
+
+spec fn counts(
+  given: Given,
+  nodes: [Node],
+  modules: [Module],
+  importer: Loading,
+  body: Body,
+  request: Import,
+) -> Bool {
+  opaque
+  (not is_bad_import(given, importer, request) or is_faulty(nodes, body))
+    and every location: Location {
+      if runs(given.project, given.known, importer, request, location) {
+        links_module(nodes, modules, body, Loading {
+          location,
+          script_folder: importer.script_folder,
+        })
+      }
+    }
+}
+
+proof fn imports_stay_counted(
+  given: Given,
+  was: [Node],
+  now: [Node],
+  modules: [Module],
+  importer: Loading,
+  body: Body,
+  request: Import,
+) {
+  about keeps_nodes(was, now), counts(given, was, modules, importer, body, request)
+  claim if keeps_nodes(was, now) and counts(given, was, modules, importer, body, request) {
+    counts(given, now, modules, importer, body, request)
+  }
+}
+
+proof fn counted_imports_stay(
+  given: Given,
+  nodes: [Node],
+  was: [Module],
+  now: [Module],
+  importer: Loading,
+  body: Body,
+  request: Import,
+) {
+  about keeps_bodies(was, now), counts(given, nodes, was, importer, body, request)
+  claim if keeps_bodies(was, now) and counts(given, nodes, was, importer, body, request) {
+    counts(given, nodes, now, importer, body, request)
+  }
+}
+
 spec fn counts_here(checker: Checker, request: Import) -> Bool {
   frame = checker.frames.last() else return false
   importer = checker.modules.get(frame.module) else return false
-  if locate(checker.project, checker.known, importer.loading, request) is some(top) {
-    links_path(checker, top, inner_names(request))
-  } else {
-    not is_bad_library(checker.project, checker.known, checker.version, request)
-      or is_faulty(checker.nodes, frame.body)
+  counts(checker.given(), checker.nodes, checker.modules, importer.loading, frame.body, request)
+}
+
+spec fn is_constant(checker: Checker, id: ExprId) -> Bool {
+  checker.frames.last() is some(frame)
+    and checker.modules.get(frame.module) is some(module)
+    and outline_in(checker.project, module.loading) is some(outline)
+    and outline.expressions.get(id) is some(:constant(_))
+}
+
+spec fn outline_in(project: Project, loading: Loading) -> Outline? {
+  parsed = try project.files.get(try loading.location.file)
+  if parsed.content is :understood(outline) { outline } else { none }
+}
+
+spec fn is_import_or_docstring(outline: Outline, statement: Statement) -> Bool {
+  statement is :load(_)
+    or (statement is :evaluate(id) and outline.expressions.get(id) is some(:constant(_)))
+}
+
+// The block has this import, with nothing before it that could end the script.
+spec fn opens_with(outline: Outline, block: BlockId, request: Import) -> Bool {
+  statements = outline.blocks.get(block) else return false
+  any at in 0..statements.size {
+    statements[at] == :load(request)
+      and every earlier in 0..at { is_import_or_docstring(outline, statements[earlier]) }
+  }
+}
+
+spec fn is_opening_import(project: Project, importer: Loading, request: Import) -> Bool {
+  outline_in(project, importer) is some(outline) and opens_with(outline, outline.top, request)
+}
+
+spec fn counts_opening_imports(
+  given: Given,
+  nodes: [Node],
+  modules: [Module],
+  importer: Loading,
+  body: Body,
+) -> Bool {
+  every request: Import {
+    if is_opening_import(given.project, importer, request) {
+      counts(given, nodes, modules, importer, body, request)
+    }
   }
 }

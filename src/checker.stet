@@ -2,18 +2,19 @@
 //
 // It walks the code in the order that Python would run it, and keeps what it can tell of each
 // name's value. Where it can't tell which way the code goes, it walks every way.
-part accounts
 part branches
-part chains
 part exits
 part expressions
 part fallbacks
 part functions
-part growth
 part imports
 part probes
 part scopes
 part statements
+part growth
+part chains
+part accounts
+part promises
 
 import ./features { Feature, Table, rules_out }
 import ./outlines {
@@ -91,7 +92,12 @@ pub fn check(project: Project, scripts: [Text], known: Table, version: Version) 
 
   // New syntax is reported at its line, whatever is around it, and an unreadable script isn't ok.
   claim every at, script in scripts {
-    reports_file(project, known, version, script, result.findings[at])
+    reports_file(Given { project, known, version }, script, result.findings[at])
+  }
+
+  // A script isn't ok on a version that's ruled out by a file at the end of any chain of imports.
+  claim every at, script in scripts {
+    reports_chains(Given { project, known, version }, script, result.findings[at])
   }
 
   var checker = Checker { project, known, version }, findings = List<List<Finding>>()

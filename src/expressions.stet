@@ -9,6 +9,8 @@ fn Checker.evaluate_parts(edit self, ids: [ExprId]) -> Value {
 }
 
 fn Checker.evaluate(edit self, id: ExprId) -> Value {
+  claim if is_constant(old self, id) { identical(@frames, old @frames) }
+
   match copy @outline().expressions[id] {
     :constant(constant) => values.constant(constant)
     :variable(line, name) => @let_escape(line, @read_variable(line, name))

@@ -24,7 +24,7 @@ type Module {
 
 fn Checker.check_script(edit self, file: Str) -> List<Finding> {
   claim if is_sound(old self) and is_idle(old @modules) {
-    reports_file(@project, @known, @version, file, result)
+    reports_file(@given(), file, result) and reports_chains(@given(), file, result)
   }
 
   module = @load(script_loading(file))
@@ -40,7 +40,11 @@ fn Checker.check_script(edit self, file: Str) -> List<Finding> {
   proof follow(@nodes, start.whole, start.whole, body.now)
   proof follow(@nodes, start.whole, start.whole, body.later.whole)
   found = verdicts.findings(@nodes, start.whole)
-  proof reached_faults_are_reported(@project, @known, @version, @nodes, file, body, found)
+  proof reached_faults_are_reported(@given(), @nodes, file, body, found)
+  proof if is_sound(old self) and is_idle(old @modules) {
+    chains_are_reported(@given(), @nodes, @modules, start.whole, file, found)
+  }
+
   found
 }
 
@@ -65,17 +69,21 @@ fn Checker.load(edit self, loading: Loading) -> Size {
   has_file = loading.location.file is not none
   @loaded[loading] = module
   @modules.push(Module { loading, scope, summary: Summary { body }, is_being_walked: has_file })
+  prove keeps_bodies(before.modules, @modules)
   prove if is_sound(before) { is_sound(self) }
   if not has_file { return module }
 
-  spec started = @modules
   summary = @walk_file(Frame { module, scope, body })
   spec walked = self
   prove @modules[module].loading == loading and @modules[module].summary.body == body
   @modules[module].summary = summary
   @modules[module].is_being_walked = false
   prove keeps_modules(before.modules, @modules)
-  prove if is_sound(walked) { is_sound(self) }
+  prove keeps_bodies(walked.modules, @modules)
+  prove if is_sound(before) { is_sound(self) } by {
+    a_walk_ends(@given(), @nodes, walked.modules, @modules, module)
+  }
+
   @close_cycle(module)
   module
 }
@@ -84,7 +92,11 @@ fn Checker.walk_file(edit self, take frame: Frame) -> Summary {
   proved require frame.is_live and frame.guards.is_empty()
   claim identical(@frames, old @frames) and result.body == frame.body
   claim if (old @modules).get(frame.module)?.loading.location.file is some(file) {
-    has_own_faults(@project, @known, @version, @nodes, file, frame.body)
+    has_own_faults(@given(), @nodes, file, frame.body)
+  }
+
+  claim if is_sound(old self) and (old @modules).get(frame.module) is some(module) {
+    counts_opening_imports(@given(), @nodes, @modules, module.loading, frame.body)
   }
 
   @frames.push(frame)
@@ -97,7 +109,7 @@ fn Checker.walk_file(edit self, take frame: Frame) -> Summary {
 fn Checker.compile(edit self) {
   proved require is_unguarded(@frames)
   claim is_unguarded(@frames)
-  claim has_own_faults(@project, @known, @version, @nodes, (old self).file(), @frame().body)
+  claim has_own_faults(@given(), @nodes, (old self).file(), @frame().body)
 
   file = copy @file()
   faults = verdicts.syntax_faults(file, @project.files[file].syntax, @known, @version)
@@ -115,6 +127,11 @@ fn Checker.compile(edit self) {
 }
 
 fn Checker.run_top_level(edit self) {
+  proved require is_unguarded(@frames)
+  claim if is_sound(old self) {
+    counts_opening_imports(@given(), @nodes, @modules, @module().loading, @frame().body)
+  }
+
   name = if @module().loading.is_script { "__main__" } else { "imported" }
   @set("__name__", Value { shape: values.text(name), basis: :fixed })
   for shared_name in copy @outline().shared_names { @set(shared_name, values.blank()) }
@@ -165,7 +182,7 @@ fn locate(project: Project, known: Table, importer: Loading, request: Import) ->
     return project.package_above(importer.script_folder, try importer.location.file, request.level)
   }
 
-  name = request.path[0]
+  name = try request.path.first()
   if preloaded.has(name) { return none }
   found = try project.find_top(importer.script_folder, name)
 
@@ -241,25 +258,36 @@ fn Checker.enter_path(edit self, line: Int, first: Size, names: [Text]) -> Size?
 fn Checker.bind_local(edit self, request: Import, first: Size, last: Size) {
   claim if is_unguarded(old @frames) { is_unguarded(@frames) }
 
-  line = request.line
   match request.member {
     none => if request.alias is some(alias) {
       @bind(alias, values.module(last))
     } else {
       @bind(request.path[0], values.module(first))
     }
-    some("*") => {
-      for name in @listed_names(last) { _ = @import_member(line, last, name) }
-      for name, value in copy @scopes[@modules[last].scope].names {
-        if not name.starts_with("_") and value.shape != :undefined { @bind(name, value) }
-      }
-
-      starred = copy @modules[last].starred
-      @module().starred.extend(starred)
-    }
-    some(member) => @bind(request.alias else member, @import_member(line, last, member))
+    some("*") => @import_everything(request.line, last)
+    some(member) => @bind(request.alias else member, @import_member(request.line, last, member))
   }
 }
+
+fn Checker.import_everything(edit self, line: Int, module: Size) {
+  claim if is_unguarded(old @frames) { is_unguarded(@frames) }
+
+  for name in @listed_names(module) {
+    invariant carries_on(old self, self)
+
+    _ = @import_member(line, module, name)
+  }
+
+  for name, value in copy @scopes[@modules[module].scope].names {
+    invariant carries_on(old self, self)
+
+    if not name.starts_with("_") and value.shape != :undefined { @bind(name, value) }
+  }
+
+  @add_starred(copy @modules[module].starred)
+}
+
+fn Checker.add_starred(edit self, libraries: [Text]) { @module().starred.extend(libraries) }
 
 // The names in a package's __all__, which "import *" may have to import.
 fn Checker.listed_names(self, package: Size) -> List<Text> {
@@ -346,7 +374,7 @@ fn Checker.import_missing(edit self, request: Import) {
 
 fn Checker.import_library(edit self, request: Import) {
   claim if is_unguarded(old @frames) { is_unguarded(@frames) }
-  claim if is_unguarded(old @frames) and is_bad_library(@project, @known, @version, request) {
+  claim if is_unguarded(old @frames) and is_bad_library(@given(), request) {
     is_faulty(@nodes, @frame().body)
   }
 
@@ -365,7 +393,7 @@ fn Checker.import_library(edit self, request: Import) {
       @bind(request.path[0], library(request.path[0]).as_module())
       for size in 2..=request.path.size { @module().submodules.add(request.path[..size].join(".")) }
     }
-    some("*") => @module().starred.push(path)
+    some("*") => @add_starred([path])
     some(member) => {
       inner = member_path(path, member)
       if is_there and not @module().patched.has(inner) {

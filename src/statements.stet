@@ -1,9 +1,34 @@
 part of checker
 
 fn Checker.run_block(edit self, block: BlockId) {
+  claim every request: Import {
+    if is_sound(old self)
+        and is_unguarded(old @frames)
+        and opens_with((old self).outline(), block, request) {
+      counts_here(self, request)
+    }
+  }
+
   // After "if NEW: return", the rest of the block is for the other versions.
   var rest: Mark? = none
-  for statement in copy @outline().blocks[block] {
+  spec outline = @outline()
+  spec is_followed = is_sound(self) and is_unguarded(@frames)
+  statements = copy @outline().blocks[block]
+  for at, statement in statements {
+    invariant carries_on(old self, self)
+    invariant if is_followed
+        and (every earlier in 0..at { is_import_or_docstring(outline, statements[earlier]) }) {
+      is_unguarded(@frames)
+    }
+
+    invariant every done in 0..at {
+      if is_followed
+          and statements[done] is :load(request)
+          and (every earlier in 0..done { is_import_or_docstring(outline, statements[earlier]) }) {
+        counts_here(self, request)
+      }
+    }
+
     if not @frame().is_live { break }
     skipped = @run(statement)
     if skipped is some(other) and @last_statement(other) is some(:give(_)) { rest = @mark() }
@@ -16,6 +41,15 @@ fn Checker.last_statement(self, block: BlockId) -> Statement? { @outline().block
 
 // Returns the block that the version skipped, if the statement is a version check.
 fn Checker.run(edit self, statement: Statement) -> BlockId? {
+  claim if is_sound(old self) and is_unguarded(old @frames) and statement is :load(request) {
+    counts_here(self, request)
+  }
+
+  claim if is_unguarded(old @frames) and statement is :load(_) { is_unguarded(@frames) }
+  claim if statement is :evaluate(id) and is_constant(old self, id) {
+    identical(@frames, old @frames)
+  }
+
   match statement {
     :evaluate(id) => _ = @evaluate(id)
     :assign(targets, id) => {

@@ -1,0 +1,187 @@
+// What `check` promises of a script's findings, and why a sound graph keeps that promise. This only
+// has terms and lemmas for claims.
+part of checker
+
+// What was found for a script includes the faults of this file.
+pub spec fn reports_file(given: Given, file: Text, found: [Finding]) -> Bool {
+  (every use: Use {
+    if is_new_syntax(given, file, use) {
+      any finding in found { blames(finding.fault, file, use) }
+    }
+  }) and (not is_refused(given.project, file) or found.size > 0)
+}
+
+// Each of the node's faults was found.
+spec fn covers(found: [Finding], nodes: [Node], at: Int) -> Bool {
+  every fault in verdicts.faults_of(nodes, at) { verdicts.reports(found, fault) }
+}
+
+proof fn reached_faults_are_reported(
+  given: Given,
+  nodes: [Node],
+  file: Text,
+  body: Body,
+  found: [Finding],
+) {
+  require covers(found, nodes, body.now), covers(found, nodes, body.later.whole)
+  claim if is_faulty(nodes, body) { found.size > 0 }
+  claim if has_own_faults(given, nodes, file, body) { reports_file(given, file, found) }
+
+  prove if has_fault(nodes, body.now) { verdicts.reports(found, nodes[body.now].faults[0]) }
+  prove if has_fault(nodes, body.later.whole) {
+    verdicts.reports(found, nodes[body.later.whole].faults[0])
+  }
+}
+
+spec fn opens_by_importing(given: Given, importer: Loading, imported: Loading) -> Bool {
+  imported == Loading { location: imported.location, script_folder: importer.script_folder }
+    and any request: Import {
+      is_opening_import(given.project, importer, request)
+        and runs(given.project, given.known, importer, request, imported.location)
+    }
+}
+
+// It starts at the script, and each of its files opens by importing the next.
+spec fn is_chain(given: Given, script: Text, chain: [Loading]) -> Bool {
+  chain.first() == script_loading(script)
+    and every at in 1..chain.size { opens_by_importing(given, chain[at - 1], chain[at]) }
+}
+
+spec fn reports_module(given: Given, loading: Loading, found: [Finding]) -> Bool {
+  file = loading.location.file else return true
+  reports_file(given, file, found) and every request: Import {
+    if is_opening_import(given.project, loading, request)
+        and is_bad_import(given, loading, request) {
+      found.size > 0
+    }
+  }
+}
+
+pub spec fn reports_chains(given: Given, script: Text, found: [Finding]) -> Bool {
+  opaque
+  every chain: List<Loading> {
+    if is_chain(given, script, chain) { reports_module(given, chain[chain.size - 1], found) }
+  }
+}
+
+spec fn reaches_body(nodes: [Node], start: Int, body: Body) -> Bool {
+  verdicts.reaches(nodes, start, body.now) and verdicts.reaches(nodes, start, body.later.whole)
+}
+
+spec fn reaches_module(nodes: [Node], modules: [Module], start: Int, loading: Loading) -> Bool {
+  any module in modules {
+    module.loading == loading and reaches_body(nodes, start, module.summary.body)
+  }
+}
+
+proof fn a_link_is_followed(
+  nodes: [Node],
+  modules: [Module],
+  start: Int,
+  from: Body,
+  loading: Loading,
+) {
+  require reaches_body(nodes, start, from), links_module(nodes, modules, from, loading)
+  claim reaches_module(nodes, modules, start, loading)
+
+  prove every module in modules {
+    if links_bodies(nodes, from, module.summary.body) {
+      reaches_body(nodes, start, module.summary.body)
+    }
+  } by {
+    follow(nodes, start, from.now, module.summary.body.now)
+    follow(nodes, start, from.later.whole, module.summary.body.later.whole)
+  }
+}
+
+proof fn an_import_is_followed(
+  given: Given,
+  nodes: [Node],
+  modules: [Module],
+  start: Int,
+  importer: Loading,
+  imported: Loading,
+) {
+  require accounts_for_all(given, nodes, modules), is_idle(modules)
+  require reaches_module(nodes, modules, start, importer),
+    opens_by_importing(given, importer, imported)
+  claim reaches_module(nodes, modules, start, imported)
+
+  prove every module in modules {
+    if module.loading == importer and reaches_body(nodes, start, module.summary.body) {
+      reaches_module(nodes, modules, start, imported)
+    }
+  } by {
+    prove counts_opening_imports(given, nodes, modules, importer, module.summary.body)
+    a_link_is_followed(nodes, modules, start, module.summary.body, imported)
+  }
+}
+
+proof fn a_chain_is_followed(
+  given: Given,
+  nodes: [Node],
+  modules: [Module],
+  start: Int,
+  chain: [Loading],
+  end: Int,
+) {
+  require accounts_for_all(given, nodes, modules), is_idle(modules), 0 <= end < chain.size
+  require reaches_module(nodes, modules, start, chain[0])
+  require every at in 1..chain.size { opens_by_importing(given, chain[at - 1], chain[at]) }
+  claim reaches_module(nodes, modules, start, chain[end])
+
+  if end > 0 {
+    a_chain_is_followed(given, nodes, modules, start, chain, end - 1)
+    an_import_is_followed(given, nodes, modules, start, chain[end - 1], chain[end])
+  }
+}
+
+spec fn covers_all(found: [Finding], nodes: [Node], start: Int) -> Bool {
+  every at: Int {
+    if verdicts.reaches(nodes, start, at) { covers(found, nodes, at) }
+  }
+}
+
+proof fn a_module_is_reported(
+  given: Given,
+  nodes: [Node],
+  modules: [Module],
+  start: Int,
+  loading: Loading,
+  found: [Finding],
+) {
+  require accounts_for_all(given, nodes, modules), is_idle(modules), covers_all(found, nodes, start)
+  require reaches_module(nodes, modules, start, loading)
+  claim reports_module(given, loading, found)
+
+  if loading.location.file is some(file) {
+    prove every module in modules {
+      if module.loading == loading and reaches_body(nodes, start, module.summary.body) {
+        reports_module(given, loading, found)
+      }
+    } by {
+      prove is_accounted_for(given, nodes, modules, loading, module.summary.body)
+      reached_faults_are_reported(given, nodes, file, module.summary.body, found)
+    }
+  }
+}
+
+proof fn chains_are_reported(
+  given: Given,
+  nodes: [Node],
+  modules: [Module],
+  start: Int,
+  script: Text,
+  found: [Finding],
+) {
+  require accounts_for_all(given, nodes, modules), is_idle(modules), covers_all(found, nodes, start)
+  require reaches_module(nodes, modules, start, script_loading(script))
+  claim reports_chains(given, script, found)
+
+  prove every chain: List<Loading> {
+    if is_chain(given, script, chain) { reports_module(given, chain[chain.size - 1], found) }
+  } by {
+    a_chain_is_followed(given, nodes, modules, start, chain, chain.size - 1)
+    a_module_is_reported(given, nodes, modules, start, chain[chain.size - 1], found)
+  }
+}
