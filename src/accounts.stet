@@ -94,6 +94,20 @@ spec fn is_idle(modules: [Module]) -> Bool {
   every module in modules { not module.is_being_walked }
 }
 
+spec fn is_live(frames: [Frame]) -> Bool { frames.last() is some(frame) and frame.is_live }
+
+// The walk is at code that may run before its body is sure to have failed.
+spec fn is_early(frames: [Frame]) -> Bool {
+  frames.last() is some(frame) and frame.is_live and not frame.is_doomed
+}
+
+// There's a fault where no try can cut it off, if the walk is at code that may run.
+spec fn is_left_unread(frames: [Frame], nodes: [Node]) -> Bool {
+  frame = frames.last() else return true
+  (not is_live(frames) or has_fault(nodes, frame.body.later.whole))
+    and (not is_early(frames) or has_fault(nodes, frame.body.later.early))
+}
+
 // The walk is at code that may run, with no try around it in this body.
 spec fn is_unguarded(frames: [Frame]) -> Bool {
   frames.last() is some(frame) and frame.is_live and frame.guards.is_empty()

@@ -59,12 +59,17 @@ spec fn lacks_module(known: Table, version: Version, path: [Text]) -> Bool {
   any size in 1..=path.size { rules_out(known, module_at(path, size), version) }
 }
 
-// If it isn't local, this imports a module that the version lacks, or one that's unknown.
-spec fn is_bad_library(given: Given, request: Import) -> Bool {
+// If it isn't local, this import is unknown.
+spec fn is_unknown(given: Given, request: Import) -> Bool {
   name = request.path.first() else return false
-  is_unknown = not is_known_library(given.project, given.known, name)
+  request.level == 0
+    and not is_known_library(given.project, given.known, name)
     and given.project.folders_holding(name).size > 0
-  request.level == 0 and (is_unknown or lacks_module(given.known, given.version, request.path))
+}
+
+spec fn is_bad_library(given: Given, request: Import) -> Bool {
+  is_unknown(given, request)
+    or (request.level == 0 and lacks_module(given.known, given.version, request.path))
 }
 
 // The body that's being walked leads to the module at this location.

@@ -148,6 +148,9 @@ fn Checker.add_links(edit self, from: Later, place: Place, to: Later) {
 
 // Makes the nodes stand for all of a body.
 fn Checker.fill_with(edit self, nodes: Later, place: Place, body: Body) {
+  claim has_link(@nodes, nodes.whole, body.now) and has_link(@nodes, nodes.whole, body.later.whole)
+  claim has_link(@nodes, nodes.early, body.later.early)
+
   @add_link(nodes.whole, place, body.now)
   @add_links(nodes, place, body.later)
 }
@@ -169,6 +172,16 @@ fn Checker.enter(edit self, line: Int, summary: Summary) {
   claim if is_unguarded(old @frames) { is_unguarded(@frames) }
   claim if is_unguarded(old @frames) { links_bodies(@nodes, @frame().body, summary.body) }
 
+  // No try cuts the way to what the body did before it failed, here or in any caller.
+  claim if is_live(old @frames) {
+    has_link(@nodes, @frame().body.later.whole, summary.body.later.whole)
+      or has_link(@nodes, @frame().body.later.whole, summary.body.later.early)
+  }
+
+  claim if is_early(old @frames) {
+    has_link(@nodes, @frame().body.later.early, summary.body.later.early)
+  }
+
   if not @frame().is_live { return }
   if summary.has_version_check { @frame().has_version_check = true }
   @frame().hazards.by_version.add_all(summary.hazards.by_version)
@@ -187,6 +200,9 @@ fn Checker.enter(edit self, line: Int, summary: Summary) {
 }
 
 fn Checker.leave_for_later(edit self, line: Int, to: Later) {
+  claim if is_live(old @frames) { has_link(@nodes, @frame().body.later.whole, to.whole) }
+  claim if is_early(old @frames) { has_link(@nodes, @frame().body.later.early, to.early) }
+
   if not @frame().is_live { return }
   place = @place(line)
   from = @frame().body.later
@@ -202,7 +218,7 @@ fn Checker.may_call(edit self, line: Int, function: Later) {
 
 // Notes code that may run and couldn't be read. Nobody knows what it does, so no try excuses it.
 fn Checker.leave_unread(edit self, line: Int, reason: Str) {
-  claim if (old self).frame().is_live { has_fault(@nodes, @frame().body.later.whole) }
+  claim is_left_unread(old @frames, @nodes)
   claim identical(@frames, old @frames)
 
   if not @frame().is_live { return }

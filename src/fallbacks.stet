@@ -36,6 +36,12 @@ fn Checker.raise(edit self, line: Int, cause: Cause, error: Str) {
   @throw(:fault(Fault { place: @place(line), cause }), [error], is_certain: true)
 }
 
+spec fn is_expected(frames: [Frame], error: Text) -> Bool {
+  frames.last() is some(frame) and any guard in frame.guards {
+    any handler in guard.attempt.handlers { handler.names(error) or handler.is_broad() }
+  }
+}
+
 spec fn is_recorded(checker: Checker, step: Step) -> Bool {
   frame = checker.frames.last() else return false
   node = checker.nodes.get(frame.body.now) else return false
@@ -52,9 +58,23 @@ fn Checker.throw(edit self, step: Step, errors: [Text], is_certain: Bool) {
   // With no try around it, nothing is excused.
   claim if is_unguarded(old @frames) { is_unguarded(@frames) and is_recorded(self, step) }
 
+  // Nor is a step that may raise an error which none of the handlers around it is for.
+  claim every error in errors {
+    if is_live(old @frames) and not is_expected(old @frames, error) { is_recorded(self, step) }
+  }
+
   if not @frame().is_live { return }
   var uncaught = List<Text>(), outermost: Size? = none
-  for error in errors {
+  spec guards = @frame().guards
+  for at, error in errors {
+    invariant keeps_frames(old @frames, @frames)
+    invariant every depth in 0..guards.size {
+      @frames[@frames.size - 1].guards[depth].attempt == guards[depth].attempt
+    }
+
+    invariant uncaught.size > 0
+      or every earlier in 0..at { is_expected(old @frames, errors[earlier]) }
+
     (depth, handler) = @catcher(error) else {
       uncaught.push(error)
       continue

@@ -111,6 +111,12 @@ fn Checker.compile(edit self) {
   claim is_unguarded(@frames)
   claim has_own_faults(@given(), @nodes, (old self).file(), @frame().body)
 
+  // No try around an import excuses a file that couldn't be read, unless it surely has new syntax.
+  claim if is_refused(@project, (old self).file()) {
+    is_left_unread(old @frames, @nodes)
+      or any use: Use { is_new_syntax(@given(), (old self).file(), use) }
+  }
+
   file = copy @file()
   faults = verdicts.syntax_faults(file, @project.files[file].syntax, @known, @version)
   @frame().hazards.by_version.add("SyntaxError")
@@ -373,6 +379,9 @@ fn Checker.import_missing(edit self, request: Import) {
 }
 
 fn Checker.import_library(edit self, request: Import) {
+  // No try excuses an unknown import.
+  claim if is_unknown(@given(), request) { is_left_unread(old @frames, @nodes) }
+
   claim if is_unguarded(old @frames) { is_unguarded(@frames) }
   claim if is_unguarded(old @frames) and is_bad_library(@given(), request) {
     is_faulty(@nodes, @frame().body)

@@ -185,3 +185,26 @@ proof fn chains_are_reported(
     a_module_is_reported(given, nodes, modules, start, chain[chain.size - 1], found)
   }
 }
+
+// The shortest chain, spelled out: a script opens by importing a file with new syntax.
+pub proof fn an_import_rules_out_its_script(
+  given: Given,
+  script: Text,
+  request: Import,
+  helper: Location,
+  found: [Finding],
+) {
+  require reports_chains(given, script, found)
+  require is_opening_import(given.project, script_loading(script), request)
+  require locate(given.project, given.known, script_loading(script), request) == helper
+  claim every use: Use {
+    if helper.file is some(file) and is_new_syntax(given, file, use) { found.size > 0 }
+  }
+
+  first = script_loading(script)
+  second = Loading { location: helper, script_folder: first.script_folder }
+  prove descend(given.project, helper, inner_names(request), 0) == helper
+  chain: List<Loading> = [first, second]
+  prove is_chain(given, script, chain)
+  prove reports_module(given, chain[chain.size - 1], found)
+}

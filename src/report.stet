@@ -44,8 +44,25 @@ fn grid_line(first: Str, cells: [Text], last: Str) -> List<Text> {
 
 type Impact { images: List<Text> = [], through: List<Place> }
 
+spec fn affects(impacts: Map<Fault, Impact>, fault: Fault, image: Text) -> Bool {
+  impacts.get(fault) is some(impact) and impact.images.has(image)
+}
+
 // Each fault is listed once, with all the images that it affects.
-fn explain(row: Row, project: Project) -> List<Text> {
+fn impacts_on(row: Row) -> Map<Fault, Impact> {
+  claim every cell in row.cells {
+    every finding in cell.findings { affects(result, finding.fault, cell.image.name) }
+  }
+
+  // No image is named under a fault that wasn't found on it.
+  claim every fault, impact in result {
+    every name in impact.images {
+      any cell in row.cells {
+        cell.image.name == name and verdicts.reports(cell.findings, fault)
+      }
+    }
+  }
+
   var impacts = Map<Fault, Impact>()
   for cell in row.cells {
     for finding in cell.findings {
@@ -55,6 +72,11 @@ fn explain(row: Row, project: Project) -> List<Text> {
     }
   }
 
+  impacts
+}
+
+fn explain(row: Row, project: Project) -> List<Text> {
+  impacts = impacts_on(row)
   if impacts.is_empty() { return [] }
   var lines: List<Text> = ["", row.script]
   for fault in impacts.keys().sorted_by(
