@@ -147,11 +147,4 @@ proof fn a_walk_ends(given: Given, nodes: [Node], was: [Module], now: [Module], 
   }
 
   claim accounts_for_all(given, nodes, now)
-
-  prove every at in 0..now.size {
-    now[at].is_being_walked
-      or is_accounted_for(given, nodes, now, now[at].loading, now[at].summary.body)
-  } by {
-    prove now[at].loading == was[at].loading and now[at].summary.body == was[at].summary.body
-  }
 }

@@ -67,7 +67,6 @@ fn Checker.throw(edit self, step: Step, errors: [Text], is_certain: Bool) {
   var uncaught = List<Text>(), outermost: Size? = none
   spec guards = @frame().guards
   for at, error in errors {
-    invariant keeps_frames(old @frames, @frames)
     invariant every depth in 0..guards.size {
       @frames[@frames.size - 1].guards[depth].attempt == guards[depth].attempt
     }
@@ -115,6 +114,9 @@ fn Checker.run_attempt(edit self, attempt: Attempt) {
 
   var endings: List<Ending> = [@save(binds)], unhandled = List<Catch>()
   for at, handler in attempt.handlers {
+    // The prover can find this, but only by a long search.
+    invariant carries_on(old self, self)
+
     own = catches.filter(caught => caught.handler == at)
     if is_only_a_fallback(attempt, at, hazards) {
       @converge(binds, own.map(caught => caught.start))

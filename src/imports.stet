@@ -38,6 +38,8 @@ fn Checker.check_script(edit self, file: Str) -> List<Finding> {
 
   proof verdicts.reaches_itself(@nodes, start.whole)
   proof follow(@nodes, start.whole, start.whole, body.now)
+
+  // What couldn't be read is in this node, and new syntax in the other.
   proof follow(@nodes, start.whole, start.whole, body.later.whole)
   found = verdicts.findings(@nodes, start.whole)
   proof reached_faults_are_reported(@given(), @nodes, file, body, found)
@@ -79,7 +81,6 @@ fn Checker.load(edit self, loading: Loading) -> Size {
   @modules[module].summary = summary
   @modules[module].is_being_walked = false
   prove keeps_modules(before.modules, @modules)
-  prove keeps_bodies(walked.modules, @modules)
   prove if is_sound(before) { is_sound(self) } by {
     a_walk_ends(@given(), @nodes, walked.modules, @modules, module)
   }
@@ -243,12 +244,6 @@ fn Checker.enter_path(edit self, line: Int, first: Size, names: [Text]) -> Size?
       last < @modules.size and descend(@project, top, names, at) == @modules[last].loading.location
     }
 
-    invariant every depth in 1..=at {
-      if is_followed and descend(@project, top, names, depth) is some(location) {
-        links_here(self, location)
-      }
-    }
-
     last = @enter_submodule(line, last, name) else {
       proof if is_followed {
         nothing_is_below_a_missing_module(@project, top, names, at + 1)
@@ -278,15 +273,9 @@ fn Checker.bind_local(edit self, request: Import, first: Size, last: Size) {
 fn Checker.import_everything(edit self, line: Int, module: Size) {
   claim if is_unguarded(old @frames) { is_unguarded(@frames) }
 
-  for name in @listed_names(module) {
-    invariant carries_on(old self, self)
-
-    _ = @import_member(line, module, name)
-  }
+  for name in @listed_names(module) { _ = @import_member(line, module, name) }
 
   for name, value in copy @scopes[@modules[module].scope].names {
-    invariant carries_on(old self, self)
-
     if not name.starts_with("_") and value.shape != :undefined { @bind(name, value) }
   }
 

@@ -26,11 +26,6 @@ proof fn reached_faults_are_reported(
   require covers(found, nodes, body.now), covers(found, nodes, body.later.whole)
   claim if is_faulty(nodes, body) { found.size > 0 }
   claim if has_own_faults(given, nodes, file, body) { reports_file(given, file, found) }
-
-  prove if has_fault(nodes, body.now) { verdicts.reports(found, nodes[body.now].faults[0]) }
-  prove if has_fault(nodes, body.later.whole) {
-    verdicts.reports(found, nodes[body.later.whole].faults[0])
-  }
 }
 
 spec fn opens_by_importing(given: Given, importer: Loading, imported: Loading) -> Bool {
@@ -90,6 +85,8 @@ proof fn a_link_is_followed(
     }
   } by {
     follow(nodes, start, from.now, module.summary.body.now)
+
+    // Each of the two nodes has its own link.
     follow(nodes, start, from.later.whole, module.summary.body.later.whole)
   }
 }
@@ -112,7 +109,6 @@ proof fn an_import_is_followed(
       reaches_module(nodes, modules, start, imported)
     }
   } by {
-    prove counts_opening_imports(given, nodes, modules, importer, module.summary.body)
     a_link_is_followed(nodes, modules, start, module.summary.body, imported)
   }
 }
@@ -206,5 +202,4 @@ pub proof fn an_import_rules_out_its_script(
   prove descend(given.project, helper, inner_names(request), 0) == helper
   chain: List<Loading> = [first, second]
   prove is_chain(given, script, chain)
-  prove reports_module(given, chain[chain.size - 1], found)
 }

@@ -144,9 +144,6 @@ fn find_routes(nodes: [Node], start: Size) -> Map<Size, Route> {
     for position, link in nodes[from].links {
       invariant done < order.size and order[done] == from and routes.has(start)
       invariant every at, _ in routes { order.has(at) }
-      invariant every at, route in routes {
-        is_route(nodes, start, route) and end_of(start, route) == at
-      }
 
       invariant every i in 0..done {
         every each in links_of(nodes, order[i]) { routes.has(each.to) }
