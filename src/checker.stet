@@ -40,6 +40,7 @@ type Checker {
   walked_closures: Size = 0,
   frames: List<Frame> = [],
 }
+  // This covers methods that are added later too. growth.stet says what it means.
   claim every method except [frame, module, scope, finish_frame, perhaps] {
     carries_on(old self, self)
   }

@@ -77,7 +77,7 @@ test "new syntax counts inside a version check, and a library call doesn't" {
 
 // Returns the versions on which the condition may hold. One of the two uses fails on each of them.
 fn may_hold(condition: Str) -> Text {
-  prelude = "import math, platform, sys, time, typing\nfrom sys import version_info as v\n"
+  prelude = "import math, platform, six, sys, time, typing\nfrom sys import version_info as v\n"
   outcome("{prelude}{condition}: math.isqrt; time.clock").cut_text(" at ").0
 }
 
@@ -100,6 +100,10 @@ test "a version check is worked out as Python would" {
     ("platform.python_version() >= '3.9'", "3.9"),
     ("a and v >= (3, 11)", "3.11 3.12"),
     ("not (a or v >= (3, 8))", "3.7"),
+    ("tuple(v[:2]) == (3, 8)", "3.8"),
+    ("six.PY2", "ok"),
+    ("six.PY3 and v < (3, 9)", "3.7 3.8"),
+    ("not six.PY3", "ok"),
     ("typing.TYPE_CHECKING", "ok"),
     ("__name__ != '__main__'", "ok"),
   )

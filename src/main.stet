@@ -99,6 +99,7 @@ fn run(options: Options) -> u8 {
 
 fn main() -> u8 {
   claim after run(_) returned code { result == code }
+  claim result != 0 or run returned 0 or cli.report returned 0  // The last is for --help.
 
   options = cli.read<Options>("oldest") catch e { return cli.report(e) }
   run(options) catch e {

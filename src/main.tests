@@ -165,6 +165,15 @@ test "a package with no __init__.py may lie partly in a --lib folder" with scena
   })
 }
 
+test "a try guards an unreadable file only where its syntax is sure to be refused" with scenarios {
+  with_tool(() => {
+    write_file("s/a.py", "try: import newer\nexcept SyntaxError: pass\n")
+    write_file("s/newer.py", "type A = int\n")
+    rows = run_command("{inputs} s a.py").stdout.lines()
+    expect rows[2] == "a.py    ok       ok   ok    ?      3.7.3"
+  })
+}
+
 test "syntax that the table forgot is pointed out" with scenarios {
   with_tool(() => {
     write_file("s/a.py", "f''")
