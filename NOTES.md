@@ -1,7 +1,10 @@
 # Notes
 
 ## Open questions about the spec
-None.
+- Does rule 6 allow `try: import x` with `except SyntaxError`, where x.py can't be parsed but stops at
+  syntax that the version surely lacks? It's taken to be a proper guard, so the cell is ok there.
+- Does it allow `except ImportError` around an import of a module that a local package has no source
+  for? That's ok too, though the module may be a compiled one that nobody has read.
 
 ## Rules that must always hold
 1. Version 3.10 always sorts after 3.9.
@@ -18,7 +21,7 @@ None.
 - A helper's function counts against a script that imports the helper, even one that never calls it.
   A guard around the import, or around the helper's own calls of the function, lifts that.
 - A file that the ast module can't read, such as one for Python 2 only, or for a Python newer than the
-  parser, shows `?`, and never `ok`. If it stopped at a print statement, a type statement or type
+  parser, shows `?`, and never `ok` itself. If it stopped at a print statement, a type statement or type
   parameters, the versions that lack those show `FAIL`.
 - A name that the table doesn't list is taken to be on every image.
 - An image's version `3.8` means 3.8.0. A feature is gone in the version that removes it, and may have

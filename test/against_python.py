@@ -254,7 +254,8 @@ def really_run(script, sources, minor, rng):
 
     def fail(error):
         # The checker blames a use in a function that's run indirectly, and not a handler that it leads to.
-        stack = [(frame.f_code, line) for frame, line in traceback.walk_stack(None) if frame.f_code.co_filename in sources]
+        stack = [(frame.f_code, line) for frame, line in traceback.walk_stack(None)]
+        stack = [(code, line) for code, line in stack if code.co_filename in sources]
         if any(re.fullmatch(r"_?g\d+|<lambda>|<genexpr>", code.co_name) for code, _ in stack):
             indirect.update(syntax_places(error, sources) or [(stack[0][0].co_filename, stack[0][1])])
         raise error
