@@ -647,3 +647,25 @@ test "other kinds of row still match on an imported module" {
   expect outcome("import other\nother.path().unlink(missing_ok=True)") == "3.7 at 2"
   expect outcome("try: import math\nexcept ImportError: math = None\nmath.isqrt") == "3.7 at 3"
 }
+
+test "except Exception doesn't catch a helper's exit, and nothing catches os._exit" {
+  (leave, errors, expected) = each(
+    ("sys.exit(1)", "Exception", "3.7 at b.py:2"),
+    ("sys.exit(1)", "SystemExit", "ok"),
+    ("sys.exit(1)", "", "ok"),
+    ("os._exit(1)", "SystemExit", "3.7 at b.py:2"),
+    ("os._exit(1)", "", "3.7 at b.py:2"),
+  )
+  helper = "import os, sys\nif sys.version_info < (3, 8): {leave}"
+  expect with_helper(attempt("import b", errors, "pass"), helper) == expected
+}
+
+test "a handler that raises its error by name raises the same error" {
+  (handler, expected) = each(
+    ("raise e", "ok"),
+    ("e = RuntimeError(); raise e", "3.7 at b.py:1"),
+    ("raise other", "3.7 at b.py:1"),
+  )
+  helper = "try: from math import isqrt\nexcept ImportError as e: {handler}"
+  expect with_helper(attempt("import b", "ImportError", "pass"), helper) == expected
+}
