@@ -36,9 +36,22 @@ fn Checker.raise(edit self, line: Int, cause: Cause, error: Str) {
   @throw(:fault(Fault { place: @place(line), cause }), [error], is_certain: true)
 }
 
+// Python's own classes of error. os._exit raises nothing, so it has none.
+spec fn is_subclass(error: Text, class: Text) -> Bool {
+  match error {
+    "<os._exit>" => false
+    "SystemExit" => class is "SystemExit" | "BaseException"
+    "ModuleNotFoundError" =>
+      class == error or class is "ImportError" | "Exception" | "BaseException"
+    else => class == error or class is "Exception" | "BaseException"
+  }
+}
+
 spec fn is_expected(frames: [Frame], error: Text) -> Bool {
   frames.last() is some(frame) and any guard in frame.guards {
-    any handler in guard.attempt.handlers { handler.names(error) or handler.is_broad() }
+    any handler in guard.attempt.handlers {
+      any class in handler.errors { is_subclass(error, class) }
+    }
   }
 }
 

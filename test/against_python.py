@@ -142,7 +142,7 @@ class Writer:
             case "helper" if self.imports:
                 return [rng.choice(self.imports)]
             case "optional" if self.imports:
-                errors = rng.choice(["ImportError", "(ImportError, AttributeError)"])
+                errors = rng.choice(["ImportError", "(ImportError, AttributeError)", "Exception", "BaseException"])
                 return self.under("try:", [rng.choice(self.imports)]) + [f"except {errors}: pass"]
             case "unread":
                 return [f"import {rng.choice(self.unread)}"]
@@ -157,8 +157,10 @@ class Writer:
                 use, error = self.use()
                 if not self.is_exact:
                     error = rng.choice([error, "ModuleNotFoundError", "(ImportError, AttributeError)", "SyntaxError"])
-                handler = self.block(depth - 1) + rng.choice([[], [], [], ["raise"], ["sys.exit(1)"]])
-                return self.under("try:", [use, *self.tried(depth - 1)]) + self.under(f"except {error}:", handler)
+                name = self.new_name("e")
+                handler = self.block(depth - 1) + rng.choice([[]] * 4 + [["raise"], [f"raise {name}"], ["sys.exit(1)"]])
+                body = [use, *self.tried(depth - 1)]
+                return self.under("try:", body) + self.under(f"except {error} as {name}:", handler)
             case "call":
                 name = self.new_name("f")
                 body = rng.choice([[], [f"if {self.condition()}: return"]]) + self.block(depth - 1)
