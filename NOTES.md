@@ -53,7 +53,8 @@
   one, a lambda and a public method count wherever they're defined.
 - A `try` doesn't guard the body of a callback, a method, a lambda, a generator or a generator
   expression that's assigned or returned, since those may run after it.
-- A bare `except` or `except Exception` guards a block only if the block makes no calls.
+- A bare `except` or `except Exception` guards a block only if the block makes no calls. As in Python,
+  `except Exception` doesn't catch `sys.exit`, and nothing catches `os._exit`.
 - A handler for the error that a listed feature would raise is taken to run only where the feature is
   missing, unless the block also imports a third-party module or raises that error itself.
 - A name that a version check or a fallback left undefined, or None, fails where it's used.

@@ -17,8 +17,6 @@ type Halt = finishing | failing(error: Text) | rethrowing
 // A point in a walk, to ask what has happened since.
 type Mark { exits: Size = 0, work: Int = 0 }
 
-const exit_functions: List<Text> = ["sys.exit", "exit", "quit", "os._exit"]
-
 // The last names of the calls that a script makes to apologize, which don't count as work.
 const apologies: List<Text> = [
   "print", "write", "flush", "format", "input", "info", "warn", "warning", "error", "critical",
@@ -39,10 +37,10 @@ fn Checker.forget_exits(edit self, mark: Mark, exit: Exit) {
   @frame().exits.extend(recent.filter(other => other != exit))
 }
 
-fn Checker.quit(edit self, line: Int, status: Value) {
+fn Checker.quit(edit self, line: Int, status: Value, error: Str = "SystemExit") {
   is_error = status.is_error_status()
-  if is_error and status.basis == :version { @throw_stop(line, "SystemExit") }
-  @end_path(if is_error { :failed(line, "SystemExit") } else { :finished(line) })
+  if is_error and status.basis == :version { @throw_stop(line, error) }
+  @end_path(if is_error { :failed(line, error) } else { :finished(line) })
 }
 
 fn Checker.throw_stop(edit self, line: Int, error: Str) {

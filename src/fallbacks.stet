@@ -24,7 +24,7 @@ type Hazards {
 // Returns the innermost guard that catches the error, and its handler.
 fn Checker.catcher(self, error: Str) -> (Size, Size)? {
   for depth, guard in reverse @frame().guards {
-    if guard.attempt.handlers.any(handler => handler.names(error) or handler.is_broad()) {
+    if guard.attempt.handlers.any(handler => handler.catches(error)) {
       return (depth, try guard.attempt.handler_for(error))
     }
   }

@@ -211,7 +211,10 @@ fn Checker.call_library(edit self, call: Call, path: Str, arguments: [Value]) ->
     _ = @need(keyword.line, :argument(path, keyword.name), "TypeError")
   }
 
-  if exit_functions.any(name => name == path) { @quit(call.line, arguments.first() else unknown()) }
+  if path is "sys.exit" | "exit" | "quit" | "os._exit" {
+    error = if path == "os._exit" { outlines.hard_exit } else { "SystemExit" }
+    @quit(call.line, arguments.first() else unknown(), error)
+  }
 
   // An instance has its class's attributes, as in pathlib.Path(".").walk.
   if features.is_class(path) { return Value { shape: :one_of([:library(path)]) } }

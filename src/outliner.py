@@ -28,6 +28,7 @@ class Outliner:
         self.bound = []  # Every binding so far in the current scope, in order.
         self.ever_bound = set()
         self.function_name = None
+        self.caught = None  # The name that the current handler gave its error, until that's bound again.
         self.in_annotation = False
         futures = {name.name for node in tree.body if is_future(node) for name in node.names}
         self.evaluates_annotations = "annotations" not in futures
@@ -50,16 +51,18 @@ class Outliner:
     def bind(self, name):
         self.bound.append(name)
         self.ever_bound.add(name)
+        if name == self.caught:
+            self.caught = None
         return name
 
     def bound_since(self, mark):
         return list(dict.fromkeys(self.bound[mark:]))
 
     def scope(self, build, function_name):
-        outer = self.bound, self.function_name
-        self.bound, self.function_name = [], function_name
+        outer = self.bound, self.function_name, self.caught
+        self.bound, self.function_name, self.caught = [], function_name, None
         block = self.add_block(build())
-        self.bound, self.function_name = outer
+        self.bound, self.function_name, self.caught = outer
         return block
 
     # Statements
@@ -182,11 +185,13 @@ class Outliner:
         return Statement.attempt(Attempt(*parts, self.block(finalbody), binds))
 
     def handler(self, node):
-        if node.type is None:
-            return Handler(["BaseException"], self.block(node.body))
         errors = node.type.elts if isinstance(node.type, ast.Tuple) else [node.type]
-        caught = self.assign([ast.Name(node.name)] if node.name else [], self.other(errors))
-        return Handler([last_name(each) for each in errors], self.add_block([caught, *self.statements(node.body)]))
+        naming = self.assign([ast.Name(node.name)] if node.name else [], self.other(errors))
+        outer, self.caught = self.caught, node.name
+        mark = len(self.bound)
+        body = self.add_block([naming, *self.statements(node.body)])
+        self.caught = None if outer in [node.name, *self.bound[mark:]] else outer
+        return Handler([last_name(each) if each else "BaseException" for each in errors], body)
 
     def case(self, node):
         patterns = [each for each in ast.walk(node.pattern) if isinstance(each, ast.pattern)]
@@ -196,7 +201,7 @@ class Outliner:
         return [self.assign(map(ast.Name, names), values), self.branch(guard, lambda: self.statements(node.body))]
 
     def throw(self, node):
-        if node.exc is None:
+        if node.exc is None or isinstance(node.exc, ast.Name) and node.exc.id == self.caught:
             return Statement.rethrow
         is_call = isinstance(node.exc, ast.Call)
         error = last_name(node.exc.func if is_call else node.exc)

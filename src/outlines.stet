@@ -104,9 +104,17 @@ pub fn Handler.names(self, error: Str) -> Bool {
   @errors.any(name => name == error or (name == "ImportError" and error == "ModuleNotFoundError"))
 }
 
+// Stands for the error of os._exit, which ends a script without raising one.
+pub const hard_exit = "<os._exit>"
+
+pub fn Handler.catches(self, error: Str) -> Bool {
+  if error == hard_exit { return false }
+  @names(error) or if error == "SystemExit" { @errors.has("BaseException") } else { @is_broad() }
+}
+
 // "except Exception" around real work is there to log a crash, so it isn't taken for a fallback.
 pub fn Attempt.handler_for(self, error: Str) -> Size? {
-  at = try @handlers.find_where(handler => handler.names(error) or handler.is_broad())
+  at = try @handlers.find_where(handler => handler.catches(error))
   if @handlers[at].names(error) or not @has_calls { at } else { none }
 }
 
