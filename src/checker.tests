@@ -527,6 +527,25 @@ test "what a body may have called counts, even if a try catches what fails after
   expect with_helper(script, "import math, tomllib\n{code}") == "ok"
 }
 
+test "what a body runs without naming it counts too, before a caught failure" {
+  (code, place) = each(
+    ("class A:\n  def __init__(self): math.isqrt\nA()", "b.py:3"),
+    ("class A:\n  def __init__(self): math.isqrt\ndef make(): A()\nmake()", "b.py:3"),
+    ("class A:\n  def __init_subclass__(cls): math.isqrt\nclass B(A): pass", "b.py:3"),
+    ("def wrap(f): math.isqrt\n@wrap\ndef f(): pass", "b.py:2"),
+    ("def wrap(c): math.isqrt\n@wrap\nclass A: pass", "b.py:2"),
+    ("def new(): math.isqrt\nfor handler in [new]: handler()", "b.py:2"),
+    ("def new(): math.isqrt\nimport operator\nlist(map(operator.call, [new]))", "b.py:2"),
+    ("import c\nc.A().new()", "c.py:3"),
+  )
+  script = attempt("import b", "ImportError", "pass")
+  other = "import math\nclass A:\n  def new(self): math.isqrt"
+  before = "import math\n{code}\nimport tomllib"
+  after = "import math, tomllib\n{code}"
+  expect outcome_of([("a.py", script), ("b.py", before), ("c.py", other)]) == "3.7 at {place}"
+  expect outcome_of([("a.py", script), ("b.py", after), ("c.py", other)]) == "ok"
+}
+
 test "a call of a lambda is followed, like any other" {
   script = attempt("import b", "ImportError", "pass")
   helper = "import math\nnew = lambda: math.isqrt\nnew()\nimport tomllib"
