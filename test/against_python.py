@@ -108,6 +108,11 @@ class Writer:
             self.under(f"def {name}():", [*body, "yield"]) + [f"list({name}())"],
             method(name) + [f"C{name}().{name}()"],
             method(f"_{name}") + [f"C{name}()._{name}()"],
+            method("__init__") + [f"C{name}()"],
+            method("__init_subclass__") + [f"class D{name}(C{name}): pass"],
+            self.under(f"def {name}(_):", body) + [f"@{name}", f"def h{name}(): pass"],
+            self.under(f"def {name}():", body) + [f"for each in [{name}]: each()"],
+            self.under(f"def {name}():", body) + ["def run(steps): steps[0]()", f"run([{name}])"],
             [f"{name} = lambda: {self.expression()}", f"{name}()"],
             [f"sorted([1], key=lambda _: {self.expression()})"],
             [f"list({self.expression()} for _ in [1])"],
@@ -132,7 +137,7 @@ class Writer:
         # The checker doesn't know when these run, so no try around them is a guard.
         if not (self.is_exact and self.may_be_tried):
             kinds += ["indirect", "deferred"] if depth else ["indirect"] if self.unread else []
-        return kinds + (["loop", "cleanup", "set"] if depth and not self.is_exact else [])
+        return kinds + (["loop", "cleanup", "set", "abandoned"] if depth and not self.is_exact else [])
 
     def statement(self, depth, kinds=None):
         rng = self.rng
@@ -144,6 +149,10 @@ class Writer:
             case "optional" if self.imports:
                 errors = rng.choice(["ImportError", "(ImportError, AttributeError)", "Exception", "BaseException"])
                 return self.under("try:", [rng.choice(self.imports)]) + [f"except {errors}: pass"]
+            case "abandoned":
+                name, (use, error) = self.new_name("f"), self.use()
+                body = self.indirect(self.tried(depth - 1)) + [use]
+                return self.under(f"def {name}():", body) + ["try:", f"    {name}()", f"except {error}: pass"]
             case "unread":
                 return [f"import {rng.choice(self.unread)}"]
             case "indirect":
@@ -258,7 +267,7 @@ def really_run(script, sources, minor, rng):
         # The checker blames a use in a function that's run indirectly, and not a handler that it leads to.
         stack = [(frame.f_code, line) for frame, line in traceback.walk_stack(None)]
         stack = [(code, line) for code, line in stack if code.co_filename in sources]
-        if any(re.fullmatch(r"_?g\d+|<lambda>|<genexpr>", code.co_name) for code, _ in stack):
+        if any(re.fullmatch(r"_?g\d+|__\w+__|<lambda>|<genexpr>", code.co_name) for code, _ in stack):
             indirect.update(syntax_places(error, sources) or [(stack[0][0].co_filename, stack[0][1])])
         raise error
 
