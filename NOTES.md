@@ -41,9 +41,9 @@
   A package's own modules may import from it without making a cycle.
 - An unknown import may not be found, so an `except ImportError` around it counts on every version.
 - If a `try` catches a helper's or a function's sure failure, an unknown or unreadable import before
-  that failure still gives `?`, and one after it doesn't. So too a callback that was passed, a
-  generator that was made or a method of the same file that was used before it still counts. Other
-  ways to run a function there, such as a constructor, a decorator or a list of handlers, aren't seen.
+  that failure still gives `?`, and one after it doesn't. If a call that can't be followed comes
+  before the failure, such as a constructor, a method, a decorator or one that takes a callback, it's
+  taken to run every function that was left to be called later by then, so those still count.
 - Third-party imports, and syntax that the table has no row for, are listed after the grid, and don't
   affect it or the exit code.
 - An imported file's `if __name__ == "__main__":` block doesn't count, and nor does

@@ -63,6 +63,7 @@ type Summary {
   halt: Halt? = none,
   unfinished: Set<Size> = Set(),  // The modules that it imported while they were being walked.
   has_version_check: Bool = false,
+  calls_unseen: Bool = false,  // It may call what its caller has left for later.
 }
 
 // A body that's being walked.
@@ -81,6 +82,8 @@ type Frame {
   unfinished: Set<Size> = Set(),
   work: Int = 0,  // How many calls it has made, apart from apologies.
   has_version_check: Bool = false,
+  calls_unseen: Bool = false,
+  waiting: List<Link> = [],  // What it has left for later, and can't have called yet.
 }
 
 pub data Checked {
@@ -165,6 +168,7 @@ fn Checker.finish_frame(edit self) -> Summary {
     hazards: frame.hazards,
     unfinished: frame.unfinished,
     has_version_check: frame.has_version_check,
+    calls_unseen: frame.calls_unseen,
   }
 }
 
@@ -185,6 +189,7 @@ fn Checker.enter(edit self, line: Int, summary: Summary) {
 
   if not @frame().is_live { return }
   if summary.has_version_check { @frame().has_version_check = true }
+  if summary.calls_unseen { @call_unseen() }
   @frame().hazards.by_version.add_all(summary.hazards.by_version)
   @frame().hazards.otherwise.add_all(summary.hazards.otherwise)
   @frame().unfinished.add_all(summary.unfinished)
@@ -198,6 +203,7 @@ fn Checker.enter(edit self, line: Int, summary: Summary) {
 
   // The path has ended if the body is sure to fail, and that's caught.
   @add_link(from.whole, place, if @frame().is_live { to.whole } else { to.early })
+  @keep_waiting(place, to)
 }
 
 fn Checker.leave_for_later(edit self, line: Int, to: Later) {
@@ -209,12 +215,23 @@ fn Checker.leave_for_later(edit self, line: Int, to: Later) {
   from = @frame().body.later
   @add_link(from.whole, place, to.whole)
   if not @frame().is_doomed { @add_link(from.early, place, to.early) }
+  @keep_waiting(place, to)
 }
 
-// A function that may have been called by now counts even if the body goes on to fail.
-fn Checker.may_call(edit self, line: Int, function: Later) {
+fn Checker.keep_waiting(edit self, place: Place, later: Later) {
+  edit frame = @frame()
+  if frame.is_live and not frame.is_doomed { frame.waiting.push(Link { place, to: later.whole }) }
+}
+
+// A call that isn't followed may run anything that's been left for later. So from here on, all of
+// that counts even if the body goes on to fail.
+fn Checker.call_unseen(edit self) {
+  claim if is_unguarded(old @frames) { is_unguarded(@frames) }
+
   if not @frame().is_live or @frame().is_doomed { return }
-  @add_link(@frame().body.later.early, @place(line), function.whole)
+  @frame().calls_unseen = true
+  early = @frame().body.later.early
+  for link in replace(edit @frame().waiting, []) { @add_link(early, link.place, link.to) }
 }
 
 // Notes code that may run and couldn't be read. Nobody knows what it does, so no try excuses it.

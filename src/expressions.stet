@@ -68,9 +68,7 @@ fn Checker.defined(edit self, line: Int, name: Str, value: Value, error: Str) ->
 }
 
 fn Checker.read_attribute(edit self, line: Int, owner: Value, member: Str) -> Value {
-  if @outline().method_names.has(member) {
-    @may_call(line, @methods_named(member))
-  } else if not owner.is_module() {
+  if not @outline().method_names.has(member) and not owner.is_module() {
     _ = @need(line, :method(member), "AttributeError")
   }
 

@@ -33,7 +33,8 @@ fn Checker.define(edit self, id: FunctionId) -> Value {
   value = if function.is_decorated { unknown() } else { values.function(@closures.size - 1) }
   @bind(function.name, value)
   if not @has_visible_callers(function) { @leave_for_later(function.line, nodes) }
-  if @scope().is_class {
+  if function.is_decorated { @call_unseen() }
+  if @scope().is_class and @is_private_method(function.name) {
     namesakes = @methods_named(function.name)
     @add_links(namesakes, @place(function.line), nodes)
   }
@@ -53,7 +54,7 @@ fn Checker.is_private_method(self, name: Str) -> Bool {
   name.starts_with("_") and not name.ends_with("__") and @outline().method_names.has(name)
 }
 
-// Returns the nodes that stand for all of this file's methods with the name.
+// Returns the nodes that stand for all of this file's private methods with the name.
 fn Checker.methods_named(edit self, name: Str) -> Later {
   if @module().methods.get(name) is some(earlier) { return earlier }
   nodes = @new_later()
@@ -70,11 +71,9 @@ fn Checker.let_escape(edit self, line: Int, value: Value) -> Value {
   value
 }
 
-// Whatever is given a function may call it at once.
-fn Checker.hand_over(edit self, line: Int, value: Value) {
-  for reference in value.references() {
-    if reference is :function(closure) { @may_call(line, @closures[closure].nodes) }
-  }
+// The library may call whatever it's given at once, and so may a class statement.
+fn Checker.hand_over(edit self, given: [Value]) {
+  if given.any(value => value.may_hold_code()) { @call_unseen() }
 }
 
 // This comes last, when the names that the functions use have their final values.
@@ -143,8 +142,11 @@ fn Checker.run_call(edit self, call: Call) -> Value {
     named: call.keywords.map(keyword => @evaluate(keyword.value)),
   }
 
-  for argument in arguments.positional { @hand_over(call.line, argument) }
-  for argument in arguments.named { @hand_over(call.line, argument) }
+  match callee.shape {
+    :reference(:function(_)) => {}
+    :reference(_) => @hand_over(arguments.positional + arguments.named)
+    else => @call_unseen()
+  }
 
   if not apologies.has(called) { @frame().work += 1 }
   if callee.is_chosen_none() { @raise(call.line, :left_none("a function"), "TypeError") }
@@ -177,7 +179,7 @@ fn Checker.call_function(edit self, call: Call, index: Size, arguments: Argument
   function = @function_of(closure)
   if function.is_lazy or closure.is_running or @frames.size > max_followed_calls {
     @leave_for_later(call.line, closure.nodes)
-    @may_call(call.line, closure.nodes)
+    @call_unseen()
     return unknown()
   }
 

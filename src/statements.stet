@@ -62,8 +62,9 @@ fn Checker.run(edit self, statement: Statement) -> BlockId? {
     :attempt(attempt) => @run_attempt(attempt)
     :define(function) => _ = @define(function)
     :define_class(name, header, body) => {
-      _ = @evaluate_all(header)
+      given = @evaluate_all(header)
       @run_in_new_scope(body, is_class: true)
+      @hand_over(given)
       @bind(name, unknown())
     }
     :give(id) => {

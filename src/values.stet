@@ -72,6 +72,11 @@ pub fn Value.references(self) -> List<Reference> {
   }
 }
 
+// Says whether a function of the project's may be reached through this.
+pub fn Value.may_hold_code(self) -> Bool {
+  @shape is :tuple(_) | :one_of(_) | :reference(:function(_) | :module(_))
+}
+
 // Forgets a constant that may have changed since, and keeps track of any references.
 pub fn Value.loosened(self) -> Value {
   if @shape is :reference(_) {
