@@ -375,6 +375,29 @@ test "a helper's functions count against its importer, unless the helper guards 
   expect with_helper("import b\nb.new()", new_way + "if NEW: new()") == "3.7 at b.py:2"
 }
 
+const tried_out = """
+  import math
+  def main(): math.isqrt
+  class A:
+    def _new(self): math.isqrt
+  if __name__ == '__main__': main(); A()._new()
+  """
+
+test "a helper's guard doesn't cover another file's calls, however that file gets the function" {
+  (source, expected) = each(
+    ("import b\nb.A()._new()", "3.7 at b.py:4"),
+    ("import b\nclass B(b.A):\n  def run(self): self._new()", "3.7 at b.py:4"),
+    ("import b, c\nc.renew(b.A())", "3.7 at b.py:4"),
+    ("import b\nfor step in [b]: step.main()", "3.7 at b.py:2"),
+    ("import b\ngetattr(b, 'main', None)()", "3.7 at b.py:2"),
+    ("import b, sys\nif sys.version_info >= (3, 8): b.A()._new(); [b][0].main()", "ok"),
+    ("import b\nb.A().other()", "ok"),
+    ("import c\nc.renew(a); a.main()", "ok"),
+  )
+  files = [("a.py", source), ("b.py", tried_out), ("c.py", "def renew(a): a._new()")]
+  expect outcome_of(files) == expected
+}
+
 test "a chain of calls deeper than is followed still counts" {
   var source = "def f0(): import imp\n"
   for depth in 1..=300 {
