@@ -202,6 +202,35 @@ def flat_case(rng, number, is_exact, has_unread):
     return Case([f"{names[0]}.py"], is_exact, has_unread, sources)
 
 
+def borrowing_case(rng, number):
+    """A helper guards its own calls of a function and a method, which its importers call as well."""
+    script, middle, helper = (f"borrow{number}_{part}" for part in "abc")
+    writer = Writer(rng, True, [], [], is_script=True)
+    body = lambda: writer.statement(0, ["use"])
+    guard = rng.choice(["__name__ == '__main__'", writer.comparison()])
+    definitions = writer.under("def main():", body())
+    definitions += writer.under("class C:", writer.under("def _step(self):", body()))
+    definitions += [f"if {guard}: main(); C()._step()"]
+    call = rng.choice([
+        [f"{helper}.C()._step()"],
+        [f"{middle}.advance({helper}.C())"],
+        [f"class D({helper}.C):", "    def __init__(self): self._step()", "D()"],
+        [f"for each in [{helper}]: each.main()"],
+        [f"dict(a={helper})['a'].main()"],
+        [f"getattr({helper}, 'main', None)()"],
+        [f"{middle}.start([{helper}])"],
+    ])
+    sources = {
+        f"{script}.py": [f"import {middle}, {helper}", *writer.under(f"if {writer.condition()}:", call)],
+        f"{middle}.py": ["def advance(c): c._step()" if "advance" in call[0] else "",
+                         "def start(steps): steps[0].main()" if "start" in call[0] else ""],
+        f"{helper}.py": definitions,
+    }
+    sources = {path: writer.file(kinds=["pass"]) + "\n".join(lines) + "\n" for path, lines in sources.items()}
+    # The other file's function counts even where the script doesn't call it.
+    return Case([f"{script}.py"], middle not in call[0], False, sources)
+
+
 def spellings(target, importer):
     """Yields the ways to import a module from a file, given their paths as lists of names."""
     *parents, name = target
@@ -407,6 +436,7 @@ def main():
     rng = random.Random(int(os.environ.get("SEED", 1)))
     cases = [flat_case(rng, n, is_exact=n % 2 == 0, has_unread=n >= CASES) for n in range(CASES + CASES // 2)]
     cases += [package_case(rng, n, is_exact=n % 3 == 0, has_cycles=n % 3 == 1) for n in range(CASES // 3)]
+    cases += [borrowing_case(rng, n) for n in range(CASES // 10)]
 
     files = {path: source for case in cases for path, source in case.sources.items()}
     files |= {path: source for path, source, _ in UNREAD.values()}
