@@ -50,7 +50,9 @@
   `if TYPE_CHECKING:`. A setting such as `DEBUG = False` guards nothing, and nor does a flag that's kept
   in an attribute or declared `global`.
 - A function counts where it's called or passed on. One that its own file never mentions, a decorated
-  one, a lambda and a public method count wherever they're defined.
+  one, a lambda and a public method count wherever they're defined. So does a private method, or a
+  helper's function, whose name another of the script's files reads from a value that isn't known, as
+  in `job._run()` or `for step in steps: step.main()`. Only a version check right around that lifts it.
 - A `try` doesn't guard the body of a callback, a method, a lambda, a generator or a generator
   expression that's assigned or returned, since those may run after it.
 - A bare `except` or `except Exception` guards a block only if the block makes no calls. As in Python,

@@ -2,6 +2,7 @@
 //
 // It walks the code in the order that Python would run it, and keeps what it can tell of each
 // name's value. Where it can't tell which way the code goes, it walks every way.
+part borrowing
 part branches
 part exits
 part expressions
@@ -38,6 +39,7 @@ type Checker {
   scopes: List<Scope> = [],
   closures: List<Closure> = [],
   walked_closures: Size = 0,
+  borrowers: Map<Text, Set<Size>> = Map(),  // For each name, the modules that borrow it.
   frames: List<Frame> = [],
 }
   // This covers methods that are added later too. growth.stet says what it means.

@@ -79,6 +79,7 @@ fn Checker.read_attribute(edit self, line: Int, owner: Value, member: Str) -> Va
 
   if owner.field(member) is some(field) { return field }
   if owner.shape is :reference(reference) { return @read_member(line, reference, member) }
+  @borrow(member)
   var found = if owner.is_module() { values.blank() } else { unknown() }
   for reference in owner.references() {
     found = values.join(found, @perhaps(checker => checker.read_member(line, reference, member)))

@@ -32,7 +32,12 @@ fn Checker.define(edit self, id: FunctionId) -> Value {
   @closures.push(Closure { module: @frame().module, function: id, scope, presets, nodes })
   value = if function.is_decorated { unknown() } else { values.function(@closures.size - 1) }
   @bind(function.name, value)
-  if not @has_visible_callers(function) { @leave_for_later(function.line, nodes) }
+  if not @has_visible_callers(function) {
+    @leave_for_later(function.line, nodes)
+  } else if @scope().is_class or (scope == @module().scope and not @module().loading.is_script) {
+    @module().lendable.push(Definition { name: function.name, line: function.line, nodes })
+  }
+
   if function.is_decorated { @call_unseen() }
   if @scope().is_class and @is_private_method(function.name) {
     namesakes = @methods_named(function.name)

@@ -20,6 +20,8 @@ type Module {
   patched: Set<Text> = Set(),     // What it has assigned to in the library.
   submodules: Set<Text> = Set(),  // "import a.b.c" shows that a.b and a.b.c are modules.
   methods: Map<Text, Later> = Map(),
+  imports: Map<Size, Int> = Map(),  // The modules that it may import, each with a line that does.
+  lendable: List<Definition> = [],  // Its functions that only count where they're called.
 }
 
 fn Checker.check_script(edit self, file: Str) -> List<Finding> {
@@ -30,6 +32,7 @@ fn Checker.check_script(edit self, file: Str) -> List<Finding> {
   module = @load(script_loading(file))
   @walk_closures()
   start = @new_later()
+  @link_borrowed(module, start.whole)
   body = @modules[module].summary.body
   @fill_with(start, Place { file, line: 1 }, body)
   prove if is_sound(old self) and is_idle(old @modules) {
@@ -317,6 +320,10 @@ fn Checker.enter_module(edit self, line: Int, location: Location) -> Size {
 
   module = @load(Loading { location, script_folder: @module().loading.script_folder })
   @frame().hazards.by_version.add("ModuleNotFoundError")
+
+  if @frame().is_live and not @frame().is_doomed {
+    _ = @module().imports.get_or_insert(module, line)
+  }
 
   // A package always starts before its own modules, so their imports of it can't change the order.
   if @modules[module].is_being_walked and not location.holds(@file()) {

@@ -10,7 +10,11 @@ fn Checker.probe(edit self, line: Int, function: Str, arguments: [Value]) -> Val
       @let_escape(line, @read_attribute(line, owner, try name.as_text()))
     ("getattr", [owner, name, fallback]) => {
       member = try name.as_text()
-      is_there = try @has_attribute(owner, member)
+      is_there = @has_attribute(owner, member) else {
+        @borrow(member)
+        return none
+      }
+
       @chosen(if is_there { @read_attribute(line, owner, member) } else { fallback })
     }
     ("importlib.util.find_spec", [name]) => {
