@@ -711,3 +711,15 @@ test "a handler that raises its error by name raises the same error" {
   helper = "try: from math import isqrt\nexcept ImportError as e: {handler}"
   expect with_helper(attempt("import b", "ImportError", "pass"), helper) == expected
 }
+
+test "a row for a method matches in a file that has its own method by that name" {
+  (source, expected) = each(
+    ("class Lock:\n  def unlink(self): self.path.unlink(missing_ok=True)", "3.7 at 2"),
+    ("class Name:\n  def removeprefix(self, a): return self.text.removeprefix(a)", "3.7 3.8 at 2"),
+  )
+  expect outcome(source) == expected
+}
+
+test "a row for a method's argument matches on what's read from a library's object" {
+  expect outcome("from pathlib import Path\nPath(a).parent.unlink(missing_ok=True)") == "3.7 at 2"
+}
