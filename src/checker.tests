@@ -723,3 +723,39 @@ test "a row for a method matches in a file that has its own method by that name"
 test "a row for a method's argument matches on what's read from a library's object" {
   expect outcome("from pathlib import Path\nPath(a).parent.unlink(missing_ok=True)") == "3.7 at 2"
 }
+
+const namesakes = """
+  class Own:
+    def removeprefix(self, a): pass
+    def unlink(self, missing_ok): pass
+  """
+
+// Each of these has a call, and the versions whose library lacks it.
+const method_calls: List<(Text, Text)> = [
+  ("RECEIVER.removeprefix(a)", "3.7 3.8"),
+  ("RECEIVER.unlink(missing_ok=True)", "3.7"),
+]
+
+test "a row matches on anything that may be the library's, whatever classes the file has" {
+  (use, expected) = each(method_calls)
+  classes = each("", namesakes)
+  for (setup, receiver) in other_receivers {
+    expect (setup, after_setup("{classes}\n{setup}", use, receiver)) == (setup, expected)
+  }
+
+  receiver = each("Own().inner", "Own().load()", "(Own() if a else b)", "super()", "''")
+  expect after_setup(classes, use, receiver) == expected
+}
+
+test "a row doesn't match on the file's own class" {
+  (use, _) = each(method_calls)
+  code = each(
+    use.replace("RECEIVER", "Own()"),
+    use.replace("RECEIVER", "Own"),
+    "own = Own()\n" + use.replace("RECEIVER", "own"),
+    "def f(own): " + use.replace("RECEIVER", "own") + "\nf(Own())",
+    "  def run(self): " + use.replace("RECEIVER", "self"),
+    "  @classmethod\n  def run(cls): " + use.replace("RECEIVER", "cls"),
+  )
+  expect outcome("{namesakes}\n{code}") == "ok"
+}
