@@ -65,6 +65,9 @@
 - Types aren't inferred, apart from a direct call of a library class. So `(a / b).walk()` only matches a
   `method` row, and `a | b` is a union only in an annotation or beside None, a built-in type or a
   literal dict.
+- An `argument` row for a method, such as `pathlib.Path.unlink(missing_ok)`, matches on whatever a `method`
+  row would, unless the value is a call of another class with its own row. Both give way to a method that
+  the file defines only on `self`, `cls`, a class of the project's or a call of one.
 - A `method` row doesn't match a name that's read from an imported module, such as `six.iteritems`, or
   `future.utils.iteritems` after `import future.utils`. That holds through variables, `import_module`
   and a fallback of None, but not if the receiver may also be something else. What `from X import Y`

@@ -68,10 +68,7 @@ fn Checker.defined(edit self, line: Int, name: Str, value: Value, error: Str) ->
 }
 
 fn Checker.read_attribute(edit self, line: Int, owner: Value, member: Str) -> Value {
-  if not @outline().method_names.has(member) and not owner.is_module() {
-    _ = @need(line, :method(member), "AttributeError")
-  }
-
+  if @may_be_library_method(owner, member) { _ = @need(line, :method(member), "AttributeError") }
   if @is_private_method(member) { @leave_for_later(line, @methods_named(member)) }
   if owner.is_chosen_none() and not member.starts_with("__") {
     @raise(line, :left_none(member), "AttributeError")
@@ -86,6 +83,10 @@ fn Checker.read_attribute(edit self, line: Int, owner: Value, member: Str) -> Va
   }
 
   found
+}
+
+fn Checker.may_be_library_method(self, owner: Value, member: Str) -> Bool {
+  not owner.is_module() and not (owner.kind == :own and @outline().method_names.has(member))
 }
 
 fn Checker.read_member(edit self, line: Int, owner: Reference, member: Str) -> Value {

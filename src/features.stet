@@ -36,7 +36,7 @@ pub type Absence = arrives_in(Version) | removed_in(Version)
 pub type Table {
   pub readonly spans: Map<Feature, List<Span>>,
   paths: Set<Text>,
-  method_arguments: Map<(Text, Text), Feature>,
+  by_method: Map<(Text, Text), List<Feature>>,
 }
 
 pub spec fn rules_out(features: Table, feature: Feature, version: Version) -> Bool {
@@ -50,9 +50,9 @@ pub fn Table.lists(self, feature: Feature) -> Bool { @spans.has(feature) }
 // Says whether any row is about this function or class, or about something in it.
 pub fn Table.knows_path(self, path: Str) -> Bool { @paths.has(path) }
 
-// Finds a row such as pathlib.Path.unlink(missing_ok) for a call on a value of unknown type.
-pub fn Table.method_argument(self, method: Str, keyword: Str) -> Feature? {
-  @method_arguments.get((copy method, copy keyword))
+// Finds rows such as pathlib.Path.unlink(missing_ok) for a call on a value of unknown type.
+pub fn Table.method_arguments(self, method: Str, keyword: Str) -> List<Feature> {
+  @by_method.get((copy method, copy keyword)) else []
 }
 
 // Says whether this is listed, or is in a module that is.
@@ -89,11 +89,7 @@ pub fn parse(text: Str) -> Table {
     fail sheets.Mistake { line: 1, message: "no features are listed" }
   }
 
-  Table {
-    spans,
-    paths: paths_in(spans.keys()),
-    method_arguments: method_arguments_in(spans.keys()),
-  }
+  Table { spans, paths: paths_in(spans.keys()), by_method: method_arguments_in(spans.keys()) }
 }
 
 fn paths_in(features: [Feature]) -> Set<Text> {
@@ -108,12 +104,14 @@ fn paths_in(features: [Feature]) -> Set<Text> {
   paths
 }
 
-fn method_arguments_in(features: [Feature]) -> Map<(Text, Text), Feature> {
-  var found = Map<(Text, Text), Feature>()
+fn method_arguments_in(features: [Feature]) -> Map<(Text, Text), List<Feature>> {
+  var found = Map<(Text, Text), List<Feature>>()
   for feature in features {
     :argument(path, keyword) = feature else continue
     (owner, some(method)) = path.cut_last('.') else continue
-    if is_class(owner) { found[(copy method, copy keyword)] = feature }
+    if is_class(owner) {
+      found.get_or_insert((copy method, copy keyword), []).push(feature)
+    }
   }
 
   found

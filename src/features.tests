@@ -58,3 +58,8 @@ test "the example table has a row for every construct" {
   known = parse(example_table.utf8() else panic("it's ASCII"))
   expect known.lists(:syntax(each(Construct.all)))
 }
+
+test "two classes' rows for the same method and keyword are both kept" {
+  known = parse(heading + "argument,a.A.f(k),3.10,\nargument,b.B.f(k),3.8,\n")
+  expect known.method_arguments("f", "k") == [:argument("a.A.f", "k"), :argument("b.B.f", "k")]
+}

@@ -105,7 +105,11 @@ fn Checker.walk_function(edit self, index: Size, arguments: [Value]) -> Summary 
   scope = @new_scope(closure.scope)
   body = @new_body()
   @frames.push(Frame { module: closure.module, scope, body })
-  for at, parameter in function.parameters { @set(parameter.name, arguments[at]) }
+  for at, parameter in function.parameters {
+    is_receiver = at == 0 and parameter.name is "self" | "cls"
+    @set(parameter.name, if is_receiver { values.own() } else { copy arguments[at] })
+  }
+
   @closures[index].is_running = true
   @run_block(function.body)
   @closures[index].is_running = false
@@ -127,16 +131,18 @@ fn Checker.returned_value(self) -> Value {
 type Arguments { positional: List<Value>, named: List<Value> }
 
 fn Checker.run_call(edit self, call: Call) -> Value {
-  var receiver = unknown(), called = "", callee = unknown()
+  var receiver = unknown(), called = "", callee = unknown(), may_be_method = false
   match copy @outline().expressions[call.callee] {
     :variable(line, name) => {
       called = name
       callee = @read_variable(line, name)
+      may_be_method = callee.references().is_empty()
     }
     :attribute(line, owner, member) => {
       receiver = @evaluate(owner)
       called = member
       callee = @read_attribute(line, receiver, member)
+      may_be_method = @may_be_library_method(receiver, member)
     }
     else => callee = @evaluate(call.callee)
   }
@@ -155,20 +161,29 @@ fn Checker.run_call(edit self, call: Call) -> Value {
 
   if not apologies.has(called) { @frame().work += 1 }
   if callee.is_chosen_none() { @raise(call.line, :left_none("a function"), "TypeError") }
+  if may_be_method { @need_method_arguments(call, called, callee) }
   if callee.shape is :reference(reference) { return @call(call, reference, arguments) }
-  if callee.references().is_empty() and not @outline().method_names.has(called) {
-    for keyword in call.keywords {
-      feature = @known.method_argument(called, keyword.name) else continue
-      _ = @need(keyword.line, feature, "TypeError")
-    }
-  }
-
+  if callee.kind == :own { return values.own() }
   var result = receiver.call_method(called, arguments.positional) else unknown()
   for reference in callee.references() {
     result = values.join(result, @perhaps(checker => checker.call(call, reference, arguments)))
   }
 
   result
+}
+
+// A method is known by its name alone, unless its class is known and has a row of its own.
+fn Checker.need_method_arguments(edit self, call: Call, name: Str, method: Value) {
+  for keyword in call.keywords {
+    has_own_row = method.references().any(reference => {
+      reference is :library(path) and @known.lists(:argument(path, keyword.name))
+    })
+
+    if has_own_row { continue }
+    for feature in @known.method_arguments(name, keyword.name) {
+      _ = @need(keyword.line, feature, "TypeError")
+    }
+  }
 }
 
 fn Checker.call(edit self, call: Call, callee: Reference, arguments: Arguments) -> Value {

@@ -65,7 +65,7 @@ fn Checker.run(edit self, statement: Statement) -> BlockId? {
       given = @evaluate_all(header)
       @run_in_new_scope(body, is_class: true)
       @hand_over(given)
-      @bind(name, unknown())
+      @bind(name, values.own())
     }
     :give(id) => {
       value = @evaluate(id)

@@ -18,10 +18,11 @@ pub type Shape =
 // a branch, since somebody will change it. TYPE_CHECKING is `fixed`.
 pub type Basis = written | fixed | version
 
-// Whether a value is sure to be a module, whose names are no methods. A shape can't tell, as `six`
-// and `os.environ` are both paths in the library. Where paths meet, the later of these wins, so a
-// module with a fallback of None is still a module.
-pub type Kind = blank | module | other
+// Whether a value is sure to be a module, whose names are no methods, or one of the project's `own`
+// classes or its instance. A shape can't tell, as `six` and `os.environ` are both paths in the
+// library. Where paths meet, the later of these wins, so a module with a fallback of None is still
+// a module.
+pub type Kind = blank | module | own | other
 
 pub data Value { shape: Shape, basis: Basis = :written, kind: Kind = :other }
 
@@ -29,6 +30,8 @@ pub fn unknown() -> Value { Value { shape: :one_of([]) } }
 
 // A variable that has yet to be given any of its values.
 pub fn blank() -> Value { Value { ..unknown(), kind: :blank } }
+
+pub fn own() -> Value { Value { ..unknown(), kind: :own } }
 
 pub fn undefined() -> Value { Value { shape: :undefined, basis: :version } }
 
@@ -93,6 +96,7 @@ pub fn Value.as_argument(self) -> Value {
     :constant(:number(_)) | :tuple(_) | :reference(:library(_) | :module(_)) => self
     :constant(_) | :truthy(_) if @basis != :written => self
     :constant(:text(_)) | :some_text => Value { shape: :some_text }
+    _ if @kind == :own => own()
     else => if @is_module() { unknown().as_module() } else { unknown() }
   }
 }
