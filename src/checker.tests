@@ -759,3 +759,14 @@ test "a row doesn't match on the file's own class" {
   )
   expect outcome("{namesakes}\n{code}") == "ok"
 }
+
+test "a fallback counts where it's for something other than the version" {
+  (script, helper) = each(
+    (attempt("from b import PROXY", "ImportError", "import imp"), ""),
+    (attempt("import b", "ImportError", "import imp"), "import msvcrt"),
+    (attempt("import docker", "ImportError", "import imp"), ""),
+    (attempt("import tomllib, yaml", "ImportError", "import imp"), ""),
+    ("from importlib.util import find_spec\nif not find_spec('docker'):\n  import imp", ""),
+  )
+  expect with_helper(script, helper) == "3.12 at a.py:3"
+}

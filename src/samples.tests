@@ -12,6 +12,8 @@ const table_csv = """
   module,imp,,3.12
   module,tomllib,3.11,
   module,importlib.metadata,3.8,
+  module,docker,,
+  name,yaml.full_load,3.7,
   name,math.isqrt,3.8,
   name,time.clock,,3.8
   name,collections.Mapping,,3.10
