@@ -35,11 +35,15 @@ UNREAD = {
     "elsewhere": ("other/elsewhere.py", "", "elsewhere may be local; try --lib other"),
     "deep": ("a/b/deep/c/d.py", "", "deep may be local; try --lib a/b"),
 }
+# No version decides whether a laptop has these, and the made-up one hasn't.
+ABSENT = ["msvcrt", "fcntl", "docker", "yaml"]
 TABLE = """kind,name,introduced,removed
 syntax,walrus,3.8,
 module,since9,3.9,
 module,since10,3.10,
 module,until11,,3.11
+module,docker,,
+name,yaml.load,3.7,
 name,lib.since8,3.8,
 name,lib.since11,3.11,
 name,lib.until10,,3.10
@@ -137,7 +141,7 @@ class Writer:
         # The checker doesn't know when these run, so no try around them is a guard.
         if not (self.is_exact and self.may_be_tried):
             kinds += ["indirect", "deferred"] if depth else ["indirect"] if self.unread else []
-        return kinds + (["loop", "cleanup", "set", "abandoned"] if depth and not self.is_exact else [])
+        return kinds + (["loop", "cleanup", "set", "abandoned", "unlucky"] if depth and not self.is_exact else [])
 
     def statement(self, depth, kinds=None):
         rng = self.rng
@@ -153,6 +157,12 @@ class Writer:
                 name, (use, error) = self.new_name("f"), self.use()
                 body = self.indirect(self.tried(depth - 1)) + [use]
                 return self.under(f"def {name}():", body) + ["try:", f"    {name}()", f"except {error}: pass"]
+            case "unlucky":
+                mishaps = [(f"import {name}", "ImportError") for name in ABSENT]
+                mishaps += [("from empty import setting", "ImportError"), ("import windows", "ImportError")]
+                mishap, error = rng.choice(mishaps + [("import empty; empty.setting", "AttributeError")])
+                use = next(use for use, raised in iter(self.use, None) if raised == error)
+                return self.under("try:", [use, mishap]) + self.under(f"except {error}:", self.block(depth - 1))
             case "unread":
                 return [f"import {rng.choice(self.unread)}"]
             case "indirect":
@@ -316,6 +326,8 @@ def really_run(script, sources, minor, rng):
             importer = sys._getframe(1)
             unread.add(("garbled.py", 1) if name == "garbled" else (importer.f_code.co_filename, importer.f_lineno))
             loaded[name] = types.ModuleType(name)
+        if name in ABSENT:
+            raise ModuleNotFoundError(name)
         if name in MODULES and name not in loaded:
             fail(ModuleNotFoundError(name))
         return loaded.get(name) or __import__(name, scope, None, members, level)
@@ -440,6 +452,7 @@ def main():
 
     files = {path: source for case in cases for path, source in case.sources.items()}
     files |= {path: source for path, source, _ in UNREAD.values()}
+    files |= {"empty.py": "", "windows.py": "import msvcrt\n"}
     inputs = {"table.csv": TABLE, "images.csv": "image,python\n" + "".join(f"i{m},3.{m}\n" for m in MINORS)}
     for path, text in (inputs | {f"scripts/{path}": source for path, source in files.items()}).items():
         os.makedirs(os.path.dirname(path) or ".", exist_ok=True)
