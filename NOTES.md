@@ -58,7 +58,9 @@
 - A bare `except` or `except Exception` guards a block only if the block makes no calls. As in Python,
   `except Exception` doesn't catch `sys.exit`, and nothing catches `os._exit`.
 - A handler for the error that a listed feature would raise is taken to run only where the feature is
-  missing, unless the block also imports a third-party module or raises that error itself.
+  missing, and one around a helper's import only where the helper fails. Either counts on every version
+  if the code also raises that error itself, reads a name that a helper doesn't define, or imports a
+  third party's module or one system's, such as `fcntl`, for which the table gives no version.
 - A name that a version check or a fallback left undefined, or None, fails where it's used.
 - Giving up means raising, exiting with a message or an error status, or exiting after nothing but
   printing. Nothing after that point is reported for the version.

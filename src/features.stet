@@ -47,6 +47,11 @@ pub spec fn rules_out(features: Table, feature: Feature, version: Version) -> Bo
 
 pub fn Table.lists(self, feature: Feature) -> Bool { @spans.has(feature) }
 
+// A row with no versions, such as module,docker,, doesn't say that every laptop has the feature.
+pub fn Table.dates(self, feature: Feature) -> Bool {
+  @spans.get(feature) is some(spans) and spans.any(span => span != Span {})
+}
+
 // Says whether any row is about this function or class, or about something in it.
 pub fn Table.knows_path(self, path: Str) -> Bool { @paths.has(path) }
 

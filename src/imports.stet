@@ -7,6 +7,13 @@ const preloaded: List<Text> = [
   "time",
 ]
 
+// These are standard, but only on some operating systems or builds.
+const platform_modules: List<Text> = [
+  "_winapi", "_winreg", "crypt", "curses", "fcntl", "grp", "msilib", "msvcrt", "nis", "nt",
+  "ossaudiodev", "posix", "pty", "pwd", "readline", "resource", "spwd", "syslog", "termios",
+  "tkinter", "tty", "winreg", "winsound",
+]
+
 // A file's imports depend on the folder of the script that's running, and its code may depend on
 // whether it's that script.
 type Loading { location: Location, script_folder: Text, is_script: Bool = false }
@@ -357,7 +364,11 @@ fn Checker.enter_submodule(edit self, line: Int, parent: Size, name: Str) -> Siz
 }
 
 fn Checker.read_local(edit self, line: Int, module: Size, member: Str, error: Str) -> Value {
-  value = copy @scopes[@modules[module].scope].names.get(member) else return unknown()
+  value = copy @scopes[@modules[module].scope].names.get(member) else {
+    @frame().hazards.otherwise.add(error)
+    return unknown()
+  }
+
   @defined(line, member, value, error)
 }
 
@@ -385,17 +396,15 @@ fn Checker.import_library(edit self, request: Import) {
 
   if request.level > 0 { return @import_missing(request) }
   path = request.path.join(".")
-  if not is_known_library(@project, @known, request.path[0]) {
-    @import_unfound(request.line, request.path[0])
-    @frame().hazards.otherwise.add("ModuleNotFoundError")  // It may not be installed.
-  }
-
+  name = request.path[0]
+  if not is_known_library(@project, @known, name) { @import_unfound(request.line, name) }
+  if @may_be_absent(name) { @frame().hazards.otherwise.add("ModuleNotFoundError") }
   is_there = @need_module(request.line, request.path)
   match request.member {
     none => if request.alias is some(alias) {
       @bind(alias, library(path).as_module())
     } else {
-      @bind(request.path[0], library(request.path[0]).as_module())
+      @bind(name, library(name).as_module())
       for size in 2..=request.path.size { @module().submodules.add(request.path[..size].join(".")) }
     }
     some("*") => @add_starred([path])
@@ -408,6 +417,12 @@ fn Checker.import_library(edit self, request: Import) {
       @bind(request.alias else member, values.of_library(inner, @version))
     }
   }
+}
+
+// Says whether a laptop may lack a top-level module for some reason other than its version.
+fn Checker.may_be_absent(self, name: Str) -> Bool {
+  not @known.dates(:module(name))
+    and (not @project.standard_modules.has(name) or platform_modules.has(name))
 }
 
 // A script may add any folder to sys.path, so a name is only taken for a third party's if the

@@ -34,7 +34,7 @@ fn Checker.probe(edit self, line: Int, function: Str, arguments: [Value]) -> Val
 
 // Returns none if the table doesn't say.
 fn Checker.has(self, feature: Feature) -> Bool? {
-  if @known.lists(feature) { @known.absence(feature, @version) is none } else { none }
+  if @known.dates(feature) { @known.absence(feature, @version) is none } else { none }
 }
 
 fn Checker.has_attribute(self, owner: Value, member: Str) -> Bool? {

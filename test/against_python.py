@@ -42,6 +42,7 @@ syntax,walrus,3.8,
 module,since9,3.9,
 module,since10,3.10,
 module,until11,,3.11
+module,lib,3.0,
 module,docker,,
 name,yaml.load,3.7,
 name,lib.since8,3.8,
