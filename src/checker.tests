@@ -246,6 +246,33 @@ test "an import brings in each file that Python would run" {
   expect outcome_of(files) == expected
 }
 
+test "a module with no source is unknown, however it's imported" {
+  package = each("pkg", "plain")
+  (script, inner, place) = each(
+    ("import {package}.fast", "", "a.py:1"),
+    ("from {package}.fast import f", "", "a.py:1"),
+    ("from {package} import fast", "", "a.py:1"),
+    ("import {package}.inner", "from .fast import f", "{package}/inner.py:1"),
+    ("import {package}.inner", "from . import fast", "{package}/inner.py:1"),
+  )
+  path = "{package}/inner.py"
+  files = [("a.py", script[..]), ("pkg/__init__.py", ""), (path[..], inner)]
+  expect outcome_of(files) == "3.7? 3.8? 3.9? 3.10? 3.11? 3.12? at {place}"
+  expect outcome_of([("a.py", "import pkg"), ("pkg/__init__.py", "from . import fast")])
+    .starts_with("3.7? ")
+}
+
+test "a name that a package may have isn't taken for a missing module" {
+  (name, package) = each(
+    ("f", "if a: f = 1"),
+    ("f", "from other import *"),
+    ("f", "def __getattr__(name): pass"),
+    ("f", "globals().update(a)"),
+    ("__path__", ""),
+  )
+  expect outcome_of([("a.py", "from pkg import {name}"), ("pkg/__init__.py", package)]) == "ok"
+}
+
 test "a submodule counts even if a guarded import has already named it" {
   (script, package, expected) = each(
     ("try: import pkg.old\nexcept ImportError: pass\nfrom pkg import old", "", "3.12"),
