@@ -31,7 +31,8 @@
   folders and extensionless files that can't be opened are left out. A link out of the folder is `?`.
 - A local module is looked for beside the running script, and then in the `--lib` folders. It hides a
   standard module of the same name, apart from a few such as sys and os. A missing module inside a
-  local package is `?`, unless a `try` catches its ImportError.
+  local package is `?`, unless a `try` catches its ImportError. That includes `from package import x`,
+  unless the package binds x, or may bind anything by a `*`, `__getattr__`, `globals` or `exec`.
 - A package with no `__init__.py` is made of every folder by its name, beside the script and in the
   `--lib` folders. `from package import *` imports the submodules in a literal `__all__`.
 - A .pyw or extensionless file makes its folder a match for an unknown import, but isn't one itself.

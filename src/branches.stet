@@ -51,8 +51,9 @@ fn Checker.settle(edit self, binds: [Text]) {
 
 // Says whether a name may mean something even though no statement has bound it.
 fn Checker.may_be_inherited(self, name: Str) -> Bool {
-  is_dynamic = ["exec", "globals"].any(builtin => @outline().mentioned_names.has(builtin))
-  is_dynamic or @outline().shadowed_builtins.has(name) or not @module().starred.is_empty()
+  @outline().is_dynamic()
+    or @outline().shadowed_builtins.has(name)
+    or not @module().starred.is_empty()
 }
 
 // A chosen reference is taken to be true. That's so of the modules and functions that the table

@@ -276,8 +276,27 @@ fn Checker.bind_local(edit self, request: Import, first: Size, last: Size) {
       @bind(request.path[0], values.module(first))
     }
     some("*") => @import_everything(request.line, last)
-    some(member) => @bind(request.alias else member, @import_member(request.line, last, member))
+    some(member) => {
+      value = @import_member(request.line, last, member)
+      if @lacks_source(last, member) {
+        @miss_source(Import { ..request, path: request.path + [member] }, "ImportError")
+      }
+
+      @bind(request.alias else member, value)
+    }
   }
+}
+
+// Says whether a name can only be a submodule, and none was found.
+fn Checker.lacks_source(self, package: Size, name: Str) -> Bool {
+  module = @modules[package]
+  location = module.loading.location
+  names = @scopes[module.scope].names
+  if location.folders.is_empty() or names.has(name) or name.starts_with("__") { return false }
+  file = location.file else return true
+  :understood(outline) = @project.files[file].content else return false
+  is_unfinished = module.is_being_walked and not location.holds(@file())
+  not (is_unfinished or names.has("__getattr__") or outline.is_dynamic() or module.starred.size > 0)
 }
 
 fn Checker.import_everything(edit self, line: Int, module: Size) {
@@ -372,17 +391,23 @@ fn Checker.read_local(edit self, line: Int, module: Size, member: Str, error: St
   @defined(line, member, value, error)
 }
 
-// The module should be in the project. It may be compiled, or made at run time, so this isn't
-// called a failure.
 fn Checker.import_missing(edit self, request: Import) {
   claim if is_unguarded(old @frames) { is_unguarded(@frames) }
 
-  name = ".".repeat(request.level) + request.path.join(".")
-  @frame().hazards.otherwise.add("ModuleNotFoundError")
-  fault = Fault { place: @place(request.line), cause: :unreadable("there's no source for {name}") }
-  @throw(:fault(fault), ["ModuleNotFoundError"], is_certain: false)
+  @miss_source(request, "ModuleNotFoundError")
   value = if request.member is none { unknown().as_module() } else { unknown() }
   @bind(request.alias else request.member else request.path[0], value)
+}
+
+// The module should be in the project. It may be compiled, or made at run time, so this isn't
+// called a failure.
+fn Checker.miss_source(edit self, request: Import, error: Str) {
+  claim if is_unguarded(old @frames) { is_unguarded(@frames) }
+
+  name = ".".repeat(request.level) + request.path.join(".")
+  @frame().hazards.otherwise.add(error)
+  fault = Fault { place: @place(request.line), cause: :unreadable("there's no source for {name}") }
+  @throw(:fault(fault), [error], is_certain: false)
 }
 
 fn Checker.import_library(edit self, request: Import) {

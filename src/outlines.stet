@@ -23,6 +23,11 @@ pub data Outline {
   method_names: Set<Text>,
 }
 
+// Says whether the file may bind names that none of its statements shows.
+pub fn Outline.is_dynamic(self) -> Bool {
+  @mentioned_names.has("exec") or @mentioned_names.has("globals")
+}
+
 // A float is kept as Python prints it.
 pub type Constant = number(Int) | real(Text) | text(Text) | truth(Bool) | nothing
 
