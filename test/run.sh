@@ -26,3 +26,29 @@ head -n 6 out | diff expected -
 
 # Checking a script never runs it.
 test ! -e ran
+
+# A link to a folder isn't followed, so an import through one is unknown, wherever the link stands
+# and wherever it leads.
+mkdir -p linking/real linking/pkg linking/jobs outside
+printf '(a := 1)\n' | tee linking/real/__init__.py > outside/__init__.py
+touch linking/pkg/__init__.py
+printf 'import common\n' | tee linking/beside.py > linking/jobs/elsewhere.py
+printf 'import common.part\n' > linking/dotted.py
+printf 'from pkg import common\n' > linking/inner.py
+cat > expected <<'END'
+beside.py          ?    ?     none
+dotted.py          ?    ?     none
+inner.py           ?    ?     none
+jobs/elsewhere.py  ?    ?     none
+END
+for target in real ../outside nowhere; do
+  ln -sfn "$target" linking/common
+  ln -sfn "../$target" linking/pkg/common
+  "$PROGRAM" --table table.csv --images images.csv linking > out || true
+  sed -n 3,6p out | diff expected -
+  if grep 'Not checked' out; then exit 1; fi
+
+  code=0
+  "$PROGRAM" --table table.csv --images images.csv --lib common linking 2> out || code=$?
+  test "$code" = 2
+done
