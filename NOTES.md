@@ -28,7 +28,8 @@
   several rows.
 - The scripts are the .py and .pyw files, and those with no extension and a `#!` line for Python,
   outside packages and `--lib` folders. Hidden files and folders, virtual environments, links to
-  folders and extensionless files that can't be opened are left out. A link out of the folder is `?`.
+  folders and extensionless files that can't be opened are left out. A link out of the folder is `?`, and so
+  is an import through a link to a folder. A linked script's imports are looked for beside the link.
 - A local module is looked for beside the running script, and then in the `--lib` folders. It hides a
   standard module of the same name, apart from a few such as sys and os. A missing module inside a
   local package is `?`, unless a `try` catches its ImportError. That includes `from package import x`,

@@ -1,4 +1,5 @@
 // A folder of Python files, each of them parsed.
+import file_details
 import io
 import ./parser { Parsed, Parser }
 
@@ -7,6 +8,7 @@ pub type Project {
   pub readonly files: Map<Text, Parsed>,
   pub readonly standard_modules: Set<Text>,
   folders: Set<Text>,             // Those that have a file somewhere below them.
+  links: Set<Text>,               // What may be links to folders, which aren't followed.
   libraries: List<Text>,          // Folders to import from, after a script's own.
   holders: Map<Text, Set<Text>>,  // For each name, the folders that it could be imported from.
 }
@@ -19,7 +21,17 @@ pub fn Location.holds(self, file: Str) -> Bool {
   @folders.any(folder => file.starts_with(join(folder, "")))
 }
 
-pub fn Project.new(take files: Map<Text, Parsed>, libraries: [Text]) -> Project {
+pub fn Project.new(
+  take files: Map<Text, Parsed>,
+  libraries: [Text],
+  links: [Text] = [],
+) -> Project {
+  // Each link stands as a package that can't be read.
+  for link in links {
+    files["{link}/__init__.py"] =
+      parser.unread("{link} is a link, and links to folders aren't followed")
+  }
+
   var folders = Set<Text>()
   for path, _ in files {
     var folder = folder_of(path)
@@ -34,19 +46,36 @@ pub fn Project.new(take files: Map<Text, Parsed>, libraries: [Text]) -> Project 
     holders.get_or_insert(file_name(path), Set()).add(folder_of(path))
   }
 
-  Project { files, standard_modules: Parser.standard_modules(), folders, libraries, holders }
+  Project {
+    files,
+    standard_modules: Parser.standard_modules(),
+    folders,
+    links: Set.of(links),
+    libraries,
+    holders,
+  }
 }
 
 pub fn load(folder: Path, libraries: [Text]) -> Project {
-  var files = Map<Text, Parsed>()
+  var files = Map<Text, Parsed>(), links = List<Text>()
   for entry in io.walk(folder, enter: below => is_searched(folder, below)) {
     if entry.stat.kind is not :file | :link or file_name(entry.name).starts_with(".") { continue }
     if entry.name.ends_with(".py") or entry.name.ends_with(".pyw") or has_shebang(entry) {
       files[entry.name] = parse_file(entry.path)
+    } else if may_link_to_package(entry) {
+      links.push(entry.name)
     }
   }
 
-  Project.new(files, libraries)
+  Project.new(files, libraries, links)
+}
+
+// This goes by names, since a link that leaves the folder can't be followed, and a broken one may
+// work on the laptops.
+fn may_link_to_package(entry: io.WalkEntry) -> Bool {
+  entry.stat.kind == :link
+    and not file_name(entry.name).has('.')
+    and not file_details.link_target(entry.path).ends_with(".py")
 }
 
 // Leaves out hidden folders and virtual environments.
@@ -94,7 +123,9 @@ fn Project.is_in_package(self, path: Str) -> Bool {
   @files.has("{folder}/__init__.py") or @libraries.has(folder) or @is_in_package(folder)
 }
 
-pub fn Project.has_folder(self, folder: Str) -> Bool { folder.is_empty() or @folders.has(folder) }
+pub fn Project.has_folder(self, folder: Str) -> Bool {
+  folder.is_empty() or (@folders.has(folder) and not @links.has(folder))
+}
 
 fn join(folder: Str, name: Str) -> Text {
   if folder.is_empty() { name } else { "{folder}/{name}" }

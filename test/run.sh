@@ -52,3 +52,10 @@ for target in real ../outside nowhere; do
   "$PROGRAM" --table table.csv --images images.csv --lib common linking 2> out || code=$?
   test "$code" = 2
 done
+
+# A link that gives a script a shorter name doesn't hide it from an import.
+mkdir short
+printf 'import tool\n' > short/a.py
+touch short/tool.py
+ln -s tool.py short/tool
+"$PROGRAM" --table table.csv --images images.csv short > out
