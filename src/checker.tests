@@ -334,6 +334,25 @@ test "checks and libraries are followed through another file's names" {
   expect with_helper("from b import tomllib", helper) == "3.7 3.8 3.9 3.10 at a.py:1"
 }
 
+test "a star hands on just what Python would" {
+  optional = "try: import tomllib\nexcept ImportError: pass"
+  (script, helper, expected) = each(
+    ("from b import *\ntomllib.load", "{optional}", "3.7 3.8 3.9 3.10 at a.py:2"),
+    ("from b import *", "{optional}", "ok"),
+    ("from b import *", "{optional}\n__all__ = ['tomllib']", "3.7 3.8 3.9 3.10 at a.py:1"),
+    ("from b import *\naiter", "__all__ = ['f']\nf = aiter = 1", "3.7 3.8 3.9 at a.py:2"),
+    ("from b import *\n_m.isqrt", "__all__ = ['_m']\nimport math as _m", "3.7 at a.py:2"),
+    (
+      "from b import *\nm.isqrt",
+      "__all__ = []\n__all__.append('m')\nimport math as m",
+      "3.7 at a.py:2",
+    ),
+    ("import math\nif a: from b import *\nmath.isqrt", "math = 1", "3.7 at a.py:3"),
+    ("from b import isqrt", "from math import *", "3.7 at a.py:1"),
+  )
+  expect with_helper(script, helper) == expected
+}
+
 test "an imported file's main block doesn't run" {
   expect with_helper("import b", "if __name__ == '__main__': import imp") == "ok"
   expect outcome("if __name__ == '__main__': import imp") == "3.12 at 1"
