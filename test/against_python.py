@@ -242,6 +242,25 @@ def borrowing_case(rng, number):
     return Case([f"{script}.py"], middle not in call[0], False, sources)
 
 
+def star_case(rng, number):
+    """A script uses a name that its helper may or may not hand on."""
+    script, helper = (f"star{number}_{part}" for part in "ab")
+    feature, module, alias = rng.choice(list(NAMES)), rng.choice(list(MODULES)), rng.choice(["m", "_m"])
+    star = f"from {helper} import *"
+    name, binding, uses = rng.choice([
+        (alias, f"import lib as {alias}", [star, f"{alias}.{feature}()"]),
+        (module, f"try: import {module}\nexcept ImportError: pass", [star, rng.choice([module, "pass"])]),
+        (feature, "from lib import *", [f"from {helper} import {feature}"]),
+        (feature, "from lib import *", [f"import {helper}", f"{helper}.{feature}()"]),
+        ("lib", "import sys as lib", ["import lib", star, f"lib.{feature}()"]),
+    ])
+    # A name that's used has to be handed on, on the versions that have it.
+    listings = [f"__all__ = ['{name}']"] + ([] if name == "_m" else [""])
+    listing = "__all__ = []" if name == "lib" else "" if name == feature else rng.choice(listings)
+    sources = {f"{script}.py": "\n".join(uses) + "\n", f"{helper}.py": f"{binding}\n{listing}\n"}
+    return Case([f"{script}.py"], True, False, sources)
+
+
 def spellings(target, importer):
     """Yields the ways to import a module from a file, given their paths as lists of names."""
     *parents, name = target
@@ -346,7 +365,7 @@ def really_run(script, sources, minor, rng):
         execute(script, {"__name__": "__main__"})
         for function, arguments in pending:
             function(*arguments)
-    except (ImportError, AttributeError, SyntaxError, SystemExit) as error:
+    except (ImportError, AttributeError, NameError, SyntaxError, SystemExit) as error:
         return "FAIL", crash_places(error, sources), indirect
     finally:
         for name in sys.modules.keys() - imported:
@@ -399,6 +418,9 @@ def fair_messages(line, minor):
     for word, title, span in features:
         if word in words and minor not in span:
             yield f"{title} needs 3.{span.start}" if minor < span.start else f"{title} was removed in 3.{span.stop}"
+    for name, span in MODULES.items():
+        if minor not in span and (line == name or line.endswith("import *")):
+            yield f"{name} is only defined on other versions"
     for name, (_, _, reason) in UNREAD.items():
         if line == "def (" if name == "garbled" else name in words:
             yield f"couldn't be read: {reason}"
@@ -449,7 +471,7 @@ def main():
     rng = random.Random(int(os.environ.get("SEED", 1)))
     cases = [flat_case(rng, n, is_exact=n % 2 == 0, has_unread=n >= CASES) for n in range(CASES + CASES // 2)]
     cases += [package_case(rng, n, is_exact=n % 3 == 0, has_cycles=n % 3 == 1) for n in range(CASES // 3)]
-    cases += [borrowing_case(rng, n) for n in range(CASES // 10)]
+    cases += [case(rng, n) for case in [borrowing_case, star_case] for n in range(CASES // 10)]
 
     files = {path: source for case in cases for path, source in case.sources.items()}
     files |= {path: source for path, source, _ in UNREAD.values()}
