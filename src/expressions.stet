@@ -54,10 +54,15 @@ fn Checker.read_item(edit self, line: Int, owner: Value, key: Value) -> Value {
 // A name that the file hasn't bound comes from an "import *", or else is a built-in.
 fn Checker.read_variable(edit self, line: Int, name: Str) -> Value {
   if @look_up(name) is some(value) { return @defined(line, name, value, "NameError") }
-  starred = @module().starred.map(module => "{module}.{name}")
-  path = copy (starred.last_where(path => @known.knows_path(path)) else name)
+  path = @starred_path(@frame().module, name) else copy name
   _ = @need(line, :name(path), "NameError")
   values.of_library(path, @version)
+}
+
+// Finds a name that the table knows in a library that the module has imported everything from.
+fn Checker.starred_path(self, module: Size, name: Str) -> Text? {
+  paths = @modules[module].starred.map(starred => "{starred}.{name}")
+  paths.last_where(path => @known.knows_path(path))
 }
 
 fn Checker.defined(edit self, line: Int, name: Str, value: Value, error: Str) -> Value {

@@ -277,7 +277,7 @@ fn Checker.bind_local(edit self, request: Import, first: Size, last: Size) {
     }
     some("*") => @import_everything(request.line, last)
     some(member) => {
-      value = @import_member(request.line, last, member)
+      value = @import_member(request.line, last, member, "ImportError")
       if @lacks_source(last, member) {
         @miss_source(Import { ..request, path: request.path + [member] }, "ImportError")
       }
@@ -302,28 +302,48 @@ fn Checker.lacks_source(self, package: Size, name: Str) -> Bool {
 fn Checker.import_everything(edit self, line: Int, module: Size) {
   claim if is_unguarded(old @frames) { is_unguarded(@frames) }
 
-  for name in @listed_names(module) { _ = @import_member(line, module, name) }
+  listed = @listed_names(module)
+  for name in listed else [] {
+    @bind_starred(name, @import_member(line, module, name, "AttributeError"))
+  }
 
   for name, value in copy @scopes[@modules[module].scope].names {
-    if not name.starts_with("_") and value.shape != :undefined { @bind(name, value) }
+    if name.starts_with("_") or (listed is some(names) and names.has(name)) { continue }
+
+    // Code may add a name to __all__, so one that isn't listed is bound where that hides nothing.
+    is_sure = listed is none and value.shape != :undefined
+    if is_sure or @is_free(name) { @bind_starred(name, value) }
   }
 
   @add_starred(copy @modules[module].starred)
 }
 
+// A branch doesn't know which names a star binds. So in case it isn't taken, a name keeps what it
+// referred to.
+fn Checker.bind_starred(edit self, name: Str, value: Value) {
+  claim if is_unguarded(old @frames) { is_unguarded(@frames) }
+
+  earlier = @look_up(name) else value
+  @bind(name, if earlier.references().is_empty() { value } else { values.join(earlier, value) })
+}
+
+fn Checker.is_free(self, name: Str) -> Bool {
+  may_be_built_in = @known.knows_path(name) and not @known.lists(:module(name))
+  @look_up(name) is none and not @may_be_inherited(name) and not may_be_built_in
+}
+
 fn Checker.add_starred(edit self, libraries: [Text]) { @module().starred.extend(libraries) }
 
-// The names in a package's __all__, which "import *" may have to import.
-fn Checker.listed_names(self, package: Size) -> List<Text> {
-  if @modules[package].loading.location.folders.is_empty() { return [] }
-  listed = @scopes[@modules[package].scope].names.get("__all__") else return []
-  :tuple(items) = listed.shape else return []
+// The names in a module's __all__, if that's written out.
+fn Checker.listed_names(self, module: Size) -> List<Text>? {
+  listed = try @scopes[@modules[module].scope].names.get("__all__")
+  :tuple(items) = listed.shape else return none
   items.filter_map(item => if item is :constant(:text(name)) { copy name } else { none })
 }
 
 // Python imports a submodule unless the package has something else by that name. Finding the module
 // itself there proves nothing, since another script or a guarded import may have left it.
-fn Checker.import_member(edit self, line: Int, package: Size, member: Str) -> Value {
+fn Checker.import_member(edit self, line: Int, package: Size, member: Str, error: Str) -> Value {
   claim if is_unguarded(old @frames) { is_unguarded(@frames) }
 
   existing = copy @scopes[@modules[package].scope].names.get(member) else values.undefined()
@@ -333,7 +353,7 @@ fn Checker.import_member(edit self, line: Int, package: Size, member: Str) -> Va
     if is_unbound and submodule is some(module) { return values.module(module) }
   }
 
-  @read_local(line, package, member, "ImportError")
+  @read_local(line, package, member, error)
 }
 
 fn Checker.enter_module(edit self, line: Int, location: Location) -> Size {
@@ -383,12 +403,19 @@ fn Checker.enter_submodule(edit self, line: Int, parent: Size, name: Str) -> Siz
 }
 
 fn Checker.read_local(edit self, line: Int, module: Size, member: Str, error: Str) -> Value {
-  value = copy @scopes[@modules[module].scope].names.get(member) else {
+  claim if is_unguarded(old @frames) { is_unguarded(@frames) }
+
+  if copy @scopes[@modules[module].scope].names.get(member) is some(value) {
+    return @defined(line, member, value, error)
+  }
+
+  path = @starred_path(module, member) else {
     @frame().hazards.otherwise.add(error)
     return unknown()
   }
 
-  @defined(line, member, value, error)
+  _ = @need(line, :name(path), error)
+  values.of_library(path, @version)
 }
 
 fn Checker.import_missing(edit self, request: Import) {
