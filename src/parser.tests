@@ -50,6 +50,32 @@ test "each construct is found" {
   expect constructs(source) == expected
 }
 
+test "each construct is found in its less usual forms" {
+  (source, expected) = each(
+    ("with (a, b): pass", "parenthesized_with"),
+    ("with (\n a(),\n): pass", "parenthesized_with"),
+    ("f(lambda: print(a))", "print_function"),
+    ("a.print()", "print_function"),
+    ("a[b := 1, 2]", "bare_walrus_item walrus"),
+    ("f(a := b for b in c)", "bare_walrus_item walrus"),
+    ("async def f(): [await a for a in b]", "async_comprehension async_function"),
+    ("@(a)\ndef f(): pass", "relaxed_decorator"),
+    ("class A(*b): pass", "class_keyword"),
+    (`f"{ {1} =}"`, "f_string f_string_equals"),
+    ("app.exec()", "exec_name"),
+    ("rb'a'", "raw_bytes"),
+    ("# coding: utf-8\né = 1", "unicode_name"),
+    ("a: A = 1, 2", "bare_annotated_value variable_annotation"),
+    ("a += *b, 1", "extended_unpacking starred_operand"),
+    ("def f(): (a async for a in b)", "async_comprehension loose_async_generator"),
+    (
+      "async def f(): [[a async for a in b] for b in c]",
+      "async_comprehension async_function nested_async_comprehension",
+    ),
+  )
+  expect constructs(source) == expected
+}
+
 test "old syntax that looks new isn't reported" {
   source = each(
     "from __future__ import print_function\nprint(1, end='')",
@@ -62,6 +88,11 @@ test "old syntax that looks new isn't reported" {
     "@a.b(c[0])\ndef f(): pass",
     "with (a) as b, (c) as d: pass",
     "with a as (b, c): pass",
+    "with (a), (b): pass",
+    "with (a): pass",
+    "with (a).b, c: pass",
+    "print(a); exec(b)",
+    "br'a', 'rb'",
     "try: pass\nfinally:\n for a in b: continue",
     "",
   )
