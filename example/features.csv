@@ -1,6 +1,8 @@
 kind,name,introduced,removed
 syntax,print_statement,,3.0
 syntax,print_function,3.0,
+syntax,exec_name,3.0,
+syntax,unicode_name,3.0,
 syntax,function_annotation,3.0,
 syntax,keyword_only_parameter,3.0,
 syntax,nonlocal_statement,3.0,
@@ -11,6 +13,7 @@ syntax,ellipsis,3.0,
 syntax,undeclared_utf8,3.0,
 syntax,yield_from,3.3,
 syntax,generator_return,3.3,
+syntax,raw_bytes,3.3,
 syntax,async_function,3.5,
 syntax,matrix_multiply,3.5,
 syntax,extended_unpacking,3.5,
@@ -21,6 +24,8 @@ syntax,async_generator,3.6,
 syntax,async_comprehension,3.6,
 syntax,comma_after_star,3.6,
 syntax,future_annotations,3.7,
+syntax,loose_async_generator,3.7,
+syntax,bare_annotated_value,3.8,
 syntax,walrus,3.8,
 syntax,positional_only_parameter,3.8,
 syntax,f_string_equals,3.8,
@@ -28,11 +33,13 @@ syntax,starred_return,3.8,
 syntax,continue_in_finally,3.8,
 syntax,relaxed_decorator,3.9,
 syntax,starred_iterable,3.9,
+syntax,starred_operand,3.9,
 syntax,parenthesized_with,3.10,
 syntax,bare_walrus_item,3.10,
 syntax,match_statement,3.10,
 syntax,except_star,3.11,
 syntax,starred_subscript,3.11,
+syntax,nested_async_comprehension,3.11,
 syntax,type_statement,3.12,
 syntax,type_parameters,3.12,
 module,builtins,3.0,

@@ -32,9 +32,11 @@ print(".".join(map(str, sys.version_info[:3])))
 for path in sys.stdin.read().split():
     try:
         compile(open(path, "rb").read(), path, "exec", 0, 1)
-        print(path)
-    except Exception:  # Some versions raise other errors at a few of these.
-        pass
+    except SyntaxError:
+        continue
+    except ValueError:
+        pass  # This is a bug of 3.12.1's, at f'{a:{b=}}', and no part of its grammar.
+    print(path)
 """
 
 

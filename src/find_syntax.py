@@ -6,7 +6,9 @@ import re
 from stet import Construct, Use
 
 FUNCTIONS = (ast.FunctionDef, ast.AsyncFunctionDef, ast.Lambda)
+COMPREHENSIONS = (ast.ListComp, ast.SetComp, ast.DictComp, ast.GeneratorExp)
 LOOPS = (ast.For, ast.AsyncFor, ast.While)
+LITERAL = re.compile(rb"""#[^\n]*|(\w+)('{3}|"{3}|'|")(?:\\.|[^\\])*?\2""", re.DOTALL)
 CODING_LINE = re.compile(r"[ \t\f]*#.*?coding[:=][ \t]*[-\w.]+")
 
 # The nodes that are a construct by themselves.
@@ -57,20 +59,26 @@ class Finder:
         if isinstance(node, FUNCTIONS):
             yield from self.in_function(node)
         for decorator in getattr(node, "decorator_list", []):
-            if not is_dotted(decorator.func if isinstance(decorator, ast.Call) else decorator):
+            if not self.is_plain_decorator(decorator):
                 yield decorator, Construct.relaxed_decorator
+        if isinstance(node, COMPREHENSIONS) and is_asynchronous(node):
+            yield from self.in_async_comprehension(node)
+        for name in identifiers(node):
+            yield from self.in_name(node, name)
 
         match node:
             case ast.ImportFrom(names=names) if is_future(node) and any(n.name == "annotations" for n in names):
                 yield node, Construct.future_annotations
             case ast.Raise(cause=ast.expr()):
                 yield node, Construct.raise_from
-            case ast.ClassDef(keywords=[_, *_]):
+            case ast.ClassDef() if node.keywords or any(isinstance(base, ast.Starred) for base in node.bases):
                 yield node, Construct.class_keyword
             case ast.BinOp(op=ast.MatMult()) | ast.AugAssign(op=ast.MatMult()):
                 yield node, Construct.matrix_multiply
-            case ast.comprehension(is_async=1):
-                yield node.target, Construct.async_comprehension
+            case ast.AugAssign(value=value) if self.is_bare_starred(value):
+                yield node, Construct.starred_operand
+            case ast.AnnAssign(value=value) if self.is_bare_value(node, value):
+                yield node, Construct.bare_annotated_value
             case ast.Starred(ctx=ast.Store()):
                 yield node, Construct.starred_target
             case ast.Return(value=value) | ast.Yield(value=value) if self.is_bare_starred(value):
@@ -88,6 +96,8 @@ class Finder:
                 yield from self.in_call(node)
             case ast.Constant(value=int() | float() | complex()) if self.has_underscore(node):
                 yield node, Construct.numeric_underscore
+            case ast.Constant(value=bytes()) if self.has_raw_prefix(node):
+                yield node, Construct.raw_bytes
             case ast.Constant(value=value) if value is ... and not self.is_in_index(node):
                 yield node, Construct.ellipsis
             case ast.JoinedStr() if self.has_equals_field(node):
@@ -137,6 +147,29 @@ class Finder:
         if is_print and (stars or node.keywords) and "print_function" not in self.futures:
             yield node, Construct.print_function
 
+    def in_name(self, node, name):
+        """Python 2 has only ASCII names, and print and exec can only begin a statement there."""
+        if not name.isascii():
+            yield node, Construct.unicode_name
+        if name not in ("print", "exec") or name == "print" and "print_function" in self.futures:
+            return
+        statement = node
+        while not isinstance(statement, ast.stmt):
+            statement = self.parents[statement]
+        begins = isinstance(node, ast.Name) and isinstance(statement, ast.Expr) and start(statement) == start(node)
+        if not begins or name == "exec" and statement.value is node:
+            yield node, Construct.print_function if name == "print" else Construct.exec_name
+
+    def in_async_comprehension(self, node):
+        yield node, Construct.async_comprehension
+        outer = self.parents[node]
+        while outer and not (isinstance(outer, FUNCTIONS + COMPREHENSIONS) and node in own_nodes(outer)):
+            outer = self.parents.get(outer)
+        if isinstance(outer, ast.AsyncFunctionDef) or isinstance(outer, COMPREHENSIONS) and is_asynchronous(outer):
+            return
+        is_generator = isinstance(node, ast.GeneratorExp)
+        yield node, Construct.loose_async_generator if is_generator else Construct.nested_async_comprehension
+
     # The tree leaves out some of what the grammar cares about, so the rest look at the source.
 
     def text(self, first, last):
@@ -149,8 +182,20 @@ class Finder:
         """Returns the punctuation between two nodes, without spaces or comments."""
         return re.sub(rb"#.*|[\s\\]", b"", self.text(first, last))
 
+    def is_plain_decorator(self, node):
+        name = node.func if isinstance(node, ast.Call) else node
+        before = self.text((name.lineno, 0), start(name))
+        return is_dotted(name) and before.strip() == b"@" and b"(" not in self.code(start(name), end(name))
+
+    def is_bare_value(self, assignment, value):
+        is_bare_yield = isinstance(value, (ast.Yield, ast.YieldFrom)) and end(value) == end(assignment)
+        return is_bare_yield or self.is_bare_tuple(value)
+
     def is_bare_starred(self, node):
-        if not isinstance(node, ast.Tuple) or not any(isinstance(item, ast.Starred) for item in node.elts):
+        return self.is_bare_tuple(node) and any(isinstance(item, ast.Starred) for item in node.elts)
+
+    def is_bare_tuple(self, node):
+        if not isinstance(node, ast.Tuple) or not node.elts:
             return False
         # A tuple's own parentheses are the ones that aren't closed before its first comma.
         first = node.elts[0]
@@ -161,27 +206,35 @@ class Finder:
     def has_underscore(self, node):
         return re.fullmatch(rb"[\d.][\w.+-]*_[\w.+-]*", self.text(start(node), end(node)))
 
+    def has_raw_prefix(self, node):
+        return any(prefix.lower() == b"rb" for prefix, _ in LITERAL.findall(self.text(start(node), end(node))))
+
     def has_equals_field(self, node):
         """The parser turns f"{x=}" into f"x={x!r}", so this looks for the text that it added."""
         labels = [part.value for part in node.values if isinstance(part, ast.Constant)]
         written = self.text(start(node), end(node)).decode(errors="replace").replace("{{", "  ")
-        fields = tuple(re.findall(r"\{([^{}]*?=\s*)(?:[}:]|![rsa])", written))
+        fields = tuple(re.findall(r"\{((?:[^{}]|\{[^{}]*\})*?=\s*)(?:[}:]|![rsa])", written))
         return any(label.endswith(fields) for label in labels)
 
     def is_bare_item(self, node):
         parent = self.parents[node]
-        is_item = isinstance(parent, ast.Set) or node in (getattr(parent, "slice", None), getattr(parent, "elt", None))
-        if not is_item or isinstance(parent, (ast.ListComp, ast.GeneratorExp)):
-            return False
-        return not self.code(end(node), end(parent)).startswith(b")")
+        if isinstance(parent, ast.GeneratorExp):
+            # It's a call's only argument, and has no parentheses of its own.
+            call = self.parents[parent]
+            is_item = node is parent.elt and isinstance(call, ast.Call) and end(call) == end(parent)
+        elif isinstance(parent, ast.Tuple):
+            is_item = self.is_in_index(node) and self.is_bare_tuple(parent)
+        else:
+            is_item = isinstance(parent, (ast.Set, ast.SetComp)) or self.is_in_index(node)
+        return is_item and not self.code(end(node), end(parent)).startswith(b")")
 
     def has_parenthesized_items(self, node):
-        if not any(item.optional_vars for item in node.items):
-            return False  # An older Python reads these as one expression.
+        """An older Python refuses `with (a as b)`, and fails on `with (a, b)`, which it takes for a tuple."""
         first = node.items[0]
         opened = self.code(start(node), start(first.context_expr)).count(b"(")
-        following = first.optional_vars or node.items[1].context_expr
-        return opened > self.code(end(first.context_expr), start(following)).count(b")")
+        following = first.optional_vars or (node.items[1].context_expr if node.items[1:] else node.body[0])
+        between = self.code(end(first.context_expr), start(following))
+        return opened > between.partition(b",")[0].count(b")")
 
     def is_in_index(self, node):
         if isinstance(self.parents[node], ast.Tuple):
@@ -221,11 +274,28 @@ def parameters(function):
     return [arg for arg in [*args.posonlyargs, *args.args, args.vararg, *args.kwonlyargs, args.kwarg] if arg]
 
 
-def own_nodes(function):
-    """Yields the nodes in a function's body, apart from those in the functions that it defines."""
-    waiting = [function.body] if isinstance(function, ast.Lambda) else list(function.body)
+def identifiers(node):
+    """Returns the names that are written in the node itself."""
+    fields = [getattr(node, field, None) for field in ["id", "attr", "arg", "name", "asname", "module"]]
+    return [name for field in fields if isinstance(field, str) for name in field.split(".")]
+
+
+def is_asynchronous(comprehension):
+    awaits = any(isinstance(each, ast.Await) for each in own_nodes(comprehension))
+    return awaits or any(loop.is_async for loop in comprehension.generators)
+
+
+def own_nodes(owner):
+    """Yields the nodes that run in a function's or a comprehension's own scope."""
+    if isinstance(owner, COMPREHENSIONS):
+        first = owner.generators[0]  # The first iterable is worked out in the scope around it.
+        waiting = [each for each in ast.iter_child_nodes(owner) if each is not first] + first.ifs
+    else:
+        waiting = [owner.body] if isinstance(owner, ast.Lambda) else list(owner.body)
     while waiting:
         node = waiting.pop()
         yield node
-        if not isinstance(node, FUNCTIONS):
+        if isinstance(node, COMPREHENSIONS):
+            waiting.append(node.generators[0].iter)
+        elif not isinstance(node, FUNCTIONS):
             waiting.extend(ast.iter_child_nodes(node))
