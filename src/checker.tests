@@ -471,6 +471,14 @@ test "a script that turns a version away doesn't run on it" {
   expect outcome("{new_way}{code}\nnew()") == "3.7 at {lines}"
 }
 
+test "main may return a refusal after its other returns, and an apology may format its text" {
+  (code, line) = each(
+    ("def main():\n  if a: return 0\n  if not NEW: return 1\n  new()\nsys.exit(main())", 8),
+    ("if not NEW: print('.'.join(map(str, (3, 8)))); sys.exit()\nnew()", 4),
+  )
+  expect outcome(new_way + code) == "3.7 at {line}"
+}
+
 test "an exit that isn't a refusal doesn't count" {
   code = each(
     "if NEW: sys.exit(new())",
