@@ -479,6 +479,26 @@ test "main may return a refusal after its other returns, and an apology may form
   expect outcome(new_way + code) == "3.7 at {line}"
 }
 
+test "a refusal counts however it's checked, worded and ended, and whatever comes before it" {
+  earlier = each("pass", "if a: return", "if a: return 2", "if a: return f()")
+  check = each("if not NEW:", "try: math.isqrt\n  except AttributeError:")
+  apology = each("pass", "print('need ' + str(a))", "print(sys.version.split()[0], repr(a))")
+  ending = each("return 1", "return 'too old'", "sys.exit(1)", "sys.exit()", "raise A")
+  main = "def main():\n  {earlier}\n  {check} {apology}; {ending}\n  return new()\n"
+  call = each("sys.exit(main())", "status = main()\nraise SystemExit(status)")
+  expect outcome(new_way + main + call).cut_text(" at ").0 == "3.7"
+}
+
+test "a value that the version chose is no refusal unless the script exits with it" {
+  earlier = "def size():\n  if a: return 0\n"
+  code = each(
+    "  if not NEW: return 1\n  return new()\nprint(size())",
+    "  if not NEW: return 0\n  return new()\nsys.exit(size())",
+    "  if NEW:\n    if not new(): return 1\nsys.exit(size())",
+  )
+  expect outcome(new_way + earlier + code) == "ok"
+}
+
 test "an exit that isn't a refusal doesn't count" {
   code = each(
     "if NEW: sys.exit(new())",
