@@ -65,7 +65,8 @@
   third party's module or one system's, such as `fcntl`, for which the table gives no version.
 - A name that a version check or a fallback left undefined, or None, fails where it's used.
 - Giving up means raising, exiting with a message or an error status, or exiting after nothing but
-  printing. Nothing after that point is reported for the version.
+  printing. So does returning an error status that's passed to `sys.exit`. Nothing after an exit is
+  reported for the version. A plain `return`, or a method that exits, such as `parser.error`, isn't one.
 - Types aren't inferred, apart from a direct call of a library class. So `(a / b).walk()` only matches a
   `method` row, and `a | b` is a union only in an annotation or beside None, a built-in type or a
   literal dict.

@@ -80,6 +80,7 @@ type Frame {
   hazards: Hazards = Hazards {},
   errors: Set<Text> = Set(),
   returned: List<Value> = [],
+  returns_refusal: Bool = false,
   exits: List<Exit> = [],
   unfinished: Set<Size> = Set(),
   work: Int = 0,  // How many calls it has made, apart from apologies.

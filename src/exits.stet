@@ -15,15 +15,17 @@ type Exit =
 type Halt = finishing | failing(error: Text) | rethrowing
 
 // A point in a walk, to ask what has happened since.
-type Mark { exits: Size = 0, work: Int = 0 }
+type Mark { exits: Size = 0, returns: Size = 0, work: Int = 0 }
 
 // The last names of the calls that a script makes to apologize, which don't count as work.
 const apologies: List<Text> = [
   "print", "write", "flush", "format", "input", "info", "warn", "warning", "error", "critical",
-  "exit", "quit", "_exit", "python_version",
+  "exit", "quit", "_exit", "python_version", "str", "repr", "map",
 ]
 
-fn Checker.mark(self) -> Mark { Mark { exits: @frame().exits.size, work: @frame().work } }
+fn Checker.mark(self) -> Mark {
+  Mark { exits: @frame().exits.size, returns: @frame().returned.size, work: @frame().work }
+}
 
 fn Checker.end_path(edit self, exit: Exit) {
   if not @frame().is_live { return }
@@ -63,6 +65,7 @@ fn Checker.surrender(self, mark: Mark) -> Exit? {
 
 // The version chose the code since the mark, so it's at fault if that code gave up.
 fn Checker.blame_surrender(edit self, mark: Mark) {
+  @note_returned_refusal(mark)
   (line, error) = match @surrender(mark) {
     some(:failed(at, raised)) => (at, raised)
     some(:finished(at)) => (at, copy "SystemExit")
@@ -72,6 +75,15 @@ fn Checker.blame_surrender(edit self, mark: Mark) {
   @frame().is_live = true
   @throw_stop(line, error)
   @frame().is_live = false
+}
+
+// The version chose the code since the mark. If that could only return an error status, it's a
+// refusal for any caller that exits with it.
+fn Checker.note_returned_refusal(edit self, mark: Mark) {
+  edit frame = @frame()
+  statuses = frame.returned[mark.returns..]
+  if frame.is_live or statuses.is_empty() { return }
+  if statuses.all(status => status.is_error_status()) { frame.returns_refusal = true }
 }
 
 // Returns none if the function that's been walked may return.

@@ -172,6 +172,7 @@ fn Checker.run_guarded(edit self, attempt: Attempt) -> (List<Catch>, Hazards) {
 fn Checker.run_handler(edit self, body: BlockId, catches: [Catch]) -> List<Catch> {
   mark = @mark()
   @run_block(body)
+  if not catches.is_empty() { @note_returned_refusal(mark) }
   exit = @surrender(mark) else return []
   catches.map(caught => {
     error: Text = match exit {

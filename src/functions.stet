@@ -125,6 +125,7 @@ fn Checker.returned_value(self) -> Value {
   if @frame().is_live { returned.push(values.constant(:nothing)) }
   var result = returned.pop() else return unknown()
   for value in returned { result = values.join(result, value) }
+  if @frame().returns_refusal and result.shape == :one_of([]) { result.shape = :refusal }
   if @frame().has_version_check { @chosen(result) } else { result }
 }
 
@@ -159,7 +160,7 @@ fn Checker.run_call(edit self, call: Call) -> Value {
     else => @call_unseen()
   }
 
-  if not apologies.has(called) { @frame().work += 1 }
+  if not apologies.has(called) and receiver.as_text() is none { @frame().work += 1 }
   if callee.is_chosen_none() { @raise(call.line, :left_none("a function"), "TypeError") }
   if may_be_method { @need_method_arguments(call, called, callee) }
   if callee.shape is :reference(reference) { return @call(call, reference, arguments) }

@@ -10,6 +10,7 @@ pub type Shape =
   | tuple(List<Shape>)
   | truthy(Bool)  // All that's known is how an `if` would take it.
   | some_text
+  | refusal    // It may be the error status with which a function turns this version away.
   | undefined  // This version skipped the code that binds the name.
   | reference(Reference)
   | one_of(List<Reference>)  // Any of these, or anything else.
@@ -71,7 +72,7 @@ pub fn Value.references(self) -> List<Reference> {
   match @shape {
     :reference(reference) => [reference]
     :one_of(references) => references
-    :constant(_) | :tuple(_) | :truthy(_) | :some_text | :undefined => []
+    :constant(_) | :tuple(_) | :truthy(_) | :some_text | :refusal | :undefined => []
   }
 }
 
@@ -125,7 +126,7 @@ pub fn Value.decision(self) -> Bool? {
     :constant(:nothing) => false
     :tuple(items) => not items.is_empty()
     :reference(_) => true
-    :constant(:real(_)) | :one_of(_) | :some_text | :undefined => none
+    :constant(:real(_)) | :one_of(_) | :some_text | :refusal | :undefined => none
   }
 }
 
@@ -137,7 +138,7 @@ pub fn Value.as_text(self) -> Str? {
 pub fn Value.is_error_status(self) -> Bool {
   match @shape {
     :constant(:number(status)) => status != 0
-    :constant(:text(_) | :truth(true)) | :some_text => true
+    :constant(:text(_) | :truth(true)) | :some_text | :refusal => true
     else => false
   }
 }
