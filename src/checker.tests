@@ -566,6 +566,21 @@ test "a feature that's named in a string counts" {
   expect outcome(attempt("__import__('imp')", "ImportError", "__import__('')")) == "ok"
 }
 
+test "a module that's named in a string is followed, whatever other arguments the call has" {
+  call = each(
+    "__import__('pkg.old', globals(), locals())",
+    "__import__('pkg.old', globals(), locals(), ['f'], 0)",
+    "__import__('pkg.old', fromlist=['f'])",
+    "import_module('pkg.old', None)",
+    "import_module('.old', 'pkg')",
+    "import_module('.old', package='pkg')",
+    "import_module('..old', 'pkg.inner')",
+    "import_module(name='pkg.old')",
+  )
+  script = "from importlib import import_module\n{call}"
+  expect outcome_of([("a.py", script[..]), ("pkg/old.py", "import imp")]) == "3.12 at pkg/old.py:1"
+}
+
 test "a script may fill a gap in the library itself" {
   shim = "import collections\nif not hasattr(collections, 'Mapping'): collections.Mapping = dict\n"
   expect outcome(shim + "collections.Mapping") == "ok"
