@@ -561,6 +561,7 @@ test "asking whether a feature is there is a version check" {
 test "a feature that's named in a string counts" {
   expect outcome("import math\ngetattr(math, 'isqrt')") == "3.7 at 2"
   expect outcome("__import__('imp')\n__import__('math').isqrt") == "3.7 3.12 at 1 2"
+  expect outcome("__import__('math', fromlist=['floor']).isqrt") == "3.7 at 1"
   expect with_helper("import importlib\nimportlib.import_module('b')", "import imp")
     == "3.12 at b.py:1"
   expect outcome(attempt("__import__('imp')", "ImportError", "__import__('')")) == "ok"

@@ -131,6 +131,12 @@ fn Checker.returned_value(self) -> Value {
 
 type Arguments { positional: List<Value>, named: List<Value> }
 
+// Finds what was passed for a parameter, by its position if it has one, or else by its name.
+fn Arguments.get(self, call: Call, at: Int?, name: Str) -> Value? {
+  if at is some(position) and position < @positional.size { return @positional[position] }
+  @named[try call.keywords.find_where(keyword => keyword.name == name)]
+}
+
 fn Checker.run_call(edit self, call: Call) -> Value {
   var receiver = unknown(), called = "", callee = unknown(), may_be_method = false
   match copy @outline().expressions[call.callee] {
@@ -189,7 +195,7 @@ fn Checker.need_method_arguments(edit self, call: Call, name: Str, method: Value
 
 fn Checker.call(edit self, call: Call, callee: Reference, arguments: Arguments) -> Value {
   match callee {
-    :library(path) => @call_library(call, path, arguments.positional)
+    :library(path) => @call_library(call, path, arguments)
     :function(closure) => @call_function(call, closure, arguments)
     :module(_) => unknown()
   }
@@ -225,11 +231,11 @@ fn Checker.call_function(edit self, call: Call, index: Size, arguments: Argument
 // Returns none if the call leaves the parameter to its default.
 fn argument_for(parameter: Parameter, at: Int, call: Call, arguments: Arguments) -> Value? {
   if call.is_starred { return unknown() }
-  if parameter.is_positional and at < arguments.positional.size { return arguments.positional[at] }
-  arguments.named[try call.keywords.find_where(keyword => keyword.name == parameter.name)]
+  arguments.get(call, if parameter.is_positional { at } else { none }, parameter.name)
 }
 
-fn Checker.call_library(edit self, call: Call, path: Str, arguments: [Value]) -> Value {
+fn Checker.call_library(edit self, call: Call, path: Str, given: Arguments) -> Value {
+  arguments = given.positional
   for keyword in call.keywords {
     _ = @need(keyword.line, :argument(path, keyword.name), "TypeError")
   }
@@ -242,6 +248,7 @@ fn Checker.call_library(edit self, call: Call, path: Str, arguments: [Value]) ->
   // An instance has its class's attributes, as in pathlib.Path(".").walk.
   if features.is_class(path) { return Value { shape: :one_of([:library(path)]) } }
   @probe(call.line, path, arguments)
+    else @import_by_call(call, path, given)
     else values.call_library(path, arguments, @version)
     else unknown()
 }

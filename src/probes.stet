@@ -22,14 +22,33 @@ fn Checker.probe(edit self, line: Int, function: Str, arguments: [Value]) -> Val
       is_there = try @has(module)
       Value { shape: if is_there { :truthy(true) } else { :constant(:nothing) }, basis: :version }
     }
-    ("importlib.import_module", [name]) => @import_by_name(line, try name.as_text())
-    ("__import__", [name]) => {
-      path = try name.as_text()
-      _ = @import_by_name(line, path)
-      @import_by_name(line, path.cut('.').0)
-    }
     else => none
   }
+}
+
+// Returns none if the call isn't an import of a name that's written out.
+fn Checker.import_by_call(edit self, call: Call, function: Str, arguments: Arguments) -> Value? {
+  if function is not "importlib.import_module" | "__import__" { return none }
+  name = try (try arguments.get(call, 0, "name")).as_text()
+  if function == "importlib.import_module" {
+    package = arguments.get(call, 1, "package") else unknown()
+    return @import_by_name(call.line, try absolute_name(name, package.as_text()))
+  }
+
+  if arguments.get(call, 4, "level")?.shape is some(:constant(:number(level))) and level > 0 {
+    return none
+  }
+
+  module = @import_by_name(call.line, name)
+  if arguments.get(call, 3, "fromlist") is not none { return module }
+  @import_by_name(call.line, name.cut('.').0)
+}
+
+// "..b" in the package a.c is a.b.
+fn absolute_name(name: Str, package: Str?) -> Text? {
+  rest = name.strip_prefix(".") else return name
+  if rest.starts_with(".") { return absolute_name(rest, (try package).cut_last('.').0) }
+  "{try package}.{rest}"
 }
 
 // Returns none if the table doesn't say.
