@@ -9,6 +9,11 @@ FILES = {
     "elifs.py": "if a: pass\n" + "elif a: b = 1\n" * 900 + "else: import imp\n",
     "sum.py": "a = __import__('imp')" + " + a" * 2000 + "\n",
     "either.py": "a or " * 20000 + "__import__('imp')\n",
+    # What's known of a value mustn't double with each line, or grow with each.
+    "paths.py": "from pathlib import Path\np = Path()\n" + "".join(f"if a: p = p.b{n}\n" for n in range(300))
+    + "import imp\n",
+    "pairs.py": "t = 1\n" + "t = (t, t)\n" * 300 + "import imp\n",
+    "nests.py": "t = 1\n" + "t = (t, 1)\n" * 5000 + "import imp\n",
     "imports.py": "import chain.m0\n",
     "chain/__init__.py": "",
     "chain/m1000.py": "import imp\n",
@@ -26,9 +31,9 @@ with open("images.csv", "w") as file:
     file.write("image,python\n" + "".join(f"image{minor},3.{minor}\n" for minor in range(9, 13)))
 
 command = [os.environ["PROGRAM"], "--table", "table.csv", "--images", "images.csv", "scripts"]
-result = subprocess.run(command, capture_output=True, text=True)
+result = subprocess.run(command, capture_output=True, text=True, timeout=300)
 assert (result.returncode, result.stderr) == (1, ""), result.stderr
 rows = [row.split() for row in result.stdout.split("\n\n")[0].splitlines()[2:]]
-assert len(rows) == 205, len(rows)
+assert len(rows) == 208, len(rows)
 for row in rows:
     assert row[1:] == ["ok", "ok", "ok", "FAIL", "3.9"], row
