@@ -84,10 +84,18 @@ fn Checker.read_attribute(edit self, line: Int, owner: Value, member: Str) -> Va
   @borrow(member)
   var found = if owner.is_module() { values.blank() } else { unknown() }
   for reference in owner.references() {
+    if not @may_matter(reference) { continue }
     found = values.join(found, @perhaps(checker => checker.read_member(line, reference, member)))
   }
 
   found
+}
+
+// Nothing that's below an unlisted part of a module can count. Following those too would double a
+// value's references at each line such as `if a: p = p.b`.
+fn Checker.may_matter(self, reference: Reference) -> Bool {
+  :library(path) = reference else return true
+  not path.has('.') or @known.knows_path(path) or @module().submodules.has(path)
 }
 
 fn Checker.may_be_library_method(self, owner: Value, member: Str) -> Bool {

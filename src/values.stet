@@ -54,10 +54,17 @@ pub fn text(content: Str) -> Shape { :constant(:text(content)) }
 
 fn number(n: Int) -> Shape { :constant(:number(n)) }
 
+// A version check needs no more than a tuple of tuples, and deeper ones could double with each
+// line.
 pub fn tuple(items: [Value]) -> Value {
   var basis = Basis.written
   for item in items { basis = firmer(basis, item.basis) }
-  Value { shape: :tuple(items.map(item => item.shape)), basis }
+  shapes = items.map(item => if is_nested(item.shape) { unknown().shape } else { copy item.shape })
+  Value { shape: :tuple(shapes), basis }
+}
+
+fn is_nested(shape: Shape) -> Bool {
+  shape is :tuple(items) and items.any(item => item is :tuple(_))
 }
 
 pub fn firmer(a: Basis, b: Basis) -> Basis {
