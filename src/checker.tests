@@ -860,3 +860,14 @@ test "a fallback counts where it's for something other than the version" {
   )
   expect with_helper(script, helper) == "3.12 at a.py:3"
 }
+
+test "what a path binds before it leaves early is kept after a loop, and in a finally block" {
+  (code, line) = each(
+    ("m = None\nfor a in b:\n  if a: import math as m; break\nm.isqrt", 7),
+    (
+      "def f():\n  on = NEW\n  try:\n    if a: on = True; return\n  finally:\n    if on: new()\nf()",
+      2,
+    ),
+  )
+  expect outcome("{new_way}{code}\nif NEW: new()") == "3.7 at {line}"
+}
