@@ -142,7 +142,7 @@ class Writer:
         # The checker doesn't know when these run, so no try around them is a guard.
         if not (self.is_exact and self.may_be_tried):
             kinds += ["indirect", "deferred"] if depth else ["indirect"] if self.unread else []
-        return kinds + (["loop", "cleanup", "set", "abandoned", "unlucky"] if depth and not self.is_exact else [])
+        return kinds + (["loop", "cleanup", "set", "abandoned", "unlucky", "leave"] if depth and not self.is_exact else [])
 
     def statement(self, depth, kinds=None):
         rng = self.rng
@@ -192,6 +192,15 @@ class Writer:
             case "loop":
                 leave = f"if {self.condition()}: {rng.choice(['break', 'continue'])}"
                 return self.under("for _ in (1, 2):", self.block(depth - 1) + [leave] + self.block(depth - 1))
+            case "leave":
+                name, jump = self.new_name("f"), rng.choice(["break", "continue", "return"])
+                leave = [f"if coin(): m = lib; on = True; {jump}"]
+                feature = rng.choice(list(NAMES))
+                after = [rng.choice([f"if m: m.{feature}()", f"if on: lib.{feature}()"])]
+                if jump == "return" or rng.random() < 0.5:
+                    leave, after = self.under("try:", leave) + self.under("finally:", after), []
+                body = ["m = None", f"on = hasattr(lib, '{feature}')", *self.under("for _ in (1,):", leave), *after]
+                return self.under(f"def {name}():", body) + [f"{name}()"]
             case "cleanup":
                 return self.under("try:", self.block(depth - 1)) + self.under("finally:", self.block(depth - 1))
             case "set" if depth == 3:
