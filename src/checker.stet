@@ -82,6 +82,7 @@ type Frame {
   returned: List<Value> = [],
   returns_refusal: Bool = false,
   exits: List<Exit> = [],
+  watches: List<Watch> = [],
   unfinished: Set<Size> = Set(),
   work: Int = 0,  // How many calls it has made, apart from apologies.
   has_version_check: Bool = false,

@@ -29,6 +29,12 @@ fn Checker.mark(self) -> Mark {
 
 fn Checker.end_path(edit self, exit: Exit) {
   if not @frame().is_live { return }
+  for at in 0..@frame().watches.size {
+    watch = @frame().watches[at]
+    ending = @save_in(watch.scope, watch.binds)
+    @frame().watches[at].left.push((copy exit, ending))
+  }
+
   @frame().exits.push(exit)
   @frame().is_live = false
 }

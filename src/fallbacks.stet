@@ -121,6 +121,8 @@ fn Checker.record(edit self, step: Step, errors: [Text], is_certain: Bool) {
 fn Checker.run_attempt(edit self, attempt: Attempt) {
   binds = attempt.binds
   before = @save(binds)
+  has_cleanup = not @outline().blocks[attempt.cleanup].is_empty()
+  if has_cleanup { @start_watch(binds) }
   (catches, hazards) = @run_guarded(attempt)
   interrupted: List<Ending> = [before, Ending { ..@save(binds), is_live: true }]
   @run_block(attempt.otherwise)
@@ -150,7 +152,7 @@ fn Checker.run_attempt(edit self, attempt: Attempt) {
   @converge(binds, endings)
   if hazards.by_version.any(error => attempt.handler_for(error) is not none) { @settle(binds) }
   for caught in unhandled { @throw_again(caught) }
-  @run_cleanup(attempt.cleanup)
+  if has_cleanup { @run_cleanup(attempt) }
 }
 
 // Walks a try statement's body, and returns what was caught and what might have been.
@@ -214,10 +216,16 @@ fn Hazards.add_uncaught(edit self, inner: Hazards, attempt: Attempt) {
 
 // A finally block runs however the statement is left, and what it raises replaces any earlier
 // error.
-fn Checker.run_cleanup(edit self, block: BlockId) {
-  before = @save([])
+fn Checker.run_cleanup(edit self, attempt: Attempt) {
+  before = @save(attempt.binds)
+  var endings: List<Ending> = [copy before]
+  for (exit, ending) in @end_watch() {
+    if exit is not :caught(_) { endings.push(ending) }
+  }
+
+  @converge(attempt.binds, endings)
   @restore([], Ending { is_live: true, is_doomed: false, values: [] })
-  @run_block(block)
+  @run_block(attempt.cleanup)
   if not before.is_live { @frame().is_live = false }
   if before.is_doomed { @frame().is_doomed = true }
 }

@@ -12,6 +12,9 @@ type Scope {
 // Where one way through a statement ended, with the values of the names that the statement binds.
 type Ending { is_live: Bool, is_doomed: Bool, values: List<Value?> }
 
+// A loop or a finally block also carries on from paths that leave a statement early.
+type Watch { scope: Size, binds: List<Text>, left: List<(Exit, Ending)> = [] }
+
 fn Checker.scope(self) -> edit Scope { @scopes[@frames[@frames.size - 1].scope] }
 
 fn Checker.new_scope(edit self, parent: Size?, is_class: Bool = false) -> Size {
@@ -61,6 +64,16 @@ fn Checker.restore(edit self, binds: [Text], ending: Ending) {
   @frame().is_live = ending.is_live
   @frame().is_doomed = ending.is_doomed
   for at, name in binds { @set(name, ending.values[at]) }
+}
+
+fn Checker.start_watch(edit self, binds: [Text]) {
+  scope = @frame().scope
+  @frame().watches.push(Watch { scope, binds })
+}
+
+// Returns how each path has ended since the watch was started.
+fn Checker.end_watch(edit self) -> List<(Exit, Ending)> {
+  (@frame().watches.pop() else panic("a watch was started")).left
 }
 
 // Carries on from all of these at once. A name that only a finished path bound keeps its value,

@@ -115,7 +115,13 @@ fn Checker.run_loop(edit self, body: BlockId, binds: [Text]) {
   @loosen(binds)
   start = @save(binds)
   mark = @mark()
+  @start_watch(binds)
   @run_block(body)
   @forget_exits(mark, :jumped)
-  @converge(binds, [start, Ending { ..@save(binds), is_live: true }])
+  var endings: List<Ending> = [start, Ending { ..@save(binds), is_live: true }]
+  for (exit, ending) in @end_watch() {
+    if exit == :jumped { endings.push(ending) }
+  }
+
+  @converge(binds, endings)
 }
