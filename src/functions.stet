@@ -32,19 +32,23 @@ fn Checker.define(edit self, id: FunctionId) -> Value {
   @closures.push(Closure { module: @frame().module, function: id, scope, presets, nodes })
   value = if function.is_decorated { unknown() } else { values.function(@closures.size - 1) }
   @bind(function.name, value)
-  if not @has_visible_callers(function) {
-    @leave_for_later(function.line, nodes)
-  } else if @scope().is_class or (scope == @module().scope and not @module().loading.is_script) {
+  @await_callers(function, nodes)
+  if function.is_decorated { @call_unseen() }
+  value
+}
+
+// Leaves a new function's nodes where its callers will find them.
+fn Checker.await_callers(edit self, function: Function, nodes: Later) {
+  if not @has_visible_callers(function) { return @leave_for_later(function.line, nodes) }
+  is_method = @scope().is_class
+  if is_method or (@frame().scope == @module().scope and not @module().loading.is_script) {
     @module().lendable.push(Definition { name: function.name, line: function.line, nodes })
   }
 
-  if function.is_decorated { @call_unseen() }
-  if @scope().is_class and @is_private_method(function.name) {
+  if is_method {
     namesakes = @methods_named(function.name)
     @add_links(namesakes, @place(function.line), nodes)
   }
-
-  value
 }
 
 // Any other function may be called by a framework, by its name in a string or from another file,
