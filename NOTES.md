@@ -5,6 +5,18 @@
   syntax that the version surely lacks? It's taken to be a proper guard, so the cell is ok there.
 - Does it allow `except ImportError` around an import of a module that a local package has no source
   for? That's ok too, though the module may be a compiled one that nobody has read.
+- Is a false FAIL bearable in a cycle of imports that has a fault? A guarded import of one of its files
+  can be ok alone, and FAIL when another script has entered the cycle first. The alternative is to walk
+  the cycle again for each script, which would be slow in a large folder.
+- Should a fallback count for a module that has a version and is also only on some systems? With a row
+  for winreg, the handler in `try: import winreg` is never checked on Python 3, though a Mac runs it.
+  If it counted, the usual fallback to `_winreg` would be a false FAIL.
+- Should `other.iteritems()` fail in a file whose own class defines iteritems? It does, since `other`
+  may be a dict. Letting it pass would also pass `self.path.unlink(missing_ok=True)` beside any `unlink`.
+- Is a script ok if it says that Python is too old and then just returns, or calls `parser.error`? It
+  is, as neither is taken for giving up.
+- How far does a patch such as `collections.Mapping = ...` reach? It covers the rest of its own file,
+  under whatever condition it's made, and no other file. So a patch in a helper gives a false FAIL.
 
 ## Rules that must always hold
 1. Version 3.10 always sorts after 3.9.
@@ -66,7 +78,7 @@
 - A name that a version check or a fallback left undefined, or None, fails where it's used.
 - Giving up means raising, exiting with a message or an error status, or exiting after nothing but
   printing. So does returning an error status that's passed to `sys.exit`. Nothing after an exit is
-  reported for the version. A plain `return`, or a method that exits, such as `parser.error`, isn't one.
+  reported for the version.
 - Types aren't inferred, apart from a direct call of a library class. So `(a / b).walk()` only matches a
   `method` row, and `a | b` is a union only in an annotation or beside None, a built-in type or a
   literal dict.
@@ -77,5 +89,13 @@
   `future.utils.iteritems` after `import future.utils`. That holds through variables, `import_module`
   and a fallback of None, but not if the receiver may also be something else. What `from X import Y`
   takes from a library may be anything, so `Y.iteritems` matches.
+- Some ways for a value to travel aren't followed, so a script can be wrongly ok: an alias of a library
+  that's kept in a list or an attribute, bound later in a loop, or bound by `global` in a function that's
+  walked later; a flag that another file assigns; a keyword that's passed by `**` or `functools.partial`.
+- A `with` other than `suppress` is taken to catch nothing, so the code after one that always raises
+  isn't checked. An imported file's `__name__` is taken to equal no name that it's compared with.
+- `hasattr` with a `method` row goes by the version alone, whatever it's asked of.
+- A few rare forms of syntax aren't recognized, such as `await` in an f-string before 3.7, and Python 2's
+  limits on `exec` and `del` beside a nested function.
 - Code in strings, and names that are built at run time, aren't seen. A version check that's spelled in
   a way that can't be worked out guards nothing, and an exit under it isn't taken for a refusal.

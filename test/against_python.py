@@ -10,6 +10,8 @@ that runs one may be "ok".
 
 Others come in pairs that share packages and a --lib folder, which Python's own importer searches.
 
+Others call what a helper guards, or use the names that a star hands on.
+
 The report has to name the line at which each run crashed, and every line that it names has to hold
 what it's blamed for.
 """
