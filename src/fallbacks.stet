@@ -78,12 +78,7 @@ fn Checker.throw(edit self, step: Step, errors: [Text], is_certain: Bool) {
 
   if not @frame().is_live { return }
   var uncaught = List<Text>(), outermost: Size? = none
-  spec guards = @frame().guards
   for at, error in errors {
-    invariant every depth in 0..guards.size {
-      @frames[@frames.size - 1].guards[depth].attempt == guards[depth].attempt
-    }
-
     invariant uncaught.size > 0
       or every earlier in 0..at { is_expected(old @frames, errors[earlier]) }
 

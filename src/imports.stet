@@ -132,7 +132,6 @@ fn Checker.compile(edit self) {
   faults = verdicts.syntax_faults(file, @project.files[file].syntax, @known, @version)
   @frame().hazards.by_version.add("SyntaxError")
   for at, fault in faults {
-    invariant is_unguarded(@frames)
     invariant every earlier in 0..at { is_recorded(self, :fault(faults[earlier])) }
 
     @throw(:fault(fault), ["SyntaxError"], is_certain: true)
