@@ -1,18 +1,9 @@
 # Notes
 
 ## Open questions about the spec
-- Does rule 6 allow `try: import x` with `except SyntaxError`, where x.py can't be parsed but stops at
-  syntax that the version surely lacks? It's taken to be a proper guard, so the cell is ok there.
-- Does it allow `except ImportError` around an import of a module that a local package has no source
-  for? That's ok too, though the module may be a compiled one that nobody has read.
-- Is a false FAIL bearable in a cycle of imports that has a fault? A guarded import of one of its files
-  can be ok alone, and FAIL when another script has entered the cycle first. The alternative is to walk
-  the cycle again for each script, which would be slow in a large folder.
 - Should a fallback count for a module that has a version and is also only on some systems? With a row
   for winreg, the handler in `try: import winreg` is never checked on Python 3, though a Mac runs it.
   If it counted, the usual fallback to `_winreg` would be a false FAIL.
-- Should `other.iteritems()` fail in a file whose own class defines iteritems? It does, since `other`
-  may be a dict. Letting it pass would also pass `self.path.unlink(missing_ok=True)` beside any `unlink`.
 - Is a script ok if it says that Python is too old and then just returns, or calls `parser.error`? It
   is, as neither is taken for giving up.
 - How far does a patch such as `collections.Mapping = ...` reach? It covers the rest of its own file,
@@ -24,7 +15,9 @@
 3. A properly guarded library call doesn't count against a script, and an unguarded one does.
 4. A script never supports a version that one of its unconditional imports rules out.
 5. Every failure in the grid comes with the lines responsible.
-6. A script isn't called fine if it, or a file that it imports, couldn't be read.
+6. A script isn't called fine if it, or a file that it imports, couldn't be read. Two guards lift that:
+   `except SyntaxError` around a file that stops at syntax which the version surely lacks, and
+   `except ImportError` around a submodule with no source.
 7. Checking a script never runs it.
 8. A script is never ok on a version where it may run an unknown import, as README.md defines it.
 9. A name that's listed as not being in the folder really isn't there.
@@ -51,6 +44,7 @@
 - A .pyw or extensionless file makes its folder a match for an unknown import, but isn't one itself.
 - A cycle of imports is walked once, from the first of its files that any script imports. If it has a
   fault, a `try` may not count as a guard inside its other files, or around an import of one of them.
+  So a script that's ok alone can get a false FAIL when another script has entered the cycle first.
   The lines that are listed are those of that order, and another order may crash at others first.
   A package's own modules may import from it without making a cycle.
 - An unknown import may not be found, so an `except ImportError` around it counts on every version.
@@ -84,7 +78,8 @@
   literal dict.
 - An `argument` row for a method, such as `pathlib.Path.unlink(missing_ok)`, matches on whatever a `method`
   row would, unless the value is a call of another class with its own row. Both give way to a method that
-  the file defines only on `self`, `cls`, a class of the project's or a call of one.
+  the file defines only on `self`, `cls`, a class of the project's or a call of one. So `other.iteritems()`
+  fails, even in a file that defines iteritems.
 - A `method` row doesn't match a name that's read from an imported module, such as `six.iteritems`, or
   `future.utils.iteritems` after `import future.utils`. That holds through variables, `import_module`
   and a fallback of None, but not if the receiver may also be something else. What `from X import Y`
