@@ -444,3 +444,104 @@ test "a module's function isn't taken for a removed method" with scenarios {
     expect run_command("{inputs} s") == CommandResult { exit_code: 1, stdout: expected }
   })
 }
+
+const district_table = """
+  kind,name,introduced,removed
+  module,winreg,3.0,
+  module,_winreg,,3.0
+  module,tkinter,3.0,
+  module,Tkinter,,3.0
+  module,Queue,,3.0
+  module,queue,3.0,
+  module,zoneinfo,3.9,
+  module,tomllib,3.11,
+  name,collections.Mapping,,3.10
+  argument,subprocess.run(capture_output),3.7,
+  """
+
+// This starts with no scripts, and the images old, mid and new.
+fn with_district(scene: fn()) {
+  files = [
+    ("table.csv", district_table),
+    ("images.csv", "image,python\nnew,3.11\nold,3.6\nmid,3.9\n"),
+  ]
+  scenarios.run(main, autostart: false, files: files.map(x => (x.0, x.1.bytes)), scene)
+}
+
+test "the handler for a module that only some systems have is checked" with scenarios {
+  with_district(() => {
+    a = """
+      import subprocess
+      try:
+          import winreg
+      except ImportError:
+          subprocess.run(["true"], capture_output=True)
+      """
+    write_file("s/a.py", a)
+    b = """
+      try:
+          import winreg
+      except ImportError:
+          try:
+              import _winreg as winreg
+          except ImportError:
+              import tomllib
+      """
+    write_file("s/b.py", b)
+    expected = """
+      Script  old   mid   new   Oldest
+              3.6   3.9   3.11
+      a.py    FAIL  ok    ok    3.9
+      b.py    FAIL  FAIL  ok    3.11
+
+      a.py
+        a.py:5: subprocess.run(capture_output=...) needs 3.7
+            | subprocess.run(["true"], capture_output=True)
+            fails on old
+
+      b.py
+        b.py:7: the module tomllib needs 3.11
+            | import tomllib
+            fails on old, mid
+
+      """
+    expect run_command("{inputs} s") == CommandResult { exit_code: 1, stdout: expected }
+  })
+}
+
+test "a handler may import a module by its other name, or turn a system away" with scenarios {
+  with_district(() => {
+    a = """
+      try:
+          import winreg
+      except ImportError:
+          import _winreg as winreg
+      """
+    write_file("s/a.py", a)
+    b = """
+      try:
+          import queue, tkinter
+      except ImportError:
+          import Queue as queue
+          import Tkinter as tkinter
+      """
+    write_file("s/b.py", b)
+    c = """
+      import sys
+      try:
+          import winreg
+      except ImportError:
+          sys.exit("Windows only")
+      """
+    write_file("s/c.py", c)
+    expected = """
+      Script  old  mid  new   Oldest
+              3.6  3.9  3.11
+      a.py    ok   ok   ok    3.6
+      b.py    ok   ok   ok    3.6
+      c.py    ok   ok   ok    3.6
+
+      """
+    expect run_command("{inputs} s") == CommandResult { exit_code: 0, stdout: expected }
+  })
+}
