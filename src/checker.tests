@@ -871,3 +871,61 @@ test "what a path binds before it leaves early is kept after a loop, and in a fi
   )
   expect outcome("{new_way}{code}\nif NEW: new()") == "3.7 at {line}"
 }
+
+test "a fallback for one system's module counts, whatever versions the table gives the module" {
+  module = each("msvcrt", "winreg", "_winreg", "tkinter", "crypt", "asyncio.windows_events")
+  (body, helper) = each(
+    ("import {module}", ""),
+    ("import math, {module}, tomllib", ""),
+    ("from {module} import f", ""),
+    ("m = __import__('{module}')", ""),
+    ("import b", "import {module}"),
+    ("import b; b.load()", "def load(): import {module}"),
+    ("import b", "try: import {module}\nexcept KeyError: pass"),
+    ("import b", "try: import {module}\nexcept ImportError: print(a); raise"),
+  )
+  errors = each("ImportError", "ModuleNotFoundError", "Exception")
+  expect with_helper(attempt(body, errors, "import imp"), helper).contains("3.12 at a.py:3")
+}
+
+test "so does any other code for a system that lacks the module" {
+  code = each(
+    attempt("import winreg; found = True", "ImportError", "found = False") + "if not found:",
+    attempt("import winreg", "ImportError", "winreg = None") + "if winreg is None:",
+    attempt("from asyncio import windows_events as w", "ImportError", "w = None") + "if not w:",
+    "import importlib.util\n\n\nif not importlib.util.find_spec('winreg'):",
+    "try:\n  try: import winreg\n  except ImportError: import _winreg\nexcept ImportError:",
+  )
+  expect outcome("{code} import imp") == "3.12 at 4"
+}
+
+test "a handler that imports the module by its other name only runs where that's its name" {
+  (body, handler) = each(
+    ("import winreg", "import _winreg as winreg"),
+    ("from winreg import *", "from _winreg import *"),
+    ("import tkinter.ttk", "import imp, Tkinter"),
+    ("import winreg", "winreg = __import__('_winreg')"),
+    ("import winreg", "\n  if a: import _winreg"),
+    ("import b", "import _winreg"),
+  )
+  expect with_helper(attempt(body, "ImportError", handler), "import winreg") == "ok"
+}
+
+test "no other handler is let off by the other name" {
+  (body, handler) = each(
+    ("import winreg", "import imp\n  try: import _winreg\n  except ImportError: pass"),
+    ("import winreg", "import imp\n  with suppress(ImportError): import _winreg"),
+    ("import winreg", "import imp\n  def f(): import _winreg\n  if 0 > sys.hexversion: f()"),
+    ("import winreg, tkinter", "import imp\n  if 0 > sys.hexversion: import _winreg"),
+    ("import winreg", "import imp\n  import winreg"),
+  )
+  expect outcome(attempt(body, "ImportError", "\n  {handler}")) == "3.12 at 4"
+}
+
+test "a fallback for one system's module still guards what the version lacks" {
+  body = each("import nis", "import tkinter, nis", "import nis, tkinter")
+  flagged = "found = False\n" + attempt("{body}; found = True", "ImportError", "pass")
+  expect outcome(flagged + "if found: nis.cat") == "ok"
+  expect outcome("from importlib.util import find_spec\nif find_spec('nis'): import nis") == "ok"
+  expect outcome(attempt(body, "ImportError", "sys.exit(1)")) == "3.11 3.12 at 2"
+}

@@ -13,6 +13,13 @@ const table_csv = """
   module,tomllib,3.11,
   module,importlib.metadata,3.8,
   module,docker,,
+  module,winreg,3.0,
+  module,_winreg,,3.0
+  module,tkinter,3.0,
+  module,Tkinter,,3.0
+  module,crypt,,3.13
+  module,nis,,3.11
+  module,asyncio,3.4,
   name,yaml.full_load,3.7,
   name,math.isqrt,3.8,
   name,time.clock,,3.8

@@ -37,8 +37,8 @@ UNREAD = {
     "elsewhere": ("other/elsewhere.py", "", "elsewhere may be local; try --lib other"),
     "deep": ("a/b/deep/c/d.py", "", "deep may be local; try --lib a/b"),
 }
-# No version decides whether a laptop has these, and the made-up one hasn't.
-ABSENT = ["msvcrt", "fcntl", "docker", "yaml"]
+# A laptop may lack these on any version, whatever the table says, and the made-up one does.
+ABSENT = ["msvcrt", "fcntl", "docker", "yaml", "winreg", "_winreg", "tkinter", "crypt"]
 TABLE = """kind,name,introduced,removed
 syntax,walrus,3.8,
 module,since9,3.9,
@@ -46,6 +46,10 @@ module,since10,3.10,
 module,until11,,3.11
 module,lib,3.0,
 module,docker,,
+module,winreg,3.0,
+module,_winreg,,3.0
+module,tkinter,3.0,
+module,crypt,,3.13
 name,yaml.load,3.7,
 name,lib.since8,3.8,
 name,lib.since11,3.11,
@@ -162,7 +166,8 @@ class Writer:
                 return self.under(f"def {name}():", body) + ["try:", f"    {name}()", f"except {error}: pass"]
             case "unlucky":
                 mishaps = [(f"import {name}", "ImportError") for name in ABSENT]
-                mishaps += [("from empty import setting", "ImportError"), ("import windows", "ImportError")]
+                mishaps += [(f"import {name}", "ImportError") for name in ["windows", "registry"]]
+                mishaps += [("from empty import setting", "ImportError")]
                 mishap, error = rng.choice(mishaps + [("import empty; empty.setting", "AttributeError")])
                 use = next(use for use, raised in iter(self.use, None) if raised == error)
                 return self.under("try:", [use, mishap]) + self.under(f"except {error}:", self.block(depth - 1))
@@ -425,6 +430,7 @@ def fair_messages(line, minor):
     words = re.findall(r"\w+|:=", line)
     features = [(":=", "the := operator", range(8, 99))]
     features += [(name, f"the module {name}", span) for name, span in MODULES.items()]
+    features += [("_winreg", "the module _winreg", range(0))]
     features += [(name, f"lib.{name}", span) for name, span in NAMES.items()]
     for word, title, span in features:
         if word in words and minor not in span:
@@ -487,6 +493,7 @@ def main():
     files = {path: source for case in cases for path, source in case.sources.items()}
     files |= {path: source for path, source, _ in UNREAD.values()}
     files |= {"empty.py": "", "windows.py": "import msvcrt\n"}
+    files |= {"registry.py": "try: import winreg\nexcept ImportError: import _winreg\n"}
     inputs = {"table.csv": TABLE, "images.csv": "image,python\n" + "".join(f"i{m},3.{m}\n" for m in MINORS)}
     for path, text in (inputs | {f"scripts/{path}": source for path, source in files.items()}).items():
         os.makedirs(os.path.dirname(path) or ".", exist_ok=True)
