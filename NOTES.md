@@ -1,9 +1,9 @@
 # Notes
 
 ## Open questions about the spec
-- Should a fallback count for a module that has a version and is also only on some systems? With a row
-  for winreg, the handler in `try: import winreg` is never checked on Python 3, though a Mac runs it.
-  If it counted, the usual fallback to `_winreg` would be a false FAIL.
+- Should a handler be let off if it imports the module's other name under an `if`? It is, since that's
+  outside any `try` of its own. So in `except ImportError:` with `if windows: import _winreg`, an `else`
+  for the Mac isn't checked on Python 3.
 - Is a script ok if it says that Python is too old and then just returns, or calls `parser.error`? It
   is, as neither is taken for giving up.
 - How far does a patch such as `collections.Mapping = ...` reach? It covers the rest of its own file,
@@ -21,6 +21,7 @@
 7. Checking a script never runs it.
 8. A script is never ok on a version where it may run an unknown import, as README.md defines it.
 9. A name that's listed as not being in the folder really isn't there.
+10. A fallback that some laptop may run is checked on that laptop's version.
 
 ## Other rules
 - A helper's function counts against a script that imports the helper, even one that never calls it.
@@ -68,7 +69,12 @@
 - A handler for the error that a listed feature would raise is taken to run only where the feature is
   missing, and one around a helper's import only where the helper fails. Either counts on every version
   if the code also raises that error itself, reads a name that a helper doesn't define, or imports a
-  third party's module or one system's, such as `fcntl`, for which the table gives no version.
+  third party's module for which the table gives no version.
+- The handler for a standard module that only some systems have, as listed in src/systems.stet, counts
+  whatever versions the table gives the module, and so do both sides of a `find_spec` of it. The exception
+  is a handler that imports the same module by its other name (`winreg` and `_winreg`, `tkinter` and
+  `Tkinter`), outside any `try` of its own. That one is taken to run only where the table says that the
+  first name is missing, and a handler further out counts in its stead.
 - A name that a version check or a fallback left undefined, or None, fails where it's used.
 - Giving up means raising, exiting with a message or an error status, or exiting after nothing but
   printing. So does returning an error status that's passed to `sys.exit`. Nothing after an exit is

@@ -12,6 +12,7 @@ part imports
 part probes
 part scopes
 part statements
+part systems
 part growth
 part chains
 part accounts
@@ -61,6 +62,7 @@ type Summary {
   errors: Set<Text> = Set(),  // What its faults raise, apart from those behind another.
   is_doomed: Bool = false,    // One of them is sure to be hit.
   hazards: Hazards = Hazards {},
+  missed: Set<Text> = Set(),  // The modules that it needs, and only some systems have.
   result: Value = unknown(),
   halt: Halt? = none,
   unfinished: Set<Size> = Set(),  // The modules that it imported while they were being walked.
@@ -78,6 +80,7 @@ type Frame {
   may_return: Bool = false,  // Some path has returned without hitting one.
   guards: List<Guard> = [],
   hazards: Hazards = Hazards {},
+  missed: Set<Text> = Set(),
   errors: Set<Text> = Set(),
   returned: List<Value> = [],
   returns_refusal: Bool = false,
@@ -170,6 +173,7 @@ fn Checker.finish_frame(edit self) -> Summary {
     errors: frame.errors,
     is_doomed: not frame.may_return and (frame.is_doomed or not frame.is_live),
     hazards: frame.hazards,
+    missed: frame.missed,
     unfinished: frame.unfinished,
     has_version_check: frame.has_version_check,
     calls_unseen: frame.calls_unseen,
@@ -197,6 +201,7 @@ fn Checker.enter(edit self, line: Int, summary: Summary) {
   @frame().hazards.by_version.add_all(summary.hazards.by_version)
   @frame().hazards.otherwise.add_all(summary.hazards.otherwise)
   @frame().unfinished.add_all(summary.unfinished)
+  for module in summary.missed { @miss_on_some_systems(module) }
   place = @place(line)
   from = @frame().body.later
   to = summary.body.later

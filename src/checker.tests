@@ -885,7 +885,11 @@ test "a fallback for one system's module counts, whatever versions the table giv
     ("import b", "try: import {module}\nexcept ImportError: print(a); raise"),
   )
   errors = each("ImportError", "ModuleNotFoundError", "Exception")
-  expect with_helper(attempt(body, errors, "import imp"), helper).contains("3.12 at a.py:3")
+  found = with_helper(attempt(body, errors, "import imp"), helper)
+
+  // No version here has _winreg, so its import counts as well wherever a try can't guard a call.
+  is_unguarded = module == "_winreg" and body.has('(')
+  expect if is_unguarded { found.contains("a.py:3") } else { found == "3.12 at a.py:3" }
 }
 
 test "so does any other code for a system that lacks the module" {

@@ -7,13 +7,16 @@ const version_errors: List<Text> = [
 ]
 
 // A try statement whose body is being walked.
-type Guard { attempt: Attempt, scope: Size, catches: List<Catch> = [] }
+type Guard { attempt: Attempt, scope: Size, catches: List<Catch> = [], misses: List<Miss> = [] }
 
 // A fault, or an import or a call that may lead to some.
 type Step = fault(Fault) | link(Link)
 
 // What a handler caught, and the state that the handler starts from.
 type Catch { handler: Size, step: Step, error: Text, start: Ending }
+
+// The same for a module that only some systems have.
+type Miss { handler: Size, start: Ending }
 
 // The errors that some code could raise.
 type Hazards {
@@ -118,7 +121,7 @@ fn Checker.run_attempt(edit self, attempt: Attempt) {
   before = @save(binds)
   has_cleanup = not @outline().blocks[attempt.cleanup].is_empty()
   if has_cleanup { @start_watch(binds) }
-  (catches, hazards) = @run_guarded(attempt)
+  (guard, hazards) = @run_guarded(attempt)
   interrupted: List<Ending> = [before, Ending { ..@save(binds), is_live: true }]
   @run_block(attempt.otherwise)
 
@@ -127,9 +130,10 @@ fn Checker.run_attempt(edit self, attempt: Attempt) {
     // The prover can find this, but only by a long search.
     invariant carries_on(old self, self)
 
-    own = catches.filter(caught => caught.handler == at)
+    own = guard.catches.filter(caught => caught.handler == at)
     if is_only_a_fallback(attempt, at, hazards) {
-      @converge(binds, own.map(caught => caught.start))
+      misses = guard.misses.filter(miss => miss.handler == at)
+      @converge(binds, own.map(caught => caught.start) + misses.map(miss => miss.start))
     } else {
       @converge(binds, interrupted)
       @loosen(binds)
@@ -151,17 +155,17 @@ fn Checker.run_attempt(edit self, attempt: Attempt) {
 }
 
 // Walks a try statement's body, and returns what was caught and what might have been.
-fn Checker.run_guarded(edit self, attempt: Attempt) -> (List<Catch>, Hazards) {
+fn Checker.run_guarded(edit self, attempt: Attempt) -> (Guard, Hazards) {
   outer = replace(edit @frame().hazards, Hazards {})
   guard = Guard { attempt, scope: @frame().scope }
   mark = @mark()
   @frame().guards.push(guard)
   @run_block(attempt.body)
-  catches = (@frame().guards.pop() else panic("the guard was pushed above")).catches
+  finished = @frame().guards.pop() else panic("the guard was pushed above")
   @forget_exits(mark, :caught(@frame().guards.size))
   hazards = replace(edit @frame().hazards, outer)
   @frame().hazards.add_uncaught(hazards, attempt)
-  (catches, hazards)
+  (finished, hazards)
 }
 
 // A handler that gives up is no fallback. This then returns what it caught, to be thrown again from
@@ -190,7 +194,7 @@ fn Checker.throw_again(edit self, caught: Catch) {
   @restore([], after)
 }
 
-// A fallback runs only on the versions that need it. Any other handler may run on all of them.
+// A fallback runs only on the versions and systems that need it. Any other handler may run on all.
 fn is_only_a_fallback(attempt: Attempt, at: Size, hazards: Hazards) -> Bool {
   handler = attempt.handlers[at]
   is_narrow = if handler.is_broad() {

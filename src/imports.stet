@@ -7,13 +7,6 @@ const preloaded: List<Text> = [
   "time",
 ]
 
-// These are standard, but only on some operating systems or builds.
-const platform_modules: List<Text> = [
-  "_winapi", "_winreg", "crypt", "curses", "fcntl", "grp", "msilib", "msvcrt", "nis", "nt",
-  "ossaudiodev", "posix", "pty", "pwd", "readline", "resource", "spwd", "syslog", "termios",
-  "tkinter", "tty", "winreg", "winsound",
-]
-
 // A file's imports depend on the folder of the script that's running, and its code may depend on
 // whether it's that script.
 type Loading { location: Location, script_folder: Text, is_script: Bool = false }
@@ -451,6 +444,8 @@ fn Checker.import_library(edit self, request: Import) {
   if not is_known_library(@project, @known, name) { @import_unfound(request.line, name) }
   if @may_be_absent(name) { @frame().hazards.otherwise.add("ModuleNotFoundError") }
   is_there = @need_module(request.line, request.path)
+  whole_path = request.member.map(member => "{path}.{member}") else path
+  if is_there and system_module(whole_path) is some(module) { @miss_on_some_systems(module) }
   match request.member {
     none => if request.alias is some(alias) {
       @bind(alias, library(path).as_module())
@@ -473,7 +468,7 @@ fn Checker.import_library(edit self, request: Import) {
 // Says whether a laptop may lack a top-level module for some reason other than its version.
 fn Checker.may_be_absent(self, name: Str) -> Bool {
   not @known.dates(:module(name))
-    and (not @project.standard_modules.has(name) or platform_modules.has(name))
+    and (not @project.standard_modules.has(name) or system_modules.has(name))
 }
 
 // A script may add any folder to sys.path, so a name is only taken for a third party's if the

@@ -172,7 +172,7 @@ class Outliner:
     def within(self, node):
         entered = [self.assign([i.optional_vars] if i.optional_vars else [], self.expr(i.context_expr)) for i in node.items]
         for item in node.items:
-            if isinstance(item.context_expr, ast.Call) and last_name(item.context_expr.func) == "suppress":
+            if is_call_of(item.context_expr, "suppress"):
                 handler = ast.ExceptHandler(ast.Tuple(item.context_expr.args), None, [])
                 return [*entered, self.attempt(node.body, [handler], [], [])]
         return entered + self.statements(node.body)
@@ -191,7 +191,8 @@ class Outliner:
         mark = len(self.bound)
         body = self.add_block([naming, *self.statements(node.body)])
         self.caught = None if outer in [node.name, *self.bound[mark:]] else outer
-        return Handler([last_name(each) if each else "BaseException" for each in errors], body)
+        imports = {name.partition(".")[0] for name in unguarded_imports(node)}
+        return Handler([last_name(each) if each else "BaseException" for each in errors], body, imports)
 
     def case(self, node):
         patterns = [each for each in ast.walk(node.pattern) if isinstance(each, ast.pattern)]
@@ -359,6 +360,24 @@ def last_name(node):
 
 def is_call_of(node, name):
     return isinstance(node, ast.Call) and last_name(node.func) == name
+
+
+def unguarded_imports(node):
+    """Yields the modules that a node's code imports, outside any try or function in it."""
+    match node:
+        case ast.Try() | ast.TryStar() | ast.FunctionDef() | ast.AsyncFunctionDef() | ast.Lambda():
+            return
+        case ast.With() if any(is_call_of(item.context_expr, "suppress") for item in node.items):
+            return
+        case ast.Import():
+            yield from (each.name for each in node.names)
+        case ast.ImportFrom(level=0):
+            yield node.module
+        case ast.Call(args=[ast.Constant(value=str(name)), *_]) if name.isascii():
+            if last_name(node.func) in ("import_module", "__import__"):
+                yield name
+    for child in ast.iter_child_nodes(node):
+        yield from unguarded_imports(child)
 
 
 def is_count(node):

@@ -100,8 +100,11 @@ pub data Attempt {
   binds: List<Text>,
 }
 
-// A bare "except:" has the error BaseException.
-pub data Handler { errors: List<Text>, body: BlockId }
+pub data Handler {
+  errors: List<Text>,  // A bare "except:" has the error BaseException.
+  body: BlockId,
+  imports: Set<Text>,  // The top-level modules that it imports, outside any try of its own.
+}
 
 pub fn Handler.is_broad(self) -> Bool { @errors.has("Exception") or @errors.has("BaseException") }
 

@@ -18,8 +18,9 @@ fn Checker.probe(edit self, line: Int, function: Str, arguments: [Value]) -> Val
       @chosen(if is_there { @read_attribute(line, owner, member) } else { fallback })
     }
     ("importlib.util.find_spec", [name]) => {
-      module = Feature.module(try name.as_text())
-      is_there = try @has(module)
+      module = try name.as_text()
+      is_there = try @has(:module(module))
+      if is_there and system_module(module) is not none { return none }
       Value { shape: if is_there { :truthy(true) } else { :constant(:nothing) }, basis: :version }
     }
     else => none

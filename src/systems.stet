@@ -1,0 +1,47 @@
+// Modules that a laptop may lack even though its version of Python has them.
+part of checker
+
+// These are standard, but only on some operating systems or builds.
+const system_modules: List<Text> = [
+  "Tkinter", "_curses", "_msi", "_overlapped", "_posixsubprocess", "_scproxy",
+  "_winapi", "_winreg", "asyncio.unix_events", "asyncio.windows_events", "asyncio.windows_utils",
+  "crypt", "curses", "dbm.gnu", "dbm.ndbm", "fcntl", "grp", "msilib", "msvcrt", "nis", "nt",
+  "ossaudiodev", "posix", "pty", "pwd", "readline", "resource", "spwd", "syslog", "termios",
+  "tkinter", "tty", "winreg", "winsound",
+]
+
+table other_name(module: Str) -> Str? {
+  "winreg"  => "_winreg"
+  "_winreg" => "winreg"
+  "tkinter" => "Tkinter"
+  "Tkinter" => "tkinter"
+  else      => none
+}
+
+// Finds the one that a dotted name is, or is in.
+fn system_module(path: Str) -> Text? {
+  system_modules.first_where(module => {
+    path.strip_prefix(module) is some(rest) and (rest.is_empty() or rest.starts_with("."))
+  })
+}
+
+// Starts a path to the handler that a system without the module would run. That's no fault of the
+// version's, so nothing goes into the graph.
+fn Checker.miss_on_some_systems(edit self, module: Str) {
+  claim if is_unguarded(old @frames) { is_unguarded(@frames) }
+
+  for depth in reverse 0..@frame().guards.size {
+    guard = @frame().guards[depth]
+    at = guard.attempt.handler_for("ModuleNotFoundError") else continue
+    handler = guard.attempt.handlers[at]
+
+    // That handler is for other versions. Such a system would fail in it in just the same way.
+    if other_name(module) is some(name) and handler.imports.has(name) { continue }
+    is_passed_on = @last_statement(handler.body) is some(:rethrow)
+    miss = Miss { handler: at, start: @save_in(guard.scope, guard.attempt.binds) }
+    @frame().guards[depth].misses.push(miss)
+    if not is_passed_on { return }
+  }
+
+  @frame().missed.add(module)
+}
