@@ -545,3 +545,53 @@ test "a handler may import a module by its other name, or turn a system away" wi
     expect run_command("{inputs} s") == CommandResult { exit_code: 0, stdout: expected }
   })
 }
+
+test "a script may turn a version away through argparse" with scenarios {
+  with_district(() => {
+    a = """
+      import argparse, sys
+      parser = argparse.ArgumentParser()
+      if sys.version_info < (3, 9):
+          parser.error("needs Python 3.9")
+      """
+    write_file("s/a.py", a)
+    b = """
+      import argparse, sys
+      parser = argparse.ArgumentParser()
+      try:
+          import tomllib
+      except ImportError:
+          parser.exit(1, "needs Python 3.11")
+      """
+    write_file("s/b.py", b)
+    c = """
+      import argparse, logging, sys
+      parser = argparse.ArgumentParser()
+      log = logging.getLogger()
+      if sys.version_info < (3, 9):
+          log.error("this Python is old")
+      if len(sys.argv) > 3:
+          parser.error("too many")
+      """
+    write_file("s/c.py", c)
+    expected = """
+      Script  old   mid   new   Oldest
+              3.6   3.9   3.11
+      a.py    FAIL  ok    ok    3.9
+      b.py    FAIL  FAIL  ok    3.11
+      c.py    ok    ok    ok    3.6
+
+      a.py
+        a.py:4: a version check stops the script here
+            | parser.error("needs Python 3.9")
+            fails on old
+
+      b.py
+        b.py:4: the module tomllib needs 3.11
+            | import tomllib
+            fails on old, mid
+
+      """
+    expect run_command("{inputs} s") == CommandResult { exit_code: 1, stdout: expected }
+  })
+}
