@@ -933,3 +933,57 @@ test "a fallback for one system's module still guards what the version lacks" {
   expect outcome("from importlib.util import find_spec\nif find_spec('nis'): import nis") == "ok"
   expect outcome(attempt(body, "ImportError", "sys.exit(1)")) == "3.11 3.12 at 2"
 }
+
+// Each of these has a place for a statement, where an exit may or may not be a refusal.
+const endings: List<Text> = [
+  "if not NEW: END\nnew()",
+  "if not NEW: notify(); END\nif NEW: new()",
+  "if a: END\nnew()",
+  "END\nnew()",
+  "try: math.isqrt\nexcept AttributeError: END",
+  "def die(): END\nif not NEW: die()\nif NEW: new()",
+  "try:\n  if not NEW: END\n  new()\nexcept SystemExit: pass",
+]
+
+// Runs each of those with an ending, after some lines that set it up.
+fn outcomes_with(setup: Str, ending: Str) -> List<Text> {
+  helper = "import argparse\nparser = argparse.ArgumentParser()"
+  endings.map(code => {
+    with_helper("{new_way}import argparse\n{setup}\n{code.replace("END", ending)}", helper)
+  })
+}
+
+test "a parser's error and exit count as sys.exit would" {
+  setup = each(
+    "p = argparse.ArgumentParser(prog=a)",
+    "from argparse import ArgumentParser as A\np = A()",
+    "from argparse import *\np = ArgumentParser()",
+    "from b import parser as p",
+    "def make(): return argparse.ArgumentParser(), a\np, _ = make()",
+    "def same(p): return p\np = same(argparse.ArgumentParser())",
+    "if a: p = argparse.ArgumentParser()\nelse: p = argparse.ArgumentParser(a)",
+    "p = None\ndef make():\n  global p\n  p = argparse.ArgumentParser()\nmake()",
+  )
+  (ending, plain) = each(
+    ("p.error('too old')", "sys.exit(2)"),
+    ("stop = p.error; stop(message=a)", "sys.exit(2)"),
+    ("p.exit(1, 'too old')", "sys.exit(1)"),
+    ("p.exit(message='too old', status=1)", "sys.exit(1)"),
+    ("p.exit(0, 'too old')", "sys.exit(0)"),
+    ("p.exit(message='too old')", "sys.exit(0)"),
+    ("p.exit(a)", "sys.exit(a)"),
+  )
+  expect outcomes_with(setup, ending) == outcomes_with(setup, plain)
+}
+
+test "nothing else's error or exit ends a script" {
+  setup = each(
+    "import logging\np = logging.getLogger()",
+    "import logging\np = logging.Logger(a)",
+    "p = argparse.ArgumentParser() if a else b",
+    "p = argparse.ArgumentParser()\np = b",
+    "p = argparse.ArgumentParser().parse_args()",
+    "class P(argparse.ArgumentParser): pass\np = P()",
+  )
+  expect outcomes_with(setup, each("p.error('old')", "p.exit(1)")) == outcomes_with(setup, "pass")
+}
