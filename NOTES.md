@@ -4,8 +4,8 @@
 - Should a handler be let off if it imports the module's other name under an `if`? It is, since that's
   outside any `try` of its own. So in `except ImportError:` with `if windows: import _winreg`, an `else`
   for the Mac isn't checked on Python 3.
-- Is a script ok if it says that Python is too old and then just returns, or calls `parser.error`? It
-  is, as neither is taken for giving up.
+- Is a script ok if it says that Python is too old and then just returns? It is, as that isn't taken
+  for giving up.
 - How far does a patch such as `collections.Mapping = ...` reach? It covers the rest of its own file,
   under whatever condition it's made, and no other file. So a patch in a helper gives a false FAIL.
 
@@ -79,6 +79,9 @@
 - Giving up means raising, exiting with a message or an error status, or exiting after nothing but
   printing. So does returning an error status that's passed to `sys.exit`. Nothing after an exit is
   reported for the version.
+- On a value that's known to come from `argparse.ArgumentParser(...)`, `error` counts as `sys.exit(2)`, and
+  `exit` as `sys.exit` with that status. On anything else they don't, and that includes a subclass's
+  instance, a subcommand's parser and a parser that's kept in an attribute.
 - Types aren't inferred, apart from a direct call of a library class. So `(a / b).walk()` only matches a
   `method` row, and `a | b` is a union only in an annotation or beside None, a built-in type or a
   literal dict.

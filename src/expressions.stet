@@ -59,10 +59,10 @@ fn Checker.read_variable(edit self, line: Int, name: Str) -> Value {
   values.of_library(path, @version)
 }
 
-// Finds a name that the table knows in a library that the module has imported everything from.
+// Finds a name that matters in a library that the module has imported everything from.
 fn Checker.starred_path(self, module: Size, name: Str) -> Text? {
   paths = @modules[module].starred.map(starred => "{starred}.{name}")
-  paths.last_where(path => @known.knows_path(path))
+  paths.last_where(path => @known.knows_path(path) or path == values.parser_class)
 }
 
 fn Checker.defined(edit self, line: Int, name: Str, value: Value, error: Str) -> Value {
@@ -88,6 +88,10 @@ fn Checker.read_attribute(edit self, line: Int, owner: Value, member: Str) -> Va
     found = values.join(found, @perhaps(checker => checker.read_member(line, reference, member)))
   }
 
+  if owner.shape == :parser and member is "error" | "exit" {
+    return Value { shape: :reference(:parser_method(member)) }
+  }
+
   found
 }
 
@@ -105,7 +109,7 @@ fn Checker.may_be_library_method(self, owner: Value, member: Str) -> Bool {
 fn Checker.read_member(edit self, line: Int, owner: Reference, member: Str) -> Value {
   match owner {
     :module(module) => @read_local(line, module, member, "AttributeError")
-    :function(_) => unknown()
+    :function(_) | :parser_method(_) => unknown()
     :library(parent) => {
       path = member_path(parent, member)
       if not @module().patched.has(path) { _ = @need(line, @feature_at(path), "AttributeError") }

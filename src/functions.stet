@@ -202,6 +202,16 @@ fn Checker.call(edit self, call: Call, callee: Reference, arguments: Arguments) 
     :library(path) => @call_library(call, path, arguments)
     :function(closure) => @call_function(call, closure, arguments)
     :module(_) => unknown()
+    :parser_method(name) => {
+      status = if name == "error" {
+        values.constant(:number(2))
+      } else {
+        arguments.get(call, 0, "status") else unknown()
+      }
+
+      @quit(call.line, status)
+      unknown()
+    }
   }
 }
 
@@ -249,8 +259,7 @@ fn Checker.call_library(edit self, call: Call, path: Str, given: Arguments) -> V
     @quit(call.line, arguments.first() else unknown(), error)
   }
 
-  // An instance has its class's attributes, as in pathlib.Path(".").walk.
-  if features.is_class(path) { return Value { shape: :one_of([:library(path)]) } }
+  if features.is_class(path) { return values.instance(path) }
   @probe(call.line, path, arguments)
     else @import_by_call(call, path, given)
     else values.call_library(path, arguments, @version)

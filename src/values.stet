@@ -3,7 +3,11 @@ import ./outlines { Comparison, Constant }
 import ./versions { Version }
 
 // Something whose use may count against a script.
-pub type Reference = library(path: Text) | module(Size) | function(Size)
+pub type Reference =
+  | library(path: Text)
+  | module(Size)
+  | function(Size)
+  | parser_method(name: Text)  // A parser's error or exit.
 
 pub type Shape =
   | constant(Constant)
@@ -12,6 +16,7 @@ pub type Shape =
   | some_text
   | refusal    // It may be the error status with which a function turns this version away.
   | undefined  // This version skipped the code that binds the name.
+  | parser     // It's sure to come from argparse.ArgumentParser(...).
   | reference(Reference)
   | one_of(List<Reference>)  // Any of these, or anything else.
 
@@ -26,6 +31,8 @@ pub type Basis = written | fixed | version
 pub type Kind = blank | module | own | other
 
 pub data Value { shape: Shape, basis: Basis = :written, kind: Kind = :other }
+
+pub const parser_class = "argparse.ArgumentParser"
 
 pub fn unknown() -> Value { Value { shape: :one_of([]) } }
 
@@ -45,6 +52,11 @@ pub fn library(path: Str) -> Value { Value { shape: :reference(:library(path)) }
 pub fn module(index: Size) -> Value { Value { shape: :reference(:module(index)), kind: :module } }
 
 pub fn function(index: Size) -> Value { Value { shape: :reference(:function(index)) } }
+
+// An instance has its class's attributes, as in pathlib.Path(".").walk.
+pub fn instance(class: Str) -> Value {
+  Value { shape: if class == parser_class { :parser } else { :one_of([:library(class)]) } }
+}
 
 pub fn boolean(is_true: Bool, basis: Basis) -> Value {
   Value { shape: :constant(:truth(is_true)), basis }
@@ -79,18 +91,19 @@ pub fn Value.references(self) -> List<Reference> {
   match @shape {
     :reference(reference) => [reference]
     :one_of(references) => references
+    :parser => [:library(parser_class)]
     :constant(_) | :tuple(_) | :truthy(_) | :some_text | :refusal | :undefined => []
   }
 }
 
 // Says whether a function of the project's may be reached through this.
 pub fn Value.may_hold_code(self) -> Bool {
-  @shape is :tuple(_) | :one_of(_) | :reference(:function(_) | :module(_))
+  @shape is :tuple(_) | :one_of(_) | :parser | :reference(:function(_) | :module(_))
 }
 
 // Forgets a constant that may have changed since, and keeps track of any references.
 pub fn Value.loosened(self) -> Value {
-  if @shape is :reference(_) {
+  if @shape is :reference(_) | :parser {
     Value { shape: @shape, kind: @kind }
   } else {
     Value { shape: :one_of(@references()), kind: @kind }
@@ -101,7 +114,7 @@ pub fn Value.loosened(self) -> Value {
 // arguments. A function that's passed has escaped, so it counts already.
 pub fn Value.as_argument(self) -> Value {
   match @shape {
-    :constant(:number(_)) | :tuple(_) | :reference(:library(_) | :module(_)) => self
+    :constant(:number(_)) | :tuple(_) | :parser | :reference(:library(_) | :module(_)) => self
     :constant(_) | :truthy(_) if @basis != :written => self
     :constant(:text(_)) | :some_text => Value { shape: :some_text }
     _ if @kind == :own => own()
@@ -116,8 +129,8 @@ pub fn join(take a: Value, b: Value) -> Value {
     return Value { ..a, basis: if Int(a.basis) < Int(b.basis) { a.basis } else { b.basis }, kind }
   }
 
-  if a.shape == :undefined { return b.loosened() }
-  if b.shape == :undefined { return a.loosened() }
+  if a.shape == :undefined or (a.kind == :blank and b.shape == :parser) { return b.loosened() }
+  if b.shape == :undefined or (b.kind == :blank and a.shape == :parser) { return a.loosened() }
   var references = a.references()
   for reference in b.references() { references.push_unique(reference) }
   Value { shape: :one_of(references), kind }
@@ -133,7 +146,7 @@ pub fn Value.decision(self) -> Bool? {
     :constant(:nothing) => false
     :tuple(items) => not items.is_empty()
     :reference(_) => true
-    :constant(:real(_)) | :one_of(_) | :some_text | :refusal | :undefined => none
+    :constant(:real(_)) | :one_of(_) | :some_text | :refusal | :undefined | :parser => none
   }
 }
 
