@@ -595,3 +595,57 @@ test "a script may turn a version away through argparse" with scenarios {
     expect run_command("{inputs} s") == CommandResult { exit_code: 1, stdout: expected }
   })
 }
+
+test "a main that only prints and returns has turned the version away" with scenarios {
+  with_district(() => {
+    a = """
+      import sys
+      def main():
+          if sys.version_info < (3, 9):
+              print("needs Python 3.9")
+              return
+          import zoneinfo
+      if __name__ == "__main__":
+          main()
+      """
+    write_file("s/a.py", a)
+    b = """
+      import sys
+      def set_zone():
+          if sys.version_info < (3, 9):
+              print("skipping the time zone")
+              return
+          import zoneinfo
+      def main():
+          set_zone()
+      main()
+      """
+    write_file("s/b.py", b)
+    c = """
+      import os, sys
+      def legacy():
+          os.getcwd()
+      def main():
+          if sys.version_info < (3, 9):
+              print("using the old way")
+              return legacy()
+          import zoneinfo
+      main()
+      """
+    write_file("s/c.py", c)
+    expected = """
+      Script  old   mid  new   Oldest
+              3.6   3.9  3.11
+      a.py    FAIL  ok   ok    3.9
+      b.py    ok    ok   ok    3.6
+      c.py    ok    ok   ok    3.6
+
+      a.py
+        a.py:5: a version check stops the script here
+            | return
+            fails on old
+
+      """
+    expect run_command("{inputs} s") == CommandResult { exit_code: 1, stdout: expected }
+  })
+}
