@@ -987,3 +987,69 @@ test "nothing else's error or exit ends a script" {
   )
   expect outcomes_with(setup, each("p.error('old')", "p.exit(1)")) == outcomes_with(setup, "pass")
 }
+
+// Each of these is a body for main, with a place for a branch or a handler's last statements.
+const main_branches: List<Text> = [
+  "if not NEW: END\n  new()",
+  "if not NEW: END\n  print('done'); return 0",
+  "if not NEW: END\n  print('done'); sys.exit(0)",
+  "if NEW: new()\n  else: END",
+  "if a: return\n  elif not NEW: END\n  new()",
+  "if not NEW:\n    if a: END\n    else: raise A\n  new()",
+  "if not NEW:\n    if a: END\n  else: new()",
+  "if not NEW:\n    if a: END\n    else: END\n  new()",
+  "if a: END\n  new()",
+  "try: math.isqrt\n  except AttributeError: END\n  new()",
+  "try: import winreg\n  except ImportError: END\n  if NEW: new()",
+  "for a in b:\n    if not NEW: END\n    new()",
+]
+
+test "main's return after nothing but printing counts as sys.exit() would" {
+  apology = each(
+    "print('need', sys.version.split()[0])",
+    "sys.stderr.write(str(a)); sys.stderr.flush()",
+    "why = 'too old'; log.error(why)",
+  )
+  ending = each("return", "return 0", "return -1", "return 'old'")
+  call = each("main()", "sys.exit(main())", "if __name__ == '__main__': main()\nimport imp")
+  for body in main_branches {
+    script = "{new_way}def main():\n  {body}\n{call}".replace("END", "{apology}; END")
+    expect (body, outcome(script.replace("END", ending)))
+      == (body, outcome(script.replace("END", "sys.exit()")))
+  }
+}
+
+test "a return is no refusal if its branch is silent, or does anything else" {
+  branch = each(
+    "return",
+    "why = str(a); return",
+    "print(a); return a",
+    "print(a); return old()",
+    "print(a); old(); return",
+    "print(old()); return",
+    "\n    old()\n    if a: print(a); return\n    else: print(b); return",
+    "print(a); import old_way; return",
+    "print(a); a.mode = 'old'; return",
+    "print(a); a['mode'] = 'old'; return",
+    "global mode; print(a); mode = 'old'; return",
+  )
+  check = each("if not NEW:", "try: math.isqrt\n  except AttributeError:")
+  expect outcome("{new_way}def main():\n  print(a)\n  {check} {branch}\n  new()\nmain()") == "ok"
+}
+
+test "a return is no refusal outside the running script's own top-level main" {
+  body = "\n    if not NEW: print(a); return\n    new()\n"
+  (script, helper) = each(
+    ("def setup():{body}setup()", ""),
+    ("class A:\n  def main(self):{body}A().main()", ""),
+    ("def outer():\n  def main():{body}  main()\nouter()", ""),
+    ("def main():\n  def step():{body}  step()\nmain()", ""),
+    ("if NEW: new()\nimport b\nb.main()", "def main():{body}"),
+  )
+  expect with_helper(new_way + script, new_way + helper) == "ok"
+}
+
+test "a return that refuses nothing doesn't hide the code after main" {
+  main = "def main():\n  if a: print(a); return 0\n  else: print(b); return 1\n"
+  expect outcome(main + "main()\nimport imp") == "3.12 at 5"
+}
