@@ -4,8 +4,9 @@
 - Should a handler be let off if it imports the module's other name under an `if`? It is, since that's
   outside any `try` of its own. So in `except ImportError:` with `if windows: import _winreg`, an `else`
   for the Mac isn't checked on Python 3.
-- Is a script ok if it says that Python is too old and then just returns? It is, as that isn't taken
-  for giving up.
+- Is the code after `if NEW: return run()` a branch, for the rule on main's return? It isn't taken for one,
+  so a main that goes on to print and return is ok. If it were, the usual `print("done"); return 0` at the
+  end of a main would fail on the new versions.
 - How far does a patch such as `collections.Mapping = ...` reach? It covers the rest of its own file,
   under whatever condition it's made, and no other file. So a patch in a helper gives a false FAIL.
 
@@ -79,6 +80,11 @@
 - Giving up means raising, exiting with a message or an error status, or exiting after nothing but
   printing. So does returning an error status that's passed to `sys.exit`. Nothing after an exit is
   reported for the version.
+- Where main's return counts as `sys.exit()`, as README.md says, its branch is the innermost `if`, `else`
+  or handler, and a constant is a literal. Printing includes any `write`, and a logger's `info`, `warning`,
+  `error` and `critical`. Formatting the text, setting a local variable and importing a standard module
+  aren't taken for doing something else. If the return refuses no version, the code after the call of main
+  still counts.
 - On a value that's known to come from `argparse.ArgumentParser(...)`, `error` counts as `sys.exit(2)`, and
   `exit` as `sys.exit` with that status. On anything else they don't, and that includes a subclass's
   instance, a subcommand's parser and a parser that's kept in an attribute.

@@ -20,7 +20,7 @@ part promises
 
 import ./features { Feature, Table, rules_out }
 import ./outlines {
-  Attempt, BlockId, Branch, Call, ExprId, Function, FunctionId, Import, Outline, Parameter,
+  Attempt, BlockId, Branch, Call, ExprId, Function, FunctionId, Import, Outline, Parameter, Return,
   Statement, Target,
 }
 import ./projects { Location, Project }

@@ -5,6 +5,7 @@ part of checker
 // How a path ended.
 type Exit =
   | returned
+  | declined(line: Int)  // The script's main printed something, and returned a constant.
   | jumped
   | caught(depth: Size)
   | rethrown
@@ -15,7 +16,7 @@ type Exit =
 type Halt = finishing | failing(error: Text) | rethrowing
 
 // A point in a walk, to ask what has happened since.
-type Mark { exits: Size = 0, returns: Size = 0, work: Int = 0 }
+type Mark { exits: Size = 0, returns: Size = 0, work: Int = 0, may_return: Bool = false }
 
 // The last names of the calls that a script makes to apologize, which don't count as work.
 const apologies: List<Text> = [
@@ -23,8 +24,30 @@ const apologies: List<Text> = [
   "exit", "quit", "_exit", "python_version", "str", "repr", "map",
 ]
 
+// Those of them that print.
+const printers: List<Text> = [
+  "print", "write", "input", "info", "warn", "warning", "error", "critical",
+]
+
 fn Checker.mark(self) -> Mark {
-  Mark { exits: @frame().exits.size, returns: @frame().returned.size, work: @frame().work }
+  frame = @frame()
+  Mark {
+    exits: frame.exits.size,
+    returns: frame.returned.size,
+    work: frame.work,
+    may_return: frame.may_return,
+  }
+}
+
+// Whether those calls did any work as well is left to `surrender`, as it is for an exit.
+fn Checker.may_decline(self, ending: Return) -> Bool {
+  @module().loading.is_script and ending.after_calls.any(name => printers.has(name))
+}
+
+// Judges a return that isn't walked, so the methods of a text are only known by their names.
+fn Checker.only_apologizes(self, ending: Return) -> Bool {
+  @may_decline(ending)
+    and ending.after_calls.all(name => apologies.has(name) or name is "join" | "split")
 }
 
 fn Checker.end_path(edit self, exit: Exit) {
@@ -63,18 +86,30 @@ fn Checker.surrender(self, mark: Mark) -> Exit? {
   exits = @frame().exits[mark.exits..]
   is_idle = @frame().work == mark.work
   gave_up = exits.all(exit => {
-    exit is :failed(_, _) | :rethrown | :caught(_) or (is_idle and exit is :finished(_))
+    exit is :failed(_, _) | :rethrown | :caught(_)
+      or (is_idle and exit is :finished(_) | :declined(_))
   })
 
   if gave_up and exits.last() is not some(:caught(_)) { exits.last() } else { none }
 }
 
+// The version chose the code since the mark. If that gave up, any return in it is now an exit.
+fn Checker.judge_ending(edit self, mark: Mark) -> Exit? {
+  exit = @surrender(mark) else {
+    @note_returned_refusal(mark)
+    return none
+  }
+
+  @frame().returned.truncate(mark.returns)
+  @frame().may_return = mark.may_return
+  exit
+}
+
 // The version chose the code since the mark, so it's at fault if that code gave up.
 fn Checker.blame_surrender(edit self, mark: Mark) {
-  @note_returned_refusal(mark)
-  (line, error) = match @surrender(mark) {
+  (line, error) = match @judge_ending(mark) {
     some(:failed(at, raised)) => (at, raised)
-    some(:finished(at)) => (at, copy "SystemExit")
+    some(:finished(at) | :declined(at)) => (at, copy "SystemExit")
     else => return
   }
 

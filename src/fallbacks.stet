@@ -173,8 +173,8 @@ fn Checker.run_guarded(edit self, attempt: Attempt) -> (Guard, Hazards) {
 fn Checker.run_handler(edit self, body: BlockId, catches: [Catch]) -> List<Catch> {
   mark = @mark()
   @run_block(body)
-  if not catches.is_empty() { @note_returned_refusal(mark) }
-  exit = @surrender(mark) else return []
+  if catches.is_empty() { return [] }
+  exit = @judge_ending(mark) else return []
   catches.map(caught => {
     error: Text = match exit {
       :rethrown => caught.error

@@ -1,10 +1,12 @@
 """Reduces an ast to the Outline of outlines.stet. Nothing here depends on a version or the table."""
 import ast
 import builtins
+import itertools
+import sys
 
 from find_syntax import is_future, own_nodes, parameters
 from stet import (Attempt, Branch, Call, Comparison, Constant, Expr, Function, Handler, Import, Keyword, Operands,
-                  Outline, Parameter, Statement, Target)
+                  Outline, Parameter, Return, Statement, Target)
 
 BUILTINS = {*dir(builtins), *"basestring buffer cmp execfile file intern long raw_input reduce reload unichr".split(),
             *"unicode xrange exit quit WindowsError".split()}
@@ -30,6 +32,7 @@ class Outliner:
         self.function_name = None
         self.caught = None  # The name that the current handler gave its error, until that's bound again.
         self.in_annotation = False
+        self.early_returns = dict(early_returns(tree))
         futures = {name.name for node in tree.body if is_future(node) for name in node.names}
         self.evaluates_annotations = "annotations" not in futures
         self.unknown = self.add(Expr.other([]))
@@ -116,7 +119,8 @@ class Outliner:
                 body = self.scope(lambda: self.statements(node.body), None)
                 return [Statement.define_class(self.bind(node.name), header, body)]
             case ast.Return():
-                return [Statement.give(self.kept(node.value) if node.value else self.none)]
+                value = self.kept(node.value) if node.value else self.none
+                return [Statement.give(Return(node.lineno, value, self.early_returns.get(node, [])))]
             case ast.Break() | ast.Continue():
                 return [Statement.jump]
             case ast.Raise():
@@ -219,7 +223,7 @@ class Outliner:
         decorators = getattr(node, "decorator_list", [])
         annotations = [getattr(node, "returns", None), *(each.annotation for each in parameters(node))]
         header = self.exprs(decorators) + self.annotations(annotations)
-        nodes = [ast.Return(node.body)] if isinstance(node, ast.Lambda) else node.body
+        nodes = [ast.Return(node.body, lineno=node.lineno)] if isinstance(node, ast.Lambda) else node.body
         body = self.scope(lambda: self.statements(nodes), name)
         is_lazy = isinstance(node, ast.AsyncFunctionDef) or any(
             isinstance(each, (ast.Yield, ast.YieldFrom)) for each in own_nodes(node))
@@ -378,6 +382,49 @@ def unguarded_imports(node):
                 yield name
     for child in ast.iter_child_nodes(node):
         yield from unguarded_imports(child)
+
+
+def mains(node):
+    """Yields each function named main that's defined at the top level, under whatever condition."""
+    for child in ast.iter_child_nodes(node):
+        if isinstance(child, (ast.FunctionDef, ast.AsyncFunctionDef)):
+            if child.name == "main":
+                yield child
+        elif not isinstance(child, (ast.ClassDef, ast.expr)):
+            yield from mains(child)
+
+
+def early_returns(tree):
+    """Yields each return that has `after_calls`, as outlines.stet describes them, and those names."""
+    for main in mains(tree):
+        nodes = list(own_nodes(main))
+        shared = {name for node in nodes if isinstance(node, ast.Global) for name in node.names}
+        blocks = [node.body for node in nodes if isinstance(node, (ast.If, ast.ExceptHandler))]
+        for block in blocks + [node.orelse for node in nodes if isinstance(node, ast.If)]:
+            if block and isinstance(block[-1], ast.Return) and is_constant(block[-1].value):
+                before = lambda: itertools.chain.from_iterable(map(ast.walk, block[:-1]))
+                if not any(has_other_effect(node, shared) for node in before()):
+                    yield block[-1], [last_name(node.func) for node in before() if isinstance(node, ast.Call)]
+
+
+def has_other_effect(node, shared):
+    """Says whether a node does more than make a call, set a local variable or import the library."""
+    match node:
+        case ast.Name(ctx=ast.Store()):
+            return node.id in shared
+        case ast.Attribute() | ast.Subscript():
+            return not isinstance(node.ctx, ast.Load)
+        case ast.Import():
+            return any(each.name not in sys.stdlib_module_names for each in node.names)
+        case ast.ImportFrom():
+            return node.module not in sys.stdlib_module_names
+        case ast.Expr() | ast.Assign() | ast.AnnAssign() | ast.AugAssign() | ast.If() | ast.For() | ast.Pass():
+            return False
+    return isinstance(node, (ast.stmt, ast.Await, ast.Yield, ast.YieldFrom))
+
+
+def is_constant(node):
+    return node is None or isinstance(node.operand if isinstance(node, ast.UnaryOp) else node, ast.Constant)
 
 
 def is_count(node):

@@ -73,10 +73,14 @@ pub type Statement =
   | attempt(Attempt)
   | define(FunctionId)
   | define_class(identifier: Text, header: List<ExprId>, body: BlockId)
-  | give(ExprId)                                  // return
+  | give(Return)
   | jump                                          // break or continue
   | throw(line: Int, error: Text, value: ExprId)  // For SystemExit, the value is the status.
   | rethrow
+
+// If it returns a constant from a top-level `main`, and its branch or handler has done nothing but
+// make calls and set local variables, `after_calls` has the last names of those calls.
+pub data Return { line: Int, value: ExprId, after_calls: List<Text> }
 
 pub type Target =
   | variable(Text)

@@ -31,7 +31,11 @@ fn Checker.run_block(edit self, block: BlockId) {
 
     if not @frame().is_live { break }
     skipped = @run(statement)
-    if skipped is some(other) and @last_statement(other) is some(:give(_)) { rest = @mark() }
+    if skipped is some(other)
+        and @last_statement(other) is some(:give(ending))
+        and not @only_apologizes(ending) {
+      rest = @mark()
+    }
   }
 
   if rest is some(mark) { @blame_surrender(mark) }
@@ -67,12 +71,12 @@ fn Checker.run(edit self, statement: Statement) -> BlockId? {
       @hand_over(given)
       @bind(name, values.own())
     }
-    :give(id) => {
-      value = @evaluate(id)
+    :give(ending) => {
+      value = @evaluate(ending.value)
       if not @frame().is_live { return none }
       @frame().returned.push(value)
       if not @frame().is_doomed { @frame().may_return = true }
-      @end_path(:returned)
+      @end_path(if @may_decline(ending) { :declined(ending.line) } else { :returned })
     }
     :throw(line, "SystemExit", id) => @quit(line, @evaluate(id))
     :throw(line, error, id) => {
