@@ -649,3 +649,98 @@ test "a main that only prints and returns has turned the version away" with scen
     expect run_command("{inputs} s") == CommandResult { exit_code: 1, stdout: expected }
   })
 }
+
+test "a keyword counts through a wrapper or a partial" with scenarios {
+  with_district(() => {
+    a = """
+      import sh
+      sh.run(["true"], capture_output=True)
+      """
+    write_file("s/a.py", a)
+    b = """
+      import functools, subprocess
+      run = functools.partial(subprocess.run, capture_output=True)
+      run(["true"])
+      """
+    write_file("s/b.py", b)
+    sh = """
+      import subprocess
+      def run(command, **options):
+          return subprocess.run(command, check=True, **options)
+      """
+    write_file("s/sh.py", sh)
+    expected = """
+      Script  old   mid  new   Oldest
+              3.6   3.9  3.11
+      a.py    FAIL  ok   ok    3.9
+      b.py    FAIL  ok   ok    3.9
+      sh.py   ok    ok   ok    3.6
+
+      a.py
+        a.py:2: subprocess.run(capture_output=...) needs 3.7
+            | sh.run(["true"], capture_output=True)
+            fails on old
+
+      b.py
+        b.py:2: subprocess.run(capture_output=...) needs 3.7
+            | run = functools.partial(subprocess.run, capture_output=True)
+            fails on old
+
+      """
+    expect run_command("{inputs} s") == CommandResult { exit_code: 1, stdout: expected }
+  })
+}
+
+test "a keyword that's guarded, or never reaches the library, doesn't count" with scenarios {
+  with_district(() => {
+    a = """
+      import sh, sys
+      if sys.version_info >= (3, 7):
+          sh.run(["true"], capture_output=True)
+      """
+    write_file("s/a.py", a)
+    b = """
+      import subprocess, sys
+      def run(command, **options):
+          if sys.version_info < (3, 7):
+              options.pop("capture_output", None)
+          return subprocess.run(command, **options)
+      run(["true"], capture_output=True)
+      """
+    write_file("s/b.py", b)
+    c = """
+      import subprocess
+      def run(command, capture_output=False, **options):
+          return subprocess.run(command, **options)
+      run(["true"], capture_output=True)
+      """
+    write_file("s/c.py", c)
+    d = """
+      import subprocess
+      def run(command, **options):
+          try:
+              return subprocess.run(command, **options)
+          except TypeError:
+              return subprocess.run(command)
+      run(["true"], capture_output=True)
+      """
+    write_file("s/d.py", d)
+    sh = """
+      import subprocess
+      def run(command, **options):
+          return subprocess.run(command, check=True, **options)
+      """
+    write_file("s/sh.py", sh)
+    expected = """
+      Script  old  mid  new   Oldest
+              3.6  3.9  3.11
+      a.py    ok   ok   ok    3.6
+      b.py    ok   ok   ok    3.6
+      c.py    ok   ok   ok    3.6
+      d.py    ok   ok   ok    3.6
+      sh.py   ok   ok   ok    3.6
+
+      """
+    expect run_command("{inputs} s") == CommandResult { exit_code: 0, stdout: expected }
+  })
+}
