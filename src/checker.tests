@@ -1053,3 +1053,70 @@ test "a return that refuses nothing doesn't hide the code after main" {
   main = "def main():\n  if a: print(a); return 0\n  else: print(b); return 1\n"
   expect outcome(main + "main()\nimport imp") == "3.12 at 5"
 }
+
+const wrappers = """
+  import shutil
+  def copy(*places, **options): return shutil.copytree(*places, **options)
+  def remove(path, **options): path.unlink(**options)
+  def call(f, **options): f(**options)
+  def later(**options): return lambda: shutil.copytree(**options)
+  async def soon(**options): shutil.copytree(**options)
+  """
+
+fn with_wrappers(code: Str) -> Text {
+  with_helper(
+    "import b, functools, shutil, sys\nNEW = sys.version_info >= (3, 8)\n{code}",
+    wrappers,
+  )
+}
+
+test "a keyword counts where it's written, however it gets to the library" {
+  call = each(
+    "b.copy(a, dirs_exist_ok=True, **more)",
+    "b.remove(a, missing_ok=True)",
+    "b.call(shutil.copytree, dirs_exist_ok=True)",
+    "b.later(dirs_exist_ok=True)",
+    "b.soon(dirs_exist_ok=True)",
+    "(lambda **o: shutil.copytree(**o))(dirs_exist_ok=True)",
+    "functools.partial(shutil.copytree, dirs_exist_ok=True)",
+    "functools.partial(b.copy, dirs_exist_ok=True)",
+    "functools.partial(a.unlink, missing_ok=True)",
+    "functools.partial(functools.partial(b.copy, a), dirs_exist_ok=True)",
+    "functools.partial(shutil.copytree, a)(dirs_exist_ok=True)",
+    "from functools import *; partial(shutil.copytree, dirs_exist_ok=True)",
+  )
+  expect with_wrappers(call) == "3.7 at a.py:3"
+  expect with_wrappers("{call}\n{call}") == "3.7 at a.py:3 a.py:4"
+  expect with_wrappers("if NEW: {call}") == "ok"
+  expect with_wrappers("if NEW: {call}\nelse: {call}") == "3.7 at a.py:4"
+}
+
+test "no try guards a partial, which only fails when it's called" {
+  made = "f = functools.partial({each("shutil.copytree", "b.copy")}, dirs_exist_ok=True)"
+  code = each("try: {made}\n", "def make(): {made}\ntry: make()\n")
+  expect with_wrappers(code + "except TypeError: pass") == "3.7 at a.py:3"
+}
+
+test "a keyword doesn't count if the wrapper takes it, or may take it out" {
+  (parameters, body) = each(
+    ("dirs_exist_ok, **o", "shutil.copytree(**o)"),
+    ("**o", "o.pop('dirs_exist_ok'); shutil.copytree(**o)"),
+    ("**o", "del o['dirs_exist_ok']; shutil.copytree(**o)"),
+    ("**o", "o = clean(o); shutil.copytree(**o)"),
+    ("**o", "(lambda: o.clear())(); shutil.copytree(**o)"),
+    ("**o", "shutil.copytree(a); shutil.move(**o)"),
+  )
+  call = each("f(dirs_exist_ok=True)", "functools.partial(f, dirs_exist_ok=True)")
+  expect with_wrappers("def f({parameters}): {body}\n{call}") == "ok"
+}
+
+test "a keyword may have the name of a parameter that only goes by position" {
+  code = "def f(dirs_exist_ok, /, **o): shutil.copytree(**o)\nf(a, dirs_exist_ok=True)"
+  expect with_wrappers(code) == "3.7 at a.py:4"
+}
+
+test "a wrapper may call itself, or make a partial of itself" {
+  again = each("f(dirs_exist_ok=True)", "functools.partial(f, dirs_exist_ok=True)")
+  expect with_wrappers("def f(**o):\n  shutil.copytree(**o)\n  if a: {again}\nf()")
+    == "3.7 at a.py:5"
+}

@@ -10,7 +10,7 @@ that runs one may be "ok".
 
 Others come in pairs that share packages and a --lib folder, which Python's own importer searches.
 
-Others call what a helper guards, or use the names that a star hands on.
+Others call what a helper guards, use the names that a star hands on, or hand a keyword on.
 
 The report has to name the line at which each run crashed, and every line that it names has to hold
 what it's blamed for.
@@ -31,6 +31,7 @@ CASES = int(os.environ.get("CASES", 1500))
 MINORS = range(7, 13)
 MODULES = {"since9": range(9, 99), "since10": range(10, 99), "until11": range(11)}
 NAMES = {"since8": range(8, 99), "since11": range(11, 99), "until10": range(10)}
+KEYWORDS = {"after9": range(9, 99), "before11": range(11)}
 # Each has a path, a source, and the reason that the report should give.
 UNREAD = {
     "garbled": ("garbled.py", "def (", "invalid syntax"),
@@ -41,6 +42,7 @@ UNREAD = {
 ABSENT = ["msvcrt", "fcntl", "docker", "yaml", "winreg", "_winreg", "tkinter", "crypt"]
 TABLE = """kind,name,introduced,removed
 syntax,walrus,3.8,
+syntax,keyword_only_parameter,3.0,
 module,since9,3.9,
 module,since10,3.10,
 module,until11,,3.11
@@ -54,6 +56,8 @@ name,yaml.load,3.7,
 name,lib.since8,3.8,
 name,lib.since11,3.11,
 name,lib.until10,,3.10
+argument,lib.run(after9),3.9,
+argument,lib.run(before11),,3.11
 """
 
 
@@ -277,6 +281,33 @@ def star_case(rng, number):
     return Case([f"{script}.py"], True, False, sources)
 
 
+def keyword_case(rng, number):
+    """A script's keyword reaches the library by some way, with or without a guard at either end."""
+    script, helper = (f"keyword{number}_{part}" for part in "ab")
+    writer = Writer(rng, True, [], [], is_script=True)
+    keyword = rng.choice(list(KEYWORDS))
+
+    def guarded(lines, errors):
+        tried = writer.under("try:", lines) + [f"except {rng.choice(errors)}: pass"]
+        return rng.choice([lines, writer.under(f"if {writer.condition()}:", lines), tried])
+
+    parameters = rng.choice(["a", "*a", "a, b=0", f"*{keyword}", f"a, {keyword}=0", f"a, *, {keyword}=0"])
+    inner = guarded([rng.choice(["lib.run(1, **options)", "return lib.run(b=1, **options)"])], ["TypeError", "KeyError"])
+    wrapper = writer.under(f"def run({parameters}, **options):", inner)
+    setup, callee = rng.choice([
+        ([], "lib.run"), (wrapper, "run"), ([f"import {helper}"], f"{helper}.run"), ([f"from {helper} import run"], "run"),
+    ])
+    # A partial that's given the keyword is called at once, so that no try is a guard in a real run either.
+    call = rng.choice([
+        guarded([f"{callee}({rng.choice(['1', '*[1]'])}, {keyword}=1)"], ["TypeError", "KeyError"]),
+        guarded([f"partial({callee}, {keyword}=1)(1)"], ["KeyError"]),
+        [f"bound = partial({callee}, 1)", *guarded([f"bound({keyword}=1)"], ["TypeError", "KeyError"])],
+    ])
+    sources = {f"{script}.py": ["from functools import partial", *setup, *call], f"{helper}.py": wrapper}
+    sources = {path: writer.file(kinds=["pass"]) + "\n".join(lines) + "\n" for path, lines in sources.items()}
+    return Case([f"{script}.py"], True, False, sources)
+
+
 def spellings(target, importer):
     """Yields the ways to import a module from a file, given their paths as lists of names."""
     *parents, name = target
@@ -349,10 +380,15 @@ def really_run(script, sources, minor, rng):
     def leave(status):
         raise SystemExit(status)
 
+    def run(*_, **keywords):
+        for keyword in keywords.keys() & KEYWORDS:
+            if minor not in KEYWORDS[keyword]:
+                raise TypeError(keyword)
+
     loaded = {name: types.ModuleType(name) for name in ["sys", "lib", *(m for m in MODULES if minor in MODULES[m])]}
     vars(loaded["sys"]).update(version_info=(3, minor, 0, "final", 0), exit=leave)
     vars(loaded["lib"]).update({name: lambda: None for name in NAMES if minor in NAMES[name]})
-    vars(loaded["lib"]).update(__getattr__=lambda name: fail(AttributeError(name)))
+    vars(loaded["lib"]).update(run=run, __getattr__=lambda name: fail(AttributeError(name)))
 
     def at_exit(function, *arguments):
         pending.append((function, arguments))
@@ -381,7 +417,7 @@ def really_run(script, sources, minor, rng):
         execute(script, {"__name__": "__main__"})
         for function, arguments in pending:
             function(*arguments)
-    except (ImportError, AttributeError, NameError, SyntaxError, SystemExit) as error:
+    except (ImportError, AttributeError, NameError, SyntaxError, SystemExit, TypeError) as error:
         return "FAIL", crash_places(error, sources), indirect
     finally:
         for name in sys.modules.keys() - imported:
@@ -393,6 +429,8 @@ def crash_places(error, sources):
     while isinstance(error, SystemExit):
         error = error.__context__  # A handler that gives up leaves the blame with what it caught.
     places = [(frame.f_code.co_filename, line) for frame, line in traceback.walk_tb(error.__traceback__)]
+    if isinstance(error, TypeError):  # A keyword is blamed where it's written, in the outermost call.
+        return {[place for place in places if place[0] in sources][0]}
     return syntax_places(error, sources) or {[place for place in places if place[0] in sources][-1]}
 
 
@@ -432,6 +470,7 @@ def fair_messages(line, minor):
     features += [(name, f"the module {name}", span) for name, span in MODULES.items()]
     features += [("_winreg", "the module _winreg", range(0))]
     features += [(name, f"lib.{name}", span) for name, span in NAMES.items()]
+    features += [(name, f"lib.run({name}=...)", span) for name, span in KEYWORDS.items()]
     for word, title, span in features:
         if word in words and minor not in span:
             yield f"{title} needs 3.{span.start}" if minor < span.start else f"{title} was removed in 3.{span.stop}"
@@ -489,6 +528,7 @@ def main():
     cases = [flat_case(rng, n, is_exact=n % 2 == 0, has_unread=n >= CASES) for n in range(CASES + CASES // 2)]
     cases += [package_case(rng, n, is_exact=n % 3 == 0, has_cycles=n % 3 == 1) for n in range(CASES // 3)]
     cases += [case(rng, n) for case in [borrowing_case, star_case] for n in range(CASES // 10)]
+    cases += [keyword_case(rng, n) for n in range(CASES // 5)]
 
     files = {path: source for case in cases for path, source in case.sources.items()}
     files |= {path: source for path, source, _ in UNREAD.values()}
