@@ -23,6 +23,8 @@
 8. A script is never ok on a version where it may run an unknown import, as README.md defines it.
 9. A name that's listed as not being in the folder really isn't there.
 10. A fallback that some laptop may run is checked on that laptop's version.
+11. A keyword counts just as much through a plain wrapper or a partial as when it's written in the library
+    call.
 
 ## Other rules
 - A helper's function counts against a script that imports the helper, even one that never calls it.
@@ -101,7 +103,7 @@
   takes from a library may be anything, so `Y.iteritems` matches.
 - Some ways for a value to travel aren't followed, so a script can be wrongly ok: an alias of a library
   that's kept in a list or an attribute, bound later in a loop, or bound by `global` in a function that's
-  walked later; a flag that another file assigns; a keyword that's passed by `**` or `functools.partial`.
+  walked later; a flag that another file assigns.
 - A `with` other than `suppress` is taken to catch nothing, so the code after one that always raises
   isn't checked. An imported file's `__name__` is taken to equal no name that it's compared with.
 - `hasattr` with a `method` row goes by the version alone, whatever it's asked of.

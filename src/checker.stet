@@ -9,6 +9,7 @@ part expressions
 part fallbacks
 part functions
 part imports
+part keywords
 part probes
 part scopes
 part statements
@@ -25,7 +26,7 @@ import ./outlines {
 }
 import ./projects { Location, Project }
 import ./syntax { Use }
-import ./values { Basis, Reference, Value, library, unknown }
+import ./values { Basis, Reference, Value, Written, library, unknown }
 import ./verdicts { Cause, Fault, Finding, Link, Node, Place, blames }
 import ./versions { Version }
 
@@ -39,7 +40,7 @@ type Checker {
   unchecked: Set<Text> = Set(),
   scopes: List<Scope> = [],
   closures: List<Closure> = [],
-  walked_closures: Size = 0,
+  visits: Deque<Visit> = Deque(),
   borrowers: Map<Text, Set<Size>> = Map(),  // For each name, the modules that borrow it.
   frames: List<Frame> = [],
 }
@@ -256,8 +257,8 @@ fn Checker.leave_unread(edit self, line: Int, reason: Str) {
 }
 
 // Notes that the code uses a feature, which raises the error if it's missing. Returns whether this
-// version has it.
-fn Checker.need(edit self, line: Int, feature: Feature, error: Str) -> Bool {
+// version has it. The line is in the file that's being walked, unless another is given.
+fn Checker.need(edit self, line: Int, feature: Feature, error: Str, file: Str? = none) -> Bool {
   claim result == not rules_out(@known, feature, @version)
   claim if is_unguarded(old @frames) { is_unguarded(@frames) }
 
@@ -267,7 +268,8 @@ fn Checker.need(edit self, line: Int, feature: Feature, error: Str) -> Bool {
   if not @known.lists(feature) { return true }
   @frame().hazards.by_version.add(error)
   absence = @known.absence(feature, @version) else return true
-  @raise(line, :lacks(feature, absence), error)
+  fault = Fault { place: Place { file: file else @file(), line }, cause: :lacks(feature, absence) }
+  @throw(:fault(fault), [error], is_certain: true)
   false
 }
 

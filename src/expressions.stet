@@ -62,7 +62,9 @@ fn Checker.read_variable(edit self, line: Int, name: Str) -> Value {
 // Finds a name that matters in a library that the module has imported everything from.
 fn Checker.starred_path(self, module: Size, name: Str) -> Text? {
   paths = @modules[module].starred.map(starred => "{starred}.{name}")
-  paths.last_where(path => @known.knows_path(path) or path == values.parser_class)
+  paths.last_where(
+    path => @known.knows_path(path) or path == values.parser_class or path == values.partial_class
+  )
 }
 
 fn Checker.defined(edit self, line: Int, name: Str, value: Value, error: Str) -> Value {
@@ -109,7 +111,7 @@ fn Checker.may_be_library_method(self, owner: Value, member: Str) -> Bool {
 fn Checker.read_member(edit self, line: Int, owner: Reference, member: Str) -> Value {
   match owner {
     :module(module) => @read_local(line, module, member, "AttributeError")
-    :function(_) | :parser_method(_) => unknown()
+    :function(_) | :parser_method(_) | :partial(_) => unknown()
     :library(parent) => {
       path = member_path(parent, member)
       if not @module().patched.has(path) { _ = @need(line, @feature_at(path), "AttributeError") }

@@ -12,8 +12,12 @@ type Closure {
   scope: Size,
   presets: List<Value?>,
   nodes: Later,
+  with_keywords: Map<List<Written>, Later> = Map(),  // The same, for calls with these keywords.
   is_running: Bool = false,
 }
+
+// A walk of a function that has yet to fill in such nodes.
+type Visit { closure: Size, nodes: Later, place: Place, keywords: List<Written> = [] }
 
 // Returns the function as a value.
 fn Checker.define(edit self, id: FunctionId) -> Value {
@@ -30,6 +34,7 @@ fn Checker.define(edit self, id: FunctionId) -> Value {
 
   nodes = @new_later()
   @closures.push(Closure { module: @frame().module, function: id, scope, presets, nodes })
+  @visits.push_back(Visit { closure: @closures.size - 1, nodes, place: @place(function.line) })
   value = if function.is_decorated { unknown() } else { values.function(@closures.size - 1) }
   @bind(function.name, value)
   @await_callers(function, nodes)
@@ -87,12 +92,13 @@ fn Checker.hand_over(edit self, given: [Value]) {
 
 // This comes last, when the names that the functions use have their final values.
 fn Checker.walk_closures(edit self) {
-  while @walked_closures < @closures.size {
-    closure = copy @closures[@walked_closures]
-    summary = @walk_function(@walked_closures, closure.presets.map(_ => unknown()))
-    place = Place { file: @file_of(closure.module), line: @function_of(closure).line }
-    @fill_with(closure.nodes, place, summary.body)
-    @walked_closures += 1
+  while @visits.pop_front() is some(visit) {
+    arguments = @function_of(@closures[visit.closure]).parameters.map(parameter => {
+      if parameter.is_handed_on { values.keywords(visit.keywords) } else { unknown() }
+    })
+
+    summary = @walk_function(visit.closure, arguments)
+    @fill_with(visit.nodes, visit.place, summary.body)
   }
 }
 
@@ -141,41 +147,67 @@ fn Arguments.get(self, call: Call, at: Int?, name: Str) -> Value? {
   @named[try call.keywords.find_where(keyword => keyword.name == name)]
 }
 
-fn Checker.run_call(edit self, call: Call) -> Value {
-  var receiver = unknown(), called = "", callee = unknown(), may_be_method = false
-  match copy @outline().expressions[call.callee] {
+// What's called, with its last name in the code and what that's read from.
+type Callee {
+  value: Value,
+  name: Text = "",
+  receiver: Value = unknown(),
+  may_be_method: Bool = false,
+}
+
+fn Checker.read_callee(edit self, id: ExprId) -> Callee {
+  match copy @outline().expressions[id] {
     :variable(line, name) => {
-      called = name
-      callee = @read_variable(line, name)
-      may_be_method = callee.references().is_empty()
+      value = @read_variable(line, name)
+      may_be_method = value.references().is_empty()
+      Callee { value, name, may_be_method }
     }
-    :attribute(line, owner, member) => {
+    :attribute(line, owner, name) => {
       receiver = @evaluate(owner)
-      called = member
-      callee = @read_attribute(line, receiver, member)
-      may_be_method = @may_be_library_method(receiver, member)
+      value = @read_attribute(line, receiver, name)
+      may_be_method = @may_be_library_method(receiver, name)
+      Callee { value, name, receiver, may_be_method }
     }
-    else => callee = @evaluate(call.callee)
+    else => Callee { value: @evaluate(id) }
+  }
+}
+
+fn Checker.run_call(edit self, call: Call) -> Value {
+  target = @read_callee(call.callee)
+  wrapped = @read_wrapped(call, target.value)
+  positional = if wrapped is some(first) {
+    [@let_escape(call.line, first.value)] + @evaluate_all(call.arguments[1..])
+  } else {
+    @evaluate_all(call.arguments)
   }
 
-  positional = @evaluate_all(call.arguments)
   arguments = Arguments {
     positional,
     named: call.keywords.map(keyword => @evaluate(keyword.value)),
   }
 
+  result = @call_target(call, target, arguments)
+  if wrapped is some(first) { @make_partial(call, first, arguments) } else { result }
+}
+
+fn Checker.call_target(edit self, call: Call, target: Callee, arguments: Arguments) -> Value {
+  callee = target.value
+  receiver = target.receiver
   match callee.shape {
     :reference(:function(_)) => {}
     :reference(_) => @hand_over(arguments.positional + arguments.named)
     else => @call_unseen()
   }
 
-  if not apologies.has(called) and receiver.as_text() is none { @frame().work += 1 }
+  if not apologies.has(target.name) and receiver.as_text() is none { @frame().work += 1 }
   if callee.is_chosen_none() { @raise(call.line, :left_none("a function"), "TypeError") }
-  if may_be_method { @need_method_arguments(call, called, callee) }
+  for keyword in @keywords_of(call, arguments) {
+    for feature in @method_rows(target, keyword.name) { @need_keyword(keyword, feature) }
+  }
+
   if callee.shape is :reference(reference) { return @call(call, reference, arguments) }
   if callee.kind == :own { return values.own() }
-  var result = receiver.call_method(called, arguments.positional) else unknown()
+  var result = receiver.call_method(target.name, arguments.positional) else unknown()
   for reference in callee.references() {
     result = values.join(result, @perhaps(checker => checker.call(call, reference, arguments)))
   }
@@ -183,25 +215,15 @@ fn Checker.run_call(edit self, call: Call) -> Value {
   result
 }
 
-// A method is known by its name alone, unless its class is known and has a row of its own.
-fn Checker.need_method_arguments(edit self, call: Call, name: Str, method: Value) {
-  for keyword in call.keywords {
-    has_own_row = method.references().any(reference => {
-      reference is :library(path) and @known.lists(:argument(path, keyword.name))
-    })
-
-    if has_own_row { continue }
-    for feature in @known.method_arguments(name, keyword.name) {
-      _ = @need(keyword.line, feature, "TypeError")
-    }
-  }
-}
-
 fn Checker.call(edit self, call: Call, callee: Reference, arguments: Arguments) -> Value {
   match callee {
     :library(path) => @call_library(call, path, arguments)
     :function(closure) => @call_function(call, closure, arguments)
     :module(_) => unknown()
+    :partial(inner) => {
+      @call_partial(call, inner, arguments)
+      unknown()
+    }
     :parser_method(name) => {
       status = if name == "error" {
         values.constant(:number(2))
@@ -218,8 +240,9 @@ fn Checker.call(edit self, call: Call, callee: Reference, arguments: Arguments) 
 fn Checker.call_function(edit self, call: Call, index: Size, arguments: Arguments) -> Value {
   closure = copy @closures[index]
   function = @function_of(closure)
+  keywords = @handed_on(call, function)
   if function.is_lazy or closure.is_running or @frames.size > max_followed_calls {
-    @leave_for_later(call.line, closure.nodes)
+    @leave_for_later(call.line, @nodes_for(index, keywords))
     @call_unseen()
     return unknown()
   }
@@ -227,7 +250,9 @@ fn Checker.call_function(edit self, call: Call, index: Size, arguments: Argument
   var passed = List<Value>()
   for at, parameter in function.parameters {
     given = argument_for(parameter, at, call, arguments) else closure.presets[at] else unknown()
-    passed.push(given.as_argument())
+    passed.push(
+      if parameter.is_handed_on { values.keywords(keywords) } else { given.as_argument() }
+    )
   }
 
   summary = @walk_function(index, passed)
@@ -250,10 +275,7 @@ fn argument_for(parameter: Parameter, at: Int, call: Call, arguments: Arguments)
 
 fn Checker.call_library(edit self, call: Call, path: Str, given: Arguments) -> Value {
   arguments = given.positional
-  for keyword in call.keywords {
-    _ = @need(keyword.line, :argument(path, keyword.name), "TypeError")
-  }
-
+  @need_keywords(call, path, given)
   if path is "sys.exit" | "exit" | "quit" | "os._exit" {
     error = if path == "os._exit" { outlines.hard_exit } else { "SystemExit" }
     @quit(call.line, arguments.first() else unknown(), error)

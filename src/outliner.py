@@ -218,7 +218,9 @@ class Outliner:
         args = node.args
         positional = args.posonlyargs + args.args
         presets = dict(zip(reversed(positional), reversed(args.defaults))) | dict(zip(args.kwonlyargs, args.kw_defaults))
-        declared = [Parameter(each.arg, each in positional, self.expr(presets[each]) if presets.get(each) else None)
+        declared = [Parameter(each.arg, each in positional, each in args.args + args.kwonlyargs,
+                              each is args.kwarg and is_only_handed_on(each.arg, node),
+                              self.expr(presets[each]) if presets.get(each) else None)
                     for each in parameters(node)]
         decorators = getattr(node, "decorator_list", [])
         annotations = [getattr(node, "returns", None), *(each.annotation for each in parameters(node))]
@@ -382,6 +384,12 @@ def unguarded_imports(node):
                 yield name
     for child in ast.iter_child_nodes(node):
         yield from unguarded_imports(child)
+
+
+def is_only_handed_on(name, function):
+    nodes = list(ast.walk(function))
+    handed = {node.value for node in nodes if isinstance(node, ast.keyword) and node.arg is None}
+    return all(node in handed for node in nodes if isinstance(node, ast.Name) and node.id == name)
 
 
 def mains(node):

@@ -140,4 +140,10 @@ pub data Function {
   is_lazy: Bool,  // Calling a generator or a coroutine doesn't run its body.
 }
 
-pub data Parameter { name: Text, is_positional: Bool, preset: ExprId? }
+pub data Parameter {
+  name: Text,
+  is_positional: Bool,
+  is_named: Bool,      // It takes the keyword of its name.
+  is_handed_on: Bool,  // It's the ** parameter, and is used for nothing but ** in calls.
+  preset: ExprId?,
+}

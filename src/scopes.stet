@@ -41,9 +41,9 @@ fn Checker.bind(edit self, name: Str, value: Value) {
   @scopes[top].names[name] = merged
 }
 
-fn Checker.set(edit self, name: Str, value: Value?) {
+fn Checker.set(edit self, name: Str, take value: Value?) {
   if not @scope().calls.is_empty() { @scope().calls = Map() }
-  if value is some(bound) {
+  if take value is some(bound) {
     @scope().names[name] = bound
   } else {
     _ = @scope().names.swap_remove(name)

@@ -1,5 +1,6 @@
 // What's known of a Python value without running anything.
 import ./outlines { Comparison, Constant }
+import ./verdicts { Place }
 import ./versions { Version }
 
 // Something whose use may count against a script.
@@ -8,15 +9,20 @@ pub type Reference =
   | module(Size)
   | function(Size)
   | parser_method(name: Text)  // A parser's error or exit.
+  | partial(Reference)         // What functools.partial made of it.
+
+// A keyword argument, where the code writes it.
+pub data Written { place: Place, name: Text }
 
 pub type Shape =
   | constant(Constant)
   | tuple(List<Shape>)
   | truthy(Bool)  // All that's known is how an `if` would take it.
   | some_text
-  | refusal    // It may be the error status with which a function turns this version away.
+  | refusal  // It may be the error status with which a function turns this version away.
   | undefined  // This version skipped the code that binds the name.
-  | parser     // It's sure to come from argparse.ArgumentParser(...).
+  | parser  // It's sure to come from argparse.ArgumentParser(...).
+  | keywords(List<Written>)  // A ** parameter that has at least these.
   | reference(Reference)
   | one_of(List<Reference>)  // Any of these, or anything else.
 
@@ -33,6 +39,7 @@ pub type Kind = blank | module | own | other
 pub data Value { shape: Shape, basis: Basis = :written, kind: Kind = :other }
 
 pub const parser_class = "argparse.ArgumentParser"
+pub const partial_class = "functools.partial"
 
 pub fn unknown() -> Value { Value { shape: :one_of([]) } }
 
@@ -56,6 +63,17 @@ pub fn function(index: Size) -> Value { Value { shape: :reference(:function(inde
 // An instance has its class's attributes, as in pathlib.Path(".").walk.
 pub fn instance(class: Str) -> Value {
   Value { shape: if class == parser_class { :parser } else { :one_of([:library(class)]) } }
+}
+
+pub fn keywords(written: [Written]) -> Value {
+  if written.is_empty() { unknown() } else { Value { shape: :keywords(written) } }
+}
+
+// The result of functools.partial.
+pub fn partial(target: Value) -> Value {
+  references = target.references()
+    .map(inner => if inner is :partial(_) { copy inner } else { Reference.partial(inner) })
+  Value { shape: :one_of(references) }
 }
 
 pub fn boolean(is_true: Bool, basis: Basis) -> Value {
@@ -92,13 +110,13 @@ pub fn Value.references(self) -> List<Reference> {
     :reference(reference) => [reference]
     :one_of(references) => references
     :parser => [:library(parser_class)]
-    :constant(_) | :tuple(_) | :truthy(_) | :some_text | :refusal | :undefined => []
+    :constant(_) | :tuple(_) | :truthy(_) | :some_text | :refusal | :undefined | :keywords(_) => []
   }
 }
 
 // Says whether a function of the project's may be reached through this.
 pub fn Value.may_hold_code(self) -> Bool {
-  @shape is :tuple(_) | :one_of(_) | :parser | :reference(:function(_) | :module(_))
+  @shape is :tuple(_) | :one_of(_) | :parser | :keywords(_) | :reference(:function(_) | :module(_))
 }
 
 // Forgets a constant that may have changed since, and keeps track of any references.
@@ -146,7 +164,13 @@ pub fn Value.decision(self) -> Bool? {
     :constant(:nothing) => false
     :tuple(items) => not items.is_empty()
     :reference(_) => true
-    :constant(:real(_)) | :one_of(_) | :some_text | :refusal | :undefined | :parser => none
+    :constant(:real(_))
+      | :one_of(_)
+      | :some_text
+      | :refusal
+      | :undefined
+      | :parser
+      | :keywords(_) => none
   }
 }
 
