@@ -744,3 +744,35 @@ test "a keyword that's guarded, or never reaches the library, doesn't count" wit
     expect run_command("{inputs} s") == CommandResult { exit_code: 0, stdout: expected }
   })
 }
+
+test "a patch that may not have run covers nothing" with scenarios {
+  with_district(() => {
+    a = """
+      import collections.abc, sys
+      if sys.platform == "win32":
+          collections.Mapping = collections.abc.Mapping
+      print(collections.Mapping)
+      """
+    write_file("s/a.py", a)
+    b = """
+      import collections.abc
+      if not hasattr(collections, "Mapping"):
+          collections.Mapping = collections.abc.Mapping
+      print(collections.Mapping)
+      """
+    write_file("s/b.py", b)
+    expected = """
+      Script  old  mid  new   Oldest
+              3.6  3.9  3.11
+      a.py    ok   ok   FAIL  3.6
+      b.py    ok   ok   ok    3.6
+
+      a.py
+        a.py:4: collections.Mapping was removed in 3.10
+            | print(collections.Mapping)
+            fails on new
+
+      """
+    expect run_command("{inputs} s") == CommandResult { exit_code: 1, stdout: expected }
+  })
+}
