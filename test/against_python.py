@@ -10,7 +10,8 @@ that runs one may be "ok".
 
 Others come in pairs that share packages and a --lib folder, which Python's own importer searches.
 
-Others call what a helper guards, use the names that a star hands on, or hand a keyword on.
+Others call what a helper guards, use the names that a star hands on, hand a keyword on or patch the
+library.
 
 The report has to name the line at which each run crashed, and every line that it names has to hold
 what it's blamed for.
@@ -308,6 +309,47 @@ def keyword_case(rng, number):
     return Case([f"{script}.py"], True, False, sources)
 
 
+def patch_case(rng, number, is_exact):
+    """A script uses a name of the library's, which it may have patched on the way."""
+    writer, name = Writer(rng, is_exact, [], [], is_script=True), rng.choice(list(NAMES))
+    under, patch, functions = writer.under, f"lib.{name} = int", []
+    probes = [f"hasattr(lib, '{name}')", f"not hasattr(lib, '{name}')", f"getattr(lib, '{name}', None) is None"]
+
+    def statement(depth):
+        block = lambda: [line for _ in range(rng.randint(1, 2)) for line in statement(depth - 1)]
+        kinds = ["plain", "plain", "call"] + (["if", "try", "def"] if depth else [])
+        match rng.choice(kinds + (["coin", "loop", "mishap", "method"] if depth and not is_exact else [])):
+            case "call" if functions:
+                return [rng.choice(functions)]
+            case "if":
+                condition = rng.choice([writer.comparison(), writer.comparison() if is_exact else rng.choice(probes)])
+                return under(f"if {condition}:", block()) + under("else:", block())
+            case "try":
+                return ["try:", f"    lib.{name}"] + under("except AttributeError:", [patch] if is_exact else block())
+            case "def" if depth == 2:
+                title, leave = writer.new_name("f"), writer.comparison() if is_exact else "coin()"
+                lines = under(f"def {title}():", [*block(), f"if {leave}: return", *block()])
+                functions.append(f"{title}()")
+                return lines + [f"{title}()"]
+            case "method" if depth == 2:
+                title = writer.new_name("C")
+                lines = under(f"class {title}:", under("def run(self):", block()))
+                functions.append(f"{title}().run()")
+                return lines
+            case "coin":
+                return under("if coin():", block())
+            case "loop":
+                return under("for _ in range(2 * coin()):", [*block(), "if coin(): break", *block()])
+            case "mishap":
+                body = [*block(), rng.choice(["{True: 1}[coin()]", "import msvcrt", "import winreg"]), *block()]
+                handler = under("except (KeyError, ImportError):", block())
+                return under("try:", body) + handler + rng.choice([[], under("finally:", block())])
+        return [rng.choice([patch, "pass", f"lib.{name}()", f"from lib import {name}"])]
+
+    lines = ["import sys, lib", *(line for _ in range(4) for line in statement(2))]
+    return Case([f"patch{number}.py"], is_exact, False, {f"patch{number}.py": "\n".join(lines) + "\n"})
+
+
 def spellings(target, importer):
     """Yields the ways to import a module from a file, given their paths as lists of names."""
     *parents, name = target
@@ -529,6 +571,7 @@ def main():
     cases += [package_case(rng, n, is_exact=n % 3 == 0, has_cycles=n % 3 == 1) for n in range(CASES // 3)]
     cases += [case(rng, n) for case in [borrowing_case, star_case] for n in range(CASES // 10)]
     cases += [keyword_case(rng, n) for n in range(CASES // 5)]
+    cases += [patch_case(rng, n, is_exact=n % 3 == 0) for n in range(CASES // 3)]
 
     files = {path: source for case in cases for path, source in case.sources.items()}
     files |= {path: source for path, source, _ in UNREAD.values()}
