@@ -7,8 +7,6 @@
 - Is the code after `if NEW: return run()` a branch, for the rule on main's return? It isn't taken for one,
   so a main that goes on to print and return is ok. If it were, the usual `print("done"); return 0` at the
   end of a main would fail on the new versions.
-- How far does a patch such as `collections.Mapping = ...` reach? It covers the rest of its own file,
-  under whatever condition it's made, and no other file. So a patch in a helper gives a false FAIL.
 
 ## Rules that must always hold
 1. Version 3.10 always sorts after 3.9.
@@ -78,6 +76,12 @@
   is a handler that imports the same module by its other name (`winreg` and `_winreg`, `tkinter` and
   `Tkinter`), outside any `try` of its own. That one is taken to run only where the table says that the
   first name is missing, and a handler further out counts in its stead.
+- A patch such as `collections.Mapping = ...` covers a use only if it's made on every path to that use on
+  that version. It covers no other file, so a patch in a helper gives a false FAIL. A loop may not run, and
+  a `try` may fail anywhere past its opening patches and standard imports.
+- A method, a callback or any other function whose calls aren't followed has the patches that were made
+  before its definition. It has a later one only if the file is sure to make it, and makes it before any
+  call that can't be followed. So one method's patch doesn't cover another method.
 - A name that a version check or a fallback left undefined, or None, fails where it's used.
 - Giving up means raising, exiting with a message or an error status, or exiting after nothing but
   printing. So does returning an error status that's passed to `sys.exit`. Nothing after an exit is

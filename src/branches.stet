@@ -6,7 +6,7 @@ fn Checker.run_branch(edit self, branch: Branch) -> BlockId? {
   condition = @evaluate(branch.condition)
   if not @frame().is_live { return none }
   is_taken = condition.decision() else {
-    @run_any(branch.binds, [branch.yes, branch.no])
+    @run_both(branch, condition)
     return none
   }
 
@@ -24,12 +24,14 @@ fn Checker.run_branch(edit self, branch: Branch) -> BlockId? {
   skipped
 }
 
-// Walks each block from the same start, since any one of them may be the one that runs.
-fn Checker.run_any(edit self, binds: [Text], blocks: [BlockId]) {
+// Walks each side from the same start, since either may be the one that runs.
+fn Checker.run_both(edit self, branch: Branch, condition: Value) {
+  binds = branch.binds
   start = @save(binds)
   var endings = List<Ending>()
-  for block in blocks {
+  for (is_true, block) in [(true, branch.yes), (false, branch.no)] {
     @restore(binds, start)
+    @assume(condition, is_true)
     @run_block(block)
     endings.push(@save(binds))
   }
@@ -64,14 +66,18 @@ fn Checker.chosen(self, value: Value) -> Value {
 }
 
 fn Checker.choose(edit self, condition: Value, yes: ExprId, no: ExprId) -> Value {
-  is_taken =
-    condition.decision() else return values.join(@evaluate_perhaps(yes), @evaluate_perhaps(no))
+  is_taken = condition.decision()
+    else return values.join(@evaluate_if(condition, true, yes), @evaluate_if(condition, false, no))
+
   value = @evaluate(if is_taken { yes } else { no })
   if condition.basis == :version { @chosen(value) } else { value }
 }
 
-fn Checker.evaluate_perhaps(edit self, id: ExprId) -> Value {
-  @perhaps(checker => checker.evaluate(id))
+fn Checker.evaluate_if(edit self, condition: Value, is_true: Bool, id: ExprId) -> Value {
+  @perhaps(checker => {
+    checker.assume(condition, is_true)
+    checker.evaluate(id)
+  })
 }
 
 // `and` stops at the first false operand, and `or` at the first true one.
@@ -86,9 +92,14 @@ fn Checker.short_circuit(edit self, left: ExprId, right: ExprId, stops_at: Bool)
     return Value { ..rest, basis: values.firmer(first.basis, rest.basis) }
   }
 
-  second = @evaluate_perhaps(right)
+  second = @evaluate_if(first, not stops_at, right)
   if second.decision() == stops_at {
     return Value { shape: :truthy(stops_at), basis: second.basis }
+  }
+
+  // If the whole doesn't stop, neither operand did.
+  for operand in [copy first, copy second] {
+    if operand.shape is :shows_patch(_, when) and when != stops_at { return operand }
   }
 
   values.join(first.loosened(), second.loosened())

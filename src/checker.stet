@@ -10,6 +10,7 @@ part fallbacks
 part functions
 part imports
 part keywords
+part patches
 part probes
 part scopes
 part statements
@@ -66,6 +67,7 @@ type Summary {
   missed: Set<Text> = Set(),  // The modules that it needs, and only some systems have.
   result: Value = unknown(),
   halt: Halt? = none,
+  patched: List<Text> = [],       // Its own file's patches, once it has returned.
   unfinished: Set<Size> = Set(),  // The modules that it imported while they were being walked.
   has_version_check: Bool = false,
   calls_unseen: Bool = false,  // It may call what its caller has left for later.
@@ -85,6 +87,8 @@ type Frame {
   errors: Set<Text> = Set(),
   returned: List<Value> = [],
   returns_refusal: Bool = false,
+  patched: List<Text> = [],              // The patches that this path is sure to have made.
+  returned_patched: List<Text>? = none,  // Those that each path which returned had made.
   exits: List<Exit> = [],
   watches: List<Watch> = [],
   unfinished: Set<Size> = Set(),
@@ -198,7 +202,7 @@ fn Checker.enter(edit self, line: Int, summary: Summary) {
 
   if not @frame().is_live { return }
   if summary.has_version_check { @frame().has_version_check = true }
-  if summary.calls_unseen { @call_unseen() }
+  if summary.calls_unseen { @count_waiting() }
   @frame().hazards.by_version.add_all(summary.hazards.by_version)
   @frame().hazards.otherwise.add_all(summary.hazards.otherwise)
   @frame().unfinished.add_all(summary.unfinished)
@@ -233,9 +237,14 @@ fn Checker.keep_waiting(edit self, place: Place, later: Later) {
   if frame.is_live and not frame.is_doomed { frame.waiting.push(Link { place, to: later.whole }) }
 }
 
-// A call that isn't followed may run anything that's been left for later. So from here on, all of
-// that counts even if the body goes on to fail.
+// A call that isn't followed may run anything that's been left for later.
 fn Checker.call_unseen(edit self) {
+  if @frame().is_live { @note_possible_calls() }
+  @count_waiting()
+}
+
+// From here on, what's been left for later counts even if the body goes on to fail.
+fn Checker.count_waiting(edit self) {
   claim if is_unguarded(old @frames) { is_unguarded(@frames) }
 
   if not @frame().is_live or @frame().is_doomed { return }

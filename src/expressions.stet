@@ -114,7 +114,7 @@ fn Checker.read_member(edit self, line: Int, owner: Reference, member: Str) -> V
     :function(_) | :parser_method(_) | :partial(_) => unknown()
     :library(parent) => {
       path = member_path(parent, member)
-      if not @module().patched.has(path) { _ = @need(line, @feature_at(path), "AttributeError") }
+      @need_member(line, path, "AttributeError")
       value = values.of_library(path, @version)
       if @module().submodules.has(path) { value.as_module() } else { value }
     }

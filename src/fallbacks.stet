@@ -6,8 +6,15 @@ const version_errors: List<Text> = [
   "ImportError", "ModuleNotFoundError", "AttributeError", "NameError", "TypeError", "SyntaxError",
 ]
 
-// A try statement whose body is being walked.
-type Guard { attempt: Attempt, scope: Size, catches: List<Catch> = [], misses: List<Miss> = [] }
+// A try statement whose body is being walked. `patched` has the patches that are made before
+// anything in it can fail unforeseen.
+type Guard {
+  attempt: Attempt,
+  scope: Size,
+  catches: List<Catch> = [],
+  misses: List<Miss> = [],
+  patched: List<Text>,
+}
 
 // A fault, or an import or a call that may lead to some.
 type Step = fault(Fault) | link(Link)
@@ -122,7 +129,10 @@ fn Checker.run_attempt(edit self, attempt: Attempt) {
   has_cleanup = not @outline().blocks[attempt.cleanup].is_empty()
   if has_cleanup { @start_watch(binds) }
   (guard, hazards) = @run_guarded(attempt)
-  interrupted: List<Ending> = [before, Ending { ..@save(binds), is_live: true }]
+  interrupted: List<Ending> = [
+    Ending { ..before, patched: guard.patched },
+    Ending { ..@save(binds), is_live: true },
+  ]
   @run_block(attempt.otherwise)
 
   var endings: List<Ending> = [@save(binds)], unhandled = List<Catch>()
@@ -131,11 +141,13 @@ fn Checker.run_attempt(edit self, attempt: Attempt) {
     invariant carries_on(old self, self)
 
     own = guard.catches.filter(caught => caught.handler == at)
+    misses = guard.misses.filter(miss => miss.handler == at)
+    var starts = own.map(caught => caught.start) + misses.map(miss => miss.start)
     if is_only_a_fallback(attempt, at, hazards) {
-      misses = guard.misses.filter(miss => miss.handler == at)
-      @converge(binds, own.map(caught => caught.start) + misses.map(miss => miss.start))
+      @converge(binds, starts)
     } else {
-      @converge(binds, interrupted)
+      starts.extend(interrupted)
+      @converge(binds, starts)
       @loosen(binds)
     }
 
@@ -151,15 +163,21 @@ fn Checker.run_attempt(edit self, attempt: Attempt) {
   @converge(binds, endings)
   if hazards.by_version.any(error => attempt.handler_for(error) is not none) { @settle(binds) }
   for caught in unhandled { @throw_again(caught) }
-  if has_cleanup { @run_cleanup(attempt) }
+  if has_cleanup { @run_cleanup(attempt, guard.patched) }
 }
 
 // Walks a try statement's body, and returns what was caught and what might have been.
 fn Checker.run_guarded(edit self, attempt: Attempt) -> (Guard, Hazards) {
   outer = replace(edit @frame().hazards, Hazards {})
-  guard = Guard { attempt, scope: @frame().scope }
+  guard = Guard { attempt, scope: @frame().scope, patched: @frame().patched }
   mark = @mark()
   @frame().guards.push(guard)
+  @run_block(attempt.opening)
+  if @outline().blocks[attempt.opening].all(statement => @is_reliable(statement)) {
+    edit frame = @frame()
+    frame.guards[frame.guards.size - 1].patched = frame.patched
+  }
+
   @run_block(attempt.body)
   finished = @frame().guards.pop() else panic("the guard was pushed above")
   @forget_exits(mark, :caught(@frame().guards.size))
@@ -215,7 +233,7 @@ fn Hazards.add_uncaught(edit self, inner: Hazards, attempt: Attempt) {
 
 // A finally block runs however the statement is left, and what it raises replaces any earlier
 // error.
-fn Checker.run_cleanup(edit self, attempt: Attempt) {
+fn Checker.run_cleanup(edit self, attempt: Attempt, patched: [Text]) {
   before = @save(attempt.binds)
   var endings: List<Ending> = [copy before]
   for (exit, ending) in @end_watch() {
@@ -223,8 +241,15 @@ fn Checker.run_cleanup(edit self, attempt: Attempt) {
   }
 
   @converge(attempt.binds, endings)
-  @restore([], Ending { is_live: true, is_doomed: false, values: [] })
+  @restore([], Ending {
+    is_live: true,
+    is_doomed: false,
+    values: [],
+    patched: in_both(patched, @frame().patched),
+  })
+
   @run_block(attempt.cleanup)
+  for path in before.patched { @add_patch(path) }
   if not before.is_live { @frame().is_live = false }
   if before.is_doomed { @frame().is_doomed = true }
 }

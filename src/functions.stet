@@ -11,6 +11,7 @@ type Closure {
   function: FunctionId,
   scope: Size,
   presets: List<Value?>,
+  patched: List<Text>,  // The patches that were made before its definition.
   nodes: Later,
   with_keywords: Map<List<Written>, Later> = Map(),  // The same, for calls with these keywords.
   is_running: Bool = false,
@@ -33,7 +34,8 @@ fn Checker.define(edit self, id: FunctionId) -> Value {
   }
 
   nodes = @new_later()
-  @closures.push(Closure { module: @frame().module, function: id, scope, presets, nodes })
+  patched = copy @frame().patched
+  @closures.push(Closure { module: @frame().module, function: id, scope, presets, patched, nodes })
   @visits.push_back(Visit { closure: @closures.size - 1, nodes, place: @place(function.line) })
   value = if function.is_decorated { unknown() } else { values.function(@closures.size - 1) }
   @bind(function.name, value)
@@ -97,7 +99,7 @@ fn Checker.walk_closures(edit self) {
       if parameter.is_handed_on { values.keywords(visit.keywords) } else { unknown() }
     })
 
-    summary = @walk_function(visit.closure, arguments)
+    summary = @walk_function(visit.closure, arguments, @patched_at_any_call(visit.closure))
     @fill_with(visit.nodes, visit.place, summary.body)
   }
 }
@@ -106,15 +108,20 @@ fn Checker.function_of(self, closure: Closure) -> read Function {
   @outline_of(closure.module).functions[closure.function]
 }
 
-fn Checker.walk_function(edit self, index: Size, arguments: [Value]) -> Summary {
+fn Checker.walk_function(
+  edit self,
+  index: Size,
+  arguments: [Value],
+  patched: List<Text>,
+) -> Summary {
   closure = copy @closures[index]
-  key = (index, copy arguments)
+  key = (index, copy arguments, copy patched)
   if @scopes[closure.scope].calls.get(key) is some(earlier) { return earlier }
 
   function = copy @function_of(closure)
   scope = @new_scope(closure.scope)
   body = @new_body()
-  @frames.push(Frame { module: closure.module, scope, body })
+  @frames.push(Frame { module: closure.module, scope, body, patched })
   for at, parameter in function.parameters {
     is_receiver = at == 0 and parameter.name is "self" | "cls"
     @set(parameter.name, if is_receiver { values.own() } else { copy arguments[at] })
@@ -125,7 +132,8 @@ fn Checker.walk_function(edit self, index: Size, arguments: [Value]) -> Summary 
   @closures[index].is_running = false
   result = @returned_value()
   halt = @halt()
-  summary = Summary { ..@finish_frame(), result, halt }
+  made = @patched_on_return()
+  summary = Summary { ..@finish_frame(), result, halt, patched: made }
   @scopes[closure.scope].calls[key] = summary
   summary
 }
@@ -255,8 +263,13 @@ fn Checker.call_function(edit self, call: Call, index: Size, arguments: Argument
     )
   }
 
-  summary = @walk_function(index, passed)
+  // A patch covers no other file.
+  is_own = closure.module == @frame().module
+  patched = if is_own { copy @frame().patched } else { @patched_at_any_call(index) }
+  summary = @walk_function(index, passed, patched)
+  if not is_own and summary.calls_unseen { @call_unseen() }
   @enter(call.line, summary)
+  if is_own and @frame().is_live { @frame().patched = summary.patched }
   match summary.halt {
     some(:failing(error)) => @end_path(:failed(call.line, error))
     some(:rethrowing) => @end_path(:rethrown)

@@ -16,8 +16,11 @@ type Module {
   scope: Size,
   summary: Summary,
   is_being_walked: Bool = false,
-  starred: List<Text> = [],       // The libraries that it has imported everything from.
-  patched: Set<Text> = Set(),     // What it has assigned to in the library.
+  starred: List<Text> = [],          // The libraries that it has imported everything from.
+  maybe_patched: Set<Text> = Set(),  // What it has assigned to in the library, on any path.
+  // For each list of patches, how many closures there were at the last call that may have had only
+  // those.
+  possible_calls: Map<List<Text>, Size> = Map(),
   submodules: Set<Text> = Set(),  // "import a.b.c" shows that a.b and a.b.c are modules.
   methods: Map<Text, Later> = Map(),
   imports: Map<Size, Int> = Map(),  // The modules that it may import, each with a line that does.
@@ -145,6 +148,7 @@ fn Checker.run_top_level(edit self) {
   @set("__name__", Value { shape: values.text(name), basis: :fixed })
   for shared_name in copy @outline().shared_names { @set(shared_name, values.blank()) }
   @run_block(@outline().top)
+  @note_possible_calls()
 
   // This catches a refusal that's spelled in any other way.
   is_refusal = @frame().has_version_check and @halt() is some(:failing(_))
@@ -456,10 +460,7 @@ fn Checker.import_library(edit self, request: Import) {
     some("*") => @add_starred([path])
     some(member) => {
       inner = member_path(path, member)
-      if is_there and not @module().patched.has(inner) {
-        _ = @need(request.line, @feature_at(inner), "ImportError")
-      }
-
+      if is_there { @need_member(request.line, inner, "ImportError") }
       @bind(request.alias else member, values.of_library(inner, @version))
     }
   }

@@ -184,7 +184,9 @@ class Outliner:
     def attempt(self, body, handlers, orelse, finalbody):
         mark = len(self.bound)
         has_calls = any(isinstance(each, ast.Call) for node in body for each in ast.walk(node))
-        parts = self.block(body), has_calls, [self.handler(each) for each in handlers], self.block(orelse)
+        opening = opening_size(body)
+        tried = self.block(body[:opening]), self.block(body[opening:])
+        parts = *tried, has_calls, [self.handler(each) for each in handlers], self.block(orelse)
         binds = self.bound_since(mark)
         return Statement.attempt(Attempt(*parts, self.block(finalbody), binds))
 
@@ -384,6 +386,24 @@ def unguarded_imports(node):
                 yield name
     for child in ast.iter_child_nodes(node):
         yield from unguarded_imports(child)
+
+
+def opening_size(body):
+    size = 0
+    for count, node in enumerate(body, 1):
+        if isinstance(node, ast.Assign) and isinstance(node.targets[0], ast.Attribute):
+            if not all(map(is_name_or_literal, [*node.targets, node.value])):
+                break
+            size = count
+        elif not isinstance(node, (ast.Import, ast.ImportFrom)):
+            break
+    return size
+
+
+def is_name_or_literal(node):
+    while isinstance(node, ast.Attribute):
+        node = node.value
+    return isinstance(node, (ast.Name, ast.Constant, ast.Lambda))
 
 
 def is_only_handed_on(name, function):

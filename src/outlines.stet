@@ -96,7 +96,9 @@ pub data Import { line: Int, level: Size, path: List<Text>, member: Text?, alias
 pub data Branch { condition: ExprId, yes: BlockId, no: BlockId, binds: List<Text> }
 
 pub data Attempt {
-  body: BlockId,
+  // Any assignments to attributes that it starts with, and the imports before them.
+  opening: BlockId,
+  body: BlockId,  // The rest of what's tried.
   has_calls: Bool,
   handlers: List<Handler>,
   otherwise: BlockId,

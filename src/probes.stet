@@ -4,15 +4,22 @@ part of checker
 // Returns none if the call isn't one of those.
 fn Checker.probe(edit self, line: Int, function: Str, arguments: [Value]) -> Value? {
   match (function, arguments) {
-    ("hasattr", [owner, name]) =>
-      values.boolean(try @has_attribute(owner, try name.as_text()), :version)
+    ("hasattr", [owner, name]) => {
+      member = try name.as_text()
+      is_there = @has_attribute(owner, member) else return @probe_patch(owner, member)
+      values.boolean(is_there, :version)
+    }
     ("getattr", [owner, name]) =>
       @let_escape(line, @read_attribute(line, owner, try name.as_text()))
     ("getattr", [owner, name, fallback]) => {
       member = try name.as_text()
       is_there = @has_attribute(owner, member) else {
         @borrow(member)
-        return none
+        return if fallback.shape == :constant(:nothing) {
+          @probe_patch(owner, member)
+        } else {
+          none
+        }
       }
 
       @chosen(if is_there { @read_attribute(line, owner, member) } else { fallback })
@@ -60,18 +67,11 @@ fn Checker.has(self, feature: Feature) -> Bool? {
 fn Checker.has_attribute(self, owner: Value, member: Str) -> Bool? {
   if owner.references() is [:library(parent)] {
     path = member_path(parent, member)
-    if @module().patched.has(path) { return none }
+    if @module().maybe_patched.has(path) { return none }
     if @has(@feature_at(path)) is some(is_there) { return is_there }
   }
 
   if owner.is_module() { none } else { @has(:method(member)) }
-}
-
-// After "collections.Mapping = collections.abc.Mapping", this file may use the old name.
-fn Checker.patch(edit self, owner: Value, member: Str) {
-  if owner.shape is :reference(:library(parent)) and @frame().is_live {
-    @module().patched.add(member_path(parent, member))
-  }
 }
 
 // This acts as "import a.b as result", with a name for the result that no script can have.

@@ -6,11 +6,11 @@ type Scope {
   parent: Size?,
   is_class: Bool = false,
   // The walks of functions that were defined here, which are good until one of the names changes.
-  calls: Map<(Size, List<Value>), Summary> = Map(),
+  calls: Map<(Size, List<Value>, List<Text>), Summary> = Map(),
 }
 
 // Where one way through a statement ended, with the values of the names that the statement binds.
-type Ending { is_live: Bool, is_doomed: Bool, values: List<Value?> }
+type Ending { is_live: Bool, is_doomed: Bool, values: List<Value?>, patched: List<Text> }
 
 // A loop or a finally block also carries on from paths that leave a statement early.
 type Watch { scope: Size, binds: List<Text>, left: List<(Exit, Ending)> = [] }
@@ -57,12 +57,14 @@ fn Checker.save_in(self, scope: Size, binds: [Text]) -> Ending {
     is_live: @frame().is_live,
     is_doomed: @frame().is_doomed,
     values: binds.map(name => copy @scopes[scope].names.get(name)),
+    patched: @frame().patched,
   }
 }
 
 fn Checker.restore(edit self, binds: [Text], ending: Ending) {
   @frame().is_live = ending.is_live
   @frame().is_doomed = ending.is_doomed
+  @frame().patched = ending.patched
   for at, name in binds { @set(name, ending.values[at]) }
 }
 
@@ -81,6 +83,7 @@ fn Checker.end_watch(edit self) -> List<(Exit, Ending)> {
 fn Checker.converge(edit self, binds: [Text], endings: [Ending]) {
   @frame().is_live = endings.any(ending => ending.is_live)
   @frame().is_doomed = endings.all(ending => ending.is_doomed or not ending.is_live)
+  if not endings.is_empty() { @frame().patched = shared_patches(endings) }
   for at, name in binds {
     @set(name, merge(endings, at, is_live: true) else merge(endings, at, is_live: false))
   }

@@ -75,6 +75,7 @@ fn Checker.run(edit self, statement: Statement) -> BlockId? {
       value = @evaluate(ending.value)
       if not @frame().is_live { return none }
       @frame().returned.push(value)
+      @frame().returned_patched = @patched_on_return()
       if not @frame().is_doomed { @frame().may_return = true }
       @end_path(if @may_decline(ending) { :declined(ending.line) } else { :returned })
     }

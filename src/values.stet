@@ -23,6 +23,7 @@ pub type Shape =
   | undefined  // This version skipped the code that binds the name.
   | parser  // It's sure to come from argparse.ArgumentParser(...).
   | keywords(List<Written>)  // A ** parameter that has at least these.
+  | shows_patch(path: Text, when: Bool)  // If an `if` takes it as `when`, this name is there.
   | reference(Reference)
   | one_of(List<Reference>)  // Any of these, or anything else.
 
@@ -110,7 +111,14 @@ pub fn Value.references(self) -> List<Reference> {
     :reference(reference) => [reference]
     :one_of(references) => references
     :parser => [:library(parser_class)]
-    :constant(_) | :tuple(_) | :truthy(_) | :some_text | :refusal | :undefined | :keywords(_) => []
+    :constant(_)
+      | :tuple(_)
+      | :truthy(_)
+      | :some_text
+      | :refusal
+      | :undefined
+      | :keywords(_)
+      | :shows_patch(_, _) => []
   }
 }
 
@@ -170,7 +178,8 @@ pub fn Value.decision(self) -> Bool? {
       | :refusal
       | :undefined
       | :parser
-      | :keywords(_) => none
+      | :keywords(_)
+      | :shows_patch(_, _) => none
   }
 }
 
@@ -189,7 +198,10 @@ pub fn Value.is_error_status(self) -> Bool {
 
 pub fn Value.is_chosen_none(self) -> Bool { @shape == :constant(:nothing) and @basis == :version }
 
-pub fn Value.negated(self) -> Value? { boolean(not try @decision(), @basis) }
+pub fn Value.negated(self) -> Value? {
+  if @shape is :shows_patch(path, when) { return Value { shape: :shows_patch(path, not when) } }
+  boolean(not try @decision(), @basis)
+}
 
 // Returns the value of a name in the library, which is a constant if it tells the version.
 pub fn of_library(path: Str, version: Version) -> Value {
@@ -272,6 +284,8 @@ pub fn compare(left: Value, comparison: Comparison, right: Value) -> Value? {
   holds = match comparison {
     :less => try order(left.shape, right.shape) == :before
     :at_most => try order(left.shape, right.shape) != :after
+    :equal if right.shape == :constant(:nothing) and left.shape is :shows_patch(_, true) =>
+      return left.negated()
     :equal if right.shape == :constant(:nothing) and left.decision() == true => false
     :equal => try is_equal(left.shape, right.shape)
     :member => try is_member(left.shape, right.shape)
