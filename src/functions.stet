@@ -183,19 +183,20 @@ fn Checker.read_callee(edit self, id: ExprId) -> Callee {
 fn Checker.run_call(edit self, call: Call) -> Value {
   target = @read_callee(call.callee)
   wrapped = @read_wrapped(call, target.value)
-  positional = if wrapped is some(first) {
-    [@let_escape(call.line, first.value)] + @evaluate_all(call.arguments[1..])
+  arguments = @evaluate_arguments(call, wrapped)
+  result = @call_target(call, target, arguments)
+  if wrapped is some(first) { @make_partial(call, first, arguments) } else { result }
+}
+
+// The first may have been read already.
+fn Checker.evaluate_arguments(edit self, call: Call, first: Callee?) -> Arguments {
+  positional = if first is some(callee) {
+    [@let_escape(call.line, callee.value)] + @evaluate_all(call.arguments[1..])
   } else {
     @evaluate_all(call.arguments)
   }
 
-  arguments = Arguments {
-    positional,
-    named: call.keywords.map(keyword => @evaluate(keyword.value)),
-  }
-
-  result = @call_target(call, target, arguments)
-  if wrapped is some(first) { @make_partial(call, first, arguments) } else { result }
+  Arguments { positional, named: call.keywords.map(keyword => @evaluate(keyword.value)) }
 }
 
 fn Checker.call_target(edit self, call: Call, target: Callee, arguments: Arguments) -> Value {
