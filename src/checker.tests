@@ -1202,3 +1202,18 @@ test "a patch covers its own file's functions, and no other file" {
   expect with_patch("PATCH\nimport b\nb.run()", helper) == "3.10 3.11 3.12"
   expect with_patch("import b\nb.run()", helper + "PATCH") == "ok"
 }
+
+test "a module that fails in a cycle may still load when the cycle is entered at another" {
+  script = """
+    try: import b
+    except ImportError: pass
+    try: import c
+    except BaseException: pass
+    try:
+      import b
+      aiter
+    except ImportError: pass
+    """
+  files = [("a.py", script), ("b.py", "import c"), ("c.py", "import b\nimport tomllib")]
+  expect outcome_of(files) == "3.7 3.8 3.9 at a.py:7"
+}
