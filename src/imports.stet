@@ -7,6 +7,9 @@ const preloaded: List<Text> = [
   "time",
 ]
 
+// Stands for an error that depends on the order in which a cycle of imports runs.
+const any_error = "<any error>"
+
 // A file's imports depend on the folder of the script that's running, and its code may depend on
 // whether it's that script.
 type Loading { location: Location, script_folder: Text, is_script: Bool = false }
@@ -174,7 +177,18 @@ fn Checker.close_cycle(edit self, first: Size) {
     edit summary = @modules[at].summary
     if not summary.unfinished.has(first) { continue }
     summary.unfinished.add_all(outer)
-    if has_fault { summary.errors.add("<any error>") }
+    if has_fault { summary.errors.add(any_error) }
+  }
+}
+
+// Once a cycle with a fault has been entered at another module, its first may have loaded after
+// all.
+fn Checker.reenter_cycle(edit self, module: Size) {
+  claim identical(@frames, old @frames)
+
+  if not @modules[module].summary.errors.has(any_error) { return }
+  for first in copy @modules[module].summary.unfinished {
+    @modules[first].summary.is_doomed = false
   }
 }
 
@@ -365,6 +379,7 @@ fn Checker.enter_module(edit self, line: Int, location: Location) -> Size {
 
   if @frame().is_live and not @frame().is_doomed {
     _ = @module().imports.get_or_insert(module, line)
+    @reenter_cycle(module)
   }
 
   // A package always starts before its own modules, so their imports of it can't change the order.
