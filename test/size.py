@@ -14,6 +14,14 @@ FILES = {
     + "import imp\n",
     "pairs.py": "t = 1\n" + "t = (t, t)\n" * 300 + "import imp\n",
     "nests.py": "t = 1\n" + "t = (t, 1)\n" * 5000 + "import imp\n",
+    # Nor may the walks of a function double with each wrapper, or with each patch.
+    "wrappers.py": "from functools import partial\ndef w0(**o): open(**o)\n"
+    + "".join(f"def w{n + 1}(**o):\n    w{n}(a{n}=1, **o)\n    partial(w{n}, b{n}=1, **o)\n" for n in range(1000))
+    + "w1000(c=1)\nimport imp\n",
+    "patches.py": "import os\ndef f0(): pass\n"
+    + "".join(f"def f{n + 1}():\n    if a: os.p{n} = 1; f{n}()\n    else: f{n}()\n" for n in range(1000))
+    + "f1000()\nimport imp\n",
+    "refusals.py": "def main():\n    if a: pass\n" + "    elif a: print(a); return\n" * 900 + "main()\nimport imp\n",
     "imports.py": "import chain.m0\n",
     "chain/__init__.py": "",
     "chain/m1000.py": "import imp\n",
@@ -34,6 +42,6 @@ command = [os.environ["PROGRAM"], "--table", "table.csv", "--images", "images.cs
 result = subprocess.run(command, capture_output=True, text=True, timeout=300)
 assert (result.returncode, result.stderr) == (1, ""), result.stderr
 rows = [row.split() for row in result.stdout.split("\n\n")[0].splitlines()[2:]]
-assert len(rows) == 208, len(rows)
+assert len(rows) == 211, len(rows)
 for row in rows:
     assert row[1:] == ["ok", "ok", "ok", "FAIL", "3.9"], row
