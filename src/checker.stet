@@ -239,6 +239,8 @@ fn Checker.keep_waiting(edit self, place: Place, later: Later) {
 
 // A call that isn't followed may run anything that's been left for later.
 fn Checker.call_unseen(edit self) {
+  claim if is_unguarded(old @frames) { is_unguarded(@frames) }
+
   if @frame().is_live { @note_possible_calls() }
   @count_waiting()
 }
