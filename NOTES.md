@@ -4,6 +4,9 @@
 - Should a handler be let off if it imports the module's other name under an `if`? It is, since that's
   outside any `try` of its own. So in `except ImportError:` with `if windows: import _winreg`, an `else`
   for the Mac isn't checked on Python 3.
+- Should a script fail on Python 3 if it tries `tkinter`, then tries `Tkinter` in a `try` of its own, and
+  then exits? It does, and so does the same for `winreg`: the outer handler counts, and the inner one gives
+  up. Yet one that exits straight from the outer handler is ok.
 - Is the code after `if NEW: return run()` a branch, for the rule on main's return? It isn't taken for one,
   so a main that goes on to print and return is ok. If it were, the usual `print("done"); return 0` at the
   end of a main would fail on the new versions.
