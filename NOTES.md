@@ -1,15 +1,14 @@
 # Notes
 
 ## Open questions about the spec
-- Should a handler be let off if it imports the module's other name under an `if`? It is, since that's
-  outside any `try` of its own. So in `except ImportError:` with `if windows: import _winreg`, an `else`
-  for the Mac isn't checked on Python 3.
-- Should a script fail on Python 3 if it tries `tkinter`, then tries `Tkinter` in a `try` of its own, and
-  then exits? It does, and so does the same for `winreg`: the outer handler counts, and the inner one gives
-  up. Yet one that exits straight from the outer handler is ok.
-- Is the code after `if NEW: return run()` a branch, for the rule on main's return? It isn't taken for one,
-  so a main that goes on to print and return is ok. If it were, the usual `print("done"); return 0` at the
-  end of a main would fail on the new versions.
+- Does `_winreg` have to be listed on a Python 2 image whose system is `windows`? It isn't in Python 3's
+  standard library, yet Windows always has it. It's taken to be there. Python 2's other modules, such as
+  `urllib2` and `Tkinter`, have to be listed.
+- Should a module that isn't installed have reasons of its own for what follows from its fallback? It acts as
+  one that the version lacks, so `if yaml is None: sys.exit(...)` gives `a version check stops the script
+  here`, and a name is `only defined on other versions`. One that the system lacks gives the system's reasons.
+- Should `find_spec("ruamel.yaml")` fail where `ruamel` is missing? It does, unless a `try` guards it, since
+  Python imports the parent first and raises. It could be taken to give None, as `find_spec("ruamel")` does.
 
 ## Rules that must always hold
 1. Version 3.10 always sorts after 3.9.
@@ -26,6 +25,9 @@
 10. A fallback that some laptop may run is checked on that laptop's version.
 11. A keyword counts just as much through a plain wrapper or a partial as when it's written in the library
     call.
+12. A script is never ok on an image whose row rules out a module that it imports unguarded.
+13. An image's cells depend on no other image's row, and an image without a row gets the cells that it would
+    without `--installed`.
 
 ## Other rules
 - A helper's function counts against a script that imports the helper, even one that never calls it.
@@ -33,7 +35,8 @@
 - A file that the ast module can't read, such as one for Python 2 only, or for a Python newer than the
   parser, shows `?`, and never `ok` itself. If it stopped at a print statement, a type statement or type
   parameters, the versions that lack those show `FAIL`.
-- A name that the table doesn't list is taken to be on every image.
+- A name that the table doesn't list is taken to be on every image, unless the image's row rules out its
+  module. A row is a line of the `--installed` file, which may have none.
 - An image's version `3.8` means 3.8.0. A feature is gone in the version that removes it, and may have
   several rows.
 - The scripts are the .py and .pyw files, and those with no extension and a `#!` line for Python,
@@ -57,8 +60,8 @@
   that failure still gives `?`, and one after it doesn't. If a call that can't be followed comes
   before the failure, such as a constructor, a method, a decorator or one that takes a callback, it's
   taken to run every function that was left to be called later by then, so those still count.
-- Third-party imports, and syntax that the table has no row for, are listed after the grid, and don't
-  affect it or the exit code.
+- Third-party imports that an image without a row may run, and syntax that the table has no row for, are
+  listed after the grid. Being listed there doesn't affect the grid or the exit code.
 - An imported file's `if __name__ == "__main__":` block doesn't count, and nor does
   `if TYPE_CHECKING:`. A setting such as `DEBUG = False` guards nothing, and nor does a flag that's kept
   in an attribute or declared `global`.
@@ -73,19 +76,33 @@
 - A handler for the error that a listed feature would raise is taken to run only where the feature is
   missing, and one around a helper's import only where the helper fails. Either counts on every version
   if the code also raises that error itself, reads a name that a helper doesn't define, or imports a
-  third party's module for which the table gives no version.
-- The handler for a standard module that only some systems have, as listed in src/systems.stet, counts
-  whatever versions the table gives the module, and so do both sides of a `find_spec` of it. The exception
-  is a handler that imports the same module by its other name (`winreg` and `_winreg`, `tkinter` and
-  `Tkinter`), outside any `try` of its own. That one is taken to run only where the table says that the
-  first name is missing, and a handler further out counts in its stead.
+  third party's module for which the table gives no version, on an image without a row.
+- On an image with a row, the fallback for a standard module doesn't count, even if the table doesn't list
+  it, unless the module depends on the build or on a system that isn't given. A module such as `formatter`,
+  which only some versions of Python 3 have and 3.11 doesn't, is standard on the versions that have it.
+- After a fallback or a check, a module that the row shows to be there is taken to be true. So is a name
+  from a listed module or from one system's module, unless it's in capitals, as `psutil.WINDOWS` is.
+- Unless the image's row settles it, the handler for a standard module that only some systems have, as listed
+  in src/systems.stet, counts whatever versions the table gives the module, and so do both sides of a
+  `find_spec` of it. A handler is let off only if it imports the same module by its other name (`winreg` and
+  `_winreg`, `tkinter` and `Tkinter`), outside any `if`, `match` or `try` of its own. That one is taken to run
+  only where the table or the row says that the first name is missing, and a handler further out counts in its
+  stead. It takes a version for the first name in the table, or a row on Python 3, to let a handler off.
+- Where any other handler counts just because some laptop may lack the module, its own import of the other
+  name isn't held against the script, and the rest counts. If a `try` catches that import's failure, the rest
+  of that `try`'s body is skipped and its handler counts.
+- A system check has a part in stopping a script if it's needed for the condition to come out as it did, or
+  if the refusal is under it in the same function, unless its other side plainly gives up too. So
+  `if not MAC or OLD: sys.exit(1)` is a version check on a Mac. Where no one check leads to the refusal, the
+  last one that was made gives the reason.
+- A system's name, such as `"darwin"` or `"win"`, is followed into a function as an argument. Other text isn't.
 - A patch such as `collections.Mapping = ...` covers a use only if it's made on every path to that use on
   that version. It covers no other file, so a patch in a helper gives a false FAIL. A loop may not run, and
   a `try` may fail anywhere past its opening patches and standard imports.
 - A method, a callback or any other function whose calls aren't followed has the patches that were made
   before its definition. It has a later one only if the file is sure to make it, and makes it before any
   call that can't be followed. So one method's patch doesn't cover another method.
-- A name that a version check or a fallback left undefined, or None, fails where it's used.
+- A name that a version check, a system check or a fallback left undefined, or None, fails where it's used.
 - Giving up means raising, exiting with a message or an error status, or exiting after nothing but
   printing. So does returning an error status that's passed to `sys.exit`. Nothing after an exit is
   reported for the version.
@@ -93,7 +110,7 @@
   or handler, and a constant is a literal. Printing includes any `write`, and a logger's `info`, `warning`,
   `error` and `critical`. Formatting the text, setting a local variable and importing a standard module
   aren't taken for doing something else. If the return refuses no version, the code after the call of main
-  still counts.
+  still counts. The code after `if NEW: return run()` isn't a branch, so printing and returning there is ok.
 - On a value that's known to come from `argparse.ArgumentParser(...)`, `error` counts as `sys.exit(2)`, and
   `exit` as `sys.exit` with that status. On anything else they don't, and that includes a subclass's
   instance, a subcommand's parser and a parser that's kept in an attribute.
@@ -116,5 +133,5 @@
 - `hasattr` with a `method` row goes by the version alone, whatever it's asked of.
 - A few rare forms of syntax aren't recognized, such as `await` in an f-string before 3.7, and Python 2's
   limits on `exec` and `del` beside a nested function.
-- Code in strings, and names that are built at run time, aren't seen. A version check that's spelled in
-  a way that can't be worked out guards nothing, and an exit under it isn't taken for a refusal.
+- Code in strings, and names that are built at run time, aren't seen. A version or system check that's
+  spelled in a way that can't be worked out guards nothing, and an exit under it isn't taken for a refusal.
