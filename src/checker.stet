@@ -22,8 +22,8 @@ part promises
 
 import ./features { Feature, Table, rules_out }
 import ./outlines {
-  Attempt, BlockId, Branch, Call, ExprId, Function, FunctionId, Import, Outline, Parameter, Return,
-  Statement, Target,
+  Attempt, BlockId, Branch, Call, ExprId, Function, FunctionId, Handler, Import, Outline, Parameter,
+  Return, Statement, Target,
 }
 import ./projects { Location, Project }
 import ./syntax { Use }
@@ -84,6 +84,7 @@ type Frame {
   guards: List<Guard> = [],
   hazards: Hazards = Hazards {},
   missed: Set<Text> = Set(),
+  excused: List<Text> = [],  // The modules whose import the current handlers aren't blamed for.
   errors: Set<Text> = Set(),
   returned: List<Value> = [],
   returns_refusal: Bool = false,

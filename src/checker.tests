@@ -909,7 +909,6 @@ test "a handler that imports the module by its other name only runs where that's
     ("from winreg import *", "from _winreg import *"),
     ("import tkinter.ttk", "import imp, Tkinter"),
     ("import winreg", "winreg = __import__('_winreg')"),
-    ("import winreg", "\n  if a: import _winreg"),
     ("import b", "import _winreg"),
   )
   expect with_helper(attempt(body, "ImportError", handler), "import winreg") == "ok"
@@ -922,8 +921,47 @@ test "no other handler is let off by the other name" {
     ("import winreg", "import imp\n  def f(): import _winreg\n  if 0 > sys.hexversion: f()"),
     ("import winreg, tkinter", "import imp\n  if 0 > sys.hexversion: import _winreg"),
     ("import winreg", "import imp\n  import winreg"),
+    ("import winreg", "import imp\n  if a: import _winreg"),
+    ("import winreg", "import imp\n  if a: pass\n  else: from _winreg import *"),
+    ("import winreg", "import imp\n  w = __import__('_winreg') if a else None"),
+    ("import winreg", "import imp\n  match a:\n    case 1: import _winreg"),
   )
   expect outcome(attempt(body, "ImportError", "\n  {handler}")) == "3.12 at 4"
+}
+
+// Each of these is a handler that tries the module OTHER, and isn't let off.
+const second_tries: List<Text> = [
+  "if a: import OTHER",
+  "if a: from OTHER import f\n  else: raise",
+  "try: import OTHER\n  except ImportError: sys.exit('needs it')",
+  "try: m = __import__('OTHER')\n  except ImportError: raise",
+  "try: import OTHER, tomllib\n  except ImportError: print(a); sys.exit()",
+  "try: import OTHER as m\n  except ImportError: m = None\n  if m is None: sys.exit(1)",
+  "try: import OTHER as m\n  except ImportError: pass\n  m.f()",
+]
+
+test "a handler that only counts for a laptop without the module may try its other name" {
+  (module, other) = each(("winreg", "_winreg"), ("tkinter", "Tkinter"))
+  body = each("import {module}", "import b")
+  handler = second_tries[each(0..second_tries.size)].replace("OTHER", other)
+  script = attempt(body, "ImportError", "\n  {handler}")
+  expect with_helper(script, "import {module}") == "ok"
+  expect with_helper(script + "import imp", "import {module}").starts_with("3.12 at")
+}
+
+test "the other name counts in a handler that runs for any other reason, and after a handler" {
+  all = "3.7 3.8 3.9 3.10 3.11 3.12"
+  (body, errors, expected) = each(
+    ("import winreg, tomllib", "ImportError", "3.7 3.8 3.9 3.10"),
+    ("import winreg, yaml", "ImportError", all[..]),
+    ("import winreg, fcntl", "ImportError", all[..]),
+    ("import winreg; f()", "(ImportError, OSError)", all[..]),
+    ("import tkinter", "ImportError", all[..]),
+  )
+  expect outcome(attempt(body, errors, "\n  if a: import _winreg")) == "{expected} at 4"
+  expect outcome(
+    attempt("import winreg", "ImportError", "\n  if a: import _winreg\nimport _winreg")
+  ) == "{all} at 5"
 }
 
 test "a fallback for one system's module still guards what the version lacks" {

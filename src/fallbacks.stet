@@ -23,7 +23,7 @@ type Step = fault(Fault) | link(Link)
 type Catch { handler: Size, step: Step, error: Text, start: Ending }
 
 // The same for a module that only some systems have.
-type Miss { handler: Size, start: Ending }
+type Miss { handler: Size, module: Text, start: Ending }
 
 // The errors that some code could raise.
 type Hazards {
@@ -152,7 +152,9 @@ fn Checker.run_attempt(edit self, attempt: Attempt) {
     }
 
     if not @frame().is_live { continue }
-    unhandled.extend(@run_handler(handler.body, own))
+    is_for_misses = own.is_empty() and is_foreseen(attempt, at, hazards)
+    excused = if is_for_misses { other_names(misses) } else { [] }
+    unhandled.extend(@run_handler(handler.body, own, excused))
     if @last_statement(handler.body) is some(:rethrow) {
       @frame().hazards.otherwise.add_all(hazards.otherwise)
     }
@@ -188,9 +190,12 @@ fn Checker.run_guarded(edit self, attempt: Attempt) -> (Guard, Hazards) {
 
 // A handler that gives up is no fallback. This then returns what it caught, to be thrown again from
 // where the handler ended, with the error that it raised.
-fn Checker.run_handler(edit self, body: BlockId, catches: [Catch]) -> List<Catch> {
+fn Checker.run_handler(edit self, body: BlockId, catches: [Catch], excused: [Text]) -> List<Catch> {
   mark = @mark()
+  outer = copy @frame().excused
+  @frame().excused.extend(excused)
   @run_block(body)
+  @frame().excused = outer
   if catches.is_empty() { return [] }
   exit = @judge_ending(mark) else return []
   catches.map(caught => {
@@ -214,6 +219,12 @@ fn Checker.throw_again(edit self, caught: Catch) {
 
 // A fallback runs only on the versions and systems that need it. Any other handler may run on all.
 fn is_only_a_fallback(attempt: Attempt, at: Size, hazards: Hazards) -> Bool {
+  is_foreseen(attempt, at, hazards)
+    and hazards.by_version.any(error => attempt.handler_for(error) == at)
+}
+
+// Says whether nothing but a missing feature or module is known to lead to a handler.
+fn is_foreseen(attempt: Attempt, at: Size, hazards: Hazards) -> Bool {
   handler = attempt.handlers[at]
   is_narrow = if handler.is_broad() {
     not attempt.has_calls
@@ -221,9 +232,7 @@ fn is_only_a_fallback(attempt: Attempt, at: Size, hazards: Hazards) -> Bool {
     handler.errors.all(error => version_errors.has(error))
   }
 
-  is_narrow
-    and hazards.by_version.any(error => attempt.handler_for(error) == at)
-    and not hazards.otherwise.any(error => attempt.handler_for(error) == at)
+  is_narrow and not hazards.otherwise.any(error => attempt.handler_for(error) == at)
 }
 
 fn Hazards.add_uncaught(edit self, inner: Hazards, attempt: Attempt) {

@@ -56,13 +56,15 @@ proof fn kept_modules_keep_their_bodies(was: [Module], now: [Module]) {
   claim if keeps_modules(was, now) { keeps_bodies(was, now) }
 }
 
-// The walk is still in the same body, under as many try statements, and its callers are untouched.
+// The walk is still in the same body, under as many try statements and with the same imports
+// excused, and its callers are untouched.
 spec fn keeps_frames(was: [Frame], now: [Frame]) -> Bool {
   top = was.size - 1
   if now.size != was.size or top < 0 { return now.size == was.size }
   now[top].module == was[top].module
     and now[top].body == was[top].body
     and now[top].guards.size == was[top].guards.size
+    and now[top].excused == was[top].excused
     and every at in 0..top { identical(now[at], was[at]) }
 }
 

@@ -99,7 +99,7 @@ fn Checker.load(edit self, loading: Loading) -> Size {
 }
 
 fn Checker.walk_file(edit self, take frame: Frame) -> Summary {
-  proved require frame.is_live and frame.guards.is_empty()
+  proved require frame.is_live and frame.guards.is_empty() and frame.excused.is_empty()
   claim identical(@frames, old @frames) and result.body == frame.body
   claim if (old @modules).get(frame.module)?.loading.location.file is some(file) {
     has_own_faults(@given(), @nodes, file, frame.body)
@@ -142,7 +142,7 @@ fn Checker.compile(edit self) {
 }
 
 fn Checker.run_top_level(edit self) {
-  proved require is_unguarded(@frames)
+  proved require is_unguarded(@frames) and @frame().excused.is_empty()
   claim if is_sound(old self) {
     counts_opening_imports(@given(), @nodes, @modules, @module().loading, @frame().body)
   }
@@ -454,17 +454,14 @@ fn Checker.import_library(edit self, request: Import) {
 
   claim if is_unguarded(old @frames) { is_unguarded(@frames) }
   claim if is_unguarded(old @frames) and is_bad_library(@given(), request) {
-    is_faulty(@nodes, @frame().body)
+    is_faulty(@nodes, @frame().body) or is_excused(old @frames, request)
   }
 
   if request.level > 0 { return @import_missing(request) }
   path = request.path.join(".")
   name = request.path[0]
   if not is_known_library(@project, @known, name) { @import_unfound(request.line, name) }
-  if @may_be_absent(name) { @frame().hazards.otherwise.add("ModuleNotFoundError") }
-  is_there = @need_module(request.line, request.path)
-  whole_path = request.member.map(member => "{path}.{member}") else path
-  if is_there and system_module(whole_path) is some(module) { @miss_on_some_systems(module) }
+  is_there = @need_library(request)
   match request.member {
     none => if request.alias is some(alias) {
       @bind(alias, library(path).as_module())
@@ -479,6 +476,31 @@ fn Checker.import_library(edit self, request: Import) {
       @bind(request.alias else member, values.of_library(inner, @version))
     }
   }
+}
+
+// Returns whether the module that an import names may be there.
+fn Checker.need_library(edit self, request: Import) -> Bool {
+  claim if is_unguarded(old @frames) { is_unguarded(@frames) }
+  claim if is_unguarded(old @frames) and lacks_module(@known, @version, request.path) {
+    has_fault(@nodes, @frame().body.now) or is_excused(old @frames, request)
+  }
+
+  name = request.path[0]
+  if @frame().excused.has(name) and @has(:module(name)) == false {
+    @excuse_import()
+    return false
+  }
+
+  // A module with another name reaches its handler as a miss alone, so that the handler can tell.
+  if @may_be_absent(name) and other_name(name) is none {
+    @frame().hazards.otherwise.add("ModuleNotFoundError")
+  }
+
+  if not @need_module(request.line, request.path) { return false }
+  path = request.path.join(".")
+  whole_path = request.member.map(member => "{path}.{member}") else path
+  if system_module(whole_path) is some(module) { @miss_on_some_systems(module) }
+  true
 }
 
 // Says whether a laptop may lack a top-level module for some reason other than its version.

@@ -776,3 +776,45 @@ test "a patch that may not have run covers nothing" with scenarios {
     expect run_command("{inputs} s") == CommandResult { exit_code: 1, stdout: expected }
   })
 }
+
+test "a handler is only let off by an import outside any if, and may try the other name"
+    with scenarios {
+  with_district(() => {
+    write_file("images.csv", "image,python\nold,3.6\nnew,3.10\n")
+    keys_py = """
+      import subprocess, sys
+      try:
+          import winreg
+      except ImportError:
+          if sys.platform == "win32":
+              import _winreg
+          else:
+              subprocess.run(["defaults"], capture_output=True)
+      """
+    write_file("s/keys.py", keys_py)
+    window_py = """
+      import sys
+      try:
+          import tkinter
+      except ImportError:
+          try:
+              import Tkinter as tkinter
+          except ImportError:
+              sys.exit("needs Tk")
+      """
+    write_file("s/window.py", window_py)
+    expected = """
+      Script     old   new   Oldest
+                 3.6   3.10
+      keys.py    FAIL  ok    3.10
+      window.py  ok    ok    3.6
+
+      keys.py
+        keys.py:8: subprocess.run(capture_output=...) needs 3.7
+            | subprocess.run(["defaults"], capture_output=True)
+            fails on old
+
+      """
+    expect run_command("{inputs} s") == CommandResult { exit_code: 1, stdout: expected }
+  })
+}

@@ -371,8 +371,10 @@ def is_call_of(node, name):
 
 
 def unguarded_imports(node):
-    """Yields the modules that a node's code imports, outside any try or function in it."""
+    """Yields the modules that a node's code imports, outside any if, try or function in it."""
     match node:
+        case ast.If() | ast.IfExp() | ast.Match():
+            return
         case ast.Try() | ast.TryStar() | ast.FunctionDef() | ast.AsyncFunctionDef() | ast.Lambda():
             return
         case ast.With() if any(is_call_of(item.context_expr, "suppress") for item in node.items):

@@ -109,7 +109,7 @@ pub data Attempt {
 pub data Handler {
   errors: List<Text>,  // A bare "except:" has the error BaseException.
   body: BlockId,
-  imports: Set<Text>,  // The top-level modules that it imports, outside any try of its own.
+  imports: Set<Text>,  // The top-level modules that it imports, outside any if or try of its own.
 }
 
 pub fn Handler.is_broad(self) -> Bool { @errors.has("Exception") or @errors.has("BaseException") }

@@ -34,14 +34,33 @@ fn Checker.miss_on_some_systems(edit self, module: Str) {
     guard = @frame().guards[depth]
     at = guard.attempt.handler_for("ModuleNotFoundError") else continue
     handler = guard.attempt.handlers[at]
-
-    // That handler is for other versions. Such a system would fail in it in just the same way.
-    if other_name(module) is some(name) and handler.imports.has(name) { continue }
+    if @is_let_off(handler, module) { continue }
     is_passed_on = @last_statement(handler.body) is some(:rethrow)
-    miss = Miss { handler: at, start: @save_in(guard.scope, guard.attempt.binds) }
+    miss = Miss { handler: at, module, start: @save_in(guard.scope, guard.attempt.binds) }
     @frame().guards[depth].misses.push(miss)
     if not is_passed_on { return }
   }
 
   @frame().missed.add(module)
+}
+
+// Such a handler is for other versions. A system without the module would fail in it in just the
+// same way.
+fn Checker.is_let_off(self, handler: Handler, module: Str) -> Bool {
+  other_name(module) is some(name) and handler.imports.has(name) and @known.dates(:module(module))
+}
+
+// Returns none of them unless each of the modules has one.
+fn other_names(misses: [Miss]) -> List<Text> {
+  names: List<Text> = misses.filter_map(miss => copy other_name(miss.module))
+  if names.size == misses.size { names } else { [] }
+}
+
+// A handler that only runs where a module is missing has tried its other name, which is missing
+// too. That leads to any handler around the import, but it's nobody's fault.
+fn Checker.excuse_import(edit self) {
+  claim if is_unguarded(old @frames) { is_unguarded(@frames) }
+
+  @frame().hazards.otherwise.add("ModuleNotFoundError")
+  if @catcher("ModuleNotFoundError") is some((depth, _)) { @end_path(:caught(depth)) }
 }
