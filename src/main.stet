@@ -1,11 +1,12 @@
-// oldest --table FILE --images FILE [--lib DIR]... FOLDER [SCRIPT...]
+// oldest --table FILE --images FILE [--installed FILE] [--lib DIR]... FOLDER [SCRIPT...]
 import cli
 import io
 import system
 import ./features
-import ./images
+import ./images { Image }
 import ./projects { Project }
 import ./report
+import ./setups { Setup }
 import ./sheets
 import ./surveys
 
@@ -13,6 +14,7 @@ import ./surveys
 data Options {
   table: cli.File,        // a CSV with the columns kind, name, introduced and removed
   images: cli.File,       // a CSV with the columns image and python
+  installed: cli.File?,   // a CSV with the columns image, system and modules
   libraries: List<Text>,  // a folder inside FOLDER that the scripts add to sys.path
   folder: cli.File,
   scripts: List<Text>,
@@ -21,6 +23,7 @@ data Options {
 Options is cli.Cli {
   table as "--table FILE",
   images as "--images FILE",
+  installed as "--installed FILE",
   libraries as "--lib DIR",
   folder as "FOLDER",
   scripts as "SCRIPT"
@@ -35,6 +38,13 @@ fn bad_sheet(file: cli.File, mistake: sheets.Mistake) -> BadInput {
 // Spells a path inside FOLDER as the project does, so that "./lib/" is "lib" and "." is "".
 fn tidy(path: Str) -> Text {
   path.split('/').filter(name => name is not "" | ".").join("/")
+}
+
+fn load_setups(options: Options, laptops: [Image]) -> Map<Text, Setup> {
+  file = options.installed else return Map()
+  setups.parse(io.read_text(file.path()), laptops) catch sheets.Mistake(mistake) {
+    fail bad_sheet(file, mistake)
+  }
 }
 
 fn load_project(options: Options) -> Project {
@@ -88,6 +98,7 @@ fn run(options: Options) -> u8 {
     fail bad_sheet(options.images, mistake)
   }
 
+  _ = load_setups(options, laptops)
   project = load_project(options)
   survey = surveys.run(project, choose_scripts(project, options), known, laptops)
   io.write_stdout(report.write(survey, project)) catch e {

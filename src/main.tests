@@ -818,3 +818,40 @@ test "a handler is only let off by an import outside any if, and may try the oth
     expect run_command("{inputs} s") == CommandResult { exit_code: 1, stdout: expected }
   })
 }
+
+const all_inputs = "{inputs} --installed installed.csv"
+
+const laptop_table = """
+  kind,name,introduced,removed
+  syntax,walrus,3.8,
+  module,tomllib,3.11,
+  module,dataclasses,3.7,
+  argument,subprocess.run(capture_output),3.7,
+
+  """
+
+// This starts with no scripts. The images and the rows of installed.csv come without headings.
+fn with_laptops(image_rows: Str, rows: Str, scene: fn()) {
+  files: List<(Text, Text)> = [
+    ("table.csv", laptop_table),
+    ("images.csv", "image,python\n{image_rows}"),
+    ("installed.csv", "image,system,modules\n{rows}"),
+  ]
+  scenarios.run(main, autostart: false, files: files.map(x => (x.0[..], x.1.bytes)), scene)
+}
+
+test "a bad row of installed modules is refused, with its file and line" with scenarios {
+  (row, message) = each(
+    ("lbo,linux,yaml", "the image lbo isn't among the images"),
+    (
+      "cart,macos,requests PyYAML==6.0",
+      "\"PyYAML==6.0\" isn't a top-level import name, such as yaml",
+    ),
+  )
+  with_laptops("lab,3.9\ncart,3.9\n", "lab,linux,yaml\n{row}\n", () => {
+    write_file("s/a.py", "import yaml\n")
+    expect run_command("{all_inputs} s") == refusal("installed.csv:3: {message}")
+    expect run_command("{inputs} --installed x.csv s")
+      == refusal("\"x.csv\": no such file or folder")
+  })
+}

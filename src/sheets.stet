@@ -1,4 +1,4 @@
-// What the two CSV inputs, the images and the table of features, have in common.
+// What the CSV inputs have in common.
 import csv
 import ./versions { Version }
 
