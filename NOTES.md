@@ -77,9 +77,12 @@
   missing, and one around a helper's import only where the helper fails. Either counts on every version
   if the code also raises that error itself, reads a name that a helper doesn't define, or imports a
   third party's module for which the table gives no version, on an image without a row.
-- On an image with a row, the fallback for a standard module doesn't count, even if the table doesn't list
-  it, unless the module depends on the build or on a system that isn't given. A module such as `formatter`,
-  which only some versions of Python 3 have and 3.11 doesn't, is standard on the versions that have it.
+- On an image with a row, the fallback for a standard module doesn't count even if the table doesn't list it,
+  so long as the `try` only imports and assigns, with no calls. It still counts for a module that depends on
+  the build, such as `ssl`, and for a name from one such as `os`, whose contents depend on the system.
+  src/presence.stet lists both kinds.
+- A module such as `formatter`, which some versions of Python 3 have and 3.11 doesn't, is standard on the
+  versions that have it.
 - After a fallback or a check, a module that the row shows to be there is taken to be true. So is a name
   from a listed module or from one system's module, unless it's in capitals, as `psutil.WINDOWS` is.
 - Unless the image's row settles it, the handler for a standard module that only some systems have, as listed

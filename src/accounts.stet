@@ -3,10 +3,10 @@
 part of checker
 
 // What a check starts from, and never changes.
-pub spec data Given { project: Project, known: Table, version: Version }
+pub spec data Given { project: Project, known: Table, version: Version, setup: Setup? }
 
 spec fn Checker.given(self) -> Given {
-  Given { project: @project, known: @known, version: @version }
+  Given { project: @project, known: @known, version: @version, setup: @setup }
 }
 
 // The parser reported this construct in the file, and the version lacks it.

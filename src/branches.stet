@@ -59,9 +59,14 @@ fn Checker.may_be_inherited(self, name: Str) -> Bool {
 }
 
 // A chosen reference is taken to be true. That's so of the modules and functions that the table
-// lists, but needn't be of something like sys.argv.
+// or the image's row lists, but needn't be of something like sys.argv.
 fn Checker.chosen(self, value: Value) -> Value {
-  if value.shape is :reference(:library(path)) and not @known.covers(path) { return value }
+  if value.shape is :reference(:library(path))
+      and not @known.covers(path)
+      and not @is_supplied(path, value.is_module()) {
+    return value
+  }
+
   Value { ..value, basis: :version }
 }
 

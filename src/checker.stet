@@ -1,4 +1,4 @@
-// Works out what scripts would do on one version of Python, as a graph for verdicts.stet to search.
+// Works out what scripts would do on one image, as a graph for verdicts.stet to search.
 //
 // It walks the code in the order that Python would run it, and keeps what it can tell of each
 // name's value. Where it can't tell which way the code goes, it walks every way.
@@ -11,6 +11,7 @@ part functions
 part imports
 part keywords
 part patches
+part presence
 part probes
 part scopes
 part statements
@@ -26,15 +27,17 @@ import ./outlines {
   Return, Statement, Target,
 }
 import ./projects { Location, Project }
+import ./setups { Setup, Shortfall }
 import ./syntax { Use }
 import ./values { Basis, Reference, Value, Written, library, unknown }
 import ./verdicts { Cause, Fault, Finding, Link, Node, Place, blames }
-import ./versions { Version }
+import ./versions { Span, Version }
 
 type Checker {
   project: read Project,
   known: read Table,
   version: Version,
+  setup: Setup?,
   nodes: List<Node> = [],
   modules: List<Module> = [],
   loaded: Map<Loading, Size> = Map(),
@@ -104,20 +107,26 @@ pub data Checked {
   unchecked: Set<Text>,  // imports that aren't in the project, the standard library or the table
 }
 
-pub fn check(project: Project, scripts: [Text], known: Table, version: Version) -> Checked {
+pub fn check(
+  project: Project,
+  scripts: [Text],
+  known: Table,
+  version: Version,
+  setup: Setup? = none,
+) -> Checked {
   claim result.findings.size == scripts.size
 
   // New syntax is reported at its line, whatever is around it, and an unreadable script isn't ok.
   claim every at, script in scripts {
-    reports_file(Given { project, known, version }, script, result.findings[at])
+    reports_file(Given { project, known, version, setup }, script, result.findings[at])
   }
 
-  // A script isn't ok on a version that's ruled out by a file at the end of any chain of imports.
+  // A script isn't ok on an image that's ruled out by a file at the end of any chain of imports.
   claim every at, script in scripts {
-    reports_chains(Given { project, known, version }, script, result.findings[at])
+    reports_chains(Given { project, known, version, setup }, script, result.findings[at])
   }
 
-  var checker = Checker { project, known, version }, findings = List<List<Finding>>()
+  var checker = Checker { project, known, version, setup }, findings = List<List<Finding>>()
   for script in scripts { findings.push(checker.check_script(script)) }
 
   Checked { findings, unchecked: checker.unchecked }

@@ -27,7 +27,7 @@ type Miss { handler: Size, module: Text, start: Ending }
 
 // The errors that some code could raise.
 type Hazards {
-  by_version: Set<Text> = Set(),  // It would raise these on a version that lacked what it uses.
+  by_version: Set<Text> = Set(),  // It would raise these on an image that lacked what it uses.
   otherwise: Set<Text> = Set(),   // It may raise these on any version.
 }
 
@@ -181,6 +181,7 @@ fn Checker.run_guarded(edit self, attempt: Attempt) -> (Guard, Hazards) {
   }
 
   @run_block(attempt.body)
+  if @is_sure_to_import(attempt) { @frame().hazards.by_version.add("ModuleNotFoundError") }
   finished = @frame().guards.pop() else panic("the guard was pushed above")
   @forget_exits(mark, :caught(@frame().guards.size))
   hazards = replace(edit @frame().hazards, outer)

@@ -75,5 +75,6 @@ spec fn carries_on(was: Checker, now: Checker) -> Bool {
     and identical(now.project, was.project)
     and identical(now.known, was.known)
     and now.version == was.version
+    and identical(now.setup, was.setup)
     and (not is_sound(was) or is_sound(now))
 }

@@ -1,8 +1,10 @@
 // The laptop images, each with the version of Python that it carries.
+import ./setups { Setup }
 import ./sheets { Mistake }
 import ./versions { Version }
 
-pub data Image { name: Text, python: Version }
+// It has a setup if it has a row in the --installed file.
+pub data Image { name: Text, python: Version, setup: Setup? = none }
 
 spec fn is_oldest_first(images: [Image]) -> Bool {
   every later in 0..images.size {

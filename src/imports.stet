@@ -486,21 +486,44 @@ fn Checker.need_library(edit self, request: Import) -> Bool {
   }
 
   name = request.path[0]
-  if @frame().excused.has(name) and @has(:module(name)) == false {
+  whole_path = whole_path_of(request)
+  presence = @presence(whole_path)
+  if @frame().excused.has(name) and (@has(:module(name)) == false or presence is :missing(_)) {
     @excuse_import()
     return false
   }
 
-  // A module with another name reaches its handler as a miss alone, so that the handler can tell.
-  if @may_be_absent(name) and other_name(name) is none {
-    @frame().hazards.otherwise.add("ModuleNotFoundError")
+  if @may_be_absent(name) { @note_absence(name, presence) }
+  if not @need_module(request.line, request.path) { return false }
+
+  // Where the table rules out the submodule in `from a import b`, only its reason is given.
+  if presence is :missing(_) and @has(:module(whole_path)) == false {
+    return @need(request.line, :module(whole_path), "ModuleNotFoundError")
   }
 
-  if not @need_module(request.line, request.path) { return false }
+  match presence {
+    :there => {}
+    :missing(shortfall) => @miss_module(request.line, shortfall)
+    :unsure => if system_module(whole_path) is some(module) { @miss_on_some_systems(module) }
+  }
+
+  presence is not :missing(_)
+}
+
+fn whole_path_of(request: Import) -> Text {
   path = request.path.join(".")
-  whole_path = request.member.map(member => "{path}.{member}") else path
-  if system_module(whole_path) is some(module) { @miss_on_some_systems(module) }
-  true
+  request.member.map(member => "{path}.{member}") else path
+}
+
+// A module with another name reaches its handler as a miss alone, so that the handler can tell.
+fn Checker.note_absence(edit self, name: Str, presence: Presence) {
+  claim if is_unguarded(old @frames) { is_unguarded(@frames) }
+
+  if presence == :unsure and other_name(name) is none {
+    @frame().hazards.otherwise.add("ModuleNotFoundError")
+  } else if @setup is not none {
+    @frame().hazards.by_version.add("ModuleNotFoundError")
+  }
 }
 
 // Says whether a laptop may lack a top-level module for some reason other than its version.

@@ -98,9 +98,9 @@ fn run(options: Options) -> u8 {
     fail bad_sheet(options.images, mistake)
   }
 
-  _ = load_setups(options, laptops)
+  equipped = setups.attach(laptops, load_setups(options, laptops))
   project = load_project(options)
-  survey = surveys.run(project, choose_scripts(project, options), known, laptops)
+  survey = surveys.run(project, choose_scripts(project, options), known, equipped)
   io.write_stdout(report.write(survey, project)) catch e {
     return io.report(3, "oldest: the output is incomplete: {e}")
   }

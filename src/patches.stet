@@ -91,10 +91,10 @@ fn Checker.patched_at_any_call(self, index: Size) -> List<Text> {
   closure.patched + (sure else []).filter(path => not closure.patched.has(path))
 }
 
-// Says whether a statement in a try's opening can only fail as the table says.
+// Says whether a statement in a try's opening can only fail as the table or the row says.
 fn Checker.is_reliable(self, statement: Statement) -> Bool {
   :load(request) = statement else return true
   request.level == 0
     and locate(@project, @known, @module().loading, request) is none
-    and not @may_be_absent(request.path[0])
+    and (not @may_be_absent(request.path[0]) or @presence(request.path[0]) != :unsure)
 }

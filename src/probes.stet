@@ -24,13 +24,40 @@ fn Checker.probe(edit self, line: Int, function: Str, arguments: [Value]) -> Val
 
       @chosen(if is_there { @read_attribute(line, owner, member) } else { fallback })
     }
-    ("importlib.util.find_spec", [name]) => {
-      module = try name.as_text()
-      is_there = try @has(:module(module))
-      if is_there and system_module(module) is not none { return none }
-      Value { shape: if is_there { :truthy(true) } else { :constant(:nothing) }, basis: :version }
-    }
+    ("importlib.util.find_spec", [name]) => @find_spec(line, try name.as_text())
     else => none
+  }
+}
+
+// Returns none if it isn't known whether the module is there.
+fn Checker.find_spec(edit self, line: Int, module: Str) -> Value? {
+  by_table = @has(:module(module))
+  is_there = match @presence_by_name(line, module) {
+    :there => true
+    :missing(shortfall) => {
+      // Python imports a submodule's parent first.
+      if shortfall.module() != module { @miss_module(line, shortfall) }
+      false
+    }
+    :unsure if by_table == true and system_module(module) is not none => return none
+    :unsure => try by_table
+  }
+
+  Value { shape: if is_there { :truthy(true) } else { :constant(:nothing) }, basis: :version }
+}
+
+// The row has no say on a local module, or on one that the table rules out.
+fn Checker.presence_by_name(self, line: Int, module: Str) -> Presence {
+  path: List<Text> = module.split('.').map(part => copy part)
+  for size, part in path {
+    if part.is_empty() or @has(module_at(path, size + 1)) == false { return :unsure }
+  }
+
+  request = Import { line, level: 0, path, member: none, alias: none }
+  if locate(@project, @known, @module().loading, request) is none {
+    @presence(module)
+  } else {
+    :unsure
   }
 }
 

@@ -111,10 +111,11 @@ fn crossings(finding: Finding) -> List<Place> {
   found
 }
 
-fn describe(cause: Cause) -> Text {
+pub fn describe(cause: Cause) -> Text {
   match cause {
     :lacks(feature, :arrives_in(version)) => "{feature} needs {version}"
     :lacks(feature, :removed_in(version)) => "{feature} was removed in {version}"
+    :missing(:not_installed(module)) => "the module {module} isn't installed"
     :undefined(name) => "{name} is only defined on other versions"
     :left_none(member) => "{member} is read from a fallback of None"
     :stops => "a version check stops the script here"

@@ -1,8 +1,11 @@
 // Helpers for tests that check Python source against a small table.
 import ./checker
 import ./features
+import ./images
 import ./parser { Parsed, Parser }
 import ./projects { Project }
+import ./report
+import ./setups
 import ./versions { Version }
 import ./verdicts
 
@@ -34,13 +37,17 @@ const table_csv = """
   union,dicts,3.9,
   """
 
+fn project_of(files: [(Str, Str)]) -> Project {
+  var parsed = Map<Text, Parsed>()
+  for (path, source) in files { parsed[path] = Parser.parse(source) }
+  Project.new(parsed, [])
+}
+
 // Checks the first file on 3.7 to 3.12. Returns the versions that fail, and the places to blame, as
 // in "3.7 3.8 at a.py:1 b.py:2", or "ok".
 pub fn outcome_of(files: [(Str, Str)]) -> Text {
   known = features.parse(table_csv)
-  var parsed = Map<Text, Parsed>()
-  for (path, source) in files { parsed[path] = Parser.parse(source) }
-  project = Project.new(parsed, [])
+  project = project_of(files)
 
   var failing = List<Text>(), places = List<Text>()
   for minor in u8(7)..=12 {
@@ -62,3 +69,23 @@ pub fn outcome_of(files: [(Str, Str)]) -> Text {
 
 // The same for one file, as in "3.7 3.8 at 1 2".
 pub fn outcome(source: Str) -> Text { outcome_of([("a.py", source)]).replace("a.py:", "") }
+
+// Checks a script on an image such as "3.9,linux,yaml six". It has the helper b.py beside it, and
+// lib/tz.py in another folder. Returns the reasons, as in "1: the module c isn't installed", or
+// "ok".
+pub fn reasons_on(image: Str, script: Str, helper: Str = "", rows: Str = table_csv) -> Text {
+  (python, some(row)) = image.cut(',') else panic("the image has a row")
+  laptops = images.parse("image,python\nit,{python}")
+  setup = setups.parse("image,system,modules\nit,{row}", laptops)["it"]
+  project = project_of([("a.py", script), ("b.py", helper), ("lib/tz.py", "")])
+  checked = checker.check(project, ["a.py"], features.parse(rows), laptops[0].python, setup)
+  var reasons = List<Text>()
+  for finding in checked.findings[0] {
+    reasons.push_unique("{finding.fault.place}: {report.describe(finding.fault.cause)}")
+  }
+
+  if reasons.is_empty() { "ok" } else { reasons.sorted().join("; ").replace("a.py:", "") }
+}
+
+// A table that says nothing of any module.
+pub const bare_table = "kind,name,introduced,removed\nsyntax,walrus,3.8,"

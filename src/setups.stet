@@ -8,6 +8,27 @@ pub type System = windows | macos | linux
 // The modules are top-level names.
 pub data Setup { system: System?, modules: List<Text> }
 
+// Why a setup doesn't have a module.
+pub type Shortfall = not_installed(module: Text)
+
+pub fn Shortfall.module(self) -> Str {
+  match self {
+    :not_installed(module) => module
+  }
+}
+
+// Gives each image its own setup, if there is one.
+pub fn attach(images: [Image], setups: Map<Text, Setup>) -> List<Image> {
+  claim result.size == images.size
+  claim every at, image in images {
+    result[at].name == image.name
+      and result[at].python == image.python
+      and result[at].setup == setups.get(image.name)
+  }
+
+  images.map(image => Image { ..image, setup: copy setups.get(image.name) })
+}
+
 // Reads a CSV with the columns image, system and modules, and returns each setup by its image's
 // name.
 pub fn parse(text: Str, images: [Image]) -> Map<Text, Setup> {

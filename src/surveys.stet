@@ -3,6 +3,7 @@ import ./checker
 import ./features { Table }
 import ./images { Image }
 import ./projects { Project }
+import ./setups { Setup }
 import ./syntax { Construct }
 import ./verdicts { Finding }
 import ./versions { Version }
@@ -23,29 +24,32 @@ pub fn run(project: Project, scripts: [Text], known: Table, images: [Image]) -> 
   claim result.images == images and result.rows.size == scripts.size
   claim every at, row in result.rows { row.script == scripts[at] and row.cells.size == images.size }
 
-  // A cell has what was found for its own script, on its own image's version.
+  // A cell has what was found for its own script, from nothing of any image but its own.
   claim every at, row in result.rows {
     every column, cell in row.cells {
       cell.image == images[column]
-        and cell.findings == checker.check(project, scripts, known, cell.image.python).findings[at]
+        and cell.findings
+          == checker.check(
+            project, scripts, known, cell.image.python, cell.image.setup,
+          ).findings[at]
     }
   }
 
-  var by_version = Map<Version, checker.Checked>(), unchecked = Set<Text>()
+  var by_kind = Map<(Version, Setup?), checker.Checked>(), unchecked = Set<Text>()
   for image in images {
-    invariant every version, checked in by_version {
-      identical(checked, checker.check(project, scripts, known, version))
+    invariant every kind, checked in by_kind {
+      identical(checked, checker.check(project, scripts, known, kind.0, kind.1))
     }
 
-    if by_version.has(image.python) { continue }
-    checked = checker.check(project, scripts, known, image.python)
-    unchecked.add_all(checked.unchecked)
-    by_version[image.python] = checked
+    if by_kind.has(kind_of(image)) { continue }
+    checked = checker.check(project, scripts, known, image.python, image.setup)
+    if image.setup is none { unchecked.add_all(checked.unchecked) }
+    by_kind[kind_of(image)] = checked
   }
 
   rows = List.filled_by(scripts.size, at => Row {
     script: scripts[at],
-    cells: images.map(image => Cell { image, findings: by_version[image.python].findings[at] }),
+    cells: images.map(image => Cell { image, findings: by_kind[kind_of(image)].findings[at] }),
   })
 
   Survey {
@@ -55,6 +59,9 @@ pub fn run(project: Project, scripts: [Text], known: Table, images: [Image]) -> 
     unlisted: unlisted_syntax(project, known),
   }
 }
+
+// Images of one kind have the same cells.
+fn kind_of(image: Image) -> (Version, Setup?) { (image.python, image.setup) }
 
 fn unlisted_syntax(project: Project, known: Table) -> List<Construct> {
   Construct.all.filter(construct => {

@@ -47,7 +47,8 @@ fn Checker.miss_on_some_systems(edit self, module: Str) {
 // Such a handler is for other versions. A system without the module would fail in it in just the
 // same way.
 fn Checker.is_let_off(self, handler: Handler, module: Str) -> Bool {
-  other_name(module) is some(name) and handler.imports.has(name) and @known.dates(:module(module))
+  knows_version = @known.dates(:module(module)) or (@setup is not none and @version.major >= 3)
+  other_name(module) is some(name) and handler.imports.has(name) and knows_version
 }
 
 // Returns none of them unless each of the modules has one.

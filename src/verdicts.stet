@@ -1,5 +1,6 @@
 // Decides whether a script runs on one version, from a graph of the code that it can reach there.
 import ./features { Absence, Feature, Table, rules_out }
+import ./setups { Shortfall }
 import ./syntax { Use }
 import ./versions { Version }
 
@@ -11,6 +12,7 @@ pub Place is Shown {
 
 pub type Cause =
   | lacks(Feature, Absence)
+  | missing(Shortfall)
   | undefined(name: Text)    // A version check or a fallback skipped the code that binds it.
   | left_none(member: Text)  // A fallback put None in place of a library, and that's used anyway.
   | stops                    // The script refuses this version itself.
