@@ -27,7 +27,7 @@ import ./outlines {
   Return, Statement, Target,
 }
 import ./projects { Location, Project }
-import ./setups { Setup, Shortfall }
+import ./setups { Setup, Shortfall, System }
 import ./syntax { Use }
 import ./values { Basis, Reference, Value, Written, library, unknown }
 import ./verdicts { Cause, Fault, Finding, Link, Node, Place, blames }

@@ -1360,3 +1360,56 @@ test "a module's other name needn't be installed, whatever the table has" {
   expect reasons_on("3.9,,", script) == "ok"
   expect reasons_on("3.9,,", script, rows: bare_table) == "ok"
 }
+
+test "a standard module is missing on a system that never has it, listed or not" {
+  (module, systems) = each(
+    ("winreg", "windows"),
+    ("msvcrt", "windows"),
+    ("asyncio.windows_events", "windows"),
+    ("pwd", "macos linux"),
+    ("fcntl", "macos linux"),
+    ("_scproxy", "macos"),
+    ("spwd", "linux"),
+  )
+  system = each("windows", "macos", "linux")
+  image = "3.9,{system},{each("", module.cut('.').0)}"
+  is_there = systems.contains(system)
+  code = each("import {module}", "from {module} import f", "__import__('{module}')")
+  expect reasons_on(image, code)
+    == if is_there { "ok" } else { "1: the module {module} isn't on {system}" }
+  expect falls_back(image, module) != is_there
+}
+
+test "a module that depends on the build is ok, and its fallback counts" {
+  (image, module) = each(
+    ("3.9,windows,", "tkinter"),
+    ("3.9,macos,", "tkinter"),
+    ("3.9,macos,", "curses"),
+    ("3.9,linux,readline", "readline"),
+    ("3.9,linux,", "dbm.gnu"),
+  )
+  expect reasons_on(image, "import {module}") == "ok" and falls_back(image, module)
+  expect reasons_on("3.9,windows,", "import curses.ascii\nimport dbm\nfrom dbm import gnu")
+    == "1: the module curses isn't on windows; 3: the module dbm.gnu isn't on windows"
+}
+
+test "a module that the system lacks acts as one that the version lacks" {
+  image = "3.9,macos,"
+  expect reasons_on(image, attempt("import winreg", "ImportError", "sys.exit('Windows only')"))
+    == "2: the module winreg isn't on macos"
+  expect reasons_on(image, attempt("import winreg", "ImportError", "winreg = None") + "winreg.f")
+    == "4: f is read from a fallback of None"
+  flock = attempt("from fcntl import flock", "ImportError", "flock = None")
+  expect reasons_on(image, flock + "if not flock: import msvcrt") == "ok"
+  expect reasons_on("3.11,windows,", "import nis") == "1: the module nis was removed in 3.11"
+}
+
+test "the registry is on Windows by either name, and nowhere else" {
+  script =
+    attempt("import winreg", "ImportError", each("import _winreg", "\n  if a: import _winreg"))
+  expect reasons_on(each("2.7,windows,", "3.9,windows,", "3.9,,", "2.7,,_winreg"), script) == "ok"
+  expect reasons_on("2.7,macos,", script).ends_with("the module _winreg isn't on macos")
+  expect reasons_on("3.9,macos,", script).ends_with("the module _winreg was removed in 3.0")
+  expect reasons_on("3.9,windows,", "import _winreg", rows: bare_table)
+    == "1: the module _winreg isn't installed"
+}

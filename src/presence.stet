@@ -34,8 +34,11 @@ table unlisted_span(name: Str) -> Span? {
 
 fn python3(minor: u8) -> Version { Version { major: 3, minor } }
 
-fn is_standard(project: Project, version: Version, name: Str) -> Bool {
-  project.standard_modules.has(name) or (unlisted_span(name) is some(span) and span.has(version))
+// Python 2's own modules have to be listed, apart from the one that the system decides.
+fn is_standard(project: Project, version: Version, setup: Setup, name: Str) -> Bool {
+  project.standard_modules.has(name)
+    or (unlisted_span(name) is some(span) and span.has(version))
+    or (name == "_winreg" and version.major == 2 and setup.system is not none)
 }
 
 // The path is a dotted name that isn't local.
@@ -46,11 +49,14 @@ fn Checker.presence(self, path: Str) -> Presence {
     return :unsure
   }
 
-  if not is_standard(@project, @version, name) {
+  if not is_standard(@project, @version, setup, name) {
     return if setup.modules.has(name) { :there } else { :missing(:not_installed(name)) }
   }
 
-  if is_optional(name) or system_module(path) is not none { :unsure } else { :there }
+  module = system_module(path) else return if is_optional(name) { :unsure } else { :there }
+  system = setup.system else return :unsure
+  is_there = is_on(module, system) else return :unsure
+  if is_there { :there } else { :missing(:not_on(module, system)) }
 }
 
 // Notes that the code imports a module that the row rules out.
@@ -68,7 +74,8 @@ fn Checker.miss_module(edit self, line: Int, shortfall: Shortfall) {
 fn Checker.is_supplied(self, path: Str, is_module: Bool) -> Bool {
   if @presence(path) != :there { return false }
   last = path.cut_last('.').1 else return true
-  is_module or (last != last.upper_ascii() and not is_standard(@project, @version, path.cut('.').0))
+  is_ordinary = @project.standard_modules.has(path.cut('.').0) and system_module(path) is none
+  is_module or (last != last.upper_ascii() and not is_ordinary)
 }
 
 // Says whether a try statement is there for imports that the row shows to work. Then the fallback

@@ -116,6 +116,7 @@ pub fn describe(cause: Cause) -> Text {
     :lacks(feature, :arrives_in(version)) => "{feature} needs {version}"
     :lacks(feature, :removed_in(version)) => "{feature} was removed in {version}"
     :missing(:not_installed(module)) => "the module {module} isn't installed"
+    :missing(:not_on(module, system)) => "the module {module} isn't on {system.name}"
     :undefined(name) => "{name} is only defined on other versions"
     :left_none(member) => "{member} is read from a fallback of None"
     :stops => "a version check stops the script here"

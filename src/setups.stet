@@ -9,11 +9,11 @@ pub type System = windows | macos | linux
 pub data Setup { system: System?, modules: List<Text> }
 
 // Why a setup doesn't have a module.
-pub type Shortfall = not_installed(module: Text)
+pub type Shortfall = not_installed(module: Text) | not_on(module: Text, system: System)
 
 pub fn Shortfall.module(self) -> Str {
   match self {
-    :not_installed(module) => module
+    :not_installed(module) | :not_on(module, _) => module
   }
 }
 

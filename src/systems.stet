@@ -1,14 +1,39 @@
 // Modules that a laptop may lack even though its version of Python has them.
 part of checker
 
-// These are standard, but only on some operating systems or builds.
-const system_modules: List<Text> = [
-  "Tkinter", "_curses", "_msi", "_overlapped", "_posixsubprocess", "_scproxy",
-  "_winapi", "_winreg", "asyncio.unix_events", "asyncio.windows_events", "asyncio.windows_utils",
-  "crypt", "curses", "dbm.gnu", "dbm.ndbm", "fcntl", "grp", "msilib", "msvcrt", "nis", "nt",
-  "ossaudiodev", "posix", "pty", "pwd", "readline", "resource", "spwd", "syslog", "termios",
-  "tkinter", "tty", "winreg", "winsound",
+const windows_modules: List<Text> = [
+  "_msi", "_overlapped", "_winapi", "_winreg", "asyncio.windows_events", "asyncio.windows_utils",
+  "msilib", "msvcrt", "nt", "winreg", "winsound",
 ]
+
+const unix_modules: List<Text> = [
+  "_posixsubprocess", "asyncio.unix_events", "fcntl", "grp", "posix", "pty", "pwd", "resource",
+  "syslog", "termios", "tty",
+]
+
+// Windows never has these, and elsewhere they depend on the build.
+const optional_unix_modules: List<Text> = [
+  "_curses", "crypt", "curses", "dbm.gnu", "dbm.ndbm", "nis", "readline",
+]
+
+// These are standard, but only on some operating systems or builds. README.md lists them too.
+const system_modules: List<Text> = windows_modules
+  + unix_modules
+  + optional_unix_modules
+  + ["Tkinter", "_scproxy", "ossaudiodev", "spwd", "tkinter"]
+
+// Says whether a system has one of those. Returns none if that depends on the build.
+fn is_on(module: Str, system: System) -> Bool? {
+  if windows_modules.has(module) { return system == :windows }
+  if unix_modules.has(module) { return system != :windows }
+  if optional_unix_modules.has(module) and system == :windows { return false }
+  match module {
+    "_scproxy" => system == :macos
+    "spwd" => system == :linux
+    "ossaudiodev" if system != :linux => false
+    else => none
+  }
+}
 
 table other_name(module: Str) -> Str? {
   "winreg"  => "_winreg"
