@@ -1,8 +1,11 @@
-// Version checks. Where the version decides a condition, only the side that it chooses is walked.
+// Version and system checks. Where the image decides a condition, only the side that it chooses is
+// walked.
 part of checker
 
-// Returns the block that the version skipped, if it did.
-fn Checker.run_branch(edit self, branch: Branch) -> BlockId? {
+// The side of a check that wasn't taken, and what decided that.
+type Skipped { block: BlockId, basis: Basis }
+
+fn Checker.run_branch(edit self, branch: Branch) -> Skipped? {
   condition = @evaluate(branch.condition)
   if not @frame().is_live { return none }
   is_taken = condition.decision() else {
@@ -13,15 +16,15 @@ fn Checker.run_branch(edit self, branch: Branch) -> BlockId? {
   (taken, skipped) = if is_taken { (branch.yes, branch.no) } else { (branch.no, branch.yes) }
   mark = @mark()
   @run_block(taken)
-  if condition.basis != :version { return none }
-  @settle(branch.binds)
+  if not condition.basis.is_checked() { return none }
+  @settle(branch.binds, condition.basis)
 
-  // If both sides raise, the version only chose how to report something else.
+  // If both sides raise, the check only chose how to report something else.
   last = @last_statement(skipped)
   also_raises =
     last is some(:rethrow) or (last is some(:throw(_, error, _)) and error != "SystemExit")
-  if not also_raises { @blame_surrender(mark) }
-  skipped
+  if not also_raises { @blame_surrender(mark, condition.basis) }
+  Skipped { block: skipped, basis: condition.basis }
 }
 
 // Walks each side from the same start, since either may be the one that runs.
@@ -39,14 +42,14 @@ fn Checker.run_both(edit self, branch: Branch, condition: Value) {
   @converge(binds, endings)
 }
 
-// The version has chosen these names' values, so a test of one of them is a version check too.
-fn Checker.settle(edit self, binds: [Text]) {
-  @frame().has_version_check = true
+// A check has chosen these names' values, so a test of one of them is a check too.
+fn Checker.settle(edit self, binds: [Text], basis: Basis) {
+  @frame().last_check = basis
   for name in binds {
     if @scope().names.get(name) is some(value) {
-      @set(name, @chosen(value))
+      @set(name, @chosen(value, basis))
     } else if @look_up(name) is none and not @may_be_inherited(name) {
-      @set(name, values.undefined())
+      @set(name, values.undefined(basis))
     }
   }
 }
@@ -60,14 +63,14 @@ fn Checker.may_be_inherited(self, name: Str) -> Bool {
 
 // A chosen reference is taken to be true. That's so of the modules and functions that the table
 // or the image's row lists, but needn't be of something like sys.argv.
-fn Checker.chosen(self, value: Value) -> Value {
+fn Checker.chosen(self, value: Value, basis: Basis) -> Value {
   if value.shape is :reference(:library(path))
       and not @known.covers(path)
       and not @is_supplied(path, value.is_module()) {
     return value
   }
 
-  Value { ..value, basis: :version }
+  Value { ..value, basis: values.firmer(value.basis, basis) }
 }
 
 fn Checker.choose(edit self, condition: Value, yes: ExprId, no: ExprId) -> Value {
@@ -75,7 +78,7 @@ fn Checker.choose(edit self, condition: Value, yes: ExprId, no: ExprId) -> Value
     else return values.join(@evaluate_if(condition, true, yes), @evaluate_if(condition, false, no))
 
   value = @evaluate(if is_taken { yes } else { no })
-  if condition.basis == :version { @chosen(value) } else { value }
+  if condition.basis.is_checked() { @chosen(value, condition.basis) } else { value }
 }
 
 fn Checker.evaluate_if(edit self, condition: Value, is_true: Bool, id: ExprId) -> Value {
@@ -92,7 +95,7 @@ fn Checker.short_circuit(edit self, left: ExprId, right: ExprId, stops_at: Bool)
   if first.decision() is not none {
     mark = @mark()
     rest = @evaluate(right)
-    if first.basis == :version { @blame_surrender(mark) }
+    if first.basis.is_checked() { @blame_surrender(mark, first.basis) }
     if rest.decision() is none { return rest }
     return Value { ..rest, basis: values.firmer(first.basis, rest.basis) }
   }

@@ -72,7 +72,7 @@ type Summary {
   halt: Halt? = none,
   patched: List<Text> = [],       // Its own file's patches, once it has returned.
   unfinished: Set<Size> = Set(),  // The modules that it imported while they were being walked.
-  has_version_check: Bool = false,
+  last_check: Basis? = none,
   calls_unseen: Bool = false,  // It may call what its caller has left for later.
 }
 
@@ -90,14 +90,14 @@ type Frame {
   excused: List<Text> = [],  // The modules whose import the current handlers aren't blamed for.
   errors: Set<Text> = Set(),
   returned: List<Value> = [],
-  returns_refusal: Bool = false,
+  refusal: Basis? = none,                // What made it return an error status, if a check did.
   patched: List<Text> = [],              // The patches that this path is sure to have made.
   returned_patched: List<Text>? = none,  // Those that each path which returned had made.
   exits: List<Exit> = [],
   watches: List<Watch> = [],
   unfinished: Set<Size> = Set(),
-  work: Int = 0,  // How many calls it has made, apart from apologies.
-  has_version_check: Bool = false,
+  work: Int = 0,              // How many calls it has made, apart from apologies.
+  last_check: Basis? = none,  // What decided its latest check, or that of a body that it ran.
   calls_unseen: Bool = false,
   waiting: List<Link> = [],  // What it has left for later, and can't have called yet.
 }
@@ -150,6 +150,8 @@ fn Checker.outline_of(self, module: Size) -> read Outline {
   outline
 }
 
+fn Checker.system(self) -> System? { (try @setup).system }
+
 fn Checker.place(self, line: Int) -> Place { Place { file: @file(), line } }
 
 fn Checker.new_node(edit self) -> Size {
@@ -190,7 +192,7 @@ fn Checker.finish_frame(edit self) -> Summary {
     hazards: frame.hazards,
     missed: frame.missed,
     unfinished: frame.unfinished,
-    has_version_check: frame.has_version_check,
+    last_check: frame.last_check,
     calls_unseen: frame.calls_unseen,
   }
 }
@@ -211,9 +213,10 @@ fn Checker.enter(edit self, line: Int, summary: Summary) {
   }
 
   if not @frame().is_live { return }
-  if summary.has_version_check { @frame().has_version_check = true }
+  if summary.last_check is some(basis) { @frame().last_check = basis }
   if summary.calls_unseen { @count_waiting() }
   @frame().hazards.by_version.add_all(summary.hazards.by_version)
+  @frame().hazards.by_system.add_all(summary.hazards.by_system)
   @frame().hazards.otherwise.add_all(summary.hazards.otherwise)
   @frame().unfinished.add_all(summary.unfinished)
   for module in summary.missed { @miss_on_some_systems(module) }

@@ -1413,3 +1413,110 @@ test "the registry is on Windows by either name, and nowhere else" {
   expect reasons_on("3.9,windows,", "import _winreg", rows: bare_table)
     == "1: the module _winreg isn't installed"
 }
+
+const system_prelude = "import os, platform, sys; from sys import version_info as v\n"
+
+// Returns the systems on which the condition may hold, with Python 3.9.
+fn may_hold_on(condition: Str) -> Text {
+  ["windows", "macos", "linux"]
+    .filter(system => reasons_on("3.9,{system},", "{system_prelude}{condition}: import c") != "ok")
+    .join(" ")
+}
+
+test "a system check is worked out as Python would" {
+  (condition, expected) = each(
+    ("sys.platform == 'win32'", "windows"),
+    ("sys.platform != 'darwin'", "windows linux"),
+    ("sys.platform == 'Linux' or sys.platform == 'linux2'", ""),
+    ("sys.platform.startswith('linux')", "linux"),
+    ("sys.platform.startswith(('win', 'dar'))", "windows macos"),
+    ("sys.platform.endswith('win')", "macos"),
+    ("sys.platform[:3] == 'win'", "windows"),
+    ("'win' in sys.platform", "windows macos"),
+    ("sys.platform in ('darwin')", "macos"),
+    ("sys.platform not in ['win32', 'linux']", "macos"),
+    ("os.name == 'posix'", "macos linux"),
+    ("os.name.upper() == 'NT'", "windows"),
+    ("platform.system() in \{'Darwin', 'Linux'}", "macos linux"),
+    ("platform.system().lower().startswith('win')", "windows"),
+    ("os.name == 'nt' and v >= (3, 9) or sys.platform == 'linux' and v < (3, 9)", "windows"),
+    ("(os.name, v[0]) == ('nt', 3)", "windows"),
+    ("a and os.name == 'nt'", "windows"),
+  )
+  expect may_hold_on("if {condition}") == expected
+  expect reasons_on("3.9,,", "{system_prelude}if {condition}: import c") != "ok"
+}
+
+test "sys.platform is linux2 before 3.3" {
+  code = "import sys\nif sys.platform != 'linux2': import c"
+  expect reasons_on(each("2.7,linux,", "3.2.6,linux,"), code) == "ok"
+  expect reasons_on("3.3,linux,", code) != "ok"
+}
+
+test "a system check may be in a variable or a function, or have another name" {
+  code = each(
+    "from sys import platform as p\nif p == 'darwin'",
+    "from platform import system\nS = system().lower()\nif S == 'darwin'",
+    "MAC = False\nif sys.platform == 'darwin': MAC = True\nif MAC",
+    "def is_mac():\n  if platform.system() == 'Darwin': return True\n  return False\nif is_mac()",
+    "def is_on(name): return sys.platform.startswith(name)\nif is_on('darwin')",
+    "def is_mac(name): return name == 'Darwin'\nif is_mac(platform.system())",
+  )
+  expect may_hold_on(code) == "macos"
+}
+
+test "what the system doesn't decide is no guard" {
+  code = each(
+    "if a or os.name == 'nt'",
+    "if sys.platform.startswith(a)",
+    "if sys.platform.startswith(('aix', a))",
+    "if a in sys.platform",
+    "if hasattr(os, 'getuid')",
+    "text = sys.version if os.name != 'java' else ''\nif 'GCC' in text",
+  )
+  expect may_hold_on(code) == "windows macos linux"
+}
+
+// Each of these turns away the images that aren't GOOD.
+const refusals: List<Text> = [
+  "if not GOOD: sys.exit('no')",
+  "if not GOOD: print('not for', platform.system()); sys.exit()",
+  "if GOOD: run()\nelse: raise OSError",
+  "assert GOOD",
+  "GOOD or sys.exit(1)",
+  "sys.exit(not GOOD)",
+  "def need(ok):\n  if not ok: sys.exit(1)\nneed(GOOD)",
+  "def good():\n  if GOOD: return True\n  return False\nif not good(): sys.exit(1)",
+  "def check():\n  if GOOD: return\n  sys.exit(1)\ncheck()",
+  "def main():\n  if a: return 0\n  if not GOOD: return 1\n  run()\nsys.exit(main())",
+  "def main():\n  if not GOOD: print('no'); return\n  run()\nmain()",
+  "if GOOD: sys.exit(run())\nsys.exit('no')",
+]
+
+// Leaves out the lines.
+fn refusal_on(image: Str, code: Str) -> Text {
+  reasons = reasons_on(image, system_prelude + code).split_text("; ")
+  Set.of(reasons.map(reason => copy (reason.cut_text(": ").1 else reason))).keys().join("; ")
+}
+
+const by_system = "a system check stops the script here"
+const by_version = "a version check stops the script here"
+
+test "a refusal is put down to the kind of check that made it" {
+  code = refusals[each(0..refusals.size)]
+  macs_only = code.replace("GOOD", "(sys.platform == 'darwin')")
+  expect refusal_on("3.9,linux,", macs_only) == by_system
+  expect refusal_on(each("3.9,macos,", "3.9,,"), macs_only) == "ok"
+  earlier = each("", "if os.name == 'nt': clear()\n")
+  expect refusal_on("3.7,linux,", earlier + code.replace("GOOD", "(v >= (3, 8))")) == by_version
+}
+
+test "a name may be only defined on other systems" {
+  code = each(
+    "if os.name == 'nt': import msvcrt as m",
+    "try: import msvcrt as m\nexcept ImportError: pass",
+    "from importlib.util import find_spec\nif find_spec('msvcrt'): import msvcrt as m",
+  )
+  expect refusal_on("3.9,linux,", "{code}\nm.f()") == "m is only defined on other systems"
+  expect refusal_on("3.9,windows,", "{code}\nm.f()") == "ok"
+}

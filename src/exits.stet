@@ -70,13 +70,13 @@ fn Checker.forget_exits(edit self, mark: Mark, exit: Exit) {
 
 fn Checker.quit(edit self, line: Int, status: Value, error: Str = "SystemExit") {
   is_error = status.is_error_status()
-  if is_error and status.basis == :version { @throw_stop(line, error) }
+  if is_error and status.basis.is_checked() { @throw_stop(line, error, status.basis) }
   @end_path(if is_error { :failed(line, error) } else { :finished(line) })
 }
 
-fn Checker.throw_stop(edit self, line: Int, error: Str) {
-  @frame().hazards.by_version.add(error)
-  @raise(line, :stops, error)
+fn Checker.throw_stop(edit self, line: Int, error: Str, basis: Basis) {
+  @frame().hazards.add_checked(error, basis)
+  @raise(line, :stops(basis == :system), error)
 }
 
 // Returns the last exit, if every path since the mark has given up. A clean exit is giving up only
@@ -93,10 +93,10 @@ fn Checker.surrender(self, mark: Mark) -> Exit? {
   if gave_up and exits.last() is not some(:caught(_)) { exits.last() } else { none }
 }
 
-// The version chose the code since the mark. If that gave up, any return in it is now an exit.
-fn Checker.judge_ending(edit self, mark: Mark) -> Exit? {
+// A check chose the code since the mark. If that gave up, any return in it is now an exit.
+fn Checker.judge_ending(edit self, mark: Mark, basis: Basis) -> Exit? {
   exit = @surrender(mark) else {
-    @note_returned_refusal(mark)
+    @note_returned_refusal(mark, basis)
     return none
   }
 
@@ -105,26 +105,26 @@ fn Checker.judge_ending(edit self, mark: Mark) -> Exit? {
   exit
 }
 
-// The version chose the code since the mark, so it's at fault if that code gave up.
-fn Checker.blame_surrender(edit self, mark: Mark) {
-  (line, error) = match @judge_ending(mark) {
+// A check chose the code since the mark, so it's at fault if that code gave up.
+fn Checker.blame_surrender(edit self, mark: Mark, basis: Basis) {
+  (line, error) = match @judge_ending(mark, basis) {
     some(:failed(at, raised)) => (at, raised)
     some(:finished(at) | :declined(at)) => (at, copy "SystemExit")
     else => return
   }
 
   @frame().is_live = true
-  @throw_stop(line, error)
+  @throw_stop(line, error, basis)
   @frame().is_live = false
 }
 
-// The version chose the code since the mark. If that could only return an error status, it's a
+// A check chose the code since the mark. If that could only return an error status, it's a
 // refusal for any caller that exits with it.
-fn Checker.note_returned_refusal(edit self, mark: Mark) {
+fn Checker.note_returned_refusal(edit self, mark: Mark, basis: Basis) {
   edit frame = @frame()
   statuses = frame.returned[mark.returns..]
   if frame.is_live or statuses.is_empty() { return }
-  if statuses.all(status => status.is_error_status()) { frame.returns_refusal = true }
+  if statuses.all(status => status.is_error_status()) { frame.refusal = frame.refusal else basis }
 }
 
 // Returns none if the function that's been walked may return.

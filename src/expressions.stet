@@ -56,7 +56,7 @@ fn Checker.read_variable(edit self, line: Int, name: Str) -> Value {
   if @look_up(name) is some(value) { return @defined(line, name, value, "NameError") }
   path = @starred_path(@frame().module, name) else copy name
   _ = @need(line, :name(path), "NameError")
-  values.of_library(path, @version)
+  values.of_library(path, @version, @system())
 }
 
 // Finds a name that matters in a library that the module has imported everything from.
@@ -69,8 +69,8 @@ fn Checker.starred_path(self, module: Size, name: Str) -> Text? {
 
 fn Checker.defined(edit self, line: Int, name: Str, value: Value, error: Str) -> Value {
   if value.shape != :undefined { return value }
-  @frame().hazards.by_version.add(error)
-  @raise(line, :undefined(name), error)
+  @frame().hazards.add_checked(error, value.basis)
+  @raise(line, :undefined(name, value.basis == :system), error)
   unknown()
 }
 
@@ -115,7 +115,7 @@ fn Checker.read_member(edit self, line: Int, owner: Reference, member: Str) -> V
     :library(parent) => {
       path = member_path(parent, member)
       @need_member(line, path, "AttributeError")
-      value = values.of_library(path, @version)
+      value = values.of_library(path, @version, @system())
       if @module().submodules.has(path) { value.as_module() } else { value }
     }
   }

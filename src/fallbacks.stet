@@ -28,7 +28,19 @@ type Miss { handler: Size, module: Text, start: Ending }
 // The errors that some code could raise.
 type Hazards {
   by_version: Set<Text> = Set(),  // It would raise these on an image that lacked what it uses.
+  by_system: Set<Text> = Set(),   // It does raise these of them, because of the system.
   otherwise: Set<Text> = Set(),   // It may raise these on any version.
+}
+
+fn Hazards.add_checked(edit self, error: Str, basis: Basis) {
+  @by_version.add(error)
+  if basis == :system { @by_system.add(error) }
+}
+
+// Returns what decides whether any of the handlers runs, if the image does.
+fn Hazards.basis_for(self, attempt: Attempt) -> Basis? {
+  if @by_system.any(error => attempt.handler_for(error) is not none) { return :system }
+  if @by_version.any(error => attempt.handler_for(error) is not none) { :version } else { none }
 }
 
 // Returns the innermost guard that catches the error, and its handler.
@@ -154,7 +166,8 @@ fn Checker.run_attempt(edit self, attempt: Attempt) {
     if not @frame().is_live { continue }
     is_for_misses = own.is_empty() and is_foreseen(attempt, at, hazards)
     excused = if is_for_misses { other_names(misses) } else { [] }
-    unhandled.extend(@run_handler(handler.body, own, excused))
+    basis = hazards.basis_for(attempt) else :version
+    unhandled.extend(@run_handler(handler.body, own, excused, basis))
     if @last_statement(handler.body) is some(:rethrow) {
       @frame().hazards.otherwise.add_all(hazards.otherwise)
     }
@@ -163,7 +176,7 @@ fn Checker.run_attempt(edit self, attempt: Attempt) {
   }
 
   @converge(binds, endings)
-  if hazards.by_version.any(error => attempt.handler_for(error) is not none) { @settle(binds) }
+  if hazards.basis_for(attempt) is some(basis) { @settle(binds, basis) }
   for caught in unhandled { @throw_again(caught) }
   if has_cleanup { @run_cleanup(attempt, guard.patched) }
 }
@@ -191,14 +204,20 @@ fn Checker.run_guarded(edit self, attempt: Attempt) -> (Guard, Hazards) {
 
 // A handler that gives up is no fallback. This then returns what it caught, to be thrown again from
 // where the handler ended, with the error that it raised.
-fn Checker.run_handler(edit self, body: BlockId, catches: [Catch], excused: [Text]) -> List<Catch> {
+fn Checker.run_handler(
+  edit self,
+  body: BlockId,
+  catches: [Catch],
+  excused: [Text],
+  basis: Basis,
+) -> List<Catch> {
   mark = @mark()
   outer = copy @frame().excused
   @frame().excused.extend(excused)
   @run_block(body)
   @frame().excused = outer
   if catches.is_empty() { return [] }
-  exit = @judge_ending(mark) else return []
+  exit = @judge_ending(mark, basis) else return []
   catches.map(caught => {
     error: Text = match exit {
       :rethrown => caught.error
@@ -238,6 +257,7 @@ fn is_foreseen(attempt: Attempt, at: Size, hazards: Hazards) -> Bool {
 
 fn Hazards.add_uncaught(edit self, inner: Hazards, attempt: Attempt) {
   @by_version.add_all(inner.by_version.filter(error => attempt.handler_for(error) is none))
+  @by_system.add_all(inner.by_system.filter(error => attempt.handler_for(error) is none))
   @otherwise.add_all(inner.otherwise.filter(error => attempt.handler_for(error) is none))
 }
 

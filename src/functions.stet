@@ -143,8 +143,15 @@ fn Checker.returned_value(self) -> Value {
   if @frame().is_live { returned.push(values.constant(:nothing)) }
   var result = returned.pop() else return unknown()
   for value in returned { result = values.join(result, value) }
-  if @frame().returns_refusal and result.shape == :one_of([]) { result.shape = :refusal }
-  if @frame().has_version_check { @chosen(result) } else { result }
+  if @frame().refusal is some(basis) and result.shape == :one_of([]) {
+    result = Value { ..result, shape: :refusal, basis }
+  }
+
+  if @frame().last_check is some(basis) and not result.basis.is_checked() {
+    @chosen(result, basis)
+  } else {
+    result
+  }
 }
 
 type Arguments { positional: List<Value>, named: List<Value> }
@@ -208,7 +215,9 @@ fn Checker.call_target(edit self, call: Call, target: Callee, arguments: Argumen
     else => @call_unseen()
   }
 
-  if not apologies.has(target.name) and receiver.as_text() is none { @frame().work += 1 }
+  is_apology = apologies.has(target.name)
+    or (@system() is not none and callee.shape == :reference(:library("platform.system")))
+  if not is_apology and receiver.as_text() is none { @frame().work += 1 }
   if callee.is_chosen_none() { @raise(call.line, :left_none("a function"), "TypeError") }
   for keyword in @keywords_of(call, arguments) {
     for feature in @method_rows(target, keyword.name) { @need_keyword(keyword, feature) }
@@ -260,7 +269,7 @@ fn Checker.call_function(edit self, call: Call, index: Size, arguments: Argument
   for at, parameter in function.parameters {
     given = argument_for(parameter, at, call, arguments) else closure.presets[at] else unknown()
     passed.push(
-      if parameter.is_handed_on { values.keywords(keywords) } else { given.as_argument() }
+      if parameter.is_handed_on { values.keywords(keywords) } else { given.as_argument(@system()) }
     )
   }
 
@@ -298,6 +307,6 @@ fn Checker.call_library(edit self, call: Call, path: Str, given: Arguments) -> V
   if features.is_class(path) { return values.instance(path) }
   @probe(call.line, path, arguments)
     else @import_by_call(call, path, given)
-    else values.call_library(path, arguments, @version)
+    else values.call_library(path, arguments, @version, @system())
     else unknown()
 }

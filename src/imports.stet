@@ -154,8 +154,10 @@ fn Checker.run_top_level(edit self) {
   @note_possible_calls()
 
   // This catches a refusal that's spelled in any other way.
-  is_refusal = @frame().has_version_check and @halt() is some(:failing(_))
-  if is_refusal and @frame().errors.is_empty() { @blame_surrender(Mark {}) }
+  basis = @frame().last_check else return
+  if @halt() is some(:failing(_)) and @frame().errors.is_empty() {
+    @blame_surrender(Mark {}, basis)
+  }
 }
 
 // Says whether a body imports a module that's waiting for this one. What that module will raise
@@ -426,7 +428,7 @@ fn Checker.read_local(edit self, line: Int, module: Size, member: Str, error: St
   }
 
   _ = @need(line, :name(path), error)
-  values.of_library(path, @version)
+  values.of_library(path, @version, @system())
 }
 
 fn Checker.import_missing(edit self, request: Import) {
@@ -473,7 +475,7 @@ fn Checker.import_library(edit self, request: Import) {
     some(member) => {
       inner = member_path(path, member)
       if is_there { @need_member(request.line, inner, "ImportError") }
-      @bind(request.alias else member, values.of_library(inner, @version))
+      @bind(request.alias else member, values.of_library(inner, @version, @system()))
     }
   }
 }

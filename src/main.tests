@@ -1025,3 +1025,130 @@ test "the table still applies, and listing a standard or unknown name changes no
       == CommandResult { exit_code: 1, stdout: expected }
   })
 }
+
+test "a system check guards an import, and a system may lack a standard module" with scenarios {
+  images = "mac,3.6\npc,3.6\nmixed,3.9\ntux,3.12\n"
+  rows = "pc,windows,win32api pwd\nmac,macos,Foundation\ntux,linux,\nmixed,,win32api\n"
+  with_laptops(images, rows, () => {
+    both_py = """
+      import sys
+      if sys.platform.startswith("win"):
+          import win32api
+      elif sys.platform == "darwin":
+          import Foundation
+      """
+    write_file("s/both.py", both_py)
+    falls_py = """
+      import subprocess
+      try:
+          import winreg
+      except ImportError:
+          subprocess.run(["defaults"], capture_output=True)
+      """
+    write_file("s/falls.py", falls_py)
+    write_file("s/keys.py", "import winreg\n")
+    write_file("s/users.py", "import pwd\n")
+    expected = """
+      Script    mac   pc    mixed  tux   Oldest
+                3.6   3.6   3.9    3.12
+      both.py   ok    ok    FAIL   ok    3.6
+      falls.py  FAIL  ok    ok     ok    3.6
+      keys.py   FAIL  ok    ok     FAIL  3.6
+      users.py  ok    FAIL  ok     ok    3.6
+
+      both.py
+        both.py:5: the module Foundation isn't installed
+            | import Foundation
+            fails on mixed
+
+      falls.py
+        falls.py:5: subprocess.run(capture_output=...) needs 3.7
+            | subprocess.run(["defaults"], capture_output=True)
+            fails on mac
+
+      keys.py
+        keys.py:1: the module winreg isn't on macos
+            | import winreg
+            fails on mac
+        keys.py:1: the module winreg isn't on linux
+            | import winreg
+            fails on tux
+
+      users.py
+        users.py:1: the module pwd isn't on windows
+            | import pwd
+            fails on pc
+
+      """
+    expect run_command("{all_inputs} s") == CommandResult { exit_code: 1, stdout: expected }
+  })
+}
+
+test "a script that turns a system away fails on it" with scenarios {
+  images = "mac,3.6\npc,3.6\npc2,3.10\n"
+  rows = "mac,macos,\npc,windows,\npc2,windows,\n"
+  with_laptops(images, rows, () => {
+    host_py = """
+      import platform
+      IS_MAC = platform.system().lower() in ("darwin", "macos")
+      """
+    write_file("s/host.py", host_py)
+    mixed_py = """
+      import os, sys
+      if os.name == "nt" and sys.version_info < (3, 8):
+          sys.exit("Windows needs 3.8")
+      """
+    write_file("s/mixed.py", mixed_py)
+    name_py = """
+      import os
+      if os.name == "nt":
+          import msvcrt
+      msvcrt.kbhit()
+      """
+    write_file("s/name.py", name_py)
+    only_py = """
+      import sys
+      from host import IS_MAC
+      if not IS_MAC:
+          sys.exit("Macs only")
+      """
+    write_file("s/only.py", only_py)
+    syntax_py = """
+      import sys
+      if sys.platform == "linux":
+          print(n := 1)
+      """
+    write_file("s/syntax.py", syntax_py)
+    expected = """
+      Script     mac   pc    pc2   Oldest
+                 3.6   3.6   3.10
+      host.py    ok    ok    ok    3.6
+      mixed.py   ok    FAIL  ok    3.6
+      name.py    FAIL  ok    ok    3.6
+      only.py    ok    FAIL  FAIL  3.6
+      syntax.py  FAIL  FAIL  ok    3.10
+
+      mixed.py
+        mixed.py:3: a system check stops the script here
+            | sys.exit("Windows needs 3.8")
+            fails on pc
+
+      name.py
+        name.py:4: msvcrt is only defined on other systems
+            | msvcrt.kbhit()
+            fails on mac
+
+      only.py
+        only.py:4: a system check stops the script here
+            | sys.exit("Macs only")
+            fails on pc, pc2
+
+      syntax.py
+        syntax.py:3: the := operator needs 3.8
+            | print(n := 1)
+            fails on mac, pc
+
+      """
+    expect run_command("{all_inputs} s") == CommandResult { exit_code: 1, stdout: expected }
+  })
+}

@@ -59,13 +59,17 @@ fn Checker.presence(self, path: Str) -> Presence {
   if is_there { :there } else { :missing(:not_on(module, system)) }
 }
 
+fn basis_of(shortfall: Shortfall) -> Basis {
+  if shortfall is :not_on(_, _) { :system } else { :version }
+}
+
 // Notes that the code imports a module that the row rules out.
 fn Checker.miss_module(edit self, line: Int, shortfall: Shortfall) {
   claim if is_unguarded(old @frames) {
     is_unguarded(@frames) and has_fault(@nodes, @frame().body.now)
   }
 
-  @frame().hazards.by_version.add("ModuleNotFoundError")
+  @frame().hazards.add_checked("ModuleNotFoundError", basis_of(shortfall))
   @raise(line, :missing(shortfall), "ModuleNotFoundError")
 }
 

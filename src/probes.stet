@@ -22,7 +22,7 @@ fn Checker.probe(edit self, line: Int, function: Str, arguments: [Value]) -> Val
         }
       }
 
-      @chosen(if is_there { @read_attribute(line, owner, member) } else { fallback })
+      @chosen(if is_there { @read_attribute(line, owner, member) } else { fallback }, :version)
     }
     ("importlib.util.find_spec", [name]) => @find_spec(line, try name.as_text())
     else => none
@@ -32,7 +32,8 @@ fn Checker.probe(edit self, line: Int, function: Str, arguments: [Value]) -> Val
 // Returns none if it isn't known whether the module is there.
 fn Checker.find_spec(edit self, line: Int, module: Str) -> Value? {
   by_table = @has(:module(module))
-  is_there = match @presence_by_name(line, module) {
+  presence = @presence_by_name(line, module)
+  is_there = match presence {
     :there => true
     :missing(shortfall) => {
       // Python imports a submodule's parent first.
@@ -43,7 +44,8 @@ fn Checker.find_spec(edit self, line: Int, module: Str) -> Value? {
     :unsure => try by_table
   }
 
-  Value { shape: if is_there { :truthy(true) } else { :constant(:nothing) }, basis: :version }
+  basis: Basis = if presence is :missing(shortfall) { basis_of(shortfall) } else { :version }
+  Value { shape: if is_there { :truthy(true) } else { :constant(:nothing) }, basis }
 }
 
 // The row has no say on a local module, or on one that the table rules out.

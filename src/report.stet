@@ -117,9 +117,11 @@ pub fn describe(cause: Cause) -> Text {
     :lacks(feature, :removed_in(version)) => "{feature} was removed in {version}"
     :missing(:not_installed(module)) => "the module {module} isn't installed"
     :missing(:not_on(module, system)) => "the module {module} isn't on {system.name}"
-    :undefined(name) => "{name} is only defined on other versions"
+    :undefined(name, false) => "{name} is only defined on other versions"
+    :undefined(name, true) => "{name} is only defined on other systems"
     :left_none(member) => "{member} is read from a fallback of None"
-    :stops => "a version check stops the script here"
+    :stops(false) => "a version check stops the script here"
+    :stops(true) => "a system check stops the script here"
     :unreadable(reason) => "couldn't be read: {reason}"
   }
 }

@@ -3,7 +3,12 @@ import unicode
 import ./images { Image }
 import ./sheets { Row }
 
-pub type System = windows | macos | linux
+// The columns are sys.platform, os.name and platform.system().
+pub table System | platform: Str | family: Str | title: Str {
+  windows        | "win32"       | "nt"        | "Windows"
+  macos          | "darwin"      | "posix"     | "Darwin"
+  linux          | "linux"       | "posix"     | "Linux"
+}
 
 // The modules are top-level names.
 pub data Setup { system: System?, modules: List<Text> }

@@ -9,8 +9,8 @@ fn Checker.run_block(edit self, block: BlockId) {
     }
   }
 
-  // After "if NEW: return", the rest of the block is for the other versions.
-  var rest: Mark? = none
+  // After "if NEW: return", the rest of the block is for the other images.
+  var rest: (Mark, Basis)? = none
   spec outline = @outline()
   spec is_followed = is_sound(self) and is_unguarded(@frames)
   statements = copy @outline().blocks[block]
@@ -32,19 +32,19 @@ fn Checker.run_block(edit self, block: BlockId) {
     if not @frame().is_live { break }
     skipped = @run(statement)
     if skipped is some(other)
-        and @last_statement(other) is some(:give(ending))
+        and @last_statement(other.block) is some(:give(ending))
         and not @only_apologizes(ending) {
-      rest = @mark()
+      rest = (@mark(), other.basis)
     }
   }
 
-  if rest is some(mark) { @blame_surrender(mark) }
+  if rest is some((mark, basis)) { @blame_surrender(mark, basis) }
 }
 
 fn Checker.last_statement(self, block: BlockId) -> Statement? { @outline().blocks[block].last() }
 
-// Returns the block that the version skipped, if the statement is a version check.
-fn Checker.run(edit self, statement: Statement) -> BlockId? {
+// Returns none unless the statement is a check that the image decides.
+fn Checker.run(edit self, statement: Statement) -> Skipped? {
   claim if is_sound(old self) and is_unguarded(old @frames) and statement is :load(request) {
     counts_here(self, request)
   }

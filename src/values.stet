@@ -1,5 +1,6 @@
 // What's known of a Python value without running anything.
 import ./outlines { Comparison, Constant }
+import ./setups { System }
 import ./verdicts { Place }
 import ./versions { Version }
 
@@ -28,8 +29,12 @@ pub type Shape =
   | one_of(List<Reference>)  // Any of these, or anything else.
 
 // Why a value is what it is. A setting such as DEBUG = False is only `written`, and never decides
-// a branch, since somebody will change it. TYPE_CHECKING is `fixed`.
-pub type Basis = written | fixed | version
+// a branch, since somebody will change it. TYPE_CHECKING is `fixed`. If the `system` had any part
+// in it, that's its basis, and a module that is or isn't installed counts as part of the `version`.
+pub type Basis = written | fixed | version | system
+
+// Says whether the value depends on the image.
+pub fn Basis.is_checked(self) -> Bool { self is :version | :system }
 
 // Whether a value is sure to be a module, whose names are no methods, or one of the project's `own`
 // classes or its instance. A shape can't tell, as `six` and `os.environ` are both paths in the
@@ -49,7 +54,7 @@ pub fn blank() -> Value { Value { ..unknown(), kind: :blank } }
 
 pub fn own() -> Value { Value { ..unknown(), kind: :own } }
 
-pub fn undefined() -> Value { Value { shape: :undefined, basis: :version } }
+pub fn undefined(basis: Basis = :version) -> Value { Value { shape: :undefined, basis } }
 
 pub fn constant(content: Constant) -> Value {
   Value { shape: :constant(content), kind: if content == :nothing { :blank } else { :other } }
@@ -136,12 +141,18 @@ pub fn Value.loosened(self) -> Value {
   }
 }
 
-// Keeps only what a version check could use, since a function is walked again for each new list of
+// What a system check is likely to compare with, in lower case.
+const system_words: List<Text> = [
+  "cygwin", "darwin", "linux", "linux2", "mac", "macos", "nt", "posix", "win", "win32", "windows",
+]
+
+// Keeps only what a check could use, since a function is walked again for each new list of
 // arguments. A function that's passed has escaped, so it counts already.
-pub fn Value.as_argument(self) -> Value {
+pub fn Value.as_argument(self, system: System?) -> Value {
   match @shape {
     :constant(:number(_)) | :tuple(_) | :parser | :reference(:library(_) | :module(_)) => self
     :constant(_) | :truthy(_) if @basis != :written => self
+    :constant(:text(word)) if system is not none and system_words.has(word.lower_ascii()) => self
     :constant(:text(_)) | :some_text => Value { shape: :some_text }
     _ if @kind == :own => own()
     else => if @is_module() { unknown().as_module() } else { unknown() }
@@ -152,7 +163,12 @@ pub fn Value.as_argument(self) -> Value {
 pub fn join(take a: Value, b: Value) -> Value {
   kind = if Int(a.kind) > Int(b.kind) { a.kind } else { b.kind }
   if a.shape == b.shape {
-    return Value { ..a, basis: if Int(a.basis) < Int(b.basis) { a.basis } else { b.basis }, kind }
+    looser = if Int(a.basis) < Int(b.basis) { a.basis } else { b.basis }
+    return Value {
+      ..a,
+      basis: if looser.is_checked() { firmer(a.basis, b.basis) } else { looser },
+      kind,
+    }
   }
 
   if a.shape == :undefined or (a.kind == :blank and b.shape == :parser) { return b.loosened() }
@@ -196,20 +212,30 @@ pub fn Value.is_error_status(self) -> Bool {
   }
 }
 
-pub fn Value.is_chosen_none(self) -> Bool { @shape == :constant(:nothing) and @basis == :version }
+pub fn Value.is_chosen_none(self) -> Bool { @shape == :constant(:nothing) and @basis.is_checked() }
 
 pub fn Value.negated(self) -> Value? {
   if @shape is :shows_patch(path, when) { return Value { shape: :shows_patch(path, not when) } }
   boolean(not try @decision(), @basis)
 }
 
-// Returns the value of a name in the library, which is a constant if it tells the version.
-pub fn of_library(path: Str, version: Version) -> Value {
+// Returns the value of a name in the library, which is a constant if it tells the version or a
+// system that's known.
+pub fn of_library(path: Str, version: Version, system: System?) -> Value {
+  if system is some(given) and path is "sys.platform" | "os.name" {
+    is_old_linux = given == :linux and version.is_before(Version { major: 3, minor: 3 })
+    platform = if is_old_linux { "linux2" } else { given.platform }
+    return Value {
+      shape: text(if path == "os.name" { given.family } else { platform }),
+      basis: :system,
+    }
+  }
+
   parts = [number(version.major), number(version.minor), number(version.micro)]
   shape: Shape = match path {
     "sys.version_info" => :tuple([parts[0], parts[1], parts[2], text("final"), number(0)])
     "sys.hexversion" => number(version.rank() * 256 + 0xf0)
-    "sys.version" => text("{in_full(version)} (main)")
+    "sys.version" => text("{in_full(version)} {made_up_build}")
     "six.PY2" => :constant(:truth(version.major == 2))
     "six.PY3" => :constant(:truth(version.major == 3))
     "typing.TYPE_CHECKING" => return boolean(false, :fixed)
@@ -219,12 +245,16 @@ pub fn of_library(path: Str, version: Version) -> Value {
   Value { shape, basis: :version }
 }
 
+// It stands for the rest of sys.version, which isn't known.
+const made_up_build = "(main)"
+
 fn in_full(version: Version) -> Text { "{version.major}.{version.minor}.{version.micro}" }
 
-// The result of one of the few library calls that version checks are written with.
-pub fn call_library(path: Str, arguments: [Value], version: Version) -> Value? {
+// The result of one of the few library calls that checks are written with.
+pub fn call_library(path: Str, arguments: [Value], version: Version, system: System?) -> Value? {
   full = Value { shape: text(in_full(version)), basis: :version }
   match (path, arguments) {
+    ("platform.system", []) => Value { shape: text((try system).title), basis: :system }
     ("platform.python_version", []) => full
     ("platform.python_version_tuple", []) => full.call_method("split", [Value { shape: text(".") }])
     ("tuple", [items]) if items.shape is :tuple(_) => items
@@ -238,6 +268,10 @@ pub fn call_library(path: Str, arguments: [Value], version: Version) -> Value? {
 
 pub fn Value.call_method(self, method: Str, arguments: [Value]) -> Value? {
   content = try @as_text()
+  if @basis == :system and system_method(content, method, arguments) is some(shape) {
+    return Value { ..self, shape }
+  }
+
   [argument] = arguments else return none
   given = try argument.as_text()
   match method {
@@ -247,9 +281,34 @@ pub fn Value.call_method(self, method: Str, arguments: [Value]) -> Value? {
   }
 }
 
+// The methods that only a system check is written with.
+fn system_method(content: Str, method: Str, arguments: [Value]) -> Shape? {
+  if content.ends_with(made_up_build) and method != "startswith" { return none }
+  match (method, arguments) {
+    ("lower", []) => text(content.lower_ascii())
+    ("upper", []) => text(content.upper_ascii())
+    ("startswith" | "endswith", [argument]) => {
+      choices: List<Shape> = if argument.shape is :tuple(items) { items } else { [argument.shape] }
+      for choice in choices {
+        :constant(:text(part)) = choice else return none
+        fits = if method == "startswith" {
+          content.starts_with(part)
+        } else {
+          content.ends_with(part)
+        }
+
+        if fits { return :constant(:truth(true)) }
+      }
+
+      :constant(:truth(false))
+    }
+    else => none
+  }
+}
+
 // The named fields of sys.version_info.
 pub fn Value.field(self, name: Str) -> Value? {
-  if @basis != :version or @shape is not :tuple([_, _, _, _, _]) { return none }
+  if not @basis.is_checked() or @shape is not :tuple([_, _, _, _, _]) { return none }
   @item(try ["major", "minor", "micro"].find_where(field => field == name))
 }
 
@@ -281,6 +340,7 @@ pub fn Value.slice(self, start: Int, end: Int?) -> Value? {
 }
 
 pub fn compare(left: Value, comparison: Comparison, right: Value) -> Value? {
+  basis = firmer(left.basis, right.basis)
   holds = match comparison {
     :less => try order(left.shape, right.shape) == :before
     :at_most => try order(left.shape, right.shape) != :after
@@ -288,10 +348,14 @@ pub fn compare(left: Value, comparison: Comparison, right: Value) -> Value? {
       return left.negated()
     :equal if right.shape == :constant(:nothing) and left.decision() == true => false
     :equal => try is_equal(left.shape, right.shape)
+    :member
+      if basis == :system
+        and right.as_text() is some(whole)
+        and not whole.ends_with(made_up_build) => whole.contains(try left.as_text())
     :member => try is_member(left.shape, right.shape)
   }
 
-  boolean(holds, firmer(left.basis, right.basis))
+  boolean(holds, basis)
 }
 
 type Order = before | same | after

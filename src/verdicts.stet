@@ -13,9 +13,10 @@ pub Place is Shown {
 pub type Cause =
   | lacks(Feature, Absence)
   | missing(Shortfall)
-  | undefined(name: Text)    // A version check or a fallback skipped the code that binds it.
-  | left_none(member: Text)  // A fallback put None in place of a library, and that's used anyway.
-  | stops                    // The script refuses this version itself.
+  // A check or a fallback skipped the code that binds it.
+  | undefined(name: Text, is_by_system: Bool)
+  | left_none(member: Text)    // A fallback put None in place of a library, and that's used anyway.
+  | stops(is_by_system: Bool)  // The script refuses this image itself.
   | unreadable(reason: Text)
 
 pub data Fault { place: Place, cause: Cause }
