@@ -14,10 +14,19 @@ fn Checker.run_branch(edit self, branch: Branch) -> Skipped? {
   }
 
   (taken, skipped) = if is_taken { (branch.yes, branch.no) } else { (branch.no, branch.yes) }
+  if not condition.basis.is_checked() {
+    @run_block(taken)
+    return none
+  }
+
   mark = @mark()
+  was_under_system = @go_under(condition.basis == :system and not @plainly_gives_up(skipped))
+  @frame().last_check = none
   @run_block(taken)
-  if not condition.basis.is_checked() { return none }
+  @frame().is_under_system = was_under_system
+  basis = values.firmer(condition.basis, @frame().last_check else :version)
   @settle(branch.binds, condition.basis)
+  @frame().last_check = basis
 
   // If both sides raise, the check only chose how to report something else.
   last = @last_statement(skipped)
@@ -25,6 +34,14 @@ fn Checker.run_branch(edit self, branch: Branch) -> Skipped? {
     last is some(:rethrow) or (last is some(:throw(_, error, _)) and error != "SystemExit")
   if not also_raises { @blame_surrender(mark, condition.basis) }
   Skipped { block: skipped, basis: condition.basis }
+}
+
+// Starts on code that a system check may have had a part in choosing. Returns what to put back
+// after.
+fn Checker.go_under(edit self, is_by_system: Bool) -> Bool {
+  was_under_system = @frame().is_under_system
+  if is_by_system { @frame().is_under_system = true }
+  was_under_system
 }
 
 // Walks each side from the same start, since either may be the one that runs.
@@ -94,9 +111,14 @@ fn Checker.short_circuit(edit self, left: ExprId, right: ExprId, stops_at: Bool)
   if first.decision() == stops_at { return first }
   if first.decision() is not none {
     mark = @mark()
+    was_under_system = @go_under(first.basis == :system)
     rest = @evaluate(right)
+    @frame().is_under_system = was_under_system
     if first.basis.is_checked() { @blame_surrender(mark, first.basis) }
     if rest.decision() is none { return rest }
+
+    // An operand that stops the whole would have done so whatever the first one was.
+    if rest.decision() == stops_at and rest.basis.is_checked() { return rest }
     return Value { ..rest, basis: values.firmer(first.basis, rest.basis) }
   }
 

@@ -96,11 +96,17 @@ type Frame {
   exits: List<Exit> = [],
   watches: List<Watch> = [],
   unfinished: Set<Size> = Set(),
-  work: Int = 0,              // How many calls it has made, apart from apologies.
-  last_check: Basis? = none,  // What decided its latest check, or that of a body that it ran.
+  work: Int = 0,                   // How many calls it has made, apart from apologies.
+  is_under_system: Bool = false,   // It's in code that a system check chose.
+  is_past_system: Bool = false,    // Another system would have returned by now.
+  stops: Map<Int, Basis> = Map(),  // The lines that it has blamed for a refusal, with the reasons.
+  last_check: Basis? = none,       // What decided its latest check, or that of a body that it ran.
   calls_unseen: Bool = false,
   waiting: List<Link> = [],  // What it has left for later, and can't have called yet.
 }
+
+// Says whether a system check has had a part in choosing the path.
+fn Frame.owes_to_system(self) -> Bool { @is_under_system or @is_past_system }
 
 pub data Checked {
   findings: List<List<Finding>>,  // for each script, in order

@@ -1520,3 +1520,39 @@ test "a name may be only defined on other systems" {
   expect refusal_on("3.9,linux,", "{code}\nm.f()") == "m is only defined on other systems"
   expect refusal_on("3.9,windows,", "{code}\nm.f()") == "ok"
 }
+
+const mixed_checks = "WIN = os.name == 'nt'; OLD = v < (3, 8)\n"
+
+test "a refusal has one reason, which is the system if that had a part in it" {
+  code = each(
+    "if WIN and OLD: sys.exit(1)",
+    "if OLD and WIN: sys.exit(1)",
+    "if not (not WIN or not OLD): sys.exit(1)",
+    "if WIN:\n  if OLD: sys.exit(1)",
+    "if OLD:\n  if WIN: sys.exit(1)",
+    "if not WIN: pass\nelif OLD: raise OSError",
+    "if not WIN: sys.exit(run())\nelif OLD: sys.exit(1)",
+    "WIN and OLD and sys.exit(1)",
+    "if v < ((3, 8) if WIN else (3, 6)): sys.exit(1)",
+    "def check():\n  if not WIN: return\n  if OLD: sys.exit(1)\ncheck()",
+    "def good():\n  if not WIN: return True\n  return not OLD\nif not good(): sys.exit(1)",
+    "def good():\n  if OLD:\n    if not WIN: return True\n  return not OLD\nassert good()",
+    "def main():\n  if a: return 0\n  if WIN:\n    if OLD: return 1\n  run()\nsys.exit(main())",
+  )
+  expect refusal_on("3.7,windows,", mixed_checks + code) == by_system
+  expect refusal_on(each("3.8,windows,", "3.7,macos,"), mixed_checks + code) == "ok"
+}
+
+test "a system check that the image passes has no part in a refusal" {
+  code = each(
+    "if not WIN or OLD: sys.exit(1)",
+    "assert WIN and not OLD",
+    "if not WIN: sys.exit(1)\nif OLD: sys.exit(1)",
+    "if not WIN: sys.exit('no')\nelif OLD: sys.exit(1)",
+    "if WIN:\n  if OLD: sys.exit(1)\nelse: raise OSError",
+    "if OLD:\n  if WIN: print(a)\n  sys.exit(1)",
+    "def main():\n  if not WIN: return 1\n  if OLD: return 1\n  run()\nsys.exit(main())",
+    "def good():\n  if WIN: clear()\n  return not OLD\nassert good()",
+  )
+  expect refusal_on("3.7,windows,", mixed_checks + code) == by_version
+}

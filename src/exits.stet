@@ -50,6 +50,21 @@ fn Checker.only_apologizes(self, ending: Return) -> Bool {
     and ending.after_calls.all(name => apologies.has(name) or name is "join" | "split")
 }
 
+// Judges a block that isn't walked by its last statement. That only decides a refusal's wording.
+fn Checker.plainly_gives_up(self, block: BlockId) -> Bool {
+  expressions = @outline().expressions
+  match @last_statement(block) {
+    some(:throw(_, _, _) | :rethrow) => true
+    some(:give(ending)) => @only_apologizes(ending)
+      or (expressions[ending.value] is :constant(:number(status)) and status != 0)
+    some(:evaluate(id)) => expressions[id] is :call(call)
+      and expressions[call.callee] is :variable(_, name) | :attribute(_, _, name)
+      and name is "exit" | "quit" | "_exit" | "error"
+      and not call.arguments.any(argument => expressions[argument] is :call(_))
+    else => false
+  }
+}
+
 fn Checker.end_path(edit self, exit: Exit) {
   if not @frame().is_live { return }
   for at in 0..@frame().watches.size {
@@ -74,7 +89,10 @@ fn Checker.quit(edit self, line: Int, status: Value, error: Str = "SystemExit") 
   @end_path(if is_error { :failed(line, error) } else { :finished(line) })
 }
 
-fn Checker.throw_stop(edit self, line: Int, error: Str, basis: Basis) {
+// Each check around a refusal blames it in turn, and the innermost settles the reason.
+fn Checker.throw_stop(edit self, line: Int, error: Str, check: Basis) {
+  reason = if @frame().owes_to_system() { Basis.system } else { check }
+  basis = copy @frame().stops.get_or_insert(line, reason)
   @frame().hazards.add_checked(error, basis)
   @raise(line, :stops(basis == :system), error)
 }
@@ -122,9 +140,10 @@ fn Checker.blame_surrender(edit self, mark: Mark, basis: Basis) {
 // refusal for any caller that exits with it.
 fn Checker.note_returned_refusal(edit self, mark: Mark, basis: Basis) {
   edit frame = @frame()
+  reason = if frame.owes_to_system() { Basis.system } else { basis }
   statuses = frame.returned[mark.returns..]
   if frame.is_live or statuses.is_empty() { return }
-  if statuses.all(status => status.is_error_status()) { frame.refusal = frame.refusal else basis }
+  if statuses.all(status => status.is_error_status()) { frame.refusal = frame.refusal else reason }
 }
 
 // Returns none if the function that's been walked may return.

@@ -35,6 +35,9 @@ fn Checker.run_block(edit self, block: BlockId) {
         and @last_statement(other.block) is some(:give(ending))
         and not @only_apologizes(ending) {
       rest = (@mark(), other.basis)
+      if other.basis == :system and not @plainly_gives_up(other.block) {
+        @frame().is_past_system = true
+      }
     }
   }
 
@@ -74,7 +77,8 @@ fn Checker.run(edit self, statement: Statement) -> Skipped? {
     :give(ending) => {
       value = @evaluate(ending.value)
       if not @frame().is_live { return none }
-      @frame().returned.push(value)
+      @frame().returned
+        .push(if @frame().owes_to_system() { @chosen(value, :system) } else { value })
       @frame().returned_patched = @patched_on_return()
       if not @frame().is_doomed { @frame().may_return = true }
       @end_path(if @may_decline(ending) { :declined(ending.line) } else { :returned })
