@@ -67,8 +67,24 @@ spec fn is_unknown(given: Given, request: Import) -> Bool {
     and given.project.folders_holding(name).size > 0
 }
 
+// If it isn't local, the image's row rules this import out: it's a third party's module that isn't
+// listed, or a standard one that the system never has.
+spec fn row_rules_out(given: Given, request: Import) -> Bool {
+  setup = given.setup else return false
+  name = request.path.first() else return false
+  if request.level > 0 or is_unknown(given, request) { return false }
+  if not is_standard(given.project, given.version, setup, name) {
+    return not setup.modules.has(name)
+  }
+
+  setup.system is some(system)
+    and system_module(whole_path_of(request)) is some(module)
+    and is_on(module, system) == false
+}
+
 spec fn is_bad_library(given: Given, request: Import) -> Bool {
   is_unknown(given, request)
+    or row_rules_out(given, request)
     or (request.level == 0 and lacks_module(given.known, given.version, request.path))
 }
 

@@ -483,13 +483,14 @@ fn Checker.import_library(edit self, request: Import) {
 // Returns whether the module that an import names may be there.
 fn Checker.need_library(edit self, request: Import) -> Bool {
   claim if is_unguarded(old @frames) { is_unguarded(@frames) }
-  claim if is_unguarded(old @frames) and lacks_module(@known, @version, request.path) {
+  claim if is_unguarded(old @frames)
+      and (lacks_module(@known, @version, request.path) or row_rules_out(@given(), request)) {
     has_fault(@nodes, @frame().body.now) or is_excused(old @frames, request)
   }
 
   name = request.path[0]
   whole_path = whole_path_of(request)
-  presence = @presence(whole_path)
+  presence = @presence(name, whole_path)
   if @frame().excused.has(name) and (@has(:module(name)) == false or presence is :missing(_)) {
     @excuse_import()
     return false

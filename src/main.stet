@@ -84,6 +84,11 @@ fn run(options: Options) -> u8 {
     last surveys.run returned survey and identical(survey, shown)
   }
 
+  // It's a survey of the images with their own rows.
+  claim before surveys.run(_, _, _, surveyed) {
+    last setups.attach returned attached and surveyed == attached
+  }
+
   claim if succeeds and result != 3 {
     io.write_stdout returned _
       and last surveys.run returned survey

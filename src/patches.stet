@@ -94,7 +94,10 @@ fn Checker.patched_at_any_call(self, index: Size) -> List<Text> {
 // Says whether a statement in a try's opening can only fail as the table or the row says.
 fn Checker.is_reliable(self, statement: Statement) -> Bool {
   :load(request) = statement else return true
-  request.level == 0
-    and locate(@project, @known, @module().loading, request) is none
-    and (not @may_be_absent(request.path[0]) or @presence(request.path[0]) != :unsure)
+  if request.level > 0 or locate(@project, @known, @module().loading, request) is not none {
+    return false
+  }
+
+  name = request.path[0]
+  not @may_be_absent(name) or @presence(name, name) != :unsure
 }

@@ -41,10 +41,16 @@ fn is_standard(project: Project, version: Version, setup: Setup, name: Str) -> B
     or (name == "_winreg" and version.major == 2 and setup.system is not none)
 }
 
-// The path is a dotted name that isn't local.
-fn Checker.presence(self, path: Str) -> Presence {
+// The path is a dotted name that isn't local, and the name is its first.
+fn Checker.presence(self, name: Str, path: Str) -> Presence {
+  claim if @setup is none { result == :unsure }
+
+  // Nobody is sent to install what the image has listed, or what comes with Python.
+  claim if result is :missing(:not_installed(module)) and @setup is some(row) {
+    module == name and not row.modules.has(name) and not @project.standard_modules.has(name)
+  }
+
   setup = @setup else return :unsure
-  name = path.cut('.').0
   if not is_known_library(@project, @known, name) and @project.folders_holding(name).size > 0 {
     return :unsure
   }
@@ -76,9 +82,10 @@ fn Checker.miss_module(edit self, line: Int, shortfall: Shortfall) {
 // Says whether the row shows that a name from the library is a module that's there, or that it's
 // likely to be a function or a class of one.
 fn Checker.is_supplied(self, path: Str, is_module: Bool) -> Bool {
-  if @presence(path) != :there { return false }
+  name = path.cut('.').0
+  if @presence(name, path) != :there { return false }
   last = path.cut_last('.').1 else return true
-  is_ordinary = @project.standard_modules.has(path.cut('.').0) and system_module(path) is none
+  is_ordinary = @project.standard_modules.has(name) and system_module(path) is none
   is_module or (last != last.upper_ascii() and not is_ordinary)
 }
 
@@ -90,7 +97,7 @@ fn Checker.is_sure_to_import(self, attempt: Attempt) -> Bool {
   statements.any(statement => statement is :load(_)) and statements.all(statement => {
     :load(request) = statement else return statement is :assign(_, _)
     request.level == 0
-      and @presence(whole_path_of(request)) == :there
+      and @presence(request.path[0], whole_path_of(request)) == :there
       and (request.member is none or not varying_modules.has(request.path.join(".")))
   })
 }

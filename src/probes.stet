@@ -57,7 +57,7 @@ fn Checker.presence_by_name(self, line: Int, module: Str) -> Presence {
 
   request = Import { line, level: 0, path, member: none, alias: none }
   if locate(@project, @known, @module().loading, request) is none {
-    @presence(module)
+    @presence(path[0], module)
   } else {
     :unsure
   }

@@ -203,3 +203,24 @@ pub proof fn an_import_rules_out_its_script(
   chain: List<Loading> = [first, second]
   prove is_chain(given, script, chain)
 }
+
+// The same for a row: a script opens by importing a module that nothing on the image could supply.
+pub proof fn an_unlisted_module_rules_out_its_script(
+  given: Given,
+  script: Text,
+  request: Import,
+  found: [Finding],
+) {
+  require reports_chains(given, script, found)
+  require is_opening_import(given.project, script_loading(script), request)
+  require request.level == 0, request.path.size > 0
+  require given.project.find_top(script_loading(script).script_folder, request.path[0]) is none
+  claim if given.setup is some(setup)
+      and not setup.modules.has(request.path[0])
+      and not is_standard(given.project, given.version, setup, request.path[0]) {
+    found.size > 0
+  }
+
+  chain: List<Loading> = [script_loading(script)]
+  prove is_chain(given, script, chain)
+}
