@@ -22,6 +22,9 @@ FILES = {
     + "".join(f"def f{n + 1}():\n    if a: os.p{n} = 1; f{n}()\n    else: f{n}()\n" for n in range(1000))
     + "f1000()\nimport imp\n",
     "refusals.py": "def main():\n    if a: pass\n" + "    elif a: print(a); return\n" * 900 + "main()\nimport imp\n",
+    "systems.py": "import sys\ndef on(name): return sys.platform == name\nif on('darwin'): pass\n"
+    + "elif sys.platform.startswith('aix'): import absent\n" * 900 + "import imp\n",
+    "modules.py": "".join(f"try: import third{n}\nexcept ImportError: import absent\n" for n in range(5000)) + "import imp\n",
     "imports.py": "import chain.m0\n",
     "chain/__init__.py": "",
     "chain/m1000.py": "import imp\n",
@@ -38,10 +41,16 @@ with open("table.csv", "w") as file:
 with open("images.csv", "w") as file:
     file.write("image,python\n" + "".join(f"image{minor},3.{minor}\n" for minor in range(9, 13)))
 
-command = [os.environ["PROGRAM"], "--table", "table.csv", "--images", "images.csv", "scripts"]
-result = subprocess.run(command, capture_output=True, text=True, timeout=300)
-assert (result.returncode, result.stderr) == (1, ""), result.stderr
-rows = [row.split() for row in result.stdout.split("\n\n")[0].splitlines()[2:]]
-assert len(rows) == 211, len(rows)
-for row in rows:
-    assert row[1:] == ["ok", "ok", "ok", "FAIL", "3.9"], row
+with open("installed.csv", "w") as file:
+    modules = " ".join(f"third{n}" for n in range(5000))
+    rows = [f"image{minor},{system},{modules}\n" for minor, system in [(10, "windows"), (11, "macos"), (12, "linux")]]
+    file.write("image,system,modules\n" + "".join(rows))
+
+for options in [[], ["--installed", "installed.csv"]]:
+    command = [os.environ["PROGRAM"], "--table", "table.csv", "--images", "images.csv", *options, "scripts"]
+    result = subprocess.run(command, capture_output=True, text=True, timeout=300)
+    assert (result.returncode, result.stderr) == (1, ""), result.stderr
+    rows = [row.split() for row in result.stdout.split("\n\n")[0].splitlines()[2:]]
+    assert len(rows) == 213, len(rows)
+    for row in rows:
+        assert row[1:] == ["ok", "ok", "ok", "FAIL", "3.9"], row
