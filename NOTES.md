@@ -95,9 +95,9 @@
   name isn't held against the script, and the rest counts. If a `try` catches that import's failure, the rest
   of that `try`'s body is skipped and its handler counts.
 - A system check has a part in stopping a script if it's needed for the condition to come out as it did, or
-  if the refusal is under it in the same function, unless its other side plainly gives up too. So
-  `if not MAC or OLD: sys.exit(1)` is a version check on a Mac. Where no one check leads to the refusal, the
-  last one that was made gives the reason.
+  if the refusal is under it, or past its `return`, in the same function, unless its other side plainly gives
+  up too. So `if not MAC or OLD: sys.exit(1)` is a version check on a Mac. Where no one check leads to the
+  refusal, the last one that was made gives the reason.
 - A system's name, such as `"darwin"` or `"win"`, is followed into a function as an argument. Other text isn't.
 - A patch such as `collections.Mapping = ...` covers a use only if it's made on every path to that use on
   that version. It covers no other file, so a patch in a helper gives a false FAIL. A loop may not run, and

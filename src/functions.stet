@@ -143,15 +143,11 @@ fn Checker.returned_value(self) -> Value {
   if @frame().is_live { returned.push(values.constant(:nothing)) }
   var result = returned.pop() else return unknown()
   for value in returned { result = values.join(result, value) }
-  if @frame().refusal is some(basis) and result.shape == :one_of([]) {
-    result = Value { ..result, shape: :refusal, basis }
-  }
-
-  if @frame().last_check is some(basis) and not result.basis.is_checked() {
-    @chosen(result, basis)
-  } else {
-    result
-  }
+  is_refusal = @frame().refusal is not none and result.shape == :one_of([])
+  if is_refusal { result.shape = :refusal }
+  last_check = @frame().last_check else return result
+  if is_refusal { return @chosen(result, @frame().refusal else last_check) }
+  if result.basis.is_checked() { result } else { @chosen(result, last_check) }
 }
 
 type Arguments { positional: List<Value>, named: List<Value> }
