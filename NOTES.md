@@ -1,20 +1,19 @@
 # Notes
 
 ## Open questions about the spec
-- Does `_winreg` have to be listed on a Python 2 image whose system is `windows`? It isn't in Python 3's
-  standard library, yet Windows always has it. It's taken to be there. Python 2's other modules, such as
-  `urllib2` and `Tkinter`, have to be listed.
-- Should a module that isn't installed have reasons of its own for what follows from its fallback? It acts as
-  one that the version lacks, so `if yaml is None: sys.exit(...)` gives `a version check stops the script
-  here`, and a name is `only defined on other versions`. One that the system lacks gives the system's reasons.
-- Should `find_spec("ruamel.yaml")` fail where `ruamel` is missing? It does, unless a `try` guards it, since
-  Python imports the parent first and raises. It could be taken to give None, as `find_spec("ruamel")` does.
+- Should a mark lift the failure of an unconditional import, or of new syntax? The ticket makes no exception,
+  but it doesn't name rules 2, 4 and 12, so they're kept, and such a line still fails. A helper that imports
+  `winreg` at its top can be vouched for in the scripts that import it under an `if`, but not in its own row.
+- Should code count after a marked line that's sure to fail? The ticket says that the same code counts as
+  before, but a function that's only called by its name, as in `step.main()`, wasn't counted past such a line,
+  so the mark would hide its failures. It now counts there, for rules 3, 8 and 12.
 
 ## Rules that must always hold
 1. Version 3.10 always sorts after 3.9.
-2. New syntax counts against a script even inside a version check.
-3. A properly guarded library call doesn't count against a script, and an unguarded one does.
-4. A script never supports a version that one of its unconditional imports rules out.
+2. New syntax counts against a script even inside a version check, or on a marked line.
+3. A properly guarded library call doesn't count against a script, and an unguarded one does. A mark is a
+   guard for its own line.
+4. A script never supports a version that one of its unconditional imports rules out, marked or not.
 5. Every failure in the grid comes with the lines responsible.
 6. A script isn't called fine if it, or a file that it imports, couldn't be read. Two guards lift that:
    `except SyntaxError` around a file that stops at syntax which the version surely lacks, and
@@ -25,11 +24,19 @@
 10. A fallback that some laptop may run is checked on that laptop's version.
 11. A keyword counts just as much through a plain wrapper or a partial as when it's written in the library
     call.
-12. A script is never ok on an image whose row rules out a module that it imports unguarded.
+12. A script is never ok on an image whose row rules out a module that it imports unguarded. A mark is a
+    guard, unless the import is unconditional.
 13. An image's cells depend on no other image's row, and an image without a row gets the cells that it would
     without `--installed`.
+14. A mark never hides a failure that's listed at another line.
+15. No failure is lifted without its line being named in the report.
 
 ## Other rules
+- An import is unconditional if it's outside any function, loop, `if`, `match`, `and` or `or`, and any `try`
+  that catches ImportError, and its file is the script or is itself imported in that way. That includes one
+  in a class, and a call of `import_module`. `if __name__ == "__main__":` is a condition like any other.
+- A line is listed as vouched for if any script's failure was lifted there on any image, even if the line still
+  has an entry for another script, or for its syntax.
 - A helper's function counts against a script that imports the helper, even one that never calls it.
   A guard around the import, or around the helper's own calls of the function, lifts that.
 - A file that the ast module can't read, such as one for Python 2 only, or for a Python newer than the
@@ -81,6 +88,8 @@
   so long as the `try` only imports and assigns, with no calls. It still counts for a module that depends on
   the build, such as `ssl`, and for a name from one such as `os`, whose contents depend on the system.
   src/presence.stet lists both kinds.
+- `_winreg` is there on a Python 2 image whose system is `windows`, even if it isn't listed.
+- `find_spec("ruamel.yaml")` fails where `ruamel` is missing, unless a `try` guards it, as Python raises there.
 - A module such as `formatter`, which some versions of Python 3 have and 3.11 doesn't, is standard on the
   versions that have it.
 - After a fallback or a check, a module that the row shows to be there is taken to be true. So is a name
