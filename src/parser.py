@@ -4,6 +4,7 @@ import importlib.util
 import sys
 import warnings
 
+from find_marks import find_marks
 from find_syntax import find_syntax, guess_syntax
 from outliner import Outliner
 from stet import Content, Parsed
@@ -21,14 +22,14 @@ def parse(source):
         tree = ast.parse(source, feature_version=GRAMMAR)
         # Some mistakes, such as a return outside a function, are only found by compiling.
         compile(source, "script", "exec", dont_inherit=True)
-        return Parsed(lines, find_syntax(tree, source, lines), Content.understood(outline(tree)))
+        return Parsed(lines, find_syntax(tree, source, lines), Content.understood(outline(tree)), find_marks(lines))
     except SyntaxError as error:
         line = max(error.lineno or 1, 1)
-        return Parsed(lines, guess_syntax(lines, line, error.msg), Content.refused(line, valid(error.msg)))
+        return Parsed(lines, guess_syntax(lines, line, error.msg), Content.refused(line, valid(error.msg)), set())
     except ValueError as error:
-        return Parsed(lines, [], Content.refused(1, valid(str(error))))
+        return Parsed(lines, [], Content.refused(1, valid(str(error))), set())
     except (RecursionError, MemoryError):
-        return Parsed(lines, [], Content.refused(1, "it's nested too deeply"))
+        return Parsed(lines, [], Content.refused(1, "it's nested too deeply"), set())
 
 
 def standard_modules():

@@ -9,6 +9,7 @@ pub data Parsed {
   // could be recognized on the line that the parser stopped at.
   syntax: List<Use>,
   content: Content,
+  marked_lines: Set<Int>,  // Those with a "# oldest: ok" comment. A refused file has none.
 }
 
 pub type Content = understood(Outline) | refused(line: Int, reason: Text)
@@ -22,5 +23,5 @@ pub port Parser {
 
 // Stands for a file whose bytes couldn't be read.
 pub fn unread(reason: Str) -> Parsed {
-  Parsed { lines: [], syntax: [], content: :refused(1, reason) }
+  Parsed { lines: [], syntax: [], content: :refused(1, reason), marked_lines: Set() }
 }

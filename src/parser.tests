@@ -129,3 +129,43 @@ test "what Python can't compile is refused" {
   )
   expect Parser.parse(source).content is :refused(_, _)
 }
+
+fn marked_lines(source: [u8]) -> List<Int> {
+  parsed = Parser.parse(source)
+  if parsed.content is :refused(_, reason) { panic("the source is refused: {reason}") }
+  parsed.marked_lines.keys().sorted()
+}
+
+test "a mark is a comment that ends after its words, or goes on with a space" {
+  code = each("", "a", "a  ", `"#", '"' `, `'\'', '\\', r'\'', '' `, `"""'"#""" `, `f"{a:#x}" `)
+  mark = each("# oldest: ok", "# oldest: ok ", "# oldest: ok it's \"fine\" # café")
+  expect marked_lines("# don't\n{code}{mark}{each("", "\n'b'\n")}") == [2]
+}
+
+test "any other comment is no mark, and nor are its words in a string" {
+  source = each(
+    "a  #oldest: ok",
+    "a  # oldest:ok",
+    "a  #  oldest: ok",
+    "a  # Oldest: OK",
+    "a  # oldest: okay",
+    "a  # oldest: ok, really",
+    "a  # oldest: ok\tfine",
+    "a  ## oldest: ok",
+    "a  # noqa # oldest: ok",
+    `a = "# oldest: ok "`,
+    `a = 'it\'s # oldest: ok '`,
+    "a = '''it's\n# oldest: ok\n'''",
+    "a = 'b\\\n# oldest: ok '",
+  )
+  expect marked_lines(source) == []
+}
+
+test "a mark's line is counted as Python counts it" {
+  lines = [
+    "'''a", "b'''  # oldest: ok", "f(  # oldest: ok", "  1,", ") \\", "+ 2  # oldest: ok", "",
+  ]
+  source = lines.join(each("\n", "\r\n", "\r"))
+  start: List<u8> = each(concat([""]), concat([[0xef, 0xbb, 0xbf]]), concat([[12]]))
+  expect marked_lines(concat([start, source])) == [2, 3, 6]
+}
