@@ -33,7 +33,7 @@
 
 ## Other rules
 - An import is unconditional if it's outside any function, loop, `if`, `match`, `and` or `or`, and any `try`
-  that catches ImportError, and its file is the script or is itself imported in that way. That includes one
+  that may catch ImportError, and its file is the script or is itself imported in that way. That includes one
   in a class, and a call of `import_module`. `if __name__ == "__main__":` is a condition like any other.
 - A line is listed as vouched for if any script's failure was lifted there on any image, even if the line still
   has an entry for another script, or for its syntax.

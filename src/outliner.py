@@ -4,7 +4,7 @@ import builtins
 import itertools
 import sys
 
-from find_syntax import is_future, own_nodes, parameters
+from find_syntax import COMPREHENSIONS, FUNCTIONS, LOOPS, is_future, own_nodes, parameters
 from stet import (Attempt, Branch, Call, Comparison, Constant, Expr, Function, Handler, Import, Keyword, Operands,
                   Outline, Parameter, Return, Statement, Target)
 
@@ -39,9 +39,10 @@ class Outliner:
         self.none = self.add(Expr.constant(Constant.nothing))
 
     def outline(self):
+        imports = unconditional_imports(self.tree)
         top = self.block(self.tree.body)
         return Outline(top, self.expressions, self.blocks, self.functions, self.names, self.attributes, self.shared,
-                       self.ever_bound & BUILTINS, self.methods)
+                       self.ever_bound & BUILTINS, self.methods, imports)
 
     def add(self, expression):
         self.expressions.append(expression)
@@ -388,6 +389,42 @@ def unguarded_imports(node):
                 yield name
     for child in ast.iter_child_nodes(node):
         yield from unguarded_imports(child)
+
+
+def unconditional_imports(tree):
+    """Returns the Outline's field of this name."""
+    lines, waiting = {}, [tree]
+    while waiting:
+        match node := waiting.pop():
+            case ast.Import(names=names):
+                for each in names:
+                    lines.setdefault(each.lineno, set())
+            case ast.ImportFrom(names=names):
+                for each in names:
+                    lines.setdefault(each.lineno, set()).add(each.name)
+            case ast.Call() if last_name(node.func) in ("import_module", "__import__"):
+                lines.setdefault(node.lineno, set())
+        waiting.extend(unconditional_parts(node))
+    return lines
+
+
+def unconditional_parts(node):
+    match node:
+        case ast.Try() | ast.TryStar():
+            is_guard = any(may_catch_import(each.type) for each in node.handlers)
+            return node.finalbody + ([] if is_guard else node.body + node.orelse)
+        case ast.With() if any(is_call_of(item.context_expr, "suppress") for item in node.items):
+            return []
+        case ast.If() | ast.IfExp() | ast.Match() | ast.BoolOp() | ast.Assert():
+            return []
+    return [] if isinstance(node, FUNCTIONS + COMPREHENSIONS + LOOPS) else ast.iter_child_nodes(node)
+
+
+def may_catch_import(error):
+    """Only a built-in class is known not to."""
+    if isinstance(error, ast.Tuple):
+        return any(map(may_catch_import, error.elts))
+    return last_name(error) not in BUILTINS - {"BaseException", "Exception", "ImportError", "ModuleNotFoundError"}
 
 
 def opening_size(body):

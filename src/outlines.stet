@@ -21,7 +21,13 @@ pub data Outline {
   // The built-ins that the file binds, which still mean something where it doesn't.
   shadowed_builtins: Set<Text>,
   method_names: Set<Text>,
+  // Each line with an import that's outside any function, loop, condition or guard, and the names
+  // that it takes by `from`.
+  unconditional_imports: Map<Int, Set<Text>>,
 }
+  where @blocks[@top].all(statement => {
+    statement is not :load(request) or @unconditional_imports.has(request.line)
+  })
 
 // Says whether the file may bind names that none of its statements shows.
 pub fn Outline.is_dynamic(self) -> Bool {

@@ -35,3 +35,42 @@ test "long chains and odd constants cross from Python" {
   )
   expect Parser.parse(source).content is :understood(_)
 }
+
+test "an import is unconditional wherever nothing may skip it or catch its failure" {
+  source = each(
+    "f()\nimport a",
+    "if b: exit()\nimport a",
+    "class A:\n import a",
+    "with b:\n import a",
+    "try:\n import a\nfinally: pass",
+    "try:\n import a\nexcept (KeyboardInterrupt, OSError): pass",
+    "\nb = importlib.import_module('a').c",
+    "\nprint(__import__('a'))",
+  )
+  expect outline_of(source).unconditional_imports == Map.of_pairs([(2, Set<Text>())])
+}
+
+test "an import in a function, a loop, a condition or a guard isn't unconditional" {
+  source = each(
+    "def f(): import a\nf()",
+    "f = lambda: __import__('a')",
+    "if b: pass\nelse: import a",
+    "match b:\n case 1: import a",
+    "b and __import__('a')",
+    "b if c else __import__('a')",
+    "for b in c: import a",
+    "[__import__('a') for b in c]",
+    "try: import a\nexcept: raise",
+    "try: import a\nexcept (OSError, ImportError): exit(1)",
+    "try: import a\nexcept ERRORS: pass",
+    "try: f()\nexcept OSError: import a",
+    "with suppress(ImportError): import a",
+  )
+  expect outline_of(source).unconditional_imports.is_empty()
+}
+
+test "an unconditional import has each name on the line where it's written" {
+  lines = outline_of("from a import (\n b as c, d,\n e)\nimport f, \\\n g").unconditional_imports
+  expect lines.map((line, names) => "{line}: {names.keys().sorted().join(" ")}").sorted()
+    == ["2: b d", "3: e", "4: ", "5: "]
+}
