@@ -22,6 +22,7 @@ part accounts
 part promises
 
 import ./features { Feature, Table, rules_out }
+import ./marks { Outcome }
 import ./outlines {
   Attempt, BlockId, Branch, Call, ExprId, Function, FunctionId, Handler, Import, Outline, Parameter,
   Return, Statement, Target,
@@ -110,6 +111,7 @@ fn Frame.owes_to_system(self) -> Bool { @is_under_system or @is_past_system }
 
 pub data Checked {
   findings: List<List<Finding>>,  // for each script, in order
+  vouched: Set<Place>,  // the marked lines whose failures were left out of those
   unchecked: Set<Text>,  // imports that aren't in the project, the standard library or the table
 }
 
@@ -133,9 +135,14 @@ pub fn check(
   }
 
   var checker = Checker { project, known, version, setup }, findings = List<List<Finding>>()
-  for script in scripts { findings.push(checker.check_script(script)) }
+  var vouched = Set<Place>()
+  for script in scripts {
+    outcome = checker.check_script(script)
+    findings.push(outcome.findings)
+    vouched.add_all(outcome.vouched)
+  }
 
-  Checked { findings, unchecked: checker.unchecked }
+  Checked { findings, vouched, unchecked: checker.unchecked }
 }
 
 fn Checker.frame(self) -> edit Frame { @frames[@frames.size - 1] }

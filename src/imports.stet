@@ -30,9 +30,10 @@ type Module {
   lendable: List<Definition> = [],  // Its functions that only count where they're called.
 }
 
-fn Checker.check_script(edit self, file: Str) -> List<Finding> {
+fn Checker.check_script(edit self, file: Str) -> Outcome {
   claim if is_sound(old self) and is_idle(old @modules) {
-    reports_file(@given(), file, result) and reports_chains(@given(), file, result)
+    reports_file(@given(), file, result.findings)
+      and reports_chains(@given(), file, result.findings)
   }
 
   module = @load(script_loading(file))
@@ -56,7 +57,7 @@ fn Checker.check_script(edit self, file: Str) -> List<Finding> {
     chains_are_reported(@given(), @nodes, @modules, start.whole, file, found)
   }
 
-  found
+  marks.lift(@project, @nodes, body.now, found)
 }
 
 fn script_loading(file: Str) -> Loading {

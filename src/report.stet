@@ -7,6 +7,12 @@ import ./verdicts { Cause, Fault, Finding, Place }
 
 pub fn write(survey: Survey, project: Project) -> Text {
   var lines = survey.rows.flat_map(row => explain(row, project))
+  if not survey.vouched.is_empty() {
+    lines.push("")
+    lines.push("Vouched for, and not counted:")
+    lines.push("  {survey.vouched.map(place => "{place}").join(", ")}")
+  }
+
   if not survey.unchecked.is_empty() {
     lines.push("")
     lines.push("Not checked, as they aren't in the folder, the standard library or the table:")

@@ -5,16 +5,17 @@ import ./images { Image }
 import ./projects { Project }
 import ./setups { Setup }
 import ./syntax { Construct }
-import ./verdicts { Finding }
+import ./verdicts { Finding, Place }
 import ./versions { Version }
 
 pub data Cell { image: Image, findings: List<Finding> }
 pub data Row { script: Text, cells: List<Cell> }
 
-// The last two are what the scripts use that had to be taken on trust.
+// The last three are what the scripts use that had to be taken on trust.
 pub data Survey {
   images: List<Image>,
   rows: List<Row>,
+  vouched: List<Place>,
   unchecked: List<Text>,
   unlisted: List<Construct>,
 }
@@ -36,6 +37,7 @@ pub fn run(project: Project, scripts: [Text], known: Table, images: [Image]) -> 
   }
 
   var by_kind = Map<(Version, Setup?), checker.Checked>(), unchecked = Set<Text>()
+  var vouched = Set<Place>()
   for image in images {
     invariant every kind, checked in by_kind {
       identical(checked, checker.check(project, scripts, known, kind.0, kind.1))
@@ -43,6 +45,7 @@ pub fn run(project: Project, scripts: [Text], known: Table, images: [Image]) -> 
 
     if by_kind.has(kind_of(image)) { continue }
     checked = checker.check(project, scripts, known, image.python, image.setup)
+    vouched.add_all(checked.vouched)
     if image.setup is none { unchecked.add_all(checked.unchecked) }
     by_kind[kind_of(image)] = checked
   }
@@ -55,6 +58,7 @@ pub fn run(project: Project, scripts: [Text], known: Table, images: [Image]) -> 
   Survey {
     images,
     rows,
+    vouched: vouched.keys().sorted_by(place => (place.file[..], place.line)),
     unchecked: unchecked.keys().sorted(),
     unlisted: unlisted_syntax(project, known),
   }

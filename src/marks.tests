@@ -1,0 +1,90 @@
+import ./samples { outcome, outcome_of, reasons_on }
+
+const mark = "  # oldest: ok"
+
+test "a mark lifts any failure that a guard could" {
+  source = each(
+    "import math\nmath.isqrt",
+    "import math; math.isqrt",
+    "from os import path; aiter",
+    "a.removeprefix(b)",
+    "import shutil\nshutil.copytree(a, b, dirs_exist_ok=True)",
+    "a: list[int] | None",
+    "def f(): import imp",
+    "if __name__ == '__main__': import imp",
+    "import sys\nif sys.version_info >= (3, 8): a = 1\na",
+    "try: import tomllib\nexcept ImportError: tomllib = None\ntomllib.load",
+    "import sys; assert sys.version_info >= (3, 8)",
+  )
+  expect outcome(source) != "ok"
+  expect outcome(source + mark) == "ok"
+}
+
+test "where a handler gives up, the mark goes on the line that's listed" {
+  expect outcome("try: import imp{mark}\nexcept ImportError: exit(1)") == "ok"
+  expect outcome("try: import imp\nexcept ImportError: exit(1){mark}") == "3.12 at 1"
+}
+
+test "a keyword is vouched for where it's written" {
+  wrapper = "import shutil\ndef copy(**options): shutil.copytree(**options)"
+  call = "import b\nb.copy(dirs_exist_ok=True)"
+  expect outcome_of([("a.py", call + mark), ("b.py", wrapper)]) == "ok"
+  expect outcome_of([("a.py", call), ("b.py", wrapper + mark)]) == "3.7 at a.py:2"
+}
+
+test "a mark covers no line of the same number in another file" {
+  expect outcome_of([("a.py", "import b{mark}"), ("b.py", "aiter")]) == "3.7 3.8 3.9 at b.py:1"
+}
+
+test "a mark doesn't lift new syntax" {
+  expect outcome("if a: (b := aiter){mark}") == "3.7 at 1"
+  expect outcome_of([("a.py", "if a: import b{mark}"), ("b.py", "(c := 1){mark}")])
+    == "3.7 at b.py:1"
+}
+
+test "a mark doesn't lift what couldn't be read" {
+  source = each("def ({mark}", "if a: from . import b{mark}")
+  expect outcome(source) == "3.7? 3.8? 3.9? 3.10? 3.11? 3.12? at 1"
+}
+
+test "a mark doesn't lift an unconditional import" {
+  helper = "import sys\nif sys.version_info >= (3, 8): new = 1\n__all__ = ['new']"
+  source = each(
+    "import importlib.metadata",
+    "from importlib import metadata",
+    "from math import floor, isqrt as root",
+    "from b import new",
+    "from c import isqrt",
+    "from b import *",
+    "class A: import importlib.metadata",
+    "__import__('importlib.metadata')",
+  )
+  files = [("a.py", "work()\n{source}{mark}"), ("b.py", helper), ("c.py", "from math import *")]
+  expect outcome_of(files) == "3.7 at a.py:2"
+}
+
+test "nor does it where the image's row rules the import out" {
+  expect reasons_on("3.9,linux,", "import yaml{mark}") == "1: the module yaml isn't installed"
+  expect reasons_on("3.9,linux,", "import b", "import winreg{mark}")
+    == "b.py:1: the module winreg isn't on linux"
+}
+
+test "a helper's import is only unconditional if some way to the helper is" {
+  (source, expected) = each(
+    ("import p.m", "3.12 at p/m.py:1"),
+    ("from p import m", "3.12 at p/m.py:1"),
+    ("from p import *", "3.12 at p/m.py:1"),
+    ("__import__('b')", "3.12 at p/m.py:1"),
+    ("if a: import p.m\nimport b", "3.12 at p/m.py:1"),
+    ("import p", "ok"),
+    ("if a: import b", "ok"),
+    ("def f(): import b\nimport os; f()", "ok"),
+  )
+  files = [
+    ("a.py", source),
+    ("b.py", "import b, p.m"),
+    ("p/__init__.py", "__all__ = ['m']"),
+    ("p/m.py", "import imp  # oldest: ok"),
+  ]
+  expect outcome_of(files) == expected
+}
