@@ -4,9 +4,11 @@
 - Should a mark lift the failure of an unconditional import, or of new syntax? The ticket makes no exception,
   but it doesn't name rules 2, 4 and 12, so they're kept, and such a line still fails. A helper that imports
   `winreg` at its top can be vouched for in the scripts that import it under an `if`, but not in its own row.
-- Should code count after a marked line that's sure to fail? The ticket says that the same code counts as
-  before, but a function that's only called by its name, as in `step.main()`, wasn't counted past such a line,
-  so the mark would hide its failures. It now counts there, for rules 3, 8 and 12.
+- May a mark bring a new entry to light? The ticket says that the same code counts as before. But two things
+  went unlisted past another failure, so lifting that one would have given a false ok: a function that's only
+  called by its name, as in `step.main()`, and the bare exit that follows `if NEW: sys.exit(run())`. Both now
+  count past a marked failure, for rules 3, 8, 12 and 14. Such an exit still doesn't if a marked exit comes
+  before it on the same image.
 
 ## Rules that must always hold
 1. Version 3.10 always sorts after 3.9.

@@ -6,7 +6,7 @@ type Definition { name: Text, line: Int, nodes: Later }
 
 // Notes that the code reads this name from a value that may be anything.
 fn Checker.borrow(edit self, name: Str) {
-  if not @frame().is_live or @frame().is_doomed { return }
+  if not @frame().may_go_on() { return }
   module = @frame().module
   @borrowers.get_or_insert(name, Set()).add(module)
 }

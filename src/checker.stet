@@ -75,6 +75,7 @@ type Summary {
   unfinished: Set<Size> = Set(),  // The modules that it imported while they were being walked.
   last_check: Basis? = none,
   calls_unseen: Bool = false,  // It may call what its caller has left for later.
+  has_met_mark: Bool = false,
 }
 
 // A body that's being walked.
@@ -84,6 +85,7 @@ type Frame {
   body: Body,
   is_live: Bool = true,  // This is false after a return or a raise, until another path comes in.
   is_doomed: Bool = false,  // The path has hit a fault, and is only walked to find the others.
+  has_met_mark: Bool = false,  // It, or a body that it ran, has a fault that may be lifted.
   may_return: Bool = false,  // Some path has returned without hitting one.
   guards: List<Guard> = [],
   hazards: Hazards = Hazards {},
@@ -108,6 +110,9 @@ type Frame {
 
 // Says whether a system check has had a part in choosing the path.
 fn Frame.owes_to_system(self) -> Bool { @is_under_system or @is_past_system }
+
+// A path that has hit a fault may go on after all, if staff have vouched for that.
+fn Frame.may_go_on(self) -> Bool { @is_live and (not @is_doomed or @has_met_mark) }
 
 pub data Checked {
   findings: List<List<Finding>>,  // for each script, in order
@@ -207,6 +212,7 @@ fn Checker.finish_frame(edit self) -> Summary {
     unfinished: frame.unfinished,
     last_check: frame.last_check,
     calls_unseen: frame.calls_unseen,
+    has_met_mark: frame.has_met_mark,
   }
 }
 
@@ -228,6 +234,7 @@ fn Checker.enter(edit self, line: Int, summary: Summary) {
   if not @frame().is_live { return }
   if summary.last_check is some(basis) { @frame().last_check = basis }
   if summary.calls_unseen { @count_waiting() }
+  if summary.has_met_mark { @frame().has_met_mark = true }
   @frame().hazards.by_version.add_all(summary.hazards.by_version)
   @frame().hazards.by_system.add_all(summary.hazards.by_system)
   @frame().hazards.otherwise.add_all(summary.hazards.otherwise)

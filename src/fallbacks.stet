@@ -129,6 +129,7 @@ fn Checker.record(edit self, step: Step, errors: [Text], is_certain: Bool) {
     :link(link) => @nodes[node].links.push(link)
   }
 
+  if step is :fault(fault) and marks.may_lift(@project, fault) { @frame().has_met_mark = true }
   edit frame = @frame()
   if frame.is_doomed { return }
   frame.errors.extend(errors)

@@ -156,9 +156,11 @@ fn Checker.run_top_level(edit self) {
 
   // This catches a refusal that's spelled in any other way.
   basis = @frame().last_check else return
-  if @halt() is some(:failing(_)) and @frame().errors.is_empty() {
-    @blame_surrender(Mark {}, basis)
-  }
+  some(:failing(error)) = @halt() else return
+
+  // A fault that may be lifted only stands in for the refusal if it's what led to it.
+  is_unrelated = @frame().has_met_mark and not @frame().hazards.by_version.has(error)
+  if @frame().errors.is_empty() or is_unrelated { @blame_surrender(Mark {}, basis) }
 }
 
 // Says whether a body imports a module that's waiting for this one. What that module will raise
@@ -380,10 +382,8 @@ fn Checker.enter_module(edit self, line: Int, location: Location) -> Size {
   module = @load(Loading { location, script_folder: @module().loading.script_folder })
   @frame().hazards.by_version.add("ModuleNotFoundError")
 
-  if @frame().is_live and not @frame().is_doomed {
-    _ = @module().imports.get_or_insert(module, line)
-    @reenter_cycle(module)
-  }
+  if @frame().may_go_on() { _ = @module().imports.get_or_insert(module, line) }
+  if @frame().is_live and not @frame().is_doomed { @reenter_cycle(module) }
 
   // A package always starts before its own modules, so their imports of it can't change the order.
   if @modules[module].is_being_walked and not location.holds(@file()) {

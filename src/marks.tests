@@ -88,3 +88,31 @@ test "a helper's import is only unconditional if some way to the helper is" {
   ]
   expect outcome_of(files) == expected
 }
+
+test "a function that's called by its name counts after a marked line that's sure to fail" {
+  step = "def main(): import tomllib\nif __name__ == '__main__': main()"
+  start = each("aiter{mark}", "def f(): aiter{mark}\nf()", "import c")
+  files = [
+    ("a.py", "{start}\nimport b\nfor step in [b]: step.main()"),
+    ("b.py", step),
+    ("c.py", "aiter  # oldest: ok"),
+  ]
+  expect outcome_of(files) == "3.7 3.8 3.9 3.10 at b.py:1"
+}
+
+test "a marked failure doesn't hide a refusal at the end of the script" {
+  use = each("aiter", "if a: aiter")
+  refusal = "if sys.version_info >= (3, 8): sys.exit(run())\nsys.exit('too old')"
+  expect outcome("import sys\n{use}{mark}\n{refusal}") == "3.7 at 4"
+}
+
+test "a handler that gives up isn't blamed in place of its marked import" {
+  earlier = each("pass", "aiter{mark}")
+  ending = each("exit(1)", "raise", "raise A")
+  code = each(
+    "try: import tomllib{mark}\nexcept ImportError: {ending}",
+    "def f():\n  try: import tomllib{mark}\n  except ImportError: {ending}\nf()",
+    "def f(): import tomllib{mark}\ntry: f()\nexcept ImportError: {ending}",
+  )
+  expect outcome("{earlier}\n{code}") == "ok"
+}
