@@ -25,6 +25,17 @@ spec fn has_fault(nodes: [Node], at: Int) -> Bool {
   0 <= at < nodes.size and nodes[at].faults.size > 0
 }
 
+spec fn has_unread(nodes: [Node], at: Int) -> Bool {
+  opaque
+  0 <= at < nodes.size and any fault in nodes[at].faults { fault.cause is :unreadable(_) }
+}
+
+spec fn has_missing_module(nodes: [Node], at: Int, place: Place) -> Bool {
+  opaque
+  0 <= at < nodes.size
+    and any fault in nodes[at].faults { fault.place == place and marks.is_missing_module(fault) }
+}
+
 spec fn has_use(nodes: [Node], at: Int, file: Text, use: Use) -> Bool {
   opaque
   0 <= at < nodes.size and any fault in nodes[at].faults { blames(fault, file, use) }
@@ -35,9 +46,26 @@ spec fn has_link(nodes: [Node], from: Int, to: Int) -> Bool {
   0 <= from < nodes.size and any link in nodes[from].links { link.to == to }
 }
 
+spec fn has_link_at(nodes: [Node], from: Int, place: Place, to: Size) -> Bool {
+  opaque
+  0 <= from < nodes.size and nodes[from].links.has(Link { place, to })
+}
+
 proof fn faults_stay(was: [Node], now: [Node], at: Int) {
   about keeps_nodes(was, now), has_fault(was, at)
   claim if keeps_nodes(was, now) and has_fault(was, at) { has_fault(now, at) }
+}
+
+proof fn unread_stays(was: [Node], now: [Node], at: Int) {
+  about keeps_nodes(was, now), has_unread(was, at)
+  claim if keeps_nodes(was, now) and has_unread(was, at) { has_unread(now, at) }
+}
+
+proof fn missing_modules_stay(was: [Node], now: [Node], at: Int, place: Place) {
+  about keeps_nodes(was, now), has_missing_module(was, at, place)
+  claim if keeps_nodes(was, now) and has_missing_module(was, at, place) {
+    has_missing_module(now, at, place)
+  }
 }
 
 proof fn uses_stay(was: [Node], now: [Node], at: Int, file: Text, use: Use) {
@@ -50,14 +78,36 @@ proof fn links_stay(was: [Node], now: [Node], from: Int, to: Int) {
   claim if keeps_nodes(was, now) and has_link(was, from, to) { has_link(now, from, to) }
 }
 
-spec fn is_faulty(nodes: [Node], body: Body) -> Bool {
-  has_fault(nodes, body.now) or has_fault(nodes, body.later.whole)
+proof fn links_stay_in_place(was: [Node], now: [Node], from: Int, place: Place, to: Size) {
+  about keeps_nodes(was, now), has_link_at(was, from, place, to)
+  claim if keeps_nodes(was, now) and has_link_at(was, from, place, to) {
+    has_link_at(now, from, place, to)
+  }
+}
+
+// The body fails at the import on this line, or has something that couldn't be read.
+spec fn is_faulty(nodes: [Node], body: Body, place: Place) -> Bool {
+  has_missing_module(nodes, body.now, place) or has_unread(nodes, body.later.whole)
+}
+
+spec fn place_in(loading: Loading, line: Int) -> Place {
+  Place { file: loading.location.file else "", line }
+}
+
+// This line of the file that's being walked.
+spec fn Checker.here(self, line: Int) -> Place {
+  frame = @frames.last() else return Place { file: "", line }
+  module = @modules.get(frame.module) else return Place { file: "", line }
+  place_in(module.loading, line)
 }
 
 spec fn has_own_faults(given: Given, nodes: [Node], file: Text, body: Body) -> Bool {
   (every use: Use {
     if is_new_syntax(given, file, use) { has_use(nodes, body.now, file, use) }
-  }) and (not is_refused(given.project, file) or is_faulty(nodes, body))
+  })
+    and (not is_refused(given.project, file)
+      or has_unread(nodes, body.later.whole)
+      or any use: Use { is_new_syntax(given, file, use) })
 }
 
 spec fn is_accounted_for(
@@ -104,8 +154,8 @@ spec fn is_early(frames: [Frame]) -> Bool {
 // There's a fault where no try can cut it off, if the walk is at code that may run.
 spec fn is_left_unread(frames: [Frame], nodes: [Node]) -> Bool {
   frame = frames.last() else return true
-  (not is_live(frames) or has_fault(nodes, frame.body.later.whole))
-    and (not is_early(frames) or has_fault(nodes, frame.body.later.early))
+  (not is_live(frames) or has_unread(nodes, frame.body.later.whole))
+    and (not is_early(frames) or has_unread(nodes, frame.body.later.early))
 }
 
 // The walk is at code that may run, with no try around it in this body.

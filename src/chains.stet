@@ -1,14 +1,20 @@
 // What an import has to leave in the graph. This only has terms and lemmas for claims.
 part of checker
 
-spec fn links_bodies(nodes: [Node], from: Body, to: Body) -> Bool {
-  has_link(nodes, from.now, to.now) and has_link(nodes, from.later.whole, to.later.whole)
+spec fn links_bodies(nodes: [Node], from: Body, place: Place, to: Body) -> Bool {
+  has_link_at(nodes, from.now, place, to.now) and has_link(nodes, from.later.whole, to.later.whole)
 }
 
-spec fn links_module(nodes: [Node], modules: [Module], from: Body, loading: Loading) -> Bool {
+spec fn links_module(
+  nodes: [Node],
+  modules: [Module],
+  from: Body,
+  place: Place,
+  loading: Loading,
+) -> Bool {
   opaque
   any module in modules {
-    module.loading == loading and links_bodies(nodes, from, module.summary.body)
+    module.loading == loading and links_bodies(nodes, from, place, module.summary.body)
   }
 }
 
@@ -17,11 +23,12 @@ proof fn modules_stay_linked(
   now: [Node],
   modules: [Module],
   from: Body,
+  place: Place,
   loading: Loading,
 ) {
-  about keeps_nodes(was, now), links_module(was, modules, from, loading)
-  claim if keeps_nodes(was, now) and links_module(was, modules, from, loading) {
-    links_module(now, modules, from, loading)
+  about keeps_nodes(was, now), links_module(was, modules, from, place, loading)
+  claim if keeps_nodes(was, now) and links_module(was, modules, from, place, loading) {
+    links_module(now, modules, from, place, loading)
   }
 }
 
@@ -30,11 +37,12 @@ proof fn linked_modules_stay(
   was: [Module],
   now: [Module],
   from: Body,
+  place: Place,
   loading: Loading,
 ) {
-  about keeps_bodies(was, now), links_module(nodes, was, from, loading)
-  claim if keeps_bodies(was, now) and links_module(nodes, was, from, loading) {
-    links_module(nodes, now, from, loading)
+  about keeps_bodies(was, now), links_module(nodes, was, from, place, loading)
+  claim if keeps_bodies(was, now) and links_module(nodes, was, from, place, loading) {
+    links_module(nodes, now, from, place, loading)
   }
 }
 
@@ -88,18 +96,24 @@ spec fn is_bad_library(given: Given, request: Import) -> Bool {
     or (request.level == 0 and lacks_module(given.known, given.version, request.path))
 }
 
-// The body that's being walked leads to the module at this location.
-spec fn links_here(checker: Checker, location: Location) -> Bool {
+// The body that's being walked leads from this line to the module at this location.
+spec fn links_here(checker: Checker, line: Int, location: Location) -> Bool {
   frame = checker.frames.last() else return false
   importer = checker.modules.get(frame.module) else return false
   loading = Loading { location, script_folder: importer.loading.script_folder }
-  links_module(checker.nodes, checker.modules, frame.body, loading)
+  links_module(
+    checker.nodes,
+    checker.modules,
+    frame.body,
+    place_in(importer.loading, line),
+    loading,
+  )
 }
 
-spec fn links_path(checker: Checker, top: Location, names: [Text]) -> Bool {
+spec fn links_path(checker: Checker, line: Int, top: Location, names: [Text]) -> Bool {
   every depth in 0..=names.size {
     if descend(checker.project, top, names, depth) is some(location) {
-      links_here(checker, location)
+      links_here(checker, line, location)
     }
   }
 }
@@ -130,10 +144,11 @@ spec fn counts(
   request: Import,
 ) -> Bool {
   opaque
-  (not is_bad_import(given, importer, request) or is_faulty(nodes, body))
+  place = place_in(importer, request.line)
+  (not is_bad_import(given, importer, request) or is_faulty(nodes, body, place))
     and every location: Location {
       if runs(given.project, given.known, importer, request, location) {
-        links_module(nodes, modules, body, Loading {
+        links_module(nodes, modules, body, place, Loading {
           location,
           script_folder: importer.script_folder,
         })

@@ -139,6 +139,9 @@ pub fn check(
     reports_chains(Given { project, known, version, setup }, script, result.findings[at])
   }
 
+  // Whatever was lifted for any of the scripts is named.
+  claim after Checker.check_script returned outcome { result.vouched.has_all(outcome.vouched) }
+
   var checker = Checker { project, known, version, setup }, findings = List<List<Finding>>()
   var vouched = Set<Place>()
   for script in scripts {
@@ -219,7 +222,9 @@ fn Checker.finish_frame(edit self) -> Summary {
 // Runs another body from this line.
 fn Checker.enter(edit self, line: Int, summary: Summary) {
   claim if is_unguarded(old @frames) { is_unguarded(@frames) }
-  claim if is_unguarded(old @frames) { links_bodies(@nodes, @frame().body, summary.body) }
+  claim if is_unguarded(old @frames) {
+    links_bodies(@nodes, @frame().body, @here(line), summary.body)
+  }
 
   // No try cuts the way to what the body did before it failed, here or in any caller.
   claim if is_live(old @frames) {
@@ -308,6 +313,9 @@ fn Checker.need(edit self, line: Int, feature: Feature, error: Str, file: Str? =
 
   // With no try around it, a use of a missing feature counts.
   claim if is_unguarded(old @frames) and not result { has_fault(@nodes, @frame().body.now) }
+  claim if is_unguarded(old @frames) and not result and feature is :module(_) and file is none {
+    has_missing_module(@nodes, @frame().body.now, @here(line))
+  }
 
   if not @known.lists(feature) { return true }
   @frame().hazards.by_version.add(error)

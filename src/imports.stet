@@ -36,6 +36,10 @@ fn Checker.check_script(edit self, file: Str) -> Outcome {
       and reports_chains(@given(), file, result.findings)
   }
 
+  // Nothing but `lift` stands between what's found and what's reported.
+  claim before marks.lift(_, _, _, given) { last verdicts.findings returned all and given == all }
+  claim last marks.lift returned lifted and identical(result, lifted)
+
   module = @load(script_loading(file))
   @walk_closures()
   start = @new_later()
@@ -52,12 +56,15 @@ fn Checker.check_script(edit self, file: Str) -> Outcome {
   // What couldn't be read is in this node, and new syntax in the other.
   proof follow(@nodes, start.whole, start.whole, body.later.whole)
   found = verdicts.findings(@nodes, start.whole)
-  proof reached_faults_are_reported(@given(), @nodes, file, body, found)
+  always = marks.always_run(@project, @nodes, body.now)
+  outcome = marks.lift(@project, @nodes, always, found)
+  prove covers_all(@project, outcome.findings, @nodes, start.whole, always)
+  proof reached_faults_are_reported(@given(), @nodes, file, body, outcome.findings)
   proof if is_sound(old self) and is_idle(old @modules) {
-    chains_are_reported(@given(), @nodes, @modules, start.whole, file, found)
+    chains_are_reported(@given(), @nodes, @modules, start.whole, always, file, outcome.findings)
   }
 
-  marks.lift(@project, @nodes, body.now, found)
+  outcome
 }
 
 fn script_loading(file: Str) -> Loading {
@@ -229,7 +236,7 @@ fn is_known_library(project: Project, known: Table, name: Str) -> Bool {
 fn Checker.import_local(edit self, request: Import, top: Location) {
   claim if is_unguarded(old @frames) { is_unguarded(@frames) }
   claim if is_sound(old self) and is_unguarded(old @frames) {
-    links_path(self, top, inner_names(request))
+    links_path(self, request.line, top, inner_names(request))
   }
 
   first = @enter_module(request.line, top)
@@ -254,7 +261,7 @@ fn Checker.enter_path(edit self, line: Int, first: Size, names: [Text]) -> Size?
       and (old @modules).get(first) is some(top) {
     every depth in 1..=names.size {
       if descend(@project, top.loading.location, names, depth) is some(location) {
-        links_here(self, location)
+        links_here(self, line, location)
       }
     }
   }
@@ -377,7 +384,7 @@ fn Checker.enter_module(edit self, line: Int, location: Location) -> Size {
     result < @modules.size and @modules[result].loading.location == location
   }
 
-  claim if is_sound(old self) and is_unguarded(old @frames) { links_here(self, location) }
+  claim if is_sound(old self) and is_unguarded(old @frames) { links_here(self, line, location) }
 
   module = @load(Loading { location, script_folder: @module().loading.script_folder })
   @frame().hazards.by_version.add("ModuleNotFoundError")
@@ -403,7 +410,7 @@ fn Checker.enter_submodule(edit self, line: Int, parent: Size, name: Str) -> Siz
       result is some(module)
         and module < @modules.size
         and @modules[module].loading.location == location
-        and links_here(self, location)
+        and links_here(self, line, location)
     } else {
       result is none
     }
@@ -457,7 +464,7 @@ fn Checker.import_library(edit self, request: Import) {
 
   claim if is_unguarded(old @frames) { is_unguarded(@frames) }
   claim if is_unguarded(old @frames) and is_bad_library(@given(), request) {
-    is_faulty(@nodes, @frame().body) or is_excused(old @frames, request)
+    is_faulty(@nodes, @frame().body, @here(request.line)) or is_excused(old @frames, request)
   }
 
   if request.level > 0 { return @import_missing(request) }
@@ -486,7 +493,8 @@ fn Checker.need_library(edit self, request: Import) -> Bool {
   claim if is_unguarded(old @frames) { is_unguarded(@frames) }
   claim if is_unguarded(old @frames)
       and (lacks_module(@known, @version, request.path) or row_rules_out(@given(), request)) {
-    has_fault(@nodes, @frame().body.now) or is_excused(old @frames, request)
+    has_missing_module(@nodes, @frame().body.now, @here(request.line))
+      or is_excused(old @frames, request)
   }
 
   name = request.path[0]
@@ -552,7 +560,7 @@ fn Checker.import_unfound(edit self, line: Int, name: Str) {
 fn Checker.need_module(edit self, line: Int, path: [Text]) -> Bool {
   claim if is_unguarded(old @frames) { is_unguarded(@frames) }
   claim if is_unguarded(old @frames) and lacks_module(@known, @version, path) {
-    has_fault(@nodes, @frame().body.now)
+    has_missing_module(@nodes, @frame().body.now, @here(line))
   }
 
   for size in 1..=path.size {

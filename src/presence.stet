@@ -72,7 +72,7 @@ fn basis_of(shortfall: Shortfall) -> Basis {
 // Notes that the code imports a module that the row rules out.
 fn Checker.miss_module(edit self, line: Int, shortfall: Shortfall) {
   claim if is_unguarded(old @frames) {
-    is_unguarded(@frames) and has_fault(@nodes, @frame().body.now)
+    is_unguarded(@frames) and has_missing_module(@nodes, @frame().body.now, @here(line))
   }
 
   @frame().hazards.add_checked("ModuleNotFoundError", basis_of(shortfall))

@@ -11,9 +11,20 @@ pub spec fn reports_file(given: Given, file: Text, found: [Finding]) -> Bool {
   }) and (not is_refused(given.project, file) or found.size > 0)
 }
 
-// Each of the node's faults was found.
+// The node's syntax, and what it couldn't read, are still there after marks.
 spec fn covers(found: [Finding], nodes: [Node], at: Int) -> Bool {
-  every fault in verdicts.faults_of(nodes, at) { verdicts.reports(found, fault) }
+  every fault in verdicts.faults_of(nodes, at) {
+    if marks.is_past_guarding(fault) { verdicts.reports(found, fault) }
+  }
+}
+
+// So are the modules that its unconditional imports miss.
+spec fn covers_imports(project: Project, found: [Finding], nodes: [Node], at: Int) -> Bool {
+  every fault in verdicts.faults_of(nodes, at) {
+    if marks.is_missing_module(fault) and marks.is_unconditional(project, fault.place) {
+      verdicts.reports(found, fault)
+    }
+  }
 }
 
 proof fn reached_faults_are_reported(
@@ -24,7 +35,7 @@ proof fn reached_faults_are_reported(
   found: [Finding],
 ) {
   require covers(found, nodes, body.now), covers(found, nodes, body.later.whole)
-  claim if is_faulty(nodes, body) { found.size > 0 }
+  claim if has_unread(nodes, body.later.whole) { found.size > 0 }
   claim if has_own_faults(given, nodes, file, body) { reports_file(given, file, found) }
 }
 
@@ -59,29 +70,48 @@ pub spec fn reports_chains(given: Given, script: Text, found: [Finding]) -> Bool
   }
 }
 
-spec fn reaches_body(nodes: [Node], start: Int, body: Body) -> Bool {
-  verdicts.reaches(nodes, start, body.now) and verdicts.reaches(nodes, start, body.later.whole)
+spec fn reaches_body(nodes: [Node], start: Int, always: Set<Size>, body: Body) -> Bool {
+  verdicts.reaches(nodes, start, body.now)
+    and verdicts.reaches(nodes, start, body.later.whole)
+    and always.has(body.now)
 }
 
-spec fn reaches_module(nodes: [Node], modules: [Module], start: Int, loading: Loading) -> Bool {
+spec fn reaches_module(
+  nodes: [Node],
+  modules: [Module],
+  start: Int,
+  always: Set<Size>,
+  loading: Loading,
+) -> Bool {
   any module in modules {
-    module.loading == loading and reaches_body(nodes, start, module.summary.body)
+    module.loading == loading and reaches_body(nodes, start, always, module.summary.body)
+  }
+}
+
+proof fn an_opening_import_is_unconditional(project: Project, importer: Loading, request: Import) {
+  claim if is_opening_import(project, importer, request) {
+    marks.is_unconditional(project, place_in(importer, request.line))
   }
 }
 
 proof fn a_link_is_followed(
+  project: Project,
   nodes: [Node],
   modules: [Module],
   start: Int,
+  always: Set<Size>,
   from: Body,
+  place: Place,
   loading: Loading,
 ) {
-  require reaches_body(nodes, start, from), links_module(nodes, modules, from, loading)
-  claim reaches_module(nodes, modules, start, loading)
+  require reaches_body(nodes, start, always, from),
+    links_module(nodes, modules, from, place, loading)
+  require marks.is_closed(project, nodes, always), marks.is_unconditional(project, place)
+  claim reaches_module(nodes, modules, start, always, loading)
 
   prove every module in modules {
-    if links_bodies(nodes, from, module.summary.body) {
-      reaches_body(nodes, start, module.summary.body)
+    if links_bodies(nodes, from, place, module.summary.body) {
+      reaches_body(nodes, start, always, module.summary.body)
     }
   } by {
     follow(nodes, start, from.now, module.summary.body.now)
@@ -96,20 +126,33 @@ proof fn an_import_is_followed(
   nodes: [Node],
   modules: [Module],
   start: Int,
+  always: Set<Size>,
   importer: Loading,
   imported: Loading,
 ) {
   require accounts_for_all(given, nodes, modules), is_idle(modules)
-  require reaches_module(nodes, modules, start, importer),
+  require marks.is_closed(given.project, nodes, always)
+  require reaches_module(nodes, modules, start, always, importer),
     opens_by_importing(given, importer, imported)
-  claim reaches_module(nodes, modules, start, imported)
+  claim reaches_module(nodes, modules, start, always, imported)
 
   prove every module in modules {
-    if module.loading == importer and reaches_body(nodes, start, module.summary.body) {
-      reaches_module(nodes, modules, start, imported)
+    if module.loading == importer and reaches_body(nodes, start, always, module.summary.body) {
+      reaches_module(nodes, modules, start, always, imported)
     }
   } by {
-    a_link_is_followed(nodes, modules, start, module.summary.body, imported)
+    prove every request: Import {
+      if is_opening_import(given.project, importer, request)
+          and runs(given.project, given.known, importer, request, imported.location) {
+        reaches_module(nodes, modules, start, always, imported)
+      }
+    } by {
+      place = place_in(importer, request.line)
+      an_opening_import_is_unconditional(given.project, importer, request)
+      a_link_is_followed(
+        given.project, nodes, modules, start, always, module.summary.body, place, imported,
+      )
+    }
   }
 }
 
@@ -118,23 +161,33 @@ proof fn a_chain_is_followed(
   nodes: [Node],
   modules: [Module],
   start: Int,
+  always: Set<Size>,
   chain: [Loading],
   end: Int,
 ) {
   require accounts_for_all(given, nodes, modules), is_idle(modules), 0 <= end < chain.size
-  require reaches_module(nodes, modules, start, chain[0])
+  require marks.is_closed(given.project, nodes, always)
+  require reaches_module(nodes, modules, start, always, chain[0])
   require every at in 1..chain.size { opens_by_importing(given, chain[at - 1], chain[at]) }
-  claim reaches_module(nodes, modules, start, chain[end])
+  claim reaches_module(nodes, modules, start, always, chain[end])
 
   if end > 0 {
-    a_chain_is_followed(given, nodes, modules, start, chain, end - 1)
-    an_import_is_followed(given, nodes, modules, start, chain[end - 1], chain[end])
+    a_chain_is_followed(given, nodes, modules, start, always, chain, end - 1)
+    an_import_is_followed(given, nodes, modules, start, always, chain[end - 1], chain[end])
   }
 }
 
-spec fn covers_all(found: [Finding], nodes: [Node], start: Int) -> Bool {
-  every at: Int {
-    if verdicts.reaches(nodes, start, at) { covers(found, nodes, at) }
+spec fn covers_all(
+  project: Project,
+  found: [Finding],
+  nodes: [Node],
+  start: Int,
+  always: Set<Size>,
+) -> Bool {
+  every at: Size {
+    if verdicts.reaches(nodes, start, at) {
+      covers(found, nodes, at) and (not always.has(at) or covers_imports(project, found, nodes, at))
+    }
   }
 }
 
@@ -143,16 +196,19 @@ proof fn a_module_is_reported(
   nodes: [Node],
   modules: [Module],
   start: Int,
+  always: Set<Size>,
   loading: Loading,
   found: [Finding],
 ) {
-  require accounts_for_all(given, nodes, modules), is_idle(modules), covers_all(found, nodes, start)
-  require reaches_module(nodes, modules, start, loading)
+  require accounts_for_all(given, nodes, modules),
+    is_idle(modules),
+    covers_all(given.project, found, nodes, start, always)
+  require reaches_module(nodes, modules, start, always, loading)
   claim reports_module(given, loading, found)
 
   if loading.location.file is some(file) {
     prove every module in modules {
-      if module.loading == loading and reaches_body(nodes, start, module.summary.body) {
+      if module.loading == loading and reaches_body(nodes, start, always, module.summary.body) {
         reports_module(given, loading, found)
       }
     } by {
@@ -167,18 +223,22 @@ proof fn chains_are_reported(
   nodes: [Node],
   modules: [Module],
   start: Int,
+  always: Set<Size>,
   script: Text,
   found: [Finding],
 ) {
-  require accounts_for_all(given, nodes, modules), is_idle(modules), covers_all(found, nodes, start)
-  require reaches_module(nodes, modules, start, script_loading(script))
+  require accounts_for_all(given, nodes, modules),
+    is_idle(modules),
+    covers_all(given.project, found, nodes, start, always)
+  require marks.is_closed(given.project, nodes, always)
+  require reaches_module(nodes, modules, start, always, script_loading(script))
   claim reports_chains(given, script, found)
 
   prove every chain: List<Loading> {
     if is_chain(given, script, chain) { reports_module(given, chain[chain.size - 1], found) }
   } by {
-    a_chain_is_followed(given, nodes, modules, start, chain, chain.size - 1)
-    a_module_is_reported(given, nodes, modules, start, chain[chain.size - 1], found)
+    a_chain_is_followed(given, nodes, modules, start, always, chain, chain.size - 1)
+    a_module_is_reported(given, nodes, modules, start, always, chain[chain.size - 1], found)
   }
 }
 

@@ -36,11 +36,20 @@ pub fn run(project: Project, scripts: [Text], known: Table, images: [Image]) -> 
     }
   }
 
+  // Whatever was lifted on any of the images is named.
+  claim every image in images {
+    if checker.check(project, scripts, known, image.python, image.setup) returns own {
+      every place in own.vouched { result.vouched.has(place) }
+    }
+  }
+
   var by_kind = Map<(Version, Setup?), checker.Checked>(), unchecked = Set<Text>()
   var vouched = Set<Place>()
-  for image in images {
+  for done, image in images {
+    invariant every earlier in 0..done { by_kind.has(kind_of(images[earlier])) }
     invariant every kind, checked in by_kind {
       identical(checked, checker.check(project, scripts, known, kind.0, kind.1))
+        and vouched.has_all(checked.vouched)
     }
 
     if by_kind.has(kind_of(image)) { continue }
@@ -50,6 +59,8 @@ pub fn run(project: Project, scripts: [Text], known: Table, images: [Image]) -> 
     by_kind[kind_of(image)] = checked
   }
 
+  named = vouched.keys().sorted_by(place => (place.file[..], place.line))
+  prove every place in vouched { named.has(place) }
   rows = List.filled_by(scripts.size, at => Row {
     script: scripts[at],
     cells: images.map(image => Cell { image, findings: by_kind[kind_of(image)].findings[at] }),
@@ -58,7 +69,7 @@ pub fn run(project: Project, scripts: [Text], known: Table, images: [Image]) -> 
   Survey {
     images,
     rows,
-    vouched: vouched.keys().sorted_by(place => (place.file[..], place.line)),
+    vouched: named,
     unchecked: unchecked.keys().sorted(),
     unlisted: unlisted_syntax(project, known),
   }

@@ -84,7 +84,7 @@ spec fn end_of(start: Int, route: Route) -> Int {
   if route is :after(_, link) { link.to } else { start }
 }
 
-spec fn links_of(nodes: [Node], at: Int) -> [Link] {
+pub spec fn links_of(nodes: [Node], at: Int) -> [Link] {
   if 0 <= at < nodes.size { nodes[at].links } else { [] }
 }
 
