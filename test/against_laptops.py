@@ -5,6 +5,7 @@ Each laptop has a version, a system and some third-party modules. The scripts de
 a cell has to be "ok" exactly when the run ends well, and an import that stops a run has to be listed.
 
 Then the program runs with some of the rows changed or left out, which mustn't change any other cell.
+Last, random lines are marked, and the report has to lose just the entries that the marks lift.
 """
 import builtins
 import functools
@@ -137,7 +138,8 @@ def save(path, text):
 
 
 def survey(rows):
-    """Returns the cells by script and image, and each (script, image, heading) that's listed."""
+    """Returns the cells by script and image, each (script, image, heading) that's listed, and the
+    lines that are vouched for."""
     command = [os.environ["PROGRAM"], "--table", "table.csv", "--images", "images.csv", "scripts"]
     if rows is not None:
         lines = [f"{row.name},{row.system},{' '.join(row.modules)}\n" for row in rows]
@@ -155,7 +157,33 @@ def survey(rows):
                 heading = line.strip()
             elif line.startswith("      fails on "):
                 listed.update((script, image, heading) for image in line.removeprefix("      fails on ").split(", "))
-    return cells, listed
+    vouched = result.stdout.partition("\nVouched for, and not counted:\n  ")[2].partition("\n")[0]
+    return cells, listed, vouched.split(", ")
+
+
+def check_marks(rng, sources, laptops, before):
+    lines = {(path, number): line for path, source in sources.items()
+             for number, line in enumerate(source.splitlines(), 1)}
+    marked = {place for place in lines if rng.random() < 0.5}
+    for path, source in sources.items():
+        numbered = enumerate(source.splitlines(), 1)
+        save(f"scripts/{path}", "".join(line + "  # oldest: ok" * ((path, n) in marked) + "\n" for n, line in numbered))
+
+    def place_of(heading):
+        path, number, _ = heading.split(":", 2)
+        return path, int(number)
+
+    def is_lifted(script, heading):
+        path, _ = place = place_of(heading)
+        is_always_run = path == script or f"import {path.removesuffix('.py')}" in sources[script].splitlines()
+        return place in marked and not (is_always_run and lines[place].startswith(("import ", "from ")))
+
+    lifted = {(script, image, heading) for script, image, heading in before if is_lifted(script, heading)}
+    cells, listed, vouched = survey(laptops)
+    assert listed == before - lifted, sorted(listed ^ (before - lifted))
+    assert vouched == [f"{path}:{number}" for path, number in sorted({place_of(each[2]) for each in lifted})]
+    failing = {each[:2] for each in listed}
+    assert cells == {key: "FAIL" if key in failing else "ok" for key in cells}
 
 
 def main():
@@ -173,7 +201,7 @@ def main():
     save("table.csv", TABLE)
     save("images.csv", "image,python\n" + "".join(f"{each.name},3.{each.minor}\n" for each in laptops))
 
-    cells, listed = survey(laptops)
+    cells, listed, _ = survey(laptops)
     for script, laptop in itertools.product(sources, laptops):
         cell, heading = really_run(script, sources, laptop)
         if cells[script, laptop.name] != cell or heading and (script, laptop.name, heading) not in listed:
@@ -183,10 +211,12 @@ def main():
     shuffled = rng.sample(laptops, len(laptops))
     kept, changed, dropped = shuffled[0::3], shuffled[1::3], shuffled[2::3]
     changed = [each._replace(system=rng.choice(["", *SYSTEMS]), modules=some_modules()) for each in changed]
-    (mixed, _), (plain, _) = survey(changed + kept), survey(None)
+    (mixed, *_), (plain, *_) = survey(changed + kept), survey(None)
     for group, expected in [(kept, cells), (dropped, plain)]:
         for key in itertools.product(sources, [each.name for each in group]):
             assert mixed[key] == expected[key], f"{key} depends on another image's row"
+
+    check_marks(rng, sources, laptops, listed)
 
 
 main()
