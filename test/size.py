@@ -25,9 +25,11 @@ FILES = {
     "systems.py": "import sys\ndef on(name): return sys.platform == name\nif on('darwin'): pass\n"
     + "elif sys.platform.startswith('aix'): import absent\n" * 900 + "import imp\n",
     "modules.py": "".join(f"try: import third{n}\nexcept ImportError: import absent\n" for n in range(5000)) + "import imp\n",
+    "marks.py": "if a: import imp  # oldest: ok\n" * 20000 + "b = '''" + "it's # oldest: ok\n" * 100000 + "'''\nimport imp\n",
+    # The mark at the end of this chain lifts nothing, since each import on the way is unconditional.
     "imports.py": "import chain.m0\n",
     "chain/__init__.py": "",
-    "chain/m1000.py": "import imp\n",
+    "chain/m1000.py": "import imp  # oldest: ok\n",
 }
 FILES |= {f"chain/m{n}.py": f"from . import m{n + 1}\n" for n in range(1000)}
 FILES |= {f"job{n}.py": "import long\nlong.f100(1)\n" for n in range(200)}
@@ -51,6 +53,8 @@ for options in [[], ["--installed", "installed.csv"]]:
     result = subprocess.run(command, capture_output=True, text=True, timeout=300)
     assert (result.returncode, result.stderr) == (1, ""), result.stderr
     rows = [row.split() for row in result.stdout.split("\n\n")[0].splitlines()[2:]]
-    assert len(rows) == 213, len(rows)
+    assert len(rows) == 214, len(rows)
     for row in rows:
         assert row[1:] == ["ok", "ok", "ok", "FAIL", "3.9"], row
+    vouched = ", ".join(f"marks.py:{line}" for line in range(1, 20001))
+    assert f"\n\nVouched for, and not counted:\n  {vouched}\n" in result.stdout
