@@ -270,8 +270,6 @@ fn Checker.enter_path(edit self, line: Int, first: Size, names: [Text]) -> Size?
   spec top = (old @modules).get(first)?.loading.location else Location { file: none }
   var last = first
   for at, name in names {
-    invariant carries_on(old self, self)
-    invariant if is_unguarded(old @frames) { is_unguarded(@frames) }
     invariant if is_followed {
       last < @modules.size and descend(@project, top, names, at) == @modules[last].loading.location
     }
