@@ -1,0 +1,157 @@
+#!/usr/bin/env python3
+"""Compares the grid with real runs of small random scripts that may turn a laptop away.
+
+Each script runs on every made-up laptop, once for each way that its calls of coin() can fall. Python
+itself says whether it stopped with an error. Each kind of case then says which cell those runs call for.
+"""
+import builtins
+import itertools
+import os
+import random
+import subprocess
+import sys
+from collections import namedtuple
+from types import SimpleNamespace
+
+CASES = int(os.environ.get("CASES", 1000))
+
+Laptop = namedtuple("Laptop", "name minor system modules")
+PLATFORMS = {"windows": "win32", "macos": "darwin", "linux": "linux"}
+LAPTOPS = [Laptop(f"{system}{minor}{modules}", minor, system, modules)
+           for minor in [6, 9, 12] for system in PLATFORMS for modules in ["", "yaml"]]
+
+# `judge` takes whether each run on a laptop stopped, and returns the cells that may be shown.
+Case = namedtuple("Case", "source judge")
+
+
+def as_run(stops):
+    return ["FAIL"] if any(stops) else ["ok"]
+
+
+def under(heading, lines):
+    return [heading, *("    " + line for line in lines)]
+
+
+def script(*lines):
+    return "\n".join(["import enum, math, os, sys, textwrap", *lines]) + "\n"
+
+
+def check(rng):
+    return rng.choice([f"sys.version_info {rng.choice(['<', '>='])} (3, {rng.choice([9, 10])})",
+                       f"sys.platform {rng.choice(['==', '!='])} '{rng.choice(list(PLATFORMS.values()))}'"])
+
+
+def on_some_laptops(rng, lines):
+    if rng.random() < 0.3:
+        return ["try: import yaml", *under("except ImportError:", lines)]
+    return under(f"if {check(rng)}:", lines)
+
+
+def text(rng, depth):
+    if depth == 0:
+        return rng.choice(["'no'", "TEXT", "f'{work()}'", "'né'", "os.linesep"])
+    inner, other = text(rng, rng.randrange(depth)), rng.choice(["hidden('a')", "hidden('a') + hidden('b')"])
+    return rng.choice([f"({other} + {inner})", f"({inner} + {other})", f"({other} + '-' * 3)",
+                       f"{inner}.join([{other}])", "str(hidden(0))", f"textwrap.dedent({other})",
+                       f"textwrap.fill({other}, width=9)"])
+
+
+def status_case(rng):
+    """However its status is spelled and handed to the exit, a script fails just where that's an error."""
+    classes = ["class Exit(enum.IntEnum): DONE = 0; OLD = 3; ODD = -1; NEXT = 4; LAST = enum.auto()",
+               "class Plain(enum.Enum): DONE = 0; OLD = 3",
+               "class Codes:", "    done = 0; old = 1; CONFIG = os.EX_CONFIG; RESET = 1", "    class Inner: OLD = 2",
+               "Codes.RESET = 0", "class Result:", "    code = 1", "    def __init__(self): vars(self).update(code=0)"]
+    numbers = [f"os.{name}" for name in ["EX_OK", "EX_OK", "EX_USAGE", "EX_CONFIG"]] + [
+        *(f"Exit.{name}" for name in ["DONE", "OLD", "ODD", "LAST"]), "int(Exit.OLD)", "int(Exit.DONE)",
+        "Plain.OLD.value", "Plain.DONE.value", "Codes.done", "Codes.old", "Codes.CONFIG", "Codes().CONFIG",
+        "Codes.Inner.OLD", "Codes.RESET", "Result().code", "hidden(0) + hidden(0)", "1 + hidden(-1)",
+        "hidden(Codes).done"]
+    status = rng.choice([text(rng, 2), rng.choice(numbers), "error"])
+    endings = [[f"sys.exit({status})"], [f"raise SystemExit({status})"], [f"die({status})"], [f"return {status}"],
+               [f"status = {status}", "work()", "sys.exit(status)"]]
+    if status not in [*numbers, "error"]:
+        endings.append([f"status = {status}", "if coin(): status += hidden('more')", "sys.exit(status)"])
+    ending = ["work()", *rng.choice(endings)]
+    if status == "error":
+        body = ["try: import yaml", *under("except ImportError as error:", ending)]
+    else:
+        body = on_some_laptops(rng, ending)
+    main = [rng.choice(["pass", "if coin(): return os.EX_OK"]), *body, f"return {rng.choice(['0', 'os.EX_OK', 'Exit.DONE'])}"]
+    source = script("TEXT = 'no'", *classes, "def die(status): work(); sys.exit(status)",
+                    *under("def main():", main), "sys.exit(main())")
+    return Case(source, as_run)
+
+
+KINDS = [status_case]
+
+
+def stops(code, laptop, tosses):
+    """Says whether a run ends with an error."""
+    def load(name, *arguments):
+        if name == "yaml" and not laptop.modules:
+            raise ModuleNotFoundError(name)
+        return modules.get(name) or __import__(name, *arguments)
+
+    modules = {
+        "sys": SimpleNamespace(version_info=(3, laptop.minor, 0, "final", 0), platform=PLATFORMS[laptop.system],
+                               exit=sys.exit),
+        "math": SimpleNamespace(**({"lcm": max} if laptop.minor >= 9 else {})),
+        "yaml": SimpleNamespace(load=1),
+    }
+    extras = dict(__import__=load, coin=lambda: next(tosses), work=lambda: None, hidden=lambda value: value)
+    try:
+        exec(code, {"__builtins__": vars(builtins) | extras, "__name__": "__main__"})
+    except SystemExit as leaving:
+        return leaving.code not in [None, 0]
+    except (AttributeError, ImportError, RuntimeError):
+        return True
+    return False
+
+
+def every_run(code, laptop):
+    """Returns whether each run stops."""
+    outcomes, waiting = [], [[]]
+    while waiting:
+        def tosses(start=waiting.pop()):
+            yield from start
+            for heads in itertools.count():
+                waiting.append([*start, *[True] * heads, False])
+                yield True
+
+        outcomes.append(stops(code, laptop, tosses()))
+    return outcomes
+
+
+def save(path, lines):
+    with open(path, "w", encoding="utf-8") as file:
+        file.writelines(f"{line}\n" for line in lines)
+
+
+def main():
+    rng = random.Random(int(os.environ.get("SEED", 1)))
+    cases = {f"{kind.__name__}{number}.py": kind(rng) for kind in KINDS for number in range(CASES)}
+    os.makedirs("scripts")
+    for path, case in cases.items():
+        save(f"scripts/{path}", [case.source])
+    save("table.csv", ["kind,name,introduced,removed", "name,math.lcm,3.9,"])
+    save("images.csv", ["image,python", *(f"{each.name},3.{each.minor}" for each in LAPTOPS)])
+    save("installed.csv", ["image,system,modules", *(f"{each.name},{each.system},{each.modules}" for each in LAPTOPS)])
+    options = ["--table", "table.csv", "--images", "images.csv", "--installed", "installed.csv"]
+    result = subprocess.run([os.environ["PROGRAM"], *options, "scripts"], capture_output=True, text=True)
+    assert (result.returncode, result.stderr) == (1, ""), result.stderr
+    (_, *images, _), _, *rows = (line.split() for line in result.stdout.split("\n\n")[0].splitlines())
+    cells = {(path, image): cell for path, *row in rows for image, cell in zip(images, row)}
+
+    wrong = {}
+    for path, case in cases.items():
+        code = compile(case.source, path, "exec")
+        for laptop in LAPTOPS:
+            allowed = case.judge(every_run(code, laptop))
+            if cells[path, laptop.name] not in allowed:
+                wrong[path] = f"{path} should be {' or '.join(allowed)} on {laptop.name}\n{case.source}"
+    if wrong:
+        sys.exit(f"{len(wrong)} of {len(cases)} scripts have a wrong cell. The shortest:\n{min(wrong.values(), key=len)}")
+
+
+main()
