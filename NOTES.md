@@ -120,6 +120,9 @@
 - Giving up means raising, exiting with a message or an error status, or exiting after nothing but
   printing. So does returning an error status that's passed to `sys.exit`. Nothing after an exit is
   reported for the version.
+- A class names a status if its own body sets the name to a nonzero number or `enum.auto()`, and neither that file
+  nor the one that reads it assigns an attribute by that name. Its `.value` and its `int(...)` count too. On an
+  instance, the name has to be in capitals. What `except SystemExit` caught isn't known to be an error.
 - Where main's return counts as `sys.exit()`, as README.md says, its branch is the innermost `if`, `else`
   or handler, and a constant is a literal. Printing includes any `write`, and a logger's `info`, `warning`,
   `error` and `critical`. Formatting the text, setting a local variable and importing a standard module

@@ -4,6 +4,7 @@
 // name's value. Where it can't tell which way the code goes, it walks every way.
 part borrowing
 part branches
+part classes
 part exits
 part expressions
 part fallbacks
@@ -30,7 +31,7 @@ import ./outlines {
 import ./projects { Location, Project }
 import ./setups { Setup, Shortfall, System }
 import ./syntax { Use }
-import ./values { Basis, Reference, Value, Written, library, unknown }
+import ./values { Basis, Own, Reference, Value, Written, library, some_text, unknown }
 import ./verdicts { Cause, Fault, Finding, Link, Node, Place, blames }
 import ./versions { Span, Version }
 

@@ -1556,3 +1556,47 @@ test "a system check that the image passes has no part in a refusal" {
   )
   expect refusal_on("3.7,windows,", mixed_checks + code) == by_version
 }
+
+test "a message or a status that isn't written out is put down to the same check as one that is" {
+  ending = each(
+    "sys.exit(str(a))",
+    "sys.exit(' '.join(a))",
+    "sys.exit(a + 'no')",
+    "return os.EX_CONFIG",
+    "return Exit.OLD",
+  )
+  main = "def main():\n  if not WIN: {ending}\n  if OLD: work(); {ending}\n  run()\n"
+  code = "{mixed_checks}class Exit: OLD = 3\n{main}sys.exit(main())"
+  expect refusal_on("3.7,windows,", code) == by_version
+  expect refusal_on("3.9,linux,", code) == by_system
+  expect refusal_on("3.9,windows,", code) == "ok"
+}
+
+test "a status may be named in a helper, or under another name" {
+  (setup, status) = each(
+    ("from b import Exit", "Exit.OLD"),
+    ("import b", "b.Exit.OLD"),
+    ("from b import CONFIG", "CONFIG"),
+    ("from os import EX_USAGE as USAGE", "USAGE"),
+    ("from textwrap import dedent", "dedent(a)"),
+  )
+  helper = "import os\nCONFIG = os.EX_CONFIG\nclass Exit: OLD = 3"
+  script = "{new_way}{setup}\nif not NEW: work(); sys.exit({status})\nnew()"
+  expect with_helper(script, helper) == "3.7 at a.py:5"
+}
+
+test "a status that may mean success is no refusal after other work" {
+  code = each(
+    "sys.exit(thread.join())",
+    "sys.exit(a + b)",
+    "str = run; sys.exit(str(a))",
+    "sys.exit(Exit.CHANGED)",
+    "try: sys.exit(run())\n  except SystemExit as e: sys.exit(e)",
+  )
+  class = "class Exit: CHANGED = 1\ndef reset(): Exit.CHANGED = 0\n"
+  expect outcome("{new_way}{class}if not NEW:\n  work()\n  {code}\nnew()") == "ok"
+}
+
+test "a number that a class names is a setting, and guards nothing" {
+  expect may_hold("class Least: MINOR = 11\nif v[1] >= Least.MINOR") == "3.7 3.8 3.9 3.10 3.11 3.12"
+}

@@ -52,15 +52,32 @@ fn Checker.only_apologizes(self, ending: Return) -> Bool {
 
 // Judges a block that isn't walked by its last statement. That only decides a refusal's wording.
 fn Checker.plainly_gives_up(self, block: BlockId) -> Bool {
-  expressions = @outline().expressions
   match @last_statement(block) {
     some(:throw(_, _, _) | :rethrow) => true
-    some(:give(ending)) => @only_apologizes(ending)
-      or (expressions[ending.value] is :constant(:number(status)) and status != 0)
-    some(:evaluate(id)) => expressions[id] is :call(call)
-      and expressions[call.callee] is :variable(_, name) | :attribute(_, _, name)
-      and name is "exit" | "quit" | "_exit" | "error"
-      and not call.arguments.any(argument => expressions[argument] is :call(_))
+    some(:give(ending)) => @only_apologizes(ending) or @is_plainly_nonzero(ending.value)
+    some(:evaluate(id)) => @outline().expressions[id] is :call(call)
+      and @called_name(id) is some("exit" | "quit" | "_exit" | "error")
+      and call.arguments.all(argument => {
+        @called_name(argument) is none | some("join" | "str" | "dedent" | "fill")
+      })
+    else => false
+  }
+}
+
+// Returns none unless the expression is a call, and else any last name of what it calls.
+fn Checker.called_name(self, id: ExprId) -> Str? {
+  expressions = @outline().expressions
+  :call(call) = expressions[id] else return none
+  if expressions[call.callee] is :variable(_, name) | :attribute(_, _, name) { name } else { "" }
+}
+
+fn Checker.is_plainly_nonzero(self, id: ExprId) -> Bool {
+  expressions = @outline().expressions
+  match expressions[id] {
+    :constant(:number(status)) => status != 0
+    :attribute(_, _, member) if member.starts_with("EX_") => member != "EX_OK"
+    :attribute(_, owner, member) => expressions[owner] is :variable(_, name)
+      and @own_member(@look_up(name) else unknown(), member)?.shape == :nonzero
     else => false
   }
 }

@@ -32,7 +32,7 @@ fn Checker.evaluate(edit self, id: ExprId) -> Value {
     }
     :anonymous(function) => @define(function)
     :comprehension(body) => {
-      @run_in_new_scope(body, is_class: false)
+      _ = @run_in_new_scope(body, is_class: false)
       unknown()
     }
     :walrus(name, operand) => {
@@ -41,6 +41,12 @@ fn Checker.evaluate(edit self, id: ExprId) -> Value {
       value
     }
     :formatted(parts) => Value { ..@evaluate_parts(parts), shape: :some_text }
+    :sum(left, right) => if @evaluate_all([left, right]).any(part => part.is_text()) {
+      some_text()
+    } else {
+      unknown()
+    }
+    :caught => some_text()
     :other(parts) => @evaluate_parts(parts)
   }
 }
@@ -94,7 +100,7 @@ fn Checker.read_attribute(edit self, line: Int, owner: Value, member: Str) -> Va
     return Value { shape: :reference(:parser_method(member)) }
   }
 
-  found
+  @own_member(owner, member) else found
 }
 
 // Nothing that's below an unlisted part of a module can count. Following those too would double a

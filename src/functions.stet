@@ -220,7 +220,12 @@ fn Checker.call_target(edit self, call: Call, target: Callee, arguments: Argumen
   }
 
   if callee.shape is :reference(reference) { return @call(call, reference, arguments) }
+  if callee.shape is :own(class) and not class.is_instance {
+    return Value { shape: :own(Own { ..class, is_instance: true }), kind: callee.kind }
+  }
+
   if callee.kind == :own { return values.own() }
+  if receiver.is_text() and target.name == "join" { return some_text() }
   var result = receiver.call_method(target.name, arguments.positional) else unknown()
   for reference in callee.references() {
     result = values.join(result, @perhaps(checker => checker.call(call, reference, arguments)))

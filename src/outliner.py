@@ -27,6 +27,7 @@ class Outliner:
         self.tree = tree
         self.expressions, self.blocks, self.functions = [], [], []
         self.names, self.attributes, self.shared, self.methods = set(), set(), set(), set()
+        self.assigned_attributes = set()
         self.bound = []  # Every binding so far in the current scope, in order.
         self.ever_bound = set()
         self.function_name = None
@@ -41,8 +42,8 @@ class Outliner:
     def outline(self):
         imports = unconditional_imports(self.tree)
         top = self.block(self.tree.body)
-        return Outline(top, self.expressions, self.blocks, self.functions, self.names, self.attributes, self.shared,
-                       self.ever_bound & BUILTINS, self.methods, imports)
+        return Outline(top, self.expressions, self.blocks, self.functions, self.names, self.attributes,
+                       self.assigned_attributes, self.shared, self.ever_bound & BUILTINS, self.methods, imports)
 
     def add(self, expression):
         self.expressions.append(expression)
@@ -149,6 +150,7 @@ class Outliner:
             case ast.Starred():
                 return Target.rest(self.target(node.value))
             case ast.Attribute():
+                self.assigned_attributes.add(node.attr)
                 return Target.attribute(self.expr(node.value), node.attr)
         return Target.other(self.expr(node))
 
@@ -193,13 +195,16 @@ class Outliner:
 
     def handler(self, node):
         errors = node.type.elts if isinstance(node.type, ast.Tuple) else [node.type]
-        naming = self.assign([ast.Name(node.name)] if node.name else [], self.other(errors))
+        classes = [last_name(each) if each else "BaseException" for each in errors]
+        matching = Statement.evaluate(self.other(errors))
+        error = self.unknown if "SystemExit" in classes else self.add(Expr.caught)
+        naming = self.assign([ast.Name(node.name)] if node.name else [], error)
         outer, self.caught = self.caught, node.name
         mark = len(self.bound)
-        body = self.add_block([naming, *self.statements(node.body)])
+        body = self.add_block([matching, naming, *self.statements(node.body)])
         self.caught = None if outer in [node.name, *self.bound[mark:]] else outer
         imports = {name.partition(".")[0] for name in unguarded_imports(node)}
-        return Handler([last_name(each) if each else "BaseException" for each in errors], body, imports)
+        return Handler(classes, body, imports)
 
     def case(self, node):
         patterns = [each for each in ast.walk(node.pattern) if isinstance(each, ast.pattern)]
@@ -265,6 +270,9 @@ class Outliner:
                 return self.add(Expr.formatted(self.exprs(node.values)))
             case ast.BinOp(op=ast.Mod() | ast.Add()) if is_text(node):
                 return self.add(Expr.formatted(self.exprs([node.left, node.right])))
+            case ast.BinOp(op=ast.Add()):
+                operands = self.exprs([node.left, node.right])
+                return self.add(Expr.formatted(operands) if is_text(node.right) else Expr.sum(*operands))
             case ast.Call(func=ast.Attribute(attr="format", value=ast.Constant())):
                 return self.add(Expr.formatted([self.call(node)]))
             case ast.Call():

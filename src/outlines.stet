@@ -16,6 +16,7 @@ pub data Outline {
   // The names and attributes that the file reads anywhere, apart from a function's own name.
   mentioned_names: Set<Text>,
   mentioned_attributes: Set<Text>,
+  assigned_attributes: Set<Text>,  // Those that it assigns, on whatever value.
   // What the file declares global or nonlocal, and so may change at any call.
   shared_names: Set<Text>,
   // The built-ins that the file binds, which still mean something where it doesn't.
@@ -55,6 +56,9 @@ pub type Expr =
   | choice(condition: ExprId, yes: ExprId, no: ExprId)
   | union(line: Int, kind: Operands, parts: List<ExprId>)
   | formatted(parts: List<ExprId>)  // A string that is made from these.
+  | sum(ExprId, ExprId)
+  // The error that a handler names. One for SystemExit may have any status, so it isn't this.
+  | caught
   | anonymous(FunctionId)
   | comprehension(BlockId)
   | walrus(identifier: Text, value: ExprId)

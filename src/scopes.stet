@@ -96,7 +96,7 @@ fn merge(endings: [Ending], at: Int, is_live: Bool) -> Value? {
   for ending in endings {
     if ending.is_live != is_live { continue }
     if ending.values[at] is some(value) {
-      merged = values.join(merged else value, value)
+      merged = values.join_variable(merged else value, value)
     } else {
       is_always_bound = false
     }

@@ -68,12 +68,7 @@ fn Checker.run(edit self, statement: Statement) -> Skipped? {
     :repeat(body, binds) => @run_loop(body, binds)
     :attempt(attempt) => @run_attempt(attempt)
     :define(function) => _ = @define(function)
-    :define_class(name, header, body) => {
-      given = @evaluate_all(header)
-      @run_in_new_scope(body, is_class: true)
-      @hand_over(given)
-      @bind(name, values.own())
-    }
+    :define_class(name, header, body) => @define_class(name, header, body)
     :give(ending) => {
       value = @evaluate(ending.value)
       if not @frame().is_live { return none }
@@ -112,12 +107,14 @@ fn Checker.assign(edit self, target: Target, value: Value) {
   }
 }
 
-fn Checker.run_in_new_scope(edit self, body: BlockId, is_class: Bool) {
+// Returns the scope.
+fn Checker.run_in_new_scope(edit self, body: BlockId, is_class: Bool) -> Size {
   outer = @frame().scope
   inner = @new_scope(outer, is_class)
   @frame().scope = inner
   @run_block(body)
   @frame().scope = outer
+  inner
 }
 
 fn Checker.run_loop(edit self, body: BlockId, binds: [Text]) {

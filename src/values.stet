@@ -15,15 +15,20 @@ pub type Reference =
 // A keyword argument, where the code writes it.
 pub data Written { place: Place, name: Text }
 
+// One of the project's classes, by the scope of its body, or an instance of it.
+pub data Own { module: Size, scope: Size, is_instance: Bool = false }
+
 pub type Shape =
   | constant(Constant)
   | tuple(List<Shape>)
   | truthy(Bool)  // All that's known is how an `if` would take it.
-  | some_text
-  | refusal  // It may be the error status with which a function turns this version away.
-  | undefined  // This version skipped the code that binds the name.
-  | parser  // It's sure to come from argparse.ArgumentParser(...).
-  | keywords(List<Written>)  // A ** parameter that has at least these.
+  | some_text     // Or else a caught error, which sys.exit prints as it does a text.
+  | nonzero       // A status that has a name, such as os.EX_CONFIG.
+  | refusal       // It may be the error status with which a function turns this version away.
+  | undefined     // This version skipped the code that binds the name.
+  | parser        // It's sure to come from argparse.ArgumentParser(...).
+  | own(Own)
+  | keywords(List<Written>)              // A ** parameter that has at least these.
   | shows_patch(path: Text, when: Bool)  // If an `if` takes it as `when`, this name is there.
   | reference(Reference)
   | one_of(List<Reference>)  // Any of these, or anything else.
@@ -52,7 +57,13 @@ pub fn unknown() -> Value { Value { shape: :one_of([]) } }
 // A variable that has yet to be given any of its values.
 pub fn blank() -> Value { Value { ..unknown(), kind: :blank } }
 
-pub fn own() -> Value { Value { ..unknown(), kind: :own } }
+pub fn own(which: Own? = none) -> Value {
+  Value { shape: if which is some(known) { :own(known) } else { unknown().shape }, kind: :own }
+}
+
+pub fn some_text() -> Value { Value { shape: :some_text } }
+
+pub fn nonzero() -> Value { Value { shape: :nonzero } }
 
 pub fn undefined(basis: Basis = :version) -> Value { Value { shape: :undefined, basis } }
 
@@ -120,8 +131,10 @@ pub fn Value.references(self) -> List<Reference> {
       | :tuple(_)
       | :truthy(_)
       | :some_text
+      | :nonzero
       | :refusal
       | :undefined
+      | :own(_)
       | :keywords(_)
       | :shows_patch(_, _) => []
   }
@@ -129,12 +142,15 @@ pub fn Value.references(self) -> List<Reference> {
 
 // Says whether a function of the project's may be reached through this.
 pub fn Value.may_hold_code(self) -> Bool {
-  @shape is :tuple(_) | :one_of(_) | :parser | :keywords(_) | :reference(:function(_) | :module(_))
+  @is_object()
+    or @shape is :tuple(_) | :one_of(_) | :keywords(_) | :reference(:function(_) | :module(_))
 }
+
+fn Value.is_object(self) -> Bool { @shape is :parser | :own(_) }
 
 // Forgets a constant that may have changed since, and keeps track of any references.
 pub fn Value.loosened(self) -> Value {
-  if @shape is :reference(_) | :parser {
+  if @shape is :reference(_) or @is_object() {
     Value { shape: @shape, kind: @kind }
   } else {
     Value { shape: :one_of(@references()), kind: @kind }
@@ -150,10 +166,11 @@ const system_words: List<Text> = [
 // arguments. A function that's passed has escaped, so it counts already.
 pub fn Value.as_argument(self, system: System?) -> Value {
   match @shape {
-    :constant(:number(_)) | :tuple(_) | :parser | :reference(:library(_) | :module(_)) => self
+    :constant(:number(_)) | :nonzero | :tuple(_) | :reference(:library(_) | :module(_)) => self
+    :parser | :own(_) => self
     :constant(_) | :truthy(_) if @basis != :written => self
     :constant(:text(word)) if system is not none and system_words.has(word.lower_ascii()) => self
-    :constant(:text(_)) | :some_text => Value { shape: :some_text }
+    :constant(:text(_)) | :some_text => some_text()
     _ if @kind == :own => own()
     else => if @is_module() { unknown().as_module() } else { unknown() }
   }
@@ -171,11 +188,16 @@ pub fn join(take a: Value, b: Value) -> Value {
     }
   }
 
-  if a.shape == :undefined or (a.kind == :blank and b.shape == :parser) { return b.loosened() }
-  if b.shape == :undefined or (b.kind == :blank and a.shape == :parser) { return a.loosened() }
+  if a.shape == :undefined or (a.kind == :blank and b.is_object()) { return b.loosened() }
+  if b.shape == :undefined or (b.kind == :blank and a.is_object()) { return a.loosened() }
   var references = a.references()
   for reference in b.references() { references.push_unique(reference) }
   Value { shape: :one_of(references), kind }
+}
+
+// The same for a variable where paths meet. A message that only one of them added to is still one.
+pub fn join_variable(take a: Value, b: Value) -> Value {
+  if a.shape != b.shape and a.is_text() and b.is_text() { some_text() } else { join(a, b) }
 }
 
 // Returns which way a branch on this value goes, if that can be relied on.
@@ -191,9 +213,11 @@ pub fn Value.decision(self) -> Bool? {
     :constant(:real(_))
       | :one_of(_)
       | :some_text
+      | :nonzero
       | :refusal
       | :undefined
       | :parser
+      | :own(_)
       | :keywords(_)
       | :shows_patch(_, _) => none
   }
@@ -203,11 +227,13 @@ pub fn Value.as_text(self) -> Str? {
   if @shape is :constant(:text(content)) { content } else { none }
 }
 
+pub fn Value.is_text(self) -> Bool { @shape is :constant(:text(_)) | :some_text }
+
 // sys.exit takes a message, or any number but 0, to mean an error.
 pub fn Value.is_error_status(self) -> Bool {
   match @shape {
     :constant(:number(status)) => status != 0
-    :constant(:text(_) | :truth(true)) | :some_text | :refusal => true
+    :constant(:text(_) | :truth(true)) | :some_text | :nonzero | :refusal => true
     else => false
   }
 }
@@ -239,7 +265,9 @@ pub fn of_library(path: Str, version: Version, system: System?) -> Value {
     "six.PY2" => :constant(:truth(version.major == 2))
     "six.PY3" => :constant(:truth(version.major == 3))
     "typing.TYPE_CHECKING" => return boolean(false, :fixed)
-    else => return library(path)
+    "os.linesep" => return some_text()
+    "os.EX_OK" => return constant(:number(0))
+    else => return if path.starts_with("os.EX_") { nonzero() } else { library(path) }
   }
 
   Value { shape, basis: :version }
@@ -250,7 +278,7 @@ const made_up_build = "(main)"
 
 fn in_full(version: Version) -> Text { "{version.major}.{version.minor}.{version.micro}" }
 
-// The result of one of the few library calls that checks are written with.
+// The result of one of the few library calls that checks and refusals are written with.
 pub fn call_library(path: Str, arguments: [Value], version: Version, system: System?) -> Value? {
   full = Value { shape: text(in_full(version)), basis: :version }
   match (path, arguments) {
@@ -259,6 +287,9 @@ pub fn call_library(path: Str, arguments: [Value], version: Version, system: Sys
     ("platform.python_version_tuple", []) => full.call_method("split", [Value { shape: text(".") }])
     ("tuple", [items]) if items.shape is :tuple(_) => items
     ("float", [digits]) => Value { ..digits, shape: :constant(:real(try digits.as_text())) }
+    ("str" | "textwrap.dedent" | "textwrap.fill", _) => some_text()
+    ("enum.auto", []) => nonzero()
+    ("int", [status]) if status.shape == :nonzero => status
     ("int", [digits]) => {
       Value { ..digits, shape: number(try (try digits.as_text()).to_int()) }
     }
