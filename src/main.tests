@@ -1629,3 +1629,64 @@ test "a refusal may exit with a caught error, or a status that has a name" with 
     expect run_command("{all_inputs} s") == CommandResult { exit_code: 1, stdout: expected }
   })
 }
+
+test "a mark doesn't lift an import whose handler always ends in an error" with scenarios {
+  with_marks(district_rows, () => {
+    message_py = """
+      import sys
+      try:
+          import yaml  # oldest: ok
+      except ImportError:
+          sys.exit("install yaml")
+      """
+    write_file("s/message.py", message_py)
+    option_py = """
+      import sys
+      if "--yaml" in sys.argv:
+          try:
+              import yaml  # oldest: ok
+          except ImportError:
+              sys.exit("install yaml")
+      """
+    write_file("s/option.py", option_py)
+    quiet_py = """
+      import sys
+      try:
+          import yaml  # oldest: ok
+      except ImportError:
+          sys.exit(0)
+      """
+    write_file("s/quiet.py", quiet_py)
+    raises_py = """
+      import sys
+      try:
+          import yaml  # oldest: ok
+      except ImportError:
+          raise
+      """
+    write_file("s/raises.py", raises_py)
+    expected = """
+      Script      library  cart  staff  Oldest
+                  3.6      3.9   3.12
+      message.py  FAIL     FAIL  ok     3.12
+      option.py   ok       ok    ok     3.6
+      quiet.py    ok       ok    ok     3.6
+      raises.py   FAIL     FAIL  ok     3.12
+
+      message.py
+        message.py:3: the module yaml isn't installed
+            | import yaml  # oldest: ok
+            fails on library, cart
+
+      raises.py
+        raises.py:3: the module yaml isn't installed
+            | import yaml  # oldest: ok
+            fails on library, cart
+
+      Vouched for, and not counted:
+        option.py:4, quiet.py:3
+
+      """
+    expect run_command("{all_inputs} s") == CommandResult { exit_code: 1, stdout: expected }
+  })
+}
