@@ -20,11 +20,13 @@ PLATFORMS = {"windows": "win32", "macos": "darwin", "linux": "linux"}
 LAPTOPS = [Laptop(f"{system}{minor}{modules}", minor, system, modules)
            for minor in [6, 9, 12] for system in PLATFORMS for modules in ["", "yaml"]]
 
-# `judge` takes whether each run on a laptop stopped, and returns the cells that may be shown.
-Case = namedtuple("Case", "source judge")
+# `judge` takes whether each run on a laptop stopped, and the cell that the script gets with no marks. It returns
+# the cells that may be shown. The source may import HELPER.
+Case = namedtuple("Case", "source judge helper", defaults=[""])
+MARK = "  # oldest: ok"
 
 
-def as_run(stops):
+def as_run(stops, _):
     return ["FAIL"] if any(stops) else ["ok"]
 
 
@@ -83,15 +85,42 @@ def status_case(rng):
     return Case(source, as_run)
 
 
-KINDS = [status_case]
+def marked_import_case(rng):
+    """Inside any try statements, here or in a helper, a mark lifts an import unless every run stops."""
+    def handler():
+        return rng.choice([["pass"], ["sys.exit(0)"], ["sys.exit()"], ["raise"], ["raise RuntimeError"],
+                           ["sys.exit('no')"], ["work()", "sys.exit(error)"], ["die()"],
+                           ["if coin(): sys.exit(0)", "sys.exit(1)"], ["if coin(): sys.exit(2)", "raise"]])
+
+    def tried(lines, depth):
+        for _ in range(depth):
+            errors = rng.sample(["ImportError", "(OSError, ImportError)", "Exception", "KeyboardInterrupt", "ERRORS"], 2)
+            lines = under("try:", [*lines, *rng.choice([[], [], ["work()"]])])
+            for error in errors[:rng.randint(1, 2)]:
+                lines += under(f"except {error} as error:", handler())
+        return ["ERRORS = (ImportError, OSError)", "def die(): sys.exit('no')", *lines]
+
+    load = rng.choice(["import yaml", "from yaml import load", "from math import lcm"]) + MARK
+    judge = lambda stops, unmarked: [unmarked if all(stops) else "ok"]
+    if rng.random() < 0.5:
+        return Case(script(*tried([load], rng.randint(1, 2))), judge)
+    return Case(script(*tried(["import HELPER"], rng.randint(0, 1))), judge, script(*tried([load], rng.randint(0, 1))))
 
 
-def stops(code, laptop, tosses):
+KINDS = [status_case, marked_import_case]
+
+
+def stops(code, helper, laptop, tosses):
     """Says whether a run ends with an error."""
     def load(name, *arguments):
+        if name == "HELPER":
+            return execute(helper, name)
         if name == "yaml" and not laptop.modules:
             raise ModuleNotFoundError(name)
         return modules.get(name) or __import__(name, *arguments)
+
+    def execute(compiled, name):
+        exec(compiled, {"__builtins__": vars(builtins) | extras, "__name__": name})
 
     modules = {
         "sys": SimpleNamespace(version_info=(3, laptop.minor, 0, "final", 0), platform=PLATFORMS[laptop.system],
@@ -101,7 +130,7 @@ def stops(code, laptop, tosses):
     }
     extras = dict(__import__=load, coin=lambda: next(tosses), work=lambda: None, hidden=lambda value: value)
     try:
-        exec(code, {"__builtins__": vars(builtins) | extras, "__name__": "__main__"})
+        execute(code, "__main__")
     except SystemExit as leaving:
         return leaving.code not in [None, 0]
     except (AttributeError, ImportError, RuntimeError):
@@ -109,7 +138,7 @@ def stops(code, laptop, tosses):
     return False
 
 
-def every_run(code, laptop):
+def every_run(code, helper, laptop):
     """Returns whether each run stops."""
     outcomes, waiting = [], [[]]
     while waiting:
@@ -119,7 +148,7 @@ def every_run(code, laptop):
                 waiting.append([*start, *[True] * heads, False])
                 yield True
 
-        outcomes.append(stops(code, laptop, tosses()))
+        outcomes.append(stops(code, helper, laptop, tosses()))
     return outcomes
 
 
@@ -128,28 +157,36 @@ def save(path, lines):
         file.writelines(f"{line}\n" for line in lines)
 
 
-def main():
-    rng = random.Random(int(os.environ.get("SEED", 1)))
-    cases = {f"{kind.__name__}{number}.py": kind(rng) for kind in KINDS for number in range(CASES)}
-    os.makedirs("scripts")
+def survey(cases, mark):
+    """Returns the cells by script and image, with this in place of each mark."""
     for path, case in cases.items():
-        save(f"scripts/{path}", [case.source])
-    save("table.csv", ["kind,name,introduced,removed", "name,math.lcm,3.9,"])
-    save("images.csv", ["image,python", *(f"{each.name},3.{each.minor}" for each in LAPTOPS)])
-    save("installed.csv", ["image,system,modules", *(f"{each.name},{each.system},{each.modules}" for each in LAPTOPS)])
+        source = case.source.replace("HELPER", f"for_{path.removesuffix('.py')}")
+        save(f"scripts/{path}", [source.replace(MARK, mark)])
+        if case.helper:
+            save(f"scripts/for_{path}", [case.helper.replace(MARK, mark)])
     options = ["--table", "table.csv", "--images", "images.csv", "--installed", "installed.csv"]
     result = subprocess.run([os.environ["PROGRAM"], *options, "scripts"], capture_output=True, text=True)
     assert (result.returncode, result.stderr) == (1, ""), result.stderr
     (_, *images, _), _, *rows = (line.split() for line in result.stdout.split("\n\n")[0].splitlines())
-    cells = {(path, image): cell for path, *row in rows for image, cell in zip(images, row)}
+    return {(path, image): cell for path, *row in rows for image, cell in zip(images, row)}
+
+
+def main():
+    rng = random.Random(int(os.environ.get("SEED", 1)))
+    cases = {f"{kind.__name__}{number}.py": kind(rng) for kind in KINDS for number in range(CASES)}
+    os.makedirs("scripts")
+    save("table.csv", ["kind,name,introduced,removed", "name,math.lcm,3.9,"])
+    save("images.csv", ["image,python", *(f"{each.name},3.{each.minor}" for each in LAPTOPS)])
+    save("installed.csv", ["image,system,modules", *(f"{each.name},{each.system},{each.modules}" for each in LAPTOPS)])
+    cells, unmarked = survey(cases, MARK), survey(cases, "")
 
     wrong = {}
     for path, case in cases.items():
-        code = compile(case.source, path, "exec")
+        code, helper = (compile(source, path, "exec") for source in [case.source, case.helper])
         for laptop in LAPTOPS:
-            allowed = case.judge(every_run(code, laptop))
+            allowed = case.judge(every_run(code, helper, laptop), unmarked[path, laptop.name])
             if cells[path, laptop.name] not in allowed:
-                wrong[path] = f"{path} should be {' or '.join(allowed)} on {laptop.name}\n{case.source}"
+                wrong[path] = f"{path} should be {' or '.join(allowed)} on {laptop.name}\n{case.source}\n{case.helper}"
     if wrong:
         sys.exit(f"{len(wrong)} of {len(cases)} scripts have a wrong cell. The shortest:\n{min(wrong.values(), key=len)}")
 
