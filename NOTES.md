@@ -37,6 +37,9 @@
 - An import is unconditional if it's outside any function, loop, `if`, `match`, `and` or `or`, and any `try`
   that may catch ImportError, and its file is the script or is itself imported in that way. That includes one
   in a class, and a call of `import_module`. `if __name__ == "__main__":` is a condition like any other.
+- A `try` around an otherwise unconditional import leaves it unconditional on an image where its failure always
+  comes out as an error, through every handler in its file and its importers. A handler whose class isn't built in,
+  as in `except ERRORS`, may catch any error but an exit. An import in the `else` of a `try` stays conditional.
 - A line is listed as vouched for if any script's failure was lifted there on any image, even if the line still
   has an entry for another script, or for its syntax.
 - A helper's function counts against a script that imports the helper, even one that never calls it.

@@ -7,6 +7,7 @@ part branches
 part classes
 part exits
 part expressions
+part failures
 part fallbacks
 part functions
 part imports
@@ -106,7 +107,9 @@ type Frame {
   stops: Map<Int, Basis> = Map(),  // The lines that it has blamed for a refusal, with the reasons.
   last_check: Basis? = none,       // What decided its latest check, or that of a body that it ran.
   calls_unseen: Bool = false,
-  waiting: List<Link> = [],  // What it has left for later, and can't have called yet.
+  failures: Set<Failure> = Set(),  // Those of marked lines, since the innermost try began.
+  survived: Set<Int> = Set(),      // The lines of those that a handler may have put up with.
+  waiting: List<Link> = [],        // What it has left for later, and can't have called yet.
 }
 
 // Says whether a system check has had a part in choosing the path.
@@ -322,7 +325,7 @@ fn Checker.need(edit self, line: Int, feature: Feature, error: Str, file: Str? =
   @frame().hazards.by_version.add(error)
   absence = @known.absence(feature, @version) else return true
   fault = Fault { place: Place { file: file else @file(), line }, cause: :lacks(feature, absence) }
-  @throw(:fault(fault), [error], is_certain: true)
+  @throw_fault(fault, error)
   false
 }
 

@@ -55,7 +55,14 @@ fn Checker.catcher(self, error: Str) -> (Size, Size)? {
 }
 
 fn Checker.raise(edit self, line: Int, cause: Cause, error: Str) {
-  @throw(:fault(Fault { place: @place(line), cause }), [error], is_certain: true)
+  @throw_fault(Fault { place: @place(line), cause }, error)
+}
+
+fn Checker.throw_fault(edit self, fault: Fault, error: Str) {
+  claim if is_unguarded(old @frames) { is_unguarded(@frames) and is_recorded(self, :fault(fault)) }
+
+  if marks.may_lift(@project, fault) { @note_failure(fault.place.line, error) }
+  @throw(:fault(fault), [error], is_certain: true)
 }
 
 // Python's own classes of error. os._exit raises nothing, so it has none.
@@ -185,6 +192,7 @@ fn Checker.run_attempt(edit self, attempt: Attempt) {
 // Walks a try statement's body, and returns what was caught and what might have been.
 fn Checker.run_guarded(edit self, attempt: Attempt) -> (Guard, Hazards) {
   outer = replace(edit @frame().hazards, Hazards {})
+  earlier = replace(edit @frame().failures, Set())
   guard = Guard { attempt, scope: @frame().scope, patched: @frame().patched }
   mark = @mark()
   @frame().guards.push(guard)
@@ -200,6 +208,7 @@ fn Checker.run_guarded(edit self, attempt: Attempt) -> (Guard, Hazards) {
   @forget_exits(mark, :caught(@frame().guards.size))
   hazards = replace(edit @frame().hazards, outer)
   @frame().hazards.add_uncaught(hazards, attempt)
+  @pass_on(attempt, replace(edit @frame().failures, earlier))
   (finished, hazards)
 }
 

@@ -28,6 +28,7 @@ type Module {
   methods: Map<Text, Later> = Map(),
   imports: Map<Size, Int> = Map(),  // The modules that it may import, each with a line that does.
   lendable: List<Definition> = [],  // Its functions that only count where they're called.
+  fatal_errors: Set<Text> = Set(),  // What it raises for the marked imports that it can't get past.
 }
 
 fn Checker.check_script(edit self, file: Str) -> Outcome {
@@ -160,6 +161,7 @@ fn Checker.run_top_level(edit self) {
   for shared_name in copy @outline().shared_names { @set(shared_name, values.blank()) }
   @run_block(@outline().top)
   @note_possible_calls()
+  @settle_failures()
 
   // This catches a refusal that's spelled in any other way.
   basis = @frame().last_check else return
@@ -395,6 +397,7 @@ fn Checker.enter_module(edit self, line: Int, location: Location) -> Size {
     @frame().unfinished.add(module)
   }
 
+  for error in copy @modules[module].fatal_errors { @note_failure(line, error) }
   @enter(line, copy @modules[module].summary)
   module
 }

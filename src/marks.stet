@@ -25,6 +25,15 @@ pub spec fn is_unconditional(project: Project, place: Place) -> Bool {
     and outline.unconditional_imports.has(place.line)
 }
 
+// The line has an import that only a try could guard, and in this node it doesn't.
+spec fn is_fatal(project: Project, nodes: [Node], at: Int, place: Place) -> Bool {
+  project.files.get(place.file) is some(parsed)
+    and parsed.content is :understood(outline)
+    and outline.tried_imports.has(place.line)
+    and nodes.get(at) is some(node)
+    and node.fatal_lines.has(place.line)
+}
+
 spec fn stays_inside(project: Project, links: [Link], inside: Set<Size>) -> Bool {
   every link in links {
     inside.has(link.to) or not is_unconditional(project, link.place)
@@ -52,7 +61,7 @@ pub fn lift(project: Project, nodes: [Node], always: Set<Size>, found: [Finding]
     }
   }
 
-  // Syntax stays, and so does a `?`, and a module that an unconditional import needs.
+  // Syntax stays, and so does a `?`, and a module that the script can't get past the lack of.
   claim every finding in found {
     if is_past_guarding(finding.fault) { result.findings.has(finding) }
   }
@@ -61,7 +70,8 @@ pub fn lift(project: Project, nodes: [Node], always: Set<Size>, found: [Finding]
     every finding in found {
       if faults_of(nodes, at).has(finding.fault)
           and is_missing_module(finding.fault)
-          and is_unconditional(project, finding.fault.place) {
+          and (is_unconditional(project, finding.fault.place)
+            or is_fatal(project, nodes, at, finding.fault.place)) {
         result.findings.has(finding)
       }
     }
@@ -70,7 +80,9 @@ pub fn lift(project: Project, nodes: [Node], always: Set<Size>, found: [Finding]
   // At any other marked line, the failures do go.
   claim every finding in result.findings {
     if is_marked(project, finding.fault.place) {
-      is_past_guarding(finding.fault) or is_unconditional(project, finding.fault.place)
+      is_past_guarding(finding.fault)
+        or is_unconditional(project, finding.fault.place)
+        or any at in always { is_fatal(project, nodes, at, finding.fault.place) }
     }
   }
 
@@ -86,19 +98,27 @@ fn is_lifted(project: Project, unavoidable: Set<Fault>, fault: Fault) -> Bool {
   may_lift(project, fault) and not unavoidable.has(fault)
 }
 
-// The faults of the unconditional imports in some of the nodes.
+// The faults of the imports that some of the nodes can't get past.
 fn import_faults(project: Project, nodes: [Node], chosen: Set<Size>) -> Set<Fault> {
-  claim every fault in result { is_unconditional(project, fault.place) }
+  claim every fault in result {
+    is_unconditional(project, fault.place)
+      or any at in chosen { is_fatal(project, nodes, at, fault.place) }
+  }
+
   claim every at in chosen {
     every fault in faults_of(nodes, at) {
-      if is_missing_module(fault) and is_unconditional(project, fault.place) { result.has(fault) }
+      if is_missing_module(fault)
+          and (is_unconditional(project, fault.place)
+            or is_fatal(project, nodes, at, fault.place)) {
+        result.has(fault)
+      }
     }
   }
 
   var faults = Set<Fault>()
   for at in chosen {
     for fault in nodes[at].faults {
-      if is_of_unconditional_import(project, fault) { faults.add(fault) }
+      if is_of_sure_import(project, nodes[at], fault) { faults.add(fault) }
     }
   }
 
@@ -112,15 +132,17 @@ pub fn may_lift(project: Project, fault: Fault) -> Bool {
     and parsed.marked_lines.has(fault.place.line)
 }
 
-// Returns none unless the line has an unconditional import, and else the names that it takes.
-fn unconditional_import_at(project: Project, place: Place) -> read Set<Text>? {
+// Returns none unless the line has an import that the node can't get past if it fails, and else the
+// names that it takes.
+fn sure_import_at(project: Project, node: Node, place: Place) -> read Set<Text>? {
   :understood(outline) = (try project.files.get(place.file)).content else return none
-  outline.unconditional_imports.get(place.line)
+  if outline.unconditional_imports.get(place.line) is some(names) { return names }
+  if node.fatal_lines.has(place.line) { outline.tried_imports.get(place.line) } else { none }
 }
 
 // Other code on the same line, as in `import math; math.lcm`, has no part in the import.
-fn is_of_unconditional_import(project: Project, fault: Fault) -> Bool {
-  names = unconditional_import_at(project, fault.place) else return false
+fn is_of_sure_import(project: Project, node: Node, fault: Fault) -> Bool {
+  names = sure_import_at(project, node, fault.place) else return false
   match fault.cause {
     :lacks(:module(_), _) | :missing(_) => true
     :lacks(:name(path), _) | :undefined(path, _) =>
@@ -129,7 +151,7 @@ fn is_of_unconditional_import(project: Project, fault: Fault) -> Bool {
   }
 }
 
-// The nodes that unconditional imports lead to, from a script's top level.
+// The nodes that such imports lead to, from a script's top level.
 pub fn always_run(project: Project, nodes: [Node], top: Size) -> Set<Size> {
   claim result.has(top) and is_closed(project, nodes, result)
 
@@ -146,7 +168,10 @@ pub fn always_run(project: Project, nodes: [Node], top: Size) -> Set<Size> {
 
       invariant stays_inside(project, nodes[from].links[..position], reached)
 
-      if reached.has(link.to) or unconditional_import_at(project, link.place) is none { continue }
+      if reached.has(link.to) or sure_import_at(project, nodes[from], link.place) is none {
+        continue
+      }
+
       reached.add(link.to)
       waiting.push(link.to)
     }

@@ -21,8 +21,23 @@ test "a mark lifts any failure that a guard could" {
 }
 
 test "where a handler gives up, the mark goes on the line that's listed" {
-  expect outcome("try: import imp{mark}\nexcept ImportError: exit(1)") == "ok"
-  expect outcome("try: import imp\nexcept ImportError: exit(1){mark}") == "3.12 at 1"
+  expect outcome("try: import imp{mark}\nexcept ImportError: exit(0)") == "ok"
+  expect outcome("try: import imp\nexcept ImportError: exit({each(0, 1)}){mark}") == "3.12 at 1"
+}
+
+test "a mark lifts only the import that a script can get past, or doesn't always run" {
+  (source, expected) = each(
+    ("try: import imp{mark}\nexcept ImportError: exit(1)", "3.12 at a.py:1"),
+    ("try: import imp{mark}\nexcept ImportError: exit(1){mark}", "3.12 at a.py:1"),
+    ("try: import os; aiter{mark}\nexcept NameError: exit(1)\nexcept ImportError: raise", "ok"),
+    ("try: import imp{mark}\nexcept ImportError: exit(a)", "ok"),
+    ("import b", "3.12 at b.py:1"),
+    ("try: import b\nexcept ImportError: pass", "3.12 at b.py:1"),
+    ("try: import b\nexcept BaseException: exit(0)", "ok"),
+    ("if a: import b", "ok"),
+  )
+  helper = "try: import imp{mark}\nexcept ImportError: exit('no')"
+  expect outcome_of([("a.py", source[..]), ("b.py", helper[..])]) == expected
 }
 
 test "a keyword is vouched for where it's written" {
@@ -109,8 +124,10 @@ test "a marked failure doesn't hide a refusal at the end of the script" {
 test "a handler that gives up isn't blamed in place of its marked import" {
   earlier = each("pass", "aiter{mark}")
   ending = each("exit(1)", "raise", "raise A")
+  always = "try: import tomllib{mark}\nexcept ImportError: {ending}"
+  expect outcome("{earlier}\n{always}") == "3.7 3.8 3.9 3.10 at 2"
   code = each(
-    "try: import tomllib{mark}\nexcept ImportError: {ending}",
+    "try: aiter{mark}\nexcept NameError: {ending}",
     "def f():\n  try: import tomllib{mark}\n  except ImportError: {ending}\nf()",
     "def f(): import tomllib{mark}\ntry: f()\nexcept ImportError: {ending}",
   )

@@ -40,10 +40,10 @@ class Outliner:
         self.none = self.add(Expr.constant(Constant.nothing))
 
     def outline(self):
-        imports = unconditional_imports(self.tree)
+        imports = top_level_imports(self.tree)
         top = self.block(self.tree.body)
         return Outline(top, self.expressions, self.blocks, self.functions, self.names, self.attributes,
-                       self.assigned_attributes, self.shared, self.ever_bound & BUILTINS, self.methods, imports)
+                       self.assigned_attributes, self.shared, self.ever_bound & BUILTINS, self.methods, *imports)
 
     def add(self, expression):
         self.expressions.append(expression)
@@ -204,7 +204,7 @@ class Outliner:
         body = self.add_block([matching, naming, *self.statements(node.body)])
         self.caught = None if outer in [node.name, *self.bound[mark:]] else outer
         imports = {name.partition(".")[0] for name in unguarded_imports(node)}
-        return Handler(classes, body, imports)
+        return Handler(classes, BUILTINS.issuperset(classes), body, imports)
 
     def case(self, node):
         patterns = [each for each in ast.walk(node.pattern) if isinstance(each, ast.pattern)]
@@ -399,11 +399,15 @@ def unguarded_imports(node):
         yield from unguarded_imports(child)
 
 
-def unconditional_imports(tree):
-    """Returns the Outline's field of this name."""
-    lines, waiting = {}, [tree]
+def top_level_imports(tree):
+    """Returns the Outline's unconditional_imports and tried_imports."""
+    unconditional, tried = {}, {}
+    waiting = [(tree, unconditional)]
     while waiting:
-        match node := waiting.pop():
+        node, lines = waiting.pop()
+        match node:
+            case ast.Try() | ast.TryStar() if any(may_catch_import(each.type) for each in node.handlers):
+                waiting.extend((part, tried) for part in node.body)
             case ast.Import(names=names):
                 for each in names:
                     lines.setdefault(each.lineno, set())
@@ -412,8 +416,8 @@ def unconditional_imports(tree):
                     lines.setdefault(each.lineno, set()).add(each.name)
             case ast.Call() if last_name(node.func) in ("import_module", "__import__"):
                 lines.setdefault(node.lineno, set())
-        waiting.extend(unconditional_parts(node))
-    return lines
+        waiting.extend((part, lines) for part in unconditional_parts(node))
+    return unconditional, tried
 
 
 def unconditional_parts(node):

@@ -25,10 +25,15 @@ pub data Outline {
   // Each line with an import that's outside any function, loop, condition or guard, and the names
   // that it takes by `from`.
   unconditional_imports: Map<Int, Set<Text>>,
+  tried_imports: Map<Int, Set<Text>>,  // The same for those that are only inside a try's body.
 }
   where @blocks[@top].all(statement => {
     statement is not :load(request) or @unconditional_imports.has(request.line)
   })
+
+pub fn Outline.has_top_level_import(self, line: Int) -> Bool {
+  @unconditional_imports.has(line) or @tried_imports.has(line)
+}
 
 // Says whether the file may bind names that none of its statements shows.
 pub fn Outline.is_dynamic(self) -> Bool {
@@ -118,6 +123,7 @@ pub data Attempt {
 
 pub data Handler {
   errors: List<Text>,  // A bare "except:" has the error BaseException.
+  is_built_in: Bool,   // So are all those errors, so it's known what they stand for.
   body: BlockId,
   imports: Set<Text>,  // The top-level modules that it imports, outside any if or try of its own.
 }
@@ -134,6 +140,11 @@ pub const hard_exit = "<os._exit>"
 pub fn Handler.catches(self, error: Str) -> Bool {
   if error == hard_exit { return false }
   @names(error) or if error == "SystemExit" { @errors.has("BaseException") } else { @is_broad() }
+}
+
+// A name such as ERRORS may stand for any error, though hardly for an exit.
+pub fn Handler.may_catch(self, error: Str) -> Bool {
+  @catches(error) or not (@is_built_in or error == "SystemExit" or error == hard_exit)
 }
 
 // "except Exception" around real work is there to log a crash, so it isn't taken for a fallback.

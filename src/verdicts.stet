@@ -25,7 +25,12 @@ pub data Fault { place: Place, cause: Cause }
 pub data Link { place: Place, to: Size }
 
 // A piece of code, such as a module's top level, as it behaves on one version.
-pub data Node { faults: List<Fault> = [], links: List<Link> = [] }
+pub data Node {
+  faults: List<Fault> = [],
+  links: List<Link> = [],
+  // The lines of a top level where a marked import's failure always ends it with an error.
+  fatal_lines: Set<Int> = Set(),
+}
 
 // A chain of links. Routes share their beginnings, so a deep chain costs no more than its length.
 pub type Route = start | after(Frozen<Route>, Link)

@@ -173,13 +173,25 @@ def check_marks(rng, sources, laptops, before):
         path, number, _ = heading.split(":", 2)
         return path, int(number)
 
-    def is_lifted(script, heading):
-        path, _ = place = place_of(heading)
-        is_always_run = path == script or f"import {path.removesuffix('.py')}" in sources[script].splitlines()
-        return place in marked and not (is_always_run and lines[place].startswith(("import ", "from ")))
+    def is_top_import(path, number):
+        """One in a try is only listed if its handler gives up, and here that's always with an error."""
+        line = lines[path, number]
+        is_tried = lines.get((path, number - 1)) == "try:"
+        return (line.strip() if is_tried else line).startswith(("import ", "from "))
 
-    lifted = {(script, image, heading) for script, image, heading in before if is_lifted(script, heading)}
+    def is_lifted(entry):
+        script, _, heading = entry
+        path, _ = place = place_of(heading)
+        if place not in marked or not is_top_import(*place):
+            return place in marked
+        load = f"import {path.removesuffix('.py')}"
+        if path == script or load in sources[script].splitlines():
+            return False
+        # Behind a try of the script's, it depends on both handlers, which against_stops.py checks.
+        return f"\ntry:\n    {load}\n" not in sources[script] or entry not in listed
+
     cells, listed, vouched = survey(laptops)
+    lifted = set(filter(is_lifted, before))
     assert listed == before - lifted, sorted(listed ^ (before - lifted))
     assert vouched == [f"{path}:{number}" for path, number in sorted({place_of(each[2]) for each in lifted})]
     failing = {each[:2] for each in listed}

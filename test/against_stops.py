@@ -101,10 +101,15 @@ def marked_import_case(rng):
         return ["ERRORS = (ImportError, OSError)", "def die(): sys.exit('no')", *lines]
 
     load = rng.choice(["import yaml", "from yaml import load", "from math import lcm"]) + MARK
-    judge = lambda stops, unmarked: [unmarked if all(stops) else "ok"]
     if rng.random() < 0.5:
-        return Case(script(*tried([load], rng.randint(1, 2))), judge)
-    return Case(script(*tried(["import HELPER"], rng.randint(0, 1))), judge, script(*tried([load], rng.randint(0, 1))))
+        sources = [script(*tried([load], rng.randint(1, 2)))]
+    else:
+        sources = [script(*tried([first], rng.randint(0, 1))) for first in ["import HELPER", load]]
+
+    # The checker can't tell what ERRORS catches, so among several handlers it can't tell which runs.
+    is_vague = "except ERRORS" in "".join(sources) and "".join(sources).count("except ") > 1
+    judge = lambda stops, unmarked: [unmarked, *["ok"] * is_vague] if all(stops) else ["ok"]
+    return Case(sources[0], judge, *sources[1:])
 
 
 KINDS = [status_case, marked_import_case]
