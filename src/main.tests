@@ -1690,3 +1690,47 @@ test "a mark doesn't lift an import whose handler always ends in an error" with 
     expect run_command("{all_inputs} s") == CommandResult { exit_code: 1, stdout: expected }
   })
 }
+
+test "a marked exit doesn't clear a refusal at another line" with scenarios {
+  with_marks(district_rows, () => {
+    dock_py = """
+      import sys
+      def run():
+          return 0
+      if "--dock" in sys.argv:
+          if sys.platform != "darwin":
+              sys.exit("for Macs")  # oldest: ok
+      if sys.version_info >= (3, 10):
+          sys.exit(run())
+      sys.exit("needs 3.10")
+      """
+    write_file("s/dock.py", dock_py)
+    mac_only_py = """
+      import sys
+      def run():
+          return 0
+      if sys.platform != "darwin":
+          sys.exit(0)  # oldest: ok
+      if sys.version_info >= (3, 10):
+          sys.exit(run())
+      sys.exit("needs 3.10")
+      """
+    write_file("s/mac_only.py", mac_only_py)
+    expected = """
+      Script       library  cart  staff  Oldest
+                   3.6      3.9   3.12
+      dock.py      FAIL     FAIL  ok     3.12
+      mac_only.py  ok       ok    ok     3.6
+
+      dock.py
+        dock.py:9: a version check stops the script here
+            | sys.exit("needs 3.10")
+            fails on library, cart
+
+      Vouched for, and not counted:
+        dock.py:6, mac_only.py:5
+
+      """
+    expect run_command("{all_inputs} s") == CommandResult { exit_code: 1, stdout: expected }
+  })
+}
