@@ -112,7 +112,29 @@ def marked_import_case(rng):
     return Case(sources[0], judge, *sources[1:])
 
 
-KINDS = [status_case, marked_import_case]
+def marked_exit_case(rng):
+    """Marked lines under an option leave a refusal standing, and don't make one of an exit for bad usage."""
+    def marked(name):
+        leave = rng.choice(["sys.exit('no')", "sys.exit(0)", "raise RuntimeError", "die()"])
+        lines = rng.choice([[f"if {check(rng)}: {leave}{MARK}"]] * 3 + [
+            [f"try: import yaml{MARK}", f"except ImportError: {leave}"], [f"math.lcm{MARK}"]])
+        return rng.choice([lines, lines, [*under(f"def {name}():", lines), f"{name}()"]])
+
+    condition, leave = check(rng), rng.choice(["sys.exit('no')", "raise RuntimeError", "die()"])
+    first = under("if option():", rng.choice([marked("first"), marked("first"), ["import HELPER"]]))
+    second = rng.choice([[], under("if option():", marked("second"))])
+    body, judge = rng.choice([
+        ([*first, f"if {condition}: sys.exit(work())", *second, leave], as_run),
+        ([f"if {condition}: work(); sys.exit(0)", *first, *second, leave], as_run),
+        (under(f"if {condition}:", ["work()", *first, *second, leave]), as_run),
+        ([*under("if option():", [*marked("only"), "sys.exit(work())"]), leave], lambda *_: ["ok"]),
+    ])
+    if rng.random() < 0.4:
+        body = [*under("def main():", body), "main()"]
+    return Case(script("def die(): sys.exit('no')", *body), judge, script("def die(): sys.exit('no')", *marked("inner")))
+
+
+KINDS = [status_case, marked_import_case, marked_exit_case]
 
 
 def stops(code, helper, laptop, tosses):
@@ -133,7 +155,8 @@ def stops(code, helper, laptop, tosses):
         "math": SimpleNamespace(**({"lcm": max} if laptop.minor >= 9 else {})),
         "yaml": SimpleNamespace(load=1),
     }
-    extras = dict(__import__=load, coin=lambda: next(tosses), work=lambda: None, hidden=lambda value: value)
+    extras = dict(__import__=load, coin=lambda: next(tosses), option=lambda: False, work=lambda: None,
+                  hidden=lambda value: value)
     try:
         execute(code, "__main__")
     except SystemExit as leaving:
