@@ -1,14 +1,7 @@
 # Notes
 
 ## Open questions about the spec
-- Should a mark lift the failure of an unconditional import, or of new syntax? The ticket makes no exception,
-  but it doesn't name rules 2, 4 and 12, so they're kept, and such a line still fails. A helper that imports
-  `winreg` at its top can be vouched for in the scripts that import it under an `if`, but not in its own row.
-- May a mark bring a new entry to light? The ticket says that the same code counts as before. But two things
-  went unlisted past another failure, so lifting that one would have given a false ok: a function that's only
-  called by its name, as in `step.main()`, and the bare exit that follows `if NEW: sys.exit(run())`. Both now
-  count past a marked failure, for rules 3, 8, 12 and 14. Such an exit still doesn't if a marked exit comes
-  before it on the same image.
+None.
 
 ## Rules that must always hold
 1. Version 3.10 always sorts after 3.9.
@@ -30,7 +23,8 @@
     guard, unless the import is unconditional.
 13. An image's cells depend on no other image's row, and an image without a row gets the cells that it would
     without `--installed`.
-14. A mark never hides a failure that's listed at another line.
+14. A mark never hides a failure that's listed at another line, and marking one exit never clears a refusal at
+    another.
 15. No failure is lifted without its line being named in the report.
 
 ## Other rules
@@ -40,6 +34,11 @@
 - A `try` around an otherwise unconditional import leaves it unconditional on an image where its failure always
   comes out as an error, through every handler in its file and its importers. A handler whose class isn't built in,
   as in `except ERRORS`, may catch any error but an exit. An import in the `else` of a `try` stays conditional.
+- A mark may bring a new entry to light. Two things aren't listed past another failure, unless that one is marked:
+  a function that's only called by its name, as in `step.main()`, and the bare exit that follows
+  `if NEW: sys.exit(run())`. That exit takes a check of its own, and doesn't count if a marked exit is sure to
+  come first.
+- A check under which every path gives up is one refusal. It's listed at its last exit, and marked there.
 - A line is listed as vouched for if any script's failure was lifted there on any image, even if the line still
   has an entry for another script, or for its syntax.
 - A helper's function counts against a script that imports the helper, even one that never calls it.

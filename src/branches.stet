@@ -26,14 +26,19 @@ fn Checker.run_branch(edit self, branch: Branch) -> Skipped? {
   @frame().is_under_system = was_under_system
   basis = values.firmer(condition.basis, @frame().last_check else :version)
   @settle(branch.binds, condition.basis)
-  @frame().last_check = basis
+  @note_check(basis)
 
   // If both sides raise, the check only chose how to report something else.
   last = @last_statement(skipped)
   also_raises =
     last is some(:rethrow) or (last is some(:throw(_, error, _)) and error != "SystemExit")
-  if not also_raises { @blame_surrender(mark, condition.basis) }
+  if also_raises { @frame().passed_check = basis } else { @blame_surrender(mark, condition.basis) }
   Skipped { block: skipped, basis: condition.basis }
+}
+
+fn Checker.note_check(edit self, basis: Basis) {
+  @frame().last_check = basis
+  if @frame().is_live { @frame().passed_check = basis }
 }
 
 // Starts on code that a system check may have had a part in choosing. Returns what to put back
@@ -61,7 +66,7 @@ fn Checker.run_both(edit self, branch: Branch, condition: Value) {
 
 // A check has chosen these names' values, so a test of one of them is a check too.
 fn Checker.settle(edit self, binds: [Text], basis: Basis) {
-  @frame().last_check = basis
+  @note_check(basis)
   for name in binds {
     if @scope().names.get(name) is some(value) {
       @set(name, @chosen(value, basis))

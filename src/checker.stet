@@ -75,7 +75,9 @@ type Summary {
   halt: Halt? = none,
   patched: List<Text> = [],       // Its own file's patches, once it has returned.
   unfinished: Set<Size> = Set(),  // The modules that it imported while they were being walked.
+  ends_blamed: Bool = false,      // It stops at a refusal that already has a fault.
   last_check: Basis? = none,
+  passed_check: Basis? = none,
   calls_unseen: Bool = false,  // It may call what its caller has left for later.
   has_met_mark: Bool = false,
 }
@@ -106,6 +108,9 @@ type Frame {
   is_past_system: Bool = false,    // Another system would have returned by now.
   stops: Map<Int, Basis> = Map(),  // The lines that it has blamed for a refusal, with the reasons.
   last_check: Basis? = none,       // What decided its latest check, or that of a body that it ran.
+  passed_check: Basis? = none,     // The same, of the checks that didn't stop it.
+  blamed: Set<Int> = Set(),        // The lines of the exits that a fault already stands for.
+  is_past_exit: Bool = false,      // The path has imported a module that stops at such an exit.
   calls_unseen: Bool = false,
   failures: Set<Failure> = Set(),  // Those of marked lines, since the innermost try began.
   survived: Set<Int> = Set(),      // The lines of those that a handler may have put up with.
@@ -209,6 +214,7 @@ fn Checker.fill_with(edit self, nodes: Later, place: Place, body: Body) {
 }
 
 fn Checker.finish_frame(edit self) -> Summary {
+  ends_blamed = @ends_blamed()
   frame = @frames.pop() else panic("a body is being walked")
   Summary {
     body: frame.body,
@@ -217,7 +223,9 @@ fn Checker.finish_frame(edit self) -> Summary {
     hazards: frame.hazards,
     missed: frame.missed,
     unfinished: frame.unfinished,
+    ends_blamed,
     last_check: frame.last_check,
+    passed_check: frame.passed_check,
     calls_unseen: frame.calls_unseen,
     has_met_mark: frame.has_met_mark,
   }
@@ -242,6 +250,8 @@ fn Checker.enter(edit self, line: Int, summary: Summary) {
 
   if not @frame().is_live { return }
   if summary.last_check is some(basis) { @frame().last_check = basis }
+  if summary.passed_check is some(basis) { @frame().passed_check = basis }
+  if summary.ends_blamed and summary.halt is none { @frame().is_past_exit = true }
   if summary.calls_unseen { @count_waiting() }
   if summary.has_met_mark { @frame().has_met_mark = true }
   @frame().hazards.by_version.add_all(summary.hazards.by_version)

@@ -12,6 +12,10 @@ type Exit =
   | finished(line: Int)  // It exited, and not with a status that's known to be an error.
   | failed(line: Int, error: Text)
 
+fn Exit.line(self) -> Int? {
+  if self is :declined(line) | :finished(line) | :failed(line, _) { line } else { none }
+}
+
 // How a function that never returns, such as die(), ends its caller's path.
 type Halt = finishing | failing(error: Text) | rethrowing
 
@@ -102,7 +106,11 @@ fn Checker.forget_exits(edit self, mark: Mark, exit: Exit) {
 
 fn Checker.quit(edit self, line: Int, status: Value, error: Str = "SystemExit") {
   is_error = status.is_error_status()
-  if is_error and status.basis.is_checked() { @throw_stop(line, error, status.basis) }
+  if is_error and status.basis.is_checked() {
+    @throw_stop(line, error, status.basis)
+    @frame().blamed.add(line)
+  }
+
   @end_path(if is_error { :failed(line, error) } else { :finished(line) })
 }
 
@@ -114,11 +122,28 @@ fn Checker.throw_stop(edit self, line: Int, error: Str, check: Basis) {
   @raise(line, :stops(basis == :system), error)
 }
 
+fn Frame.is_blamed(self, exit: Exit) -> Bool { exit.line() is some(line) and @blamed.has(line) }
+
+// Says whether the body stops at a refusal that a fault already stands for.
+fn Checker.ends_blamed(self) -> Bool {
+  frame = @frame()
+  (frame.is_past_exit and frame.is_doomed)
+    or (not frame.is_live and frame.exits.last() is some(exit) and frame.is_blamed(exit))
+}
+
+// Leaves out the earlier exits that have been blamed. A mark may lift those, so they have no say in
+// whether the last one is a refusal.
+fn Checker.exits_since(self, mark: Mark) -> List<Exit> {
+  frame = @frame()
+  exits = frame.exits[mark.exits..]
+  exits.filter(exit => exit == exits.last() or not frame.is_blamed(exit))
+}
+
 // Returns the last exit, if every path since the mark has given up. A clean exit is giving up only
 // if nothing was done but to apologize. A fault that's caught on the way doesn't excuse the end.
 fn Checker.surrender(self, mark: Mark) -> Exit? {
   if @frame().is_live { return none }
-  exits = @frame().exits[mark.exits..]
+  exits = @exits_since(mark)
   is_idle = @frame().work == mark.work
   gave_up = exits.all(exit => {
     exit is :failed(_, _) | :rethrown | :caught(_)
@@ -137,6 +162,8 @@ fn Checker.judge_ending(edit self, mark: Mark, basis: Basis) -> Exit? {
 
   @frame().returned.truncate(mark.returns)
   @frame().may_return = mark.may_return
+  lines = @frame().exits[mark.exits..].filter_map(ended => ended.line())
+  @frame().blamed.extend(lines)
   exit
 }
 
@@ -166,7 +193,7 @@ fn Checker.note_returned_refusal(edit self, mark: Mark, basis: Basis) {
 // Returns none if the function that's been walked may return.
 fn Checker.halt(self) -> Halt? {
   if @frame().is_live or not @frame().returned.is_empty() { return none }
-  exits = @frame().exits
+  exits = @exits_since(Mark {})
   if exits.any(exit => exit is not :failed(_, _) | :rethrown) { return :finishing }
   match exits.last() {
     some(:failed(_, error)) => :failing(error)

@@ -281,6 +281,7 @@ fn Checker.call_function(edit self, call: Call, index: Size, arguments: Argument
   if not is_own and summary.calls_unseen { @call_unseen() }
   @enter(call.line, summary)
   if is_own and @frame().is_live { @frame().patched = summary.patched }
+  if summary.halt is not none and summary.ends_blamed { @frame().blamed.add(call.line) }
   match summary.halt {
     some(:failing(error)) => @end_path(:failed(call.line, error))
     some(:rethrowing) => @end_path(:rethrown)

@@ -164,12 +164,17 @@ fn Checker.run_top_level(edit self) {
   @settle_failures()
 
   // This catches a refusal that's spelled in any other way.
-  basis = @frame().last_check else return
-  some(:failing(error)) = @halt() else return
+  if @halt() is some(:failing(_)) and @unblamed_check() is some(basis) {
+    @blame_surrender(Mark {}, basis)
+  }
+}
 
-  // A fault that may be lifted only stands in for the refusal if it's what led to it.
-  is_unrelated = @frame().has_met_mark and not @frame().hazards.by_version.has(error)
-  if @frame().errors.is_empty() or is_unrelated { @blame_surrender(Mark {}, basis) }
+// Returns the check to blame for the end of a top level, unless a fault stands in for that. One
+// that may be lifted only does so for its own exit.
+fn Checker.unblamed_check(self) -> Basis? {
+  frame = @frame()
+  if frame.errors.is_empty() { return frame.last_check }
+  if frame.has_met_mark and not @ends_blamed() { frame.passed_check } else { none }
 }
 
 // Says whether a body imports a module that's waiting for this one. What that module will raise

@@ -133,3 +133,21 @@ test "a handler that gives up isn't blamed in place of its marked import" {
   )
   expect outcome("{earlier}\n{code}") == "ok"
 }
+
+test "a refusal doesn't count after a marked exit that's sure to come first, even in a helper" {
+  first = each("if OLD: sys.exit(0){mark}", "import b", "import c", "def f(): import b\nf()")
+  check = "import sys; OLD = sys.version_info < (3, 8)\n"
+  files: List<(Text, Text)> = [
+    ("a.py", "{check}{first}\nif not OLD: sys.exit(run())\nsys.exit('too old')"),
+    ("b.py", "{check}if OLD: sys.exit(0){mark}"),
+    ("c.py", "import b"),
+  ]
+  expect outcome_of(files.map(file => (file.0[..], file.1[..]))) == "ok"
+}
+
+test "a refusal past a marked exit is put down to its own check" {
+  dock = "if a:\n  if sys.platform != 'darwin': sys.exit('for Macs'){mark}\n"
+  check = "if sys.version_info >= (3, 10): sys.exit(run())\n"
+  script = "import sys\n{each(dock + check, check + dock)}sys.exit('too old')"
+  expect reasons_on("3.9,linux,", script) == "5: a version check stops the script here"
+}
