@@ -151,3 +151,20 @@ test "a refusal past a marked exit is put down to its own check" {
   script = "import sys\n{each(dock + check, check + dock)}sys.exit('too old')"
   expect reasons_on("3.9,linux,", script) == "5: a version check stops the script here"
 }
+
+test "where a check leads to several exits, a mark on the last leaves the others" {
+  (first, second, expected) = each(
+    ("", "", "3.7 at 5"),
+    ("", mark[..], "3.7 at 4"),
+    (mark[..], "", "3.7 at 5"),
+    (mark[..], mark[..], "ok"),
+  )
+  check = "import sys\nif b: sys.exit('usage')\nif sys.version_info < (3, 8):"
+  ending = each("sys.exit(0)", "sys.exit('too old')", "raise A")
+  expect outcome("{check}\n  if a: sys.exit(1){first}\n  {ending}{second}") == expected
+}
+
+test "a mark on a bare exit doesn't pass the blame to one that comes before its check" {
+  refusal = "if sys.version_info >= (3, 8): sys.exit(run())\nsys.exit('too old'){mark}"
+  expect outcome("import sys\nif b: sys.exit('usage')\n{refusal}") == "ok"
+}
