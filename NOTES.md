@@ -38,7 +38,7 @@ None.
   a function that's only called by its name, as in `step.main()`, and the bare exit that follows
   `if NEW: sys.exit(run())`. That exit takes a check of its own, and doesn't count if a marked exit is sure to
   come first.
-- A check under which every path gives up is one refusal. It's listed at its last exit, and marked there.
+- A check under which every path gives up is listed at its last exit. If that's marked, the one before it is listed.
 - A line is listed as vouched for if any script's failure was lifted there on any image, even if the line still
   has an entry for another script, or for its syntax.
 - A helper's function counts against a script that imports the helper, even one that never calls it.

@@ -167,17 +167,20 @@ fn Checker.judge_ending(edit self, mark: Mark, basis: Basis) -> Exit? {
   exit
 }
 
-// A check chose the code since the mark, so it's at fault if that code gave up.
+// A check chose the code since the mark, so it's at fault if that code gave up. The last exit takes
+// the blame, and if staff have vouched for that, so does the one before it.
 fn Checker.blame_surrender(edit self, mark: Mark, basis: Basis) {
-  (line, error) = match @judge_ending(mark, basis) {
-    some(:failed(at, raised)) => (at, raised)
-    some(:finished(at) | :declined(at)) => (at, copy "SystemExit")
-    else => return
+  if @frame().is_live { return }
+  exits = @exits_since(mark)
+  has_inner_check = @ends_blamed()
+  if @judge_ending(mark, basis) is none { return }
+  for exit in reverse exits {
+    line = exit.line() else return
+    @frame().is_live = true
+    @throw_stop(line, if exit is :failed(_, raised) { raised } else { "SystemExit" }, basis)
+    @frame().is_live = false
+    if has_inner_check or not @project.files[@file()].marked_lines.has(line) { return }
   }
-
-  @frame().is_live = true
-  @throw_stop(line, error, basis)
-  @frame().is_live = false
 }
 
 // A check chose the code since the mark. If that could only return an error status, it's a

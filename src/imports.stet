@@ -165,7 +165,7 @@ fn Checker.run_top_level(edit self) {
 
   // This catches a refusal that's spelled in any other way.
   if @halt() is some(:failing(_)) and @unblamed_check() is some(basis) {
-    @blame_surrender(Mark {}, basis)
+    @blame_surrender(Mark { exits: @frame().exits.size - 1 }, basis)
   }
 }
 
