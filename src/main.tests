@@ -1734,3 +1734,80 @@ test "a marked exit doesn't clear a refusal at another line" with scenarios {
     expect run_command("{all_inputs} s") == CommandResult { exit_code: 1, stdout: expected }
   })
 }
+
+test "a refusal through a method counts as one through a function does" with scenarios {
+  with_marks(district_rows, () => {
+    module_py = """
+      import sys
+      class Setup:
+          def fail(self, message):
+              sys.exit(message)
+          def run(self):
+              try:
+                  import yaml
+              except ImportError:
+                  self.fail("install yaml")
+      Setup().run()
+      """
+    write_file("s/module.py", module_py)
+    status_py = """
+      import sys
+      class Setup:
+          def run(self):
+              if sys.platform != "darwin":
+                  return 1
+              return 0
+      setup = Setup()
+      sys.exit(setup.run())
+      """
+    write_file("s/status.py", status_py)
+    version_py = """
+      import sys
+      class Setup:
+          def fail(self, message):
+              sys.exit(message)
+          def run(self):
+              if sys.version_info < (3, 9):
+                  self.fail("needs 3.9")
+      Setup().run()
+      """
+    write_file("s/version.py", version_py)
+    warns_py = """
+      import sys
+      class Setup:
+          def fail(self, message):
+              print(message)
+          def run(self):
+              if sys.version_info < (3, 9):
+                  self.fail("3.9 is faster")
+              return 0
+      sys.exit(Setup().run())
+      """
+    write_file("s/warns.py", warns_py)
+    expected = """
+      Script      library  cart  staff  Oldest
+                  3.6      3.9   3.12
+      module.py   FAIL     FAIL  ok     3.12
+      status.py   FAIL     FAIL  ok     3.12
+      version.py  FAIL     ok    ok     3.9
+      warns.py    ok       ok    ok     3.6
+
+      module.py
+        module.py:7: the module yaml isn't installed
+            | import yaml
+            fails on library, cart
+
+      status.py
+        status.py:8: a system check stops the script here
+            | sys.exit(setup.run())
+            fails on library, cart
+
+      version.py
+        version.py:7: a version check stops the script here
+            | self.fail("needs 3.9")
+            fails on library
+
+      """
+    expect run_command("{all_inputs} s") == CommandResult { exit_code: 1, stdout: expected }
+  })
+}
