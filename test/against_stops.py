@@ -134,7 +134,36 @@ def marked_exit_case(rng):
     return Case(script("def die(): sys.exit('no')", *body), judge, script("def die(): sys.exit('no')", *marked("inner")))
 
 
-KINDS = [status_case, marked_import_case, marked_exit_case]
+def method_case(rng):
+    """A check, its exit and the calls between them may be in any methods, and a subclass may replace one."""
+    endings = [["sys.exit(message)"], ["work()", "raise SystemExit(3)"], ["raise RuntimeError(message)"],
+               ["sys.exit(self.STATUS)"], ["self.leave(message)"], ["work()"], ["work()", "sys.exit(0)"]]
+    fail = rng.choice(["fail", "_fail", "__fail"])
+    refuse = rng.choice([[f"self.{fail}('no')"], ["me = self", f"me.{fail}(message='no')"], ["return 1"],
+                         [f"stop = self.{fail}", "stop('no')"], ["return self.status()"], ["tell(self)"]])
+    checking = rng.choice([on_some_laptops(rng, refuse)] * 4 + [["self.need((3, 10))"]])
+    methods = {
+        f"{fail}(self, message)": rng.choice(endings),
+        "leave(self, message)": ["work()", "sys.exit(message)"],
+        "status(self)": [f"return {rng.choice([0, 2])}"],
+        "need(self, least)": [f"if sys.version_info < least: self.{fail}('no')"],
+        "check(self)": [*checking, "return 0"],
+        "run(self)": rng.choice([["return self.check()"], ["status = self.check()", "if status: sys.exit(status)"]]),
+    }
+    members = [line for heading, body in rng.sample(list(methods.items()), 6) for line in under(f"def {heading}:", body)]
+    classes = ["def tell(setup): setup.leave('no')", *under("class Setup:", ["STATUS = 4", *members])]
+    call = rng.choice([["sys.exit(Setup().run())"], ["setup = Setup()", "sys.exit(setup.run())"],
+                       ["def main(setup): return setup.run()", "raise SystemExit(main(Setup()))"]])
+    others = rng.choice([[], ["class Other:", f"    def {fail}(self, message): pass"],
+                         ["class Quiet(Setup):", f"    def {fail}(self, message): pass"]])
+    if "return" not in refuse[0] and fail == "fail" and rng.random() < 0.5:
+        call = ["Quiet().run()" if "Quiet" in "".join(others) else "for each in [Setup()]: each.run()"]
+    if rng.random() < 0.3:
+        return Case(script("from HELPER import Setup", *others, *call), as_run, script(*classes))
+    return Case(script(*classes, *others, *call), as_run)
+
+
+KINDS = [status_case, marked_import_case, marked_exit_case, method_case]
 
 
 def stops(code, helper, laptop, tosses):
@@ -147,7 +176,9 @@ def stops(code, helper, laptop, tosses):
         return modules.get(name) or __import__(name, *arguments)
 
     def execute(compiled, name):
-        exec(compiled, {"__builtins__": vars(builtins) | extras, "__name__": name})
+        names = {"__builtins__": vars(builtins) | extras, "__name__": name}
+        exec(compiled, names)
+        return SimpleNamespace(**names)
 
     modules = {
         "sys": SimpleNamespace(version_info=(3, laptop.minor, 0, "final", 0), platform=PLATFORMS[laptop.system],
