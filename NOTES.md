@@ -125,6 +125,10 @@ None.
 - A class names a status if its own body sets the name to a nonzero number or `enum.auto()`, and neither that file
   nor the one that reads it assigns an attribute by that name. Its `.value` and its `int(...)` count too. On an
   instance, the name has to be in capitals. What `except SystemExit` caught isn't known to be an error.
+- A subclass may replace a method if it, or a base of its own that comes first, binds the name. Subclasses are found
+  by the names of their bases, in the class's file and, for a helper, in the whole folder. A method that only
+  raises NotImplementedError is taken to be replaced. None of that matters where the instance is known to come from
+  a call of the class itself. A method is never followed if its file or the caller's assigns an attribute by its name.
 - Where main's return counts as `sys.exit()`, as README.md says, its branch is the innermost `if`, `else`
   or handler, and a constant is a literal. Printing includes any `write`, and a logger's `info`, `warning`,
   `error` and `critical`. Formatting the text, setting a local variable and importing a standard module

@@ -75,7 +75,8 @@ type Summary {
   halt: Halt? = none,
   patched: List<Text> = [],       // Its own file's patches, once it has returned.
   unfinished: Set<Size> = Set(),  // The modules that it imported while they were being walked.
-  ends_blamed: Bool = false,      // It stops at a refusal that already has a fault.
+  has_refused: Bool = false,
+  ends_blamed: Bool = false,  // It stops at a refusal that already has a fault.
   last_check: Basis? = none,
   passed_check: Basis? = none,
   calls_unseen: Bool = false,  // It may call what its caller has left for later.
@@ -110,6 +111,7 @@ type Frame {
   last_check: Basis? = none,       // What decided its latest check, or that of a body that it ran.
   passed_check: Basis? = none,     // The same, of the checks that didn't stop it.
   blamed: Set<Int> = Set(),        // The lines of the exits that a fault already stands for.
+  has_refused: Bool = false,       // It, or a body that it ran, has such an exit on some path.
   is_past_exit: Bool = false,      // The path has imported a module that stops at such an exit.
   calls_unseen: Bool = false,
   failures: Set<Failure> = Set(),  // Those of marked lines, since the innermost try began.
@@ -122,6 +124,11 @@ fn Frame.owes_to_system(self) -> Bool { @is_under_system or @is_past_system }
 
 // A path that has hit a fault may go on after all, if staff have vouched for that.
 fn Frame.may_go_on(self) -> Bool { @is_live and (not @is_doomed or @has_met_mark) }
+
+fn Frame.take_checks(edit self, summary: Summary) {
+  if summary.last_check is some(basis) { @last_check = basis }
+  if summary.passed_check is some(basis) { @passed_check = basis }
+}
 
 pub data Checked {
   findings: List<List<Finding>>,  // for each script, in order
@@ -223,6 +230,7 @@ fn Checker.finish_frame(edit self) -> Summary {
     hazards: frame.hazards,
     missed: frame.missed,
     unfinished: frame.unfinished,
+    has_refused: frame.has_refused or not frame.blamed.is_empty(),
     ends_blamed,
     last_check: frame.last_check,
     passed_check: frame.passed_check,
@@ -249,8 +257,8 @@ fn Checker.enter(edit self, line: Int, summary: Summary) {
   }
 
   if not @frame().is_live { return }
-  if summary.last_check is some(basis) { @frame().last_check = basis }
-  if summary.passed_check is some(basis) { @frame().passed_check = basis }
+  @frame().take_checks(summary)
+  if summary.has_refused { @frame().has_refused = true }
   if summary.ends_blamed and summary.halt is none { @frame().is_past_exit = true }
   if summary.calls_unseen { @count_waiting() }
   if summary.has_met_mark { @frame().has_met_mark = true }

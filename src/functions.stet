@@ -10,6 +10,7 @@ type Closure {
   module: Size,
   function: FunctionId,
   scope: Size,
+  class: Size?,  // A method has the scope of its class's body.
   presets: List<Value?>,
   patched: List<Text>,  // The patches that were made before its definition.
   nodes: Later,
@@ -35,7 +36,9 @@ fn Checker.define(edit self, id: FunctionId) -> Value {
 
   nodes = @new_later()
   patched = copy @frame().patched
-  @closures.push(Closure { module: @frame().module, function: id, scope, presets, patched, nodes })
+  module = @frame().module
+  class: Size? = if @scope().is_class { @frame().scope } else { none }
+  @closures.push(Closure { module, function: id, scope, class, presets, patched, nodes })
   @visits.push_back(Visit { closure: @closures.size - 1, nodes, place: @place(function.line) })
   value = if function.is_decorated { unknown() } else { values.function(@closures.size - 1) }
   @bind(function.name, value)
@@ -124,7 +127,8 @@ fn Checker.walk_function(
   @frames.push(Frame { module: closure.module, scope, body, patched })
   for at, parameter in function.parameters {
     is_receiver = at == 0 and parameter.name is "self" | "cls"
-    @set(parameter.name, if is_receiver { values.own() } else { copy arguments[at] })
+    given = arguments[at]
+    @set(parameter.name, if is_receiver { closure.receiver(parameter, given) } else { copy given })
   }
 
   @closures[index].is_running = true
@@ -220,6 +224,7 @@ fn Checker.call_target(edit self, call: Call, target: Callee, arguments: Argumen
   }
 
   if callee.shape is :reference(reference) { return @call(call, reference, arguments) }
+  if callee.shape is :method(own, closure) { return @call_method(call, own, closure, arguments) }
   if callee.shape is :own(class) and not class.is_instance {
     return Value { shape: :own(Own { ..class, is_instance: true }), kind: callee.kind }
   }
@@ -257,15 +262,32 @@ fn Checker.call(edit self, call: Call, callee: Reference, arguments: Arguments) 
 }
 
 fn Checker.call_function(edit self, call: Call, index: Size, arguments: Arguments) -> Value {
-  closure = copy @closures[index]
-  function = @function_of(closure)
-  keywords = @handed_on(call, function)
-  if function.is_lazy or closure.is_running or @frames.size > max_followed_calls {
+  keywords = @handed_on(call, @function_of(@closures[index]))
+  summary = @walk_call(call, index, arguments, keywords) else {
     @leave_for_later(call.line, @nodes_for(index, keywords))
     @call_unseen()
     return unknown()
   }
 
+  is_own = @closures[index].module == @frame().module
+  if not is_own and summary.calls_unseen { @call_unseen() }
+  @enter(call.line, summary)
+  if is_own and @frame().is_live { @frame().patched = summary.patched }
+  @halt_with(call.line, summary)
+  summary.result
+}
+
+// Returns none if the call can't be followed at once.
+fn Checker.walk_call(
+  edit self,
+  call: Call,
+  index: Size,
+  arguments: Arguments,
+  keywords: [Written],
+) -> Summary? {
+  closure = copy @closures[index]
+  function = @function_of(closure)
+  if function.is_lazy or closure.is_running or @frames.size > max_followed_calls { return none }
   var passed = List<Value>()
   for at, parameter in function.parameters {
     given = argument_for(parameter, at, call, arguments) else closure.presets[at] else unknown()
@@ -277,19 +299,18 @@ fn Checker.call_function(edit self, call: Call, index: Size, arguments: Argument
   // A patch covers no other file.
   is_own = closure.module == @frame().module
   patched = if is_own { copy @frame().patched } else { @patched_at_any_call(index) }
-  summary = @walk_function(index, passed, patched)
-  if not is_own and summary.calls_unseen { @call_unseen() }
-  @enter(call.line, summary)
-  if is_own and @frame().is_live { @frame().patched = summary.patched }
-  if summary.halt is not none and summary.ends_blamed { @frame().blamed.add(call.line) }
-  match summary.halt {
-    some(:failing(error)) => @end_path(:failed(call.line, error))
-    some(:rethrowing) => @end_path(:rethrown)
-    some(:finishing) => @end_path(:finished(call.line))
-    none => {}
-  }
+  @walk_function(index, passed, patched)
+}
 
-  summary.result
+// Ends the path at a call, if the function never returns.
+fn Checker.halt_with(edit self, line: Int, summary: Summary) {
+  halt = summary.halt else return
+  if summary.ends_blamed { @frame().blamed.add(line) }
+  @end_path(match halt {
+    :failing(error) => :failed(line, error)
+    :rethrowing => :rethrown
+    :finishing => :finished(line)
+  })
 }
 
 // Returns none if the call leaves the parameter to its default.

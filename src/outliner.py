@@ -6,7 +6,7 @@ import sys
 
 from find_syntax import COMPREHENSIONS, FUNCTIONS, LOOPS, is_future, own_nodes, parameters
 from stet import (Attempt, Branch, Call, Comparison, Constant, Expr, Function, Handler, Import, Keyword, Operands,
-                  Outline, Parameter, Return, Statement, Target)
+                  Outline, Parameter, Return, Statement, Subclass, Target)
 
 BUILTINS = {*dir(builtins), *"basestring buffer cmp execfile file intern long raw_input reduce reload unichr".split(),
             *"unicode xrange exit quit WindowsError".split()}
@@ -28,6 +28,8 @@ class Outliner:
         self.expressions, self.blocks, self.functions = [], [], []
         self.names, self.attributes, self.shared, self.methods = set(), set(), set(), set()
         self.assigned_attributes = set()
+        self.classes = []  # Each with the names that its body binds.
+        self.imported = {}  # For each name that's taken by `from`, its module's last name and its own name there.
         self.bound = []  # Every binding so far in the current scope, in order.
         self.ever_bound = set()
         self.function_name = None
@@ -43,7 +45,20 @@ class Outliner:
         imports = top_level_imports(self.tree)
         top = self.block(self.tree.body)
         return Outline(top, self.expressions, self.blocks, self.functions, self.names, self.attributes,
-                       self.assigned_attributes, self.shared, self.ever_bound & BUILTINS, self.methods, *imports)
+                       self.assigned_attributes, self.shared, self.ever_bound & BUILTINS, self.methods,
+                       {node.name for node, _ in self.classes}, list(self.subclasses()), *imports)
+
+    def subclasses(self):
+        own = {node.name: members for node, members in self.classes}
+        for node, members in self.classes:
+            for base in node.bases:
+                for part in ast.walk(base):  # A base may be spelled as Job[int].
+                    if isinstance(part, ast.Name):
+                        origin, name = self.imported.get(part.id, (None, part.id))
+                        yield Subclass(node.name, name, origin, members)
+                    elif isinstance(part, ast.Attribute):
+                        yield Subclass(node.name, part.attr, last_name(part.value), members)
+                members = members | own.get(last_name(base), set())  # An earlier base wins over a later one.
 
     def add(self, expression):
         self.expressions.append(expression)
@@ -118,7 +133,7 @@ class Outliner:
             case ast.ClassDef():
                 self.methods.update(each.name for each in node.body if isinstance(each, ast.FunctionDef))
                 header = self.exprs(node.decorator_list + node.bases + [each.value for each in node.keywords])
-                body = self.scope(lambda: self.statements(node.body), None)
+                body = self.scope(lambda: self.class_body(node), None)
                 return [Statement.define_class(self.bind(node.name), header, body)]
             case ast.Return():
                 value = self.kept(node.value) if node.value else self.none
@@ -138,6 +153,11 @@ class Outliner:
                 return []
         raise SyntaxError(f"{type(node).__name__} is newer than this tool", ("", node.lineno, 0, ""))
 
+    def class_body(self, node):
+        statements = self.statements(node.body)
+        self.classes.append((node, set(self.bound)))
+        return statements
+
     def assign(self, targets, value):
         return Statement.assign([self.target(each) for each in targets], value)
 
@@ -156,6 +176,8 @@ class Outliner:
 
     def load(self, line, level, module, member, alias):
         path = module.split(".") if module else []
+        if member:
+            self.imported[alias or member] = (path or [""])[-1], member
         if member != "*":
             self.bind(alias or member or path[0])
         return Statement.load(Import(line, level, path, member, alias))

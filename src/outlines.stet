@@ -22,6 +22,8 @@ pub data Outline {
   // The built-ins that the file binds, which still mean something where it doesn't.
   shadowed_builtins: Set<Text>,
   method_names: Set<Text>,
+  class_names: Set<Text>,
+  subclasses: List<Subclass>,
   // Each line with an import that's outside any function, loop, condition or guard, and the names
   // that it takes by `from`.
   unconditional_imports: Map<Int, Set<Text>>,
@@ -38,6 +40,14 @@ pub fn Outline.has_top_level_import(self, line: Int) -> Bool {
 // Says whether the file may bind names that none of its statements shows.
 pub fn Outline.is_dynamic(self) -> Bool {
   @mentioned_names.has("exec") or @mentioned_names.has("globals")
+}
+
+// A class, with the last name of one of its bases, and what it may replace of that base's.
+pub data Subclass {
+  name: Text,
+  base: Text,
+  origin: Text?,  // The last name of the module that the base is taken from, if the code shows one.
+  members: Set<Text>,
 }
 
 // A float is kept as Python prints it.

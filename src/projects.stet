@@ -1,16 +1,18 @@
 // A folder of Python files, each of them parsed.
 import file_details
 import io
+import ./outlines { Subclass }
 import ./parser { Parsed, Parser }
 
 // Paths are relative to the folder, and have slashes.
 pub type Project {
   pub readonly files: Map<Text, Parsed>,
   pub readonly standard_modules: Set<Text>,
-  folders: Set<Text>,             // Those that have a file somewhere below them.
-  links: Set<Text>,               // What may be links to folders, which aren't followed.
-  libraries: List<Text>,          // Folders to import from, after a script's own.
+  folders: Set<Text>,  // Those that have a file somewhere below them.
+  links: Set<Text>,  // What may be links to folders, which aren't followed.
+  libraries: List<Text>,  // Folders to import from, after a script's own.
   holders: Map<Text, Set<Text>>,  // For each name, the folders that it could be imported from.
+  subclasses: Map<Text, List<(Text, Subclass)>>,  // By the base's name, each with its file.
 }
 
 // A module has a file, and a package has a file and a folder. A package with no __init__.py has no
@@ -46,6 +48,7 @@ pub fn Project.new(
     holders.get_or_insert(file_name(path), Set()).add(folder_of(path))
   }
 
+  subclasses = subclasses_in(files)
   Project {
     files,
     standard_modules: Parser.standard_modules(),
@@ -53,7 +56,53 @@ pub fn Project.new(
     links: Set.of(links),
     libraries,
     holders,
+    subclasses,
   }
+}
+
+fn subclasses_in(files: Map<Text, Parsed>) -> Map<Text, List<(Text, Subclass)>> {
+  var found = Map<Text, List<(Text, Subclass)>>()
+  for path, parsed in files {
+    :understood(outline) = parsed.content else continue
+    for subclass in outline.subclasses {
+      found.get_or_insert(subclass.base, []).push((path, subclass))
+    }
+  }
+
+  found
+}
+
+// The members that any subclass may replace, going by the names of the bases. No other file
+// inherits from the running script.
+pub fn Project.replaced_members(self, file: Str, class: Str, is_script: Bool) -> Set<Text> {
+  var members = Set<Text>()
+  var seen = Set<(Text, Text)>()
+  var waiting: List<(Text, Text)> = [(file, class)]
+  while waiting.pop() is some((home, base)) {
+    heirs = @subclasses.get(base) else continue
+    for (path, heir) in heirs {
+      if path != home and (is_script or @has_other_base(path, heir, home)) { continue }
+      members.add_all(heir.members)
+      if seen.has((path, heir.name)) { continue }
+      seen.add((path, heir.name))
+      waiting.push((path, heir.name))
+    }
+  }
+
+  members
+}
+
+// Says whether a subclass's base is plainly a class of some file other than `home`.
+fn Project.has_other_base(self, path: Text, heir: Subclass, home: Text) -> Bool {
+  sources: List<Text> = if heir.origin is some(origin) {
+    @folders_holding(origin).map(folder => join(folder, "{origin}.py"))
+  } else {
+    [path]
+  }
+
+  not sources.has(home) and sources.any(source => {
+    @files.get(source)?.content is some(:understood(outline)) and outline.class_names.has(heir.base)
+  })
 }
 
 pub fn load(folder: Path, libraries: [Text]) -> Project {

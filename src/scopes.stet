@@ -5,6 +5,7 @@ type Scope {
   names: Map<Text, Value> = Map(),
   parent: Size?,
   is_class: Bool = false,
+  replaced: Set<Text> = Set(),  // The names in a class that some subclass may replace.
   // The walks of functions that were defined here, which are good until one of the names changes.
   calls: Map<(Size, List<Value>, List<Text>), Summary> = Map(),
 }

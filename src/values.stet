@@ -16,18 +16,24 @@ pub type Reference =
 pub data Written { place: Place, name: Text }
 
 // One of the project's classes, by the scope of its body, or an instance of it.
-pub data Own { module: Size, scope: Size, is_instance: Bool = false }
+pub data Own {
+  module: Size,
+  scope: Size,
+  is_instance: Bool = false,
+  may_be_subclass: Bool = false,  // It's the `self` or `cls` of a method whose caller isn't known.
+}
 
 pub type Shape =
   | constant(Constant)
   | tuple(List<Shape>)
   | truthy(Bool)  // All that's known is how an `if` would take it.
   | some_text     // Or else a caught error, which sys.exit prints as it does a text.
-  | nonzero       // A status that has a name, such as os.EX_CONFIG.
+  | nonzero       // An error status whose number isn't kept, such as os.EX_CONFIG.
   | refusal       // It may be the error status with which a function turns this version away.
   | undefined     // This version skipped the code that binds the name.
   | parser        // It's sure to come from argparse.ArgumentParser(...).
   | own(Own)
+  | method(Own, closure: Size)
   | keywords(List<Written>)              // A ** parameter that has at least these.
   | shows_patch(path: Text, when: Bool)  // If an `if` takes it as `when`, this name is there.
   | reference(Reference)
@@ -135,6 +141,7 @@ pub fn Value.references(self) -> List<Reference> {
       | :refusal
       | :undefined
       | :own(_)
+      | :method(_, _)
       | :keywords(_)
       | :shows_patch(_, _) => []
   }
@@ -143,7 +150,8 @@ pub fn Value.references(self) -> List<Reference> {
 // Says whether a function of the project's may be reached through this.
 pub fn Value.may_hold_code(self) -> Bool {
   @is_object()
-    or @shape is :tuple(_) | :one_of(_) | :keywords(_) | :reference(:function(_) | :module(_))
+    or @shape is :tuple(_) | :one_of(_) | :keywords(_) | :method(_, _)
+    or @shape is :reference(:function(_) | :module(_))
 }
 
 fn Value.is_object(self) -> Bool { @shape is :parser | :own(_) }
@@ -218,6 +226,7 @@ pub fn Value.decision(self) -> Bool? {
       | :undefined
       | :parser
       | :own(_)
+      | :method(_, _)
       | :keywords(_)
       | :shows_patch(_, _) => none
   }
@@ -236,6 +245,12 @@ pub fn Value.is_error_status(self) -> Bool {
     :constant(:text(_) | :truth(true)) | :some_text | :nonzero | :refusal => true
     else => false
   }
+}
+
+// Keeps only whether it's an error status, and why, so that it decides no branch.
+pub fn Value.as_status(self) -> Value {
+  if not @is_error_status() { return unknown() }
+  Value { shape: if @is_text() { :some_text } else { :nonzero }, basis: @basis }
 }
 
 pub fn Value.is_chosen_none(self) -> Bool { @shape == :constant(:nothing) and @basis.is_checked() }
