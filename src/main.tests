@@ -1811,3 +1811,73 @@ test "a refusal through a method counts as one through a function does" with sce
     expect run_command("{all_inputs} s") == CommandResult { exit_code: 1, stdout: expected }
   })
 }
+
+test "a flag keeps its check when another condition may give it the same value" with scenarios {
+  with_marks(district_rows, () => {
+    forced_py = """
+      import math, sys
+      USE = sys.version_info >= (3, 9)
+      if "--plain" not in sys.argv:
+          USE = True
+      if USE:
+          math.lcm(4, 6)
+      """
+    write_file("s/forced.py", forced_py)
+    plain_py = """
+      import math, sys
+      USE = sys.version_info >= (3, 9)
+      if "--plain" in sys.argv:
+          USE = False
+      if USE:
+          math.lcm(4, 6)
+      """
+    write_file("s/plain.py", plain_py)
+    system_py = """
+      import os, sys
+      ok = True
+      if sys.platform != "darwin":
+          ok = False
+      if not os.path.isdir("."):
+          ok = False
+      if not ok:
+          sys.exit("can't run here")
+      """
+    write_file("s/system.py", system_py)
+    version_py = """
+      import os, sys
+      ok = True
+      if sys.version_info < (3, 9):
+          ok = False
+      if not os.path.isdir("."):
+          ok = False
+      if not ok:
+          sys.exit("can't run here")
+      """
+    write_file("s/version.py", version_py)
+    expected = """
+      Script      library  cart  staff  Oldest
+                  3.6      3.9   3.12
+      forced.py   FAIL     ok    ok     3.9
+      plain.py    ok       ok    ok     3.6
+      system.py   FAIL     FAIL  ok     3.12
+      version.py  FAIL     ok    ok     3.9
+
+      forced.py
+        forced.py:6: math.lcm needs 3.9
+            | math.lcm(4, 6)
+            fails on library
+
+      system.py
+        system.py:8: a system check stops the script here
+            | sys.exit("can't run here")
+            fails on library, cart
+
+      version.py
+        version.py:8: a version check stops the script here
+            | sys.exit("can't run here")
+            fails on library
+
+      """
+    expect run_command("{all_inputs} s") == CommandResult { exit_code: 1, stdout: expected }
+  })
+}
