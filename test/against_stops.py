@@ -163,7 +163,37 @@ def method_case(rng):
     return Case(script(*classes, *others, *call), as_run)
 
 
-KINDS = [status_case, marked_import_case, marked_exit_case, method_case]
+def flag_case(rng):
+    """A check sets a flag, and anything else may set it again. Where all runs agree, the cell says what they do."""
+    value = rng.choice([True, False])
+
+    def again(depth):
+        inner = lambda: again(depth - 1)
+        if depth == 0:
+            return [rng.choice([f"if coin(): flag = {value}", f"flag = flag {'or' if value else 'and'} coin()"])]
+        return rng.choice([
+            lambda: again(0),
+            lambda: [*under("if coin():", inner()), *under("else:", rng.choice([["pass"], inner()]))],
+            lambda: [*under("for _ in range(coin()):", [*inner(), rng.choice(["pass", "if coin(): break"])])],
+            lambda: [*under("while coin():", [*inner(), "break"])],
+            lambda: [*under("try:", [*inner(), "{True: 1}[coin()]"]), *under("except KeyError:", rng.choice([["pass"], inner()]))],
+            lambda: [*under("try:", inner()), *under("finally:", inner())],
+        ])()
+
+    first = rng.choice([
+        [f"flag = {check(rng)}"], [f"flag = {not value}", *on_some_laptops(rng, [f"flag = {value}"])],
+        [f"flag = coin() {'or' if value else 'and'} {check(rng)}"]])
+    last = rng.choice([[], [f"flag = {value} if coin() else flag"], [f"if coin(): flag = {not value}"]])
+    test = rng.choice(["flag", "not flag"])
+    if rng.random() < 0.5:
+        judge = lambda stops, _: ["FAIL"] if all(stops) else ["ok"]
+        return Case(script(*first, *again(2), *last, f"if {test}: sys.exit('no')"), judge)
+    use = f"if {test}: math.lcm"
+    body = rng.choice([[*again(2), *last, use], under("for _ in 1, 2:", [use, *again(1)])])
+    return Case(script(*first, *body), as_run)
+
+
+KINDS = [status_case, marked_import_case, marked_exit_case, method_case, flag_case]
 
 
 def stops(code, helper, laptop, tosses):
