@@ -26,6 +26,9 @@ None.
 14. A mark never hides a failure that's listed at another line, and marking one exit never clears a refusal at
     another.
 15. No failure is lifted without its line being named in the report.
+16. A script that a check or a missing module always stops, in one of the ways that README.md lists, is never ok
+    on that image.
+17. A flag that has the same value on every path guards and refuses as that value does.
 
 ## Other rules
 - An import is unconditional if it's outside any function, loop, `if`, `match`, `and` or `or`, and any `try`
@@ -76,6 +79,8 @@ None.
 - An imported file's `if __name__ == "__main__":` block doesn't count, and nor does
   `if TYPE_CHECKING:`. A setting such as `DEBUG = False` guards nothing, and nor does a flag that's kept
   in an attribute or declared `global`.
+- A flag keeps its check where paths meet if it's true on all of them, or false on all. In a loop, or in a handler
+  that any error may reach, that takes a loop or a `try` that only sets it to one literal, or by `ok = ok and ...`.
 - A function counts where it's called or passed on. One that its own file never mentions, a decorated
   one, a lambda and a public method count wherever they're defined. So does a private method, or a
   helper's function, whose name another of the script's files reads from a value that isn't known, as

@@ -96,8 +96,10 @@ fn Checker.chosen(self, value: Value, basis: Basis) -> Value {
 }
 
 fn Checker.choose(edit self, condition: Value, yes: ExprId, no: ExprId) -> Value {
-  is_taken = condition.decision()
-    else return values.join(@evaluate_if(condition, true, yes), @evaluate_if(condition, false, no))
+  is_taken = condition.decision() else return values.join_paths(
+    @evaluate_if(condition, true, yes),
+    @evaluate_if(condition, false, no),
+  )
 
   value = @evaluate(if is_taken { yes } else { no })
   if condition.basis.is_checked() { @chosen(value, condition.basis) } else { value }

@@ -26,8 +26,8 @@ part promises
 import ./features { Feature, Table, rules_out }
 import ./marks { Outcome }
 import ./outlines {
-  Attempt, BlockId, Branch, Call, ExprId, Function, FunctionId, Handler, Import, Outline, Parameter,
-  Return, Statement, Target,
+  Attempt, BlockId, Branch, Call, ExprId, Function, FunctionId, Handler, Import, Literals, Outline,
+  Parameter, Return, Statement, Target,
 }
 import ./projects { Location, Project }
 import ./setups { Setup, Shortfall, System }

@@ -1676,3 +1676,38 @@ test "following a method changes nothing else about which code counts" {
   )
   expect outcome("{new_way}class A:\n  {code}\nif NEW: new()") == expected
 }
+
+test "a flag guards and refuses so long as it's false on every path" {
+  (first, again) = each(
+    ("on = NEW", "on = False"),
+    ("on = NEW", "on = None"),
+    ("on = NEW", "on = NEW"),
+    ("on = a and NEW", "on = False"),
+    ("on = 1 if NEW else 0", "on = 0"),
+  )
+  setup = "{new_way}{first}\nif a: {again}\n"
+  expect outcome(setup + "if on: new()") == "ok"
+  expect outcome(setup + "if not on: sys.exit(1)\nnew()") == "3.7 at 6"
+}
+
+test "a status or a message that a check set still stops the script if something else may set it" {
+  (none_yet, first, second, ending) = each(
+    ("0", "1", "1", "sys.exit(status)"),
+    ("os.EX_OK", "os.EX_CONFIG", "os.EX_CONFIG", "sys.exit(status)"),
+    ("0", "1", "2", "if status: sys.exit(status)"),
+    ("None", "'too old'", "'no disk'", "if status: sys.exit(status)"),
+  )
+  setup = "import os; status = {none_yet}\nif not NEW: status = {first}\nif a: status = {second}"
+  expect outcome("{new_way}{setup}\n{ending}\nnew()") == "3.7 at 7"
+}
+
+test "a loop or a try that may set a flag to another value leaves it unknown" {
+  code = each(
+    "for a in b:\n  if on: new()\n  on = False\n  if a: on = True",
+    "for a in b:\n  if on: new()\n  on = on or a",
+    "for a in b:\n  if on: new()\n  on, a = True, False",
+    "while a: on = a and b\nif on: new()",
+    "try: on = True; f(); on = False\nexcept OSError:\n  if on: new()",
+  )
+  expect outcome("{new_way}on = NEW\n{code}") == "3.7 at 2"
+}

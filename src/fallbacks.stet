@@ -168,7 +168,7 @@ fn Checker.run_attempt(edit self, attempt: Attempt) {
     } else {
       starts.extend(interrupted)
       @converge(binds, starts)
-      @loosen(binds)
+      @loosen(binds, attempt.literals)
     }
 
     if not @frame().is_live { continue }

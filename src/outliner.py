@@ -30,7 +30,7 @@ class Outliner:
         self.assigned_attributes = set()
         self.classes = []  # Each with the names that its body binds.
         self.imported = {}  # For each name that's taken by `from`, its module's last name and its own name there.
-        self.bound = []  # Every binding so far in the current scope, in order.
+        self.bound = []  # Every binding so far in the current scope, in order, as a name and any literal.
         self.ever_bound = set()
         self.function_name = None
         self.caught = None  # The name that the current handler gave its error, until that's bound again.
@@ -68,15 +68,21 @@ class Outliner:
         self.blocks.append(statements)
         return len(self.blocks) - 1
 
-    def bind(self, name):
-        self.bound.append(name)
+    def bind(self, name, literal=None):
+        self.bound.append((name, literal))
         self.ever_bound.add(name)
         if name == self.caught:
             self.caught = None
         return name
 
     def bound_since(self, mark):
-        return list(dict.fromkeys(self.bound[mark:]))
+        return list(dict(self.bound[mark:]))
+
+    def literals_since(self, mark):
+        literals = {}
+        for name, literal in self.bound[mark:]:
+            literals[name] = literal if literals.get(name, literal) == literal else None
+        return {name: literal for name, literal in literals.items() if literal is not None}
 
     def scope(self, build, function_name):
         outer = self.bound, self.function_name, self.caught
@@ -98,11 +104,11 @@ class Outliner:
             case ast.Assign(targets=[ast.Name(id="__all__")], value=ast.List(elts=names)):
                 return [self.assign(node.targets, self.expr(ast.Tuple(names)))]
             case ast.Assign():
-                return [self.assign(node.targets, self.kept(node.value))]
+                return [self.assign(node.targets, self.kept(node.value), node.value)]
             case ast.AnnAssign():
                 # A local variable's annotation is never evaluated.
                 annotations = self.annotations([node.annotation] if self.function_name is None else [])
-                assignment = [self.assign([node.target], self.kept(node.value))] if node.value else []
+                assignment = [self.assign([node.target], self.kept(node.value), node.value)] if node.value else []
                 return assignment + [Statement.evaluate(each) for each in annotations]
             case ast.AugAssign():
                 operation = ast.copy_location(ast.BinOp(node.target, node.op, node.value), node)
@@ -155,16 +161,16 @@ class Outliner:
 
     def class_body(self, node):
         statements = self.statements(node.body)
-        self.classes.append((node, set(self.bound)))
+        self.classes.append((node, set(self.bound_since(0))))
         return statements
 
-    def assign(self, targets, value):
-        return Statement.assign([self.target(each) for each in targets], value)
+    def assign(self, targets, value, source=None):
+        return Statement.assign([self.target(each, source) for each in targets], value)
 
-    def target(self, node):
+    def target(self, node, source=None):
         match node:
             case ast.Name():
-                return Target.variable(self.bind(node.id))
+                return Target.variable(self.bind(node.id, literal_of(node.id, source)))
             case ast.Tuple() | ast.List():
                 return Target.unpack([self.target(each) for each in node.elts])
             case ast.Starred():
@@ -192,7 +198,7 @@ class Outliner:
 
     def repeat(self, build):
         mark = len(self.bound)
-        return Statement.repeat(self.add_block(build()), self.bound_since(mark))
+        return Statement.repeat(self.add_block(build()), self.bound_since(mark), self.literals_since(mark))
 
     def each(self, loop, build):
         items = Statement.evaluate(self.expr(loop.iter))
@@ -212,8 +218,8 @@ class Outliner:
         opening = opening_size(body)
         tried = self.block(body[:opening]), self.block(body[opening:])
         parts = *tried, has_calls, [self.handler(each) for each in handlers], self.block(orelse)
-        binds = self.bound_since(mark)
-        return Statement.attempt(Attempt(*parts, self.block(finalbody), binds))
+        binds = self.bound_since(mark), self.literals_since(mark)
+        return Statement.attempt(Attempt(*parts, self.block(finalbody), *binds))
 
     def handler(self, node):
         errors = node.type.elts if isinstance(node.type, ast.Tuple) else [node.type]
@@ -224,7 +230,7 @@ class Outliner:
         outer, self.caught = self.caught, node.name
         mark = len(self.bound)
         body = self.add_block([matching, naming, *self.statements(node.body)])
-        self.caught = None if outer in [node.name, *self.bound[mark:]] else outer
+        self.caught = None if outer in [node.name, *self.bound_since(mark)] else outer
         imports = {name.partition(".")[0] for name in unguarded_imports(node)}
         return Handler(classes, BUILTINS.issuperset(classes), body, imports)
 
@@ -399,6 +405,22 @@ def last_name(node):
 
 def is_call_of(node, name):
     return isinstance(node, ast.Call) and last_name(node.func) == name
+
+
+def literal_of(name, value):
+    """Returns what assigning the value to the name counts as in the Literals of outlines.stet, or None."""
+    match value:
+        case ast.Constant(value=None):
+            return Constant.nothing
+        case ast.Constant(value=bool(truth)):
+            return Constant.truth(truth)
+        case ast.Constant(value=int(number)) if number < 2**63:
+            return Constant.number(number)
+        case ast.Constant(value=str(text)) if text.isascii():
+            return Constant.text(text)
+        case ast.BoolOp() if any(isinstance(each, ast.Name) and each.id == name for each in value.values):
+            return Constant.truth(isinstance(value.op, ast.Or))
+    return None
 
 
 def unguarded_imports(node):

@@ -98,7 +98,7 @@ fn merge(endings: [Ending], at: Int, is_live: Bool) -> Value? {
   for ending in endings {
     if ending.is_live != is_live { continue }
     if ending.values[at] is some(value) {
-      merged = values.join_variable(merged else value, value)
+      merged = values.join_paths(merged else value, value)
     } else {
       is_always_bound = false
     }
@@ -107,9 +107,13 @@ fn merge(endings: [Ending], at: Int, is_live: Bool) -> Value? {
   if is_always_bound { merged } else { merged?.loosened() }
 }
 
-// For code that may start partway through other code that binds these names, as a loop's does.
-fn Checker.loosen(edit self, binds: [Text]) {
+// For code that may start partway through other code that binds these names, as a loop's does. A
+// flag is kept if that code could only give it the value that it has.
+fn Checker.loosen(edit self, binds: [Text], literals: Literals) {
   for name in binds {
-    if @scope().names.get(name) is some(value) { @set(name, value.loosened()) }
+    value = copy @scope().names.get(name) else continue
+    given = literals.get(name).map(literal => values.constant(literal)) else unknown()
+    either = values.join_paths(value, given)
+    @set(name, if either.decision() is none { value.loosened() } else { either })
   }
 }

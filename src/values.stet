@@ -188,12 +188,10 @@ pub fn Value.as_argument(self, system: System?) -> Value {
 pub fn join(take a: Value, b: Value) -> Value {
   kind = if Int(a.kind) > Int(b.kind) { a.kind } else { b.kind }
   if a.shape == b.shape {
+    // If a check chose the value on one path, it's no less sure for being written on the other.
     looser = if Int(a.basis) < Int(b.basis) { a.basis } else { b.basis }
-    return Value {
-      ..a,
-      basis: if looser.is_checked() { firmer(a.basis, b.basis) } else { looser },
-      kind,
-    }
+    is_firm = looser.is_checked() or a.shape is not :one_of(_) | :some_text
+    return Value { ..a, basis: if is_firm { firmer(a.basis, b.basis) } else { looser }, kind }
   }
 
   if a.shape == :undefined or (a.kind == :blank and b.is_object()) { return b.loosened() }
@@ -203,9 +201,17 @@ pub fn join(take a: Value, b: Value) -> Value {
   Value { shape: :one_of(references), kind }
 }
 
-// The same for a variable where paths meet. A message that only one of them added to is still one.
-pub fn join_variable(take a: Value, b: Value) -> Value {
-  if a.shape != b.shape and a.is_text() and b.is_text() { some_text() } else { join(a, b) }
+// The same where paths meet. A flag that's false on both is still false, even if it's None on one,
+// and a message that only one of them added to is still a message.
+pub fn join_paths(take a: Value, b: Value) -> Value {
+  if a.shape == b.shape or a.references().size + b.references().size > 0 { return join(a, b) }
+  basis = firmer(a.basis, b.basis)
+  if (Value { ..a, basis }).decision() is some(is_true)
+      and (Value { ..b, basis }).decision() == is_true {
+    return Value { shape: :truthy(is_true), basis }
+  }
+
+  if a.is_text() and b.is_text() { some_text() } else { join(a, b) }
 }
 
 // Returns which way a branch on this value goes, if that can be relied on.
