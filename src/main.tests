@@ -1881,3 +1881,70 @@ test "a flag keeps its check when another condition may give it the same value" 
     expect run_command("{all_inputs} s") == CommandResult { exit_code: 1, stdout: expected }
   })
 }
+
+test "a folder of scripts doesn't stand in for a module that an image lacks" with scenarios {
+  with_marks(district_rows, () => {
+    ldap_add_user_py = """
+      print("added")
+      """
+    write_file("s/ldap/add_user.py", ldap_add_user_py)
+    sync_py = """
+      import ldap
+      ldap.initialize("ldap://dc")
+      """
+    write_file("s/sync.py", sync_py)
+    expected = """
+      Script            library  cart  staff  Oldest
+                        3.6      3.9   3.12
+      ldap/add_user.py  ok       ok    ok     3.6
+      sync.py           ?        ?     ok     3.12
+
+      sync.py
+        sync.py:2: couldn't be read: there's no source for ldap.initialize
+            | ldap.initialize("ldap://dc")
+            unknown on library, cart
+
+      """
+    expect run_command("{all_inputs} s") == CommandResult { exit_code: 1, stdout: expected }
+  })
+}
+
+test "with no rows, what such a folder doesn't hold is unknown on every image" with scenarios {
+  with_marks(district_rows, () => {
+    ldap_add_user_py = """
+      print("added")
+      """
+    write_file("s/ldap/add_user.py", ldap_add_user_py)
+    sync_py = """
+      import ldap
+      ldap.initialize("ldap://dc")
+      """
+    write_file("s/sync.py", sync_py)
+    tools_clock_py = """
+      def now():
+          return 0
+      """
+    write_file("s/tools/clock.py", tools_clock_py)
+    when_py = """
+      import tools
+      import tools.clock
+      print(tools.__path__, tools.clock.now())
+      """
+    write_file("s/when.py", when_py)
+    expected = """
+      Script            library  cart  staff  Oldest
+                        3.6      3.9   3.12
+      ldap/add_user.py  ok       ok    ok     3.6
+      sync.py           ?        ?     ?      none
+      tools/clock.py    ok       ok    ok     3.6
+      when.py           ok       ok    ok     3.6
+
+      sync.py
+        sync.py:2: couldn't be read: there's no source for ldap.initialize
+            | ldap.initialize("ldap://dc")
+            unknown on library, cart, staff
+
+      """
+    expect run_command("{inputs} s") == CommandResult { exit_code: 1, stdout: expected }
+  })
+}
