@@ -1711,3 +1711,35 @@ test "a loop or a try that may set a flag to another value leaves it unknown" {
   )
   expect outcome("{new_way}on = NEW\n{code}") == "3.7 at 2"
 }
+
+test "a name that's read from a folder is unknown just where importing it from there is" {
+  (package, name) = each(
+    ("ldap", "initialize"),
+    ("ldap", "add_user"),
+    ("ldap", "old"),
+    ("ldap", "__path__"),
+    ("ldap.old", "add_user"),
+    ("ldap.old", "list_users"),
+    ("pkg.plain", "f"),
+  )
+  reading = each(
+    "import {package}; {package}.{name}",
+    "import {package} as m; m.{name}.a()",
+    "import {package} as m; getattr(m, '{name}')",
+    "import importlib; importlib.import_module('{package}').{name}",
+    "import {package} as m; (m if a else None).{name}",
+    "import {package} as m; (lambda given: given.{name})(m)",
+  )
+  (before, after) = each(("", ""), ("def f(): ", ""), ("try: ", "\nexcept OSError: pass"))
+  [read, imported] = [reading, "from {package} import {name}"].map(code => {
+    outcome_of([
+      ("a.py", "{before}{code}{after}"[..]),
+      ("ldap/add_user.py", ""),
+      ("ldap/old/list_users.py", ""),
+      ("pkg/__init__.py", ""),
+      ("pkg/plain/a.py", ""),
+    ])
+  }) else panic("there are two scripts")
+
+  expect read == imported
+}
