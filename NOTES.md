@@ -12,7 +12,7 @@ None.
 5. Every failure in the grid comes with the lines responsible.
 6. A script isn't called fine if it, or a file that it imports, couldn't be read. Two guards lift that:
    `except SyntaxError` around a file that stops at syntax which the version surely lacks, and
-   `except ImportError` around a submodule with no source.
+   `except ImportError` around a submodule with no source, or `except AttributeError` around a read of one.
 7. Checking a script never runs it.
 8. A script is never ok on a version where it may run an unknown import, as README.md defines it.
 9. A name that's listed as not being in the folder really isn't there.
@@ -63,6 +63,9 @@ None.
   unless the package binds x, or may bind anything by a `*`, `__getattr__`, `globals` or `exec`.
 - A package with no `__init__.py` is made of every folder by its name, beside the script and in the
   `--lib` folders. `from package import *` imports the submodules in a literal `__all__`.
+- A name that's read from such a package is `?`, unless a file or a folder in it has that name, Python gives it to
+  every package, or the same file has assigned it. `except AttributeError` guards the read, and so does `hasattr` on an
+  image with a row. `from package import x` is `?` even where the row lists the package.
 - A .pyw or extensionless file makes its folder a match for an unknown import, but isn't one itself.
 - A cycle of imports is walked once, from the first of its files that any script imports. If it has a
   fault, a `try` may not count as a guard inside its other files, or around an import of one of them.

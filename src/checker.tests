@@ -1743,3 +1743,20 @@ test "a name that's read from a folder is unknown just where importing it from t
 
   expect read == imported
 }
+
+test "a name that a folder doesn't hold can be guarded, or supplied by the image or the script" {
+  unknown_name = "2: couldn't be read: there's no source for lib.f"
+  (image, code, expected) = each(
+    ("3.9,,", "lib.f()", unknown_name),
+    ("3.9,,Lib", "lib.f()", unknown_name),
+    ("3.9,,lib", "lib.f()", "ok"),
+    ("3.9,,", "try: lib.f()\nexcept ImportError: pass", unknown_name),
+    ("3.9,,", "try: lib.f()\nexcept AttributeError: pass", "ok"),
+    ("3.9,,", "if hasattr(lib, 'f'): lib.f()", "ok"),
+    ("3.9,,", "assert hasattr(lib, 'f'); lib.f()", "2: a version check stops the script here"),
+    ("3.9,,", "lib.f = print; lib.f()", "ok"),
+    ("3.9,,", "a.f = print; lib.f()", unknown_name),
+    ("3.9,,", "lib.__version__", "2: couldn't be read: there's no source for lib.__version__"),
+  )
+  expect reasons_on(image, "import lib\n{code}") == expected
+}

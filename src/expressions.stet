@@ -116,7 +116,10 @@ fn Checker.may_be_library_method(self, owner: Value, member: Str) -> Bool {
 
 fn Checker.read_member(edit self, line: Int, owner: Reference, member: Str) -> Value {
   match owner {
-    :module(module) => @read_local(line, module, member, "AttributeError")
+    :module(module) => {
+      if @unheld_name(module, member) is some(name) { @miss_source(line, name, "AttributeError") }
+      @read_local(line, module, member, "AttributeError")
+    }
     :function(_) | :parser_method(_) | :partial(_) => unknown()
     :library(parent) => {
       path = member_path(parent, member)

@@ -7,6 +7,14 @@ const preloaded: List<Text> = [
   "time",
 ]
 
+// Python gives these to every package, even to a folder with no __init__.py.
+const package_attributes: List<Text> = [
+  "__annotations__", "__class__", "__delattr__", "__dict__", "__dir__", "__doc__", "__eq__",
+  "__file__", "__format__", "__getattribute__", "__hash__", "__init__", "__loader__", "__name__",
+  "__ne__", "__package__", "__path__", "__repr__", "__setattr__", "__sizeof__", "__spec__",
+  "__str__",
+]
+
 // Stands for an error that depends on the order in which a cycle of imports runs.
 const any_error = "<any error>"
 
@@ -20,7 +28,7 @@ type Module {
   summary: Summary,
   is_being_walked: Bool = false,
   starred: List<Text> = [],          // The libraries that it has imported everything from.
-  maybe_patched: Set<Text> = Set(),  // What it has assigned to in the library, on any path.
+  maybe_patched: Set<Text> = Set(),  // What it has assigned to in a library or folder, on any path.
   // For each list of patches, how many closures there were at the last call that may have had only
   // those.
   possible_calls: Map<List<Text>, Size> = Map(),
@@ -306,7 +314,8 @@ fn Checker.bind_local(edit self, request: Import, first: Size, last: Size) {
     some(member) => {
       value = @import_member(request.line, last, member, "ImportError")
       if @lacks_source(last, member) {
-        @miss_source(Import { ..request, path: request.path + [member] }, "ImportError")
+        name = spelling_of(Import { ..request, path: request.path + [member] })
+        @miss_source(request.line, name, "ImportError")
       }
 
       @bind(request.alias else member, value)
@@ -324,6 +333,24 @@ fn Checker.lacks_source(self, package: Size, name: Str) -> Bool {
   :understood(outline) = @project.files[file].content else return false
   is_unfinished = module.is_being_walked and not location.holds(@file())
   not (is_unfinished or names.has("__getattr__") or outline.is_dynamic() or module.starred.size > 0)
+}
+
+// Returns the dotted name of a member, if its package is only a folder and doesn't hold it.
+fn Checker.unheld_name(self, package: Size, member: Str) -> Text? {
+  loading = @modules[package].loading
+  folders = loading.location.folders
+  if loading.location.file is not none or package_attributes.has(member) { return none }
+  name = "{@project.package_name(loading.script_folder, try folders.first())}.{member}"
+  if @project.find(folders, member) is not none or @module().maybe_patched.has(name) { return none }
+
+  // Python prefers a module that's installed to such a folder.
+  top = name.cut('.').0
+  is_listed = @setup is some(row) and row.modules.has(top)
+  if is_listed and @project.find_top(loading.script_folder, top)?.file is none {
+    none
+  } else {
+    name
+  }
 }
 
 fn Checker.import_everything(edit self, line: Int, module: Size) {
@@ -448,19 +475,20 @@ fn Checker.read_local(edit self, line: Int, module: Size, member: Str, error: St
 fn Checker.import_missing(edit self, request: Import) {
   claim if is_unguarded(old @frames) { is_unguarded(@frames) }
 
-  @miss_source(request, "ModuleNotFoundError")
+  @miss_source(request.line, spelling_of(request), "ModuleNotFoundError")
   value = if request.member is none { unknown().as_module() } else { unknown() }
   @bind(request.alias else request.member else request.path[0], value)
 }
 
+fn spelling_of(request: Import) -> Text { ".".repeat(request.level) + request.path.join(".") }
+
 // The module should be in the project. It may be compiled, or made at run time, so this isn't
 // called a failure.
-fn Checker.miss_source(edit self, request: Import, error: Str) {
+fn Checker.miss_source(edit self, line: Int, name: Str, error: Str) {
   claim if is_unguarded(old @frames) { is_unguarded(@frames) }
 
-  name = ".".repeat(request.level) + request.path.join(".")
   @frame().hazards.otherwise.add(error)
-  fault = Fault { place: @place(request.line), cause: :unreadable("there's no source for {name}") }
+  fault = Fault { place: @place(line), cause: :unreadable("there's no source for {name}") }
   @throw(:fault(fault), [error], is_certain: false)
 }
 

@@ -8,6 +8,10 @@ fn Checker.patch(edit self, owner: Value, member: Str) {
     @module().maybe_patched.add(path)
     @add_patch(path)
   }
+
+  if owner.shape is :reference(:module(package)) and @unheld_name(package, member) is some(name) {
+    @module().maybe_patched.add(name)
+  }
 }
 
 fn Checker.add_patch(edit self, path: Str) {

@@ -100,6 +100,11 @@ fn Checker.has_attribute(self, owner: Value, member: Str) -> Bool? {
     if @has(@feature_at(path)) is some(is_there) { return is_there }
   }
 
+  // With no row, a real module by the folder's name may be installed.
+  if owner.shape is :reference(:module(package)) and @setup is not none {
+    if @unheld_name(package, member) is not none { return false }
+  }
+
   if owner.is_module() { none } else { @has(:method(member)) }
 }
 

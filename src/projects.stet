@@ -214,6 +214,12 @@ pub fn Project.find_top(self, script_folder: Str, name: Str) -> Location? {
   @find(@search_path(script_folder), name)
 }
 
+// The dotted name that a folder is imported by, from the nearest place that's searched.
+pub fn Project.package_name(self, script_folder: Str, folder: Str) -> Text {
+  paths = @search_path(script_folder).filter_map(root => folder.strip_prefix(join(root, "")))
+  (paths.min_by(path => path.size) else folder).replace("/", ".")
+}
+
 // Returns every folder that has NAME.py or a folder NAME, in order of their paths.
 pub fn Project.folders_holding(self, name: Str) -> List<Text> {
   folders = @holders.get(name) else return []
