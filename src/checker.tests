@@ -1760,3 +1760,11 @@ test "a name that a folder doesn't hold can be guarded, or supplied by the image
   )
   expect reasons_on(image, "import lib\n{code}") == expected
 }
+
+test "a message is still one after a loop has added to it" {
+  (first, expected) = each(("'too old'", "3.7 at 7"), ("''", "3.7 at 7"), ("0", "ok"))
+  code = "if not NEW:\n  why = {first}\n  for a in work(): why += a\n  sys.exit(why)\nnew()"
+  expect outcome(new_way + code) == expected
+  expect outcome("{new_way}on = 'a' if NEW else ''\nfor a in b: on += a\nif on: new()")
+    == "3.7 at 2"
+}

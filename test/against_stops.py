@@ -73,7 +73,9 @@ def status_case(rng):
     endings = [[f"sys.exit({status})"], [f"raise SystemExit({status})"], [f"die({status})"], [f"return {status}"],
                [f"status = {status}", "work()", "sys.exit(status)"]]
     if status not in [*numbers, "error"]:
-        endings.append([f"status = {status}", "if coin(): status += hidden('more')", "sys.exit(status)"])
+        addition = rng.choice(["status += hidden('more')", "status = status + hidden('more')"])
+        heading = rng.choice(["if coin():", "for _ in range(coin()):"])
+        endings.append([f"status = {status}", f"{heading} {addition}", "sys.exit(status)"])
     ending = ["work()", *rng.choice(endings)]
     if status == "error":
         body = ["try: import yaml", *under("except ImportError as error:", ending)]
