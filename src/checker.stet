@@ -26,7 +26,7 @@ part promises
 import ./features { Feature, Table, rules_out }
 import ./marks { Outcome }
 import ./outlines {
-  Attempt, BlockId, Branch, Call, ExprId, Function, FunctionId, Handler, Import, Literals, Outline,
+  Attempt, BlockId, Branch, Call, Changes, ExprId, Function, FunctionId, Handler, Import, Outline,
   Parameter, Return, Statement, Target,
 }
 import ./projects { Location, Project }

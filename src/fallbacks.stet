@@ -168,7 +168,7 @@ fn Checker.run_attempt(edit self, attempt: Attempt) {
     } else {
       starts.extend(interrupted)
       @converge(binds, starts)
-      @loosen(binds, attempt.literals)
+      @loosen(binds, attempt.changes)
     }
 
     if not @frame().is_live { continue }

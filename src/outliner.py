@@ -5,8 +5,8 @@ import itertools
 import sys
 
 from find_syntax import COMPREHENSIONS, FUNCTIONS, LOOPS, is_future, own_nodes, parameters
-from stet import (Attempt, Branch, Call, Comparison, Constant, Expr, Function, Handler, Import, Keyword, Operands,
-                  Outline, Parameter, Return, Statement, Subclass, Target)
+from stet import (Attempt, Branch, Call, Change, Comparison, Constant, Expr, Function, Handler, Import, Keyword,
+                  Operands, Outline, Parameter, Return, Statement, Subclass, Target)
 
 BUILTINS = {*dir(builtins), *"basestring buffer cmp execfile file intern long raw_input reduce reload unichr".split(),
             *"unicode xrange exit quit WindowsError".split()}
@@ -30,7 +30,7 @@ class Outliner:
         self.assigned_attributes = set()
         self.classes = []  # Each with the names that its body binds.
         self.imported = {}  # For each name that's taken by `from`, its module's last name and its own name there.
-        self.bound = []  # Every binding so far in the current scope, in order, as a name and any literal.
+        self.bound = []  # Every binding so far in the current scope, in order, as a name and any Change.
         self.ever_bound = set()
         self.function_name = None
         self.caught = None  # The name that the current handler gave its error, until that's bound again.
@@ -68,8 +68,8 @@ class Outliner:
         self.blocks.append(statements)
         return len(self.blocks) - 1
 
-    def bind(self, name, literal=None):
-        self.bound.append((name, literal))
+    def bind(self, name, change=None):
+        self.bound.append((name, change))
         self.ever_bound.add(name)
         if name == self.caught:
             self.caught = None
@@ -78,11 +78,11 @@ class Outliner:
     def bound_since(self, mark):
         return list(dict(self.bound[mark:]))
 
-    def literals_since(self, mark):
-        literals = {}
-        for name, literal in self.bound[mark:]:
-            literals[name] = literal if literals.get(name, literal) == literal else None
-        return {name: literal for name, literal in literals.items() if literal is not None}
+    def changes_since(self, mark):
+        changes = {}
+        for name, change in self.bound[mark:]:
+            changes[name] = change if changes.get(name, change) == change else None
+        return {name: change for name, change in changes.items() if change is not None}
 
     def scope(self, build, function_name):
         outer = self.bound, self.function_name, self.caught
@@ -112,7 +112,7 @@ class Outliner:
                 return assignment + [Statement.evaluate(each) for each in annotations]
             case ast.AugAssign():
                 operation = ast.copy_location(ast.BinOp(node.target, node.op, node.value), node)
-                return [self.assign([node.target], self.expr(operation))]
+                return [self.assign([node.target], self.expr(operation), operation)]
             case ast.Import():
                 return [self.load(name.lineno, 0, name.name, None, name.asname) for name in node.names]
             case ast.ImportFrom():
@@ -170,7 +170,7 @@ class Outliner:
     def target(self, node, source=None):
         match node:
             case ast.Name():
-                return Target.variable(self.bind(node.id, literal_of(node.id, source)))
+                return Target.variable(self.bind(node.id, change_of(node.id, source)))
             case ast.Tuple() | ast.List():
                 return Target.unpack([self.target(each) for each in node.elts])
             case ast.Starred():
@@ -198,7 +198,7 @@ class Outliner:
 
     def repeat(self, build):
         mark = len(self.bound)
-        return Statement.repeat(self.add_block(build()), self.bound_since(mark), self.literals_since(mark))
+        return Statement.repeat(self.add_block(build()), self.bound_since(mark), self.changes_since(mark))
 
     def each(self, loop, build):
         items = Statement.evaluate(self.expr(loop.iter))
@@ -218,7 +218,7 @@ class Outliner:
         opening = opening_size(body)
         tried = self.block(body[:opening]), self.block(body[opening:])
         parts = *tried, has_calls, [self.handler(each) for each in handlers], self.block(orelse)
-        binds = self.bound_since(mark), self.literals_since(mark)
+        binds = self.bound_since(mark), self.changes_since(mark)
         return Statement.attempt(Attempt(*parts, self.block(finalbody), *binds))
 
     def handler(self, node):
@@ -407,19 +407,21 @@ def is_call_of(node, name):
     return isinstance(node, ast.Call) and last_name(node.func) == name
 
 
-def literal_of(name, value):
-    """Returns what assigning the value to the name counts as in the Literals of outlines.stet, or None."""
+def change_of(name, value):
+    """Returns the Change that assigning the value to the name makes, or None if it may be any."""
     match value:
         case ast.Constant(value=None):
-            return Constant.nothing
+            return Change.set_to(Constant.nothing)
         case ast.Constant(value=bool(truth)):
-            return Constant.truth(truth)
+            return Change.set_to(Constant.truth(truth))
         case ast.Constant(value=int(number)) if number < 2**63:
-            return Constant.number(number)
+            return Change.set_to(Constant.number(number))
         case ast.Constant(value=str(text)) if text.isascii():
-            return Constant.text(text)
+            return Change.set_to(Constant.text(text))
         case ast.BoolOp() if any(isinstance(each, ast.Name) and each.id == name for each in value.values):
-            return Constant.truth(isinstance(value.op, ast.Or))
+            return Change.set_to(Constant.truth(isinstance(value.op, ast.Or)))
+        case ast.BinOp(op=ast.Add()) if getattr(first_operand(value), "id", None) == name:
+            return Change.added_to
     return None
 
 
@@ -554,9 +556,14 @@ def is_count(node):
     return node is None or isinstance(node, ast.Constant) and type(node.value) is int and node.value < 2**63
 
 
-def is_text(node):
+def first_operand(node):
     while isinstance(node, ast.BinOp):
         node = node.left
+    return node
+
+
+def is_text(node):
+    node = first_operand(node)
     return isinstance(node, ast.JoinedStr) or isinstance(node, ast.Constant) and isinstance(node.value, str)
 
 

@@ -94,7 +94,7 @@ pub type Statement =
   | assign(targets: List<Target>, value: ExprId)
   | load(Import)
   | branch(Branch)
-  | repeat(body: BlockId, binds: List<Text>, literals: Literals)
+  | repeat(body: BlockId, binds: List<Text>, changes: Changes)
   | attempt(Attempt)
   | define(FunctionId)
   | define_class(identifier: Text, header: List<ExprId>, body: BlockId)
@@ -120,9 +120,10 @@ pub data Import { line: Int, level: Size, path: List<Text>, member: Text?, alias
 // `binds` lists the names that any part of a statement may bind.
 pub data Branch { condition: ExprId, yes: BlockId, no: BlockId, binds: List<Text> }
 
-// Those of the names that the statement only ever sets to one literal. `ok = ok and f()` counts as
-// setting False, since it can't change that.
-pub type Literals = Map<Text, Constant>
+// Those of the names that the statement only ever changes in one way. `ok = ok and f()` counts as
+// setting False, since it leaves that as it is.
+pub type Changes = Map<Text, Change>
+pub type Change = set_to(Constant) | added_to
 
 pub data Attempt {
   // Any assignments to attributes that it starts with, and the imports before them.
@@ -133,7 +134,7 @@ pub data Attempt {
   otherwise: BlockId,
   cleanup: BlockId,
   binds: List<Text>,
-  literals: Literals,
+  changes: Changes,
 }
 
 pub data Handler {

@@ -108,12 +108,16 @@ fn merge(endings: [Ending], at: Int, is_live: Bool) -> Value? {
 }
 
 // For code that may start partway through other code that binds these names, as a loop's does. A
-// flag is kept if that code could only give it the value that it has.
-fn Checker.loosen(edit self, binds: [Text], literals: Literals) {
+// flag is kept if that code could only give it the value that it has, and a text stays a text.
+fn Checker.loosen(edit self, binds: [Text], changes: Changes) {
   for name in binds {
     value = copy @scope().names.get(name) else continue
-    given = literals.get(name).map(literal => values.constant(literal)) else unknown()
-    either = values.join_paths(value, given)
-    @set(name, if either.decision() is none { value.loosened() } else { either })
+    kept = match changes.get(name) {
+      some(:set_to(literal)) => values.join_paths(value, values.constant(literal))
+      some(:added_to) if value.is_text() => some_text()
+      else => unknown()
+    }
+
+    @set(name, if kept.decision() is not none or kept.is_text() { kept } else { value.loosened() })
   }
 }

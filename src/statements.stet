@@ -65,7 +65,7 @@ fn Checker.run(edit self, statement: Statement) -> Skipped? {
     }
     :load(request) => @run_import(request)
     :branch(branch) => return @run_branch(branch)
-    :repeat(body, binds, literals) => @run_loop(body, binds, literals)
+    :repeat(body, binds, changes) => @run_loop(body, binds, changes)
     :attempt(attempt) => @run_attempt(attempt)
     :define(function) => _ = @define(function)
     :define_class(name, header, body) => @define_class(name, header, body)
@@ -117,8 +117,8 @@ fn Checker.run_in_new_scope(edit self, body: BlockId, is_class: Bool) -> Size {
   inner
 }
 
-fn Checker.run_loop(edit self, body: BlockId, binds: [Text], literals: Literals) {
-  @loosen(binds, literals)
+fn Checker.run_loop(edit self, body: BlockId, binds: [Text], changes: Changes) {
+  @loosen(binds, changes)
   start = @save(binds)
   mark = @mark()
   @start_watch(binds)
