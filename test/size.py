@@ -25,6 +25,14 @@ FILES = {
     "systems.py": "import sys\ndef on(name): return sys.platform == name\nif on('darwin'): pass\n"
     + "elif sys.platform.startswith('aix'): import absent\n" * 900 + "import imp\n",
     "modules.py": "".join(f"try: import third{n}\nexcept ImportError: import absent\n" for n in range(5000)) + "import imp\n",
+    "methods.py": "import sys\nclass A:\n    def m0(self, why): sys.exit(why)\n"
+    + "".join(f"    def m{n + 1}(self, why):\n        if a: self.m{n}(why)\n        else: self.m{n}(why + '.')\n" for n in range(2000))
+    + "if sys.version_info >= (3, 12): A().m150('new')\nif a: A().m2000('no')\n",
+    "classes.py": "class C0: pass\n" + "".join(f"class C{n + 1}(C{n}):\n    def m{n}(self): self.m{n}()\n" for n in range(1000))
+    + "import imp\n",
+    "flags.py": "import sys\nok = sys.version_info < (3, 12)\n"
+    + "if a: ok = False\nfor a in b:\n    try: ok = ok and a\n    except OSError: ok = False\n" * 2000 + "if not ok: sys.exit(1)\n",
+    "handlers.py": "try: import imp  # oldest: ok\nexcept ImportError:\n" + "    if a: exit(1)\n" * 5000 + "    raise\n",
     "marks.py": "if a: import imp  # oldest: ok\n" * 20000 + "b = '''" + "it's # oldest: ok\n" * 100000 + "'''\nimport imp\n",
     # The mark at the end of this chain lifts nothing, since each import on the way is unconditional.
     "imports.py": "import chain.m0\n",
@@ -53,7 +61,7 @@ for options in [[], ["--installed", "installed.csv"]]:
     result = subprocess.run(command, capture_output=True, text=True, timeout=300)
     assert (result.returncode, result.stderr) == (1, ""), result.stderr
     rows = [row.split() for row in result.stdout.split("\n\n")[0].splitlines()[2:]]
-    assert len(rows) == 214, len(rows)
+    assert len(rows) == 218, len(rows)
     for row in rows:
         assert row[1:] == ["ok", "ok", "ok", "FAIL", "3.9"], row
     vouched = ", ".join(f"marks.py:{line}" for line in range(1, 20001))
