@@ -1,7 +1,8 @@
 # Notes
 
 ## Open questions about the spec
-None.
+- Should `from ldap import initialize` be ok on an image whose row lists ldap, if there's a folder ldap/ beside the
+  script? It would run, and `ldap.initialize` is ok there. The ticket doesn't name it, so it's still `?`.
 
 ## Rules that must always hold
 1. Version 3.10 always sorts after 3.9.
@@ -65,7 +66,7 @@ None.
   `--lib` folders. `from package import *` imports the submodules in a literal `__all__`.
 - A name that's read from such a package is `?`, unless a file or a folder in it has that name, Python gives it to
   every package, or the same file has assigned it. `except AttributeError` guards the read, and so does `hasattr` on an
-  image with a row. `from package import x` is `?` even where the row lists the package.
+  image with a row.
 - A .pyw or extensionless file makes its folder a match for an unknown import, but isn't one itself.
 - A cycle of imports is walked once, from the first of its files that any script imports. If it has a
   fault, a `try` may not count as a guard inside its other files, or around an import of one of them.
@@ -134,7 +135,7 @@ None.
   nor the one that reads it assigns an attribute by that name. Its `.value` and its `int(...)` count too. On an
   instance, the name has to be in capitals. What `except SystemExit` caught isn't known to be an error.
 - A subclass may replace a method if it, or a base of its own that comes first, binds the name. Subclasses are found
-  by the names of their bases, in the class's file and, for a helper, in the whole folder. A method that only
+  by the names of their bases, in the class's file and, for a helper, in the whole folder. A method that always
   raises NotImplementedError is taken to be replaced. None of that matters where the instance is known to come from
   a call of the class itself. A method is never followed if its file or the caller's assigns an attribute by its name.
 - Where main's return counts as `sys.exit()`, as README.md says, its branch is the innermost `if`, `else`
