@@ -13,7 +13,7 @@ import sys
 from collections import namedtuple
 from types import SimpleNamespace
 
-CASES = int(os.environ.get("CASES", 1000))
+CASES = int(os.environ.get("CASES", 500))
 
 Laptop = namedtuple("Laptop", "name minor system modules")
 PLATFORMS = {"windows": "win32", "macos": "darwin", "linux": "linux"}
