@@ -1948,3 +1948,181 @@ test "with no rows, what such a folder doesn't hold is unknown on every image" w
     expect run_command("{inputs} s") == CommandResult { exit_code: 1, stdout: expected }
   })
 }
+
+const wording_rows = "library,linux,\ncart,windows,\nstaff,macos,yaml\n"
+
+test "a check whose sides all give up only words an error that the script can avoid"
+    with scenarios {
+  with_marks(wording_rows, () => {
+    both_py = """
+      import os, sys
+      WIN = sys.platform == "win32"
+      if not os.access(".", os.R_OK):
+          if WIN:
+              sys.exit("Run as Administrator")
+          else:
+              sys.exit("Run with sudo")
+      """
+    write_file("s/both.py", both_py)
+    next_py = """
+      import os, sys
+      WIN = sys.platform == "win32"
+      if not os.access(".", os.R_OK):
+          if WIN:
+              sys.exit("Run as Administrator")
+          sys.exit("Run with sudo")
+      """
+    write_file("s/next.py", next_py)
+    three_py = """
+      import os, sys
+      WIN = sys.platform == "win32"
+      if not os.access(".", os.R_OK):
+          if WIN:
+              print("Run as Administrator")
+              sys.exit(5)
+          elif sys.platform == "darwin":
+              print("Allow disk access")
+              sys.exit(1)
+          else:
+              raise SystemExit("Run with sudo")
+      """
+    write_file("s/three.py", three_py)
+    expected = """
+      Script    library  cart  staff  Oldest
+                3.6      3.9   3.12
+      both.py   ok       ok    ok     3.6
+      next.py   ok       ok    ok     3.6
+      three.py  ok       ok    ok     3.6
+
+      """
+    expect run_command("{all_inputs} s") == CommandResult { exit_code: 0, stdout: expected }
+  })
+}
+
+test "so does a version check, and a refusal after it still counts" with scenarios {
+  with_marks(wording_rows, () => {
+    mount_py = """
+      import os, sys
+      if not os.access(".", os.R_OK):
+          if sys.version_info < (3, 9):
+              sys.exit("Mount the share by hand")
+          else:
+              sys.exit("Run mount_share first")
+      """
+    write_file("s/mount.py", mount_py)
+    old_py = """
+      import os, sys
+      if not os.access(".", os.R_OK):
+          sys.exit("Mount the share first")
+      if sys.version_info < (3, 9):
+          sys.exit("needs 3.9")
+      """
+    write_file("s/old.py", old_py)
+    expected = """
+      Script    library  cart  staff  Oldest
+                3.6      3.9   3.12
+      mount.py  ok       ok    ok     3.6
+      old.py    FAIL     ok    ok     3.9
+
+      old.py
+        old.py:5: a version check stops the script here
+            | sys.exit("needs 3.9")
+            fails on library
+
+      """
+    expect run_command("{inputs} s") == CommandResult { exit_code: 1, stdout: expected }
+  })
+}
+
+test "a check with a side that goes on, or picks None or 0, is still a refusal" with scenarios {
+  with_marks(wording_rows, () => {
+    goes_on_py = """
+      import os, sys
+      WIN = sys.platform == "win32"
+      if "--dock" in sys.argv:
+          if WIN:
+              sys.exit("no dock")
+          os.listdir(".")
+      """
+    write_file("s/goes_on.py", goes_on_py)
+    none_py = """
+      import os, sys
+      WIN = sys.platform == "win32"
+      why = "no dock" if WIN else None
+      if "--dock" in sys.argv:
+          sys.exit(why)
+      """
+    write_file("s/none.py", none_py)
+    zero_py = """
+      import os, sys
+      WIN = sys.platform == "win32"
+      def dock():
+          if WIN:
+              return 1
+          return 0
+      if "--dock" in sys.argv:
+          sys.exit(dock())
+      """
+    write_file("s/zero.py", zero_py)
+    expected = """
+      Script      library  cart  staff  Oldest
+                  3.6      3.9   3.12
+      goes_on.py  ok       FAIL  ok     3.6
+      none.py     ok       FAIL  ok     3.6
+      zero.py     ok       FAIL  ok     3.6
+
+      goes_on.py
+        goes_on.py:5: a system check stops the script here
+            | sys.exit("no dock")
+            fails on cart
+
+      none.py
+        none.py:5: a system check stops the script here
+            | sys.exit(why)
+            fails on cart
+
+      zero.py
+        zero.py:8: a system check stops the script here
+            | sys.exit(dock())
+            fails on cart
+
+      """
+    expect run_command("{all_inputs} s") == CommandResult { exit_code: 1, stdout: expected }
+  })
+}
+
+test "an exit that can't be avoided is a refusal, whatever picks its wording" with scenarios {
+  with_marks(wording_rows, () => {
+    retired_py = """
+      import os, sys
+      WIN = sys.platform == "win32"
+      sys.exit("Use the Settings app" if WIN else "Use nmcli")
+      """
+    write_file("s/retired.py", retired_py)
+    upgrade_py = """
+      import os, sys
+      WIN = sys.platform == "win32"
+      if sys.version_info < (3, 9):
+          sys.exit("Upgrade from the Store" if WIN else "Upgrade with apt")
+      """
+    write_file("s/upgrade.py", upgrade_py)
+    expected = """
+      Script      library  cart  staff  Oldest
+                  3.6      3.9   3.12
+      retired.py  FAIL     FAIL  FAIL   none
+      upgrade.py  FAIL     ok    ok     3.9
+
+      retired.py
+        retired.py:3: a system check stops the script here
+            | sys.exit("Use the Settings app" if WIN else "Use nmcli")
+            fails on library, cart, staff
+
+      upgrade.py
+        upgrade.py:4: a system check stops the script here
+            | sys.exit("Upgrade from the Store" if WIN else "Upgrade with apt")
+            fails on library
+
+      """
+    expect run_command("{all_inputs} s") == CommandResult { exit_code: 1, stdout: expected }
+  })
+}
