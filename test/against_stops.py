@@ -30,6 +30,10 @@ def as_run(stops, _):
     return ["FAIL"] if any(stops) else ["ok"]
 
 
+def if_unavoidable(stops, _):
+    return ["FAIL"] if all(stops) else ["ok"]
+
+
 def under(heading, lines):
     return [heading, *("    " + line for line in lines)]
 
@@ -188,14 +192,51 @@ def flag_case(rng):
     last = rng.choice([[], [f"flag = {value} if coin() else flag"], [f"if coin(): flag = {not value}"]])
     test = rng.choice(["flag", "not flag"])
     if rng.random() < 0.5:
-        judge = lambda stops, _: ["FAIL"] if all(stops) else ["ok"]
-        return Case(script(*first, *again(2), *last, f"if {test}: sys.exit('no')"), judge)
+        return Case(script(*first, *again(2), *last, f"if {test}: sys.exit('no')"), if_unavoidable)
     use = f"if {test}: math.lcm"
     body = rng.choice([[*again(2), *last, use], under("for _ in 1, 2:", [use, *again(1)])])
     return Case(script(*first, *body), as_run)
 
 
-KINDS = [status_case, marked_import_case, marked_exit_case, method_case, flag_case]
+def somewhere(rng, lines):
+    """Returns code that may run the lines, and its judge if they end in an error on every laptop."""
+    inner, judge = rng.choice([(lines, if_unavoidable)] * 5 + [(on_some_laptops(rng, lines), as_run)])
+    if "return" not in "".join(lines) and rng.random() < 0.3:
+        inner, definition = ["refuse()"], under("def refuse():", inner)
+    else:
+        definition = []
+    body = rng.choice([
+        under("if coin():", inner), under("if coin():", ["work()", *inner]), ["if coin(): work()", *under("else:", inner)],
+        ["try: {True: 1}[coin()]", *under("except KeyError:", inner)], under(f"if {check(rng)}:", under("if coin():", inner)),
+        inner, under("while True:", [*inner, "break"]), [*under("if coin():", inner), *under("else:", inner)],
+        ["try: raise KeyError", *under("except KeyError:", inner)],
+    ])
+    if "return" in "".join(lines) or rng.random() < 0.3:
+        body = [*under("def main():", [*body, "return 0"]),
+                *rng.choice([["sys.exit(main())"], ["status = main()", "raise SystemExit(status)"]])]
+    return [*definition, *body], judge
+
+
+def sides_case(rng):
+    """A check whose sides all end in errors only fails where the script can't avoid one. Any other side is a way out."""
+    errors = [["sys.exit('no')"], ["raise SystemExit(3)"], ["sys.exit(os.EX_USAGE)"], [f"sys.exit({text(rng, 2)})"],
+              ["die('no')"], ["die(why=TEXT)"], ["Setup().fail(2)"], ["return 1"], ["why = 'no'", "sys.exit(why)"],
+              ["if coin(): sys.exit(1)", "sys.exit(2)"]]
+    prints = [[], [], ["print('no')"], ["say(f'{work()}')"], ["for line in 'a', 'b': print(line)"]]
+    sides = [[*rng.choice(prints), *rng.choice(errors)] for _ in range(rng.randint(2, 3))]
+    has_way_out = rng.random() < 0.3
+    if has_way_out:
+        way_out = [["work()"], ["pass"], ["work()", "sys.exit(0)"], ["work()", "die(0)"], ["work()", "return 0"]]
+        sides[rng.randrange(len(sides))] = rng.choice(way_out)
+    lines = [line for word, side in zip(["if", "elif"], sides[:-1]) for line in under(f"{word} {check(rng)}:", side)]
+    lines += rng.choice([under("else:", sides[-1]), *[sides[-1]] * (not has_way_out)])
+    body, judge = somewhere(rng, lines)
+    helpers = ["TEXT = 'no'", "def say(text): print(text)", "def die(why): say(why); sys.exit(why)",
+               "class Setup:", "    def fail(self, status): sys.exit(status)"]
+    return Case(script(*helpers, *body), as_run if has_way_out else judge)
+
+
+KINDS = [status_case, marked_import_case, marked_exit_case, method_case, flag_case, sides_case]
 
 
 def stops(code, helper, laptop, tosses):
@@ -219,7 +260,7 @@ def stops(code, helper, laptop, tosses):
         "yaml": SimpleNamespace(load=1),
     }
     extras = dict(__import__=load, coin=lambda: next(tosses), option=lambda: False, work=lambda: None,
-                  hidden=lambda value: value)
+                  hidden=lambda value: value, print=lambda text: None)
     try:
         execute(code, "__main__")
     except SystemExit as leaving:
