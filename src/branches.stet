@@ -5,7 +5,8 @@ part of checker
 // The side of a check that wasn't taken, and what decided that.
 type Skipped { block: BlockId, basis: Basis }
 
-fn Checker.run_branch(edit self, branch: Branch) -> Skipped? {
+fn Checker.run_branch(edit self, branch: Branch, edit rest: Rest) -> Skipped? {
+  checks = @frame().checks()
   condition = @evaluate(branch.condition)
   if not @frame().is_live { return none }
   is_taken = condition.decision() else {
@@ -19,6 +20,7 @@ fn Checker.run_branch(edit self, branch: Branch) -> Skipped? {
     return none
   }
 
+  @start_wording(branch, edit rest, checks)
   mark = @mark()
   was_under_system = @go_under(condition.basis == :system and not @plainly_gives_up(skipped))
   @frame().last_check = none
@@ -53,6 +55,7 @@ fn Checker.go_under(edit self, is_by_system: Bool) -> Bool {
 fn Checker.run_both(edit self, branch: Branch, condition: Value) {
   binds = branch.binds
   start = @save(binds)
+  was_avoidable = @go_aside(@can_avoid(branch))
   var endings = List<Ending>()
   for (is_true, block) in [(true, branch.yes), (false, branch.no)] {
     @restore(binds, start)
@@ -61,6 +64,7 @@ fn Checker.run_both(edit self, branch: Branch, condition: Value) {
     endings.push(@save(binds))
   }
 
+  @frame().is_avoidable = was_avoidable
   @converge(binds, endings)
 }
 

@@ -10,6 +10,7 @@ part expressions
 part failures
 part fallbacks
 part functions
+part glances
 part imports
 part keywords
 part patches
@@ -18,6 +19,7 @@ part probes
 part scopes
 part statements
 part systems
+part wording
 part growth
 part chains
 part accounts
@@ -104,10 +106,13 @@ type Frame {
   exits: List<Exit> = [],
   watches: List<Watch> = [],
   unfinished: Set<Size> = Set(),
-  work: Int = 0,                   // How many calls it has made, apart from apologies.
-  is_under_system: Bool = false,   // It's in code that a system check chose.
-  is_past_system: Bool = false,    // Another system would have returned by now.
-  stops: Map<Int, Basis> = Map(),  // The lines that it has blamed for a refusal, with the reasons.
+  work: Int = 0,                  // How many calls it has made, apart from apologies.
+  is_under_system: Bool = false,  // It's in code that a system check chose.
+  is_past_system: Bool = false,   // Another system would have returned by now.
+  is_avoidable: Bool = false,     // It, or its call, is under a condition that's no check.
+  returns_status: Bool = false,   // What it returns is passed to sys.exit.
+  wording: Wording? = none,
+  stops: Map<Int, Basis> = Map(),  // The lines at which a check has stopped it, with the reasons.
   last_check: Basis? = none,       // What decided its latest check, or that of a body that it ran.
   passed_check: Basis? = none,     // The same, of the checks that didn't stop it.
   blamed: Set<Int> = Set(),        // The lines of the exits that a fault already stands for.

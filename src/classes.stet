@@ -42,8 +42,7 @@ fn Checker.own_member(self, owner: Value, member: Str) -> Value? {
 // A method's code counts however it's called, so a call only adds whether it gives up, by exiting
 // or by the status that it returns.
 fn Checker.call_method(edit self, call: Call, own: Own, closure: Size, given: Arguments) -> Value {
-  arguments = Arguments { ..given, positional: [values.own(own)] + given.positional }
-  summary = @walk_call(call, closure, arguments, []) else return unknown()
+  summary = @walk_call(call, closure, given.after(own), []) else return unknown()
 
   // Such a method is there to be replaced, even if no subclass that does so was found.
   if own.may_be_subclass and summary.halt is some(:failing("NotImplementedError")) {

@@ -22,6 +22,8 @@ type Halt = finishing | failing(error: Text) | rethrowing
 // A point in a walk, to ask what has happened since.
 type Mark { exits: Size = 0, returns: Size = 0, work: Int = 0, may_return: Bool = false }
 
+const exit_functions: List<Text> = ["sys.exit", "exit", "quit", "os._exit"]
+
 // The last names of the calls that a script makes to apologize, which don't count as work.
 const apologies: List<Text> = [
   "print", "write", "flush", "format", "input", "info", "warn", "warning", "error", "critical",
@@ -107,17 +109,19 @@ fn Checker.forget_exits(edit self, mark: Mark, exit: Exit) {
 fn Checker.quit(edit self, line: Int, status: Value, error: Str = "SystemExit") {
   is_error = status.is_error_status()
   if is_error and status.basis.is_checked() {
-    @throw_stop(line, error, status.basis)
-    @frame().blamed.add(line)
+    if @frame().is_excused() {
+      _ = @frame().reason_for_stop(line, status.basis)
+    } else {
+      @throw_stop(line, error, status.basis)
+      @frame().blamed.add(line)
+    }
   }
 
   @end_path(if is_error { :failed(line, error) } else { :finished(line) })
 }
 
-// Each check around a refusal blames it in turn, and the innermost settles the reason.
 fn Checker.throw_stop(edit self, line: Int, error: Str, check: Basis) {
-  reason = if @frame().owes_to_system() { Basis.system } else { check }
-  basis = copy @frame().stops.get_or_insert(line, reason)
+  basis = @frame().reason_for_stop(line, check)
   @frame().hazards.add_checked(error, basis)
   @raise(line, :stops(basis == :system), error)
 }
@@ -172,6 +176,12 @@ fn Checker.judge_ending(edit self, mark: Mark, basis: Basis) -> Exit? {
 fn Checker.blame_surrender(edit self, mark: Mark, basis: Basis) {
   if @frame().is_live { return }
   exits = @exits_since(mark)
+  if @frame().is_excused() {
+    // A check further out may still blame it.
+    if @surrender(mark)?.line() is some(line) { _ = @frame().reason_for_stop(line, basis) }
+    return
+  }
+
   has_inner_check = @ends_blamed()
   if @judge_ending(mark, basis) is none { return }
   for exit in reverse exits {

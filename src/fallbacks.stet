@@ -148,7 +148,9 @@ fn Checker.run_attempt(edit self, attempt: Attempt) {
   before = @save(binds)
   has_cleanup = not @outline().blocks[attempt.cleanup].is_empty()
   if has_cleanup { @start_watch(binds) }
+  mark = @mark()
   (guard, hazards) = @run_guarded(attempt)
+  is_sure = attempt.handlers.map(handler => @is_sure_to_run(handler, mark, before.is_doomed))
   interrupted: List<Ending> = [
     Ending { ..before, patched: guard.patched },
     Ending { ..@save(binds), is_live: true },
@@ -175,7 +177,9 @@ fn Checker.run_attempt(edit self, attempt: Attempt) {
     is_for_misses = own.is_empty() and is_foreseen(attempt, at, hazards)
     excused = if is_for_misses { other_names(misses) } else { [] }
     basis = hazards.basis_for(attempt) else :version
+    was_avoidable = @go_aside(own.is_empty() and not is_sure[at])
     unhandled.extend(@run_handler(handler.body, own, excused, basis))
+    @frame().is_avoidable = was_avoidable
     if @last_statement(handler.body) is some(:rethrow) {
       @frame().hazards.otherwise.add_all(hazards.otherwise)
     }

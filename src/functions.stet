@@ -116,15 +116,17 @@ fn Checker.walk_function(
   index: Size,
   arguments: [Value],
   patched: List<Text>,
+  is_avoidable: Bool = false,
 ) -> Summary {
   closure = copy @closures[index]
-  key = (index, copy arguments, copy patched)
+  key = (index, copy arguments, copy patched, is_avoidable)
   if @scopes[closure.scope].calls.get(key) is some(earlier) { return earlier }
 
   function = copy @function_of(closure)
   scope = @new_scope(closure.scope)
   body = @new_body()
-  @frames.push(Frame { module: closure.module, scope, body, patched })
+  returns_status = @outline_of(closure.module).status_functions.has(function.name)
+  @frames.push(Frame { module: closure.module, scope, body, patched, is_avoidable, returns_status })
   for at, parameter in function.parameters {
     is_receiver = at == 0 and parameter.name is "self" | "cls"
     given = arguments[at]
@@ -160,6 +162,11 @@ type Arguments { positional: List<Value>, named: List<Value> }
 fn Arguments.get(self, call: Call, at: Int?, name: Str) -> Value? {
   if at is some(position) and position < @positional.size { return @positional[position] }
   @named[try call.keywords.find_where(keyword => keyword.name == name)]
+}
+
+// A method's instance comes first.
+fn Arguments.after(self, own: Own) -> Arguments {
+  Arguments { ..self, positional: [values.own(own)] + @positional }
 }
 
 // What's called, with its last name in the code and what that's read from.
@@ -249,16 +256,15 @@ fn Checker.call(edit self, call: Call, callee: Reference, arguments: Arguments) 
       unknown()
     }
     :parser_method(name) => {
-      status = if name == "error" {
-        values.constant(:number(2))
-      } else {
-        arguments.get(call, 0, "status") else unknown()
-      }
-
-      @quit(call.line, status)
+      @quit(call.line, parser_status(call, name, arguments))
       unknown()
     }
   }
+}
+
+fn parser_status(call: Call, method: Str, arguments: Arguments) -> Value {
+  if method == "error" { return values.constant(:number(2)) }
+  arguments.get(call, 0, "status") else unknown()
 }
 
 fn Checker.call_function(edit self, call: Call, index: Size, arguments: Arguments) -> Value {
@@ -299,7 +305,7 @@ fn Checker.walk_call(
   // A patch covers no other file.
   is_own = closure.module == @frame().module
   patched = if is_own { copy @frame().patched } else { @patched_at_any_call(index) }
-  @walk_function(index, passed, patched)
+  @walk_function(index, passed, patched, @frame().is_avoidable)
 }
 
 // Ends the path at a call, if the function never returns.
@@ -322,7 +328,7 @@ fn argument_for(parameter: Parameter, at: Int, call: Call, arguments: Arguments)
 fn Checker.call_library(edit self, call: Call, path: Str, given: Arguments) -> Value {
   arguments = given.positional
   @need_keywords(call, path, given)
-  if path is "sys.exit" | "exit" | "quit" | "os._exit" {
+  if exit_functions.has(path) {
     error = if path == "os._exit" { outlines.hard_exit } else { "SystemExit" }
     @quit(call.line, arguments.first() else unknown(), error)
   }

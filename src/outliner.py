@@ -11,6 +11,7 @@ from stet import (Attempt, Branch, Call, Change, Comparison, Constant, Expr, Fun
 BUILTINS = {*dir(builtins), *"basestring buffer cmp execfile file intern long raw_input reduce reload unichr".split(),
             *"unicode xrange exit quit WindowsError".split()}
 TYPES = {"bool", "bytes", "dict", "float", "int", "list", "set", "str", "tuple"}
+EXIT = "<exit>"
 
 # Each operator's Comparison, and whether it's negated.
 COMPARISONS = {
@@ -32,6 +33,7 @@ class Outliner:
         self.imported = {}  # For each name that's taken by `from`, its module's last name and its own name there.
         self.bound = []  # Every binding so far in the current scope, in order, as a name and any Change.
         self.ever_bound = set()
+        self.sources = {}  # For EXIT, a function's result or a variable, the calls and variables that it's taken from.
         self.function_name = None
         self.caught = None  # The name that the current handler gave its error, until that's bound again.
         self.in_annotation = False
@@ -46,7 +48,22 @@ class Outliner:
         top = self.block(self.tree.body)
         return Outline(top, self.expressions, self.blocks, self.functions, self.names, self.attributes,
                        self.assigned_attributes, self.shared, self.ever_bound & BUILTINS, self.methods,
+                       self.status_functions(),
                        {node.name for node, _ in self.classes}, list(self.subclasses()), *imports)
+
+    def status_functions(self):
+        found, waiting = set(), [EXIT]
+        while waiting:
+            new = self.sources.get(waiting.pop(), set()) - found
+            found |= new
+            waiting.extend(new)
+        return {each for each in found if isinstance(each, str)}
+
+    def note_source(self, taker, node):
+        """A function's result goes by its name, and a variable by its function's name and its own."""
+        if isinstance(node, (ast.Call, ast.Name)):
+            source = last_name(node.func) if isinstance(node, ast.Call) else (self.function_name, node.id)
+            self.sources.setdefault(taker, set()).add(source)
 
     def subclasses(self):
         own = {node.name: members for node, members in self.classes}
@@ -142,6 +159,7 @@ class Outliner:
                 body = self.scope(lambda: self.class_body(node), None)
                 return [Statement.define_class(self.bind(node.name), header, body)]
             case ast.Return():
+                self.note_source(self.function_name, node.value)
                 value = self.kept(node.value) if node.value else self.none
                 return [Statement.give(Return(node.lineno, value, self.early_returns.get(node, [])))]
             case ast.Break() | ast.Continue():
@@ -170,6 +188,7 @@ class Outliner:
     def target(self, node, source=None):
         match node:
             case ast.Name():
+                self.note_source((self.function_name, node.id), source)
                 return Target.variable(self.bind(node.id, change_of(node.id, source)))
             case ast.Tuple() | ast.List():
                 return Target.unpack([self.target(each) for each in node.elts])
@@ -247,6 +266,7 @@ class Outliner:
         is_call = isinstance(node.exc, ast.Call)
         error = last_name(node.exc.func if is_call else node.exc)
         if error == "SystemExit":
+            self.note_source(EXIT, node.exc.args[0] if is_call and node.exc.args else None)
             return Statement.throw(node.lineno, error, self.expr(node.exc.args[0]) if is_call and node.exc.args else self.none)
         return Statement.throw(node.lineno, error, self.expr(node.exc))
 
@@ -362,6 +382,8 @@ class Outliner:
         return self.unknown
 
     def call(self, node):
+        if node.args and last_name(node.func) in ("exit", "quit", "_exit"):
+            self.note_source(EXIT, node.args[0])
         is_starred = any(isinstance(each, ast.Starred) for each in node.args) or any(not k.arg for k in node.keywords)
         keywords = [Keyword(each.lineno, each.arg or "**", self.expr(each.value)) for each in node.keywords]
         return self.add(Expr.call(Call(node.lineno, self.expr(node.func), self.exprs(node.args), keywords, is_starred)))

@@ -22,6 +22,8 @@ pub data Outline {
   // The built-ins that the file binds, which still mean something where it doesn't.
   shadowed_builtins: Set<Text>,
   method_names: Set<Text>,
+  // The last names of the functions whose results it passes to sys.exit.
+  status_functions: Set<Text>,
   class_names: Set<Text>,
   subclasses: List<Subclass>,
   // Each line with an import that's outside any function, loop, condition or guard, and the names

@@ -7,7 +7,7 @@ type Scope {
   is_class: Bool = false,
   replaced: Set<Text> = Set(),  // The names in a class that some subclass may replace.
   // The walks of functions that were defined here, which are good until one of the names changes.
-  calls: Map<(Size, List<Value>, List<Text>), Summary> = Map(),
+  calls: Map<(Size, List<Value>, List<Text>, Bool), Summary> = Map(),
 }
 
 // Where one way through a statement ended, with the values of the names that the statement binds.
@@ -23,8 +23,10 @@ fn Checker.new_scope(edit self, parent: Size?, is_class: Bool = false) -> Size {
   @scopes.size - 1
 }
 
-fn Checker.look_up(self, name: Str) -> Value? {
-  var at = @frame().scope
+fn Checker.look_up(self, name: Str) -> Value? { @look_up_in(@frame().scope, name) }
+
+fn Checker.look_up_in(self, scope: Size, name: Str) -> Value? {
+  var at = scope
   loop {
     if @scopes[at].names.get(name) is some(value) { return value }
     at = try @scopes[at].parent

@@ -10,7 +10,9 @@ fn Checker.run_block(edit self, block: BlockId) {
   }
 
   // After "if NEW: return", the rest of the block is for the other images.
-  var rest: (Mark, Basis)? = none
+  var for_others: (Mark, Basis)? = none
+  var rest = Rest { block }
+  had_wording = @frame().wording is not none
   spec outline = @outline()
   spec is_followed = is_sound(self) and is_unguarded(@frames)
   statements = copy @outline().blocks[block]
@@ -30,24 +32,27 @@ fn Checker.run_block(edit self, block: BlockId) {
     }
 
     if not @frame().is_live { break }
-    skipped = @run(statement)
+    rest.start = at + 1
+    skipped = @run(statement, edit rest)
     if skipped is some(other)
+        and not @frame().is_excused()
         and @last_statement(other.block) is some(:give(ending))
         and not @only_apologizes(ending) {
-      rest = (@mark(), other.basis)
+      for_others = (@mark(), other.basis)
       if other.basis == :system and not @plainly_gives_up(other.block) {
         @frame().is_past_system = true
       }
     }
   }
 
-  if rest is some((mark, basis)) { @blame_surrender(mark, basis) }
+  if not had_wording { @end_wording() }
+  if for_others is some((mark, basis)) { @blame_surrender(mark, basis) }
 }
 
 fn Checker.last_statement(self, block: BlockId) -> Statement? { @outline().blocks[block].last() }
 
 // Returns none unless the statement is a check that the image decides.
-fn Checker.run(edit self, statement: Statement) -> Skipped? {
+fn Checker.run(edit self, statement: Statement, edit rest: Rest) -> Skipped? {
   claim if is_sound(old self) and is_unguarded(old @frames) and statement is :load(request) {
     counts_here(self, request)
   }
@@ -64,7 +69,7 @@ fn Checker.run(edit self, statement: Statement) -> Skipped? {
       for target in targets { @assign(target, value) }
     }
     :load(request) => @run_import(request)
-    :branch(branch) => return @run_branch(branch)
+    :branch(branch) => return @run_branch(branch, edit rest)
     :repeat(body, binds, changes) => @run_loop(body, binds, changes)
     :attempt(attempt) => @run_attempt(attempt)
     :define(function) => _ = @define(function)

@@ -253,6 +253,15 @@ pub fn Value.is_error_status(self) -> Bool {
   }
 }
 
+// Says whether it's an error status on every image.
+pub fn Value.is_always_error(self) -> Bool { @is_error_status() and not @basis.is_checked() }
+
+// Keeps only whether both are always errors, or even messages.
+pub fn join_errors(a: Value, b: Value) -> Value {
+  if not a.is_always_error() or not b.is_always_error() { return unknown() }
+  if a.is_text() and b.is_text() { some_text() } else { nonzero() }
+}
+
 // Keeps only whether it's an error status, and why, so that it decides no branch.
 pub fn Value.as_status(self) -> Value {
   if not @is_error_status() { return unknown() }
@@ -299,6 +308,8 @@ const made_up_build = "(main)"
 
 fn in_full(version: Version) -> Text { "{version.major}.{version.minor}.{version.micro}" }
 
+pub fn makes_text(function: Str) -> Bool { function is "str" | "textwrap.dedent" | "textwrap.fill" }
+
 // The result of one of the few library calls that checks and refusals are written with.
 pub fn call_library(path: Str, arguments: [Value], version: Version, system: System?) -> Value? {
   full = Value { shape: text(in_full(version)), basis: :version }
@@ -308,7 +319,7 @@ pub fn call_library(path: Str, arguments: [Value], version: Version, system: Sys
     ("platform.python_version_tuple", []) => full.call_method("split", [Value { shape: text(".") }])
     ("tuple", [items]) if items.shape is :tuple(_) => items
     ("float", [digits]) => Value { ..digits, shape: :constant(:real(try digits.as_text())) }
-    ("str" | "textwrap.dedent" | "textwrap.fill", _) => some_text()
+    _ if makes_text(path) => some_text()
     ("enum.auto", []) => nonzero()
     ("int", [status]) if status.shape == :nonzero => status
     ("int", [digits]) => {

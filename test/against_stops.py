@@ -198,7 +198,7 @@ def flag_case(rng):
     return Case(script(*first, *body), as_run)
 
 
-def somewhere(rng, lines):
+def somewhere(rng, lines, has_missing_else=False):
     """Returns code that may run the lines, and its judge if they end in an error on every laptop."""
     inner, judge = rng.choice([(lines, if_unavoidable)] * 5 + [(on_some_laptops(rng, lines), as_run)])
     if "return" not in "".join(lines) and rng.random() < 0.3:
@@ -208,8 +208,9 @@ def somewhere(rng, lines):
     body = rng.choice([
         under("if coin():", inner), under("if coin():", ["work()", *inner]), ["if coin(): work()", *under("else:", inner)],
         ["try: {True: 1}[coin()]", *under("except KeyError:", inner)], under(f"if {check(rng)}:", under("if coin():", inner)),
-        inner, under("while True:", [*inner, "break"]), [*under("if coin():", inner), *under("else:", inner)],
-        ["try: raise KeyError", *under("except KeyError:", inner)],
+        inner, [*under("if coin():", inner), *under("else:", inner)], ["try: raise KeyError", *under("except KeyError:", inner)],
+        # The checker takes it that a loop may not run, so an exit there needs a check of its own.
+        *[under("while True:", [*inner, "break"])] * (not has_missing_else),
     ])
     if "return" in "".join(lines) or rng.random() < 0.3:
         body = [*under("def main():", [*body, "return 0"]),
@@ -229,8 +230,9 @@ def sides_case(rng):
         way_out = [["work()"], ["pass"], ["work()", "sys.exit(0)"], ["work()", "die(0)"], ["work()", "return 0"]]
         sides[rng.randrange(len(sides))] = rng.choice(way_out)
     lines = [line for word, side in zip(["if", "elif"], sides[:-1]) for line in under(f"{word} {check(rng)}:", side)]
-    lines += rng.choice([under("else:", sides[-1]), *[sides[-1]] * (not has_way_out)])
-    body, judge = somewhere(rng, lines)
+    has_missing_else = not has_way_out and rng.random() < 0.5
+    lines += sides[-1] if has_missing_else else under("else:", sides[-1])
+    body, judge = somewhere(rng, lines, has_missing_else)
     helpers = ["TEXT = 'no'", "def say(text): print(text)", "def die(why): say(why); sys.exit(why)",
                "class Setup:", "    def fail(self, status): sys.exit(status)"]
     return Case(script(*helpers, *body), as_run if has_way_out else judge)

@@ -1,0 +1,95 @@
+import ./samples { outcome, outcome_of, reasons_on }
+
+// The code after this begins on line 2.
+const prelude = "import argparse, os, sys; OLD = sys.version_info < (3, 8)\n"
+
+const every_version = "3.7 3.8 3.9 3.10 3.11 3.12"
+
+// Puts a check under an `if` that the image doesn't decide. Its first side is on line 3.
+fn avoidable(first: Str, second: Str) -> Text { "if a:\n  if OLD: {first}\n  else: {second}\n" }
+
+test "a side may give up in any way, after printing" {
+  setup = "parser = argparse.ArgumentParser(); die = lambda why: exit(why); "
+  side = each(
+    "raise OSError(a)",
+    "os._exit(1)",
+    "parser.error(a)",
+    "parser.exit(status=2)",
+    "die(os.path.basename(a) + ': no')",
+    "sys.stderr.write('%s: no' % name()); sys.stderr.flush(); quit(1)",
+    "log.error('no'); why, status = 'no', 1; exit(status)",
+  )
+  expect outcome(setup + prelude + avoidable("exit('no')", side)) == "ok"
+  expect outcome(setup + prelude + avoidable(side, "exit('no')")) == "ok"
+}
+
+test "a side that does other work, or may not end in an error, leaves the other a refusal" {
+  side = each(
+    "pass",
+    "work(); exit(1)",
+    "print(work()); exit(1)",
+    "import yaml; exit(1)",
+    "a.b = 1; exit(1)",
+    "print('no'); exit()",
+    "exit(0)",
+    "exit(a)",
+    "exit(0 if OLD else 1)",
+    "exit(1) if a else exit(0)",
+  )
+  expect reasons_on("3.7,,yaml", prelude + avoidable("exit('no')", side))
+    == "3: a version check stops the script here"
+}
+
+test "the script's die may do other work if every side ends there" {
+  die = "def die(why): tidy_up(); exit(why)\n"
+  expect outcome(prelude + die + avoidable("die('a')", "die('b')")) == "ok"
+  expect outcome(prelude + die + avoidable("exit('a')", "die('b')")) == "{every_version} at 4 5"
+}
+
+test "a return beside an exit only gives up if it goes to sys.exit" {
+  function = "def f():\n  if a:\n    if OLD: exit('no')\n    return {each("4", "'path'", "True")}\n"
+  expect outcome(prelude + function + each("f()", "use(f())", "exit(use(f()))")) == "3.7 at 4"
+  call = each("exit(f())", "b = f()\nraise SystemExit(b)", "def g(): return f()\nexit(g())")
+  expect outcome(prelude + function + call) == "ok"
+}
+
+test "main's return still counts as a clean exit if its status is dropped" {
+  main = "def main():\n  if a:\n    if OLD: print('a'); return 1\n    print('b'); return 1\n"
+  expect outcome(prelude + main + "main()") == "3.7 at 4"
+  expect outcome(prelude + main + "exit(main())") == "ok"
+}
+
+test "what a function returns is still a check where the script can avoid the call" {
+  function = "def kind():\n  if OLD: return 'old'\n  return 'new'\n"
+  expect outcome("{prelude}{function}if a:\n  if kind() == 'old': import imp") == "ok"
+}
+
+test "a check that only words an error isn't blamed for a later one" {
+  expect outcome(prelude + avoidable("exit('a')", "exit('b')") + "work()\nexit(3)") == "ok"
+}
+
+test "a refusal before or around such a check still counts" {
+  words = "if os.name == 'nt': exit('a')\n  exit('b')"
+  (code, expected) = each(
+    ("if a and b:\n  if not OLD: return work()\n  {words}", "6: a version check"),
+    ("if a:\n if OLD:\n  {words}", "6: a version check"),
+    ("if OLD:\n  {words}", "5: a version check"),
+  )
+  script = "{prelude}def f():\n {code.replace("\n", "\n ")}\nf()"
+  expect reasons_on("3.7,linux,", script) == "{expected} stops the script here"
+  expect reasons_on("3.7,windows,", script) != "ok"
+  expect reasons_on("3.9,windows,", script) == "ok"
+}
+
+test "a handler is only a way around an error if the image doesn't lead there" {
+  (tried, error, expected) = each(
+    ("work()", "PermissionError", "ok"),
+    ("exit(work())", "Exception", "ok"),
+    ("import yaml", "ImportError", "ok"),
+    ("import imp", "ImportError", "3.12 at 2 5"),
+    ("import imp; work()", "Exception", "3.12 at 2 5"),
+    ("import imp", "PermissionError", "3.12 at 2"),
+  )
+  handler = "except {error}:\n  if OLD: exit('a')\n  else: exit('b')"
+  expect outcome("{prelude}try: {tried}\n{handler}") == expected
+}
