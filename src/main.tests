@@ -2126,3 +2126,149 @@ test "an exit that can't be avoided is a refusal, whatever picks its wording" wi
     expect run_command("{all_inputs} s") == CommandResult { exit_code: 1, stdout: expected }
   })
 }
+
+test "a check may pick an avoidable exit's value, in the call or in a variable" with scenarios {
+  with_marks(wording_rows, () => {
+    added_py = """
+      import os, sys
+      WIN = sys.platform == "win32"
+      if not os.access(".", os.R_OK):
+          why = "No rights. "
+          if WIN:
+              why += "Run as Administrator"
+          else:
+              why += "Run with sudo"
+          sys.exit(why)
+      """
+    write_file("s/added.py", added_py)
+    handler_py = """
+      import os, sys
+      WIN = sys.platform == "win32"
+      try:
+          os.listdir(".")
+      except PermissionError:
+          sys.exit("Run as Administrator" if WIN else "Run with sudo")
+      """
+    write_file("s/handler.py", handler_py)
+    hint_py = """
+      import os, sys
+      WIN = sys.platform == "win32"
+      HINT = "Run as Administrator" if WIN else "Run with sudo"
+      if not os.access(".", os.R_OK):
+          sys.exit(HINT)
+      """
+    write_file("s/hint.py", hint_py)
+    status_py = """
+      import os, sys
+      WIN = sys.platform == "win32"
+      if not os.access(".", os.R_OK):
+          sys.exit(5 if WIN else 1)
+      """
+    write_file("s/status.py", status_py)
+    expected = """
+      Script      library  cart  staff  Oldest
+                  3.6      3.9   3.12
+      added.py    ok       ok    ok     3.6
+      handler.py  ok       ok    ok     3.6
+      hint.py     ok       ok    ok     3.6
+      status.py   ok       ok    ok     3.6
+
+      """
+    expect run_command("{all_inputs} s") == CommandResult { exit_code: 0, stdout: expected }
+  })
+}
+
+test "it may do so in a helper or a method, and its sides may call die or return a status"
+    with scenarios {
+  with_marks(wording_rows, () => {
+    common_py = """
+      import os, sys
+      WIN = sys.platform == "win32"
+      def require_rights():
+          if not os.access(".", os.R_OK):
+              sys.exit("Run as Administrator" if WIN else "Run with sudo")
+      """
+    write_file("s/common.py", common_py)
+    dies_py = """
+      import os, sys
+      WIN = sys.platform == "win32"
+      def die(why):
+          sys.exit(why)
+      if not os.access(".", os.R_OK):
+          if WIN:
+              die("Run as Administrator")
+          else:
+              die("Run with sudo")
+      """
+    write_file("s/dies.py", dies_py)
+    method_py = """
+      import os, sys
+      WIN = sys.platform == "win32"
+      class Setup:
+          def hint(self):
+              if WIN:
+                  return "Run as Administrator"
+              return "Run with sudo"
+          def run(self):
+              if not os.access(".", os.R_OK):
+                  sys.exit(self.hint())
+      Setup().run()
+      """
+    write_file("s/method.py", method_py)
+    returns_py = """
+      import os, sys
+      WIN = sys.platform == "win32"
+      def main():
+          if not os.access(".", os.R_OK):
+              if WIN:
+                  print("Run as Administrator")
+                  return 1
+              print("Run with sudo")
+              return 1
+          return 0
+      sys.exit(main())
+      """
+    write_file("s/returns.py", returns_py)
+    wifi_py = """
+      import common
+      common.require_rights()
+      """
+    write_file("s/wifi.py", wifi_py)
+    expected = """
+      Script      library  cart  staff  Oldest
+                  3.6      3.9   3.12
+      common.py   ok       ok    ok     3.6
+      dies.py     ok       ok    ok     3.6
+      method.py   ok       ok    ok     3.6
+      returns.py  ok       ok    ok     3.6
+      wifi.py     ok       ok    ok     3.6
+
+      """
+    expect run_command("{all_inputs} s") == CommandResult { exit_code: 0, stdout: expected }
+  })
+}
+
+test "a mark on such an exit lifts nothing, and isn't listed" with scenarios {
+  with_marks(wording_rows, () => {
+    marked_py = """
+      import os, sys
+      WIN = sys.platform == "win32"
+      if not os.access(".", os.R_OK):
+          sys.exit("Run as Administrator" if WIN else "Run with sudo")  # oldest: ok
+      import tomllib
+      """
+    write_file("s/marked.py", marked_py)
+    expected = """
+      Script     library  cart  staff  Oldest
+                 3.6      3.9   3.12
+      marked.py  FAIL     FAIL  ok     3.12
+
+      marked.py
+        marked.py:5: the module tomllib needs 3.11
+            | import tomllib
+            fails on library, cart
+
+      """
+    expect run_command("{all_inputs} s") == CommandResult { exit_code: 1, stdout: expected }
+  })
+}
