@@ -238,7 +238,37 @@ def sides_case(rng):
     return Case(script(*helpers, *body), as_run if has_way_out else judge)
 
 
-KINDS = [status_case, marked_import_case, marked_exit_case, method_case, flag_case, sides_case]
+def pick_case(rng):
+    """The same goes for a check that picks the exit's value, however that gets to the exit."""
+    picks = [rng.choice([text(rng, 1), "'no'", "5", "os.EX_USAGE"]) for _ in range(3)]
+    has_way_out = rng.random() < 0.3
+    if has_way_out:
+        picks = [rng.choice(["'no'", "5"]) for _ in range(3)]
+        picks[rng.randrange(3)] = rng.choice(["None", "0", "os.EX_OK"])
+    (a, b, c), first, second = picks, check(rng), check(rng)
+    choice = f"({a} if {first} else {b} if {second} else {c})"
+    sets = [f"if {first}: why = {a}", f"elif {second}: why = {b}", f"else: why = {c}"]
+    overrides = [f"why = {a}", f"if {first}: why = {b}", f"if {second}: why = {c}"]
+    returns = rng.choice([[f"return {choice}"], [*sets, "return why"], [*overrides, "work()", "return why"],
+                          [f"if {first}: return {a}", f"if {second}: return {b}", f"return {c}"]])
+    forms = [([], choice), ([f"why = {choice}"], "why"), (sets, "why"), (overrides, "why"),
+             ([], "hint()"), (["why = hint()"], "why"), ([], "Setup().hint()")]
+    if not has_way_out:
+        forms += [(["why = 'no'", f"if {first}: why += hidden('a')", "else: why = why + '.'"], "why"),
+                  ([], f"({first} and 'a' or 'b')")]
+    setup, status = rng.choice(forms)
+
+    # A refusal that can be avoided is only seen if its value goes straight to the exit.
+    leave = rng.choice(["sys.exit({})", "raise SystemExit({})", *["die({})", "return {}"] * (not has_way_out)])
+    is_early = rng.random() < 0.5
+    body, judge = somewhere(rng, [*setup * (not is_early), *["work()"] * (has_way_out or rng.random() < 0.5),
+                                  leave.format(status)])
+    helpers = ["TEXT = 'no'", "def die(why): work(); sys.exit(why)", *under("def hint():", returns),
+               *under("class Setup:", under("def hint(self):", returns))]
+    return Case(script(*helpers, *setup * is_early, *body), as_run if has_way_out else judge)
+
+
+KINDS = [status_case, marked_import_case, marked_exit_case, method_case, flag_case, sides_case, pick_case]
 
 
 def stops(code, helper, laptop, tosses):
