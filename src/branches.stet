@@ -20,14 +20,14 @@ fn Checker.run_branch(edit self, branch: Branch, edit rest: Rest) -> Skipped? {
     return none
   }
 
-  @start_wording(branch, edit rest, checks)
+  worded = @look_for_wording(branch, edit rest, checks)
   mark = @mark()
   was_under_system = @go_under(condition.basis == :system and not @plainly_gives_up(skipped))
   @frame().last_check = none
   @run_block(taken)
   @frame().is_under_system = was_under_system
   basis = values.firmer(condition.basis, @frame().last_check else :version)
-  @settle(branch.binds, condition.basis)
+  @settle(branch.binds, condition.basis, worded)
   @note_check(basis)
 
   // If both sides raise, the check only chose how to report something else.
@@ -51,11 +51,27 @@ fn Checker.go_under(edit self, is_by_system: Bool) -> Bool {
   was_under_system
 }
 
-// Walks each side from the same start, since either may be the one that runs.
+// A condition that the image doesn't decide is a way around the errors under it, unless it's a
+// literal, as in `while True`. If it turns out that it only chooses among errors, it's walked
+// again.
 fn Checker.run_both(edit self, branch: Branch, condition: Value) {
+  start = @save(branch.binds)
+  mark = @mark()
+  if not @frame().is_avoidable and @outline().expressions[branch.condition] is not :constant(_) {
+    @frame().is_avoidable = true
+    @run_sides(branch, condition, start)
+    @frame().is_avoidable = false
+    if not @has_only_failed(mark) { return }
+    @frame().exits.truncate(mark.exits)
+    @frame().returned.truncate(mark.returns)
+  }
+
+  @run_sides(branch, condition, start)
+}
+
+// Walks each side from the same start, since either may be the one that runs.
+fn Checker.run_sides(edit self, branch: Branch, condition: Value, start: Ending) {
   binds = branch.binds
-  start = @save(binds)
-  was_avoidable = @go_aside(@can_avoid(branch))
   var endings = List<Ending>()
   for (is_true, block) in [(true, branch.yes), (false, branch.no)] {
     @restore(binds, start)
@@ -64,16 +80,16 @@ fn Checker.run_both(edit self, branch: Branch, condition: Value) {
     endings.push(@save(binds))
   }
 
-  @frame().is_avoidable = was_avoidable
   @converge(binds, endings)
 }
 
-// A check has chosen these names' values, so a test of one of them is a check too.
-fn Checker.settle(edit self, binds: [Text], basis: Basis) {
+// A check has chosen these names' values, so a test of one of them is a check too. Those that are
+// `worded` would be error statuses on any side of it.
+fn Checker.settle(edit self, binds: [Text], basis: Basis, worded: Set<Text> = Set()) {
   @note_check(basis)
   for name in binds {
     if @scope().names.get(name) is some(value) {
-      @set(name, @chosen(value, basis))
+      @set(name, Value { ..@chosen(value, basis), is_wording: worded.has(name) })
     } else if @look_up(name) is none and not @may_be_inherited(name) {
       @set(name, values.undefined(basis))
     }
@@ -96,7 +112,7 @@ fn Checker.chosen(self, value: Value, basis: Basis) -> Value {
     return value
   }
 
-  Value { ..value, basis: values.firmer(value.basis, basis) }
+  Value { ..value, basis: values.firmer(value.basis, basis), is_wording: false }
 }
 
 fn Checker.choose(edit self, condition: Value, yes: ExprId, no: ExprId) -> Value {

@@ -112,12 +112,14 @@ type Frame {
   is_avoidable: Bool = false,     // It, or its call, is under a condition that's no check.
   returns_status: Bool = false,   // What it returns is passed to sys.exit.
   wording: Wording? = none,
-  stops: Map<Int, Basis> = Map(),  // The lines at which a check has stopped it, with the reasons.
-  last_check: Basis? = none,       // What decided its latest check, or that of a body that it ran.
-  passed_check: Basis? = none,     // The same, of the checks that didn't stop it.
-  blamed: Set<Int> = Set(),        // The lines of the exits that a fault already stands for.
-  has_refused: Bool = false,       // It, or a body that it ran, has such an exit on some path.
-  is_past_exit: Bool = false,      // The path has imported a module that stops at such an exit.
+  has_other_check: Bool = false,    // One of its own checks has done more than pick among errors.
+  has_other_refusal: Bool = false,  // Such a check has made it return an error status.
+  stops: Map<Int, Basis> = Map(),   // The lines at which a check has stopped it, with the reasons.
+  last_check: Basis? = none,        // What decided its latest check, or that of a body that it ran.
+  passed_check: Basis? = none,      // The same, of the checks that didn't stop it.
+  blamed: Set<Int> = Set(),         // The lines of the exits that a fault already stands for.
+  has_refused: Bool = false,        // It, or a body that it ran, has such an exit on some path.
+  is_past_exit: Bool = false,       // The path has imported a module that stops at such an exit.
   calls_unseen: Bool = false,
   failures: Set<Failure> = Set(),  // Those of marked lines, since the innermost try began.
   survived: Set<Int> = Set(),      // The lines of those that a handler may have put up with.

@@ -109,7 +109,7 @@ fn Checker.forget_exits(edit self, mark: Mark, exit: Exit) {
 fn Checker.quit(edit self, line: Int, status: Value, error: Str = "SystemExit") {
   is_error = status.is_error_status()
   if is_error and status.basis.is_checked() {
-    if @frame().is_excused() {
+    if @frame().is_excused() or (@frame().is_avoidable and status.is_wording) {
       _ = @frame().reason_for_stop(line, status.basis)
     } else {
       @throw_stop(line, error, status.basis)
@@ -200,7 +200,9 @@ fn Checker.note_returned_refusal(edit self, mark: Mark, basis: Basis) {
   reason = if frame.owes_to_system() { Basis.system } else { basis }
   statuses = frame.returned[mark.returns..]
   if frame.is_live or statuses.is_empty() { return }
-  if statuses.all(status => status.is_error_status()) { frame.refusal = frame.refusal else reason }
+  if not statuses.all(status => status.is_error_status()) { return }
+  frame.refusal = frame.refusal else reason
+  if frame.wording is none { frame.has_other_refusal = true }
 }
 
 // Returns none if the function that's been walked may return.

@@ -22,10 +22,10 @@ fn Checker.evaluate(edit self, id: ExprId) -> Value {
     :tuple(parts) => values.tuple(@evaluate_all(parts))
     :compare(left, comparison, right) =>
       values.compare(@evaluate(left), comparison, @evaluate(right)) else unknown()
-    :both(left, right) => @short_circuit(left, right, stops_at: false)
-    :either(left, right) => @short_circuit(left, right, stops_at: true)
+    :both(left, right) => @as_picked(id, @short_circuit(left, right, stops_at: false))
+    :either(left, right) => @as_picked(id, @short_circuit(left, right, stops_at: true))
     :negation(operand) => @evaluate(operand).negated() else unknown()
-    :choice(condition, yes, no) => @choose(@evaluate(condition), yes, no)
+    :choice(condition, yes, no) => @as_picked(id, @choose(@evaluate(condition), yes, no))
     :union(line, kind, parts) => {
       _ = @need(line, :union(kind), "TypeError")
       @evaluate_parts(parts)

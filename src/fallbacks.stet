@@ -177,7 +177,8 @@ fn Checker.run_attempt(edit self, attempt: Attempt) {
     is_for_misses = own.is_empty() and is_foreseen(attempt, at, hazards)
     excused = if is_for_misses { other_names(misses) } else { [] }
     basis = hazards.basis_for(attempt) else :version
-    was_avoidable = @go_aside(own.is_empty() and not is_sure[at])
+    was_avoidable = @frame().is_avoidable
+    if own.is_empty() and not is_sure[at] { @frame().is_avoidable = true }
     unhandled.extend(@run_handler(handler.body, own, excused, basis))
     @frame().is_avoidable = was_avoidable
     if @last_statement(handler.body) is some(:rethrow) {
@@ -188,7 +189,11 @@ fn Checker.run_attempt(edit self, attempt: Attempt) {
   }
 
   @converge(binds, endings)
-  if hazards.basis_for(attempt) is some(basis) { @settle(binds, basis) }
+  if hazards.basis_for(attempt) is some(basis) {
+    @settle(binds, basis)
+    @frame().has_other_check = true
+  }
+
   for caught in unhandled { @throw_again(caught) }
   if has_cleanup { @run_cleanup(attempt, guard.patched) }
 }

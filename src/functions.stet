@@ -152,8 +152,15 @@ fn Checker.returned_value(self) -> Value {
   is_refusal = @frame().refusal is not none and result.shape == :one_of([])
   if is_refusal { result.shape = :refusal }
   last_check = @frame().last_check else return result
-  if is_refusal { return @chosen(result, @frame().refusal else last_check) }
-  if result.basis.is_checked() { result } else { @chosen(result, last_check) }
+  is_wording = @frame().returns_wording(is_refusal)
+  if is_refusal {
+    return Value { ..@chosen(result, @frame().refusal else last_check), is_wording }
+  }
+
+  Value {
+    ..(if result.basis.is_checked() { result } else { @chosen(result, last_check) }),
+    is_wording,
+  }
 }
 
 type Arguments { positional: List<Value>, named: List<Value> }

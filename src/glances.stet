@@ -72,7 +72,30 @@ fn Checker.glance_at(self, edit glance: Glance, statement: Statement) {
       _ = glance.exit_with(status)
     }
     :throw(_, _, _) | :rethrow => glance.give_up()
-    :load(_) | :attempt(_) | :define(_) | :define_class(_, _, _) | :jump => glance.is_lost = true
+    :load(request) => @glance_at_import(edit glance, request)
+    :define(id) => {
+      function = @outline_of(glance.module).functions[id]
+      glance.names[function.name] = if function.is_decorated { glance.work() } else { unknown() }
+    }
+    :attempt(_) | :define_class(_, _, _) | :jump => glance.is_lost = true
+  }
+}
+
+// Importing a standard module isn't work.
+fn Checker.glance_at_import(self, edit glance: Glance, request: Import) {
+  is_local = locate(@project, @known, @modules[glance.module].loading, request) is not none
+  if request.level > 0 or is_local or not @project.standard_modules.has(request.path[0]) {
+    glance.is_lost = true
+    return
+  }
+
+  whole = library(request.path.join("."))
+  if request.member is some(member) {
+    glance.names[request.alias else member] = @glimpse_member(whole, member)
+  } else if request.alias is some(alias) {
+    glance.names[alias] = whole
+  } else {
+    glance.names[request.path[0]] = library(request.path[0])
   }
 }
 

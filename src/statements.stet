@@ -10,7 +10,7 @@ fn Checker.run_block(edit self, block: BlockId) {
   }
 
   // After "if NEW: return", the rest of the block is for the other images.
-  var for_others: (Mark, Basis)? = none
+  var for_others: (Mark, Basis)? = none, other_wording: (Mark, Basis)? = none
   var rest = Rest { block }
   had_wording = @frame().wording is not none
   spec outline = @outline()
@@ -38,13 +38,15 @@ fn Checker.run_block(edit self, block: BlockId) {
         and not @frame().is_excused()
         and @last_statement(other.block) is some(:give(ending))
         and not @only_apologizes(ending) {
-      for_others = (@mark(), other.basis)
+      start = (@mark(), other.basis)
+      if @frame().wording is none { for_others = start } else { other_wording = start }
       if other.basis == :system and not @plainly_gives_up(other.block) {
         @frame().is_past_system = true
       }
     }
   }
 
+  if other_wording is some((mark, basis)) { @blame_surrender(mark, basis) }
   if not had_wording { @end_wording() }
   if for_others is some((mark, basis)) { @blame_surrender(mark, basis) }
 }

@@ -53,7 +53,13 @@ pub fn Basis.is_checked(self) -> Bool { self is :version | :system }
 // a module.
 pub type Kind = blank | module | own | other
 
-pub data Value { shape: Shape, basis: Basis = :written, kind: Kind = :other }
+pub data Value {
+  shape: Shape,
+  basis: Basis = :written,
+  kind: Kind = :other,
+  // The checks that chose it had nothing but error statuses to pick from.
+  is_wording: Bool = false,
+}
 
 pub const parser_class = "argparse.ArgumentParser"
 pub const partial_class = "functools.partial"
@@ -191,7 +197,9 @@ pub fn join(take a: Value, b: Value) -> Value {
     // If a check chose the value on one path, it's no less sure for being written on the other.
     looser = if Int(a.basis) < Int(b.basis) { a.basis } else { b.basis }
     is_firm = looser.is_checked() or a.shape is not :one_of(_) | :some_text
-    return Value { ..a, basis: if is_firm { firmer(a.basis, b.basis) } else { looser }, kind }
+    basis = if is_firm { firmer(a.basis, b.basis) } else { looser }
+    is_wording = (a.is_wording or b.is_wording) and a.is_always_error() and b.is_always_error()
+    return Value { ..a, basis, kind, is_wording }
   }
 
   if a.shape == :undefined or (a.kind == :blank and b.is_object()) { return b.loosened() }
@@ -254,7 +262,9 @@ pub fn Value.is_error_status(self) -> Bool {
 }
 
 // Says whether it's an error status on every image.
-pub fn Value.is_always_error(self) -> Bool { @is_error_status() and not @basis.is_checked() }
+pub fn Value.is_always_error(self) -> Bool {
+  @is_error_status() and (@is_wording or not @basis.is_checked())
+}
 
 // Keeps only whether both are always errors, or even messages.
 pub fn join_errors(a: Value, b: Value) -> Value {
@@ -265,7 +275,7 @@ pub fn join_errors(a: Value, b: Value) -> Value {
 // Keeps only whether it's an error status, and why, so that it decides no branch.
 pub fn Value.as_status(self) -> Value {
   if not @is_error_status() { return unknown() }
-  Value { shape: if @is_text() { :some_text } else { :nonzero }, basis: @basis }
+  Value { ..self, shape: if @is_text() { :some_text } else { :nonzero } }
 }
 
 pub fn Value.is_chosen_none(self) -> Bool { @shape == :constant(:nothing) and @basis.is_checked() }
@@ -323,7 +333,7 @@ pub fn call_library(path: Str, arguments: [Value], version: Version, system: Sys
     ("enum.auto", []) => nonzero()
     ("int", [status]) if status.shape == :nonzero => status
     ("int", [digits]) => {
-      Value { ..digits, shape: number(try (try digits.as_text()).to_int()) }
+      Value { shape: number(try (try digits.as_text()).to_int()), basis: digits.basis }
     }
     else => none
   }
@@ -332,7 +342,7 @@ pub fn call_library(path: Str, arguments: [Value], version: Version, system: Sys
 pub fn Value.call_method(self, method: Str, arguments: [Value]) -> Value? {
   content = try @as_text()
   if @basis == :system and system_method(content, method, arguments) is some(shape) {
-    return Value { ..self, shape }
+    return Value { ..self, shape, is_wording: @is_wording and shape is :constant(:text(_)) }
   }
 
   [argument] = arguments else return none

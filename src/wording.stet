@@ -20,22 +20,14 @@ fn Frame.reason_for_stop(edit self, line: Int, check: Basis) -> Basis {
   @stops.get_or_insert(line, reason)
 }
 
-// Starts on code that the script may be able to avoid. Returns what to put back after.
-fn Checker.go_aside(edit self, is_avoidable: Bool) -> Bool {
-  was_avoidable = @frame().is_avoidable
-  if is_avoidable { @frame().is_avoidable = true }
-  was_avoidable
-}
-
-// For an `if` that the image doesn't decide. `while True` is no way around an error, and nor is a
-// condition that only chooses between errors.
-fn Checker.can_avoid(self, branch: Branch) -> Bool {
-  if @frame().is_avoidable { return true }
-  if @outline().expressions[branch.condition] is :constant(_) { return false }
-  if @outline().blocks[branch.no].is_empty() { return true }
-  var glance = @new_glance()
-  @glance_at(edit glance, :branch(branch))
-  not @only_gives_up(glance)
+// Says whether every path since the mark has ended in an error.
+fn Checker.has_only_failed(self, mark: Mark) -> Bool {
+  frame = @frame()
+  not frame.is_live
+    and frame.exits[mark.exits..].all(exit => exit is not :finished(_) | :jumped | :caught(_))
+    and frame.returned[mark.returns..].all(
+      value => frame.returns_status and value.is_error_status()
+    )
 }
 
 // Says whether the try's body, walked since the mark, is sure to fail in a way that this catches.
@@ -58,10 +50,28 @@ fn Checker.only_gives_up(self, glance: Glance) -> Bool {
 }
 
 // Looks at a check that the image decides, before it's walked. `checks` are those before it.
-fn Checker.start_wording(edit self, branch: Branch, edit rest: Rest, checks: Checks) {
-  if @frame().wording is not none { return }
+// Returns the variables for which it only picks among errors.
+fn Checker.look_for_wording(
+  edit self,
+  branch: Branch,
+  edit rest: Rest,
+  checks: Checks,
+) -> Set<Text> {
   var glance = @new_glance()
   @glance_at(edit glance, :branch(branch))
+  only_picks = glance.only_prints() and (glance.returned?.is_always_error() else true)
+  worded = branch.binds.filter(name => only_picks and glance.names[name].is_always_error())
+  is_harmless = only_picks and glance.returned is none
+  if @frame().wording is none and @gives_up_by_end(glance, edit rest) {
+    @frame().wording = Wording { mark: @mark(), checks }
+  }
+
+  if @frame().wording is none and not is_harmless { @frame().has_other_check = true }
+  Set.of(worded)
+}
+
+// Carries a glance on through the rest of its block.
+fn Checker.gives_up_by_end(self, take glance: Glance, edit rest: Rest) -> Bool {
   var at = rest.start
   statements = @outline().blocks[rest.block]
   while at >= rest.useless_before
@@ -72,11 +82,11 @@ fn Checker.start_wording(edit self, branch: Branch, edit rest: Rest, checks: Che
     at += 1
   }
 
-  if @only_gives_up(glance) {
-    @frame().wording = Wording { mark: @mark(), checks }
-  } else if glance.is_live or not glance.only_prints() {
+  if glance.is_live or not glance.only_prints() {
     rest.useless_before = max(rest.useless_before, at)
   }
+
+  @only_gives_up(glance)
 }
 
 // What follows a statement in its block. Once a glance has found that the block doesn't give up
@@ -87,12 +97,29 @@ type Rest { block: BlockId, start: Size = 0, useless_before: Size = 0 }
 fn Checker.end_wording(edit self) {
   edit frame = @frame()
   wording = frame.wording.take() else return
-  if not frame.is_avoidable { return }
   basis = frame.last_check else :version
   for edit status in frame.returned[wording.mark.returns..] {
-    status.basis = values.firmer(status.basis, basis)
+    status.is_wording = true
+    if frame.is_avoidable { status.basis = values.firmer(status.basis, basis) }
   }
 
+  if not frame.is_avoidable { return }
   frame.last_check = wording.checks.last
   frame.passed_check = wording.checks.passed
+}
+
+// Takes the value of an `and`, an `or` or a conditional expression.
+fn Checker.as_picked(self, id: ExprId, value: Value) -> Value {
+  if not value.basis.is_checked() or not value.is_error_status() { return value }
+  var glance = @new_glance()
+  is_wording = @glimpse(edit glance, id).is_always_error() and glance.only_prints()
+  Value { ..value, is_wording }
+}
+
+// Says whether checks have only picked among the errors that a function returns. If it may return
+// other things too, as a refusal does, the checks that this image passed don't matter.
+fn Frame.returns_wording(self, is_refusal: Bool) -> Bool {
+  not (if is_refusal { @has_other_refusal } else { @has_other_check })
+    and @returned.any(value => value.is_wording)
+    and @returned.all(value => value.is_always_error() or not value.is_error_status())
 }

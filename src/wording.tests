@@ -93,3 +93,58 @@ test "a handler is only a way around an error if the image doesn't lead there" {
   handler = "except {error}:\n  if OLD: exit('a')\n  else: exit('b')"
   expect outcome("{prelude}try: {tried}\n{handler}") == expected
 }
+
+const pick = "('a' if OLD else 'b')"
+
+test "a picked value may come from a helper, or be handed on" {
+  code = each(
+    "from b import HINT\nif a: exit(HINT)",
+    "import b\nif a: b.die(b.HINT)",
+    "import b\nif a: exit(b.hint())",
+    "def die(why=None): exit(why or 1)\nif a: die({pick})",
+    "parser = argparse.ArgumentParser()\nif a: parser.exit(5 if OLD else 1)",
+    "if OLD: import textwrap as t; why = t.fill(a)\nelse: why = 'b'\nif a: exit(why)",
+    "if not OLD: why = 'a'\nelif os.sep: why = 'b'\nelse: raise OSError\nif a: exit(why)",
+    "def why():\n  if a: return None\n  if OLD: return 'a'\n  return 'b'\nb = why()\nif b: exit(b)",
+  )
+  helper = "{prelude}HINT = {pick}\ndef die(why): exit(why)\ndef hint(): return HINT"
+  expect outcome_of([("a.py", (prelude + code)[..]), ("b.py", helper[..])]) == "ok"
+}
+
+test "a value is no wording if any check could have made it something else" {
+  setup = each(
+    "why = 'a' if OLD else a",
+    "why = 'a' if OLD else work()",
+    "why = int('1' if OLD else '0')",
+    "why = OLD and {pick}",
+    "why = None\nif OLD: why = {pick}",
+    "why = {pick}\nif not OLD: why = 0",
+    "if OLD: why = 'a'\nelse: work(); why = 'b'; why = why if a else None",
+    "def f():\n  if OLD: return {pick}\nwhy = f()",
+    "def f():\n  if not OLD: return 0\n  return {pick}\nwhy = f()",
+    "def f():\n  if not OLD: exit(work())\n  return {pick}\nwhy = f()",
+    "def f():\n  if a: return 0\n  if not OLD: return 0\n  if OLD: return 1\n  return 2\nwhy = f()",
+  )
+  expect outcome("{prelude}{setup}\nif a: exit(why)").starts_with("3.7 at ")
+}
+
+test "a check with a side that does other work still counts, though it picks a message" {
+  expect outcome("{prelude}if OLD: why = 'a'\nelse: work(); why = 'b'\nif a: exit(why)")
+    == "{every_version} at 4"
+}
+
+test "a picked value still guards as a check does" {
+  expect outcome("{prelude}why = {pick}\nif a:\n  if why == 'a': import imp") == "ok"
+}
+
+test "a condition that only chooses among errors is no way around them" {
+  code = "{prelude}if a: work(); exit({pick})\nelse: exit({pick})"
+  expect outcome(code) == "{every_version} at 2 3"
+  expect outcome(code.replace("else: ", "elif b: ")) == "ok"
+}
+
+test "a refusal that the script can avoid keeps its entry, whatever picks its wording" {
+  code = "{prelude}if a:\n  if OLD: exit('a' if os.name == 'nt' else 'b')"
+  expect reasons_on("3.7,linux,", code) == "3: a system check stops the script here"
+  expect reasons_on("3.9,linux,", code) == "ok"
+}

@@ -198,20 +198,24 @@ def flag_case(rng):
     return Case(script(*first, *body), as_run)
 
 
-def somewhere(rng, lines, has_missing_else=False):
-    """Returns code that may run the lines, and its judge if they end in an error on every laptop."""
-    inner, judge = rng.choice([(lines, if_unavoidable)] * 5 + [(on_some_laptops(rng, lines), as_run)])
+def somewhere(rng, lines, has_missing_else=False, is_plain=True):
+    """Returns code that may run the lines, and its judge if they end in an error on every laptop.
+
+    The checker only promises to see a refusal in lines that are plain, so a run can always avoid any others.
+    """
+    inner, judge = rng.choice([(lines, if_unavoidable)] * 5 + [(on_some_laptops(rng, lines), as_run)] * is_plain)
     if "return" not in "".join(lines) and rng.random() < 0.3:
         inner, definition = ["refuse()"], under("def refuse():", inner)
     else:
         definition = []
-    body = rng.choice([
-        under("if coin():", inner), under("if coin():", ["work()", *inner]), ["if coin(): work()", *under("else:", inner)],
-        ["try: {True: 1}[coin()]", *under("except KeyError:", inner)], under(f"if {check(rng)}:", under("if coin():", inner)),
-        inner, [*under("if coin():", inner), *under("else:", inner)], ["try: raise KeyError", *under("except KeyError:", inner)],
-        # The checker takes it that a loop may not run, so an exit there needs a check of its own.
-        *[under("while True:", [*inner, "break"])] * (not has_missing_else),
-    ])
+    avoidable = [under("if coin():", inner), under("if coin():", ["work()", *inner]),
+                 ["if coin(): work()", *under("else:", inner)], under(f"if {check(rng)}:", under("if coin():", inner)),
+                 ["try: {True: 1}[coin()]", *under("except KeyError:", inner)]]
+    unavoidable = [inner, [*under("if coin():", inner), *under("else:", ["work()", *inner])],
+                   ["try: raise KeyError", *under("except KeyError:", inner)]]
+    if not has_missing_else:  # The checker takes it that a loop may not run, so an exit there needs a check of its own.
+        unavoidable.append(under("while True:", [*inner, "break"]))
+    body = rng.choice(avoidable + unavoidable * is_plain)
     if "return" in "".join(lines) or rng.random() < 0.3:
         body = [*under("def main():", [*body, "return 0"]),
                 *rng.choice([["sys.exit(main())"], ["status = main()", "raise SystemExit(status)"]])]
@@ -258,11 +262,11 @@ def pick_case(rng):
                   ([], f"({first} and 'a' or 'b')")]
     setup, status = rng.choice(forms)
 
-    # A refusal that can be avoided is only seen if its value goes straight to the exit.
+    # A picked value is only sure to be seen as a refusal if it goes straight to the exit.
     leave = rng.choice(["sys.exit({})", "raise SystemExit({})", *["die({})", "return {}"] * (not has_way_out)])
     is_early = rng.random() < 0.5
-    body, judge = somewhere(rng, [*setup * (not is_early), *["work()"] * (has_way_out or rng.random() < 0.5),
-                                  leave.format(status)])
+    lines = [*setup * (not is_early), *["work()"] * (has_way_out or rng.random() < 0.5), leave.format(status)]
+    body, judge = somewhere(rng, lines, is_plain=leave.startswith(("sys", "raise")) and " or " not in status)
     helpers = ["TEXT = 'no'", "def die(why): work(); sys.exit(why)", *under("def hint():", returns),
                *under("class Setup:", under("def hint(self):", returns))]
     return Case(script(*helpers, *setup * is_early, *body), as_run if has_way_out else judge)
