@@ -148,3 +148,31 @@ test "a refusal that the script can avoid keeps its entry, whatever picks its wo
   expect reasons_on("3.7,linux,", code) == "3: a system check stops the script here"
   expect reasons_on("3.9,linux,", code) == "ok"
 }
+
+test "a function that only words an error is avoidable if its calls are, wherever it's defined" {
+  (script, helper) = each(
+    ("import b\nif a: b.refuse()", "def refuse():BODY"),
+    ("import b", "def refuse():BODY"),
+    ("from b import A\nif a: A().refuse()", "class A:\n def refuse(self):BODY"),
+    ("import b", "class A:\n def run(self):\n  if a: self._refuse()\n def _refuse(self):BODY"),
+  )
+  body = each(" exit({pick})", "\n  if OLD: exit('a')\n  exit('b')")
+  expect outcome_of([("a.py", script), ("b.py", (prelude + helper.replace("BODY", body))[..])])
+    == "ok"
+}
+
+test "it still counts if a call can't be avoided, or isn't followed" {
+  (script, helper) = each(
+    ("b.refuse()", "def refuse():"),
+    ("run(b.refuse)", "def refuse():"),
+    ("for step in [b]: step.refuse()", "def refuse():"),
+    ("", "globals()[a]\ndef refuse():"),
+    ("b.refuse()", "@command\ndef refuse():"),
+    ("b.A().refuse()", "class A:\n def refuse(self):"),
+    ("run(b.A().refuse)", "class A:\n def refuse(self):"),
+    ("class B(b.A): pass\nB().refuse()", "class A:\n def refuse(self):"),
+    ("b.A()", "class A:\n def __init__(self):"),
+  )
+  files = [("a.py", "import b\n{script}"), ("b.py", "{prelude}{helper} exit({pick})")]
+  expect outcome_of(files.map(file => (file.0, file.1[..]))).starts_with("{every_version} at b.py:")
+}
