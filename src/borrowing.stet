@@ -11,6 +11,13 @@ fn Checker.borrow(edit self, name: Str) {
   @borrowers.get_or_insert(name, Set()).add(module)
 }
 
+// Notes that a function by this name may be called in a way that isn't followed.
+fn Checker.lose_track(edit self, name: Str) {
+  if not @frame().may_go_on() { return }
+  module = @frame().module
+  @blind_callers.get_or_insert(name, Set()).add(module)
+}
+
 // Links to each function whose name is borrowed by another of the script's files. The links are the
 // script's own, since other scripts use the same helpers with other files.
 fn Checker.link_borrowed(edit self, script: Size, start: Size) {
@@ -19,11 +26,19 @@ fn Checker.link_borrowed(edit self, script: Size, start: Size) {
     for definition in copy @modules[owner].lendable {
       users = @borrowers.get(definition.name) else continue
       if users.any(user => user != owner and program.has(user)) {
-        place = Place { file: @file_of(owner), line: definition.line }
-        @add_link(node, place, definition.nodes.whole)
+        @link_definition(node, owner, definition)
       }
     }
+
+    for definition in copy @modules[owner].wordings {
+      users = @blind_callers.get(definition.name) else continue
+      if users.any(user => program.has(user)) { @link_definition(node, owner, definition) }
+    }
   }
+}
+
+fn Checker.link_definition(edit self, from: Size, owner: Size, definition: Definition) {
+  @add_link(from, Place { file: @file_of(owner), line: definition.line }, definition.nodes.whole)
 }
 
 // Returns a node for each module that the script may import, with links along the imports.

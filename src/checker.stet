@@ -51,6 +51,8 @@ type Checker {
   closures: List<Closure> = [],
   visits: Deque<Visit> = Deque(),
   borrowers: Map<Text, Set<Size>> = Map(),  // For each name, the modules that borrow it.
+  // And those that may call it in a way that isn't followed.
+  blind_callers: Map<Text, Set<Size>> = Map(),
   frames: List<Frame> = [],
 }
   // This covers methods that are added later too. growth.stet says what it means.

@@ -100,7 +100,9 @@ fn Checker.read_attribute(edit self, line: Int, owner: Value, member: Str) -> Va
     return Value { shape: :reference(:parser_method(member)) }
   }
 
-  @own_member(owner, member) else found
+  if @own_member(owner, member) is some(known) { return known }
+  @lose_track(member)
+  found
 }
 
 // Nothing that's below an unlisted part of a module can count. Following those too would double a

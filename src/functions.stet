@@ -15,6 +15,7 @@ type Closure {
   patched: List<Text>,  // The patches that were made before its definition.
   nodes: Later,
   with_keywords: Map<List<Written>, Later> = Map(),  // The same, for calls with these keywords.
+  counts_uncalled: Bool,  // It counts where it's defined or named, as well as where it's called.
   is_running: Bool = false,
 }
 
@@ -38,7 +39,18 @@ fn Checker.define(edit self, id: FunctionId) -> Value {
   patched = copy @frame().patched
   module = @frame().module
   class: Size? = if @scope().is_class { @frame().scope } else { none }
-  @closures.push(Closure { module, function: id, scope, class, presets, patched, nodes })
+  counts_uncalled = class is not none or not @has_visible_callers(function)
+  @closures.push(Closure {
+    module,
+    function: id,
+    scope,
+    class,
+    presets,
+    patched,
+    nodes,
+    counts_uncalled,
+  })
+
   @visits.push_back(Visit { closure: @closures.size - 1, nodes, place: @place(function.line) })
   value = if function.is_decorated { unknown() } else { values.function(@closures.size - 1) }
   @bind(function.name, value)
@@ -84,8 +96,12 @@ fn Checker.methods_named(edit self, name: Str) -> Later {
 // A function that's stored or passed on may be called after any try around this line has ended.
 fn Checker.let_escape(edit self, line: Int, value: Value) -> Value {
   for reference in value.references() {
-    if reference is :function(closure) { @leave_for_later(line, @closures[closure].nodes) }
+    :function(closure) = reference else continue
+    @leave_for_later(line, @closures[closure].nodes)
+    @lose_track(copy @function_of(@closures[closure]).name)
   }
+
+  if value.shape is :method(_, closure) { @lose_track(copy @function_of(@closures[closure]).name) }
 
   value
 }
@@ -103,7 +119,8 @@ fn Checker.walk_closures(edit self) {
     })
 
     summary = @walk_function(visit.closure, arguments, @patched_at_any_call(visit.closure))
-    @fill_with(visit.nodes, visit.place, summary.body)
+    body = @leave_to_callers(visit, arguments, summary) else summary.body
+    @fill_with(visit.nodes, visit.place, body)
   }
 }
 
@@ -300,7 +317,11 @@ fn Checker.walk_call(
 ) -> Summary? {
   closure = copy @closures[index]
   function = @function_of(closure)
-  if function.is_lazy or closure.is_running or @frames.size > max_followed_calls { return none }
+  if function.is_lazy or closure.is_running or @frames.size > max_followed_calls {
+    @lose_track(copy function.name)
+    return none
+  }
+
   var passed = List<Value>()
   for at, parameter in function.parameters {
     given = argument_for(parameter, at, call, arguments) else closure.presets[at] else unknown()

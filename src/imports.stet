@@ -36,6 +36,7 @@ type Module {
   methods: Map<Text, Later> = Map(),
   imports: Map<Size, Int> = Map(),  // The modules that it may import, each with a line that does.
   lendable: List<Definition> = [],  // Its functions that only count where they're called.
+  wordings: List<Definition> = [],  // Those that only count where a call isn't followed.
   fatal_errors: Set<Text> = Set(),  // What it raises for the marked imports that it can't get past.
 }
 

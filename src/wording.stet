@@ -123,3 +123,35 @@ fn Frame.returns_wording(self, is_refusal: Bool) -> Bool {
     and @returned.any(value => value.is_wording)
     and @returned.all(value => value.is_always_error() or not value.is_error_status())
 }
+
+// A function may do nothing but give up, in words that a check picks. Its callers decide whether
+// that can be avoided, so it only counts by itself where a call isn't followed. Returns none for
+// any other function, and else its body without that exit.
+fn Checker.leave_to_callers(
+  edit self,
+  visit: Visit,
+  arguments: [Value],
+  summary: Summary,
+) -> Body? {
+  if not summary.has_refused or summary.halt is not some(:failing(_) | :rethrowing) { return none }
+  closure = copy @closures[visit.closure]
+  function = copy @function_of(closure)
+  has_hidden_callers = function.is_decorated
+    or function.is_lazy
+    or function.name.ends_with("__")
+    or function.name == "<lambda>"
+    or @outline_of(closure.module).is_dynamic()
+  if has_hidden_callers or not closure.counts_uncalled { return none }
+  patched = @patched_at_any_call(visit.closure)
+  avoided = @walk_function(visit.closure, arguments, patched, is_avoidable: true)
+  if avoided.has_refused { return none }
+  nodes = @new_later()
+  @fill_with(nodes, visit.place, summary.body)
+  @modules[closure.module].wordings.push(Definition {
+    name: function.name,
+    line: function.line,
+    nodes,
+  })
+
+  avoided.body
+}

@@ -171,6 +171,7 @@ test "it still counts if a call can't be avoided, or isn't followed" {
     ("b.A().refuse()", "class A:\n def refuse(self):"),
     ("run(b.A().refuse)", "class A:\n def refuse(self):"),
     ("class B(b.A): pass\nB().refuse()", "class A:\n def refuse(self):"),
+    ("", "hooks.exit = lambda:"),
     ("b.A()", "class A:\n def __init__(self):"),
   )
   files = [("a.py", "import b\n{script}"), ("b.py", "{prelude}{helper} exit({pick})")]
