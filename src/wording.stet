@@ -147,11 +147,10 @@ fn Checker.leave_to_callers(
   if avoided.has_refused { return none }
   nodes = @new_later()
   @fill_with(nodes, visit.place, summary.body)
-  @modules[closure.module].wordings.push(Definition {
-    name: function.name,
-    line: function.line,
-    nodes,
-  })
-
+  @add_wording(closure.module, Definition { name: function.name, line: function.line, nodes })
   avoided.body
+}
+
+fn Checker.add_wording(edit self, module: Size, definition: Definition) {
+  @modules[module].wordings.push(definition)
 }
