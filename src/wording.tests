@@ -177,3 +177,10 @@ test "it still counts if a call can't be avoided, or isn't followed" {
   files = [("a.py", "import b\n{script}"), ("b.py", "{prelude}{helper} exit({pick})")]
   expect outcome_of(files.map(file => (file.0, file.1[..]))).starts_with("{every_version} at b.py:")
 }
+
+test "a status that's only returned where it can be avoided is no refusal, however else main ends" {
+  start = each("if a:", "try: work()\n  except OSError:")
+  status = each("return {pick}", "if OLD: return 1\n    return 1")
+  ending = each("exit(0)", "exit(work())", "raise OSError", "return 1")
+  expect outcome("{prelude}def main():\n  {start}\n    {status}\n  {ending}\nexit(main())") == "ok"
+}
