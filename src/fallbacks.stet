@@ -177,10 +177,11 @@ fn Checker.run_attempt(edit self, attempt: Attempt) {
     is_for_misses = own.is_empty() and is_foreseen(attempt, at, hazards)
     excused = if is_for_misses { other_names(misses) } else { [] }
     basis = hazards.basis_for(attempt) else :version
-    was_avoidable = @frame().is_avoidable
-    if own.is_empty() and not is_sure[at] { @frame().is_avoidable = true }
+    start = @mark()
+    is_way_around = not @frame().is_avoidable and own.is_empty() and not is_sure[at]
+    if is_way_around { @frame().is_avoidable = true }
     unhandled.extend(@run_handler(handler.body, own, excused, basis))
-    @frame().is_avoidable = was_avoidable
+    if is_way_around { @end_avoidable(start) }
     if @last_statement(handler.body) is some(:rethrow) {
       @frame().hazards.otherwise.add_all(hazards.otherwise)
     }

@@ -20,6 +20,17 @@ fn Frame.reason_for_stop(edit self, line: Int, check: Basis) -> Basis {
   @stops.get_or_insert(line, reason)
 }
 
+// Leaves code that the script can avoid. The exit that gets a status from there may be outside it,
+// so that status forgets the checks which only worded it.
+fn Checker.end_avoidable(edit self, mark: Mark) {
+  edit frame = @frame()
+  frame.is_avoidable = false
+  if not frame.returns_status { return }
+  for edit status in frame.returned[mark.returns..] {
+    if status.is_wording { status.basis = :written }
+  }
+}
+
 // Says whether every path since the mark has ended in an error.
 fn Checker.has_only_failed(self, mark: Mark) -> Bool {
   frame = @frame()
