@@ -60,7 +60,10 @@ fn Checker.run_both(edit self, branch: Branch, condition: Value) {
   if not @frame().is_avoidable and @outline().expressions[branch.condition] is not :constant(_) {
     @frame().is_avoidable = true
     @run_sides(branch, condition, start)
-    if not @has_only_failed(mark) { return @end_avoidable(mark) }
+    if @frame().wordings == mark.wordings or not @has_only_failed(mark) {
+      return @end_avoidable(mark)
+    }
+
     @frame().is_avoidable = false
     @frame().exits.truncate(mark.exits)
     @frame().returned.truncate(mark.returns)

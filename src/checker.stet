@@ -85,6 +85,7 @@ type Summary {
   passed_check: Basis? = none,
   calls_unseen: Bool = false,  // It may call what its caller has left for later.
   has_met_mark: Bool = false,
+  has_wording: Bool = false,  // It matters whether the script can avoid the call.
 }
 
 // A body that's being walked.
@@ -108,24 +109,26 @@ type Frame {
   exits: List<Exit> = [],
   watches: List<Watch> = [],
   unfinished: Set<Size> = Set(),
-  work: Int = 0,                  // How many calls it has made, apart from apologies.
-  is_under_system: Bool = false,  // It's in code that a system check chose.
-  is_past_system: Bool = false,   // Another system would have returned by now.
-  is_avoidable: Bool = false,     // It, or its call, is under a condition that's no check.
-  returns_status: Bool = false,   // What it returns is passed to sys.exit.
-  wording: Wording? = none,
-  has_other_check: Bool = false,    // One of its own checks has done more than pick among errors.
-  has_other_refusal: Bool = false,  // Such a check has made it return an error status.
-  stops: Map<Int, Basis> = Map(),   // The lines at which a check has stopped it, with the reasons.
-  last_check: Basis? = none,        // What decided its latest check, or that of a body that it ran.
-  passed_check: Basis? = none,      // The same, of the checks that didn't stop it.
-  blamed: Set<Int> = Set(),         // The lines of the exits that a fault already stands for.
-  has_refused: Bool = false,        // It, or a body that it ran, has such an exit on some path.
-  is_past_exit: Bool = false,       // The path has imported a module that stops at such an exit.
+  work: Int = 0,                   // How many calls it has made, apart from apologies.
+  is_under_system: Bool = false,   // It's in code that a system check chose.
+  is_past_system: Bool = false,    // Another system would have returned by now.
+  stops: Map<Int, Basis> = Map(),  // The lines at which a check has stopped it, with the reasons.
+  last_check: Basis? = none,       // What decided its latest check, or that of a body that it ran.
+  passed_check: Basis? = none,     // The same, of the checks that didn't stop it.
+  blamed: Set<Int> = Set(),        // The lines of the exits that a fault already stands for.
+  has_refused: Bool = false,       // It, or a body that it ran, has such an exit on some path.
+  is_past_exit: Bool = false,      // The path has imported a module that stops at such an exit.
   calls_unseen: Bool = false,
   failures: Set<Failure> = Set(),  // Those of marked lines, since the innermost try began.
   survived: Set<Int> = Set(),      // The lines of those that a handler may have put up with.
   waiting: List<Link> = [],        // What it has left for later, and can't have called yet.
+
+  is_avoidable: Bool = false,       // It, or its call, is under a condition that's no check.
+  returns_status: Bool = false,     // What it returns is passed to sys.exit.
+  wording: Wording? = none,         // The check that it's in, if that only words an error.
+  wordings: Int = 0,                // How often it, or a call, has met such a check or its value.
+  has_other_check: Bool = false,    // One of its own checks has done more than pick among errors.
+  has_other_refusal: Bool = false,  // That has made it return an error status.
 }
 
 // Says whether a system check has had a part in choosing the path.
@@ -245,6 +248,7 @@ fn Checker.finish_frame(edit self) -> Summary {
     passed_check: frame.passed_check,
     calls_unseen: frame.calls_unseen,
     has_met_mark: frame.has_met_mark,
+    has_wording: frame.wordings > 0,
   }
 }
 

@@ -20,7 +20,13 @@ fn Exit.line(self) -> Int? {
 type Halt = finishing | failing(error: Text) | rethrowing
 
 // A point in a walk, to ask what has happened since.
-type Mark { exits: Size = 0, returns: Size = 0, work: Int = 0, may_return: Bool = false }
+type Mark {
+  exits: Size = 0,
+  returns: Size = 0,
+  work: Int = 0,
+  wordings: Int = 0,
+  may_return: Bool = false,
+}
 
 const exit_functions: List<Text> = ["sys.exit", "exit", "quit", "os._exit"]
 
@@ -41,6 +47,7 @@ fn Checker.mark(self) -> Mark {
     exits: frame.exits.size,
     returns: frame.returned.size,
     work: frame.work,
+    wordings: frame.wordings,
     may_return: frame.may_return,
   }
 }
@@ -108,6 +115,7 @@ fn Checker.forget_exits(edit self, mark: Mark, exit: Exit) {
 
 fn Checker.quit(edit self, line: Int, status: Value, error: Str = "SystemExit") {
   is_error = status.is_error_status()
+  if status.is_wording { @frame().wordings += 1 }
   if is_error and status.basis.is_checked() {
     if @frame().is_excused() or (@frame().is_avoidable and status.is_wording) {
       _ = @frame().reason_for_stop(line, status.basis)

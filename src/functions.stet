@@ -158,6 +158,10 @@ fn Checker.walk_function(
   made = @patched_on_return()
   summary = Summary { ..@finish_frame(), result, halt, patched: made }
   @scopes[closure.scope].calls[key] = summary
+  if not summary.has_wording {
+    @scopes[closure.scope].calls[(index, copy arguments, copy patched, not is_avoidable)] = summary
+  }
+
   summary
 }
 
@@ -169,15 +173,14 @@ fn Checker.returned_value(self) -> Value {
   is_refusal = @frame().refusal is not none and result.shape == :one_of([])
   if is_refusal { result.shape = :refusal }
   last_check = @frame().last_check else return result
-  is_wording = @frame().returns_wording(is_refusal)
-  if is_refusal {
-    return Value { ..@chosen(result, @frame().refusal else last_check), is_wording }
+  basis = if is_refusal { @frame().refusal else last_check } else { last_check }
+  picked = if result.basis.is_checked() and not is_refusal {
+    result
+  } else {
+    @chosen(result, basis)
   }
 
-  Value {
-    ..(if result.basis.is_checked() { result } else { @chosen(result, last_check) }),
-    is_wording,
-  }
+  Value { ..picked, is_wording: @frame().returns_wording(is_refusal) }
 }
 
 type Arguments { positional: List<Value>, named: List<Value> }
@@ -333,7 +336,9 @@ fn Checker.walk_call(
   // A patch covers no other file.
   is_own = closure.module == @frame().module
   patched = if is_own { copy @frame().patched } else { @patched_at_any_call(index) }
-  @walk_function(index, passed, patched, @frame().is_avoidable)
+  summary = @walk_function(index, passed, patched, @frame().is_avoidable)
+  if summary.has_wording { @frame().wordings += 1 }
+  summary
 }
 
 // Ends the path at a call, if the function never returns.

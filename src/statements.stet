@@ -9,7 +9,8 @@ fn Checker.run_block(edit self, block: BlockId) {
     }
   }
 
-  // After "if NEW: return", the rest of the block is for the other images.
+  // After "if NEW: return", the rest of the block is for the other images. A check that only words
+  // an error is kept apart, so that it doesn't take the place of one before it.
   var for_others: (Mark, Basis)? = none, other_wording: (Mark, Basis)? = none
   var rest = Rest { block }
   had_wording = @frame().wording is not none
@@ -79,6 +80,7 @@ fn Checker.run(edit self, statement: Statement, edit rest: Rest) -> Skipped? {
     :give(ending) => {
       value = @evaluate(ending.value)
       if not @frame().is_live { return none }
+      if value.is_wording { @frame().wordings += 1 }
       @frame().returned
         .push(if @frame().owes_to_system() { @chosen(value, :system) } else { value })
       @frame().returned_patched = @patched_on_return()

@@ -75,6 +75,7 @@ fn Checker.look_for_wording(
   is_harmless = only_picks and glance.returned is none
   if @frame().wording is none and @gives_up_by_end(glance, edit rest) {
     @frame().wording = Wording { mark: @mark(), checks }
+    @frame().wordings += 1
   }
 
   if @frame().wording is none and not is_harmless { @frame().has_other_check = true }
@@ -144,7 +145,8 @@ fn Checker.leave_to_callers(
   arguments: [Value],
   summary: Summary,
 ) -> Body? {
-  if not summary.has_refused or summary.halt is not some(:failing(_) | :rethrowing) { return none }
+  gives_up = summary.has_refused and summary.halt is some(:failing(_) | :rethrowing)
+  if not gives_up or not summary.has_wording { return none }
   closure = copy @closures[visit.closure]
   function = copy @function_of(closure)
   has_hidden_callers = function.is_decorated
