@@ -33,6 +33,13 @@ FILES = {
     "flags.py": "import sys\nok = sys.version_info < (3, 12)\n"
     + "if a: ok = False\nfor a in b:\n    try: ok = ok and a\n    except OSError: ok = False\n" * 2000 + "if not ok: sys.exit(1)\n",
     "handlers.py": "try: import imp  # oldest: ok\nexcept ImportError:\n" + "    if a: exit(1)\n" * 5000 + "    raise\n",
+    # Nor may the look at a check's other sides go over the same code again for each check.
+    "checks.py": "import sys\nOLD = sys.version_info < (3, 10)\nif a:\n"
+    + "".join(f"    if OLD: why{n} = 'old'\n" for n in range(5000)) + "    work()\nimport imp\n",
+    "wordings.py": "import sys\nOLD = sys.version_info < (3, 10)\ndef die0(why): sys.exit(why)\n"
+    + "".join(f"def die{n + 1}(why):\n    if a: die{n}(why)\n    else: die{n}(why)\n" for n in range(5))
+    + "if a:\n    if OLD: die5('old')\n    else: die5(1 if OLD else 2)\n" * 2000
+    + "if a:\n    if OLD: exit(1)\n" + "    elif OLD: exit(1 if OLD else 2)\n" * 900 + "    exit(3)\nimport imp\n",
     "marks.py": "if a: import imp  # oldest: ok\n" * 20000 + "b = '''" + "it's # oldest: ok\n" * 100000 + "'''\nimport imp\n",
     # The mark at the end of this chain lifts nothing, since each import on the way is unconditional.
     "imports.py": "import chain.m0\n",
@@ -61,7 +68,7 @@ for options in [[], ["--installed", "installed.csv"]]:
     result = subprocess.run(command, capture_output=True, text=True, timeout=300)
     assert (result.returncode, result.stderr) == (1, ""), result.stderr
     rows = [row.split() for row in result.stdout.split("\n\n")[0].splitlines()[2:]]
-    assert len(rows) == 218, len(rows)
+    assert len(rows) == 220, len(rows)
     for row in rows:
         assert row[1:] == ["ok", "ok", "ok", "FAIL", "3.9"], row
     vouched = ", ".join(f"marks.py:{line}" for line in range(1, 20001))
