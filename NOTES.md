@@ -1,8 +1,11 @@
 # Notes
 
 ## Open questions about the spec
-- Should `from ldap import initialize` be ok on an image whose row lists ldap, if there's a folder ldap/ beside the
-  script? It would run, and `ldap.initialize` is ok there. The ticket doesn't name it, so it's still `?`.
+- Should an exit whose wording a check picks be ok if it only follows `if is_admin(): return`? The script can avoid it,
+  but it isn't under the `if`, so it's still `FAIL`.
+- Should a check that sets a message be let off if a side also does other work, as in
+  `if WIN: enable_colors(); HINT = "..."`? It fits the second form in README.md, but a side that does other work is to
+  keep counting, so it's still `FAIL`.
 
 ## Rules that must always hold
 1. Version 3.10 always sorts after 3.9.
@@ -30,6 +33,7 @@
 16. A script that a check or a missing module always stops, in one of the ways that README.md lists, is never ok
     on that image.
 17. A flag that has the same value on every path guards and refuses as that value does.
+18. A check that only picks the wording of an avoidable error, in the forms that README.md lists, never changes a cell.
 
 ## Other rules
 - An import is unconditional if it's outside any function, loop, `if`, `match`, `and` or `or`, and any `try`
@@ -66,7 +70,7 @@
   `--lib` folders. `from package import *` imports the submodules in a literal `__all__`.
 - A name that's read from such a package is `?`, unless a file or a folder in it has that name, Python gives it to
   every package, or the same file has assigned it. `except AttributeError` guards the read, and so does `hasattr` on an
-  image with a row.
+  image with a row. `from ldap import initialize` beside a folder ldap/ is `?` even on an image whose row lists ldap.
 - A .pyw or extensionless file makes its folder a match for an unknown import, but isn't one itself.
 - A cycle of imports is walked once, from the first of its files that any script imports. If it has a
   fault, a `try` may not count as a guard inside its other files, or around an import of one of them.
@@ -131,6 +135,18 @@
 - Giving up means raising, exiting with a message or an error status, or exiting after nothing but
   printing. So does returning an error status that's passed to `sys.exit`. Nothing after an exit is
   reported for the version.
+- An error can be avoided under a `while`, a `case` or a loop's `else`, as under an `if`. It can't under a literal
+  condition, or one whose every side ends in an error, or in a handler that a missing feature or module leads to, or
+  one that's sure to run. Importing a file under a condition doesn't make its own exits avoidable.
+- A side of a check that only words an error may also set variables, define functions and import standard modules.
+  A call that only fills in a message isn't other work. A `die` may do other work if every side ends in that same one.
+- Where one side exits and another returns a status, the function's own file has to pass its result to `sys.exit`, at
+  once or through variables and returns. The same goes for a main that prints and returns.
+- A helper's function or a method that only gives up, in words that a check picks, counts where a call of it can't be
+  avoided. It also counts if it's passed on, decorated, special like `__init__`, in a file that uses `globals` or
+  `exec`, or if its name is read from a value that isn't known.
+- A script that ends in an error on every path fails at its last exit once it has made any check, even one that only
+  set a message for another exit.
 - A class names a status if its own body sets the name to a nonzero number or `enum.auto()`, and neither that file
   nor the one that reads it assigns an attribute by that name. Its `.value` and its `int(...)` count too. On an
   instance, the name has to be in capitals. What `except SystemExit` caught isn't known to be an error.
