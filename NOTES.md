@@ -1,39 +1,37 @@
 # Notes
 
-## Open questions about the spec
-- Should an exit whose wording a check picks be ok if it only follows `if is_admin(): return`? The script can avoid it,
-  but it isn't under the `if`, so it's still `FAIL`.
-- Should a check that sets a message be let off if a side also does other work, as in
-  `if WIN: enable_colors(); HINT = "..."`? It fits the second form in README.md, but a side that does other work is to
-  keep counting, so it's still `FAIL`.
-
 ## Rules that must always hold
 1. Version 3.10 always sorts after 3.9.
 2. New syntax counts against a script even inside a version check, or on a marked line.
-3. A properly guarded library call doesn't count against a script, and an unguarded one does. A mark is a
-   guard for its own line.
-4. A script never supports a version that one of its unconditional imports rules out, marked or not.
-5. Every failure in the grid comes with the lines responsible.
-6. A script isn't called fine if it, or a file that it imports, couldn't be read. Two guards lift that:
-   `except SyntaxError` around a file that stops at syntax which the version surely lacks, and
-   `except ImportError` around a submodule with no source, or `except AttributeError` around a read of one.
+3. A properly guarded library call doesn't count against a script, and an unguarded one does. A mark is a guard for
+   its own line. A keyword counts just as much through a plain wrapper or a partial as in the call itself.
+4. A script is never ok on an image that one of its unguarded imports rules out, whether by the image's version or by
+   its row. A mark is a guard, unless the import is unconditional.
+5. Every failure in the grid comes with the lines responsible, and none is lifted without its line being named in
+   the report.
+6. A script is never ok on a version where it may run an unknown import, or if it or a file that it imports couldn't
+   be read. Two guards lift the latter: `except SyntaxError` around a file that stops at syntax which the version
+   surely lacks, and `except ImportError` around a submodule with no source, or `except AttributeError` around a
+   read of one.
 7. Checking a script never runs it.
-8. A script is never ok on a version where it may run an unknown import, as README.md defines it.
-9. A name that's listed as not being in the folder really isn't there.
-10. A fallback that some laptop may run is checked on that laptop's version.
-11. A keyword counts just as much through a plain wrapper or a partial as when it's written in the library
-    call.
-12. A script is never ok on an image whose row rules out a module that it imports unguarded. A mark is a
-    guard, unless the import is unconditional.
-13. An image's cells depend on no other image's row, and an image without a row gets the cells that it would
+8. A name that's listed as not being in the folder really isn't there.
+9. A fallback that some laptop may run is checked on that laptop's version.
+10. An image's cells depend on no other image's row, and an image without a row gets the cells that it would
     without `--installed`.
-14. A mark never hides a failure that's listed at another line, and marking one exit never clears a refusal at
-    another.
-15. No failure is lifted without its line being named in the report.
-16. A script that a check or a missing module always stops, in one of the ways that README.md lists, is never ok
+11. A mark never hides a failure that's listed at another line, and marking one exit never clears a refusal at
+    another. A mark may bring a new entry to light, though. Two things aren't listed past another failure, unless
+    that one is marked: a function that's only called by its name, as in `step.main()`, and the bare exit that
+    follows `if NEW: sys.exit(run())`. That exit takes a check of its own, and doesn't count if a marked exit is sure
+    to come first.
+12. A script that a check or a missing module always stops, in one of the ways that README.md lists, is never ok
     on that image.
-17. A flag that has the same value on every path guards and refuses as that value does.
-18. A check that only picks the wording of an avoidable error, in the forms that README.md lists, never changes a cell.
+13. A flag that's true on every path, or false on every path, guards and refuses as that value does. In a loop, or in
+    a handler that any error may reach, that only holds if the loop or the `try` sets it to just one literal, or by
+    `ok = ok and ...`. A setting such as `DEBUG = False` guards nothing, and nor does a flag that's kept in an
+    attribute or declared `global`.
+14. A check that only picks the wording of an avoidable error, in the forms that README.md lists, never changes a
+    cell. The exception is a script that ends in an error on every path. It fails at its last exit once it has made
+    any check, even one that only set a message for another exit.
 
 ## Other rules
 - An import is unconditional if it's outside any function, loop, `if`, `match`, `and` or `or`, and any `try`
@@ -42,10 +40,6 @@
 - A `try` around an otherwise unconditional import leaves it unconditional on an image where its failure always
   comes out as an error, through every handler in its file and its importers. A handler whose class isn't built in,
   as in `except ERRORS`, may catch any error but an exit. An import in the `else` of a `try` stays conditional.
-- A mark may bring a new entry to light. Two things aren't listed past another failure, unless that one is marked:
-  a function that's only called by its name, as in `step.main()`, and the bare exit that follows
-  `if NEW: sys.exit(run())`. That exit takes a check of its own, and doesn't count if a marked exit is sure to
-  come first.
 - A check under which every path gives up is listed at its last exit. If that's marked, the one before it is listed.
 - A line is listed as vouched for if any script's failure was lifted there on any image, even if the line still
   has an entry for another script, or for its syntax.
@@ -85,10 +79,7 @@
 - Third-party imports that an image without a row may run, and syntax that the table has no row for, are
   listed after the grid. Being listed there doesn't affect the grid or the exit code.
 - An imported file's `if __name__ == "__main__":` block doesn't count, and nor does
-  `if TYPE_CHECKING:`. A setting such as `DEBUG = False` guards nothing, and nor does a flag that's kept
-  in an attribute or declared `global`.
-- A flag keeps its check where paths meet if it's true on all of them, or false on all. In a loop, or in a handler
-  that any error may reach, that takes a loop or a `try` that only sets it to one literal, or by `ok = ok and ...`.
+  `if TYPE_CHECKING:`.
 - A function counts where it's called or passed on. One that its own file never mentions, a decorated
   one, a lambda and a public method count wherever they're defined. So does a private method, or a
   helper's function, whose name another of the script's files reads from a value that isn't known, as
@@ -145,8 +136,9 @@
 - A helper's function or a method that only gives up, in words that a check picks, counts where a call of it can't be
   avoided. It also counts if it's passed on, decorated, special like `__init__`, in a file that uses `globals` or
   `exec`, or if its name is read from a value that isn't known.
-- A script that ends in an error on every path fails at its last exit once it has made any check, even one that only
-  set a message for another exit.
+- An exit whose wording a check picks is `FAIL` if it only follows `if is_admin(): return`, as it isn't under the `if`.
+- A check that sets a message still counts if a side also does other work, as in
+  `if WIN: enable_colors(); HINT = "..."`.
 - A class names a status if its own body sets the name to a nonzero number or `enum.auto()`, and neither that file
   nor the one that reads it assigns an attribute by that name. Its `.value` and its `int(...)` count too. On an
   instance, the name has to be in capitals. What `except SystemExit` caught isn't known to be an error.
