@@ -2272,3 +2272,364 @@ test "a mark on such an exit lifts nothing, and isn't listed" with scenarios {
     expect run_command("{all_inputs} s") == CommandResult { exit_code: 1, stdout: expected }
   })
 }
+
+test "a version check guards a call and not syntax, and compares text as Python does"
+    with scenarios {
+  images = "lab,3.10\ncart,3.9\nlibrary,3.6\n"
+  with_laptops(images, "", () => {
+    features = """
+      kind,name,introduced,removed
+      syntax,walrus,3.8,
+      name,math.lcm,3.9,
+      """
+    write_file("table.csv", features)
+    call_py = """
+      import math, sys
+      if sys.version_info >= (3, 9):
+          print(math.lcm(4, 6))
+      """
+    write_file("s/call.py", call_py)
+    syntax_py = """
+      import sys
+      if sys.version_info >= (3, 9):
+          print(n := 1)  # oldest: ok
+      """
+    write_file("s/syntax.py", syntax_py)
+    text_py = """
+      import sys
+      if sys.version[:3] < "3.9":
+          sys.exit("needs 3.9")
+      """
+    write_file("s/text.py", text_py)
+    expected = """
+      Script     library  cart  lab   Oldest
+                 3.6      3.9   3.10
+      call.py    ok       ok    ok    3.6
+      syntax.py  FAIL     ok    ok    3.9
+      text.py    FAIL     ok    FAIL  3.9
+
+      syntax.py
+        syntax.py:3: the := operator needs 3.8
+            | print(n := 1)  # oldest: ok
+            fails on library
+
+      text.py
+        text.py:3: a version check stops the script here
+            | sys.exit("needs 3.9")
+            fails on library, lab
+
+      """
+    expect run_command("{inputs} s") == CommandResult { exit_code: 1, stdout: expected }
+  })
+}
+
+test "a mark doesn't lift an import by call, in a class or in a try for another error"
+    with scenarios {
+  images = "staff,3.12\nlibrary,3.6\ncart,3.9\n"
+  with_laptops(images, "", () => {
+    features = """
+      kind,name,introduced,removed
+      module,tomllib,3.11,
+      """
+    write_file("table.csv", features)
+    called_py = """
+      import importlib
+      importlib.import_module("tomllib")  # oldest: ok
+      """
+    write_file("s/called.py", called_py)
+    write_file("s/inside.py", "class Config:\n    import tomllib  # oldest: ok\n")
+    other_py = """
+      try:
+          import tomllib  # oldest: ok
+      except OSError:
+          pass
+      """
+    write_file("s/other.py", other_py)
+    quiet_py = """
+      from contextlib import suppress
+      with suppress(ImportError):
+          import tomllib
+      """
+    write_file("s/quiet.py", quiet_py)
+    expected = """
+      Script     library  cart  staff  Oldest
+                 3.6      3.9   3.12
+      called.py  FAIL     FAIL  ok     3.12
+      inside.py  FAIL     FAIL  ok     3.12
+      other.py   FAIL     FAIL  ok     3.12
+      quiet.py   ok       ok    ok     3.6
+
+      called.py
+        called.py:2: the module tomllib needs 3.11
+            | importlib.import_module("tomllib")  # oldest: ok
+            fails on library, cart
+
+      inside.py
+        inside.py:2: the module tomllib needs 3.11
+            | import tomllib  # oldest: ok
+            fails on library, cart
+
+      other.py
+        other.py:2: the module tomllib needs 3.11
+            | import tomllib  # oldest: ok
+            fails on library, cart
+
+      """
+    expect run_command("{inputs} s") == CommandResult { exit_code: 1, stdout: expected }
+  })
+}
+
+test "a package brings in only the submodules that are imported or in its __all__" with scenarios {
+  images = "staff,3.12\nlibrary,3.6\ncart,3.9\n"
+  with_laptops(images, "", () => {
+    features = """
+      kind,name,introduced,removed
+      module,tomllib,3.11,
+      module,graphlib,3.9,
+      """
+    write_file("table.csv", features)
+    write_file("s/bare.py", "import kit\n")
+    write_file("s/chain.py", "import kit.net\n")
+    write_file("s/star.py", "from kit import *\n")
+    write_file("s/kit/__init__.py", "__all__ = [\"order\"]\n")
+    write_file("s/kit/net.py", "import os\nfrom .config import NAME\n")
+    write_file("s/kit/config.py", "NAME = \"lab\"\nimport tomllib\n")
+    write_file("s/kit/order.py", "import graphlib\n")
+    expected = """
+      Script    library  cart  staff  Oldest
+                3.6      3.9   3.12
+      bare.py   ok       ok    ok     3.6
+      chain.py  FAIL     FAIL  ok     3.12
+      star.py   FAIL     ok    ok     3.9
+
+      chain.py
+        kit/config.py:2: the module tomllib needs 3.11
+            | import tomllib
+            reached through chain.py:1, kit/net.py:2
+            fails on library, cart
+
+      star.py
+        kit/order.py:1: the module graphlib needs 3.9
+            | import graphlib
+            reached through star.py:1
+            fails on library
+
+      """
+    expect run_command("{inputs} s") == CommandResult { exit_code: 1, stdout: expected }
+  })
+}
+
+test "annotations count where Python evaluates them, and so does | between dicts" with scenarios {
+  images = "staff,3.12\nlibrary,3.6\ncart,3.9\n"
+  with_laptops(images, "", () => {
+    features = """
+      kind,name,introduced,removed
+      syntax,future_annotations,3.7,
+      subscript,list,3.9,
+      union,types,3.10,
+      union,dicts,3.9,
+      """
+    write_file("table.csv", features)
+    hints_py = """
+      def rooms(names: list[str]):
+          pass
+      def seat(n: int | None):
+          pass
+      """
+    write_file("s/hints.py", hints_py)
+    lazy_py = """
+      from __future__ import annotations
+      def seat(n: list[int] | None):
+          pass
+      """
+    write_file("s/lazy.py", lazy_py)
+    write_file("s/merge.py", "a = \{\"x\": 1} | \{\"y\": 2}\nprint(f\"\{a}\")\n")
+    expected = """
+      Script    library  cart  staff  Oldest
+                3.6      3.9   3.12
+      hints.py  FAIL     FAIL  ok     3.12
+      lazy.py   FAIL     ok    ok     3.9
+      merge.py  FAIL     ok    ok     3.9
+
+      hints.py
+        hints.py:1: list[...] needs 3.9
+            | def rooms(names: list[str]):
+            fails on library
+        hints.py:3: | between types needs 3.10
+            | def seat(n: int | None):
+            fails on library, cart
+
+      lazy.py
+        lazy.py:1: from __future__ import annotations needs 3.7
+            | from __future__ import annotations
+            fails on library
+
+      merge.py
+        merge.py:1: | between dicts needs 3.9
+            | a = \{"x": 1} | \{"y": 2}
+            fails on library
+
+      Not checked, as the table has no row for this syntax:
+        function_annotation, f_string
+
+      """
+    expect run_command("{inputs} s") == CommandResult { exit_code: 1, stdout: expected }
+  })
+}
+
+test "a system check has a part in a refusal unless its other side looks like giving up"
+    with scenarios {
+  images = "staff,3.12\nlibrary,3.6\ncart,3.9\n"
+  with_laptops(images, "library,linux,\ncart,windows,\nstaff,macos,yaml\n", () => {
+    features = """
+      kind,name,introduced,removed
+      module,tomllib,3.11,
+      """
+    write_file("table.csv", features)
+    filled_py = """
+      import os, subprocess, sys, textwrap
+      if sys.platform != "win32":
+          if sys.version_info < (3, 9):
+              sys.exit("needs 3.9")
+      else:
+          sys.exit(textwrap.fill("not for Windows"))
+      """
+    write_file("s/filled.py", filled_py)
+    handed_py = """
+      import os, subprocess, sys, textwrap
+      if sys.platform != "win32":
+          if sys.version_info < (3, 9):
+              sys.exit("needs 3.9")
+      else:
+          sys.exit(subprocess.call(["true"]))
+      """
+    write_file("s/handed.py", handed_py)
+    status_py = """
+      import os, sys
+      def main():
+          if sys.platform == "win32":
+              return os.EX_CONFIG
+          if sys.version_info < (3, 9):
+              sys.exit("needs 3.9")
+      sys.exit(main())
+      """
+    write_file("s/status.py", status_py)
+    expected = """
+      Script     library  cart  staff  Oldest
+                 3.6      3.9   3.12
+      filled.py  FAIL     FAIL  ok     3.12
+      handed.py  FAIL     ok    ok     3.9
+      status.py  FAIL     FAIL  ok     3.12
+
+      filled.py
+        filled.py:4: a version check stops the script here
+            | sys.exit("needs 3.9")
+            fails on library
+        filled.py:6: a system check stops the script here
+            | sys.exit(textwrap.fill("not for Windows"))
+            fails on cart
+
+      handed.py
+        handed.py:4: a system check stops the script here
+            | sys.exit("needs 3.9")
+            fails on library
+
+      status.py
+        status.py:6: a version check stops the script here
+            | sys.exit("needs 3.9")
+            fails on library
+        status.py:7: a system check stops the script here
+            | sys.exit(main())
+            fails on cart
+
+      """
+    expect run_command("{all_inputs} s") == CommandResult { exit_code: 1, stdout: expected }
+  })
+}
+
+test "a worded exit fails where it can't be avoided, unless it's marked" with scenarios {
+  images = "staff,3.12\nlibrary,3.6\ncart,3.9\n"
+  with_laptops(images, "library,linux,\ncart,windows,\nstaff,macos,yaml\n", () => {
+    features = """
+      kind,name,introduced,removed
+      module,tomllib,3.11,
+      """
+    write_file("table.csv", features)
+    common_py = """
+      import sys
+      WIN = sys.platform == "win32"
+      def refuse():
+          sys.exit("Ask IT" if WIN else "Ask root")
+      """
+    write_file("s/common.py", common_py)
+    write_file("s/always.py", "import common\ncommon.refuse()\n")
+    maybe_py = """
+      import common, os
+      if not os.access(".", os.R_OK):
+          common.refuse()
+      """
+    write_file("s/maybe.py", maybe_py)
+    module_py = """
+      import sys
+      from common import WIN
+      try:
+          import yaml
+      except ImportError:
+          yaml = None
+      if yaml is None:
+          sys.exit("Use py -m pip" if WIN else "Use pip3")
+      """
+    write_file("s/module.py", module_py)
+    vouched_py = """
+      import os, sys
+      from common import WIN
+      def need_rights():
+          if os.access(".", os.R_OK):
+              return
+          sys.exit("Ask IT" if WIN else "Ask root")  # oldest: ok
+      need_rights()
+      """
+    write_file("s/vouched.py", vouched_py)
+    expected = """
+      Script      library  cart  staff  Oldest
+                  3.6      3.9   3.12
+      always.py   FAIL     FAIL  FAIL   none
+      maybe.py    ok       ok    ok     3.6
+      module.py   FAIL     FAIL  ok     3.12
+      vouched.py  ok       ok    ok     3.6
+
+      always.py
+        common.py:4: a system check stops the script here
+            | sys.exit("Ask IT" if WIN else "Ask root")
+            reached through always.py:2
+            fails on library, cart, staff
+
+      module.py
+        module.py:8: a system check stops the script here
+            | sys.exit("Use py -m pip" if WIN else "Use pip3")
+            fails on library, cart
+
+      Vouched for, and not counted:
+        vouched.py:6
+
+      """
+    expect run_command("{all_inputs} s always.py maybe.py module.py vouched.py")
+      == CommandResult { exit_code: 1, stdout: expected }
+  })
+}
+
+test "a feature that's removed before it's introduced is refused, with its file and line"
+    with scenarios {
+  images = "staff,3.12\nlibrary,3.6\ncart,3.9\n"
+  with_laptops(images, "", () => {
+    features = """
+      kind,name,introduced,removed
+      module,tomllib,3.11,
+      module,imp,3.10,3.9
+      """
+    write_file("table.csv", features)
+    write_file("s/a.py", "import os\n")
+    expect run_command("{inputs} s")
+      == refusal("table.csv:3: it has to be introduced before it's removed")
+  })
+}
