@@ -2,40 +2,21 @@
 // walked.
 part of checker
 
-// The side of a check that wasn't taken, and what decided that.
-type Skipped { block: BlockId, basis: Basis }
+// The sides of an `if` that the image decides, and what decided it.
+type Choice { taken: BlockId, skipped: BlockId, basis: Basis }
 
-fn Checker.run_branch(edit self, branch: Branch, edit rest: Rest) -> Skipped? {
+fn Checker.run_branch(edit self, branch: Branch, edit rest: Rest) {
   checks = @frame().checks()
   condition = @evaluate(branch.condition)
-  if not @frame().is_live { return none }
-  is_taken = condition.decision() else {
-    @run_both(branch, condition)
-    return none
-  }
-
+  if not @frame().is_live { return }
+  is_taken = condition.decision() else return @run_both(branch, condition)
   (taken, skipped) = if is_taken { (branch.yes, branch.no) } else { (branch.no, branch.yes) }
-  if not condition.basis.is_checked() {
-    @run_block(taken)
-    return none
-  }
+  if not condition.basis.is_checked() { return @run_block(taken) }
 
+  choice = Choice { taken, skipped, basis: condition.basis }
   worded = @look_for_wording(branch, edit rest, checks)
-  mark = @mark()
-  was_under_system = @go_under(condition.basis == :system and not @plainly_gives_up(skipped))
-  @frame().last_check = none
-  @run_block(taken)
-  @frame().is_under_system = was_under_system
-  basis = values.firmer(condition.basis, @frame().last_check else :version)
-  @settle(branch.binds, condition.basis, worded)
-  @note_check(basis)
-
-  // If both sides raise, the check only chose how to report something else.
-  last = @last_statement(skipped)
-  also_raises =
-    last is some(:rethrow) or (last is some(:throw(_, error, _)) and error != "SystemExit")
-  if also_raises { @frame().passed_check = basis } else { @blame_surrender(mark, condition.basis) }
-  Skipped { block: skipped, basis: condition.basis }
+  @run_chosen_side(choice, branch.binds, worded)
+  @note_skipped_return(choice, edit rest)
 }
 
 fn Checker.note_check(edit self, basis: Basis) {
@@ -140,11 +121,7 @@ fn Checker.short_circuit(edit self, left: ExprId, right: ExprId, stops_at: Bool)
   first = @evaluate(left)
   if first.decision() == stops_at { return first }
   if first.decision() is not none {
-    mark = @mark()
-    was_under_system = @go_under(first.basis == :system)
-    rest = @evaluate(right)
-    @frame().is_under_system = was_under_system
-    if first.basis.is_checked() { @blame_surrender(mark, first.basis) }
+    rest = @evaluate_chosen(right, first.basis)
     if rest.decision() is none { return rest }
 
     // An operand that stops the whole would have done so whatever the first one was.

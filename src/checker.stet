@@ -16,6 +16,7 @@ part keywords
 part patches
 part presence
 part probes
+part refusals
 part scopes
 part statements
 part systems

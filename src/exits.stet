@@ -1,5 +1,5 @@
-// Scripts that stop on purpose. One that says "Python 3.8 is needed" and exits hasn't run, however
-// politely it went.
+// How a path ends: by a return, a jump, an exit or an error. refusals.stet decides which of those
+// turn an image away.
 part of checker
 
 // How a path ended.
@@ -63,6 +63,17 @@ fn Checker.only_apologizes(self, ending: Return) -> Bool {
     and ending.after_calls.all(name => apologies.has(name) or name is "join" | "split")
 }
 
+// An exit isn't taken for raising.
+fn Checker.ends_by_raising(self, block: BlockId) -> Bool {
+  last = @last_statement(block)
+  last is some(:rethrow) or (last is some(:throw(_, error, _)) and error != "SystemExit")
+}
+
+// A return of main's that counts as an exit isn't taken for one.
+fn Checker.ends_by_returning(self, block: BlockId) -> Bool {
+  @last_statement(block) is some(:give(ending)) and not @only_apologizes(ending)
+}
+
 // Judges a block that isn't walked by its last statement. That only decides a refusal's wording.
 fn Checker.plainly_gives_up(self, block: BlockId) -> Bool {
   match @last_statement(block) {
@@ -111,106 +122,6 @@ fn Checker.end_path(edit self, exit: Exit) {
 fn Checker.forget_exits(edit self, mark: Mark, exit: Exit) {
   recent = @frame().exits.split_off(mark.exits)
   @frame().exits.extend(recent.filter(other => other != exit))
-}
-
-fn Checker.quit(edit self, line: Int, status: Value, error: Str = "SystemExit") {
-  is_error = status.is_error_status()
-  if status.is_wording { @frame().wordings += 1 }
-  if is_error and status.basis.is_checked() {
-    if @frame().is_excused() or (@frame().is_avoidable and status.is_wording) {
-      _ = @frame().reason_for_stop(line, status.basis)
-    } else {
-      @throw_stop(line, error, status.basis)
-      @frame().blamed.add(line)
-    }
-  }
-
-  @end_path(if is_error { :failed(line, error) } else { :finished(line) })
-}
-
-fn Checker.throw_stop(edit self, line: Int, error: Str, check: Basis) {
-  basis = @frame().reason_for_stop(line, check)
-  @frame().hazards.add_checked(error, basis)
-  @raise(line, :stops(basis == :system), error)
-}
-
-fn Frame.is_blamed(self, exit: Exit) -> Bool { exit.line() is some(line) and @blamed.has(line) }
-
-// Says whether the body stops at a refusal that a fault already stands for.
-fn Checker.ends_blamed(self) -> Bool {
-  frame = @frame()
-  (frame.is_past_exit and frame.is_doomed)
-    or (not frame.is_live and frame.exits.last() is some(exit) and frame.is_blamed(exit))
-}
-
-// Leaves out the earlier exits that have been blamed. A mark may lift those, so they have no say in
-// whether the last one is a refusal.
-fn Checker.exits_since(self, mark: Mark) -> List<Exit> {
-  frame = @frame()
-  exits = frame.exits[mark.exits..]
-  exits.filter(exit => exit == exits.last() or not frame.is_blamed(exit))
-}
-
-// Returns the last exit, if every path since the mark has given up. A clean exit is giving up only
-// if nothing was done but to apologize. A fault that's caught on the way doesn't excuse the end.
-fn Checker.surrender(self, mark: Mark) -> Exit? {
-  if @frame().is_live { return none }
-  exits = @exits_since(mark)
-  is_idle = @frame().work == mark.work
-  gave_up = exits.all(exit => {
-    exit is :failed(_, _) | :rethrown | :caught(_)
-      or (is_idle and exit is :finished(_) | :declined(_))
-  })
-
-  if gave_up and exits.last() is not some(:caught(_)) { exits.last() } else { none }
-}
-
-// A check chose the code since the mark. If that gave up, any return in it is now an exit.
-fn Checker.judge_ending(edit self, mark: Mark, basis: Basis) -> Exit? {
-  exit = @surrender(mark) else {
-    @note_returned_refusal(mark, basis)
-    return none
-  }
-
-  @frame().returned.truncate(mark.returns)
-  @frame().may_return = mark.may_return
-  lines = @frame().exits[mark.exits..].filter_map(ended => ended.line())
-  @frame().blamed.extend(lines)
-  exit
-}
-
-// A check chose the code since the mark, so it's at fault if that code gave up. The last exit takes
-// the blame, and if staff have vouched for that, so does the one before it.
-fn Checker.blame_surrender(edit self, mark: Mark, basis: Basis) {
-  if @frame().is_live { return }
-  exits = @exits_since(mark)
-  if @frame().is_excused() {
-    // A check further out may still blame it.
-    if @surrender(mark)?.line() is some(line) { _ = @frame().reason_for_stop(line, basis) }
-    return
-  }
-
-  has_inner_check = @ends_blamed()
-  if @judge_ending(mark, basis) is none { return }
-  for exit in reverse exits {
-    line = exit.line() else return
-    @frame().is_live = true
-    @throw_stop(line, if exit is :failed(_, raised) { raised } else { "SystemExit" }, basis)
-    @frame().is_live = false
-    if has_inner_check or not @project.files[@file()].marked_lines.has(line) { return }
-  }
-}
-
-// A check chose the code since the mark. If that could only return an error status, it's a
-// refusal for any caller that exits with it.
-fn Checker.note_returned_refusal(edit self, mark: Mark, basis: Basis) {
-  edit frame = @frame()
-  reason = if frame.owes_to_system() { Basis.system } else { basis }
-  statuses = frame.returned[mark.returns..]
-  if frame.is_live or statuses.is_empty() { return }
-  if not statuses.all(status => status.is_error_status()) { return }
-  frame.refusal = frame.refusal else reason
-  if frame.wording is none { frame.has_other_refusal = true }
 }
 
 // Returns none if the function that's been walked may return.

@@ -171,19 +171,7 @@ fn Checker.run_top_level(edit self) {
   @run_block(@outline().top)
   @note_possible_calls()
   @settle_failures()
-
-  // This catches a refusal that's spelled in any other way.
-  if @halt() is some(:failing(_)) and @unblamed_check() is some(basis) {
-    @blame_surrender(Mark { exits: @frame().exits.size - 1 }, basis)
-  }
-}
-
-// Returns the check to blame for the end of a top level, unless a fault stands in for that. One
-// that may be lifted only does so for its own exit.
-fn Checker.unblamed_check(self) -> Basis? {
-  frame = @frame()
-  if frame.errors.is_empty() { return frame.last_check }
-  if frame.has_met_mark and not @ends_blamed() { frame.passed_check } else { none }
+  @blame_last_exit()
 }
 
 // Says whether a body imports a module that's waiting for this one. What that module will raise

@@ -9,11 +9,7 @@ fn Checker.run_block(edit self, block: BlockId) {
     }
   }
 
-  // After "if NEW: return", the rest of the block is for the other images. A check that only words
-  // an error is kept apart, so that it doesn't take the place of one before it.
-  var for_others: (Mark, Basis)? = none, other_wording: (Mark, Basis)? = none
-  var rest = Rest { block }
-  had_wording = @frame().wording is not none
+  var rest = @begin_block(block)
   spec outline = @outline()
   spec is_followed = is_sound(self) and is_unguarded(@frames)
   statements = copy @outline().blocks[block]
@@ -34,28 +30,15 @@ fn Checker.run_block(edit self, block: BlockId) {
 
     if not @frame().is_live { break }
     rest.start = at + 1
-    skipped = @run(statement, edit rest)
-    if skipped is some(other)
-        and not @frame().is_excused()
-        and @last_statement(other.block) is some(:give(ending))
-        and not @only_apologizes(ending) {
-      start = (@mark(), other.basis)
-      if @frame().wording is none { for_others = start } else { other_wording = start }
-      if other.basis == :system and not @plainly_gives_up(other.block) {
-        @frame().is_past_system = true
-      }
-    }
+    @run(statement, edit rest)
   }
 
-  if other_wording is some((mark, basis)) { @blame_surrender(mark, basis) }
-  if not had_wording { @end_wording() }
-  if for_others is some((mark, basis)) { @blame_surrender(mark, basis) }
+  @end_block(rest)
 }
 
 fn Checker.last_statement(self, block: BlockId) -> Statement? { @outline().blocks[block].last() }
 
-// Returns none unless the statement is a check that the image decides.
-fn Checker.run(edit self, statement: Statement, edit rest: Rest) -> Skipped? {
+fn Checker.run(edit self, statement: Statement, edit rest: Rest) {
   claim if is_sound(old self) and is_unguarded(old @frames) and statement is :load(request) {
     counts_here(self, request)
   }
@@ -72,14 +55,14 @@ fn Checker.run(edit self, statement: Statement, edit rest: Rest) -> Skipped? {
       for target in targets { @assign(target, value) }
     }
     :load(request) => @run_import(request)
-    :branch(branch) => return @run_branch(branch, edit rest)
+    :branch(branch) => @run_branch(branch, edit rest)
     :repeat(body, binds, changes) => @run_loop(body, binds, changes)
     :attempt(attempt) => @run_attempt(attempt)
     :define(function) => _ = @define(function)
     :define_class(name, header, body) => @define_class(name, header, body)
     :give(ending) => {
       value = @evaluate(ending.value)
-      if not @frame().is_live { return none }
+      if not @frame().is_live { return }
       if value.is_wording { @frame().wordings += 1 }
       @frame().returned
         .push(if @frame().owes_to_system() { @chosen(value, :system) } else { value })
@@ -96,8 +79,6 @@ fn Checker.run(edit self, statement: Statement, edit rest: Rest) -> Skipped? {
     :jump => @end_path(:jumped)
     :rethrow => @end_path(:rethrown)
   }
-
-  none
 }
 
 fn Checker.assign(edit self, target: Target, value: Value) {

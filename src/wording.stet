@@ -101,10 +101,6 @@ fn Checker.gives_up_by_end(self, take glance: Glance, edit rest: Rest) -> Bool {
   @only_gives_up(glance)
 }
 
-// What follows a statement in its block. Once a glance has found that the block doesn't give up
-// before some statement, later checks needn't look again, which would take quadratic time.
-type Rest { block: BlockId, start: Size = 0, useless_before: Size = 0 }
-
 // A check that's excused leaves no trace, apart from its say in what was returned.
 fn Checker.end_wording(edit self) {
   edit frame = @frame()
