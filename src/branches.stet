@@ -80,6 +80,13 @@ fn Checker.settle(edit self, binds: [Text], basis: Basis, worded: Set<Text> = Se
   }
 }
 
+// A try statement is a check too, if the image decides whether a handler runs. It's never taken to
+// only word an error.
+fn Checker.settle_fallback(edit self, binds: [Text], basis: Basis) {
+  @settle(binds, basis)
+  @frame().has_other_check = true
+}
+
 // Says whether a name may mean something even though no statement has bound it.
 fn Checker.may_be_inherited(self, name: Str) -> Bool {
   @outline().is_dynamic()

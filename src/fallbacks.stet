@@ -145,58 +145,65 @@ fn Checker.record(edit self, step: Step, errors: [Text], is_certain: Bool) {
 
 fn Checker.run_attempt(edit self, attempt: Attempt) {
   binds = attempt.binds
-  before = @save(binds)
   has_cleanup = not @outline().blocks[attempt.cleanup].is_empty()
   if has_cleanup { @start_watch(binds) }
-  mark = @mark()
-  (guard, hazards) = @run_guarded(attempt)
-  is_sure = attempt.handlers.map(handler => @is_sure_to_run(handler, mark, before.is_doomed))
-  interrupted: List<Ending> = [
-    Ending { ..before, patched: guard.patched },
-    Ending { ..@save(binds), is_live: true },
-  ]
+  tried = @run_tried(attempt)
   @run_block(attempt.otherwise)
 
   var endings: List<Ending> = [@save(binds)], unhandled = List<Catch>()
-  for at, handler in attempt.handlers {
+  for at in 0..attempt.handlers.size {
     // The prover can find this, but only by a long search.
     invariant carries_on(old self, self)
 
-    own = guard.catches.filter(caught => caught.handler == at)
-    misses = guard.misses.filter(miss => miss.handler == at)
-    var starts = own.map(caught => caught.start) + misses.map(miss => miss.start)
-    if is_only_a_fallback(attempt, at, hazards) {
-      @converge(binds, starts)
-    } else {
-      starts.extend(interrupted)
-      @converge(binds, starts)
-      @loosen(binds, attempt.changes)
-    }
-
+    @go_to_handler(attempt, at, tried)
     if not @frame().is_live { continue }
-    is_for_misses = own.is_empty() and is_foreseen(attempt, at, hazards)
-    excused = if is_for_misses { other_names(misses) } else { [] }
-    basis = hazards.basis_for(attempt) else :version
-    start = @mark()
-    is_way_around = not @frame().is_avoidable and own.is_empty() and not is_sure[at]
-    if is_way_around { @frame().is_avoidable = true }
-    unhandled.extend(@run_handler(handler.body, own, excused, basis))
-    if is_way_around { @end_avoidable(start) }
-    if @last_statement(handler.body) is some(:rethrow) {
-      @frame().hazards.otherwise.add_all(hazards.otherwise)
-    }
-
+    unhandled.extend(@run_handler(attempt, at, tried))
     endings.push(@save(binds))
   }
 
   @converge(binds, endings)
-  if hazards.basis_for(attempt) is some(basis) {
-    @settle(binds, basis)
-    @frame().has_other_check = true
+  if tried.hazards.basis_for(attempt) is some(basis) { @settle_fallback(binds, basis) }
+  for caught in unhandled { @throw_again(caught) }
+  if has_cleanup { @run_cleanup(attempt, tried.guard.patched) }
+}
+
+// What the handlers need to know of a try statement's body.
+type Tried {
+  guard: Guard,
+  hazards: Hazards,
+  interrupted: List<Ending>,  // An error that isn't foreseen may come anywhere between these.
+  sure_to_run: List<Bool>,    // For each handler, whether the body always fails in its way.
+}
+
+fn Tried.catches(self, handler: Size) -> List<Catch> {
+  @guard.catches.filter(caught => caught.handler == handler)
+}
+
+fn Tried.misses(self, handler: Size) -> List<Miss> {
+  @guard.misses.filter(miss => miss.handler == handler)
+}
+
+fn Checker.run_tried(edit self, attempt: Attempt) -> Tried {
+  before = @save(attempt.binds)
+  mark = @mark()
+  (guard, hazards) = @run_guarded(attempt)
+  sure_to_run = attempt.handlers.map(handler => @is_sure_to_run(handler, mark, before.is_doomed))
+  interrupted: List<Ending> = [
+    Ending { ..before, patched: guard.patched },
+    Ending { ..@save(attempt.binds), is_live: true },
+  ]
+  Tried { guard, hazards, interrupted, sure_to_run }
+}
+
+// Says whether the try's body, walked since the mark, is sure to fail in a way that this catches.
+fn Checker.is_sure_to_run(self, handler: Handler, mark: Mark, was_doomed: Bool) -> Bool {
+  frame = @frame()
+  if frame.is_live {
+    return frame.is_doomed and not was_doomed and handler.is_broad()
   }
 
-  for caught in unhandled { @throw_again(caught) }
-  if has_cleanup { @run_cleanup(attempt, guard.patched) }
+  exits = frame.exits[mark.exits..]
+  not exits.is_empty() and exits.all(exit => exit is :failed(_, error) and handler.catches(error))
 }
 
 // Walks a try statement's body, and returns what was caught and what might have been.
@@ -222,21 +229,38 @@ fn Checker.run_guarded(edit self, attempt: Attempt) -> (Guard, Hazards) {
   (finished, hazards)
 }
 
-// A handler that gives up is no fallback. This then returns what it caught, to be thrown again from
-// where the handler ended, with the error that it raised.
-fn Checker.run_handler(
-  edit self,
-  body: BlockId,
-  catches: [Catch],
-  excused: [Text],
-  basis: Basis,
-) -> List<Catch> {
+// Carries on from every path that leads to a handler, of which there may be none.
+fn Checker.go_to_handler(edit self, attempt: Attempt, at: Size, tried: Tried) {
+  var starts = tried.catches(at).map(caught => caught.start)
+  starts.append(tried.misses(at).map(miss => miss.start))
+  if is_only_a_fallback(attempt, at, tried.hazards) { return @converge(attempt.binds, starts) }
+  starts.extend(tried.interrupted)
+  @converge(attempt.binds, starts)
+  @loosen(attempt.binds, attempt.changes)
+}
+
+// Returns what the handler caught and didn't put right, to be thrown again.
+fn Checker.run_handler(edit self, attempt: Attempt, at: Size, tried: Tried) -> List<Catch> {
+  body = attempt.handlers[at].body
+  catches = tried.catches(at)
   mark = @mark()
   outer = copy @frame().excused
-  @frame().excused.extend(excused)
-  @run_block(body)
+  is_for_misses = catches.is_empty() and is_foreseen(attempt, at, tried.hazards)
+  if is_for_misses { @frame().excused.extend(other_names(tried.misses(at))) }
+  may_not_run = catches.is_empty() and not tried.sure_to_run[at]
+  if may_not_run { @run_avoidable(body) } else { @run_block(body) }
   @frame().excused = outer
+  if @last_statement(body) is some(:rethrow) {
+    @frame().hazards.otherwise.add_all(tried.hazards.otherwise)
+  }
+
   if catches.is_empty() { return [] }
+  @given_up_on(catches, mark, tried.hazards.basis_for(attempt) else :version)
+}
+
+// A handler that gives up is no fallback. What it caught then goes on from where the handler ended,
+// with the error that it raised.
+fn Checker.given_up_on(edit self, catches: [Catch], mark: Mark, basis: Basis) -> List<Catch> {
   exit = @judge_ending(mark, basis) else return []
   catches.map(caught => {
     error: Text = match exit {

@@ -20,6 +20,15 @@ fn Frame.reason_for_stop(edit self, line: Int, check: Basis) -> Basis {
   @stops.get_or_insert(line, reason)
 }
 
+// Walks a block that the script can avoid on this image.
+fn Checker.run_avoidable(edit self, block: BlockId) {
+  if @frame().is_avoidable { return @run_block(block) }
+  mark = @mark()
+  @frame().is_avoidable = true
+  @run_block(block)
+  @end_avoidable(mark)
+}
+
 // Leaves code that the script can avoid. The exit that gets a status from there may be outside it,
 // so that status forgets the checks which only worded it.
 fn Checker.end_avoidable(edit self, mark: Mark) {
@@ -39,17 +48,6 @@ fn Checker.has_only_failed(self, mark: Mark) -> Bool {
     and frame.returned[mark.returns..].all(
       value => frame.returns_status and value.is_error_status()
     )
-}
-
-// Says whether the try's body, walked since the mark, is sure to fail in a way that this catches.
-fn Checker.is_sure_to_run(self, handler: Handler, mark: Mark, was_doomed: Bool) -> Bool {
-  frame = @frame()
-  if frame.is_live {
-    return frame.is_doomed and not was_doomed and handler.is_broad()
-  }
-
-  exits = frame.exits[mark.exits..]
-  not exits.is_empty() and exits.all(exit => exit is :failed(_, error) and handler.catches(error))
 }
 
 // A return needn't be giving up. Beside an exit, or as main's, it only is if it goes to sys.exit.
