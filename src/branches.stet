@@ -6,7 +6,7 @@ part of checker
 type Choice { taken: BlockId, skipped: BlockId, basis: Basis }
 
 fn Checker.run_branch(edit self, branch: Branch, edit rest: Rest) {
-  checks = @frame().checks()
+  checks = @frame().blame.checks
   condition = @evaluate(branch.condition)
   if not @frame().is_live { return }
   is_taken = condition.decision() else return @run_both(branch, condition)
@@ -19,33 +19,21 @@ fn Checker.run_branch(edit self, branch: Branch, edit rest: Rest) {
   @note_skipped_return(choice, edit rest)
 }
 
-fn Checker.note_check(edit self, basis: Basis) {
-  @frame().last_check = basis
-  if @frame().is_live { @frame().passed_check = basis }
-}
-
-// Starts on code that a system check may have had a part in choosing. Returns what to put back
-// after.
-fn Checker.go_under(edit self, is_by_system: Bool) -> Bool {
-  was_under_system = @frame().is_under_system
-  if is_by_system { @frame().is_under_system = true }
-  was_under_system
-}
-
 // A condition that the image doesn't decide is a way around the errors under it, unless it's a
 // literal, as in `while True`. If it turns out that it only chooses among errors, it's walked
 // again.
 fn Checker.run_both(edit self, branch: Branch, condition: Value) {
   start = @save(branch.binds)
   mark = @mark()
-  if not @frame().is_avoidable and @outline().expressions[branch.condition] is not :constant(_) {
-    @frame().is_avoidable = true
+  is_literal = @outline().expressions[branch.condition] is :constant(_)
+  if not @frame().blame.is_avoidable and not is_literal {
+    @frame().blame.begin_avoidable()
     @run_sides(branch, condition, start)
-    if @frame().wordings == mark.wordings or not @has_only_failed(mark) {
+    if @frame().blame.times_worded == mark.times_worded or not @has_only_failed(mark) {
       return @end_avoidable(mark)
     }
 
-    @frame().is_avoidable = false
+    @frame().blame.end_avoidable()
     @frame().exits.truncate(mark.exits)
     @frame().returned.truncate(mark.returns)
   }
@@ -70,7 +58,8 @@ fn Checker.run_sides(edit self, branch: Branch, condition: Value, start: Ending)
 // A check has chosen these names' values, so a test of one of them is a check too. Those that are
 // `worded` would be error statuses on any side of it.
 fn Checker.settle(edit self, binds: [Text], basis: Basis, worded: Set<Text> = Set()) {
-  @note_check(basis)
+  is_passed = @frame().is_live
+  @frame().blame.note_check(basis, is_passed)
   for name in binds {
     if @scope().names.get(name) is some(value) {
       @set(name, Value { ..@chosen(value, basis), is_wording: worded.has(name) })
@@ -84,7 +73,7 @@ fn Checker.settle(edit self, binds: [Text], basis: Basis, worded: Set<Text> = Se
 // only word an error.
 fn Checker.settle_fallback(edit self, binds: [Text], basis: Basis) {
   @settle(binds, basis)
-  @frame().has_other_check = true
+  @frame().blame.note_other_check()
 }
 
 // Says whether a name may mean something even though no statement has bound it.

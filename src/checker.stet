@@ -26,6 +26,7 @@ part chains
 part accounts
 part promises
 
+import ./blame { Blame, BlameSummary, Checks, Wording }
 import ./features { Feature, Table, rules_out }
 import ./marks { Outcome }
 import ./outlines {
@@ -80,13 +81,9 @@ type Summary {
   halt: Halt? = none,
   patched: List<Text> = [],       // Its own file's patches, once it has returned.
   unfinished: Set<Size> = Set(),  // The modules that it imported while they were being walked.
-  has_refused: Bool = false,
-  ends_blamed: Bool = false,  // It stops at a refusal that already has a fault.
-  last_check: Basis? = none,
-  passed_check: Basis? = none,
-  calls_unseen: Bool = false,  // It may call what its caller has left for later.
+  calls_unseen: Bool = false,     // It may call what its caller has left for later.
   has_met_mark: Bool = false,
-  has_wording: Bool = false,  // It matters whether the script can avoid the call.
+  blame: BlameSummary = BlameSummary {},
 }
 
 // A body that's being walked.
@@ -94,54 +91,40 @@ type Frame {
   module: Size,
   scope: Size,
   body: Body,
+
+  // The path that's being followed.
   is_live: Bool = true,  // This is false after a return or a raise, until another path comes in.
-  is_doomed: Bool = false,  // The path has hit a fault, and is only walked to find the others.
-  has_met_mark: Bool = false,  // It, or a body that it ran, has a fault that may be lifted.
-  may_return: Bool = false,  // Some path has returned without hitting one.
+  is_doomed: Bool = false,  // It has hit a fault, and is only walked to find the others.
+  patched: List<Text> = [],  // The patches that it's sure to have made.
   guards: List<Guard> = [],
+  watches: List<Watch> = [],
+  excused: List<Text> = [],  // The modules whose import the current handlers aren't blamed for.
+
+  // How the paths so far have ended, and which check is to blame.
+  exits: List<Exit> = [],
+  returned: List<Value> = [],
+  returned_patched: List<Text>? = none,  // The patches that each path which returned had made.
+  may_return: Bool = false,              // Some path has returned without hitting a fault.
+  returns_status: Bool = false,          // What it returns is passed to sys.exit.
+  work: Int = 0,                         // How many calls it has made, apart from apologies.
+  blame: Blame = Blame(),
+
+  // What it may raise.
+  errors: Set<Text> = Set(),
   hazards: Hazards = Hazards {},
   missed: Set<Text> = Set(),
-  excused: List<Text> = [],  // The modules whose import the current handlers aren't blamed for.
-  errors: Set<Text> = Set(),
-  returned: List<Value> = [],
-  refusal: Basis? = none,                // What made it return an error status, if a check did.
-  patched: List<Text> = [],              // The patches that this path is sure to have made.
-  returned_patched: List<Text>? = none,  // Those that each path which returned had made.
-  exits: List<Exit> = [],
-  watches: List<Watch> = [],
   unfinished: Set<Size> = Set(),
-  work: Int = 0,                   // How many calls it has made, apart from apologies.
-  is_under_system: Bool = false,   // It's in code that a system check chose.
-  is_past_system: Bool = false,    // Another system would have returned by now.
-  stops: Map<Int, Basis> = Map(),  // The lines at which a check has stopped it, with the reasons.
-  last_check: Basis? = none,       // What decided its latest check, or that of a body that it ran.
-  passed_check: Basis? = none,     // The same, of the checks that didn't stop it.
-  blamed: Set<Int> = Set(),        // The lines of the exits that a fault already stands for.
-  has_refused: Bool = false,       // It, or a body that it ran, has such an exit on some path.
-  is_past_exit: Bool = false,      // The path has imported a module that stops at such an exit.
-  calls_unseen: Bool = false,
+  has_met_mark: Bool = false,      // It, or a body that it ran, has a fault that may be lifted.
   failures: Set<Failure> = Set(),  // Those of marked lines, since the innermost try began.
   survived: Set<Int> = Set(),      // The lines of those that a handler may have put up with.
-  waiting: List<Link> = [],        // What it has left for later, and can't have called yet.
 
-  is_avoidable: Bool = false,       // It, or its call, is under a condition that's no check.
-  returns_status: Bool = false,     // What it returns is passed to sys.exit.
-  wording: Wording? = none,         // The check that it's in, if that only words an error.
-  wordings: Int = 0,                // How often it, or a call, has met such a check or its value.
-  has_other_check: Bool = false,    // One of its own checks has done more than pick among errors.
-  has_other_refusal: Bool = false,  // That has made it return an error status.
+  // The calls that aren't followed.
+  calls_unseen: Bool = false,
+  waiting: List<Link> = [],  // What it has left for later, and can't have called yet.
 }
-
-// Says whether a system check has had a part in choosing the path.
-fn Frame.owes_to_system(self) -> Bool { @is_under_system or @is_past_system }
 
 // A path that has hit a fault may go on after all, if staff have vouched for that.
 fn Frame.may_go_on(self) -> Bool { @is_live and (not @is_doomed or @has_met_mark) }
-
-fn Frame.take_checks(edit self, summary: Summary) {
-  if summary.last_check is some(basis) { @last_check = basis }
-  if summary.passed_check is some(basis) { @passed_check = basis }
-}
 
 pub data Checked {
   findings: List<List<Finding>>,  // for each script, in order
@@ -243,13 +226,9 @@ fn Checker.finish_frame(edit self) -> Summary {
     hazards: frame.hazards,
     missed: frame.missed,
     unfinished: frame.unfinished,
-    has_refused: frame.has_refused or not frame.blamed.is_empty(),
-    ends_blamed,
-    last_check: frame.last_check,
-    passed_check: frame.passed_check,
     calls_unseen: frame.calls_unseen,
     has_met_mark: frame.has_met_mark,
-    has_wording: frame.wordings > 0,
+    blame: frame.blame.summary(ends_blamed),
   }
 }
 
@@ -271,9 +250,7 @@ fn Checker.enter(edit self, line: Int, summary: Summary) {
   }
 
   if not @frame().is_live { return }
-  @frame().take_checks(summary)
-  if summary.has_refused { @frame().has_refused = true }
-  if summary.ends_blamed and summary.halt is none { @frame().is_past_exit = true }
+  @frame().blame.take_over(summary.blame, goes_on: summary.halt is none)
   if summary.calls_unseen { @count_waiting() }
   if summary.has_met_mark { @frame().has_met_mark = true }
   @frame().hazards.by_version.add_all(summary.hazards.by_version)

@@ -49,12 +49,12 @@ fn Checker.call_method(edit self, call: Call, own: Own, closure: Size, given: Ar
     return unknown()
   }
 
-  if summary.has_refused {
+  if summary.blame.has_refused {
     @enter(call.line, summary)
   } else if summary.halt is not none and @frame().is_live {
     // The path ends here, so any handler for what the method raises has to be walked.
     edit frame = @frame()
-    frame.take_checks(summary)
+    frame.blame.take_checks(summary.blame.checks)
     frame.hazards.otherwise.add_all(summary.hazards.otherwise)
     frame.hazards.otherwise.add_all(summary.errors)
   }

@@ -24,7 +24,7 @@ type Mark {
   exits: Size = 0,
   returns: Size = 0,
   work: Int = 0,
-  wordings: Int = 0,
+  times_worded: Int = 0,
   may_return: Bool = false,
 }
 
@@ -47,7 +47,7 @@ fn Checker.mark(self) -> Mark {
     exits: frame.exits.size,
     returns: frame.returned.size,
     work: frame.work,
-    wordings: frame.wordings,
+    times_worded: frame.blame.times_worded,
     may_return: frame.may_return,
   }
 }

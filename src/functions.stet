@@ -143,7 +143,15 @@ fn Checker.walk_function(
   scope = @new_scope(closure.scope)
   body = @new_body()
   returns_status = @outline_of(closure.module).status_functions.has(function.name)
-  @frames.push(Frame { module: closure.module, scope, body, patched, is_avoidable, returns_status })
+  @frames.push(Frame {
+    module: closure.module,
+    scope,
+    body,
+    patched,
+    returns_status,
+    blame: Blame(is_avoidable),
+  })
+
   for at, parameter in function.parameters {
     is_receiver = at == 0 and parameter.name is "self" | "cls"
     given = arguments[at]
@@ -158,7 +166,7 @@ fn Checker.walk_function(
   made = @patched_on_return()
   summary = Summary { ..@finish_frame(), result, halt, patched: made }
   @scopes[closure.scope].calls[key] = summary
-  if not summary.has_wording {
+  if not summary.blame.has_wording {
     @scopes[closure.scope].calls[(index, copy arguments, copy patched, not is_avoidable)] = summary
   }
 
@@ -170,10 +178,10 @@ fn Checker.returned_value(self) -> Value {
   if @frame().is_live { returned.push(values.constant(:nothing)) }
   var result = returned.pop() else return unknown()
   for value in returned { result = values.join(result, value) }
-  is_refusal = @frame().refusal is not none and result.shape == :one_of([])
+  is_refusal = @frame().blame.returned_refusal is not none and result.shape == :one_of([])
   if is_refusal { result.shape = :refusal }
-  last_check = @frame().last_check else return result
-  basis = if is_refusal { @frame().refusal else last_check } else { last_check }
+  last_check = @frame().blame.checks.last else return result
+  basis = if is_refusal { @frame().blame.returned_refusal else last_check } else { last_check }
   picked = if result.basis.is_checked() and not is_refusal {
     result
   } else {
@@ -336,15 +344,15 @@ fn Checker.walk_call(
   // A patch covers no other file.
   is_own = closure.module == @frame().module
   patched = if is_own { copy @frame().patched } else { @patched_at_any_call(index) }
-  summary = @walk_function(index, passed, patched, @frame().is_avoidable)
-  if summary.has_wording { @frame().wordings += 1 }
+  summary = @walk_function(index, passed, patched, @frame().blame.is_avoidable)
+  if summary.blame.has_wording { @frame().blame.meet_wording() }
   summary
 }
 
 // Ends the path at a call, if the function never returns.
 fn Checker.halt_with(edit self, line: Int, summary: Summary) {
   halt = summary.halt else return
-  if summary.ends_blamed { @frame().blamed.add(line) }
+  if summary.blame.ends_blamed { @frame().blame.note_blamed(line) }
   @end_path(match halt {
     :failing(error) => :failed(line, error)
     :rethrowing => :rethrown

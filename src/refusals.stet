@@ -11,17 +11,19 @@
 //
 // A check is let off if it only words an error that the script can avoid, which wording.stet works
 // out. And where a handler gives up, the fault is the one that it caught. See `judge_ending`.
+// blame.stet has what these rules remember along the way.
 part of checker
 
 fn Checker.quit(edit self, line: Int, status: Value, error: Str = "SystemExit") {
   is_error = status.is_error_status()
-  if status.is_wording { @frame().wordings += 1 }
+  if status.is_wording { @frame().blame.meet_wording() }
   if is_error and status.basis.is_checked() {
-    if @frame().is_excused() or (@frame().is_avoidable and status.is_wording) {
-      _ = @frame().reason_for_stop(line, status.basis)
+    if @frame().blame.words_avoidable_error()
+        or (@frame().blame.is_avoidable and status.is_wording) {
+      _ = @frame().blame.settle_reason(line, status.basis)
     } else {
       @throw_stop(line, error, status.basis)
-      @frame().blamed.add(line)
+      @frame().blame.note_blamed(line)
     }
   }
 
@@ -32,39 +34,38 @@ fn Checker.quit(edit self, line: Int, status: Value, error: Str = "SystemExit") 
 // variables for which the check only picks among errors.
 fn Checker.run_chosen_side(edit self, choice: Choice, binds: [Text], worded: Set<Text>) {
   mark = @mark()
-  was_under_system = @go_under(choice.basis == :system and not @plainly_gives_up(choice.skipped))
-  @frame().last_check = none
+  is_by_system = choice.basis == :system and not @plainly_gives_up(choice.skipped)
+  was_under_system = @frame().blame.enter_side(is_by_system)
+  @frame().blame.forget_last_check()
   @run_block(choice.taken)
-  @frame().is_under_system = was_under_system
-  basis = values.firmer(choice.basis, @frame().last_check else :version)
+  @frame().blame.leave_side(was_under_system)
+  basis = values.firmer(choice.basis, @frame().blame.checks.last else :version)
   @settle(binds, choice.basis, worded)
-  @note_check(basis)
 
   // If both sides raise, the check only chose how to report something else.
-  if @ends_by_raising(choice.skipped) {
-    @frame().passed_check = basis
-  } else {
-    @blame_surrender(mark, choice.basis)
-  }
+  also_raises = @ends_by_raising(choice.skipped)
+  is_passed = @frame().is_live or also_raises
+  @frame().blame.note_check(basis, is_passed)
+  if not also_raises { @blame_surrender(mark, choice.basis) }
 }
 
 // The same for the right side of an `and` or an `or`, where the left one has led there.
 fn Checker.evaluate_chosen(edit self, id: ExprId, basis: Basis) -> Value {
   mark = @mark()
-  was_under_system = @go_under(basis == :system)
+  was_under_system = @frame().blame.enter_side(basis == :system)
   value = @evaluate(id)
-  @frame().is_under_system = was_under_system
+  @frame().blame.leave_side(was_under_system)
   if basis.is_checked() { @blame_surrender(mark, basis) }
   value
 }
 
 // After `if NEW: return`, the check has chosen the rest of the block for the other images.
 fn Checker.note_skipped_return(edit self, choice: Choice, edit rest: Rest) {
-  if @frame().is_excused() or not @ends_by_returning(choice.skipped) { return }
+  if @frame().blame.words_avoidable_error() or not @ends_by_returning(choice.skipped) { return }
   stretch = Stretch { start: @mark(), basis: choice.basis }
-  if @frame().wording is none { rest.chosen = stretch } else { rest.worded = stretch }
+  if @frame().blame.is_in_wording() { rest.worded = stretch } else { rest.chosen = stretch }
   if choice.basis == :system and not @plainly_gives_up(choice.skipped) {
-    @frame().is_past_system = true
+    @frame().blame.go_past_system_return()
   }
 }
 
@@ -85,7 +86,7 @@ type Rest {
 type Stretch { start: Mark, basis: Basis }
 
 fn Checker.begin_block(self, block: BlockId) -> Rest {
-  Rest { block, is_in_outer_wording: @frame().wording is not none }
+  Rest { block, is_in_outer_wording: @frame().blame.is_in_wording() }
 }
 
 fn Checker.end_block(edit self, rest: Rest) {
@@ -105,8 +106,8 @@ fn Checker.blame_last_exit(edit self) {
 // that may be lifted only does so for its own exit.
 fn Checker.unblamed_check(self) -> Basis? {
   frame = @frame()
-  if frame.errors.is_empty() { return frame.last_check }
-  if frame.has_met_mark and not @ends_blamed() { frame.passed_check } else { none }
+  if frame.errors.is_empty() { return frame.blame.checks.last }
+  if frame.has_met_mark and not @ends_blamed() { frame.blame.checks.passed } else { none }
 }
 
 // A check chose the code since the mark, so it's at fault if that code gave up. The last exit takes
@@ -114,9 +115,9 @@ fn Checker.unblamed_check(self) -> Basis? {
 fn Checker.blame_surrender(edit self, mark: Mark, basis: Basis) {
   if @frame().is_live { return }
   exits = @exits_since(mark)
-  if @frame().is_excused() {
+  if @frame().blame.words_avoidable_error() {
     // A check further out may still blame it.
-    if @surrender(mark)?.line() is some(line) { _ = @frame().reason_for_stop(line, basis) }
+    if @surrender(mark)?.line() is some(line) { _ = @frame().blame.settle_reason(line, basis) }
     return
   }
 
@@ -141,7 +142,7 @@ fn Checker.judge_ending(edit self, mark: Mark, basis: Basis) -> Exit? {
   @frame().returned.truncate(mark.returns)
   @frame().may_return = mark.may_return
   lines = @frame().exits[mark.exits..].filter_map(ended => ended.line())
-  @frame().blamed.extend(lines)
+  for line in lines { @frame().blame.note_blamed(line) }
   exit
 }
 
@@ -163,16 +164,13 @@ fn Checker.surrender(self, mark: Mark) -> Exit? {
 // refusal for any caller that exits with it.
 fn Checker.note_returned_refusal(edit self, mark: Mark, basis: Basis) {
   edit frame = @frame()
-  reason = if frame.owes_to_system() { Basis.system } else { basis }
   statuses = frame.returned[mark.returns..]
   if frame.is_live or statuses.is_empty() { return }
-  if not statuses.all(status => status.is_error_status()) { return }
-  frame.refusal = frame.refusal else reason
-  if frame.wording is none { frame.has_other_refusal = true }
+  if statuses.all(status => status.is_error_status()) { frame.blame.note_returned_refusal(basis) }
 }
 
 fn Checker.throw_stop(edit self, line: Int, error: Str, check: Basis) {
-  basis = @frame().reason_for_stop(line, check)
+  basis = @frame().blame.settle_reason(line, check)
   @frame().hazards.add_checked(error, basis)
   @raise(line, :stops(basis == :system), error)
 }
@@ -188,8 +186,10 @@ fn Checker.exits_since(self, mark: Mark) -> List<Exit> {
 // Says whether the body stops at a refusal that a fault already stands for.
 fn Checker.ends_blamed(self) -> Bool {
   frame = @frame()
-  (frame.is_past_exit and frame.is_doomed)
+  (frame.blame.is_past_refusal and frame.is_doomed)
     or (not frame.is_live and frame.exits.last() is some(exit) and frame.is_blamed(exit))
 }
 
-fn Frame.is_blamed(self, exit: Exit) -> Bool { exit.line() is some(line) and @blamed.has(line) }
+fn Frame.is_blamed(self, exit: Exit) -> Bool {
+  exit.line() is some(line) and @blame.is_blamed(line)
+}

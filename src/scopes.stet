@@ -86,7 +86,7 @@ fn Checker.end_watch(edit self) -> List<(Exit, Ending)> {
 fn Checker.converge(edit self, binds: [Text], endings: [Ending]) {
   @frame().is_live = endings.any(ending => ending.is_live)
   @frame().is_doomed = endings.all(ending => ending.is_doomed or not ending.is_live)
-  if not @frame().is_doomed { @frame().is_past_exit = false }
+  if not @frame().is_doomed { @frame().blame.rejoin() }
   if not endings.is_empty() { @frame().patched = shared_patches(endings) }
   for at, name in binds {
     @set(name, merge(endings, at, is_live: true) else merge(endings, at, is_live: false))

@@ -63,9 +63,9 @@ fn Checker.run(edit self, statement: Statement, edit rest: Rest) {
     :give(ending) => {
       value = @evaluate(ending.value)
       if not @frame().is_live { return }
-      if value.is_wording { @frame().wordings += 1 }
+      if value.is_wording { @frame().blame.meet_wording() }
       @frame().returned
-        .push(if @frame().owes_to_system() { @chosen(value, :system) } else { value })
+        .push(if @frame().blame.owes_to_system() { @chosen(value, :system) } else { value })
       @frame().returned_patched = @patched_on_return()
       if not @frame().is_doomed { @frame().may_return = true }
       @end_path(if @may_decline(ending) { :declined(ending.line) } else { :returned })

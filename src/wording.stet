@@ -2,29 +2,11 @@
 // avoid that error.
 part of checker
 
-// A check whose every side ends in an error. It lasts to the end of the check's block, as that may
-// stand for a missing else.
-type Wording { mark: Mark, checks: Checks }
-
-// A frame's last_check and passed_check.
-type Checks { last: Basis?, passed: Basis? }
-
-fn Frame.checks(self) -> Checks { Checks { last: @last_check, passed: @passed_check } }
-
-// Says whether the walk is where a check only words an error that the script can avoid.
-fn Frame.is_excused(self) -> Bool { @is_avoidable and @wording is not none }
-
-// Each check around a refusal blames it in turn, and the innermost settles the reason.
-fn Frame.reason_for_stop(edit self, line: Int, check: Basis) -> Basis {
-  reason = if @owes_to_system() { Basis.system } else { check }
-  @stops.get_or_insert(line, reason)
-}
-
 // Walks a block that the script can avoid on this image.
 fn Checker.run_avoidable(edit self, block: BlockId) {
-  if @frame().is_avoidable { return @run_block(block) }
+  if @frame().blame.is_avoidable { return @run_block(block) }
   mark = @mark()
-  @frame().is_avoidable = true
+  @frame().blame.begin_avoidable()
   @run_block(block)
   @end_avoidable(mark)
 }
@@ -33,7 +15,7 @@ fn Checker.run_avoidable(edit self, block: BlockId) {
 // so that status forgets the checks which only worded it.
 fn Checker.end_avoidable(edit self, mark: Mark) {
   edit frame = @frame()
-  frame.is_avoidable = false
+  frame.blame.end_avoidable()
   if not frame.returns_status { return }
   for edit status in frame.returned[mark.returns..] {
     if status.is_wording { status.basis = :written }
@@ -58,25 +40,25 @@ fn Checker.only_gives_up(self, glance: Glance) -> Bool {
     and (@frame().returns_status or (glance.exits.is_empty() and not glance.has_declined))
 }
 
-// Looks at a check that the image decides, before it's walked. `checks` are those before it.
-// Returns the variables for which it only picks among errors.
+// Looks at a check that the image decides, before it's walked. Returns the variables
+// for which it only picks among errors.
 fn Checker.look_for_wording(
   edit self,
   branch: Branch,
   edit rest: Rest,
-  checks: Checks,
+  checks_before: Checks,
 ) -> Set<Text> {
   var glance = @new_glance()
   @glance_at(edit glance, :branch(branch))
   only_picks = glance.only_prints() and (glance.returned?.is_always_error() else true)
   worded = branch.binds.filter(name => only_picks and glance.names[name].is_always_error())
   is_harmless = only_picks and glance.returned is none
-  if @frame().wording is none and @gives_up_by_end(glance, edit rest) {
-    @frame().wording = Wording { mark: @mark(), checks }
-    @frame().wordings += 1
+  if not @frame().blame.is_in_wording() and @gives_up_by_end(glance, edit rest) {
+    returns_before = @frame().returned.size
+    @frame().blame.begin_wording(Wording { returns_before, checks_before })
   }
 
-  if @frame().wording is none and not is_harmless { @frame().has_other_check = true }
+  if not @frame().blame.is_in_wording() and not is_harmless { @frame().blame.note_other_check() }
   Set.of(worded)
 }
 
@@ -99,19 +81,15 @@ fn Checker.gives_up_by_end(self, take glance: Glance, edit rest: Rest) -> Bool {
   @only_gives_up(glance)
 }
 
-// A check that's excused leaves no trace, apart from its say in what was returned.
+// A check that's let off leaves no trace, apart from its say in what was returned.
 fn Checker.end_wording(edit self) {
   edit frame = @frame()
-  wording = frame.wording.take() else return
-  basis = frame.last_check else :version
-  for edit status in frame.returned[wording.mark.returns..] {
+  basis = frame.blame.checks.last else :version
+  wording = frame.blame.end_wording() else return
+  for edit status in frame.returned[wording.returns_before..] {
     status.is_wording = true
-    if frame.is_avoidable { status.basis = values.firmer(status.basis, basis) }
+    if frame.blame.is_avoidable { status.basis = values.firmer(status.basis, basis) }
   }
-
-  if not frame.is_avoidable { return }
-  frame.last_check = wording.checks.last
-  frame.passed_check = wording.checks.passed
 }
 
 // Takes the value of an `and`, an `or` or a conditional expression.
@@ -122,10 +100,9 @@ fn Checker.as_picked(self, id: ExprId, value: Value) -> Value {
   Value { ..value, is_wording }
 }
 
-// Says whether checks have only picked among the errors that a function returns. If it may return
-// other things too, as a refusal does, the checks that this image passed don't matter.
+// Says whether checks have only picked among the errors that a function returns.
 fn Frame.returns_wording(self, is_refusal: Bool) -> Bool {
-  not (if is_refusal { @has_other_refusal } else { @has_other_check })
+  @blame.has_only_worded(is_refusal)
     and @returned.any(value => value.is_wording)
     and @returned.all(value => value.is_always_error() or not value.is_error_status())
 }
@@ -139,8 +116,8 @@ fn Checker.leave_to_callers(
   arguments: [Value],
   summary: Summary,
 ) -> Body? {
-  gives_up = summary.has_refused and summary.halt is some(:failing(_) | :rethrowing)
-  if not gives_up or not summary.has_wording { return none }
+  gives_up = summary.blame.has_refused and summary.halt is some(:failing(_) | :rethrowing)
+  if not gives_up or not summary.blame.has_wording { return none }
   closure = copy @closures[visit.closure]
   function = copy @function_of(closure)
   has_hidden_callers = function.is_decorated
@@ -151,7 +128,7 @@ fn Checker.leave_to_callers(
   if has_hidden_callers or not closure.counts_uncalled { return none }
   patched = @patched_at_any_call(visit.closure)
   avoided = @walk_function(visit.closure, arguments, patched, is_avoidable: true)
-  if avoided.has_refused { return none }
+  if avoided.blame.has_refused { return none }
   nodes = @new_later()
   @fill_with(nodes, visit.place, summary.body)
   @add_wording(closure.module, Definition { name: function.name, line: function.line, nodes })
