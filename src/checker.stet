@@ -39,6 +39,10 @@ import ./syntax { Use }
 import ./values { Basis, Own, Reference, Value, Written, library, some_text, unknown }
 import ./verdicts { Cause, Fault, Finding, Link, Node, Place, blames }
 import ./versions { Span, Version }
+import ./vocabulary {
+  apologies, exit_functions, exit_names, hard_exit_function, joiner, parser_exits, printers,
+  text_functions, text_methods, text_names,
+}
 
 type Checker {
   project: read Project,

@@ -28,19 +28,6 @@ type Mark {
   may_return: Bool = false,
 }
 
-const exit_functions: List<Text> = ["sys.exit", "exit", "quit", "os._exit"]
-
-// The last names of the calls that a script makes to apologize, which don't count as work.
-const apologies: List<Text> = [
-  "print", "write", "flush", "format", "input", "info", "warn", "warning", "error", "critical",
-  "exit", "quit", "_exit", "python_version", "str", "repr", "map",
-]
-
-// Those of them that print.
-const printers: List<Text> = [
-  "print", "write", "input", "info", "warn", "warning", "error", "critical",
-]
-
 fn Checker.mark(self) -> Mark {
   frame = @frame()
   Mark {
@@ -60,7 +47,7 @@ fn Checker.may_decline(self, ending: Return) -> Bool {
 // Judges a return that isn't walked, so the methods of a text are only known by their names.
 fn Checker.only_apologizes(self, ending: Return) -> Bool {
   @may_decline(ending)
-    and ending.after_calls.all(name => apologies.has(name) or name is "join" | "split")
+    and ending.after_calls.all(name => apologies.has(name) or text_methods.has(name))
 }
 
 // An exit isn't taken for raising.
@@ -79,13 +66,17 @@ fn Checker.plainly_gives_up(self, block: BlockId) -> Bool {
   match @last_statement(block) {
     some(:throw(_, _, _) | :rethrow) => true
     some(:give(ending)) => @only_apologizes(ending) or @is_plainly_nonzero(ending.value)
-    some(:evaluate(id)) => @outline().expressions[id] is :call(call)
-      and @called_name(id) is some("exit" | "quit" | "_exit" | "error")
-      and call.arguments.all(argument => {
-        @called_name(argument) is none | some("join" | "str" | "dedent" | "fill")
-      })
+    some(:evaluate(id)) => @is_plainly_exit(id)
     else => false
   }
+}
+
+// Any call in its arguments has to make a text, or it may be handing the job to another program.
+fn Checker.is_plainly_exit(self, id: ExprId) -> Bool {
+  @outline().expressions[id] is :call(call)
+    and @called_name(id) is some(name)
+    and (exit_names.has(name) or parser_exits.has(name))
+    and call.arguments.filter_map(part => @called_name(part)).all(inner => text_names.has(inner))
 }
 
 // Returns none unless the expression is a call, and else any last name of what it calls.
@@ -99,7 +90,7 @@ fn Checker.is_plainly_nonzero(self, id: ExprId) -> Bool {
   expressions = @outline().expressions
   match expressions[id] {
     :constant(:number(status)) => status != 0
-    :attribute(_, _, member) if member.starts_with("EX_") => member != "EX_OK"
+    :attribute(_, _, member) if values.os_status(member) is some(status) => status.is_error_status()
     :attribute(_, owner, member) => expressions[owner] is :variable(_, name)
       and @own_member(@look_up(name) else unknown(), member)?.shape == :nonzero
     else => false

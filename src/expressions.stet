@@ -96,7 +96,7 @@ fn Checker.read_attribute(edit self, line: Int, owner: Value, member: Str) -> Va
     found = values.join(found, @perhaps(checker => checker.read_member(line, reference, member)))
   }
 
-  if owner.shape == :parser and member is "error" | "exit" {
+  if owner.shape == :parser and parser_exits.has(member) {
     return Value { shape: :reference(:parser_method(member)) }
   }
 

@@ -272,7 +272,7 @@ fn Checker.call_target(edit self, call: Call, target: Callee, arguments: Argumen
   }
 
   if callee.kind == :own { return values.own() }
-  if receiver.is_text() and target.name == "join" { return some_text() }
+  if receiver.is_text() and target.name == joiner { return some_text() }
   var result = receiver.call_method(target.name, arguments.positional) else unknown()
   for reference in callee.references() {
     result = values.join(result, @perhaps(checker => checker.call(call, reference, arguments)))
@@ -370,7 +370,7 @@ fn Checker.call_library(edit self, call: Call, path: Str, given: Arguments) -> V
   arguments = given.positional
   @need_keywords(call, path, given)
   if exit_functions.has(path) {
-    error = if path == "os._exit" { outlines.hard_exit } else { "SystemExit" }
+    error = if path == hard_exit_function { outlines.hard_exit } else { "SystemExit" }
     @quit(call.line, arguments.first() else unknown(), error)
   }
 

@@ -181,7 +181,7 @@ fn Checker.glimpse_member(self, owner: Value, member: Str) -> Value {
     :reference(:library(parent)) =>
       values.of_library(member_path(parent, member), @version, @system())
     :reference(:module(module)) => @scopes[@modules[module].scope].names.get(member) else unknown()
-    :parser if member is "error" | "exit" => Value { shape: :reference(:parser_method(member)) }
+    :parser if parser_exits.has(member) => Value { shape: :reference(:parser_method(member)) }
     else => @own_member(owner, member) else unknown()
   }
 }
@@ -191,13 +191,13 @@ fn Checker.glance_at_call(self, edit glance: Glance, call: Call) -> Value {
     :variable(_, name) => (@glimpse_name(glance, name), name)
     :attribute(_, owner, name) => {
       receiver = @glimpse(edit glance, owner)
-      if receiver.is_text() and name == "join" { return some_text() }
+      if receiver.is_text() and name == joiner { return some_text() }
       (@glimpse_member(receiver, name), name)
     }
     else => return glance.work()
   }
 
-  if callee.shape is :reference(:library(path)) and values.makes_text(path) { return some_text() }
+  if callee.shape is :reference(:library(path)) and text_functions.has(path) { return some_text() }
   arguments = Arguments {
     positional: @glimpse_all(edit glance, call.arguments),
     named: call.keywords.map(keyword => @glimpse(edit glance, keyword.value)),

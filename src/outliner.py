@@ -24,8 +24,8 @@ COMPARISONS = {
 
 
 class Outliner:
-    def __init__(self, tree):
-        self.tree = tree
+    def __init__(self, tree, exit_names):
+        self.tree, self.exit_names = tree, exit_names
         self.expressions, self.blocks, self.functions = [], [], []
         self.names, self.attributes, self.shared, self.methods = set(), set(), set(), set()
         self.assigned_attributes = set()
@@ -382,7 +382,7 @@ class Outliner:
         return self.unknown
 
     def call(self, node):
-        if node.args and last_name(node.func) in ("exit", "quit", "_exit"):
+        if node.args and last_name(node.func) in self.exit_names:
             self.note_source(EXIT, node.args[0])
         is_starred = any(isinstance(each, ast.Starred) for each in node.args) or any(not k.arg for k in node.keywords)
         keywords = [Keyword(each.lineno, each.arg or "**", self.expr(each.value)) for each in node.keywords]

@@ -1,7 +1,7 @@
-import ./parser { Parser }
+import ./parser
 
 fn outline_of(source: Str) -> Outline {
-  :understood(outline) = Parser.parse(source).content else panic("the source is valid")
+  :understood(outline) = parser.parse(source).content else panic("the source is valid")
   outline
 }
 
@@ -33,7 +33,7 @@ test "long chains and odd constants cross from Python" {
     "a" + ".b()".repeat(1000),
     `a = "\ud800", 99999999999999999999, 1j, b"", a[99999999999999999999:]`,
   )
-  expect Parser.parse(source).content is :understood(_)
+  expect parser.parse(source).content is :understood(_)
 }
 
 test "an import is unconditional wherever nothing may skip it or catch its failure" {

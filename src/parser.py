@@ -16,13 +16,14 @@ GRAMMAR = (3, 11)
 warnings.simplefilter("ignore")
 
 
-def parse(source):
+def parse(source, exit_names):
     lines = split_lines(source)
     try:
         tree = ast.parse(source, feature_version=GRAMMAR)
         # Some mistakes, such as a return outside a function, are only found by compiling.
         compile(source, "script", "exec", dont_inherit=True)
-        return Parsed(lines, find_syntax(tree, source, lines), Content.understood(outline(tree)), find_marks(lines))
+        syntax = find_syntax(tree, source, lines)
+        return Parsed(lines, syntax, Content.understood(outline(tree, exit_names)), find_marks(lines))
     except SyntaxError as error:
         line = max(error.lineno or 1, 1)
         return Parsed(lines, guess_syntax(lines, line, error.msg), Content.refused(line, valid(error.msg)), set())
@@ -36,7 +37,7 @@ def standard_modules():
     return set(sys.stdlib_module_names)
 
 
-def outline(tree):
+def outline(tree, exit_names):
     """The outliner takes several frames for each level that Python's own limit let through.
 
     The limit is the whole process's, which is safe because the program parses one file at a time.
@@ -44,7 +45,7 @@ def outline(tree):
     limit = sys.getrecursionlimit()
     sys.setrecursionlimit(limit * 20)
     try:
-        return Outliner(tree).outline()
+        return Outliner(tree, exit_names).outline()
     finally:
         sys.setrecursionlimit(limit)
 

@@ -2,6 +2,7 @@
 // has no files and no network, and it never runs the source.
 import ./outlines { Outline }
 import ./syntax { Use }
+import ./vocabulary
 
 pub data Parsed {
   lines: List<Text>,
@@ -15,11 +16,14 @@ pub data Parsed {
 pub type Content = understood(Outline) | refused(line: Int, reason: Text)
 
 pub port Parser {
-  parse(source: [u8]) readonly -> Parsed
+  // `exit_names` are the last names of the calls whose first argument is an exit status.
+  parse(source: [u8], exit_names: [Text]) readonly -> Parsed
 
   // The top-level modules that come with the parser's own Python.
   standard_modules() readonly -> Set<Text>
 }
+
+pub fn parse(source: [u8]) -> Parsed { Parser.parse(source, vocabulary.exit_names) }
 
 // Stands for a file whose bytes couldn't be read.
 pub fn unread(reason: Str) -> Parsed {

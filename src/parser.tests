@@ -1,5 +1,5 @@
 fn constructs(source: Str) -> Text {
-  parsed = Parser.parse(source)
+  parsed = parse(source)
   if parsed.content is :refused(_, reason) { return "refused: {reason}" }
   parsed.syntax.map(use => copy use.construct.name).join(" ")
 }
@@ -100,7 +100,7 @@ test "old syntax that looks new isn't reported" {
 }
 
 test "lines are decoded and counted as Python does it" {
-  parsed = Parser.parse(concat(["# coding: latin-1\r\n", [12], "a = 1\r(b := '", [0xe9], "')"]))
+  parsed = parse(concat(["# coding: latin-1\r\n", [12], "a = 1\r(b := '", [0xe9], "')"]))
   expect parsed.syntax == [Use { line: 3, construct: :walrus }]
   expect parsed.lines[2] == "(b := 'é')"
 }
@@ -111,7 +111,7 @@ test "syntax that's too old or too new to parse is still named" {
     ("\ntype A = int", syntax.Construct.type_statement),
     ("\ndef f[T](a): pass", syntax.Construct.type_parameters),
   )
-  parsed = Parser.parse(source)
+  parsed = parse(source)
   expect parsed.content is :refused(2, _) and parsed.syntax == [Use { line: 2, construct }]
 }
 
@@ -127,11 +127,11 @@ test "what Python can't compile is refused" {
     concat(["-".repeat(100_000), "1"]),
     concat(["a", "+a".repeat(100_000)]),
   )
-  expect Parser.parse(source).content is :refused(_, _)
+  expect parse(source).content is :refused(_, _)
 }
 
 fn marked_lines(source: [u8]) -> List<Int> {
-  parsed = Parser.parse(source)
+  parsed = parse(source)
   if parsed.content is :refused(_, reason) { panic("the source is refused: {reason}") }
   parsed.marked_lines.keys().sorted()
 }

@@ -148,7 +148,7 @@ fn has_shebang(entry: io.WalkEntry) -> Bool {
 // One file that can't be read mustn't cost the staff the rest of the grid.
 fn parse_file(path: Path) -> Parsed {
   source = io.read(path) catch e { return parser.unread("{e}") }
-  Parser.parse(source)
+  parser.parse(source)
 }
 
 pub fn folder_of(path: Str) -> Str {

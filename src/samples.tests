@@ -2,7 +2,7 @@
 import ./checker
 import ./features
 import ./images
-import ./parser { Parsed, Parser }
+import ./parser { Parsed }
 import ./projects { Project }
 import ./report
 import ./setups
@@ -39,7 +39,7 @@ const table_csv = """
 
 fn project_of(files: [(Str, Str)]) -> Project {
   var parsed = Map<Text, Parsed>()
-  for (path, source) in files { parsed[path] = Parser.parse(source) }
+  for (path, source) in files { parsed[path] = parser.parse(source) }
   Project.new(parsed, [])
 }
 

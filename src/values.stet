@@ -3,6 +3,7 @@ import ./outlines { Comparison, Constant }
 import ./setups { System }
 import ./verdicts { Place }
 import ./versions { Version }
+import ./vocabulary { text_functions }
 
 // Something whose use may count against a script.
 pub type Reference =
@@ -306,19 +307,23 @@ pub fn of_library(path: Str, version: Version, system: System?) -> Value {
     "six.PY3" => :constant(:truth(version.major == 3))
     "typing.TYPE_CHECKING" => return boolean(false, :fixed)
     "os.linesep" => return some_text()
-    "os.EX_OK" => return constant(:number(0))
-    else => return if path.starts_with("os.EX_") { nonzero() } else { library(path) }
+    _ if path.strip_prefix("os.") is some(name) and os_status(name) is some(status) => return status
+    else => return library(path)
   }
 
   Value { shape, basis: :version }
+}
+
+// Returns none unless the name is one of the statuses in the module os, such as EX_CONFIG.
+pub fn os_status(name: Str) -> Value? {
+  if not name.starts_with("EX_") { return none }
+  if name == "EX_OK" { constant(:number(0)) } else { nonzero() }
 }
 
 // It stands for the rest of sys.version, which isn't known.
 const made_up_build = "(main)"
 
 fn in_full(version: Version) -> Text { "{version.major}.{version.minor}.{version.micro}" }
-
-pub fn makes_text(function: Str) -> Bool { function is "str" | "textwrap.dedent" | "textwrap.fill" }
 
 // The result of one of the few library calls that checks and refusals are written with.
 pub fn call_library(path: Str, arguments: [Value], version: Version, system: System?) -> Value? {
@@ -329,7 +334,7 @@ pub fn call_library(path: Str, arguments: [Value], version: Version, system: Sys
     ("platform.python_version_tuple", []) => full.call_method("split", [Value { shape: text(".") }])
     ("tuple", [items]) if items.shape is :tuple(_) => items
     ("float", [digits]) => Value { ..digits, shape: :constant(:real(try digits.as_text())) }
-    _ if makes_text(path) => some_text()
+    _ if text_functions.has(path) => some_text()
     ("enum.auto", []) => nonzero()
     ("int", [status]) if status.shape == :nonzero => status
     ("int", [digits]) => {
