@@ -18,6 +18,7 @@ part presence
 part probes
 part refusals
 part scopes
+part skipped
 part statements
 part systems
 part wording

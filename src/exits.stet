@@ -39,62 +39,10 @@ fn Checker.mark(self) -> Mark {
   }
 }
 
-// Whether those calls did any work as well is left to `surrender`, as it is for an exit.
+// Says whether a return is main's, after printing. The walk, a glance and skipped.stet all ask
+// this, and each then sees in its own way whether any of the calls did work as well.
 fn Checker.may_decline(self, ending: Return) -> Bool {
   @module().loading.is_script and ending.after_calls.any(name => printers.has(name))
-}
-
-// Judges a return that isn't walked, so the methods of a text are only known by their names.
-fn Checker.only_apologizes(self, ending: Return) -> Bool {
-  @may_decline(ending)
-    and ending.after_calls.all(name => apologies.has(name) or text_methods.has(name))
-}
-
-// An exit isn't taken for raising.
-fn Checker.ends_by_raising(self, block: BlockId) -> Bool {
-  last = @last_statement(block)
-  last is some(:rethrow) or (last is some(:throw(_, error, _)) and error != "SystemExit")
-}
-
-// A return of main's that counts as an exit isn't taken for one.
-fn Checker.ends_by_returning(self, block: BlockId) -> Bool {
-  @last_statement(block) is some(:give(ending)) and not @only_apologizes(ending)
-}
-
-// Judges a block that isn't walked by its last statement. That only decides a refusal's wording.
-fn Checker.plainly_gives_up(self, block: BlockId) -> Bool {
-  match @last_statement(block) {
-    some(:throw(_, _, _) | :rethrow) => true
-    some(:give(ending)) => @only_apologizes(ending) or @is_plainly_nonzero(ending.value)
-    some(:evaluate(id)) => @is_plainly_exit(id)
-    else => false
-  }
-}
-
-// Any call in its arguments has to make a text, or it may be handing the job to another program.
-fn Checker.is_plainly_exit(self, id: ExprId) -> Bool {
-  @outline().expressions[id] is :call(call)
-    and @called_name(id) is some(name)
-    and (exit_names.has(name) or parser_exits.has(name))
-    and call.arguments.filter_map(part => @called_name(part)).all(inner => text_names.has(inner))
-}
-
-// Returns none unless the expression is a call, and else any last name of what it calls.
-fn Checker.called_name(self, id: ExprId) -> Str? {
-  expressions = @outline().expressions
-  :call(call) = expressions[id] else return none
-  if expressions[call.callee] is :variable(_, name) | :attribute(_, _, name) { name } else { "" }
-}
-
-fn Checker.is_plainly_nonzero(self, id: ExprId) -> Bool {
-  expressions = @outline().expressions
-  match expressions[id] {
-    :constant(:number(status)) => status != 0
-    :attribute(_, _, member) if values.os_status(member) is some(status) => status.is_error_status()
-    :attribute(_, owner, member) => expressions[owner] is :variable(_, name)
-      and @own_member(@look_up(name) else unknown(), member)?.shape == :nonzero
-    else => false
-  }
 }
 
 fn Checker.end_path(edit self, exit: Exit) {

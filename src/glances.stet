@@ -1,6 +1,7 @@
 // The walk only takes the side of a check that the image chooses. A glance goes over every side,
 // for no image in particular, to see whether they all end in errors. It records nothing, and only
-// knows the few forms that giving up is written in.
+// knows the few forms that giving up is written in. skipped.stet has a rougher test of code that
+// isn't walked, and says why the two differ.
 part of checker
 
 // The paths through some code, all at once.

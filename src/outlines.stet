@@ -106,7 +106,9 @@ pub type Statement =
   | rethrow
 
 // If it returns a constant from a top-level `main`, and its branch or handler has done nothing but
-// make calls and set local variables, `after_calls` has the last names of those calls.
+// make calls and set local variables, `after_calls` has the last names of those calls. The parser
+// lists them, since an outline doesn't show which function is at the top level, or tell an `if`
+// from a `while` or a `case`. It leaves what the names mean to vocabulary.stet.
 pub data Return { line: Int, value: ExprId, after_calls: List<Text> }
 
 pub type Target =
