@@ -30,7 +30,7 @@ fn Checker.link_borrowed(edit self, script: Size, start: Size) {
       }
     }
 
-    for definition in copy @modules[owner].wordings {
+    for definition in copy @modules[owner].left_to_callers {
       users = @blind_callers.get(definition.name) else continue
       if users.any(user => program.has(user)) { @link_definition(node, owner, definition) }
     }

@@ -24,18 +24,18 @@ fn Checker.run_branch(edit self, branch: Branch, edit rest: Rest) {
 // again.
 fn Checker.run_both(edit self, branch: Branch, condition: Value) {
   start = @save(branch.binds)
-  mark = @mark()
+  point = @point()
   is_literal = @outline().expressions[branch.condition] is :constant(_)
   if not @frame().blame.is_avoidable and not is_literal {
     @frame().blame.begin_avoidable()
     @run_sides(branch, condition, start)
-    if @frame().blame.times_worded == mark.times_worded or not @has_only_failed(mark) {
-      return @end_avoidable(mark)
+    if @frame().blame.times_worded == point.times_worded or not @has_only_failed(point) {
+      return @end_avoidable(point)
     }
 
     @frame().blame.end_avoidable()
-    @frame().exits.truncate(mark.exits)
-    @frame().returned.truncate(mark.returns)
+    @frame().exits.truncate(point.exits)
+    @frame().returned.truncate(point.returns)
   }
 
   @run_sides(branch, condition, start)

@@ -188,15 +188,17 @@ proof fn counted_imports_stay(
 
 // The import is of a module's other name, in a handler that only counts because some laptop may
 // lack the module.
-spec fn is_excused(frames: [Frame], request: Import) -> Bool {
-  frames.last() is some(frame) and request.path.first() is some(name) and frame.excused.has(name)
+spec fn is_excused_import(frames: [Frame], request: Import) -> Bool {
+  frames.last() is some(frame)
+    and request.path.first() is some(name)
+    and frame.excused_imports.has(name)
 }
 
 spec fn counts_here(checker: Checker, request: Import) -> Bool {
   frame = checker.frames.last() else return false
   importer = checker.modules.get(frame.module) else return false
   counts(checker.given(), checker.nodes, checker.modules, importer.loading, frame.body, request)
-    or is_excused(checker.frames, request)
+    or is_excused_import(checker.frames, request)
 }
 
 spec fn is_constant(checker: Checker, id: ExprId) -> Bool {

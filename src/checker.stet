@@ -87,7 +87,7 @@ type Summary {
   patched: List<Text> = [],       // Its own file's patches, once it has returned.
   unfinished: Set<Size> = Set(),  // The modules that it imported while they were being walked.
   calls_unseen: Bool = false,     // It may call what its caller has left for later.
-  has_met_mark: Bool = false,
+  has_marked_fault: Bool = false,
   blame: BlameSummary = BlameSummary {},
 }
 
@@ -103,7 +103,8 @@ type Frame {
   patched: List<Text> = [],  // The patches that it's sure to have made.
   guards: List<Guard> = [],
   watches: List<Watch> = [],
-  excused: List<Text> = [],  // The modules whose import the current handlers aren't blamed for.
+  // The modules whose import the current handlers aren't blamed for.
+  excused_imports: List<Text> = [],
 
   // How the paths so far have ended, and which check is to blame.
   exits: List<Exit> = [],
@@ -119,7 +120,7 @@ type Frame {
   hazards: Hazards = Hazards {},
   missed: Set<Text> = Set(),
   unfinished: Set<Size> = Set(),
-  has_met_mark: Bool = false,      // It, or a body that it ran, has a fault that may be lifted.
+  has_marked_fault: Bool = false,  // It, or a body that it ran, has a fault that may be lifted.
   failures: Set<Failure> = Set(),  // Those of marked lines, since the innermost try began.
   survived: Set<Int> = Set(),      // The lines of those that a handler may have put up with.
 
@@ -129,7 +130,7 @@ type Frame {
 }
 
 // A path that has hit a fault may go on after all, if staff have vouched for that.
-fn Frame.may_go_on(self) -> Bool { @is_live and (not @is_doomed or @has_met_mark) }
+fn Frame.may_go_on(self) -> Bool { @is_live and (not @is_doomed or @has_marked_fault) }
 
 pub data Checked {
   findings: List<List<Finding>>,  // for each script, in order
@@ -232,7 +233,7 @@ fn Checker.finish_frame(edit self) -> Summary {
     missed: frame.missed,
     unfinished: frame.unfinished,
     calls_unseen: frame.calls_unseen,
-    has_met_mark: frame.has_met_mark,
+    has_marked_fault: frame.has_marked_fault,
     blame: frame.blame.summary(ends_blamed),
   }
 }
@@ -257,7 +258,7 @@ fn Checker.enter(edit self, line: Int, summary: Summary) {
   if not @frame().is_live { return }
   @frame().blame.take_over(summary.blame, goes_on: summary.halt is none)
   if summary.calls_unseen { @count_waiting() }
-  if summary.has_met_mark { @frame().has_met_mark = true }
+  if summary.has_marked_fault { @frame().has_marked_fault = true }
   @frame().hazards.by_version.add_all(summary.hazards.by_version)
   @frame().hazards.by_system.add_all(summary.hazards.by_system)
   @frame().hazards.otherwise.add_all(summary.hazards.otherwise)

@@ -41,7 +41,13 @@ fn Checker.own_member(self, owner: Value, member: Str) -> Value? {
 
 // A method's code counts however it's called, so a call only adds whether it gives up, by exiting
 // or by the status that it returns.
-fn Checker.call_method(edit self, call: Call, own: Own, closure: Size, given: Arguments) -> Value {
+fn Checker.call_own_method(
+  edit self,
+  call: Call,
+  own: Own,
+  closure: Size,
+  given: Arguments,
+) -> Value {
   summary = @walk_call(call, closure, given.after(own), []) else return unknown()
 
   // Such a method is there to be replaced, even if no subclass that does so was found.

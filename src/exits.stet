@@ -20,7 +20,7 @@ fn Exit.line(self) -> Int? {
 type Halt = finishing | failing(error: Text) | rethrowing
 
 // A point in a walk, to ask what has happened since.
-type Mark {
+type Point {
   exits: Size = 0,
   returns: Size = 0,
   work: Int = 0,
@@ -28,9 +28,9 @@ type Mark {
   may_return: Bool = false,
 }
 
-fn Checker.mark(self) -> Mark {
+fn Checker.point(self) -> Point {
   frame = @frame()
-  Mark {
+  Point {
     exits: frame.exits.size,
     returns: frame.returned.size,
     work: frame.work,
@@ -57,16 +57,17 @@ fn Checker.end_path(edit self, exit: Exit) {
   @frame().is_live = false
 }
 
-// Drops the exits since the mark that only led to the end of the statement that's just been walked.
-fn Checker.forget_exits(edit self, mark: Mark, exit: Exit) {
-  recent = @frame().exits.split_off(mark.exits)
+// Drops the exits since the point that only led to the end of the statement that's just been
+// walked.
+fn Checker.forget_exits(edit self, point: Point, exit: Exit) {
+  recent = @frame().exits.split_off(point.exits)
   @frame().exits.extend(recent.filter(other => other != exit))
 }
 
 // Returns none if the function that's been walked may return.
 fn Checker.halt(self) -> Halt? {
   if @frame().is_live or not @frame().returned.is_empty() { return none }
-  exits = @exits_since(Mark {})
+  exits = @exits_since(Point {})
   if exits.any(exit => exit is not :failed(_, _) | :rethrown) { return :finishing }
   match exits.last() {
     some(:failed(_, error)) => :failing(error)

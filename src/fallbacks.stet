@@ -136,7 +136,7 @@ fn Checker.record(edit self, step: Step, errors: [Text], is_certain: Bool) {
     :link(link) => @nodes[node].links.push(link)
   }
 
-  if step is :fault(fault) and marks.may_lift(@project, fault) { @frame().has_met_mark = true }
+  if step is :fault(fault) and marks.may_lift(@project, fault) { @frame().has_marked_fault = true }
   edit frame = @frame()
   if frame.is_doomed { return }
   frame.errors.extend(errors)
@@ -185,9 +185,9 @@ fn Tried.misses(self, handler: Size) -> List<Miss> {
 
 fn Checker.run_tried(edit self, attempt: Attempt) -> Tried {
   before = @save(attempt.binds)
-  mark = @mark()
+  point = @point()
   (guard, hazards) = @run_guarded(attempt)
-  sure_to_run = attempt.handlers.map(handler => @is_sure_to_run(handler, mark, before.is_doomed))
+  sure_to_run = attempt.handlers.map(handler => @is_sure_to_run(handler, point, before.is_doomed))
   interrupted: List<Ending> = [
     Ending { ..before, patched: guard.patched },
     Ending { ..@save(attempt.binds), is_live: true },
@@ -195,14 +195,14 @@ fn Checker.run_tried(edit self, attempt: Attempt) -> Tried {
   Tried { guard, hazards, interrupted, sure_to_run }
 }
 
-// Says whether the try's body, walked since the mark, is sure to fail in a way that this catches.
-fn Checker.is_sure_to_run(self, handler: Handler, mark: Mark, was_doomed: Bool) -> Bool {
+// Says whether the try's body, walked since the point, is sure to fail in a way that this catches.
+fn Checker.is_sure_to_run(self, handler: Handler, point: Point, was_doomed: Bool) -> Bool {
   frame = @frame()
   if frame.is_live {
     return frame.is_doomed and not was_doomed and handler.is_broad()
   }
 
-  exits = frame.exits[mark.exits..]
+  exits = frame.exits[point.exits..]
   not exits.is_empty() and exits.all(exit => exit is :failed(_, error) and handler.catches(error))
 }
 
@@ -211,7 +211,7 @@ fn Checker.run_guarded(edit self, attempt: Attempt) -> (Guard, Hazards) {
   outer = replace(edit @frame().hazards, Hazards {})
   earlier = replace(edit @frame().failures, Set())
   guard = Guard { attempt, scope: @frame().scope, patched: @frame().patched }
-  mark = @mark()
+  point = @point()
   @frame().guards.push(guard)
   @run_block(attempt.opening)
   if @outline().blocks[attempt.opening].all(statement => @is_reliable(statement)) {
@@ -222,7 +222,7 @@ fn Checker.run_guarded(edit self, attempt: Attempt) -> (Guard, Hazards) {
   @run_block(attempt.body)
   if @is_sure_to_import(attempt) { @frame().hazards.by_version.add("ModuleNotFoundError") }
   finished = @frame().guards.pop() else panic("the guard was pushed above")
-  @forget_exits(mark, :caught(@frame().guards.size))
+  @forget_exits(point, :caught(@frame().guards.size))
   hazards = replace(edit @frame().hazards, outer)
   @frame().hazards.add_uncaught(hazards, attempt)
   @pass_on(attempt, replace(edit @frame().failures, earlier))
@@ -243,25 +243,28 @@ fn Checker.go_to_handler(edit self, attempt: Attempt, at: Size, tried: Tried) {
 fn Checker.run_handler(edit self, attempt: Attempt, at: Size, tried: Tried) -> List<Catch> {
   body = attempt.handlers[at].body
   catches = tried.catches(at)
-  mark = @mark()
-  outer = copy @frame().excused
+  point = @point()
+  outer = copy @frame().excused_imports
   is_for_misses = catches.is_empty() and is_foreseen(attempt, at, tried.hazards)
-  if is_for_misses { @frame().excused.extend(other_names(tried.misses(at))) }
+  if is_for_misses {
+    @frame().excused_imports.extend(other_names(tried.misses(at)))
+  }
+
   may_not_run = catches.is_empty() and not tried.sure_to_run[at]
   if may_not_run { @run_avoidable(body) } else { @run_block(body) }
-  @frame().excused = outer
+  @frame().excused_imports = outer
   if @last_statement(body) is some(:rethrow) {
     @frame().hazards.otherwise.add_all(tried.hazards.otherwise)
   }
 
   if catches.is_empty() { return [] }
-  @given_up_on(catches, mark, tried.hazards.basis_for(attempt) else :version)
+  @given_up_on(catches, point, tried.hazards.basis_for(attempt) else :version)
 }
 
 // A handler that gives up is no fallback. What it caught then goes on from where the handler ended,
 // with the error that it raised.
-fn Checker.given_up_on(edit self, catches: [Catch], mark: Mark, basis: Basis) -> List<Catch> {
-  exit = @judge_ending(mark, basis) else return []
+fn Checker.given_up_on(edit self, catches: [Catch], point: Point, basis: Basis) -> List<Catch> {
+  exit = @judge_ending(point, basis) else return []
   catches.map(caught => {
     error: Text = match exit {
       :rethrown => caught.error

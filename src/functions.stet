@@ -118,8 +118,10 @@ fn Checker.walk_closures(edit self) {
       if parameter.is_handed_on { values.keywords(visit.keywords) } else { unknown() }
     })
 
-    summary = @walk_function(visit.closure, arguments, @patched_at_any_call(visit.closure))
-    body = @leave_to_callers(visit, arguments, summary) else summary.body
+    patched = @patched_at_any_call(visit.closure)
+    invocation = Invocation { closure: visit.closure, arguments, patched }
+    summary = @walk_function(invocation)
+    body = @leave_to_callers(visit, invocation, summary) else summary.body
     @fill_with(visit.nodes, visit.place, body)
   }
 }
@@ -128,16 +130,17 @@ fn Checker.function_of(self, closure: Closure) -> read Function {
   @outline_of(closure.module).functions[closure.function]
 }
 
-fn Checker.walk_function(
-  edit self,
-  index: Size,
-  arguments: [Value],
+// All that a walk of a function takes from its caller.
+type Invocation {
+  closure: Size,
+  arguments: List<Value>,  // There's one for each parameter.
   patched: List<Text>,
   is_avoidable: Bool = false,
-) -> Summary {
-  closure = copy @closures[index]
-  key = (index, copy arguments, copy patched, is_avoidable)
-  if @scopes[closure.scope].calls.get(key) is some(earlier) { return earlier }
+}
+
+fn Checker.walk_function(edit self, invocation: Invocation) -> Summary {
+  closure = copy @closures[invocation.closure]
+  if @scopes[closure.scope].calls.get(invocation) is some(earlier) { return earlier }
 
   function = copy @function_of(closure)
   scope = @new_scope(closure.scope)
@@ -147,30 +150,35 @@ fn Checker.walk_function(
     module: closure.module,
     scope,
     body,
-    patched,
+    patched: invocation.patched,
     returns_status,
-    blame: Blame(is_avoidable),
+    blame: Blame(invocation.is_avoidable),
   })
 
   for at, parameter in function.parameters {
     is_receiver = at == 0 and parameter.name is "self" | "cls"
-    given = arguments[at]
+    given = invocation.arguments[at]
     @set(parameter.name, if is_receiver { closure.receiver(parameter, given) } else { copy given })
   }
 
-  @closures[index].is_running = true
+  @closures[invocation.closure].is_running = true
   @run_block(function.body)
-  @closures[index].is_running = false
+  @closures[invocation.closure].is_running = false
   result = @returned_value()
   halt = @halt()
-  made = @patched_on_return()
-  summary = Summary { ..@finish_frame(), result, halt, patched: made }
-  @scopes[closure.scope].calls[key] = summary
-  if not summary.blame.has_wording {
-    @scopes[closure.scope].calls[(index, copy arguments, copy patched, not is_avoidable)] = summary
-  }
-
+  patched = @patched_on_return()
+  summary = Summary { ..@finish_frame(), result, halt, patched }
+  @scopes[closure.scope].remember_walk(invocation, summary)
   summary
+}
+
+// Whether a call can be avoided only matters to a check that words an error. A walk that met none
+// is kept for both kinds of call. A second walk would take time, and its new nodes could change the
+// routes in the report.
+fn Scope.remember_walk(edit self, invocation: Invocation, summary: Summary) {
+  @calls[invocation] = summary
+  if summary.blame.has_wording { return }
+  @calls[Invocation { ..invocation, is_avoidable: not invocation.is_avoidable }] = summary
 }
 
 fn Checker.returned_value(self) -> Value {
@@ -266,14 +274,17 @@ fn Checker.call_target(edit self, call: Call, target: Callee, arguments: Argumen
   }
 
   if callee.shape is :reference(reference) { return @call(call, reference, arguments) }
-  if callee.shape is :method(own, closure) { return @call_method(call, own, closure, arguments) }
+  if callee.shape is :method(own, closure) {
+    return @call_own_method(call, own, closure, arguments)
+  }
+
   if callee.shape is :own(class) and not class.is_instance {
     return Value { shape: :own(Own { ..class, is_instance: true }), kind: callee.kind }
   }
 
   if callee.kind == :own { return values.own() }
   if receiver.is_text() and target.name == joiner { return some_text() }
-  var result = receiver.call_method(target.name, arguments.positional) else unknown()
+  var result = receiver.text_method_result(target.name, arguments.positional) else unknown()
   for reference in callee.references() {
     result = values.join(result, @perhaps(checker => checker.call(call, reference, arguments)))
   }
@@ -344,7 +355,8 @@ fn Checker.walk_call(
   // A patch covers no other file.
   is_own = closure.module == @frame().module
   patched = if is_own { copy @frame().patched } else { @patched_at_any_call(index) }
-  summary = @walk_function(index, passed, patched, @frame().blame.is_avoidable)
+  is_avoidable = @frame().blame.is_avoidable
+  summary = @walk_function(Invocation { closure: index, arguments: passed, patched, is_avoidable })
   if summary.blame.has_wording { @frame().blame.meet_wording() }
   summary
 }

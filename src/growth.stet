@@ -64,7 +64,7 @@ spec fn keeps_frames(was: [Frame], now: [Frame]) -> Bool {
   now[top].module == was[top].module
     and now[top].body == was[top].body
     and now[top].guards.size == was[top].guards.size
-    and now[top].excused == was[top].excused
+    and now[top].excused_imports == was[top].excused_imports
     and every at in 0..top { identical(now[at], was[at]) }
 }
 

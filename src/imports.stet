@@ -36,7 +36,7 @@ type Module {
   methods: Map<Text, Later> = Map(),
   imports: Map<Size, Int> = Map(),  // The modules that it may import, each with a line that does.
   lendable: List<Definition> = [],  // Its functions that only count where they're called.
-  wordings: List<Definition> = [],  // Those that only count where a call isn't followed.
+  left_to_callers: List<Definition> = [],  // Those that only count where a call isn't followed.
   fatal_errors: Set<Text> = Set(),  // What it raises for the marked imports that it can't get past.
 }
 
@@ -117,7 +117,7 @@ fn Checker.load(edit self, loading: Loading) -> Size {
 }
 
 fn Checker.walk_file(edit self, take frame: Frame) -> Summary {
-  proved require frame.is_live and frame.guards.is_empty() and frame.excused.is_empty()
+  proved require frame.is_live and frame.guards.is_empty() and frame.excused_imports.is_empty()
   claim identical(@frames, old @frames) and result.body == frame.body
   claim if (old @modules).get(frame.module)?.loading.location.file is some(file) {
     has_own_faults(@given(), @nodes, file, frame.body)
@@ -160,7 +160,7 @@ fn Checker.compile(edit self) {
 }
 
 fn Checker.run_top_level(edit self) {
-  proved require is_unguarded(@frames) and @frame().excused.is_empty()
+  proved require is_unguarded(@frames) and @frame().excused_imports.is_empty()
   claim if is_sound(old self) {
     counts_opening_imports(@given(), @nodes, @modules, @module().loading, @frame().body)
   }
@@ -487,7 +487,7 @@ fn Checker.import_library(edit self, request: Import) {
 
   claim if is_unguarded(old @frames) { is_unguarded(@frames) }
   claim if is_unguarded(old @frames) and is_bad_library(@given(), request) {
-    is_faulty(@nodes, @frame().body, @here(request.line)) or is_excused(old @frames, request)
+    is_faulty(@nodes, @frame().body, @here(request.line)) or is_excused_import(old @frames, request)
   }
 
   if request.level > 0 { return @import_missing(request) }
@@ -517,13 +517,14 @@ fn Checker.need_library(edit self, request: Import) -> Bool {
   claim if is_unguarded(old @frames)
       and (lacks_module(@known, @version, request.path) or row_rules_out(@given(), request)) {
     has_missing_module(@nodes, @frame().body.now, @here(request.line))
-      or is_excused(old @frames, request)
+      or is_excused_import(old @frames, request)
   }
 
   name = request.path[0]
   whole_path = whole_path_of(request)
   presence = @presence(name, whole_path)
-  if @frame().excused.has(name) and (@has(:module(name)) == false or presence is :missing(_)) {
+  if @frame().excused_imports.has(name)
+      and (@has(:module(name)) == false or presence is :missing(_)) {
     @excuse_import()
     return false
   }

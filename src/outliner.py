@@ -92,12 +92,12 @@ class Outliner:
             self.caught = None
         return name
 
-    def bound_since(self, mark):
-        return list(dict(self.bound[mark:]))
+    def bound_since(self, start):
+        return list(dict(self.bound[start:]))
 
-    def changes_since(self, mark):
+    def changes_since(self, start):
         changes = {}
-        for name, change in self.bound[mark:]:
+        for name, change in self.bound[start:]:
             changes[name] = change if changes.get(name, change) == change else None
         return {name: change for name, change in changes.items() if change is not None}
 
@@ -208,16 +208,16 @@ class Outliner:
         return Statement.load(Import(line, level, path, member, alias))
 
     def branch(self, condition, build, orelse=()):
-        mark = len(self.bound)
+        start = len(self.bound)
         yes, no = self.add_block(build()), self.block(orelse)
-        return Statement.branch(Branch(condition, yes, no, self.bound_since(mark)))
+        return Statement.branch(Branch(condition, yes, no, self.bound_since(start)))
 
     def perhaps(self, nodes):
         return [self.branch(self.unknown, lambda: self.statements(nodes))] if nodes else []
 
     def repeat(self, build):
-        mark = len(self.bound)
-        return Statement.repeat(self.add_block(build()), self.bound_since(mark), self.changes_since(mark))
+        start = len(self.bound)
+        return Statement.repeat(self.add_block(build()), self.bound_since(start), self.changes_since(start))
 
     def each(self, loop, build):
         items = Statement.evaluate(self.expr(loop.iter))
@@ -232,12 +232,12 @@ class Outliner:
         return entered + self.statements(node.body)
 
     def attempt(self, body, handlers, orelse, finalbody):
-        mark = len(self.bound)
+        start = len(self.bound)
         has_calls = any(isinstance(each, ast.Call) for node in body for each in ast.walk(node))
         opening = opening_size(body)
         tried = self.block(body[:opening]), self.block(body[opening:])
         parts = *tried, has_calls, [self.handler(each) for each in handlers], self.block(orelse)
-        binds = self.bound_since(mark), self.changes_since(mark)
+        binds = self.bound_since(start), self.changes_since(start)
         return Statement.attempt(Attempt(*parts, self.block(finalbody), *binds))
 
     def handler(self, node):
@@ -247,9 +247,9 @@ class Outliner:
         error = self.unknown if "SystemExit" in classes else self.add(Expr.caught)
         naming = self.assign([ast.Name(node.name)] if node.name else [], error)
         outer, self.caught = self.caught, node.name
-        mark = len(self.bound)
+        start = len(self.bound)
         body = self.add_block([matching, naming, *self.statements(node.body)])
-        self.caught = None if outer in [node.name, *self.bound_since(mark)] else outer
+        self.caught = None if outer in [node.name, *self.bound_since(start)] else outer
         imports = {name.partition(".")[0] for name in unguarded_imports(node)}
         return Handler(classes, BUILTINS.issuperset(classes), body, imports)
 

@@ -33,7 +33,7 @@ fn Checker.quit(edit self, line: Int, status: Value, error: Str = "SystemExit") 
 // Walks the side of an `if` that a check chose, and blames it if it gives up. `worded` has the
 // variables for which the check only picks among errors.
 fn Checker.run_chosen_side(edit self, choice: Choice, binds: [Text], worded: Set<Text>) {
-  mark = @mark()
+  point = @point()
   is_by_system = choice.basis == :system and not @plainly_gives_up(choice.skipped)
   was_under_system = @frame().blame.enter_side(is_by_system)
   @frame().blame.forget_last_check()
@@ -46,23 +46,23 @@ fn Checker.run_chosen_side(edit self, choice: Choice, binds: [Text], worded: Set
   also_raises = @ends_by_raising(choice.skipped)
   is_passed = @frame().is_live or also_raises
   @frame().blame.note_check(basis, is_passed)
-  if not also_raises { @blame_surrender(mark, choice.basis) }
+  if not also_raises { @blame_surrender(point, choice.basis) }
 }
 
 // The same for the right side of an `and` or an `or`, where the left one has led there.
 fn Checker.evaluate_chosen(edit self, id: ExprId, basis: Basis) -> Value {
-  mark = @mark()
+  point = @point()
   was_under_system = @frame().blame.enter_side(basis == :system)
   value = @evaluate(id)
   @frame().blame.leave_side(was_under_system)
-  if basis.is_checked() { @blame_surrender(mark, basis) }
+  if basis.is_checked() { @blame_surrender(point, basis) }
   value
 }
 
 // After `if NEW: return`, the check has chosen the rest of the block for the other images.
 fn Checker.note_skipped_return(edit self, choice: Choice, edit rest: Rest) {
   if @frame().blame.words_avoidable_error() or not @ends_by_returning(choice.skipped) { return }
-  stretch = Stretch { start: @mark(), basis: choice.basis }
+  stretch = Stretch { start: @point(), basis: choice.basis }
   if @frame().blame.is_in_wording() { rest.worded = stretch } else { rest.chosen = stretch }
   if choice.basis == :system and not @plainly_gives_up(choice.skipped) {
     @frame().blame.go_past_system_return()
@@ -83,7 +83,7 @@ type Rest {
 }
 
 // The code since a point in the walk, and the kind of check that chose it.
-type Stretch { start: Mark, basis: Basis }
+type Stretch { start: Point, basis: Basis }
 
 fn Checker.begin_block(self, block: BlockId) -> Rest {
   Rest { block, is_in_outer_wording: @frame().blame.is_in_wording() }
@@ -98,7 +98,7 @@ fn Checker.end_block(edit self, rest: Rest) {
 // At the end of a top level, this catches a refusal that's spelled in any other way.
 fn Checker.blame_last_exit(edit self) {
   if @halt() is some(:failing(_)) and @unblamed_check() is some(basis) {
-    @blame_surrender(Mark { exits: @frame().exits.size - 1 }, basis)
+    @blame_surrender(Point { exits: @frame().exits.size - 1 }, basis)
   }
 }
 
@@ -107,22 +107,22 @@ fn Checker.blame_last_exit(edit self) {
 fn Checker.unblamed_check(self) -> Basis? {
   frame = @frame()
   if frame.errors.is_empty() { return frame.blame.checks.last }
-  if frame.has_met_mark and not @ends_blamed() { frame.blame.checks.passed } else { none }
+  if frame.has_marked_fault and not @ends_blamed() { frame.blame.checks.passed } else { none }
 }
 
-// A check chose the code since the mark, so it's at fault if that code gave up. The last exit takes
-// the blame, and if staff have vouched for that, so does the one before it.
-fn Checker.blame_surrender(edit self, mark: Mark, basis: Basis) {
+// A check chose the code since the point, so it's at fault if that code gave up. The last exit
+// takes the blame, and if staff have vouched for that, so does the one before it.
+fn Checker.blame_surrender(edit self, point: Point, basis: Basis) {
   if @frame().is_live { return }
-  exits = @exits_since(mark)
+  exits = @exits_since(point)
   if @frame().blame.words_avoidable_error() {
     // A check further out may still blame it.
-    if @surrender(mark)?.line() is some(line) { _ = @frame().blame.settle_reason(line, basis) }
+    if @surrender(point)?.line() is some(line) { _ = @frame().blame.settle_reason(line, basis) }
     return
   }
 
   has_inner_check = @ends_blamed()
-  if @judge_ending(mark, basis) is none { return }
+  if @judge_ending(point, basis) is none { return }
   for exit in reverse exits {
     line = exit.line() else return
     @frame().is_live = true
@@ -132,26 +132,26 @@ fn Checker.blame_surrender(edit self, mark: Mark, basis: Basis) {
   }
 }
 
-// A check chose the code since the mark. If that gave up, any return in it is now an exit.
-fn Checker.judge_ending(edit self, mark: Mark, basis: Basis) -> Exit? {
-  exit = @surrender(mark) else {
-    @note_returned_refusal(mark, basis)
+// A check chose the code since the point. If that gave up, any return in it is now an exit.
+fn Checker.judge_ending(edit self, point: Point, basis: Basis) -> Exit? {
+  exit = @surrender(point) else {
+    @note_returned_refusal(point, basis)
     return none
   }
 
-  @frame().returned.truncate(mark.returns)
-  @frame().may_return = mark.may_return
-  lines = @frame().exits[mark.exits..].filter_map(ended => ended.line())
+  @frame().returned.truncate(point.returns)
+  @frame().may_return = point.may_return
+  lines = @frame().exits[point.exits..].filter_map(ended => ended.line())
   for line in lines { @frame().blame.note_blamed(line) }
   exit
 }
 
-// Returns the last exit, if every path since the mark has given up. A clean exit is giving up only
+// Returns the last exit, if every path since the point has given up. A clean exit is giving up only
 // if nothing was done but to apologize. A fault that's caught on the way doesn't excuse the end.
-fn Checker.surrender(self, mark: Mark) -> Exit? {
+fn Checker.surrender(self, point: Point) -> Exit? {
   if @frame().is_live { return none }
-  exits = @exits_since(mark)
-  is_idle = @frame().work == mark.work
+  exits = @exits_since(point)
+  is_idle = @frame().work == point.work
   gave_up = exits.all(exit => {
     exit is :failed(_, _) | :rethrown | :caught(_)
       or (is_idle and exit is :finished(_) | :declined(_))
@@ -160,11 +160,11 @@ fn Checker.surrender(self, mark: Mark) -> Exit? {
   if gave_up and exits.last() is not some(:caught(_)) { exits.last() } else { none }
 }
 
-// A check chose the code since the mark. If that could only return an error status, it's a
+// A check chose the code since the point. If that could only return an error status, it's a
 // refusal for any caller that exits with it.
-fn Checker.note_returned_refusal(edit self, mark: Mark, basis: Basis) {
+fn Checker.note_returned_refusal(edit self, point: Point, basis: Basis) {
   edit frame = @frame()
-  statuses = frame.returned[mark.returns..]
+  statuses = frame.returned[point.returns..]
   if frame.is_live or statuses.is_empty() { return }
   if statuses.all(status => status.is_error_status()) { frame.blame.note_returned_refusal(basis) }
 }
@@ -177,9 +177,9 @@ fn Checker.throw_stop(edit self, line: Int, error: Str, check: Basis) {
 
 // Leaves out the earlier exits that have been blamed. A mark may lift those, so they have no say in
 // whether the last one is a refusal.
-fn Checker.exits_since(self, mark: Mark) -> List<Exit> {
+fn Checker.exits_since(self, point: Point) -> List<Exit> {
   frame = @frame()
-  exits = frame.exits[mark.exits..]
+  exits = frame.exits[point.exits..]
   exits.filter(exit => exit == exits.last() or not frame.is_blamed(exit))
 }
 

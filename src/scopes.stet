@@ -7,7 +7,7 @@ type Scope {
   is_class: Bool = false,
   replaced: Set<Text> = Set(),  // The names in a class that some subclass may replace.
   // The walks of functions that were defined here, which are good until one of the names changes.
-  calls: Map<(Size, List<Value>, List<Text>, Bool), Summary> = Map(),
+  calls: Map<Invocation, Summary> = Map(),
 }
 
 // Where one way through a statement ended, with the values of the names that the statement binds.

@@ -34,7 +34,7 @@ fn Checker.called_name(self, id: ExprId) -> Str? {
   if expressions[call.callee] is :variable(_, name) | :attribute(_, _, name) { name } else { "" }
 }
 
-// Unlike Value.is_error_status, this leaves out a text, as many a function returns one to go on.
+// Unlike Value.is_error_status, this leaves out a text, which may be an ordinary result.
 fn Checker.is_plainly_nonzero(self, id: ExprId) -> Bool {
   expressions = @outline().expressions
   match expressions[id] {

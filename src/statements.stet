@@ -110,10 +110,10 @@ fn Checker.run_in_new_scope(edit self, body: BlockId, is_class: Bool) -> Size {
 fn Checker.run_loop(edit self, body: BlockId, binds: [Text], changes: Changes) {
   @loosen(binds, changes)
   start = @save(binds)
-  mark = @mark()
+  point = @point()
   @start_watch(binds)
   @run_block(body)
-  @forget_exits(mark, :jumped)
+  @forget_exits(point, :jumped)
   var endings: List<Ending> = [start, Ending { ..@save(binds), is_live: true }]
   for (exit, ending) in @end_watch() {
     if exit == :jumped { endings.push(ending) }

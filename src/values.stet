@@ -331,7 +331,8 @@ pub fn call_library(path: Str, arguments: [Value], version: Version, system: Sys
   match (path, arguments) {
     ("platform.system", []) => Value { shape: text((try system).title), basis: :system }
     ("platform.python_version", []) => full
-    ("platform.python_version_tuple", []) => full.call_method("split", [Value { shape: text(".") }])
+    ("platform.python_version_tuple", []) =>
+      full.text_method_result("split", [Value { shape: text(".") }])
     ("tuple", [items]) if items.shape is :tuple(_) => items
     ("float", [digits]) => Value { ..digits, shape: :constant(:real(try digits.as_text())) }
     _ if text_functions.has(path) => some_text()
@@ -344,7 +345,8 @@ pub fn call_library(path: Str, arguments: [Value], version: Version, system: Sys
   }
 }
 
-pub fn Value.call_method(self, method: Str, arguments: [Value]) -> Value? {
+// The result of one of the few methods of a text that checks are written with.
+pub fn Value.text_method_result(self, method: Str, arguments: [Value]) -> Value? {
   content = try @as_text()
   if @basis == :system and system_method(content, method, arguments) is some(shape) {
     return Value { ..self, shape, is_wording: @is_wording and shape is :constant(:text(_)) }

@@ -5,29 +5,29 @@ part of checker
 // Walks a block that the script can avoid on this image.
 fn Checker.run_avoidable(edit self, block: BlockId) {
   if @frame().blame.is_avoidable { return @run_block(block) }
-  mark = @mark()
+  point = @point()
   @frame().blame.begin_avoidable()
   @run_block(block)
-  @end_avoidable(mark)
+  @end_avoidable(point)
 }
 
 // Leaves code that the script can avoid. The exit that gets a status from there may be outside it,
 // so that status forgets the checks which only worded it.
-fn Checker.end_avoidable(edit self, mark: Mark) {
+fn Checker.end_avoidable(edit self, point: Point) {
   edit frame = @frame()
   frame.blame.end_avoidable()
   if not frame.returns_status { return }
-  for edit status in frame.returned[mark.returns..] {
+  for edit status in frame.returned[point.returns..] {
     if status.is_wording { status.basis = :written }
   }
 }
 
-// Says whether every path since the mark has ended in an error.
-fn Checker.has_only_failed(self, mark: Mark) -> Bool {
+// Says whether every path since the point has ended in an error.
+fn Checker.has_only_failed(self, point: Point) -> Bool {
   frame = @frame()
   not frame.is_live
-    and frame.exits[mark.exits..].all(exit => exit is not :finished(_) | :jumped | :caught(_))
-    and frame.returned[mark.returns..].all(
+    and frame.exits[point.exits..].all(exit => exit is not :finished(_) | :jumped | :caught(_))
+    and frame.returned[point.returns..].all(
       value => frame.returns_status and value.is_error_status()
     )
 }
@@ -113,7 +113,7 @@ fn Frame.returns_wording(self, is_refusal: Bool) -> Bool {
 fn Checker.leave_to_callers(
   edit self,
   visit: Visit,
-  arguments: [Value],
+  invocation: Invocation,
   summary: Summary,
 ) -> Body? {
   gives_up = summary.blame.has_refused and summary.halt is some(:failing(_) | :rethrowing)
@@ -126,15 +126,19 @@ fn Checker.leave_to_callers(
     or function.name == "<lambda>"
     or @outline_of(closure.module).is_dynamic()
   if has_hidden_callers or not closure.counts_uncalled { return none }
-  patched = @patched_at_any_call(visit.closure)
-  avoided = @walk_function(visit.closure, arguments, patched, is_avoidable: true)
+  avoided = @walk_function(Invocation { ..invocation, is_avoidable: true })
   if avoided.blame.has_refused { return none }
   nodes = @new_later()
   @fill_with(nodes, visit.place, summary.body)
-  @add_wording(closure.module, Definition { name: function.name, line: function.line, nodes })
+  @add_left_to_callers(closure.module, Definition {
+    name: function.name,
+    line: function.line,
+    nodes,
+  })
+
   avoided.body
 }
 
-fn Checker.add_wording(edit self, module: Size, definition: Definition) {
-  @modules[module].wordings.push(definition)
+fn Checker.add_left_to_callers(edit self, module: Size, definition: Definition) {
+  @modules[module].left_to_callers.push(definition)
 }
