@@ -5,6 +5,7 @@
 part borrowing
 part branches
 part classes
+part cycles
 part exits
 part expressions
 part failures
@@ -13,6 +14,7 @@ part functions
 part glances
 part imports
 part keywords
+part modules
 part patches
 part presence
 part probes
@@ -169,6 +171,44 @@ pub fn check(
   }
 
   Checked { findings, vouched, unchecked: checker.unchecked }
+}
+
+// Walks the script and all that it imports, and then collects the faults that it can reach.
+fn Checker.check_script(edit self, file: Str) -> Outcome {
+  claim if is_sound(old self) and is_idle(old @modules) {
+    reports_file(@given(), file, result.findings)
+      and reports_chains(@given(), file, result.findings)
+  }
+
+  // Nothing but `lift` stands between what's found and what's reported.
+  claim before marks.lift(_, _, _, given) { last verdicts.findings returned all and given == all }
+  claim last marks.lift returned lifted and identical(result, lifted)
+
+  module = @load(script_loading(file))
+  @walk_closures()
+  start = @new_later()
+  @link_borrowed(module, start.whole)
+  body = @modules[module].summary.body
+  @fill_with(start, Place { file, line: 1 }, body)
+  prove if is_sound(old self) and is_idle(old @modules) {
+    @modules[module].loading == script_loading(file) and is_idle(@modules)
+  }
+
+  proof verdicts.reaches_itself(@nodes, start.whole)
+  proof follow(@nodes, start.whole, start.whole, body.now)
+
+  // What couldn't be read is in this node, and new syntax in the other.
+  proof follow(@nodes, start.whole, start.whole, body.later.whole)
+  found = verdicts.findings(@nodes, start.whole)
+  always = marks.always_run(@project, @nodes, body.now)
+  outcome = marks.lift(@project, @nodes, always, found)
+  prove covers_all(@project, outcome.findings, @nodes, start.whole, always)
+  proof reached_faults_are_reported(@given(), @nodes, file, body, outcome.findings)
+  proof if is_sound(old self) and is_idle(old @modules) {
+    chains_are_reported(@given(), @nodes, @modules, start.whole, always, file, outcome.findings)
+  }
+
+  outcome
 }
 
 fn Checker.frame(self) -> edit Frame { @frames[@frames.size - 1] }
