@@ -14,6 +14,8 @@ part functions
 part glances
 part imports
 part keywords
+part library_imports
+part local_imports
 part modules
 part patches
 part presence
