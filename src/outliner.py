@@ -1,15 +1,14 @@
 """Reduces an ast to the Outline of outlines.stet. Nothing here depends on a version or the table."""
 import ast
-import builtins
 import itertools
 import sys
 
-from find_syntax import COMPREHENSIONS, FUNCTIONS, LOOPS, is_future, own_nodes, parameters
+from find_imports import handler_imports, top_level_imports
+from find_syntax import is_future, own_nodes, parameters
+from spellings import BUILTINS, is_call_of, last_name, suppressed_errors
 from stet import (Attempt, Branch, Call, Change, Comparison, Constant, Expr, Function, Handler, Import, Keyword,
                   Operands, Outline, Parameter, Return, Statement, Subclass, Target)
 
-BUILTINS = {*dir(builtins), *"basestring buffer cmp execfile file intern long raw_input reduce reload unichr".split(),
-            *"unicode xrange exit quit WindowsError".split()}
 TYPES = {"bool", "bytes", "dict", "float", "int", "list", "set", "str", "tuple"}
 EXIT = "<exit>"
 
@@ -225,11 +224,10 @@ class Outliner:
 
     def within(self, node):
         entered = [self.assign([i.optional_vars] if i.optional_vars else [], self.expr(i.context_expr)) for i in node.items]
-        for item in node.items:
-            if is_call_of(item.context_expr, "suppress"):
-                handler = ast.ExceptHandler(ast.Tuple(item.context_expr.args), None, [])
-                return [*entered, self.attempt(node.body, [handler], [], [])]
-        return entered + self.statements(node.body)
+        errors = suppressed_errors(node)
+        if errors is None:
+            return entered + self.statements(node.body)
+        return [*entered, self.attempt(node.body, [ast.ExceptHandler(ast.Tuple(errors), None, [])], [], [])]
 
     def attempt(self, body, handlers, orelse, finalbody):
         start = len(self.bound)
@@ -250,7 +248,7 @@ class Outliner:
         start = len(self.bound)
         body = self.add_block([matching, naming, *self.statements(node.body)])
         self.caught = None if outer in [node.name, *self.bound_since(start)] else outer
-        imports = {name.partition(".")[0] for name in unguarded_imports(node)}
+        imports = {name.partition(".")[0] for name in handler_imports(node)}
         return Handler(classes, BUILTINS.issuperset(classes), body, imports)
 
     def case(self, node):
@@ -421,14 +419,6 @@ class Outliner:
         return self.each(loop, lambda: [self.branch(self.expr(condition), lambda: self.generate(node, depth + 1))])
 
 
-def last_name(node):
-    return getattr(node, "id", None) or getattr(node, "attr", "")
-
-
-def is_call_of(node, name):
-    return isinstance(node, ast.Call) and last_name(node.func) == name
-
-
 def change_of(name, value):
     """Returns the Change that assigning the value to the name makes, or None if it may be any."""
     match value:
@@ -445,66 +435,6 @@ def change_of(name, value):
         case ast.BinOp(op=ast.Add()) if getattr(first_operand(value), "id", None) == name:
             return Change.added_to
     return None
-
-
-def unguarded_imports(node):
-    """Yields the modules that a node's code imports, outside any if, try or function in it."""
-    match node:
-        case ast.If() | ast.IfExp() | ast.Match():
-            return
-        case ast.Try() | ast.TryStar() | ast.FunctionDef() | ast.AsyncFunctionDef() | ast.Lambda():
-            return
-        case ast.With() if any(is_call_of(item.context_expr, "suppress") for item in node.items):
-            return
-        case ast.Import():
-            yield from (each.name for each in node.names)
-        case ast.ImportFrom(level=0):
-            yield node.module
-        case ast.Call(args=[ast.Constant(value=str(name)), *_]) if name.isascii():
-            if last_name(node.func) in ("import_module", "__import__"):
-                yield name
-    for child in ast.iter_child_nodes(node):
-        yield from unguarded_imports(child)
-
-
-def top_level_imports(tree):
-    """Returns the Outline's unconditional_imports and tried_imports."""
-    unconditional, tried = {}, {}
-    waiting = [(tree, unconditional)]
-    while waiting:
-        node, lines = waiting.pop()
-        match node:
-            case ast.Try() | ast.TryStar() if any(may_catch_import(each.type) for each in node.handlers):
-                waiting.extend((part, tried) for part in node.body)
-            case ast.Import(names=names):
-                for each in names:
-                    lines.setdefault(each.lineno, set())
-            case ast.ImportFrom(names=names):
-                for each in names:
-                    lines.setdefault(each.lineno, set()).add(each.name)
-            case ast.Call() if last_name(node.func) in ("import_module", "__import__"):
-                lines.setdefault(node.lineno, set())
-        waiting.extend((part, lines) for part in unconditional_parts(node))
-    return unconditional, tried
-
-
-def unconditional_parts(node):
-    match node:
-        case ast.Try() | ast.TryStar():
-            is_guard = any(may_catch_import(each.type) for each in node.handlers)
-            return node.finalbody + ([] if is_guard else node.body + node.orelse)
-        case ast.With() if any(is_call_of(item.context_expr, "suppress") for item in node.items):
-            return []
-        case ast.If() | ast.IfExp() | ast.Match() | ast.BoolOp() | ast.Assert():
-            return []
-    return [] if isinstance(node, FUNCTIONS + COMPREHENSIONS + LOOPS) else ast.iter_child_nodes(node)
-
-
-def may_catch_import(error):
-    """Only a built-in class is known not to."""
-    if isinstance(error, ast.Tuple):
-        return any(map(may_catch_import, error.elts))
-    return last_name(error) not in BUILTINS - {"BaseException", "Exception", "ImportError", "ModuleNotFoundError"}
 
 
 def opening_size(body):
