@@ -1,8 +1,7 @@
 """Reduces an ast to the Outline of outlines.stet. Nothing here depends on a version or the table."""
 import ast
-import itertools
-import sys
 
+from find_exits import StatusFlow, early_returns
 from find_imports import handler_imports, top_level_imports
 from find_syntax import is_future, own_nodes, parameters
 from spellings import BUILTINS, is_call_of, last_name, suppressed_errors
@@ -10,7 +9,6 @@ from stet import (Attempt, Branch, Call, Change, Comparison, Constant, Expr, Fun
                   Operands, Outline, Parameter, Return, Statement, Subclass, Target)
 
 TYPES = {"bool", "bytes", "dict", "float", "int", "list", "set", "str", "tuple"}
-EXIT = "<exit>"
 
 # Each operator's Comparison, and whether it's negated.
 COMPARISONS = {
@@ -32,7 +30,7 @@ class Outliner:
         self.imported = {}  # For each name that's taken by `from`, its module's last name and its own name there.
         self.bound = []  # Every binding so far in the current scope, in order, as a name and any Change.
         self.ever_bound = set()
-        self.sources = {}  # For EXIT, a function's result or a variable, the calls and variables that it's taken from.
+        self.statuses = StatusFlow()
         self.function_name = None
         self.caught = None  # The name that the current handler gave its error, until that's bound again.
         self.in_annotation = False
@@ -47,22 +45,8 @@ class Outliner:
         top = self.block(self.tree.body)
         return Outline(top, self.expressions, self.blocks, self.functions, self.names, self.attributes,
                        self.assigned_attributes, self.shared, self.ever_bound & BUILTINS, self.methods,
-                       self.status_functions(),
+                       self.statuses.status_functions(),
                        {node.name for node, _ in self.classes}, list(self.subclasses()), *imports)
-
-    def status_functions(self):
-        found, waiting = set(), [EXIT]
-        while waiting:
-            new = self.sources.get(waiting.pop(), set()) - found
-            found |= new
-            waiting.extend(new)
-        return {each for each in found if isinstance(each, str)}
-
-    def note_source(self, taker, node):
-        """A function's result goes by its name, and a variable by its function's name and its own."""
-        if isinstance(node, (ast.Call, ast.Name)):
-            source = last_name(node.func) if isinstance(node, ast.Call) else (self.function_name, node.id)
-            self.sources.setdefault(taker, set()).add(source)
 
     def subclasses(self):
         own = {node.name: members for node, members in self.classes}
@@ -158,7 +142,7 @@ class Outliner:
                 body = self.scope(lambda: self.class_body(node), None)
                 return [Statement.define_class(self.bind(node.name), header, body)]
             case ast.Return():
-                self.note_source(self.function_name, node.value)
+                self.statuses.note_return(self.function_name, node.value)
                 value = self.kept(node.value) if node.value else self.none
                 return [Statement.give(Return(node.lineno, value, self.early_returns.get(node, [])))]
             case ast.Break() | ast.Continue():
@@ -187,7 +171,7 @@ class Outliner:
     def target(self, node, source=None):
         match node:
             case ast.Name():
-                self.note_source((self.function_name, node.id), source)
+                self.statuses.note_assignment(self.function_name, node.id, source)
                 return Target.variable(self.bind(node.id, change_of(node.id, source)))
             case ast.Tuple() | ast.List():
                 return Target.unpack([self.target(each) for each in node.elts])
@@ -264,8 +248,9 @@ class Outliner:
         is_call = isinstance(node.exc, ast.Call)
         error = last_name(node.exc.func if is_call else node.exc)
         if error == "SystemExit":
-            self.note_source(EXIT, node.exc.args[0] if is_call and node.exc.args else None)
-            return Statement.throw(node.lineno, error, self.expr(node.exc.args[0]) if is_call and node.exc.args else self.none)
+            status = node.exc.args[0] if is_call and node.exc.args else None
+            self.statuses.note_exit(self.function_name, status)
+            return Statement.throw(node.lineno, error, self.expr(status) if status else self.none)
         return Statement.throw(node.lineno, error, self.expr(node.exc))
 
     def function(self, node, name):
@@ -381,7 +366,7 @@ class Outliner:
 
     def call(self, node):
         if node.args and last_name(node.func) in self.exit_names:
-            self.note_source(EXIT, node.args[0])
+            self.statuses.note_exit(self.function_name, node.args[0])
         is_starred = any(isinstance(each, ast.Starred) for each in node.args) or any(not k.arg for k in node.keywords)
         keywords = [Keyword(each.lineno, each.arg or "**", self.expr(each.value)) for each in node.keywords]
         return self.add(Expr.call(Call(node.lineno, self.expr(node.func), self.exprs(node.args), keywords, is_starred)))
@@ -459,49 +444,6 @@ def is_only_handed_on(name, function):
     nodes = list(ast.walk(function))
     handed = {node.value for node in nodes if isinstance(node, ast.keyword) and node.arg is None}
     return all(node in handed for node in nodes if isinstance(node, ast.Name) and node.id == name)
-
-
-def mains(node):
-    """Yields each function named main that's defined at the top level, under whatever condition."""
-    for child in ast.iter_child_nodes(node):
-        if isinstance(child, (ast.FunctionDef, ast.AsyncFunctionDef)):
-            if child.name == "main":
-                yield child
-        elif not isinstance(child, (ast.ClassDef, ast.expr)):
-            yield from mains(child)
-
-
-def early_returns(tree):
-    """Yields each return that has `after_calls`, as outlines.stet describes them, and those names."""
-    for main in mains(tree):
-        nodes = list(own_nodes(main))
-        shared = {name for node in nodes if isinstance(node, ast.Global) for name in node.names}
-        blocks = [node.body for node in nodes if isinstance(node, (ast.If, ast.ExceptHandler))]
-        for block in blocks + [node.orelse for node in nodes if isinstance(node, ast.If)]:
-            if block and isinstance(block[-1], ast.Return) and is_constant(block[-1].value):
-                before = lambda: itertools.chain.from_iterable(map(ast.walk, block[:-1]))
-                if not any(has_other_effect(node, shared) for node in before()):
-                    yield block[-1], [last_name(node.func) for node in before() if isinstance(node, ast.Call)]
-
-
-def has_other_effect(node, shared):
-    """Says whether a node does more than make a call, set a local variable or import the library."""
-    match node:
-        case ast.Name(ctx=ast.Store()):
-            return node.id in shared
-        case ast.Attribute() | ast.Subscript():
-            return not isinstance(node.ctx, ast.Load)
-        case ast.Import():
-            return any(each.name not in sys.stdlib_module_names for each in node.names)
-        case ast.ImportFrom():
-            return node.module not in sys.stdlib_module_names
-        case ast.Expr() | ast.Assign() | ast.AnnAssign() | ast.AugAssign() | ast.If() | ast.For() | ast.Pass():
-            return False
-    return isinstance(node, (ast.stmt, ast.Await, ast.Yield, ast.YieldFrom))
-
-
-def is_constant(node):
-    return node is None or isinstance(node.operand if isinstance(node, ast.UnaryOp) else node, ast.Constant)
 
 
 def is_count(node):
