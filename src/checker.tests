@@ -1706,6 +1706,7 @@ test "a loop or a try that may set a flag to another value leaves it unknown" {
     "for a in b:\n  if on: new()\n  on = False\n  if a: on = True",
     "for a in b:\n  if on: new()\n  on = on or a",
     "for a in b:\n  if on: new()\n  on, a = True, False",
+    "for a in b:\n  if on: new()\n  on = 0.0",
     "while a: on = a and b\nif on: new()",
     "try: on = True; f(); on = False\nexcept OSError:\n  if on: new()",
   )

@@ -41,12 +41,25 @@ class Outliner:
         self.none = self.add(Expr.constant(Constant.nothing))
 
     def outline(self):
-        imports = top_level_imports(self.tree)
+        unconditional_imports, tried_imports = top_level_imports(self.tree)
         top = self.block(self.tree.body)
-        return Outline(top, self.expressions, self.blocks, self.functions, self.names, self.attributes,
-                       self.assigned_attributes, self.shared, self.ever_bound & BUILTINS, self.methods,
-                       self.statuses.status_functions(),
-                       {node.name for node, _ in self.classes}, list(self.subclasses()), *imports)
+        return Outline(
+            top=top,
+            expressions=self.expressions,
+            blocks=self.blocks,
+            functions=self.functions,
+            mentioned_names=self.names,
+            mentioned_attributes=self.attributes,
+            assigned_attributes=self.assigned_attributes,
+            shared_names=self.shared,
+            shadowed_builtins=self.ever_bound & BUILTINS,
+            method_names=self.methods,
+            status_functions=self.statuses.status_functions(),
+            class_names={node.name for node, _ in self.classes},
+            subclasses=list(self.subclasses()),
+            unconditional_imports=unconditional_imports,
+            tried_imports=tried_imports,
+        )
 
     def subclasses(self):
         own = {node.name: members for node, members in self.classes}
@@ -215,12 +228,19 @@ class Outliner:
 
     def attempt(self, body, handlers, orelse, finalbody):
         start = len(self.bound)
-        has_calls = any(isinstance(each, ast.Call) for node in body for each in ast.walk(node))
         opening = opening_size(body)
-        tried = self.block(body[:opening]), self.block(body[opening:])
-        parts = *tried, has_calls, [self.handler(each) for each in handlers], self.block(orelse)
-        binds = self.bound_since(start), self.changes_since(start)
-        return Statement.attempt(Attempt(*parts, self.block(finalbody), *binds))
+        return Statement.attempt(Attempt(
+            # This comes before the blocks are built, since `kept` changes the tree.
+            has_calls=any(isinstance(each, ast.Call) for node in body for each in ast.walk(node)),
+            opening=self.block(body[:opening]),
+            body=self.block(body[opening:]),
+            handlers=[self.handler(each) for each in handlers],
+            otherwise=self.block(orelse),
+            # These come before the finally block, so that they leave out what it binds.
+            binds=self.bound_since(start),
+            changes=self.changes_since(start),
+            cleanup=self.block(finalbody),
+        ))
 
     def handler(self, node):
         errors = node.type.elts if isinstance(node.type, ast.Tuple) else [node.type]
@@ -257,9 +277,10 @@ class Outliner:
         args = node.args
         positional = args.posonlyargs + args.args
         presets = dict(zip(reversed(positional), reversed(args.defaults))) | dict(zip(args.kwonlyargs, args.kw_defaults))
-        declared = [Parameter(each.arg, each in positional, each in args.args + args.kwonlyargs,
-                              each is args.kwarg and is_only_handed_on(each.arg, node),
-                              self.expr(presets[each]) if presets.get(each) else None)
+        declared = [Parameter(name=each.arg, is_positional=each in positional,
+                              is_named=each in args.args + args.kwonlyargs,
+                              is_handed_on=each is args.kwarg and is_only_handed_on(each.arg, node),
+                              preset=self.expr(presets[each]) if presets.get(each) else None)
                     for each in parameters(node)]
         decorators = getattr(node, "decorator_list", [])
         annotations = [getattr(node, "returns", None), *(each.annotation for each in parameters(node))]
@@ -268,7 +289,8 @@ class Outliner:
         body = self.scope(lambda: self.statements(nodes), name)
         is_lazy = isinstance(node, ast.AsyncFunctionDef) or any(
             isinstance(each, (ast.Yield, ast.YieldFrom)) for each in own_nodes(node))
-        self.functions.append(Function(node.lineno, name, header, declared, body, bool(decorators), is_lazy))
+        self.functions.append(Function(line=node.lineno, name=name, header=header, parameters=declared, body=body,
+                                       is_decorated=bool(decorators), is_lazy=is_lazy))
         return len(self.functions) - 1
 
     def annotations(self, nodes):
@@ -345,24 +367,17 @@ class Outliner:
         items = self.expr(first.iter)
         first.iter = ast.Constant(None)
         body = self.scope(lambda: self.generate(node, 0), self.function_name)
-        self.functions.append(Function(node.lineno, "<genexpr>", [], [], body, False, True))
+        self.functions.append(Function(line=node.lineno, name="<genexpr>", header=[], parameters=[], body=body,
+                                       is_decorated=False, is_lazy=True))
         generator = self.add(Expr.anonymous(len(self.functions) - 1))
         return self.add(Expr.call(Call(node.lineno, generator, [items], [], False)))
 
     def constant(self, value):
-        match value:
-            case None:
-                return self.none
-            case bool():
-                return self.add(Expr.constant(Constant.truth(value)))
-            case int() if value < 2**63:
-                return self.add(Expr.constant(Constant.number(value)))
-            case float():
-                return self.add(Expr.constant(Constant.real(repr(value))))
-            case str():
-                # Versions and names are ASCII, and other text may not be valid Unicode.
-                return self.add(Expr.constant(Constant.text(value)) if value.isascii() else Expr.formatted([]))
-        return self.unknown
+        if value is None:
+            return self.none
+        if (known := literal(value)) is not None:
+            return self.add(Expr.constant(known))
+        return self.add(Expr.formatted([])) if isinstance(value, str) else self.unknown
 
     def call(self, node):
         if node.args and last_name(node.func) in self.exit_names:
@@ -404,17 +419,27 @@ class Outliner:
         return self.each(loop, lambda: [self.branch(self.expr(condition), lambda: self.generate(node, depth + 1))])
 
 
+def literal(value):
+    """Returns the Constant for a literal's value, or None if there's none for it."""
+    match value:
+        case None:
+            return Constant.nothing
+        case bool():
+            return Constant.truth(value)
+        case int() if value < 2**63:
+            return Constant.number(value)
+        case float():
+            return Constant.real(repr(value))
+        case str() if value.isascii():  # Versions and names are ASCII, and other text may not be valid Unicode.
+            return Constant.text(value)
+    return None
+
+
 def change_of(name, value):
     """Returns the Change that assigning the value to the name makes, or None if it may be any."""
     match value:
-        case ast.Constant(value=None):
-            return Change.set_to(Constant.nothing)
-        case ast.Constant(value=bool(truth)):
-            return Change.set_to(Constant.truth(truth))
-        case ast.Constant(value=int(number)) if number < 2**63:
-            return Change.set_to(Constant.number(number))
-        case ast.Constant(value=str(text)) if text.isascii():
-            return Change.set_to(Constant.text(text))
+        case ast.Constant() if (known := literal(value.value)) is not None:
+            return Change.set_to(known)
         case ast.BoolOp() if any(isinstance(each, ast.Name) and each.id == name for each in value.values):
             return Change.set_to(Constant.truth(isinstance(value.op, ast.Or)))
         case ast.BinOp(op=ast.Add()) if getattr(first_operand(value), "id", None) == name:
