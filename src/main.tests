@@ -1,29 +1,14 @@
-// These run the real main, with the real parser, on a simulated disk.
 import server/scenarios { CommandResult, run_command, write_file }
+import ./districts { District, all_inputs, inputs, usual_features, with_district }
 
-const inputs = "--table table.csv --images images.csv"
-
-const table_csv = """
-  kind,name,introduced,removed
-  syntax,walrus,3.8,
-  syntax,match_statement,3.10,
-  syntax,type_statement,3.12,
-  module,imp,,3.12
-  """
-
-const images_csv = "image,python\nstaff,3.12\ncart,3.10\nlab,3.9\nlibrary,3.7.3\n"
-
-fn with_tool(scene: fn()) {
-  files = [("table.csv", table_csv), ("images.csv", images_csv), ("s/fine.py", "print(1)\n")]
-  scenarios.run(main, autostart: false, files: files.map(x => (x.0, x.1.bytes)), scene)
-}
-
-fn refusal(message: Str) -> CommandResult {
+fn bad_input(message: Str) -> CommandResult {
   CommandResult { exit_code: 2, stderr: "oldest: {message}\n" }
 }
 
 test "the grid is followed by the lines behind each failure" with scenarios {
-  with_tool(() => {
+  district = District { images: "staff,3.12\ncart,3.10\nlab,3.9\nlibrary,3.7.3\n" }
+  with_district(district, () => {
+    write_file("s/fine.py", "print(1)\n")
     write_file("s/new.py", "match a:\n  case 1:\n    pass\n(b := 2)\n")
     write_file("s/newer.py", "type A = int\n")
     expected = """
@@ -57,7 +42,9 @@ test "the grid is followed by the lines behind each failure" with scenarios {
 
 test "scripts are found by their name or first line, outside packages and hidden folders"
     with scenarios {
-  with_tool(() => {
+  district = District { images: "staff,3.12\ncart,3.10\nlab,3.9\nlibrary,3.7.3\n" }
+  with_district(district, () => {
+    write_file("s/fine.py", "print(1)\n")
     for path in [
       "a/b.py", "pkg/__init__.py", "pkg/c/d.py", ".git/e.py", "env/pyvenv.cfg", "env/f.py",
     ] {
@@ -72,7 +59,8 @@ test "scripts are found by their name or first line, outside packages and hidden
 }
 
 test "a script can't put escape codes in the report" with scenarios {
-  with_tool(() => {
+  district = District { images: "staff,3.12\ncart,3.10\nlab,3.9\nlibrary,3.7.3\n" }
+  with_district(district, () => {
     write_file("s/a.py", concat(["(a := '", [27], "[2J')"]))
     output = run_command("{inputs} s").stdout
     expect output.contains("[2J") and not output.has(27)
@@ -80,21 +68,25 @@ test "a script can't put escape codes in the report" with scenarios {
 }
 
 test "bad input exits with 2, and prints no grid" with scenarios {
-  with_tool(() => {
+  district = District { images: "staff,3.12\ncart,3.10\nlab,3.9\nlibrary,3.7.3\n" }
+  with_district(district, () => {
+    write_file("s/fine.py", "print(1)\n")
     write_file("empty/notes.txt", "")
-    expect run_command("{inputs} empty") == refusal("empty has no scripts")
-    expect run_command("{inputs} s x.py") == refusal("s has no script named x.py")
-    expect run_command("{inputs} x") == refusal("\"x\": no such file or folder")
+    expect run_command("{inputs} empty") == bad_input("empty has no scripts")
+    expect run_command("{inputs} s x.py") == bad_input("s has no script named x.py")
+    expect run_command("{inputs} x") == bad_input("\"x\": no such file or folder")
     expect run_command("--table images.csv --images images.csv s")
-      == refusal("images.csv:1: there's no column named kind")
+      == bad_input("images.csv:1: there's no column named kind")
     expect run_command("--table table.csv --images table.csv s")
-      == refusal("table.csv:1: there's no column named image")
+      == bad_input("table.csv:1: there's no column named image")
     expect run_command("s").exit_code == 2
   })
 }
 
 test "a failure in an import shows the way to it, and unknown imports are listed" with scenarios {
-  with_tool(() => {
+  district = District { images: "staff,3.12\ncart,3.10\nlab,3.9\nlibrary,3.7.3\n" }
+  with_district(district, () => {
+    write_file("s/fine.py", "print(1)\n")
     write_file("s/jobs/wifi.py", "import requests\nimport network\n")
     write_file("s/lib/network.py", "\n\nimport legacy\n")
     write_file("s/lib/legacy.py", "import imp\n")
@@ -116,12 +108,13 @@ test "a failure in an import shows the way to it, and unknown imports are listed
       """
     expect run_command("{inputs} --lib ./lib/ s")
       == CommandResult { exit_code: 1, stdout: expected }
-    expect run_command("{inputs} --lib x s") == refusal("s has no folder of Python files named x")
+    expect run_command("{inputs} --lib x s") == bad_input("s has no folder of Python files named x")
   })
 }
 
 test "a submodule counts against each script that imports it" with scenarios {
-  with_tool(() => {
+  district = District { images: "staff,3.12\ncart,3.10\nlab,3.9\nlibrary,3.7.3\n" }
+  with_district(district, () => {
     write_file("s/pkg/__init__.py", "")
     write_file("s/pkg/old.py", "import imp\n")
     for name in ["a", "b"] { write_file("s/{name}.py", "from pkg import old\n") }
@@ -132,7 +125,8 @@ test "a submodule counts against each script that imports it" with scenarios {
 }
 
 test "a cycle that another script has entered elsewhere can't hide a fault" with scenarios {
-  with_tool(() => {
+  district = District { images: "staff,3.12\ncart,3.10\nlab,3.9\nlibrary,3.7.3\n" }
+  with_district(district, () => {
     write_file("s/a.py", "import b\nimport c\n")
     write_file("s/b.py", "import a\nimport imp\n")
     write_file("s/c.py", "import sys\nif sys.version_info >= (3, 12): sys.exit(1)\n")
@@ -144,7 +138,8 @@ test "a cycle that another script has entered elsewhere can't hide a fault" with
 }
 
 test "a try inside a cycle can't hide a fault from a script that enters it there" with scenarios {
-  with_tool(() => {
+  district = District { images: "staff,3.12\ncart,3.10\nlab,3.9\nlibrary,3.7.3\n" }
+  with_district(district, () => {
     write_file("s/a.py", "(n := 1)\nimport b\n")
     write_file("s/b.py", "try: import c\nexcept RuntimeError: pass\n")
     write_file("s/c.py", "import a, sys\nif sys.version_info < (3, 8): raise RuntimeError\n")
@@ -156,7 +151,8 @@ test "a try inside a cycle can't hide a fault from a script that enters it there
 }
 
 test "a package with no __init__.py may lie partly in a --lib folder" with scenarios {
-  with_tool(() => {
+  district = District { images: "staff,3.12\ncart,3.10\nlab,3.9\nlibrary,3.7.3\n" }
+  with_district(district, () => {
     write_file("s/a.py", each("from plain import old", "import plain.old", "import plain.new"))
     write_file("s/plain/new.py", "from . import old\n")
     write_file("s/lib/plain/old.py", "import imp\n")
@@ -166,7 +162,8 @@ test "a package with no __init__.py may lie partly in a --lib folder" with scena
 }
 
 test "a try guards an unreadable file only where its syntax is sure to be refused" with scenarios {
-  with_tool(() => {
+  district = District { images: "staff,3.12\ncart,3.10\nlab,3.9\nlibrary,3.7.3\n" }
+  with_district(district, () => {
     write_file("s/a.py", "try: import newer\nexcept SyntaxError: pass\n")
     write_file("s/newer.py", "type A = int\n")
     rows = run_command("{inputs} s a.py").stdout.lines()
@@ -175,36 +172,24 @@ test "a try guards an unreadable file only where its syntax is sure to be refuse
 }
 
 test "syntax that the table forgot is pointed out" with scenarios {
-  with_tool(() => {
+  district = District { images: "staff,3.12\ncart,3.10\nlab,3.9\nlibrary,3.7.3\n" }
+  with_district(district, () => {
     write_file("s/a.py", "f''")
     expect run_command("{inputs} s").stdout.ends_with("no row for this syntax:\n  f_string\n")
   })
 }
 
-const small_table = """
-  kind,name,introduced,removed
-  module,zoneinfo,3.9,
-  module,tomllib,3.11,
-  method,dict.iteritems,,3.0
-  method,dict.has_key,,3.0
-
-  """
-
-// Replaces the tables with ones for two images, old and new, and adds these files to the folder.
-fn write_folder(files: [(Str, Str)]) {
-  write_file("table.csv", small_table)
-  write_file("images.csv", "image,python\nnew,3.10\nold,3.8\n")
-  for (path, source) in files { write_file("s/{path}", source) }
-}
-
 test "a helper in another folder is unknown, until --lib names that folder" with scenarios {
-  with_tool(() => {
+  district = District { images: "new,3.10\nold,3.8\n" }
+  with_district(district, () => {
+    write_file("s/fine.py", "print(1)\n")
     script = """
       import os, sys
       sys.path.insert(0, os.path.join(os.path.dirname(__file__), "lib"))
       import tz
       """
-    write_folder([("a.py", script), ("lib/tz.py", "import zoneinfo\n")])
+    write_file("s/a.py", script)
+    write_file("s/lib/tz.py", "import zoneinfo\n")
     unknown = """
       Script  old  new   Oldest
               3.8  3.10
@@ -235,14 +220,13 @@ test "a helper in another folder is unknown, until --lib names that folder" with
 }
 
 test "each folder that may hold an import is named, and hidden ones aren't" with scenarios {
-  with_tool(() => {
-    write_folder([
-      ("wifi/join.py", "import settings\nfrom district.net import up\nimport requests\n"),
-      ("settings.py", "import tomllib\n"),
-      ("lib/settings.py", ""),
-      ("common/district/net.py", "up = 1\n"),
-      (".old/requests.py", ""),
-    ])
+  district = District { images: "new,3.10\nold,3.8\n" }
+  with_district(district, () => {
+    write_file("s/wifi/join.py", "import settings\nfrom district.net import up\nimport requests\n")
+    write_file("s/settings.py", "import tomllib\n")
+    write_file("s/lib/settings.py", "")
+    write_file("s/common/district/net.py", "up = 1\n")
+    write_file("s/.old/requests.py", "")
     expected = """
       Script        old  new   Oldest
                     3.8  3.10
@@ -266,12 +250,11 @@ test "each folder that may hold an import is named, and hidden ones aren't" with
 }
 
 test "a version check skips an unknown import, and a try doesn't excuse it" with scenarios {
-  with_tool(() => {
-    write_folder([
-      ("checked.py", "import sys\nif sys.version_info >= (3, 10):\n    import tz\n"),
-      ("tried.py", "try:\n    import tz\nexcept ImportError:\n    tz = None\n"),
-      ("lib/tz.py", "import zoneinfo\n"),
-    ])
+  district = District { images: "new,3.10\nold,3.8\n" }
+  with_district(district, () => {
+    write_file("s/checked.py", "import sys\nif sys.version_info >= (3, 10):\n    import tz\n")
+    write_file("s/tried.py", "try:\n    import tz\nexcept ImportError:\n    tz = None\n")
+    write_file("s/lib/tz.py", "import zoneinfo\n")
     expected = """
       Script      old  new   Oldest
                   3.8  3.10
@@ -295,12 +278,11 @@ test "a version check skips an unknown import, and a try doesn't excuse it" with
 }
 
 test "an unknown import passes on to importers, and gives way to a failure" with scenarios {
-  with_tool(() => {
-    write_folder([
-      ("a.py", "import helper\nimport zoneinfo\n"),
-      ("helper.py", "import tz\n"),
-      ("lib/tz.py", ""),
-    ])
+  district = District { images: "new,3.10\nold,3.8\n" }
+  with_district(district, () => {
+    write_file("s/a.py", "import helper\nimport zoneinfo\n")
+    write_file("s/helper.py", "import tz\n")
+    write_file("s/lib/tz.py", "")
     expected = """
       Script  old   new   Oldest
               3.8   3.10
@@ -321,13 +303,15 @@ test "an unknown import passes on to importers, and gives way to a failure" with
 }
 
 test "a standard module, or one that the table knows, isn't taken for a helper" with scenarios {
-  with_tool(() => {
-    write_folder([
-      ("a.py", "import docker\nimport json\n"),
-      ("tools/docker.py", "import tomllib\n"),
-      ("tools/json.py", "import tomllib\n"),
-    ])
-    write_file("table.csv", small_table + "module,docker,,\n")
+  district = District {
+    features: usual_features + "module,docker,,\n",
+    images: "new,3.10\nold,3.8\n",
+  }
+
+  with_district(district, () => {
+    write_file("s/a.py", "import docker\nimport json\n")
+    write_file("s/tools/docker.py", "import tomllib\n")
+    write_file("s/tools/json.py", "import tomllib\n")
     expected = "Script  old  new   Oldest\n        3.8  3.10\na.py    ok   ok    3.8\n"
     expect run_command("{inputs} s a.py") == CommandResult { exit_code: 0, stdout: expected }
   })
@@ -381,8 +365,9 @@ fn write_sample(path: SamplePath) {
 test "an import is unknown if it's anywhere in the folder, and listed as absent only if it's not" (
   paths: List<SamplePath>,
 ) with scenarios {
-  with_tool(() => {
-    write_folder([("jobs/a.py", "import tz\n")])
+  district = District { images: "new,3.10\nold,3.8\n" }
+  with_district(district, () => {
+    write_file("s/jobs/a.py", "import tz\n")
     for path in paths { write_sample(path) }
     folders = folders_with_tz(paths)
     result = run_command("{inputs} s jobs/a.py")
@@ -410,15 +395,15 @@ test "an import is unknown if it's anywhere in the folder, and listed as absent 
 }
 
 test "a module's function isn't taken for a removed method" with scenarios {
-  with_tool(() => {
-    write_folder([
-      (
-        "both.py",
-        "import six\nimport six as compat\nd = \{}\nsix.iteritems(d)\ncompat.iteritems(d)\n",
-      ),
-      ("env.py", "import os\nos.environ.has_key(\"A\")\n"),
-      ("plain.py", "d = \{}\nd.iteritems()\n"),
-    ])
+  district = District { images: "new,3.10\nold,3.8\n" }
+  with_district(district, () => {
+    write_file("s/fine.py", "print(1)\n")
+    write_file(
+      "s/both.py",
+      "import six\nimport six as compat\nd = \{}\nsix.iteritems(d)\ncompat.iteritems(d)\n",
+    )
+    write_file("s/env.py", "import os\nos.environ.has_key(\"A\")\n")
+    write_file("s/plain.py", "d = \{}\nd.iteritems()\n")
     expected = """
       Script    old   new   Oldest
                 3.8   3.10
@@ -445,31 +430,22 @@ test "a module's function isn't taken for a removed method" with scenarios {
   })
 }
 
-const district_table = """
-  kind,name,introduced,removed
+const renamed_modules = """
   module,winreg,3.0,
   module,_winreg,,3.0
   module,tkinter,3.0,
   module,Tkinter,,3.0
   module,Queue,,3.0
   module,queue,3.0,
-  module,zoneinfo,3.9,
-  module,tomllib,3.11,
-  name,collections.Mapping,,3.10
-  argument,subprocess.run(capture_output),3.7,
   """
 
-// This starts with no scripts, and the images old, mid and new.
-fn with_district(scene: fn()) {
-  files = [
-    ("table.csv", district_table),
-    ("images.csv", "image,python\nnew,3.11\nold,3.6\nmid,3.9\n"),
-  ]
-  scenarios.run(main, autostart: false, files: files.map(x => (x.0, x.1.bytes)), scene)
-}
-
 test "the handler for a module that only some systems have is checked" with scenarios {
-  with_district(() => {
+  district = District {
+    features: usual_features + renamed_modules,
+    images: "new,3.11\nold,3.6\nmid,3.9\n",
+  }
+
+  with_district(district, () => {
     a = """
       import subprocess
       try:
@@ -510,7 +486,12 @@ test "the handler for a module that only some systems have is checked" with scen
 }
 
 test "a handler may import a module by its other name, or turn a system away" with scenarios {
-  with_district(() => {
+  district = District {
+    features: usual_features + renamed_modules,
+    images: "new,3.11\nold,3.6\nmid,3.9\n",
+  }
+
+  with_district(district, () => {
     a = """
       try:
           import winreg
@@ -547,7 +528,8 @@ test "a handler may import a module by its other name, or turn a system away" wi
 }
 
 test "a script may turn a version away through argparse" with scenarios {
-  with_district(() => {
+  district = District { images: "new,3.11\nold,3.6\nmid,3.9\n" }
+  with_district(district, () => {
     a = """
       import argparse, sys
       parser = argparse.ArgumentParser()
@@ -597,7 +579,8 @@ test "a script may turn a version away through argparse" with scenarios {
 }
 
 test "a main that only prints and returns has turned the version away" with scenarios {
-  with_district(() => {
+  district = District { images: "new,3.11\nold,3.6\nmid,3.9\n" }
+  with_district(district, () => {
     a = """
       import sys
       def main():
@@ -651,7 +634,8 @@ test "a main that only prints and returns has turned the version away" with scen
 }
 
 test "a keyword counts through a wrapper or a partial" with scenarios {
-  with_district(() => {
+  district = District { images: "new,3.11\nold,3.6\nmid,3.9\n" }
+  with_district(district, () => {
     a = """
       import sh
       sh.run(["true"], capture_output=True)
@@ -692,7 +676,8 @@ test "a keyword counts through a wrapper or a partial" with scenarios {
 }
 
 test "a keyword that's guarded, or never reaches the library, doesn't count" with scenarios {
-  with_district(() => {
+  district = District { images: "new,3.11\nold,3.6\nmid,3.9\n" }
+  with_district(district, () => {
     a = """
       import sh, sys
       if sys.version_info >= (3, 7):
@@ -746,7 +731,8 @@ test "a keyword that's guarded, or never reaches the library, doesn't count" wit
 }
 
 test "a patch that may not have run covers nothing" with scenarios {
-  with_district(() => {
+  district = District { images: "new,3.11\nold,3.6\nmid,3.9\n" }
+  with_district(district, () => {
     a = """
       import collections.abc, sys
       if sys.platform == "win32":
@@ -779,8 +765,8 @@ test "a patch that may not have run covers nothing" with scenarios {
 
 test "a handler is only let off by an import outside any if, and may try the other name"
     with scenarios {
-  with_district(() => {
-    write_file("images.csv", "image,python\nold,3.6\nnew,3.10\n")
+  district = District { features: usual_features + renamed_modules, images: "old,3.6\nnew,3.10\n" }
+  with_district(district, () => {
     keys_py = """
       import subprocess, sys
       try:
@@ -819,27 +805,6 @@ test "a handler is only let off by an import outside any if, and may try the oth
   })
 }
 
-const all_inputs = "{inputs} --installed installed.csv"
-
-const laptop_table = """
-  kind,name,introduced,removed
-  syntax,walrus,3.8,
-  module,tomllib,3.11,
-  module,dataclasses,3.7,
-  argument,subprocess.run(capture_output),3.7,
-
-  """
-
-// This starts with no scripts. The images and the rows of installed.csv come without headings.
-fn with_laptops(image_rows: Str, rows: Str, scene: fn()) {
-  files: List<(Text, Text)> = [
-    ("table.csv", laptop_table),
-    ("images.csv", "image,python\n{image_rows}"),
-    ("installed.csv", "image,system,modules\n{rows}"),
-  ]
-  scenarios.run(main, autostart: false, files: files.map(x => (x.0[..], x.1.bytes)), scene)
-}
-
 test "a bad row of installed modules is refused, with its file and line" with scenarios {
   (row, message) = each(
     ("lbo,linux,yaml", "the image lbo isn't among the images"),
@@ -848,18 +813,22 @@ test "a bad row of installed modules is refused, with its file and line" with sc
       "\"PyYAML==6.0\" isn't a top-level import name, such as yaml",
     ),
   )
-  with_laptops("lab,3.9\ncart,3.9\n", "lab,linux,yaml\n{row}\n", () => {
+  district = District { images: "lab,3.9\ncart,3.9\n", installed: "lab,linux,yaml\n{row}\n" }
+  with_district(district, () => {
     write_file("s/a.py", "import yaml\n")
-    expect run_command("{all_inputs} s") == refusal("installed.csv:3: {message}")
+    expect run_command("{all_inputs} s") == bad_input("installed.csv:3: {message}")
     expect run_command("{inputs} --installed x.csv s")
-      == refusal("\"x.csv\": no such file or folder")
+      == bad_input("\"x.csv\": no such file or folder")
   })
 }
 
 test "a third party's module is only there if the image's row lists it" with scenarios {
-  images = "cart,3.9\nlab,3.9\nstaff,3.12\n"
-  rows = "lab,,requests yaml\ncart,,requests Yaml\n"
-  with_laptops(images, rows, () => {
+  district = District {
+    images: "cart,3.9\nlab,3.9\nstaff,3.12\n",
+    installed: "lab,,requests yaml\ncart,,requests Yaml\n",
+  }
+
+  with_district(district, () => {
     write_file("s/enroll.py", "import requests\nimport settings\n")
     write_file("s/ping.py", "import json\nfrom requests.adapters import HTTPAdapter\n")
     write_file("s/settings.py", "import yaml.constructor\n")
@@ -902,9 +871,12 @@ test "a third party's module is only there if the image's row lists it" with sce
 }
 
 test "a module that isn't installed acts as one that the version lacks" with scenarios {
-  images = "bare,3.6\nfull,3.6\nnew,3.12\n"
-  rows = "bare,,\nfull,,psutil tomli\nnew,,\n"
-  with_laptops(images, rows, () => {
+  district = District {
+    images: "bare,3.6\nfull,3.6\nnew,3.12\n",
+    installed: "bare,,\nfull,,psutil tomli\nnew,,\n",
+  }
+
+  with_district(district, () => {
     asks_py = """
       import importlib.util
       if importlib.util.find_spec("psutil"):
@@ -980,10 +952,13 @@ test "a module that isn't installed acts as one that the version lacks" with sce
 
 test "the table still applies, and listing a standard or unknown name changes nothing"
     with scenarios {
-  images = "old,3.6\nnew,3.10\n"
-  rows = "old,,dataclasses docker tz\nnew,,\n"
-  with_laptops(images, rows, () => {
-    write_file("table.csv", laptop_table + "module,docker,,\nmodule,rich,3.7,\n")
+  district = District {
+    features: usual_features + "module,docker,,\nmodule,rich,3.7,\n",
+    images: "old,3.6\nnew,3.10\n",
+    installed: "old,,dataclasses docker tz\nnew,,\n",
+  }
+
+  with_district(district, () => {
     write_file("s/a.py", "import dataclasses\n")
     write_file("s/b.py", "import docker\n")
     write_file("s/c.py", "import rich\n")
@@ -1027,9 +1002,12 @@ test "the table still applies, and listing a standard or unknown name changes no
 }
 
 test "a system check guards an import, and a system may lack a standard module" with scenarios {
-  images = "mac,3.6\npc,3.6\nmixed,3.9\ntux,3.12\n"
-  rows = "pc,windows,win32api pwd\nmac,macos,Foundation\ntux,linux,\nmixed,,win32api\n"
-  with_laptops(images, rows, () => {
+  district = District {
+    images: "mac,3.6\npc,3.6\nmixed,3.9\ntux,3.12\n",
+    installed: "pc,windows,win32api pwd\nmac,macos,Foundation\ntux,linux,\nmixed,,win32api\n",
+  }
+
+  with_district(district, () => {
     both_py = """
       import sys
       if sys.platform.startswith("win"):
@@ -1085,9 +1063,12 @@ test "a system check guards an import, and a system may lack a standard module" 
 }
 
 test "a script that turns a system away fails on it" with scenarios {
-  images = "mac,3.6\npc,3.6\npc2,3.10\n"
-  rows = "mac,macos,\npc,windows,\npc2,windows,\n"
-  with_laptops(images, rows, () => {
+  district = District {
+    images: "mac,3.6\npc,3.6\npc2,3.10\n",
+    installed: "mac,macos,\npc,windows,\npc2,windows,\n",
+  }
+
+  with_district(district, () => {
     host_py = """
       import platform
       IS_MAC = platform.system().lower() in ("darwin", "macos")
@@ -1153,24 +1134,9 @@ test "a script that turns a system away fails on it" with scenarios {
   })
 }
 
-const marks_table = """
-  kind,name,introduced,removed
-  module,tomllib,3.11,
-  name,math.isqrt,3.8,
-  name,math.lcm,3.9,
-
-  """
-
-// The rows of installed.csv come without a heading.
-fn with_marks(rows: Str, scene: fn()) {
-  with_laptops("library,3.6\ncart,3.9\nstaff,3.12\n", rows, () => {
-    write_file("table.csv", marks_table)
-    scene()
-  })
-}
-
 test "a mark lifts a helper's failure for the scripts that import it" with scenarios {
-  with_marks("library,windows,\ncart,macos,yaml\nstaff,macos,\n", () => {
+  district = District { installed: "library,windows,\ncart,macos,yaml\nstaff,macos,\n" }
+  with_district(district, () => {
     users_py = """
       import sys
       import accounts
@@ -1207,7 +1173,7 @@ test "a mark lifts a helper's failure for the scripts that import it" with scena
 }
 
 test "a mark lifts every failure on its line, and none on another" with scenarios {
-  with_marks("", () => {
+  with_district(District {}, () => {
     tiles_py = """
       import math
       import sys
@@ -1244,7 +1210,7 @@ test "a mark lifts every failure on its line, and none on another" with scenario
 }
 
 test "a mark has to be a comment, spelled exactly, on the failing line" with scenarios {
-  with_marks("", () => {
+  with_district(District {}, () => {
     a_py = """
       import math, sys
       if sys.argv[1:]:
@@ -1314,7 +1280,7 @@ test "a mark has to be a comment, spelled exactly, on the failing line" with sce
 }
 
 test "a mark doesn't cover the rest of its statement" with scenarios {
-  with_marks("", () => {
+  with_district(District {}, () => {
     first_py = """
       import math, sys
       if sys.argv[1:]:
@@ -1351,7 +1317,8 @@ test "a mark doesn't cover the rest of its statement" with scenarios {
 }
 
 test "a mark lifts a refusal, and the code after the exit still doesn't count" with scenarios {
-  with_marks("library,windows,\ncart,macos,yaml\nstaff,macos,\n", () => {
+  district = District { installed: "library,windows,\ncart,macos,yaml\nstaff,macos,\n" }
+  with_district(district, () => {
     dock_py = """
       import math
       import sys
@@ -1390,7 +1357,8 @@ test "a mark lifts a refusal, and the code after the exit still doesn't count" w
 
 test "a mark changes neither which fallback counts nor what's listed as not checked"
     with scenarios {
-  with_marks("library,windows,\ncart,macos,tomli\n", () => {
+  district = District { installed: "library,windows,\ncart,macos,tomli\n" }
+  with_district(district, () => {
     settings_py = """
       import sys
       try:
@@ -1423,7 +1391,7 @@ test "a mark changes neither which fallback counts nor what's listed as not chec
 }
 
 test "a mark lifts no `?`, and nothing that's only reached through its line" with scenarios {
-  with_marks("", () => {
+  with_district(District {}, () => {
     write_file("s/clock.py", "import sys\nif sys.argv[1:]:\n    import tz  # oldest: ok\n")
     write_file("s/lib/tz.py", "ZONE = \"UTC\"\n")
     other_py = """
@@ -1458,7 +1426,7 @@ test "a mark lifts no `?`, and nothing that's only reached through its line" wit
 }
 
 test "each line that's vouched for is named once, by file and then by number" with scenarios {
-  with_marks("", () => {
+  with_district(District {}, () => {
     use = "if a: math.lcm, math.isqrt  # oldest: ok\n"
     write_file("s/a.py", "import math, z\n{use}{"\n".repeat(7)}{use}")
     write_file("s/b.py", "import math, z\n{use}")
@@ -1469,7 +1437,7 @@ test "each line that's vouched for is named once, by file and then by number" wi
 }
 
 test "a mark doesn't make a script ok that can't get past its imports" with scenarios {
-  with_marks("", () => {
+  with_district(District {}, () => {
     write_file("s/always.py", "import config\n")
     write_file("s/config.py", "import tomllib  # oldest: ok\n")
     write_file("s/maybe.py", "if a: import config\n")
@@ -1500,10 +1468,9 @@ test "a mark doesn't make a script ok that can't get past its imports" with scen
   })
 }
 
-const district_rows = "library,linux,\ncart,windows,\nstaff,macos,yaml ldap\n"
-
 test "a refusal's message may be put together" with scenarios {
-  with_marks(district_rows, () => {
+  district = District { installed: "library,linux,\ncart,windows,\nstaff,macos,yaml ldap\n" }
+  with_district(district, () => {
     added_py = """
       import os, sys
       if sys.version_info < (3, 9):
@@ -1557,7 +1524,8 @@ test "a refusal's message may be put together" with scenarios {
 }
 
 test "a refusal may exit with a caught error, or a status that has a name" with scenarios {
-  with_marks(district_rows, () => {
+  district = District { installed: "library,linux,\ncart,windows,\nstaff,macos,yaml ldap\n" }
+  with_district(district, () => {
     caught_py = """
       import logging, sys
       try:
@@ -1631,7 +1599,8 @@ test "a refusal may exit with a caught error, or a status that has a name" with 
 }
 
 test "a mark doesn't lift an import whose handler always ends in an error" with scenarios {
-  with_marks(district_rows, () => {
+  district = District { installed: "library,linux,\ncart,windows,\nstaff,macos,yaml ldap\n" }
+  with_district(district, () => {
     message_py = """
       import sys
       try:
@@ -1692,7 +1661,8 @@ test "a mark doesn't lift an import whose handler always ends in an error" with 
 }
 
 test "a marked exit doesn't clear a refusal at another line" with scenarios {
-  with_marks(district_rows, () => {
+  district = District { installed: "library,linux,\ncart,windows,\nstaff,macos,yaml ldap\n" }
+  with_district(district, () => {
     dock_py = """
       import sys
       def run():
@@ -1736,7 +1706,8 @@ test "a marked exit doesn't clear a refusal at another line" with scenarios {
 }
 
 test "a refusal through a method counts as one through a function does" with scenarios {
-  with_marks(district_rows, () => {
+  district = District { installed: "library,linux,\ncart,windows,\nstaff,macos,yaml ldap\n" }
+  with_district(district, () => {
     module_py = """
       import sys
       class Setup:
@@ -1813,7 +1784,8 @@ test "a refusal through a method counts as one through a function does" with sce
 }
 
 test "a flag keeps its check when another condition may give it the same value" with scenarios {
-  with_marks(district_rows, () => {
+  district = District { installed: "library,linux,\ncart,windows,\nstaff,macos,yaml ldap\n" }
+  with_district(district, () => {
     forced_py = """
       import math, sys
       USE = sys.version_info >= (3, 9)
@@ -1883,7 +1855,8 @@ test "a flag keeps its check when another condition may give it the same value" 
 }
 
 test "a folder of scripts doesn't stand in for a module that an image lacks" with scenarios {
-  with_marks(district_rows, () => {
+  district = District { installed: "library,linux,\ncart,windows,\nstaff,macos,yaml ldap\n" }
+  with_district(district, () => {
     ldap_add_user_py = """
       print("added")
       """
@@ -1910,7 +1883,8 @@ test "a folder of scripts doesn't stand in for a module that an image lacks" wit
 }
 
 test "with no rows, what such a folder doesn't hold is unknown on every image" with scenarios {
-  with_marks(district_rows, () => {
+  district = District { installed: "library,linux,\ncart,windows,\nstaff,macos,yaml ldap\n" }
+  with_district(district, () => {
     ldap_add_user_py = """
       print("added")
       """
@@ -1949,11 +1923,10 @@ test "with no rows, what such a folder doesn't hold is unknown on every image" w
   })
 }
 
-const wording_rows = "library,linux,\ncart,windows,\nstaff,macos,yaml\n"
-
 test "a check whose sides all give up only words an error that the script can avoid"
     with scenarios {
-  with_marks(wording_rows, () => {
+  district = District { installed: "library,linux,\ncart,windows,\nstaff,macos,yaml\n" }
+  with_district(district, () => {
     both_py = """
       import os, sys
       WIN = sys.platform == "win32"
@@ -2000,7 +1973,8 @@ test "a check whose sides all give up only words an error that the script can av
 }
 
 test "so does a version check, and a refusal after it still counts" with scenarios {
-  with_marks(wording_rows, () => {
+  district = District { installed: "library,linux,\ncart,windows,\nstaff,macos,yaml\n" }
+  with_district(district, () => {
     mount_py = """
       import os, sys
       if not os.access(".", os.R_OK):
@@ -2035,7 +2009,8 @@ test "so does a version check, and a refusal after it still counts" with scenari
 }
 
 test "a check with a side that goes on, or picks None or 0, is still a refusal" with scenarios {
-  with_marks(wording_rows, () => {
+  district = District { installed: "library,linux,\ncart,windows,\nstaff,macos,yaml\n" }
+  with_district(district, () => {
     goes_on_py = """
       import os, sys
       WIN = sys.platform == "win32"
@@ -2092,7 +2067,8 @@ test "a check with a side that goes on, or picks None or 0, is still a refusal" 
 }
 
 test "an exit that can't be avoided is a refusal, whatever picks its wording" with scenarios {
-  with_marks(wording_rows, () => {
+  district = District { installed: "library,linux,\ncart,windows,\nstaff,macos,yaml\n" }
+  with_district(district, () => {
     retired_py = """
       import os, sys
       WIN = sys.platform == "win32"
@@ -2128,7 +2104,8 @@ test "an exit that can't be avoided is a refusal, whatever picks its wording" wi
 }
 
 test "a check may pick an avoidable exit's value, in the call or in a variable" with scenarios {
-  with_marks(wording_rows, () => {
+  district = District { installed: "library,linux,\ncart,windows,\nstaff,macos,yaml\n" }
+  with_district(district, () => {
     added_py = """
       import os, sys
       WIN = sys.platform == "win32"
@@ -2180,7 +2157,8 @@ test "a check may pick an avoidable exit's value, in the call or in a variable" 
 
 test "it may do so in a helper or a method, and its sides may call die or return a status"
     with scenarios {
-  with_marks(wording_rows, () => {
+  district = District { installed: "library,linux,\ncart,windows,\nstaff,macos,yaml\n" }
+  with_district(district, () => {
     common_py = """
       import os, sys
       WIN = sys.platform == "win32"
@@ -2249,7 +2227,8 @@ test "it may do so in a helper or a method, and its sides may call die or return
 }
 
 test "a mark on such an exit lifts nothing, and isn't listed" with scenarios {
-  with_marks(wording_rows, () => {
+  district = District { installed: "library,linux,\ncart,windows,\nstaff,macos,yaml\n" }
+  with_district(district, () => {
     marked_py = """
       import os, sys
       WIN = sys.platform == "win32"
@@ -2275,14 +2254,12 @@ test "a mark on such an exit lifts nothing, and isn't listed" with scenarios {
 
 test "a version check guards a call and not syntax, and compares text as Python does"
     with scenarios {
-  images = "lab,3.10\ncart,3.9\nlibrary,3.6\n"
-  with_laptops(images, "", () => {
-    features = """
-      kind,name,introduced,removed
-      syntax,walrus,3.8,
-      name,math.lcm,3.9,
-      """
-    write_file("table.csv", features)
+  district = District {
+    features: "syntax,walrus,3.8,\nname,math.lcm,3.9,\n",
+    images: "lab,3.10\ncart,3.9\nlibrary,3.6\n",
+  }
+
+  with_district(district, () => {
     call_py = """
       import math, sys
       if sys.version_info >= (3, 9):
@@ -2325,13 +2302,12 @@ test "a version check guards a call and not syntax, and compares text as Python 
 
 test "a mark doesn't lift an import by call, in a class or in a try for another error"
     with scenarios {
-  images = "staff,3.12\nlibrary,3.6\ncart,3.9\n"
-  with_laptops(images, "", () => {
-    features = """
-      kind,name,introduced,removed
-      module,tomllib,3.11,
-      """
-    write_file("table.csv", features)
+  district = District {
+    features: "module,tomllib,3.11,\n",
+    images: "staff,3.12\nlibrary,3.6\ncart,3.9\n",
+  }
+
+  with_district(district, () => {
     called_py = """
       import importlib
       importlib.import_module("tomllib")  # oldest: ok
@@ -2380,14 +2356,12 @@ test "a mark doesn't lift an import by call, in a class or in a try for another 
 }
 
 test "a package brings in only the submodules that are imported or in its __all__" with scenarios {
-  images = "staff,3.12\nlibrary,3.6\ncart,3.9\n"
-  with_laptops(images, "", () => {
-    features = """
-      kind,name,introduced,removed
-      module,tomllib,3.11,
-      module,graphlib,3.9,
-      """
-    write_file("table.csv", features)
+  district = District {
+    features: "module,tomllib,3.11,\nmodule,graphlib,3.9,\n",
+    images: "staff,3.12\nlibrary,3.6\ncart,3.9\n",
+  }
+
+  with_district(district, () => {
     write_file("s/bare.py", "import kit\n")
     write_file("s/chain.py", "import kit.net\n")
     write_file("s/star.py", "from kit import *\n")
@@ -2420,16 +2394,14 @@ test "a package brings in only the submodules that are imported or in its __all_
 }
 
 test "annotations count where Python evaluates them, and so does | between dicts" with scenarios {
-  images = "staff,3.12\nlibrary,3.6\ncart,3.9\n"
-  with_laptops(images, "", () => {
-    features = """
-      kind,name,introduced,removed
-      syntax,future_annotations,3.7,
-      subscript,list,3.9,
-      union,types,3.10,
-      union,dicts,3.9,
-      """
-    write_file("table.csv", features)
+  features = """
+    syntax,future_annotations,3.7,
+    subscript,list,3.9,
+    union,types,3.10,
+    union,dicts,3.9,
+    """
+  district = District { features, images: "staff,3.12\nlibrary,3.6\ncart,3.9\n" }
+  with_district(district, () => {
     hints_py = """
       def rooms(names: list[str]):
           pass
@@ -2479,13 +2451,13 @@ test "annotations count where Python evaluates them, and so does | between dicts
 
 test "a system check has a part in a refusal unless its other side looks like giving up"
     with scenarios {
-  images = "staff,3.12\nlibrary,3.6\ncart,3.9\n"
-  with_laptops(images, "library,linux,\ncart,windows,\nstaff,macos,yaml\n", () => {
-    features = """
-      kind,name,introduced,removed
-      module,tomllib,3.11,
-      """
-    write_file("table.csv", features)
+  district = District {
+    features: "module,tomllib,3.11,\n",
+    images: "staff,3.12\nlibrary,3.6\ncart,3.9\n",
+    installed: "library,linux,\ncart,windows,\nstaff,macos,yaml\n",
+  }
+
+  with_district(district, () => {
     filled_py = """
       import os, subprocess, sys, textwrap
       if sys.platform != "win32":
@@ -2548,13 +2520,13 @@ test "a system check has a part in a refusal unless its other side looks like gi
 }
 
 test "a worded exit fails where it can't be avoided, unless it's marked" with scenarios {
-  images = "staff,3.12\nlibrary,3.6\ncart,3.9\n"
-  with_laptops(images, "library,linux,\ncart,windows,\nstaff,macos,yaml\n", () => {
-    features = """
-      kind,name,introduced,removed
-      module,tomllib,3.11,
-      """
-    write_file("table.csv", features)
+  district = District {
+    features: "module,tomllib,3.11,\n",
+    images: "staff,3.12\nlibrary,3.6\ncart,3.9\n",
+    installed: "library,linux,\ncart,windows,\nstaff,macos,yaml\n",
+  }
+
+  with_district(district, () => {
     common_py = """
       import sys
       WIN = sys.platform == "win32"
@@ -2620,16 +2592,14 @@ test "a worded exit fails where it can't be avoided, unless it's marked" with sc
 
 test "a feature that's removed before it's introduced is refused, with its file and line"
     with scenarios {
-  images = "staff,3.12\nlibrary,3.6\ncart,3.9\n"
-  with_laptops(images, "", () => {
-    features = """
-      kind,name,introduced,removed
-      module,tomllib,3.11,
-      module,imp,3.10,3.9
-      """
-    write_file("table.csv", features)
+  district = District {
+    features: "module,tomllib,3.11,\nmodule,imp,3.10,3.9\n",
+    images: "staff,3.12\nlibrary,3.6\ncart,3.9\n",
+  }
+
+  with_district(district, () => {
     write_file("s/a.py", "import os\n")
     expect run_command("{inputs} s")
-      == refusal("table.csv:3: it has to be introduced before it's removed")
+      == bad_input("table.csv:3: it has to be introduced before it's removed")
   })
 }
