@@ -48,7 +48,7 @@ test "a use counts in a handler, a method, a case or a function that comes befor
   expect outcome("def f():\n  global m\n  import math as m\ndef g(): m.isqrt") == "3.7 at 4"
 }
 
-test "something of the script's own with the same name doesn't count" {
+test "a name of the script's own isn't taken for the library's" {
   source = each(
     "import math\ndef f(math): math.isqrt",
     "import math\n[math.isqrt for math in a]",
@@ -110,7 +110,7 @@ test "a version check is worked out as Python would" {
   expect may_hold("if {condition}") == expected
 }
 
-test "a check that's kept in a variable guards as well" {
+test "a version check that's kept in a variable is a guard" {
   setup = each(
     "NEW = v >= (3, 11)",
     "LEAST = (3, 11)\nNEW = v >= LEAST",
@@ -162,7 +162,7 @@ test "a fallback guards what it catches" {
   expect outcome("import contextlib\nwith contextlib.suppress(ImportError): import imp") == "ok"
 }
 
-test "a handler for something else is no guard" {
+test "a handler that isn't for a missing feature's error is no guard" {
   (body, errors) = each(
     ("from math import isqrt", "ModuleNotFoundError"),
     ("math.isqrt(4)", "ImportError"),
@@ -640,7 +640,7 @@ test "what a body may have called counts, even if a try catches what fails after
   expect with_helper(script, "import math, tomllib\n{code}") == "ok"
 }
 
-test "what a body runs without naming it counts too, before a caught failure" {
+test "what a body runs without naming it counts before a caught failure" {
   (code, place) = each(
     ("class A:\n  def __init__(self): math.isqrt\nA()", "b.py:3"),
     ("class A:\n  def __init__(self): math.isqrt\ndef make(): A()\nmake()", "b.py:3"),
@@ -659,7 +659,7 @@ test "what a body runs without naming it counts too, before a caught failure" {
   expect outcome_of([("a.py", script), ("b.py", after), ("c.py", other)]) == "ok"
 }
 
-test "a call of a lambda is followed, like any other" {
+test "a call of a lambda is followed as a function's is" {
   script = attempt("import b", "ImportError", "pass")
   helper = "import math\nnew = lambda: math.isqrt\nnew()\nimport tomllib"
   expect with_helper(script, helper) == "3.7 at b.py:2 b.py:4"
@@ -775,7 +775,7 @@ test "a method row doesn't match on a local module whose source is missing" {
     == "3.7? 3.8? 3.9? 3.10? 3.11? 3.12? at a.py:1"
 }
 
-test "other kinds of row still match on an imported module" {
+test "a name row or an argument row matches on an imported module" {
   expect outcome("import other\nother.path().unlink(missing_ok=True)") == "3.7 at 2"
   expect outcome("try: import math\nexcept ImportError: math = None\nmath.isqrt") == "3.7 at 3"
 }
@@ -826,7 +826,7 @@ const method_calls: List<(Text, Text)> = [
   ("RECEIVER.unlink(missing_ok=True)", "3.7"),
 ]
 
-test "a row matches on anything that may be the library's, whatever classes the file has" {
+test "a method's row matches on all that may be the library's, whatever classes the file has" {
   (use, expected) = each(method_calls)
   classes = each("", namesakes)
   for (setup, receiver) in other_receivers {
@@ -837,7 +837,7 @@ test "a row matches on anything that may be the library's, whatever classes the 
   expect after_setup(classes, use, receiver) == expected
 }
 
-test "a row doesn't match on the file's own class" {
+test "a method's row doesn't match on the file's own class" {
   (use, _) = each(method_calls)
   code = each(
     use.replace("RECEIVER", "Own()"),
@@ -892,7 +892,7 @@ test "a fallback for one system's module counts, whatever versions the table giv
   expect if is_unguarded { found.contains("a.py:3") } else { found == "3.12 at a.py:3" }
 }
 
-test "so does any other code for a system that lacks the module" {
+test "code for a system that lacks a module counts behind a flag, a find_spec or an outer try" {
   code = each(
     attempt("import winreg; found = True", "ImportError", "found = False") + "if not found:",
     attempt("import winreg", "ImportError", "winreg = None") + "if winreg is None:",
@@ -914,7 +914,7 @@ test "a handler that imports the module by its other name only runs where that's
   expect with_helper(attempt(body, "ImportError", handler), "import winreg") == "ok"
 }
 
-test "no other handler is let off by the other name" {
+test "a handler counts everywhere unless it's sure to import the module's other name" {
   (body, handler) = each(
     ("import winreg", "import imp\n  try: import _winreg\n  except ImportError: pass"),
     ("import winreg", "import imp\n  with suppress(ImportError): import _winreg"),
@@ -949,7 +949,7 @@ test "a handler that only counts for a laptop without the module may try its oth
   expect with_helper(script + "import imp", "import {module}").starts_with("3.12 at")
 }
 
-test "the other name counts in a handler that runs for any other reason, and after a handler" {
+test "a module's other name counts after a handler, and in one that runs for another reason" {
   all = "3.7 3.8 3.9 3.10 3.11 3.12"
   (body, errors, expected) = each(
     ("import winreg, tomllib", "ImportError", "3.7 3.8 3.9 3.10"),
@@ -1014,7 +1014,7 @@ test "a parser's error and exit count as sys.exit would" {
   expect outcomes_with(setup, ending) == outcomes_with(setup, plain)
 }
 
-test "nothing else's error or exit ends a script" {
+test "a method named error or exit doesn't end a script unless it's a parser's" {
   setup = each(
     "import logging\np = logging.getLogger()",
     "import logging\np = logging.Logger(a)",

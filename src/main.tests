@@ -83,7 +83,7 @@ test "bad input exits with 2, and prints no grid" with scenarios {
   })
 }
 
-test "a failure in an import shows the way to it, and unknown imports are listed" with scenarios {
+test "a failure in an import shows the way to it, and unchecked imports are listed" with scenarios {
   district = District { images: "staff,3.12\ncart,3.10\nlab,3.9\nlibrary,3.7.3\n" }
   with_district(district, () => {
     write_file("s/fine.py", "print(1)\n")
@@ -337,7 +337,8 @@ table SampleFile | text: Str     | source: Str {
 
 type SamplePath { folders: List<SampleFolder>, file: SampleFile } where folders.size <= 3
 
-// The ticket's rule, worked out from the paths alone: the folders that hold a match for tz.
+// A slow model of README.md's rule on unknown imports. It finds the folders that hold a match for
+// tz, from the paths alone.
 fn folders_with_tz(paths: [SamplePath]) -> List<Text> {
   var found = List<Text>()
   for path in paths {
@@ -950,7 +951,7 @@ test "a module that isn't installed acts as one that the version lacks" with sce
   })
 }
 
-test "the table still applies, and listing a standard or unknown name changes nothing"
+test "an image's row doesn't override the table of features, or settle an unknown import"
     with scenarios {
   district = District {
     features: usual_features + "module,docker,,\nmodule,rich,3.7,\n",
@@ -1882,7 +1883,7 @@ test "a folder of scripts doesn't stand in for a module that an image lacks" wit
   })
 }
 
-test "with no rows, what such a folder doesn't hold is unknown on every image" with scenarios {
+test "without --installed, a name that a plain folder doesn't hold is unknown" with scenarios {
   district = District { installed: "library,linux,\ncart,windows,\nstaff,macos,yaml ldap\n" }
   with_district(district, () => {
     ldap_add_user_py = """
@@ -1972,7 +1973,8 @@ test "a check whose sides all give up only words an error that the script can av
   })
 }
 
-test "so does a version check, and a refusal after it still counts" with scenarios {
+test "a version check may only word an error, and a refusal after such an error counts"
+    with scenarios {
   district = District { installed: "library,linux,\ncart,windows,\nstaff,macos,yaml\n" }
   with_district(district, () => {
     mount_py = """
@@ -2155,7 +2157,7 @@ test "a check may pick an avoidable exit's value, in the call or in a variable" 
   })
 }
 
-test "it may do so in a helper or a method, and its sides may call die or return a status"
+test "a check may word an error in a helper or a method, by die or by a returned status"
     with scenarios {
   district = District { installed: "library,linux,\ncart,windows,\nstaff,macos,yaml\n" }
   with_district(district, () => {
@@ -2226,7 +2228,7 @@ test "it may do so in a helper or a method, and its sides may call die or return
   })
 }
 
-test "a mark on such an exit lifts nothing, and isn't listed" with scenarios {
+test "a mark on an exit that a check only words lifts nothing, and isn't listed" with scenarios {
   district = District { installed: "library,linux,\ncart,windows,\nstaff,macos,yaml\n" }
   with_district(district, () => {
     marked_py = """

@@ -78,7 +78,7 @@ test "a mark doesn't lift an unconditional import" {
   expect outcome_of(files) == "3.7 at a.py:2"
 }
 
-test "nor does it where the image's row rules the import out" {
+test "a mark doesn't lift an unconditional import that the image's row rules out" {
   expect reasons_on("3.9,linux,", "import yaml{mark}") == "1: the module yaml isn't installed"
   expect reasons_on("3.9,linux,", "import b", "import winreg{mark}")
     == "b.py:1: the module winreg isn't on linux"

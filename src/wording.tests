@@ -8,7 +8,7 @@ const every_version = "3.7 3.8 3.9 3.10 3.11 3.12"
 // Puts a check under an `if` that the image doesn't decide. Its first side is on line 3.
 fn avoidable(first: Str, second: Str) -> Text { "if a:\n  if OLD: {first}\n  else: {second}\n" }
 
-test "a side may give up in any way, after printing" {
+test "a check that only words an error may give up in any way, after printing" {
   setup = "parser = argparse.ArgumentParser(); die = lambda why: exit(why); "
   side = each(
     "raise OSError(a)",
@@ -23,7 +23,7 @@ test "a side may give up in any way, after printing" {
   expect outcome(setup + prelude + avoidable(side, "exit('no')")) == "ok"
 }
 
-test "a side that does other work, or may not end in an error, leaves the other a refusal" {
+test "one side of a check is a refusal if the other does work, or may not end in an error" {
   side = each(
     "pass",
     "work(); exit(1)",
@@ -68,7 +68,7 @@ test "a check that only words an error isn't blamed for a later one" {
   expect outcome(prelude + avoidable("exit('a')", "exit('b')") + "work()\nexit(3)") == "ok"
 }
 
-test "a refusal before or around such a check still counts" {
+test "a refusal still counts before or around a check that only words an error" {
   words = "if os.name == 'nt': exit('a')\n  exit('b')"
   (code, expected) = each(
     ("if a and b:\n  if not OLD: return work()\n  {words}", "6: a version check"),
@@ -96,7 +96,7 @@ test "a handler is only a way around an error if the image doesn't lead there" {
 
 const pick = "('a' if OLD else 'b')"
 
-test "a picked value may come from a helper, or be handed on" {
+test "a message that a check picks may come from a helper, or be handed on" {
   code = each(
     "from b import HINT\nif a: exit(HINT)",
     "import b\nif a: b.die(b.HINT)",
@@ -133,7 +133,7 @@ test "a check with a side that does other work still counts, though it picks a m
     == "{every_version} at 4"
 }
 
-test "a picked value still guards as a check does" {
+test "a message that a check picks still guards as the check does" {
   expect outcome("{prelude}why = {pick}\nif a:\n  if why == 'a': import imp") == "ok"
 }
 
@@ -161,7 +161,7 @@ test "a function that only words an error is avoidable if its calls are, whereve
     == "ok"
 }
 
-test "it still counts if a call can't be avoided, or isn't followed" {
+test "a function that only words an error counts if a call can't be avoided, or isn't followed" {
   (script, helper) = each(
     ("b.refuse()", "def refuse():"),
     ("run(b.refuse)", "def refuse():"),
