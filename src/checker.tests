@@ -1,4 +1,7 @@
-import ./samples { bare_table, outcome, outcome_of, reasons_on }
+import ./samples {
+  attempt, bare_table, falls_back, may_hold, new_way, outcome, outcome_of, reasons_on,
+  system_prelude, with_helper,
+}
 
 test "an unguarded use of the library counts, however it's named" {
   (source, expected) = each(
@@ -75,12 +78,6 @@ test "new syntax counts inside a version check, and a library call doesn't" {
   expect outcome(check + "pass\nmath.isqrt(4)") == "3.7 at 4"
 }
 
-// Returns the versions on which the condition may hold. One of the two uses fails on each of them.
-fn may_hold(condition: Str) -> Text {
-  prelude = "import math, platform, six, sys, time, typing\nfrom sys import version_info as v\n"
-  outcome("{prelude}{condition}: math.isqrt; time.clock").cut_text(" at ").0
-}
-
 test "a version check is worked out as Python would" {
   (condition, expected) = each(
     ("sys.version_info >= (3, 10)", "3.10 3.11 3.12"),
@@ -139,11 +136,6 @@ test "a check guards the rest of an expression" {
   prelude = "import math, sys\nnew = sys.version_info >= (3, 8)\n"
   code = each("new and math.isqrt", "not new or math.isqrt", "math.isqrt if new else 0")
   expect outcome(prelude + code) == "ok"
-}
-
-// Writes a try statement on two lines, which are lines 2 and 3.
-fn attempt(body: Str, errors: Str, fallback: Str) -> Text {
-  "import collections, math, shutil, sys, time\ntry: {body}\nexcept {errors}: {fallback}\n"
 }
 
 test "a fallback guards what it catches" {
@@ -296,10 +288,6 @@ test "a star brings in the submodules that a package lists" {
   expect outcome_of(files) == expected
 }
 
-fn with_helper(script: Str, helper: Str) -> Text {
-  outcome_of([("a.py", script), ("b.py", helper)])
-}
-
 test "a cycle of imports loses nothing" {
   expect with_helper("import b\n(a := 1)", "import a\nimport imp") == "3.7 3.12 at a.py:2 b.py:2"
 }
@@ -357,9 +345,6 @@ test "an imported file's main block doesn't run" {
   expect with_helper("import b", "if __name__ == '__main__': import imp") == "ok"
   expect outcome("if __name__ == '__main__': import imp") == "3.12 at 1"
 }
-
-const new_way =
-  "import math, sys\ndef new(): return math.isqrt(4)\nNEW = sys.version_info >= (3, 8)\n"
 
 test "a guard around a call guards the function" {
   code = each(
@@ -1294,28 +1279,6 @@ test "where the table rules a module out, only its reason is given" {
   expect reasons_on(image, asks, rows: rows) == "ok"
 }
 
-// Each of these runs ELSE on line 4 if MODULE is missing.
-const module_fallbacks: List<Text> = [
-  "\n\ntry: import MODULE\nexcept ImportError: ELSE",
-  "\n\ntry: from MODULE import f\nexcept Exception: ELSE",
-  "\n\ntry: import b\nexcept ModuleNotFoundError: ELSE",
-  "\ntry: import MODULE; found = True\nexcept ImportError: found = False\nif not found: ELSE",
-  "\ntry: import MODULE as m\nexcept ImportError: m = None\nif m is None: ELSE",
-  "\n\nfrom importlib.util import find_spec\nif not find_spec('MODULE'): ELSE",
-]
-
-// Says whether the fallback counts, which has to be the same for each way of writing it.
-fn falls_back(image: Str, module: Str) -> Bool {
-  found = module_fallbacks.map(code => {
-    script = code.replace("MODULE", module).replace("ELSE", "import other")
-    reasons_on(image, script, "import {module}")
-  })
-
-  expect found[0] is "ok" | "4: the module other isn't installed"
-  expect found == List.filled(found.size, found[0])
-  found[0] != "ok"
-}
-
 test "a fallback counts unless the row shows that its module is there" {
   expect not falls_back("3.9,,yaml docker", each("yaml", "docker", "json", "_thread", "xml.dom"))
   expect falls_back("3.9,,", each("yaml", "docker"))
@@ -1413,8 +1376,6 @@ test "the registry is on Windows by either name, and nowhere else" {
   expect reasons_on("3.9,windows,", "import _winreg", rows: bare_table)
     == "1: the module _winreg isn't installed"
 }
-
-const system_prelude = "import os, platform, sys; from sys import version_info as v\n"
 
 // Returns the systems on which the condition may hold, with Python 3.9.
 fn may_hold_on(condition: Str) -> Text {

@@ -1,9 +1,6 @@
 import server/scenarios { CommandResult, run_command, write_file }
 import ./districts { District, all_inputs, inputs, usual_features, with_district }
-
-fn bad_input(message: Str) -> CommandResult {
-  CommandResult { exit_code: 2, stderr: "oldest: {message}\n" }
-}
+import ./samples { bad_input }
 
 test "the grid is followed by the lines behind each failure" with scenarios {
   district = District { images: "staff,3.12\ncart,3.10\nlab,3.9\nlibrary,3.7.3\n" }

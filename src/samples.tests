@@ -1,4 +1,5 @@
 // Helpers for tests that check Python source against a small table.
+import server/scenarios { CommandResult }
 import ./checker
 import ./features
 import ./images
@@ -89,3 +90,52 @@ pub fn reasons_on(image: Str, script: Str, helper: Str = "", rows: Str = table_c
 
 // A table that says nothing of any module.
 pub const bare_table = "kind,name,introduced,removed\nsyntax,walrus,3.8,"
+
+pub fn bad_input(message: Str) -> CommandResult {
+  CommandResult { exit_code: 2, stderr: "oldest: {message}\n" }
+}
+
+// Returns the versions on which the condition may hold. One of the two uses fails on each of them.
+pub fn may_hold(condition: Str) -> Text {
+  prelude = "import math, platform, six, sys, time, typing\nfrom sys import version_info as v\n"
+  outcome("{prelude}{condition}: math.isqrt; time.clock").cut_text(" at ").0
+}
+
+// Writes a try statement on two lines, which are lines 2 and 3.
+pub fn attempt(body: Str, errors: Str, fallback: Str) -> Text {
+  "import collections, math, shutil, sys, time\ntry: {body}\nexcept {errors}: {fallback}\n"
+}
+
+// The outcome of a script that has the helper b.py beside it.
+pub fn with_helper(script: Str, helper: Str) -> Text {
+  outcome_of([("a.py", script), ("b.py", helper)])
+}
+
+// Three lines that define new(), which needs 3.8, and the check NEW for that.
+pub const new_way =
+  "import math, sys\ndef new(): return math.isqrt(4)\nNEW = sys.version_info >= (3, 8)\n"
+
+// Each of these runs ELSE on line 4 if MODULE is missing.
+const module_fallbacks: List<Text> = [
+  "\n\ntry: import MODULE\nexcept ImportError: ELSE",
+  "\n\ntry: from MODULE import f\nexcept Exception: ELSE",
+  "\n\ntry: import b\nexcept ModuleNotFoundError: ELSE",
+  "\ntry: import MODULE; found = True\nexcept ImportError: found = False\nif not found: ELSE",
+  "\ntry: import MODULE as m\nexcept ImportError: m = None\nif m is None: ELSE",
+  "\n\nfrom importlib.util import find_spec\nif not find_spec('MODULE'): ELSE",
+]
+
+// Says whether the fallback counts, which has to be the same for each way of writing it.
+pub fn falls_back(image: Str, module: Str) -> Bool {
+  found = module_fallbacks.map(code => {
+    script = code.replace("MODULE", module).replace("ELSE", "import other")
+    reasons_on(image, script, "import {module}")
+  })
+
+  expect found[0] is "ok" | "4: the module other isn't installed"
+  expect found == List.filled(found.size, found[0])
+  found[0] != "ok"
+}
+
+// One line with the imports that a system check or a version check needs.
+pub const system_prelude = "import os, platform, sys; from sys import version_info as v\n"
