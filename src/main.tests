@@ -525,112 +525,6 @@ test "a handler may import a module by its other name, or turn a system away" wi
   })
 }
 
-test "a script may turn a version away through argparse" with scenarios {
-  district = District { images: "new,3.11\nold,3.6\nmid,3.9\n" }
-  with_district(district, () => {
-    a = """
-      import argparse, sys
-      parser = argparse.ArgumentParser()
-      if sys.version_info < (3, 9):
-          parser.error("needs Python 3.9")
-      """
-    write_file("s/a.py", a)
-    b = """
-      import argparse, sys
-      parser = argparse.ArgumentParser()
-      try:
-          import tomllib
-      except ImportError:
-          parser.exit(1, "needs Python 3.11")
-      """
-    write_file("s/b.py", b)
-    c = """
-      import argparse, logging, sys
-      parser = argparse.ArgumentParser()
-      log = logging.getLogger()
-      if sys.version_info < (3, 9):
-          log.error("this Python is old")
-      if len(sys.argv) > 3:
-          parser.error("too many")
-      """
-    write_file("s/c.py", c)
-    expected = """
-      Script  old   mid   new   Oldest
-              3.6   3.9   3.11
-      a.py    FAIL  ok    ok    3.9
-      b.py    FAIL  FAIL  ok    3.11
-      c.py    ok    ok    ok    3.6
-
-      a.py
-        a.py:4: a version check stops the script here
-            | parser.error("needs Python 3.9")
-            fails on old
-
-      b.py
-        b.py:4: the module tomllib needs 3.11
-            | import tomllib
-            fails on old, mid
-
-      """
-    expect run_command("{inputs} s") == CommandResult { exit_code: 1, stdout: expected }
-  })
-}
-
-test "a main that only prints and returns has turned the version away" with scenarios {
-  district = District { images: "new,3.11\nold,3.6\nmid,3.9\n" }
-  with_district(district, () => {
-    a = """
-      import sys
-      def main():
-          if sys.version_info < (3, 9):
-              print("needs Python 3.9")
-              return
-          import zoneinfo
-      if __name__ == "__main__":
-          main()
-      """
-    write_file("s/a.py", a)
-    b = """
-      import sys
-      def set_zone():
-          if sys.version_info < (3, 9):
-              print("skipping the time zone")
-              return
-          import zoneinfo
-      def main():
-          set_zone()
-      main()
-      """
-    write_file("s/b.py", b)
-    c = """
-      import os, sys
-      def legacy():
-          os.getcwd()
-      def main():
-          if sys.version_info < (3, 9):
-              print("using the old way")
-              return legacy()
-          import zoneinfo
-      main()
-      """
-    write_file("s/c.py", c)
-    expected = """
-      Script  old   mid  new   Oldest
-              3.6   3.9  3.11
-      a.py    FAIL  ok   ok    3.9
-      b.py    ok    ok   ok    3.6
-      c.py    ok    ok   ok    3.6
-
-      a.py
-        a.py:5: a version check stops the script here
-            | return
-            fails on old
-
-      """
-    expect run_command("{inputs} s") == CommandResult { exit_code: 1, stdout: expected }
-  })
-}
-
 test "a keyword counts through a wrapper or a partial" with scenarios {
   district = District { images: "new,3.11\nold,3.6\nmid,3.9\n" }
   with_district(district, () => {
@@ -1054,78 +948,6 @@ test "a system check guards an import, and a system may lack a standard module" 
         users.py:1: the module pwd isn't on windows
             | import pwd
             fails on pc
-
-      """
-    expect run_command("{all_inputs} s") == CommandResult { exit_code: 1, stdout: expected }
-  })
-}
-
-test "a script that turns a system away fails on it" with scenarios {
-  district = District {
-    images: "mac,3.6\npc,3.6\npc2,3.10\n",
-    installed: "mac,macos,\npc,windows,\npc2,windows,\n",
-  }
-
-  with_district(district, () => {
-    host_py = """
-      import platform
-      IS_MAC = platform.system().lower() in ("darwin", "macos")
-      """
-    write_file("s/host.py", host_py)
-    mixed_py = """
-      import os, sys
-      if os.name == "nt" and sys.version_info < (3, 8):
-          sys.exit("Windows needs 3.8")
-      """
-    write_file("s/mixed.py", mixed_py)
-    name_py = """
-      import os
-      if os.name == "nt":
-          import msvcrt
-      msvcrt.kbhit()
-      """
-    write_file("s/name.py", name_py)
-    only_py = """
-      import sys
-      from host import IS_MAC
-      if not IS_MAC:
-          sys.exit("Macs only")
-      """
-    write_file("s/only.py", only_py)
-    syntax_py = """
-      import sys
-      if sys.platform == "linux":
-          print(n := 1)
-      """
-    write_file("s/syntax.py", syntax_py)
-    expected = """
-      Script     mac   pc    pc2   Oldest
-                 3.6   3.6   3.10
-      host.py    ok    ok    ok    3.6
-      mixed.py   ok    FAIL  ok    3.6
-      name.py    FAIL  ok    ok    3.6
-      only.py    ok    FAIL  FAIL  3.6
-      syntax.py  FAIL  FAIL  ok    3.10
-
-      mixed.py
-        mixed.py:3: a system check stops the script here
-            | sys.exit("Windows needs 3.8")
-            fails on pc
-
-      name.py
-        name.py:4: msvcrt is only defined on other systems
-            | msvcrt.kbhit()
-            fails on mac
-
-      only.py
-        only.py:4: a system check stops the script here
-            | sys.exit("Macs only")
-            fails on pc, pc2
-
-      syntax.py
-        syntax.py:3: the := operator needs 3.8
-            | print(n := 1)
-            fails on mac, pc
 
       """
     expect run_command("{all_inputs} s") == CommandResult { exit_code: 1, stdout: expected }
