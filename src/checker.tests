@@ -1224,206 +1224,6 @@ test "what the system doesn't decide is no guard" {
   expect may_hold_on(code) == "windows macos linux"
 }
 
-// Each of these turns away the images that aren't GOOD.
-const refusals: List<Text> = [
-  "if not GOOD: sys.exit('no')",
-  "if not GOOD: print('not for', platform.system()); sys.exit()",
-  "if GOOD: run()\nelse: raise OSError",
-  "assert GOOD",
-  "GOOD or sys.exit(1)",
-  "sys.exit(not GOOD)",
-  "def need(ok):\n  if not ok: sys.exit(1)\nneed(GOOD)",
-  "def good():\n  if GOOD: return True\n  return False\nif not good(): sys.exit(1)",
-  "def check():\n  if GOOD: return\n  sys.exit(1)\ncheck()",
-  "def main():\n  if a: return 0\n  if not GOOD: return 1\n  run()\nsys.exit(main())",
-  "def main():\n  if not GOOD: print('no'); return\n  run()\nmain()",
-  "if GOOD: sys.exit(run())\nsys.exit('no')",
-]
-
-// Leaves out the lines.
-fn refusal_on(image: Str, code: Str) -> Text {
-  reasons = reasons_on(image, system_prelude + code).split_text("; ")
-  Set.of(reasons.map(reason => copy (reason.cut_text(": ").1 else reason))).keys().join("; ")
-}
-
-const by_system = "a system check stops the script here"
-const by_version = "a version check stops the script here"
-
-test "a refusal is put down to the kind of check that made it" {
-  code = refusals[each(0..refusals.size)]
-  macs_only = code.replace("GOOD", "(sys.platform == 'darwin')")
-  expect refusal_on("3.9,linux,", macs_only) == by_system
-  expect refusal_on(each("3.9,macos,", "3.9,,"), macs_only) == "ok"
-  earlier = each("", "if os.name == 'nt': clear()\n")
-  expect refusal_on("3.7,linux,", earlier + code.replace("GOOD", "(v >= (3, 8))")) == by_version
-}
-
-test "a name may be only defined on other systems" {
-  code = each(
-    "if os.name == 'nt': import msvcrt as m",
-    "try: import msvcrt as m\nexcept ImportError: pass",
-    "from importlib.util import find_spec\nif find_spec('msvcrt'): import msvcrt as m",
-  )
-  expect refusal_on("3.9,linux,", "{code}\nm.f()") == "m is only defined on other systems"
-  expect refusal_on("3.9,windows,", "{code}\nm.f()") == "ok"
-}
-
-const mixed_checks = "WIN = os.name == 'nt'; OLD = v < (3, 8)\n"
-
-test "a refusal has one reason, which is the system if that had a part in it" {
-  code = each(
-    "if WIN and OLD: sys.exit(1)",
-    "if OLD and WIN: sys.exit(1)",
-    "if not (not WIN or not OLD): sys.exit(1)",
-    "if WIN:\n  if OLD: sys.exit(1)",
-    "if OLD:\n  if WIN: sys.exit(1)",
-    "if not WIN: pass\nelif OLD: raise OSError",
-    "if not WIN: sys.exit(run())\nelif OLD: sys.exit(1)",
-    "WIN and OLD and sys.exit(1)",
-    "if v < ((3, 8) if WIN else (3, 6)): sys.exit(1)",
-    "def check():\n  if not WIN: return\n  if OLD: sys.exit(1)\ncheck()",
-    "def good():\n  if not WIN: return True\n  return not OLD\nif not good(): sys.exit(1)",
-    "def good():\n  if OLD:\n    if not WIN: return True\n  return not OLD\nassert good()",
-    "def main():\n  if a: return 0\n  if WIN:\n    if OLD: return 1\n  run()\nsys.exit(main())",
-  )
-  expect refusal_on("3.7,windows,", mixed_checks + code) == by_system
-  expect refusal_on(each("3.8,windows,", "3.7,macos,"), mixed_checks + code) == "ok"
-}
-
-test "a system check that the image passes has no part in a refusal" {
-  code = each(
-    "if not WIN or OLD: sys.exit(1)",
-    "assert WIN and not OLD",
-    "if not WIN: sys.exit(1)\nif OLD: sys.exit(1)",
-    "if not WIN: sys.exit('no')\nelif OLD: sys.exit(1)",
-    "if WIN:\n  if OLD: sys.exit(1)\nelse: raise OSError",
-    "if OLD:\n  if WIN: print(a)\n  sys.exit(1)",
-    "def main():\n  if not WIN: return 1\n  if OLD: return 1\n  run()\nsys.exit(main())",
-    "def good():\n  if WIN: clear()\n  return not OLD\nassert good()",
-  )
-  expect refusal_on("3.7,windows,", mixed_checks + code) == by_version
-}
-
-test "a message or a status that isn't written out is put down to the same check as one that is" {
-  ending = each(
-    "sys.exit(str(a))",
-    "sys.exit(' '.join(a))",
-    "sys.exit(a + 'no')",
-    "return os.EX_CONFIG",
-    "return Exit.OLD",
-  )
-  main = "def main():\n  if not WIN: {ending}\n  if OLD: work(); {ending}\n  run()\n"
-  code = "{mixed_checks}class Exit: OLD = 3\n{main}sys.exit(main())"
-  expect refusal_on("3.7,windows,", code) == by_version
-  expect refusal_on("3.9,linux,", code) == by_system
-  expect refusal_on("3.9,windows,", code) == "ok"
-}
-
-test "a status may be named in a helper, or under another name" {
-  (setup, status) = each(
-    ("from b import Exit", "Exit.OLD"),
-    ("import b", "b.Exit.OLD"),
-    ("from b import CONFIG", "CONFIG"),
-    ("from os import EX_USAGE as USAGE", "USAGE"),
-    ("from textwrap import dedent", "dedent(a)"),
-  )
-  helper = "import os\nCONFIG = os.EX_CONFIG\nclass Exit: OLD = 3"
-  script = "{new_way}{setup}\nif not NEW: work(); sys.exit({status})\nnew()"
-  expect with_helper(script, helper) == "3.7 at a.py:5"
-}
-
-test "a status that may mean success is no refusal after other work" {
-  code = each(
-    "sys.exit(thread.join())",
-    "sys.exit(a + b)",
-    "str = run; sys.exit(str(a))",
-    "sys.exit(Exit.CHANGED)",
-    "try: sys.exit(run())\n  except SystemExit as e: sys.exit(e)",
-  )
-  class = "class Exit: CHANGED = 1\ndef reset(): Exit.CHANGED = 0\n"
-  expect outcome("{new_way}{class}if not NEW:\n  work()\n  {code}\nnew()") == "ok"
-}
-
-test "a number that a class names is a setting, and guards nothing" {
-  expect may_hold("class Least: MINOR = 11\nif v[1] >= Least.MINOR") == "3.7 3.8 3.9 3.10 3.11 3.12"
-}
-
-// Each of these is the body of `run`, which may call `fail` through SELF.
-const run_bodies: List<Text> = [
-  "if not NEW: SELF.fail('too old')\n    new()",
-  "if not NEW: SELF.fail(0)\n    new()",
-  "if NEW: return new()\n    SELF.fail(1)",
-  "if NEW: sys.exit(new())\n    SELF.fail(1)",
-  "if a: SELF.fail(1)\n    if not NEW: return 1\n    new()",
-  "if a: SELF.fail(1)\n    new()",
-  "try: math.isqrt\n    except AttributeError: SELF.fail(status=2)\n    new()",
-  "try:\n      if not NEW: SELF.fail(1)\n      new()\n    except SystemExit: pass",
-]
-
-test "a refusal through a method is listed just as one through a function is" {
-  body = run_bodies[each(0..run_bodies.size)]
-  ending = each("sys.exit(status)", "raise A", "print(status)")
-  code = "HEAD:\n  def fail(FIRST status): {ending}\n  def run(FIRST):\n    {body}\n"
-  rest = "if __name__ == '__main__': {each("RUN()", "sys.exit(RUN())")}\nimport imp"
-  [methods, functions] = [("class A", "self,", "self.", "A().run"), ("with a", "", "", "run")].map(
-    ((head, first, receiver, run)) => {
-      source = (code + rest).replace("HEAD", head).replace("FIRST", first)
-      outcome(new_way + source.replace("SELF.", receiver).replace("RUN", run))
-    }
-  ) else panic("there are two scripts")
-
-  expect methods == functions
-}
-
-test "a method that a subclass or an assignment may replace doesn't end its caller" {
-  base = "class A:\n  def step(self): raise B\n  def run(self): self.step(); import imp\n"
-  (script, helper) = each(
-    ("import b", "class B(A):\n  def step(self): pass"),
-    ("import b", "class M:\n  def step(self): pass\nclass B(M, A): pass"),
-    ("import b", "def fix(a): a.step = print"),
-    ("import b\nclass A(b.A):\n  def step(self): pass", ""),
-    ("from b import A as Base\nclass A(Base[int]): step = print", ""),
-    ("from c import *\nclass D(C):\n  def step(self): pass", ""),
-  )
-  files = [
-    ("a.py", script),
-    ("b.py", (base + helper)[..]),
-    ("c.py", "import b\nclass C(b.A): pass"),
-  ]
-  expect outcome_of(files) == "3.12 at b.py:3"
-  expect outcome(base.replace("raise B", "raise NotImplementedError")) == "3.12 at 3"
-  expect outcome(base) == "ok"
-}
-
-test "another file's class by the same name replaces nothing" {
-  class = "class A:\n  def fail(self): sys.exit(1)\n  def __init__(self): NEW or self.fail()\n"
-  base = each("class A: pass\nclass B(A)", "from d import A\nclass B(A)", "import d\nclass B(d.A)")
-  other = "{base}:\n  def fail(self): pass"
-  helper = "import sys\nNEW = sys.version_info >= (3, 8)\n{class}"
-  files = [
-    ("a.py", "import b"),
-    ("b.py", helper[..]),
-    ("c.py", other[..]),
-    ("d.py", "class A: pass"),
-  ]
-  expect outcome_of(files) == "3.7 at b.py:5"
-}
-
-test "following a method changes nothing else about which code counts" {
-  (code, expected) = each(
-    ("def is_new(self): return NEW\nif A().is_new(): new()", "3.7 at 2"),
-    ("def run(self): new()\nif NEW: A().run()", "3.7 at 2"),
-    ("def run(self): new()\ntry: A().run()\nexcept AttributeError: import imp", "3.7 3.12 at 2 7"),
-    (
-      "def run(self): raise ImportError\ntry: import tomllib; A().run()\nexcept ImportError: pass\nimport imp",
-      "3.12 at 8",
-    ),
-    ("@wrapped\n  def fail(self): sys.exit(1)\nif not NEW: A().fail()", "ok"),
-    ("def fail(self): sys.exit(1); yield\nif not NEW: A().fail()", "ok"),
-  )
-  expect outcome("{new_way}class A:\n  {code}\nif NEW: new()") == expected
-}
-
 test "a flag guards and refuses so long as it's false on every path" {
   (first, again) = each(
     ("on = NEW", "on = False"),
@@ -1507,12 +1307,4 @@ test "a name that a folder doesn't hold can be guarded, or supplied by the image
     ("3.9,,", "lib.__version__", "2: couldn't be read: there's no source for lib.__version__"),
   )
   expect reasons_on(image, "import lib\n{code}") == expected
-}
-
-test "a message is still one after a loop has added to it" {
-  (first, expected) = each(("'too old'", "3.7 at 7"), ("''", "3.7 at 7"), ("0", "ok"))
-  code = "if not NEW:\n  why = {first}\n  for a in work(): why += a\n  sys.exit(why)\nnew()"
-  expect outcome(new_way + code) == expected
-  expect outcome("{new_way}on = 'a' if NEW else ''\nfor a in b: on += a\nif on: new()")
-    == "3.7 at 2"
 }

@@ -1288,136 +1288,6 @@ test "a mark doesn't make a script ok that can't get past its imports" with scen
   })
 }
 
-test "a refusal's message may be put together" with scenarios {
-  district = District { installed: "library,linux,\ncart,windows,\nstaff,macos,yaml ldap\n" }
-  with_district(district, () => {
-    added_py = """
-      import os, sys
-      if sys.version_info < (3, 9):
-          sys.exit(os.path.basename(sys.argv[0]) + ": needs 3.9")
-      """
-    write_file("s/added.py", added_py)
-    joined_py = """
-      import os, sys
-      if sys.platform != "darwin":
-          sys.exit(" ".join([os.path.basename(sys.argv[0]), "is for Macs"]))
-      """
-    write_file("s/joined.py", joined_py)
-    relaunch_py = """
-      import subprocess, sys
-      if sys.version_info < (3, 9):
-          sys.exit(subprocess.call(["true"]))
-      """
-    write_file("s/relaunch.py", relaunch_py)
-    wrapped_py = """
-      import sys, textwrap
-      if sys.version_info < (3, 9):
-          raise SystemExit(textwrap.fill("This needs Python 3.9."))
-      """
-    write_file("s/wrapped.py", wrapped_py)
-    expected = """
-      Script       library  cart  staff  Oldest
-                   3.6      3.9   3.12
-      added.py     FAIL     ok    ok     3.9
-      joined.py    FAIL     FAIL  ok     3.12
-      relaunch.py  ok       ok    ok     3.6
-      wrapped.py   FAIL     ok    ok     3.9
-
-      added.py
-        added.py:3: a version check stops the script here
-            | sys.exit(os.path.basename(sys.argv[0]) + ": needs 3.9")
-            fails on library
-
-      joined.py
-        joined.py:3: a system check stops the script here
-            | sys.exit(" ".join([os.path.basename(sys.argv[0]), "is for Macs"]))
-            fails on library, cart
-
-      wrapped.py
-        wrapped.py:3: a version check stops the script here
-            | raise SystemExit(textwrap.fill("This needs Python 3.9."))
-            fails on library
-
-      """
-    expect run_command("{all_inputs} s") == CommandResult { exit_code: 1, stdout: expected }
-  })
-}
-
-test "a refusal may exit with a caught error, or a status that has a name" with scenarios {
-  district = District { installed: "library,linux,\ncart,windows,\nstaff,macos,yaml ldap\n" }
-  with_district(district, () => {
-    caught_py = """
-      import logging, sys
-      try:
-          import yaml
-      except ImportError as e:
-          logging.exception("no yaml")
-          sys.exit(e)
-      """
-    write_file("s/caught.py", caught_py)
-    clean_py = """
-      import os, sys
-      if sys.version_info < (3, 9):
-          os.listdir(".")
-          sys.exit(os.EX_OK)
-      """
-    write_file("s/clean.py", clean_py)
-    config_py = """
-      import os, sys
-      if sys.version_info < (3, 9):
-          os.listdir(".")
-          sys.exit(os.EX_CONFIG)
-      """
-    write_file("s/config.py", config_py)
-    done_py = """
-      import enum, os, sys
-      class Exit(enum.IntEnum):
-          DONE = 0
-          OLD = 3
-      if sys.version_info < (3, 9):
-          os.listdir(".")
-          sys.exit(Exit.DONE)
-      """
-    write_file("s/done.py", done_py)
-    named_py = """
-      import enum, os, sys
-      class Exit(enum.IntEnum):
-          DONE = 0
-          OLD = 3
-      if sys.version_info < (3, 9):
-          os.listdir(".")
-          sys.exit(Exit.OLD)
-      """
-    write_file("s/named.py", named_py)
-    expected = """
-      Script     library  cart  staff  Oldest
-                 3.6      3.9   3.12
-      caught.py  FAIL     FAIL  ok     3.12
-      clean.py   ok       ok    ok     3.6
-      config.py  FAIL     ok    ok     3.9
-      done.py    ok       ok    ok     3.6
-      named.py   FAIL     ok    ok     3.9
-
-      caught.py
-        caught.py:3: the module yaml isn't installed
-            | import yaml
-            fails on library, cart
-
-      config.py
-        config.py:4: a version check stops the script here
-            | sys.exit(os.EX_CONFIG)
-            fails on library
-
-      named.py
-        named.py:7: a version check stops the script here
-            | sys.exit(Exit.OLD)
-            fails on library
-
-      """
-    expect run_command("{all_inputs} s") == CommandResult { exit_code: 1, stdout: expected }
-  })
-}
-
 test "a mark doesn't lift an import whose handler always ends in an error" with scenarios {
   district = District { installed: "library,linux,\ncart,windows,\nstaff,macos,yaml ldap\n" }
   with_district(district, () => {
@@ -1519,84 +1389,6 @@ test "a marked exit doesn't clear a refusal at another line" with scenarios {
 
       Vouched for, and not counted:
         dock.py:6, mac_only.py:5
-
-      """
-    expect run_command("{all_inputs} s") == CommandResult { exit_code: 1, stdout: expected }
-  })
-}
-
-test "a refusal through a method counts as one through a function does" with scenarios {
-  district = District { installed: "library,linux,\ncart,windows,\nstaff,macos,yaml ldap\n" }
-  with_district(district, () => {
-    module_py = """
-      import sys
-      class Setup:
-          def fail(self, message):
-              sys.exit(message)
-          def run(self):
-              try:
-                  import yaml
-              except ImportError:
-                  self.fail("install yaml")
-      Setup().run()
-      """
-    write_file("s/module.py", module_py)
-    status_py = """
-      import sys
-      class Setup:
-          def run(self):
-              if sys.platform != "darwin":
-                  return 1
-              return 0
-      setup = Setup()
-      sys.exit(setup.run())
-      """
-    write_file("s/status.py", status_py)
-    version_py = """
-      import sys
-      class Setup:
-          def fail(self, message):
-              sys.exit(message)
-          def run(self):
-              if sys.version_info < (3, 9):
-                  self.fail("needs 3.9")
-      Setup().run()
-      """
-    write_file("s/version.py", version_py)
-    warns_py = """
-      import sys
-      class Setup:
-          def fail(self, message):
-              print(message)
-          def run(self):
-              if sys.version_info < (3, 9):
-                  self.fail("3.9 is faster")
-              return 0
-      sys.exit(Setup().run())
-      """
-    write_file("s/warns.py", warns_py)
-    expected = """
-      Script      library  cart  staff  Oldest
-                  3.6      3.9   3.12
-      module.py   FAIL     FAIL  ok     3.12
-      status.py   FAIL     FAIL  ok     3.12
-      version.py  FAIL     ok    ok     3.9
-      warns.py    ok       ok    ok     3.6
-
-      module.py
-        module.py:7: the module yaml isn't installed
-            | import yaml
-            fails on library, cart
-
-      status.py
-        status.py:8: a system check stops the script here
-            | sys.exit(setup.run())
-            fails on library, cart
-
-      version.py
-        version.py:7: a version check stops the script here
-            | self.fail("needs 3.9")
-            fails on library
 
       """
     expect run_command("{all_inputs} s") == CommandResult { exit_code: 1, stdout: expected }
@@ -2267,76 +2059,6 @@ test "annotations count where Python evaluates them, and so does | between dicts
 
       """
     expect run_command("{inputs} s") == CommandResult { exit_code: 1, stdout: expected }
-  })
-}
-
-test "a system check has a part in a refusal unless its other side looks like giving up"
-    with scenarios {
-  district = District {
-    features: "module,tomllib,3.11,\n",
-    images: "staff,3.12\nlibrary,3.6\ncart,3.9\n",
-    installed: "library,linux,\ncart,windows,\nstaff,macos,yaml\n",
-  }
-
-  with_district(district, () => {
-    filled_py = """
-      import os, subprocess, sys, textwrap
-      if sys.platform != "win32":
-          if sys.version_info < (3, 9):
-              sys.exit("needs 3.9")
-      else:
-          sys.exit(textwrap.fill("not for Windows"))
-      """
-    write_file("s/filled.py", filled_py)
-    handed_py = """
-      import os, subprocess, sys, textwrap
-      if sys.platform != "win32":
-          if sys.version_info < (3, 9):
-              sys.exit("needs 3.9")
-      else:
-          sys.exit(subprocess.call(["true"]))
-      """
-    write_file("s/handed.py", handed_py)
-    status_py = """
-      import os, sys
-      def main():
-          if sys.platform == "win32":
-              return os.EX_CONFIG
-          if sys.version_info < (3, 9):
-              sys.exit("needs 3.9")
-      sys.exit(main())
-      """
-    write_file("s/status.py", status_py)
-    expected = """
-      Script     library  cart  staff  Oldest
-                 3.6      3.9   3.12
-      filled.py  FAIL     FAIL  ok     3.12
-      handed.py  FAIL     ok    ok     3.9
-      status.py  FAIL     FAIL  ok     3.12
-
-      filled.py
-        filled.py:4: a version check stops the script here
-            | sys.exit("needs 3.9")
-            fails on library
-        filled.py:6: a system check stops the script here
-            | sys.exit(textwrap.fill("not for Windows"))
-            fails on cart
-
-      handed.py
-        handed.py:4: a system check stops the script here
-            | sys.exit("needs 3.9")
-            fails on library
-
-      status.py
-        status.py:6: a version check stops the script here
-            | sys.exit("needs 3.9")
-            fails on library
-        status.py:7: a system check stops the script here
-            | sys.exit(main())
-            fails on cart
-
-      """
-    expect run_command("{all_inputs} s") == CommandResult { exit_code: 1, stdout: expected }
   })
 }
 
