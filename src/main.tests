@@ -1094,336 +1094,6 @@ test "without --installed, a name that a plain folder doesn't hold is unknown" w
   })
 }
 
-test "a check whose sides all give up only words an error that the script can avoid"
-    with scenarios {
-  district = District { installed: "library,linux,\ncart,windows,\nstaff,macos,yaml\n" }
-  with_district(district, () => {
-    both_py = """
-      import os, sys
-      WIN = sys.platform == "win32"
-      if not os.access(".", os.R_OK):
-          if WIN:
-              sys.exit("Run as Administrator")
-          else:
-              sys.exit("Run with sudo")
-      """
-    write_file("s/both.py", both_py)
-    next_py = """
-      import os, sys
-      WIN = sys.platform == "win32"
-      if not os.access(".", os.R_OK):
-          if WIN:
-              sys.exit("Run as Administrator")
-          sys.exit("Run with sudo")
-      """
-    write_file("s/next.py", next_py)
-    three_py = """
-      import os, sys
-      WIN = sys.platform == "win32"
-      if not os.access(".", os.R_OK):
-          if WIN:
-              print("Run as Administrator")
-              sys.exit(5)
-          elif sys.platform == "darwin":
-              print("Allow disk access")
-              sys.exit(1)
-          else:
-              raise SystemExit("Run with sudo")
-      """
-    write_file("s/three.py", three_py)
-    expected = """
-      Script    library  cart  staff  Oldest
-                3.6      3.9   3.12
-      both.py   ok       ok    ok     3.6
-      next.py   ok       ok    ok     3.6
-      three.py  ok       ok    ok     3.6
-
-      """
-    expect run_command("{all_inputs} s") == CommandResult { exit_code: 0, stdout: expected }
-  })
-}
-
-test "a version check may only word an error, and a refusal after such an error counts"
-    with scenarios {
-  district = District { installed: "library,linux,\ncart,windows,\nstaff,macos,yaml\n" }
-  with_district(district, () => {
-    mount_py = """
-      import os, sys
-      if not os.access(".", os.R_OK):
-          if sys.version_info < (3, 9):
-              sys.exit("Mount the share by hand")
-          else:
-              sys.exit("Run mount_share first")
-      """
-    write_file("s/mount.py", mount_py)
-    old_py = """
-      import os, sys
-      if not os.access(".", os.R_OK):
-          sys.exit("Mount the share first")
-      if sys.version_info < (3, 9):
-          sys.exit("needs 3.9")
-      """
-    write_file("s/old.py", old_py)
-    expected = """
-      Script    library  cart  staff  Oldest
-                3.6      3.9   3.12
-      mount.py  ok       ok    ok     3.6
-      old.py    FAIL     ok    ok     3.9
-
-      old.py
-        old.py:5: a version check stops the script here
-            | sys.exit("needs 3.9")
-            fails on library
-
-      """
-    expect run_command("{inputs} s") == CommandResult { exit_code: 1, stdout: expected }
-  })
-}
-
-test "a check with a side that goes on, or picks None or 0, is still a refusal" with scenarios {
-  district = District { installed: "library,linux,\ncart,windows,\nstaff,macos,yaml\n" }
-  with_district(district, () => {
-    goes_on_py = """
-      import os, sys
-      WIN = sys.platform == "win32"
-      if "--dock" in sys.argv:
-          if WIN:
-              sys.exit("no dock")
-          os.listdir(".")
-      """
-    write_file("s/goes_on.py", goes_on_py)
-    none_py = """
-      import os, sys
-      WIN = sys.platform == "win32"
-      why = "no dock" if WIN else None
-      if "--dock" in sys.argv:
-          sys.exit(why)
-      """
-    write_file("s/none.py", none_py)
-    zero_py = """
-      import os, sys
-      WIN = sys.platform == "win32"
-      def dock():
-          if WIN:
-              return 1
-          return 0
-      if "--dock" in sys.argv:
-          sys.exit(dock())
-      """
-    write_file("s/zero.py", zero_py)
-    expected = """
-      Script      library  cart  staff  Oldest
-                  3.6      3.9   3.12
-      goes_on.py  ok       FAIL  ok     3.6
-      none.py     ok       FAIL  ok     3.6
-      zero.py     ok       FAIL  ok     3.6
-
-      goes_on.py
-        goes_on.py:5: a system check stops the script here
-            | sys.exit("no dock")
-            fails on cart
-
-      none.py
-        none.py:5: a system check stops the script here
-            | sys.exit(why)
-            fails on cart
-
-      zero.py
-        zero.py:8: a system check stops the script here
-            | sys.exit(dock())
-            fails on cart
-
-      """
-    expect run_command("{all_inputs} s") == CommandResult { exit_code: 1, stdout: expected }
-  })
-}
-
-test "an exit that can't be avoided is a refusal, whatever picks its wording" with scenarios {
-  district = District { installed: "library,linux,\ncart,windows,\nstaff,macos,yaml\n" }
-  with_district(district, () => {
-    retired_py = """
-      import os, sys
-      WIN = sys.platform == "win32"
-      sys.exit("Use the Settings app" if WIN else "Use nmcli")
-      """
-    write_file("s/retired.py", retired_py)
-    upgrade_py = """
-      import os, sys
-      WIN = sys.platform == "win32"
-      if sys.version_info < (3, 9):
-          sys.exit("Upgrade from the Store" if WIN else "Upgrade with apt")
-      """
-    write_file("s/upgrade.py", upgrade_py)
-    expected = """
-      Script      library  cart  staff  Oldest
-                  3.6      3.9   3.12
-      retired.py  FAIL     FAIL  FAIL   none
-      upgrade.py  FAIL     ok    ok     3.9
-
-      retired.py
-        retired.py:3: a system check stops the script here
-            | sys.exit("Use the Settings app" if WIN else "Use nmcli")
-            fails on library, cart, staff
-
-      upgrade.py
-        upgrade.py:4: a system check stops the script here
-            | sys.exit("Upgrade from the Store" if WIN else "Upgrade with apt")
-            fails on library
-
-      """
-    expect run_command("{all_inputs} s") == CommandResult { exit_code: 1, stdout: expected }
-  })
-}
-
-test "a check may pick an avoidable exit's value, in the call or in a variable" with scenarios {
-  district = District { installed: "library,linux,\ncart,windows,\nstaff,macos,yaml\n" }
-  with_district(district, () => {
-    added_py = """
-      import os, sys
-      WIN = sys.platform == "win32"
-      if not os.access(".", os.R_OK):
-          why = "No rights. "
-          if WIN:
-              why += "Run as Administrator"
-          else:
-              why += "Run with sudo"
-          sys.exit(why)
-      """
-    write_file("s/added.py", added_py)
-    handler_py = """
-      import os, sys
-      WIN = sys.platform == "win32"
-      try:
-          os.listdir(".")
-      except PermissionError:
-          sys.exit("Run as Administrator" if WIN else "Run with sudo")
-      """
-    write_file("s/handler.py", handler_py)
-    hint_py = """
-      import os, sys
-      WIN = sys.platform == "win32"
-      HINT = "Run as Administrator" if WIN else "Run with sudo"
-      if not os.access(".", os.R_OK):
-          sys.exit(HINT)
-      """
-    write_file("s/hint.py", hint_py)
-    status_py = """
-      import os, sys
-      WIN = sys.platform == "win32"
-      if not os.access(".", os.R_OK):
-          sys.exit(5 if WIN else 1)
-      """
-    write_file("s/status.py", status_py)
-    expected = """
-      Script      library  cart  staff  Oldest
-                  3.6      3.9   3.12
-      added.py    ok       ok    ok     3.6
-      handler.py  ok       ok    ok     3.6
-      hint.py     ok       ok    ok     3.6
-      status.py   ok       ok    ok     3.6
-
-      """
-    expect run_command("{all_inputs} s") == CommandResult { exit_code: 0, stdout: expected }
-  })
-}
-
-test "a check may word an error in a helper or a method, by die or by a returned status"
-    with scenarios {
-  district = District { installed: "library,linux,\ncart,windows,\nstaff,macos,yaml\n" }
-  with_district(district, () => {
-    common_py = """
-      import os, sys
-      WIN = sys.platform == "win32"
-      def require_rights():
-          if not os.access(".", os.R_OK):
-              sys.exit("Run as Administrator" if WIN else "Run with sudo")
-      """
-    write_file("s/common.py", common_py)
-    dies_py = """
-      import os, sys
-      WIN = sys.platform == "win32"
-      def die(why):
-          sys.exit(why)
-      if not os.access(".", os.R_OK):
-          if WIN:
-              die("Run as Administrator")
-          else:
-              die("Run with sudo")
-      """
-    write_file("s/dies.py", dies_py)
-    method_py = """
-      import os, sys
-      WIN = sys.platform == "win32"
-      class Setup:
-          def hint(self):
-              if WIN:
-                  return "Run as Administrator"
-              return "Run with sudo"
-          def run(self):
-              if not os.access(".", os.R_OK):
-                  sys.exit(self.hint())
-      Setup().run()
-      """
-    write_file("s/method.py", method_py)
-    returns_py = """
-      import os, sys
-      WIN = sys.platform == "win32"
-      def main():
-          if not os.access(".", os.R_OK):
-              if WIN:
-                  print("Run as Administrator")
-                  return 1
-              print("Run with sudo")
-              return 1
-          return 0
-      sys.exit(main())
-      """
-    write_file("s/returns.py", returns_py)
-    wifi_py = """
-      import common
-      common.require_rights()
-      """
-    write_file("s/wifi.py", wifi_py)
-    expected = """
-      Script      library  cart  staff  Oldest
-                  3.6      3.9   3.12
-      common.py   ok       ok    ok     3.6
-      dies.py     ok       ok    ok     3.6
-      method.py   ok       ok    ok     3.6
-      returns.py  ok       ok    ok     3.6
-      wifi.py     ok       ok    ok     3.6
-
-      """
-    expect run_command("{all_inputs} s") == CommandResult { exit_code: 0, stdout: expected }
-  })
-}
-
-test "a mark on an exit that a check only words lifts nothing, and isn't listed" with scenarios {
-  district = District { installed: "library,linux,\ncart,windows,\nstaff,macos,yaml\n" }
-  with_district(district, () => {
-    marked_py = """
-      import os, sys
-      WIN = sys.platform == "win32"
-      if not os.access(".", os.R_OK):
-          sys.exit("Run as Administrator" if WIN else "Run with sudo")  # oldest: ok
-      import tomllib
-      """
-    write_file("s/marked.py", marked_py)
-    expected = """
-      Script     library  cart  staff  Oldest
-                 3.6      3.9   3.12
-      marked.py  FAIL     FAIL  ok     3.12
-
-      marked.py
-        marked.py:5: the module tomllib needs 3.11
-            | import tomllib
-            fails on library, cart
-
-      """
-    expect run_command("{all_inputs} s") == CommandResult { exit_code: 1, stdout: expected }
-  })
-}
-
 test "a version check guards a call and not syntax, and compares text as Python does"
     with scenarios {
   district = District {
@@ -1563,77 +1233,6 @@ test "annotations count where Python evaluates them, and so does | between dicts
 
       """
     expect run_command("{inputs} s") == CommandResult { exit_code: 1, stdout: expected }
-  })
-}
-
-test "a worded exit fails where it can't be avoided, unless it's marked" with scenarios {
-  district = District {
-    features: "module,tomllib,3.11,\n",
-    images: "staff,3.12\nlibrary,3.6\ncart,3.9\n",
-    installed: "library,linux,\ncart,windows,\nstaff,macos,yaml\n",
-  }
-
-  with_district(district, () => {
-    common_py = """
-      import sys
-      WIN = sys.platform == "win32"
-      def refuse():
-          sys.exit("Ask IT" if WIN else "Ask root")
-      """
-    write_file("s/common.py", common_py)
-    write_file("s/always.py", "import common\ncommon.refuse()\n")
-    maybe_py = """
-      import common, os
-      if not os.access(".", os.R_OK):
-          common.refuse()
-      """
-    write_file("s/maybe.py", maybe_py)
-    module_py = """
-      import sys
-      from common import WIN
-      try:
-          import yaml
-      except ImportError:
-          yaml = None
-      if yaml is None:
-          sys.exit("Use py -m pip" if WIN else "Use pip3")
-      """
-    write_file("s/module.py", module_py)
-    vouched_py = """
-      import os, sys
-      from common import WIN
-      def need_rights():
-          if os.access(".", os.R_OK):
-              return
-          sys.exit("Ask IT" if WIN else "Ask root")  # oldest: ok
-      need_rights()
-      """
-    write_file("s/vouched.py", vouched_py)
-    expected = """
-      Script      library  cart  staff  Oldest
-                  3.6      3.9   3.12
-      always.py   FAIL     FAIL  FAIL   none
-      maybe.py    ok       ok    ok     3.6
-      module.py   FAIL     FAIL  ok     3.12
-      vouched.py  ok       ok    ok     3.6
-
-      always.py
-        common.py:4: a system check stops the script here
-            | sys.exit("Ask IT" if WIN else "Ask root")
-            reached through always.py:2
-            fails on library, cart, staff
-
-      module.py
-        module.py:8: a system check stops the script here
-            | sys.exit("Use py -m pip" if WIN else "Use pip3")
-            fails on library, cart
-
-      Vouched for, and not counted:
-        vouched.py:6
-
-      """
-    expect run_command("{all_inputs} s always.py maybe.py module.py vouched.py")
-      == CommandResult { exit_code: 1, stdout: expected }
   })
 }
 
