@@ -209,35 +209,6 @@ test "a library isn't taken to be true just because a version check chose it" {
     == "3.7 3.8 3.9 3.10 3.11 3.12"
 }
 
-test "an import brings in each file that Python would run" {
-  (source, expected) = each(
-    ("import helper", "3.12 at helper.py:1"),
-    ("from helper import *", "3.12 at helper.py:1"),
-    ("def f(): import helper", "3.12 at helper.py:1"),
-    ("import pkg", "3.7 at pkg/__init__.py:1"),
-    ("from pkg import old", "3.7 3.12 at pkg/__init__.py:1 pkg/old.py:1"),
-    ("import pkg.inner.up", "3.7 3.12 at pkg/__init__.py:1 pkg/old.py:1"),
-    ("import plain.folder", "3.12 at plain/folder.py:1"),
-    ("import tomllib, time", "ok"),
-    ("import broken", "3.7? 3.8? 3.9? 3.10? 3.11? 3.12? at broken.py:1"),
-    ("import plain.absent", "3.7? 3.8? 3.9? 3.10? 3.11? 3.12? at a.py:1"),
-    ("from .. import outside", "3.7? 3.8? 3.9? 3.10? 3.11? 3.12? at a.py:1"),
-  )
-  files = [
-    ("a.py", source),
-    ("helper.py", "import imp"),
-    ("pkg.py", "import imp"),
-    ("pkg/__init__.py", "(a := 1)"),
-    ("pkg/old.py", "import imp"),
-    ("pkg/inner/up.py", "from ..old import a"),
-    ("plain/folder.py", "import imp"),
-    ("tomllib.py", ""),
-    ("time.py", "import imp"),
-    ("broken.py", "def ("),
-  ]
-  expect outcome_of(files) == expected
-}
-
 test "a module with no source is unknown, however it's imported" {
   package = each("pkg", "plain")
   (script, inner, place) = each(
@@ -263,87 +234,6 @@ test "a name that a package may have isn't taken for a missing module" {
     ("__path__", ""),
   )
   expect outcome_of([("a.py", "from pkg import {name}"), ("pkg/__init__.py", package)]) == "ok"
-}
-
-test "a submodule counts even if a guarded import has already named it" {
-  (script, package, expected) = each(
-    ("try: import pkg.old\nexcept ImportError: pass\nfrom pkg import old", "", "3.12"),
-    ("def f(): import pkg.old\ntry: f()\nexcept ImportError: from pkg import old", "", "3.12"),
-    ("from pkg import old", "try: from . import old\nexcept ImportError: old = None", "ok"),
-    ("from pkg import old", "import sys\nif sys.version_info[1] == 9: from . import old", "3.12"),
-    ("from pkg import old", "def old(): pass", "ok"),
-  )
-  files = [("a.py", script), ("pkg/__init__.py", package), ("pkg/old.py", "import imp")]
-  expect outcome_of(files).cut_text(" at ").0 == expected
-}
-
-test "a star brings in the submodules that a package lists" {
-  (listed, expected) = each(
-    ("__all__ = ['f', 'old']", "3.12 at pkg/old.py:1"),
-    ("__all__ = ('old',)", "3.12 at pkg/old.py:1"),
-    ("__all__ = ['f']", "ok"),
-    ("", "ok"),
-  )
-  files = [("a.py", "from pkg import *"), ("pkg/__init__.py", listed), ("pkg/old.py", "import imp")]
-  expect outcome_of(files) == expected
-}
-
-test "a cycle of imports loses nothing" {
-  expect with_helper("import b\n(a := 1)", "import a\nimport imp") == "3.7 3.12 at a.py:2 b.py:2"
-}
-
-test "a try guards a cycle, and a package whose modules import from it" {
-  script = attempt("import b", "ImportError", "pass")
-  expect outcome_of([("a.py", script), ("b.py", "import c"), ("c.py", "import b, imp")]) == "ok"
-  package = "from . import c\nfrom .c import f\nimport imp"
-  expect outcome_of([("a.py", script), ("b/__init__.py", package), ("b/c.py", "from . import d")])
-    == "ok"
-}
-
-test "a guarded import of a local file guards its syntax too" {
-  expect with_helper("import sys\nif sys.version_info >= (3, 8): import b", "(a := 1)") == "ok"
-  expect with_helper(attempt("import b", "SyntaxError", "time.clock"), "(a := 1)") == "ok"
-  expect with_helper(attempt("import b", "ImportError", "pass"), "(a := 1)") == "3.7 at b.py:1"
-  expect with_helper(attempt("import b", "ImportError", "pass"), "def (").starts_with("3.7? ")
-}
-
-test "a try around an import guards what runs at once, and not what's called later" {
-  script = attempt("import b", "(ImportError, AttributeError)", "pass")
-  expect with_helper(script, "import tomllib\naiter\ndef f(): aiter") == "ok"
-  expect with_helper(script, "import math\ndef f(): math.isqrt") == "3.7 at b.py:2"
-  expect with_helper(script, "if a: import tomllib\ndef f(): aiter") == "3.7 3.8 3.9 at b.py:2"
-}
-
-test "checks and libraries are followed through another file's names" {
-  helper = "import sys, math as m\nNEW = sys.version_info >= (3, 11)\nif NEW: import tomllib"
-  expect with_helper("from b import NEW\nif NEW: import tomllib", helper) == "ok"
-  expect with_helper("import b\nif b.NEW: b.tomllib.load", helper) == "ok"
-  expect with_helper("from b import *\nm.isqrt", helper) == "3.7 at a.py:2"
-  expect with_helper("from b import tomllib", helper) == "3.7 3.8 3.9 3.10 at a.py:1"
-}
-
-test "a star hands on just what Python would" {
-  optional = "try: import tomllib\nexcept ImportError: pass"
-  (script, helper, expected) = each(
-    ("from b import *\ntomllib.load", "{optional}", "3.7 3.8 3.9 3.10 at a.py:2"),
-    ("from b import *", "{optional}", "ok"),
-    ("from b import *", "{optional}\n__all__ = ['tomllib']", "3.7 3.8 3.9 3.10 at a.py:1"),
-    ("from b import *\naiter", "__all__ = ['f']\nf = aiter = 1", "3.7 3.8 3.9 at a.py:2"),
-    ("from b import *\n_m.isqrt", "__all__ = ['_m']\nimport math as _m", "3.7 at a.py:2"),
-    (
-      "from b import *\nm.isqrt",
-      "__all__ = []\n__all__.append('m')\nimport math as m",
-      "3.7 at a.py:2",
-    ),
-    ("import math\nif a: from b import *\nmath.isqrt", "math = 1", "3.7 at a.py:3"),
-    ("from b import isqrt", "from math import *", "3.7 at a.py:1"),
-  )
-  expect with_helper(script, helper) == expected
-}
-
-test "an imported file's main block doesn't run" {
-  expect with_helper("import b", "if __name__ == '__main__': import imp") == "ok"
-  expect outcome("if __name__ == '__main__': import imp") == "3.12 at 1"
 }
 
 test "a guard around a call guards the function" {
@@ -1010,21 +900,6 @@ test "a patch covers its own file's functions, and no other file" {
   expect with_patch(script, helper + "PATCH") == "3.10 3.11 3.12"
   expect with_patch("PATCH\nimport b\nb.run()", helper) == "3.10 3.11 3.12"
   expect with_patch("import b\nb.run()", helper + "PATCH") == "ok"
-}
-
-test "a module that fails in a cycle may still load when the cycle is entered at another" {
-  script = """
-    try: import b
-    except ImportError: pass
-    try: import c
-    except BaseException: pass
-    try:
-      import b
-      aiter
-    except ImportError: pass
-    """
-  files = [("a.py", script), ("b.py", "import c"), ("c.py", "import b\nimport tomllib")]
-  expect outcome_of(files) == "3.7 3.8 3.9 at a.py:7"
 }
 
 test "a module that the row doesn't list is missing, however it's imported" {

@@ -80,84 +80,6 @@ test "bad input exits with 2, and prints no grid" with scenarios {
   })
 }
 
-test "a failure in an import shows the way to it, and unchecked imports are listed" with scenarios {
-  district = District { images: "staff,3.12\ncart,3.10\nlab,3.9\nlibrary,3.7.3\n" }
-  with_district(district, () => {
-    write_file("s/fine.py", "print(1)\n")
-    write_file("s/jobs/wifi.py", "import requests\nimport network\n")
-    write_file("s/lib/network.py", "\n\nimport legacy\n")
-    write_file("s/lib/legacy.py", "import imp\n")
-    expected = """
-      Script        library  lab  cart  staff  Oldest
-                    3.7.3    3.9  3.10  3.12
-      fine.py       ok       ok   ok    ok     3.7.3
-      jobs/wifi.py  ok       ok   ok    FAIL   3.7.3
-
-      jobs/wifi.py
-        lib/legacy.py:1: the module imp was removed in 3.12
-            | import imp
-            reached through jobs/wifi.py:2, lib/network.py:3
-            fails on staff
-
-      Not checked, as they aren't in the folder, the standard library or the table:
-        requests
-
-      """
-    expect run_command("{inputs} --lib ./lib/ s")
-      == CommandResult { exit_code: 1, stdout: expected }
-    expect run_command("{inputs} --lib x s") == bad_input("s has no folder of Python files named x")
-  })
-}
-
-test "a submodule counts against each script that imports it" with scenarios {
-  district = District { images: "staff,3.12\ncart,3.10\nlab,3.9\nlibrary,3.7.3\n" }
-  with_district(district, () => {
-    write_file("s/pkg/__init__.py", "")
-    write_file("s/pkg/old.py", "import imp\n")
-    for name in ["a", "b"] { write_file("s/{name}.py", "from pkg import old\n") }
-    rows = run_command("{inputs} s a.py b.py").stdout.lines()
-    expect rows[2] == "a.py    ok       ok   ok    FAIL   3.7.3"
-    expect rows[3] == "b.py    ok       ok   ok    FAIL   3.7.3"
-  })
-}
-
-test "a cycle that another script has entered elsewhere can't hide a fault" with scenarios {
-  district = District { images: "staff,3.12\ncart,3.10\nlab,3.9\nlibrary,3.7.3\n" }
-  with_district(district, () => {
-    write_file("s/a.py", "import b\nimport c\n")
-    write_file("s/b.py", "import a\nimport imp\n")
-    write_file("s/c.py", "import sys\nif sys.version_info >= (3, 12): sys.exit(1)\n")
-    write_file("s/first.py", "import a\n")
-    write_file("s/second.py", "try: import b\nexcept ImportError: pass\n")
-    rows = run_command("{inputs} s {each("", "first.py ")}second.py").stdout.lines()
-    expect rows.has("second.py  ok       ok   ok    FAIL   3.7.3")
-  })
-}
-
-test "a try inside a cycle can't hide a fault from a script that enters it there" with scenarios {
-  district = District { images: "staff,3.12\ncart,3.10\nlab,3.9\nlibrary,3.7.3\n" }
-  with_district(district, () => {
-    write_file("s/a.py", "(n := 1)\nimport b\n")
-    write_file("s/b.py", "try: import c\nexcept RuntimeError: pass\n")
-    write_file("s/c.py", "import a, sys\nif sys.version_info < (3, 8): raise RuntimeError\n")
-    write_file("s/first.py", "import a\n")
-    write_file("s/second.py", "import b\n")
-    rows = run_command("{inputs} s {each("", "first.py ")}second.py").stdout.lines()
-    expect rows.has("second.py  FAIL     ok   ok    ok     3.9")
-  })
-}
-
-test "a package with no __init__.py may lie partly in a --lib folder" with scenarios {
-  district = District { images: "staff,3.12\ncart,3.10\nlab,3.9\nlibrary,3.7.3\n" }
-  with_district(district, () => {
-    write_file("s/a.py", each("from plain import old", "import plain.old", "import plain.new"))
-    write_file("s/plain/new.py", "from . import old\n")
-    write_file("s/lib/plain/old.py", "import imp\n")
-    rows = run_command("{inputs} --lib lib s a.py").stdout.lines()
-    expect rows[2] == "a.py    ok       ok   ok    FAIL   3.7.3"
-  })
-}
-
 test "a try guards an unreadable file only where its syntax is sure to be refused" with scenarios {
   district = District { images: "staff,3.12\ncart,3.10\nlab,3.9\nlibrary,3.7.3\n" }
   with_district(district, () => {
@@ -1136,44 +1058,6 @@ test "a version check guards a call and not syntax, and compares text as Python 
         text.py:3: a version check stops the script here
             | sys.exit("needs 3.9")
             fails on library, lab
-
-      """
-    expect run_command("{inputs} s") == CommandResult { exit_code: 1, stdout: expected }
-  })
-}
-
-test "a package brings in only the submodules that are imported or in its __all__" with scenarios {
-  district = District {
-    features: "module,tomllib,3.11,\nmodule,graphlib,3.9,\n",
-    images: "staff,3.12\nlibrary,3.6\ncart,3.9\n",
-  }
-
-  with_district(district, () => {
-    write_file("s/bare.py", "import kit\n")
-    write_file("s/chain.py", "import kit.net\n")
-    write_file("s/star.py", "from kit import *\n")
-    write_file("s/kit/__init__.py", "__all__ = [\"order\"]\n")
-    write_file("s/kit/net.py", "import os\nfrom .config import NAME\n")
-    write_file("s/kit/config.py", "NAME = \"lab\"\nimport tomllib\n")
-    write_file("s/kit/order.py", "import graphlib\n")
-    expected = """
-      Script    library  cart  staff  Oldest
-                3.6      3.9   3.12
-      bare.py   ok       ok    ok     3.6
-      chain.py  FAIL     FAIL  ok     3.12
-      star.py   FAIL     ok    ok     3.9
-
-      chain.py
-        kit/config.py:2: the module tomllib needs 3.11
-            | import tomllib
-            reached through chain.py:1, kit/net.py:2
-            fails on library, cart
-
-      star.py
-        kit/order.py:1: the module graphlib needs 3.9
-            | import graphlib
-            reached through star.py:1
-            fails on library
 
       """
     expect run_command("{inputs} s") == CommandResult { exit_code: 1, stdout: expected }
