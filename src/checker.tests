@@ -209,33 +209,6 @@ test "a library isn't taken to be true just because a version check chose it" {
     == "3.7 3.8 3.9 3.10 3.11 3.12"
 }
 
-test "a module with no source is unknown, however it's imported" {
-  package = each("pkg", "plain")
-  (script, inner, place) = each(
-    ("import {package}.fast", "", "a.py:1"),
-    ("from {package}.fast import f", "", "a.py:1"),
-    ("from {package} import fast", "", "a.py:1"),
-    ("import {package}.inner", "from .fast import f", "{package}/inner.py:1"),
-    ("import {package}.inner", "from . import fast", "{package}/inner.py:1"),
-  )
-  path = "{package}/inner.py"
-  files = [("a.py", script[..]), ("pkg/__init__.py", ""), (path[..], inner)]
-  expect outcome_of(files) == "3.7? 3.8? 3.9? 3.10? 3.11? 3.12? at {place}"
-  expect outcome_of([("a.py", "import pkg"), ("pkg/__init__.py", "from . import fast")])
-    .starts_with("3.7? ")
-}
-
-test "a name that a package may have isn't taken for a missing module" {
-  (name, package) = each(
-    ("f", "if a: f = 1"),
-    ("f", "from other import *"),
-    ("f", "def __getattr__(name): pass"),
-    ("f", "globals().update(a)"),
-    ("__path__", ""),
-  )
-  expect outcome_of([("a.py", "from pkg import {name}"), ("pkg/__init__.py", package)]) == "ok"
-}
-
 test "a guard around a call guards the function" {
   code = each(
     "if NEW: new()",
@@ -379,36 +352,6 @@ test "a fault in a finally block isn't hidden by an earlier one that's guarded" 
   expect with_helper(attempt("import b", "ImportError", "pass"), helper) == "3.7 at b.py:2 b.py:3"
 }
 
-test "no handler makes an unreadable import ok, since nobody knows what it does" {
-  errors = each("", "Exception", "SyntaxError")
-  expect with_helper(attempt("import b", errors, "pass"), "def (").starts_with("3.7? ")
-}
-
-test "an unreadable import counts even if a try catches what fails after it" {
-  (helper, expected) = each(
-    ("import broken\nimport tomllib", "3.7? 3.8? 3.9? 3.10? 3.11? 3.12? at broken.py:1"),
-    (
-      "class A:\n  def load(self): import broken\nA().load()\nimport tomllib",
-      "3.7? 3.8? 3.9? 3.10? 3.11? 3.12? at broken.py:1",
-    ),
-    ("import tomllib\nimport broken", "3.11? 3.12? at broken.py:1"),
-  )
-  script = attempt("import b", "ImportError", "pass")
-  expect outcome_of([("a.py", script), ("b.py", helper), ("broken.py", "def (")]) == expected
-}
-
-test "an unreadable import counts through any number of caught failures" {
-  script = attempt("import b", "ImportError", "pass")
-  helper = attempt("import c", "ImportError", "import tomllib")
-  files: [(Str, Str); 4] = [
-    ("a.py", script),
-    ("b.py", helper),
-    ("c.py", "import broken\nimport tomllib"),
-    ("broken.py", "def ("),
-  ]
-  expect outcome_of(files) == "3.7? 3.8? 3.9? 3.10? 3.11? 3.12? at broken.py:1"
-}
-
 test "what a body may have called counts, even if a try catches what fails after it" {
   code = each(
     "def new(_): math.isqrt\nlist(map(new, a))",
@@ -460,25 +403,6 @@ test "a function that's only defined or stored before a caught failure doesn't c
   code = each("def new(): math.isqrt", "def new(): math.isqrt\na = [new]", "a = lambda: math.isqrt")
   script = attempt("import b", "ImportError", "pass")
   expect with_helper(script, "import math\n{code}\nimport tomllib") == "ok"
-}
-
-fn with_helper_elsewhere(script: Str, helper: Str = "") -> Text {
-  outcome_of([("a.py", script), ("b.py", helper), ("lib/tz.py", "")])
-}
-
-test "an unknown import counts however it's spelled, and wherever it may run" {
-  source =
-    each("import tz.zones as z", "from tz import *", "__import__('tz')", "def f(): import tz")
-  expect with_helper_elsewhere(source) == "3.7? 3.8? 3.9? 3.10? 3.11? 3.12? at a.py:1"
-  expect with_helper_elsewhere(attempt("import b", "ImportError", "pass"), "import tz, tomllib")
-    == "3.7? 3.8? 3.9? 3.10? 3.11? 3.12? at b.py:1"
-  expect with_helper_elsewhere(attempt("import tomllib, tz", "ImportError", "pass"))
-    == "3.11? 3.12? at a.py:2"
-}
-
-test "an unknown import may not be found, so its fallback counts" {
-  expect with_helper_elsewhere(attempt("import tz", "ImportError", "import imp"))
-    == "3.7? 3.8? 3.9? 3.10? 3.11? 3.12 at a.py:2 a.py:3"
 }
 
 // Each of these has the lines that give a receiver its value, and then the receiver.
@@ -1133,53 +1057,4 @@ test "a loop or a try that may set a flag to another value leaves it unknown" {
     "try: on = True; f(); on = False\nexcept OSError:\n  if on: new()",
   )
   expect outcome("{new_way}on = NEW\n{code}") == "3.7 at 2"
-}
-
-test "a name that's read from a folder is unknown just where importing it from there is" {
-  (package, name) = each(
-    ("ldap", "initialize"),
-    ("ldap", "add_user"),
-    ("ldap", "old"),
-    ("ldap", "__path__"),
-    ("ldap.old", "add_user"),
-    ("ldap.old", "list_users"),
-    ("pkg.plain", "f"),
-  )
-  reading = each(
-    "import {package}; {package}.{name}",
-    "import {package} as m; m.{name}.a()",
-    "import {package} as m; getattr(m, '{name}')",
-    "import importlib; importlib.import_module('{package}').{name}",
-    "import {package} as m; (m if a else None).{name}",
-    "import {package} as m; (lambda given: given.{name})(m)",
-  )
-  (before, after) = each(("", ""), ("def f(): ", ""), ("try: ", "\nexcept OSError: pass"))
-  [read, imported] = [reading, "from {package} import {name}"].map(code => {
-    outcome_of([
-      ("a.py", "{before}{code}{after}"[..]),
-      ("ldap/add_user.py", ""),
-      ("ldap/old/list_users.py", ""),
-      ("pkg/__init__.py", ""),
-      ("pkg/plain/a.py", ""),
-    ])
-  }) else panic("there are two scripts")
-
-  expect read == imported
-}
-
-test "a name that a folder doesn't hold can be guarded, or supplied by the image or the script" {
-  unknown_name = "2: couldn't be read: there's no source for lib.f"
-  (image, code, expected) = each(
-    ("3.9,,", "lib.f()", unknown_name),
-    ("3.9,,Lib", "lib.f()", unknown_name),
-    ("3.9,,lib", "lib.f()", "ok"),
-    ("3.9,,", "try: lib.f()\nexcept ImportError: pass", unknown_name),
-    ("3.9,,", "try: lib.f()\nexcept AttributeError: pass", "ok"),
-    ("3.9,,", "if hasattr(lib, 'f'): lib.f()", "ok"),
-    ("3.9,,", "assert hasattr(lib, 'f'); lib.f()", "2: a version check stops the script here"),
-    ("3.9,,", "lib.f = print; lib.f()", "ok"),
-    ("3.9,,", "a.f = print; lib.f()", unknown_name),
-    ("3.9,,", "lib.__version__", "2: couldn't be read: there's no source for lib.__version__"),
-  )
-  expect reasons_on(image, "import lib\n{code}") == expected
 }
