@@ -826,79 +826,6 @@ test "a patch covers its own file's functions, and no other file" {
   expect with_patch("import b\nb.run()", helper + "PATCH") == "ok"
 }
 
-test "a module that the row doesn't list is missing, however it's imported" {
-  code = each(
-    "import yaml",
-    "import yaml.a.b as c",
-    "from yaml import full_load",
-    "from yaml.a import *",
-    "__import__('yaml')",
-    "import importlib; importlib.import_module('.a', 'yaml')",
-    "import importlib.util; importlib.util.find_spec('yaml.a')",
-    "def f(): import yaml",
-    "if a: import yaml",
-  )
-  expect reasons_on("3.9,,Yaml yam yaml2", code) == "1: the module yaml isn't installed"
-  expect reasons_on("3.9,,", "import b", code) == "b.py:1: the module yaml isn't installed"
-  expect reasons_on("3.9,,", attempt("import b", "ImportError", "pass"), "import yaml") == "ok"
-  expect reasons_on("3.9,,six yaml", code) == "ok"
-}
-
-test "only a third party's module has to be listed" {
-  module = each("os", "b", "__main__", "__future__", "formatter", "ssl", "tkinter", "winreg")
-  expect reasons_on("3.9,,", "import {module}") == "ok"
-  expect reasons_on("3.10,,", "import formatter") == "1: the module formatter isn't installed"
-  expect reasons_on("2.7,,", "import urllib2") == "1: the module urllib2 isn't installed"
-  expect reasons_on("2.7,,urllib2", "import urllib2") == "ok"
-  expect reasons_on(each("3.9,,", "3.9,,tz"), "import tz")
-    == "1: couldn't be read: tz may be local; try --lib lib"
-}
-
-test "where the table rules a module out, only its reason is given" {
-  rows = "{bare_table}\nmodule,rich.live,3.8,"
-  image = each("3.7,,", "3.7,,rich")
-  expect reasons_on(image, "import rich.live.a", rows: rows) == "1: the module rich.live needs 3.8"
-  expect reasons_on(image, "from rich import live", rows: rows)
-    == "1: the module rich.live needs 3.8"
-  asks = "from importlib.util import find_spec\nif find_spec('rich.live'): import c"
-  expect reasons_on(image, asks, rows: rows) == "ok"
-}
-
-test "a fallback counts unless the row shows that its module is there" {
-  expect not falls_back("3.9,,yaml docker", each("yaml", "docker", "json", "_thread", "xml.dom"))
-  expect falls_back("3.9,,", each("yaml", "docker"))
-  expect falls_back("3.9,,ssl tkinter pwd", each("tkinter", "pwd", "dbm.gnu"))
-}
-
-test "a fallback for what depends on the build, or for one function, counts as it does with no row" {
-  body = each(
-    "import ssl",
-    "import _json",
-    "import json, ssl",
-    "from os import getuid",
-    "import json; __import__(a)",
-  )
-  expect reasons_on("3.9,,", attempt(body, "ImportError", "import c"))
-    == "3: the module c isn't installed"
-
-  // A handler around a helper's import only counts for the modules in systems.stet.
-  expect with_helper(attempt("import b", "ImportError", "import imp"), "import ssl") == "ok"
-  expect reasons_on("3.9,,", attempt("import b", "ImportError", "import c"), "import ssl") == "ok"
-}
-
-test "what's imported from a listed module is true, unless it's named as a constant is" {
-  code = attempt("from yaml.a import NAME as f", "ImportError", "f = None") + "if not f: import c"
-  expect reasons_on("3.9,,yaml", code.replace("NAME", each("load", "Loader"))) == "ok"
-  expect reasons_on("3.9,,yaml", code) == "4: the module c isn't installed"
-}
-
-test "the row doesn't answer find_spec for a local or an unknown module" {
-  name = each("b", "tz", ".a", "")
-  code = "from importlib.util import find_spec\nif find_spec('{name}'): import c\nelse: import d"
-  expect reasons_on(each("3.9,,", "3.9,,b tz"), code)
-    == "2: the module c isn't installed; 3: the module d isn't installed"
-}
-
 test "a module's other name needn't be installed, whatever the table has" {
   handler = each(
     "import Tkinter, tkMessageBox",

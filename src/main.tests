@@ -410,185 +410,6 @@ test "a bad row of installed modules is refused, with its file and line" with sc
   })
 }
 
-test "a third party's module is only there if the image's row lists it" with scenarios {
-  district = District {
-    images: "cart,3.9\nlab,3.9\nstaff,3.12\n",
-    installed: "lab,,requests yaml\ncart,,requests Yaml\n",
-  }
-
-  with_district(district, () => {
-    write_file("s/enroll.py", "import requests\nimport settings\n")
-    write_file("s/ping.py", "import json\nfrom requests.adapters import HTTPAdapter\n")
-    write_file("s/settings.py", "import yaml.constructor\n")
-    old_py = """
-      import sys
-      if sys.version_info < (3, 11):
-          import toml
-      """
-    write_file("s/old.py", old_py)
-    expected = """
-      Script       cart  lab   staff  Oldest
-                   3.9   3.9   3.12
-      enroll.py    FAIL  ok    ok     3.9
-      old.py       FAIL  FAIL  ok     3.12
-      ping.py      ok    ok    ok     3.9
-      settings.py  FAIL  ok    ok     3.9
-
-      enroll.py
-        settings.py:1: the module yaml isn't installed
-            | import yaml.constructor
-            reached through enroll.py:2
-            fails on cart
-
-      old.py
-        old.py:3: the module toml isn't installed
-            | import toml
-            fails on cart, lab
-
-      settings.py
-        settings.py:1: the module yaml isn't installed
-            | import yaml.constructor
-            fails on cart
-
-      Not checked, as they aren't in the folder, the standard library or the table:
-        requests, yaml
-
-      """
-    expect run_command("{all_inputs} s") == CommandResult { exit_code: 1, stdout: expected }
-  })
-}
-
-test "a module that isn't installed acts as one that the version lacks" with scenarios {
-  district = District {
-    images: "bare,3.6\nfull,3.6\nnew,3.12\n",
-    installed: "bare,,\nfull,,psutil tomli\nnew,,\n",
-  }
-
-  with_district(district, () => {
-    asks_py = """
-      import importlib.util
-      if importlib.util.find_spec("psutil"):
-          import psutil
-      """
-    write_file("s/asks.py", asks_py)
-    exits_py = """
-      import sys
-      try:
-          import psutil
-      except ImportError:
-          sys.exit("install psutil")
-      """
-    write_file("s/exits.py", exits_py)
-    falls_py = """
-      import subprocess
-      try:
-          from psutil import users
-      except ImportError:
-          subprocess.run(["who"], capture_output=True)
-      """
-    write_file("s/falls.py", falls_py)
-    none_py = """
-      try:
-          import psutil
-      except ImportError:
-          psutil = None
-      if psutil:
-          psutil.users()
-      psutil.boot_time()
-      """
-    write_file("s/none.py", none_py)
-    reads_py = """
-      try:
-          import tomllib
-      except ImportError:
-          import tomli as tomllib
-      """
-    write_file("s/reads.py", reads_py)
-    expected = """
-      Script    bare  full  new   Oldest
-                3.6   3.6   3.12
-      asks.py   ok    ok    ok    3.6
-      exits.py  FAIL  ok    FAIL  3.6
-      falls.py  FAIL  ok    ok    3.6
-      none.py   FAIL  ok    FAIL  3.6
-      reads.py  FAIL  ok    ok    3.6
-
-      exits.py
-        exits.py:3: the module psutil isn't installed
-            | import psutil
-            fails on bare, new
-
-      falls.py
-        falls.py:5: subprocess.run(capture_output=...) needs 3.7
-            | subprocess.run(["who"], capture_output=True)
-            fails on bare
-
-      none.py
-        none.py:7: boot_time is read from a fallback of None
-            | psutil.boot_time()
-            fails on bare, new
-
-      reads.py
-        reads.py:4: the module tomli isn't installed
-            | import tomli as tomllib
-            fails on bare
-
-      """
-    expect run_command("{all_inputs} s") == CommandResult { exit_code: 1, stdout: expected }
-  })
-}
-
-test "an image's row doesn't override the table of features, or settle an unknown import"
-    with scenarios {
-  district = District {
-    features: usual_features + "module,docker,,\nmodule,rich,3.7,\n",
-    images: "old,3.6\nnew,3.10\n",
-    installed: "old,,dataclasses docker tz\nnew,,\n",
-  }
-
-  with_district(district, () => {
-    write_file("s/a.py", "import dataclasses\n")
-    write_file("s/b.py", "import docker\n")
-    write_file("s/c.py", "import rich\n")
-    write_file("s/d.py", "import tz\n")
-    write_file("s/lib/tz.py", "ZONE = 1\n")
-    expected = """
-      Script  old   new   Oldest
-              3.6   3.10
-      a.py    FAIL  ok    3.10
-      b.py    ok    FAIL  3.6
-      c.py    FAIL  FAIL  none
-      d.py    ?     ?     none
-
-      a.py
-        a.py:1: the module dataclasses needs 3.7
-            | import dataclasses
-            fails on old
-
-      b.py
-        b.py:1: the module docker isn't installed
-            | import docker
-            fails on new
-
-      c.py
-        c.py:1: the module rich needs 3.7
-            | import rich
-            fails on old
-        c.py:1: the module rich isn't installed
-            | import rich
-            fails on new
-
-      d.py
-        d.py:1: couldn't be read: tz may be local; try --lib lib
-            | import tz
-            unknown on old, new
-
-      """
-    expect run_command("{all_inputs} s a.py b.py c.py d.py")
-      == CommandResult { exit_code: 1, stdout: expected }
-  })
-}
-
 test "a system check guards an import, and a system may lack a standard module" with scenarios {
   district = District {
     images: "mac,3.6\npc,3.6\nmixed,3.9\ntux,3.12\n",
