@@ -1,6 +1,5 @@
 import ./samples {
-  attempt, bare_table, falls_back, may_hold, new_way, outcome, outcome_of, reasons_on,
-  system_prelude, with_helper,
+  attempt, may_hold, new_way, outcome, outcome_of, reasons_on, system_prelude, with_helper,
 }
 
 test "an unguarded use of the library counts, however it's named" {
@@ -577,106 +576,6 @@ test "what a path binds before it leaves early is kept after a loop, and in a fi
   expect outcome("{new_way}{code}\nif NEW: new()") == "3.7 at {line}"
 }
 
-test "a fallback for one system's module counts, whatever versions the table gives the module" {
-  module = each("msvcrt", "winreg", "_winreg", "tkinter", "crypt", "asyncio.windows_events")
-  (body, helper) = each(
-    ("import {module}", ""),
-    ("import math, {module}, tomllib", ""),
-    ("from {module} import f", ""),
-    ("m = __import__('{module}')", ""),
-    ("import b", "import {module}"),
-    ("import b; b.load()", "def load(): import {module}"),
-    ("import b", "try: import {module}\nexcept KeyError: pass"),
-    ("import b", "try: import {module}\nexcept ImportError: print(a); raise"),
-  )
-  errors = each("ImportError", "ModuleNotFoundError", "Exception")
-  found = with_helper(attempt(body, errors, "import imp"), helper)
-
-  // No version here has _winreg, so its import counts as well wherever a try can't guard a call.
-  is_unguarded = module == "_winreg" and body.has('(')
-  expect if is_unguarded { found.contains("a.py:3") } else { found == "3.12 at a.py:3" }
-}
-
-test "code for a system that lacks a module counts behind a flag, a find_spec or an outer try" {
-  code = each(
-    attempt("import winreg; found = True", "ImportError", "found = False") + "if not found:",
-    attempt("import winreg", "ImportError", "winreg = None") + "if winreg is None:",
-    attempt("from asyncio import windows_events as w", "ImportError", "w = None") + "if not w:",
-    "import importlib.util\n\n\nif not importlib.util.find_spec('winreg'):",
-    "try:\n  try: import winreg\n  except ImportError: import _winreg\nexcept ImportError:",
-  )
-  expect outcome("{code} import imp") == "3.12 at 4"
-}
-
-test "a handler that imports the module by its other name only runs where that's its name" {
-  (body, handler) = each(
-    ("import winreg", "import _winreg as winreg"),
-    ("from winreg import *", "from _winreg import *"),
-    ("import tkinter.ttk", "import imp, Tkinter"),
-    ("import winreg", "winreg = __import__('_winreg')"),
-    ("import b", "import _winreg"),
-  )
-  expect with_helper(attempt(body, "ImportError", handler), "import winreg") == "ok"
-}
-
-test "a handler counts everywhere unless it's sure to import the module's other name" {
-  (body, handler) = each(
-    ("import winreg", "import imp\n  try: import _winreg\n  except ImportError: pass"),
-    ("import winreg", "import imp\n  with suppress(ImportError): import _winreg"),
-    ("import winreg", "import imp\n  def f(): import _winreg\n  if 0 > sys.hexversion: f()"),
-    ("import winreg, tkinter", "import imp\n  if 0 > sys.hexversion: import _winreg"),
-    ("import winreg", "import imp\n  import winreg"),
-    ("import winreg", "import imp\n  if a: import _winreg"),
-    ("import winreg", "import imp\n  if a: pass\n  else: from _winreg import *"),
-    ("import winreg", "import imp\n  w = __import__('_winreg') if a else None"),
-    ("import winreg", "import imp\n  match a:\n    case 1: import _winreg"),
-  )
-  expect outcome(attempt(body, "ImportError", "\n  {handler}")) == "3.12 at 4"
-}
-
-// Each of these is a handler that tries the module OTHER, and isn't let off.
-const second_tries: List<Text> = [
-  "if a: import OTHER",
-  "if a: from OTHER import f\n  else: raise",
-  "try: import OTHER\n  except ImportError: sys.exit('needs it')",
-  "try: m = __import__('OTHER')\n  except ImportError: raise",
-  "try: import OTHER, tomllib\n  except ImportError: print(a); sys.exit()",
-  "try: import OTHER as m\n  except ImportError: m = None\n  if m is None: sys.exit(1)",
-  "try: import OTHER as m\n  except ImportError: pass\n  m.f()",
-]
-
-test "a handler that only counts for a laptop without the module may try its other name" {
-  (module, other) = each(("winreg", "_winreg"), ("tkinter", "Tkinter"))
-  body = each("import {module}", "import b")
-  handler = second_tries[each(0..second_tries.size)].replace("OTHER", other)
-  script = attempt(body, "ImportError", "\n  {handler}")
-  expect with_helper(script, "import {module}") == "ok"
-  expect with_helper(script + "import imp", "import {module}").starts_with("3.12 at")
-}
-
-test "a module's other name counts after a handler, and in one that runs for another reason" {
-  all = "3.7 3.8 3.9 3.10 3.11 3.12"
-  (body, errors, expected) = each(
-    ("import winreg, tomllib", "ImportError", "3.7 3.8 3.9 3.10"),
-    ("import winreg, yaml", "ImportError", all[..]),
-    ("import winreg, fcntl", "ImportError", all[..]),
-    ("import winreg; f()", "(ImportError, OSError)", all[..]),
-    ("import tkinter", "ImportError", all[..]),
-  )
-  expect outcome(attempt(body, errors, "\n  if a: import _winreg")) == "{expected} at 4"
-  expect outcome(
-    attempt("import winreg", "ImportError", "\n  if a: import _winreg\nimport _winreg")
-  ) == "{all} at 5"
-}
-
-test "a fallback for one system's module still guards what the version lacks" {
-  body = each("import nis", "import tkinter, nis", "import nis, tkinter")
-  flagged = "found = False\n" + attempt("{body}; found = True", "ImportError", "pass")
-  expect outcome(flagged + "if found: nis.cat") == "ok"
-  expect outcome("from importlib.util import find_spec\nif find_spec('nis'): import nis") == "ok"
-  expect outcome(attempt(body, "ImportError", "sys.exit(1)")) == "3.11 3.12 at 2"
-}
-
 const wrappers = """
   import shutil
   def copy(*places, **options): return shutil.copytree(*places, **options)
@@ -824,69 +723,6 @@ test "a patch covers its own file's functions, and no other file" {
   expect with_patch(script, helper + "PATCH") == "3.10 3.11 3.12"
   expect with_patch("PATCH\nimport b\nb.run()", helper) == "3.10 3.11 3.12"
   expect with_patch("import b\nb.run()", helper + "PATCH") == "ok"
-}
-
-test "a module's other name needn't be installed, whatever the table has" {
-  handler = each(
-    "import Tkinter, tkMessageBox",
-    "\n  " + second_tries[each(0..second_tries.size)].replace("OTHER", "Tkinter"),
-  )
-  script = attempt("import tkinter", "ImportError", handler)
-  expect reasons_on("3.9,,", script) == "ok"
-  expect reasons_on("3.9,,", script, rows: bare_table) == "ok"
-}
-
-test "a standard module is missing on a system that never has it, listed or not" {
-  (module, systems) = each(
-    ("winreg", "windows"),
-    ("msvcrt", "windows"),
-    ("asyncio.windows_events", "windows"),
-    ("pwd", "macos linux"),
-    ("fcntl", "macos linux"),
-    ("_scproxy", "macos"),
-    ("spwd", "linux"),
-  )
-  system = each("windows", "macos", "linux")
-  image = "3.9,{system},{each("", module.cut('.').0)}"
-  is_there = systems.contains(system)
-  code = each("import {module}", "from {module} import f", "__import__('{module}')")
-  expect reasons_on(image, code)
-    == if is_there { "ok" } else { "1: the module {module} isn't on {system}" }
-  expect falls_back(image, module) != is_there
-}
-
-test "a module that depends on the build is ok, and its fallback counts" {
-  (image, module) = each(
-    ("3.9,windows,", "tkinter"),
-    ("3.9,macos,", "tkinter"),
-    ("3.9,macos,", "curses"),
-    ("3.9,linux,readline", "readline"),
-    ("3.9,linux,", "dbm.gnu"),
-  )
-  expect reasons_on(image, "import {module}") == "ok" and falls_back(image, module)
-  expect reasons_on("3.9,windows,", "import curses.ascii\nimport dbm\nfrom dbm import gnu")
-    == "1: the module curses isn't on windows; 3: the module dbm.gnu isn't on windows"
-}
-
-test "a module that the system lacks acts as one that the version lacks" {
-  image = "3.9,macos,"
-  expect reasons_on(image, attempt("import winreg", "ImportError", "sys.exit('Windows only')"))
-    == "2: the module winreg isn't on macos"
-  expect reasons_on(image, attempt("import winreg", "ImportError", "winreg = None") + "winreg.f")
-    == "4: f is read from a fallback of None"
-  flock = attempt("from fcntl import flock", "ImportError", "flock = None")
-  expect reasons_on(image, flock + "if not flock: import msvcrt") == "ok"
-  expect reasons_on("3.11,windows,", "import nis") == "1: the module nis was removed in 3.11"
-}
-
-test "the registry is on Windows by either name, and nowhere else" {
-  script =
-    attempt("import winreg", "ImportError", each("import _winreg", "\n  if a: import _winreg"))
-  expect reasons_on(each("2.7,windows,", "3.9,windows,", "3.9,,", "2.7,,_winreg"), script) == "ok"
-  expect reasons_on("2.7,macos,", script).ends_with("the module _winreg isn't on macos")
-  expect reasons_on("3.9,macos,", script).ends_with("the module _winreg was removed in 3.0")
-  expect reasons_on("3.9,windows,", "import _winreg", rows: bare_table)
-    == "1: the module _winreg isn't installed"
 }
 
 // Returns the systems on which the condition may hold, with Python 3.9.

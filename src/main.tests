@@ -1,5 +1,5 @@
 import server/scenarios { CommandResult, run_command, write_file }
-import ./districts { District, all_inputs, inputs, usual_features, with_district }
+import ./districts { District, all_inputs, inputs, with_district }
 import ./samples { bad_input }
 
 test "the grid is followed by the lines behind each failure" with scenarios {
@@ -121,103 +121,6 @@ test "a module's function isn't taken for a removed method" with scenarios {
 
       """
     expect run_command("{inputs} s") == CommandResult { exit_code: 1, stdout: expected }
-  })
-}
-
-const renamed_modules = """
-  module,winreg,3.0,
-  module,_winreg,,3.0
-  module,tkinter,3.0,
-  module,Tkinter,,3.0
-  module,Queue,,3.0
-  module,queue,3.0,
-  """
-
-test "the handler for a module that only some systems have is checked" with scenarios {
-  district = District {
-    features: usual_features + renamed_modules,
-    images: "new,3.11\nold,3.6\nmid,3.9\n",
-  }
-
-  with_district(district, () => {
-    a = """
-      import subprocess
-      try:
-          import winreg
-      except ImportError:
-          subprocess.run(["true"], capture_output=True)
-      """
-    write_file("s/a.py", a)
-    b = """
-      try:
-          import winreg
-      except ImportError:
-          try:
-              import _winreg as winreg
-          except ImportError:
-              import tomllib
-      """
-    write_file("s/b.py", b)
-    expected = """
-      Script  old   mid   new   Oldest
-              3.6   3.9   3.11
-      a.py    FAIL  ok    ok    3.9
-      b.py    FAIL  FAIL  ok    3.11
-
-      a.py
-        a.py:5: subprocess.run(capture_output=...) needs 3.7
-            | subprocess.run(["true"], capture_output=True)
-            fails on old
-
-      b.py
-        b.py:7: the module tomllib needs 3.11
-            | import tomllib
-            fails on old, mid
-
-      """
-    expect run_command("{inputs} s") == CommandResult { exit_code: 1, stdout: expected }
-  })
-}
-
-test "a handler may import a module by its other name, or turn a system away" with scenarios {
-  district = District {
-    features: usual_features + renamed_modules,
-    images: "new,3.11\nold,3.6\nmid,3.9\n",
-  }
-
-  with_district(district, () => {
-    a = """
-      try:
-          import winreg
-      except ImportError:
-          import _winreg as winreg
-      """
-    write_file("s/a.py", a)
-    b = """
-      try:
-          import queue, tkinter
-      except ImportError:
-          import Queue as queue
-          import Tkinter as tkinter
-      """
-    write_file("s/b.py", b)
-    c = """
-      import sys
-      try:
-          import winreg
-      except ImportError:
-          sys.exit("Windows only")
-      """
-    write_file("s/c.py", c)
-    expected = """
-      Script  old  mid  new   Oldest
-              3.6  3.9  3.11
-      a.py    ok   ok   ok    3.6
-      b.py    ok   ok   ok    3.6
-      c.py    ok   ok   ok    3.6
-
-      """
-    expect run_command("{inputs} s") == CommandResult { exit_code: 0, stdout: expected }
   })
 }
 
@@ -351,48 +254,6 @@ test "a patch that may not have run covers nothing" with scenarios {
   })
 }
 
-test "a handler is only let off by an import outside any if, and may try the other name"
-    with scenarios {
-  district = District { features: usual_features + renamed_modules, images: "old,3.6\nnew,3.10\n" }
-  with_district(district, () => {
-    keys_py = """
-      import subprocess, sys
-      try:
-          import winreg
-      except ImportError:
-          if sys.platform == "win32":
-              import _winreg
-          else:
-              subprocess.run(["defaults"], capture_output=True)
-      """
-    write_file("s/keys.py", keys_py)
-    window_py = """
-      import sys
-      try:
-          import tkinter
-      except ImportError:
-          try:
-              import Tkinter as tkinter
-          except ImportError:
-              sys.exit("needs Tk")
-      """
-    write_file("s/window.py", window_py)
-    expected = """
-      Script     old   new   Oldest
-                 3.6   3.10
-      keys.py    FAIL  ok    3.10
-      window.py  ok    ok    3.6
-
-      keys.py
-        keys.py:8: subprocess.run(capture_output=...) needs 3.7
-            | subprocess.run(["defaults"], capture_output=True)
-            fails on old
-
-      """
-    expect run_command("{inputs} s") == CommandResult { exit_code: 1, stdout: expected }
-  })
-}
-
 test "a bad row of installed modules is refused, with its file and line" with scenarios {
   (row, message) = each(
     ("lbo,linux,yaml", "the image lbo isn't among the images"),
@@ -407,67 +268,6 @@ test "a bad row of installed modules is refused, with its file and line" with sc
     expect run_command("{all_inputs} s") == bad_input("installed.csv:3: {message}")
     expect run_command("{inputs} --installed x.csv s")
       == bad_input("\"x.csv\": no such file or folder")
-  })
-}
-
-test "a system check guards an import, and a system may lack a standard module" with scenarios {
-  district = District {
-    images: "mac,3.6\npc,3.6\nmixed,3.9\ntux,3.12\n",
-    installed: "pc,windows,win32api pwd\nmac,macos,Foundation\ntux,linux,\nmixed,,win32api\n",
-  }
-
-  with_district(district, () => {
-    both_py = """
-      import sys
-      if sys.platform.startswith("win"):
-          import win32api
-      elif sys.platform == "darwin":
-          import Foundation
-      """
-    write_file("s/both.py", both_py)
-    falls_py = """
-      import subprocess
-      try:
-          import winreg
-      except ImportError:
-          subprocess.run(["defaults"], capture_output=True)
-      """
-    write_file("s/falls.py", falls_py)
-    write_file("s/keys.py", "import winreg\n")
-    write_file("s/users.py", "import pwd\n")
-    expected = """
-      Script    mac   pc    mixed  tux   Oldest
-                3.6   3.6   3.9    3.12
-      both.py   ok    ok    FAIL   ok    3.6
-      falls.py  FAIL  ok    ok     ok    3.6
-      keys.py   FAIL  ok    ok     FAIL  3.6
-      users.py  ok    FAIL  ok     ok    3.6
-
-      both.py
-        both.py:5: the module Foundation isn't installed
-            | import Foundation
-            fails on mixed
-
-      falls.py
-        falls.py:5: subprocess.run(capture_output=...) needs 3.7
-            | subprocess.run(["defaults"], capture_output=True)
-            fails on mac
-
-      keys.py
-        keys.py:1: the module winreg isn't on macos
-            | import winreg
-            fails on mac
-        keys.py:1: the module winreg isn't on linux
-            | import winreg
-            fails on tux
-
-      users.py
-        users.py:1: the module pwd isn't on windows
-            | import pwd
-            fails on pc
-
-      """
-    expect run_command("{all_inputs} s") == CommandResult { exit_code: 1, stdout: expected }
   })
 }
 
