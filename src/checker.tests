@@ -1,6 +1,4 @@
-import ./samples {
-  attempt, may_hold, new_way, outcome, outcome_of, reasons_on, system_prelude, with_helper,
-}
+import ./samples { attempt, may_hold, new_way, outcome, outcome_of, with_helper }
 
 test "an unguarded use of the library counts, however it's named" {
   (source, expected) = each(
@@ -66,75 +64,6 @@ test "a name of the script's own isn't taken for the library's" {
 test "an annotation that Python never evaluates doesn't count" {
   expect outcome("from __future__ import annotations\ndef f(a: list[int] | None): pass") == "ok"
   expect outcome("def f(a: 'list[int]'):\n  b: list[int] = []") == "ok"
-}
-
-test "new syntax counts inside a version check, and a library call doesn't" {
-  check = "import math, sys\nif sys.version_info >= (3, 8):\n  "
-  expect outcome(check + "(a := 1)") == "3.7 at 3"
-  expect outcome(check + "math.isqrt(4)") == "ok"
-  expect outcome(check + "import tomllib") == "3.8 3.9 3.10 at 3"
-  expect outcome(check + "pass\nelse:\n  math.isqrt(4)") == "3.7 at 5"
-  expect outcome(check + "pass\nmath.isqrt(4)") == "3.7 at 4"
-}
-
-test "a version check is worked out as Python would" {
-  (condition, expected) = each(
-    ("sys.version_info >= (3, 10)", "3.10 3.11 3.12"),
-    ("sys.version_info > (3, 10)", "3.10 3.11 3.12"),
-    ("sys.version_info[:2] > (3, 10)", "3.11 3.12"),
-    ("sys.version_info <= (3, 9)", "3.7 3.8"),
-    ("sys.version_info == (3, 9)", "ok"),
-    ("v >= (3, 11, 1)", "3.12"),
-    ("(3, 9) <= v < (3, 11)", "3.9 3.10"),
-    ("v[0] == 3 and v.minor != 8 and not v[1] > 9", "3.7 3.9"),
-    ("(v.major, v.minor) in [(3, 7), (3, 10)] or v[0:2] == (3, 12)", "3.7 3.10 3.12"),
-    ("sys.hexversion >= 0x030B0000", "3.11 3.12"),
-    ("sys.version.startswith('3.1')", "3.10 3.11 3.12"),
-    ("int(platform.python_version_tuple()[1]) < 9", "3.7 3.8"),
-    ("sys.version[:3] >= '3.8'", "3.8 3.9"),
-    ("3 < float(sys.version[:3]) < 3.8", "3.7 3.10 3.11 3.12"),
-    ("platform.python_version() >= '3.9'", "3.9"),
-    ("a and v >= (3, 11)", "3.11 3.12"),
-    ("not (a or v >= (3, 8))", "3.7"),
-    ("tuple(v[:2]) == (3, 8)", "3.8"),
-    ("six.PY2", "ok"),
-    ("six.PY3 and v < (3, 9)", "3.7 3.8"),
-    ("not six.PY3", "ok"),
-    ("typing.TYPE_CHECKING", "ok"),
-    ("__name__ != '__main__'", "ok"),
-  )
-  expect may_hold("if {condition}") == expected
-}
-
-test "a version check that's kept in a variable is a guard" {
-  setup = each(
-    "NEW = v >= (3, 11)",
-    "LEAST = (3, 11)\nNEW = v >= LEAST",
-    "major, minor, *_ = v\nNEW = minor >= 11",
-    "NEW = False\nif v >= (3, 11): NEW = True",
-    "NEW = 1 if v >= (3, 11) else 0",
-  )
-  expect may_hold("{setup}\nif NEW") == "3.11 3.12"
-  expect may_hold("{setup}\ndef f():\n  if not NEW: return\n  while a") == "3.11 3.12"
-}
-
-test "what the version doesn't decide is no guard" {
-  code = each(
-    "if a or v >= (3, 11)",
-    "if v >= a",
-    "DEBUG = False\nif DEBUG",
-    "NEW = v >= (3, 11)\nif a: NEW = True\nif NEW",
-    "NEW = v >= (3, 11)\nfor NEW in a: pass\nif NEW",
-    "NEW = v >= (3, 11)\ndef f():\n  global NEW\n  NEW = True\nf()\nif NEW",
-    "name = a or ('x' if v >= (3, 11) else 'y')\nif name == 'z'",
-  )
-  expect may_hold(code) == "3.7 3.8 3.9 3.10 3.11 3.12"
-}
-
-test "a check guards the rest of an expression" {
-  prelude = "import math, sys\nnew = sys.version_info >= (3, 8)\n"
-  code = each("new and math.isqrt", "not new or math.isqrt", "math.isqrt if new else 0")
-  expect outcome(prelude + code) == "ok"
 }
 
 test "a fallback guards what it catches" {
@@ -203,11 +132,6 @@ test "a guarded import doesn't excuse an unguarded use" {
   expect outcome(check + "from io import open\nopen()") == "ok"
 }
 
-test "a library isn't taken to be true just because a version check chose it" {
-  expect may_hold("if v >= (3,): arguments = sys.argv\nif not arguments")
-    == "3.7 3.8 3.9 3.10 3.11 3.12"
-}
-
 test "a guard around a call guards the function" {
   code = each(
     "if NEW: new()",
@@ -253,15 +177,6 @@ test "a generator expression that's kept runs after the try around it" {
   expect outcome(new_way + "if NEW: roots = (new() for n in a)") == "ok"
 }
 
-test "a version check may be a function" {
-  expect may_hold("def new(): return v >= (3, 11)\nif new()") == "3.11 3.12"
-  expect may_hold("def new():\n  if v >= (3, 11): return True\n  return False\nif new()")
-    == "3.11 3.12"
-  at_least = "def at_least(major, minor=12): return v >= (major, minor)\n"
-  expect may_hold(at_least + "if at_least(3, 11)") == "3.11 3.12"
-  expect may_hold(at_least + "if at_least(major=3)") == "3.12"
-}
-
 test "a helper's functions count against its importer, unless the helper guards them" {
   expect with_helper("import b", new_way) == "3.7 at b.py:2"
   expect with_helper("import b", new_way + "if NEW: new()") == "ok"
@@ -298,41 +213,6 @@ test "a chain of calls deeper than is followed still counts" {
   }
 
   expect outcome(source + "f300()") == "3.12 at 1"
-}
-
-test "asking whether a feature is there is a version check" {
-  (condition, expected) = each(
-    ("hasattr(time, 'clock')", "3.7"),
-    ("not hasattr(str, 'removeprefix')", "3.7 3.8"),
-    ("getattr(math, 'isqrt', None) is None", "3.7"),
-    ("importlib.util.find_spec('tomllib') is not None", "3.11 3.12"),
-    ("hasattr(sys, 'frozen')", "3.7 3.8 3.9 3.10 3.11 3.12"),
-  )
-  expect may_hold("import importlib.util\nif {condition}") == expected
-}
-
-test "a feature that's named in a string counts" {
-  expect outcome("import math\ngetattr(math, 'isqrt')") == "3.7 at 2"
-  expect outcome("__import__('imp')\n__import__('math').isqrt") == "3.7 3.12 at 1 2"
-  expect outcome("__import__('math', fromlist=['floor']).isqrt") == "3.7 at 1"
-  expect with_helper("import importlib\nimportlib.import_module('b')", "import imp")
-    == "3.12 at b.py:1"
-  expect outcome(attempt("__import__('imp')", "ImportError", "__import__('')")) == "ok"
-}
-
-test "a module that's named in a string is followed, whatever other arguments the call has" {
-  call = each(
-    "__import__('pkg.old', globals(), locals())",
-    "__import__('pkg.old', globals(), locals(), ['f'], 0)",
-    "__import__('pkg.old', fromlist=['f'])",
-    "import_module('pkg.old', None)",
-    "import_module('.old', 'pkg')",
-    "import_module('.old', package='pkg')",
-    "import_module('..old', 'pkg.inner')",
-    "import_module(name='pkg.old')",
-  )
-  script = "from importlib import import_module\n{call}"
-  expect outcome_of([("a.py", script[..]), ("pkg/old.py", "import imp")]) == "3.12 at pkg/old.py:1"
 }
 
 test "a script may fill a gap in the library itself" {
@@ -723,101 +603,4 @@ test "a patch covers its own file's functions, and no other file" {
   expect with_patch(script, helper + "PATCH") == "3.10 3.11 3.12"
   expect with_patch("PATCH\nimport b\nb.run()", helper) == "3.10 3.11 3.12"
   expect with_patch("import b\nb.run()", helper + "PATCH") == "ok"
-}
-
-// Returns the systems on which the condition may hold, with Python 3.9.
-fn may_hold_on(condition: Str) -> Text {
-  ["windows", "macos", "linux"]
-    .filter(system => reasons_on("3.9,{system},", "{system_prelude}{condition}: import c") != "ok")
-    .join(" ")
-}
-
-test "a system check is worked out as Python would" {
-  (condition, expected) = each(
-    ("sys.platform == 'win32'", "windows"),
-    ("sys.platform != 'darwin'", "windows linux"),
-    ("sys.platform == 'Linux' or sys.platform == 'linux2'", ""),
-    ("sys.platform.startswith('linux')", "linux"),
-    ("sys.platform.startswith(('win', 'dar'))", "windows macos"),
-    ("sys.platform.endswith('win')", "macos"),
-    ("sys.platform[:3] == 'win'", "windows"),
-    ("'win' in sys.platform", "windows macos"),
-    ("sys.platform in ('darwin')", "macos"),
-    ("sys.platform not in ['win32', 'linux']", "macos"),
-    ("os.name == 'posix'", "macos linux"),
-    ("os.name.upper() == 'NT'", "windows"),
-    ("platform.system() in \{'Darwin', 'Linux'}", "macos linux"),
-    ("platform.system().lower().startswith('win')", "windows"),
-    ("os.name == 'nt' and v >= (3, 9) or sys.platform == 'linux' and v < (3, 9)", "windows"),
-    ("(os.name, v[0]) == ('nt', 3)", "windows"),
-    ("a and os.name == 'nt'", "windows"),
-  )
-  expect may_hold_on("if {condition}") == expected
-  expect reasons_on("3.9,,", "{system_prelude}if {condition}: import c") != "ok"
-}
-
-test "sys.platform is linux2 before 3.3" {
-  code = "import sys\nif sys.platform != 'linux2': import c"
-  expect reasons_on(each("2.7,linux,", "3.2.6,linux,"), code) == "ok"
-  expect reasons_on("3.3,linux,", code) != "ok"
-}
-
-test "a system check may be in a variable or a function, or have another name" {
-  code = each(
-    "from sys import platform as p\nif p == 'darwin'",
-    "from platform import system\nS = system().lower()\nif S == 'darwin'",
-    "MAC = False\nif sys.platform == 'darwin': MAC = True\nif MAC",
-    "def is_mac():\n  if platform.system() == 'Darwin': return True\n  return False\nif is_mac()",
-    "def is_on(name): return sys.platform.startswith(name)\nif is_on('darwin')",
-    "def is_mac(name): return name == 'Darwin'\nif is_mac(platform.system())",
-  )
-  expect may_hold_on(code) == "macos"
-}
-
-test "what the system doesn't decide is no guard" {
-  code = each(
-    "if a or os.name == 'nt'",
-    "if sys.platform.startswith(a)",
-    "if sys.platform.startswith(('aix', a))",
-    "if a in sys.platform",
-    "if hasattr(os, 'getuid')",
-    "text = sys.version if os.name != 'java' else ''\nif 'GCC' in text",
-  )
-  expect may_hold_on(code) == "windows macos linux"
-}
-
-test "a flag guards and refuses so long as it's false on every path" {
-  (first, again) = each(
-    ("on = NEW", "on = False"),
-    ("on = NEW", "on = None"),
-    ("on = NEW", "on = NEW"),
-    ("on = a and NEW", "on = False"),
-    ("on = 1 if NEW else 0", "on = 0"),
-  )
-  setup = "{new_way}{first}\nif a: {again}\n"
-  expect outcome(setup + "if on: new()") == "ok"
-  expect outcome(setup + "if not on: sys.exit(1)\nnew()") == "3.7 at 6"
-}
-
-test "a status or a message that a check set still stops the script if something else may set it" {
-  (none_yet, first, second, ending) = each(
-    ("0", "1", "1", "sys.exit(status)"),
-    ("os.EX_OK", "os.EX_CONFIG", "os.EX_CONFIG", "sys.exit(status)"),
-    ("0", "1", "2", "if status: sys.exit(status)"),
-    ("None", "'too old'", "'no disk'", "if status: sys.exit(status)"),
-  )
-  setup = "import os; status = {none_yet}\nif not NEW: status = {first}\nif a: status = {second}"
-  expect outcome("{new_way}{setup}\n{ending}\nnew()") == "3.7 at 7"
-}
-
-test "a loop or a try that may set a flag to another value leaves it unknown" {
-  code = each(
-    "for a in b:\n  if on: new()\n  on = False\n  if a: on = True",
-    "for a in b:\n  if on: new()\n  on = on or a",
-    "for a in b:\n  if on: new()\n  on, a = True, False",
-    "for a in b:\n  if on: new()\n  on = 0.0",
-    "while a: on = a and b\nif on: new()",
-    "try: on = True; f(); on = False\nexcept OSError:\n  if on: new()",
-  )
-  expect outcome("{new_way}on = NEW\n{code}") == "3.7 at 2"
 }

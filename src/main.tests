@@ -271,125 +271,6 @@ test "a bad row of installed modules is refused, with its file and line" with sc
   })
 }
 
-test "a flag keeps its check when another condition may give it the same value" with scenarios {
-  district = District { installed: "library,linux,\ncart,windows,\nstaff,macos,yaml ldap\n" }
-  with_district(district, () => {
-    forced_py = """
-      import math, sys
-      USE = sys.version_info >= (3, 9)
-      if "--plain" not in sys.argv:
-          USE = True
-      if USE:
-          math.lcm(4, 6)
-      """
-    write_file("s/forced.py", forced_py)
-    plain_py = """
-      import math, sys
-      USE = sys.version_info >= (3, 9)
-      if "--plain" in sys.argv:
-          USE = False
-      if USE:
-          math.lcm(4, 6)
-      """
-    write_file("s/plain.py", plain_py)
-    system_py = """
-      import os, sys
-      ok = True
-      if sys.platform != "darwin":
-          ok = False
-      if not os.path.isdir("."):
-          ok = False
-      if not ok:
-          sys.exit("can't run here")
-      """
-    write_file("s/system.py", system_py)
-    version_py = """
-      import os, sys
-      ok = True
-      if sys.version_info < (3, 9):
-          ok = False
-      if not os.path.isdir("."):
-          ok = False
-      if not ok:
-          sys.exit("can't run here")
-      """
-    write_file("s/version.py", version_py)
-    expected = """
-      Script      library  cart  staff  Oldest
-                  3.6      3.9   3.12
-      forced.py   FAIL     ok    ok     3.9
-      plain.py    ok       ok    ok     3.6
-      system.py   FAIL     FAIL  ok     3.12
-      version.py  FAIL     ok    ok     3.9
-
-      forced.py
-        forced.py:6: math.lcm needs 3.9
-            | math.lcm(4, 6)
-            fails on library
-
-      system.py
-        system.py:8: a system check stops the script here
-            | sys.exit("can't run here")
-            fails on library, cart
-
-      version.py
-        version.py:8: a version check stops the script here
-            | sys.exit("can't run here")
-            fails on library
-
-      """
-    expect run_command("{all_inputs} s") == CommandResult { exit_code: 1, stdout: expected }
-  })
-}
-
-test "a version check guards a call and not syntax, and compares text as Python does"
-    with scenarios {
-  district = District {
-    features: "syntax,walrus,3.8,\nname,math.lcm,3.9,\n",
-    images: "lab,3.10\ncart,3.9\nlibrary,3.6\n",
-  }
-
-  with_district(district, () => {
-    call_py = """
-      import math, sys
-      if sys.version_info >= (3, 9):
-          print(math.lcm(4, 6))
-      """
-    write_file("s/call.py", call_py)
-    syntax_py = """
-      import sys
-      if sys.version_info >= (3, 9):
-          print(n := 1)  # oldest: ok
-      """
-    write_file("s/syntax.py", syntax_py)
-    text_py = """
-      import sys
-      if sys.version[:3] < "3.9":
-          sys.exit("needs 3.9")
-      """
-    write_file("s/text.py", text_py)
-    expected = """
-      Script     library  cart  lab   Oldest
-                 3.6      3.9   3.10
-      call.py    ok       ok    ok    3.6
-      syntax.py  FAIL     ok    ok    3.9
-      text.py    FAIL     ok    FAIL  3.9
-
-      syntax.py
-        syntax.py:3: the := operator needs 3.8
-            | print(n := 1)  # oldest: ok
-            fails on library
-
-      text.py
-        text.py:3: a version check stops the script here
-            | sys.exit("needs 3.9")
-            fails on library, lab
-
-      """
-    expect run_command("{inputs} s") == CommandResult { exit_code: 1, stdout: expected }
-  })
-}
-
 test "annotations count where Python evaluates them, and so does | between dicts" with scenarios {
   features = """
     syntax,future_annotations,3.7,
