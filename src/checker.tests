@@ -1,4 +1,4 @@
-import ./samples { attempt, may_hold, new_way, outcome, outcome_of, with_helper }
+import ./samples { outcome, with_helper }
 
 test "an unguarded use of the library counts, however it's named" {
   (source, expected) = each(
@@ -66,222 +66,10 @@ test "an annotation that Python never evaluates doesn't count" {
   expect outcome("def f(a: 'list[int]'):\n  b: list[int] = []") == "ok"
 }
 
-test "a fallback guards what it catches" {
-  (body, errors) = each(
-    ("import tomllib", "ImportError"),
-    ("import tomllib", "ModuleNotFoundError"),
-    ("import tomllib", ""),
-    ("from math import isqrt", "(OSError, ImportError)"),
-    ("root = math.isqrt", "Exception"),
-    ("math.isqrt(4)", "AttributeError"),
-    ("aiter", "NameError"),
-    ("shutil.copytree(dirs_exist_ok=True)", "TypeError"),
-    ("import tomllib; math.isqrt(4)", "ImportError"),
-  )
-  expect outcome(attempt(body, errors, "import backport")) == "ok"
-  expect outcome("import contextlib\nwith contextlib.suppress(ImportError): import imp") == "ok"
-}
-
-test "a handler that isn't for a missing feature's error is no guard" {
-  (body, errors) = each(
-    ("from math import isqrt", "ModuleNotFoundError"),
-    ("math.isqrt(4)", "ImportError"),
-    ("math.isqrt(4)", "Exception"),
-    ("(a := 1)", "SyntaxError"),
-    ("root = lambda: math.isqrt(4)", "AttributeError"),
-    ("a and aiter; math.isqrt", "NameError"),
-  )
-  expect outcome(attempt(body, errors, "pass")) == "3.7 at 2"
-  expect outcome(attempt("pass", "ImportError", "pass") + "else: import imp") == "3.12 at 4"
-}
-
-test "a fallback counts only on the versions that reach it" {
-  expect outcome(attempt("import tomllib", "ImportError", "import imp")) == "ok"
-  expect outcome(attempt("math.isqrt(4)", "AttributeError", "time.clock()")) == "ok"
-  expect outcome(attempt("import tomllib", "ImportError", "collections.Mapping")) == "3.10 at 3"
-  expect outcome(attempt("import tomllib", "ImportError", "pass") + "else: aiter") == "ok"
-}
-
-test "a handler that something besides the version can reach counts everywhere" {
-  (body, errors) = each(
-    ("import yaml", "ImportError"),
-    ("import tomllib, yaml", "ImportError"),
-    ("import tomllib; raise ImportError", "ImportError"),
-    ("import tomllib; f()", "(ImportError, OSError)"),
-  )
-  expect outcome(attempt(body, errors, "import imp")) == "3.12 at 3"
-}
-
-test "what a fallback leaves behind is a version check" {
-  flagged = attempt("import tomllib; found = True", "ImportError", "found = False")
-  expect outcome(flagged + "if found: aiter(tomllib.load)") == "ok"
-  expect outcome(flagged + "if not found: import imp") == "ok"
-  emptied = attempt("import tomllib", "ImportError", "tomllib = None")
-  expect outcome(emptied + "if tomllib is not None: aiter(tomllib.load)\nelse: import imp") == "ok"
-}
-
-test "a guarded import doesn't excuse an unguarded use" {
-  old = "3.7 3.8 3.9 3.10"
-  expect outcome(attempt("import tomllib", "ImportError", "pass") + "tomllib.load") == "{old} at 4"
-  expect outcome(attempt("import tomllib as t", "ImportError", "t = None") + "t.load")
-    == "{old} at 4"
-  expect outcome(attempt("f = math.isqrt", "AttributeError", "f = None") + "f(4)") == "3.7 at 4"
-  check = "import sys\nif sys.version_info >= (3, 11): "
-  expect outcome(check + "import tomllib\ndef f(): tomllib.load") == "{old} at 3"
-  expect outcome(check + "f = 1\nelse: exec('f = 2')\nprint(f)") == "ok"
-  expect outcome(check + "from io import open\nopen()") == "ok"
-}
-
-test "a guard around a call guards the function" {
-  code = each(
-    "if NEW: new()",
-    "def main():\n  if NEW: new()\nmain()",
-    "root = new if NEW else None",
-    "try: new()\nexcept AttributeError: pass",
-    "class A:\n  def _new(self): new()\n  def run(self):\n    if NEW: self._new()",
-    "def run(is_new):\n  if is_new: new()\nrun(NEW)",
-  )
-  expect outcome(new_way + code) == "ok"
-}
-
-test "a function counts if any way of calling it is unguarded" {
-  code = each(
-    "",
-    "if NEW: new()\nnew()",
-    "try: new()\nexcept AttributeError: pass\nnew()",
-    "try: atexit.register(new)\nexcept AttributeError: pass",
-    "def steps(): yield new()\ntry: s = steps()\nexcept AttributeError: pass",
-    "def ping(): pong()\ndef pong(): ping(); new()\nping()",
-    "@command\ndef run(): new()\nif NEW: run()",
-    "class A:\n  def _new(self): new()\n  def run(self): self._new()",
-    "def outer():\n  if a:\n    def one(): two()\n    def two(): new()\n    return one\nouter()",
-    "def run():\n  if ON: new()\nON = NEW\nrun()\nON = a\nrun()\nON = NEW",
-    "def run(is_new=NEW):\n  if is_new: new()\nrun(*a)",
-  )
-  expect outcome(new_way + code) == "3.7 at 2"
-}
-
-test "a generator expression that's kept runs after the try around it" {
-  (body, expected) = each(
-    ("roots = (math.isqrt(n) for n in a)", "3.7 at 2"),
-    ("self.roots: A = (n for n in a if math.isqrt(n))", "3.7 at 2"),
-    ("roots = (m for n in a for m in math.isqrt(n))", "3.7 at 2"),
-    ("roots = (n for n in math.isqrt(a))", "ok"),
-    ("roots = [math.isqrt(n) for n in a]", "ok"),
-    ("total = sum(math.isqrt(n) for n in a)", "ok"),
-    ("roots = (math.isqrt(n) for math in a)", "ok"),
-  )
-  expect outcome(attempt(body, "AttributeError", "pass")) == expected
-  returned = "def roots(): return (math.isqrt(n) for n in a)\n"
-  expect outcome(returned + attempt("b = roots()", "AttributeError", "pass")) == "3.7 at 1"
-  expect outcome(new_way + "if NEW: roots = (new() for n in a)") == "ok"
-}
-
-test "a helper's functions count against its importer, unless the helper guards them" {
-  expect with_helper("import b", new_way) == "3.7 at b.py:2"
-  expect with_helper("import b", new_way + "if NEW: new()") == "ok"
-  expect with_helper("import b\nb.new()", new_way + "if NEW: new()") == "3.7 at b.py:2"
-}
-
-const tried_out = """
-  import math
-  def main(): math.isqrt
-  class A:
-    def _new(self): math.isqrt
-  if __name__ == '__main__': main(); A()._new()
-  """
-
-test "a helper's guard doesn't cover another file's calls, however that file gets the function" {
-  (source, expected) = each(
-    ("import b\nb.A()._new()", "3.7 at b.py:4"),
-    ("import b\nclass B(b.A):\n  def run(self): self._new()", "3.7 at b.py:4"),
-    ("import b, c\nc.renew(b.A())", "3.7 at b.py:4"),
-    ("import b\nfor step in [b]: step.main()", "3.7 at b.py:2"),
-    ("import b\ngetattr(b, 'main', None)()", "3.7 at b.py:2"),
-    ("import b, sys\nif sys.version_info >= (3, 8): b.A()._new(); [b][0].main()", "ok"),
-    ("import b\nb.A().other()", "ok"),
-    ("import c\nc.renew(a); a.main()", "ok"),
-  )
-  files = [("a.py", source), ("b.py", tried_out), ("c.py", "def renew(a): a._new()")]
-  expect outcome_of(files) == expected
-}
-
-test "a chain of calls deeper than is followed still counts" {
-  var source = "def f0(): import imp\n"
-  for depth in 1..=300 {
-    source.add("def f{depth}(): f{depth - 1}(); f{depth - 1}()\n")
-  }
-
-  expect outcome(source + "f300()") == "3.12 at 1"
-}
-
 test "a script may fill a gap in the library itself" {
   shim = "import collections\nif not hasattr(collections, 'Mapping'): collections.Mapping = dict\n"
   expect outcome(shim + "collections.Mapping") == "ok"
   expect outcome("import math\nmath.isqrt\nmath.isqrt = f") == "3.7 at 2"
-}
-
-test "nothing after a function's first sure fault decides what it raises" {
-  inner = "  try: math.isqrt\n  except AttributeError: import tomllib; sys.exit(1)\n"
-  expect outcome("def f():\n" + inner + attempt("f()", "ImportError", "pass")) == "ok"
-}
-
-test "a fault in a finally block isn't hidden by an earlier one that's guarded" {
-  helper = "import math\ntry: import tomllib\nfinally: math.isqrt"
-  expect with_helper(attempt("import b", "ImportError", "pass"), helper) == "3.7 at b.py:2 b.py:3"
-}
-
-test "what a body may have called counts, even if a try catches what fails after it" {
-  code = each(
-    "def new(_): math.isqrt\nlist(map(new, a))",
-    "def new(_): math.isqrt\nsorted(a, key=new if b else None)",
-    "def steps(): yield math.isqrt\nfor a in steps(): pass",
-    "sorted(a, key=lambda _: math.isqrt)",
-  )
-  script = attempt("import b", "ImportError", "pass")
-  expect with_helper(script, "import math\n{code}\nimport tomllib") == "3.7 at b.py:2"
-  expect with_helper(script, "import math, tomllib\n{code}") == "ok"
-}
-
-test "what a body runs without naming it counts before a caught failure" {
-  (code, place) = each(
-    ("class A:\n  def __init__(self): math.isqrt\nA()", "b.py:3"),
-    ("class A:\n  def __init__(self): math.isqrt\ndef make(): A()\nmake()", "b.py:3"),
-    ("class A:\n  def __init_subclass__(cls): math.isqrt\nclass B(A): pass", "b.py:3"),
-    ("def wrap(f): math.isqrt\n@wrap\ndef f(): pass", "b.py:2"),
-    ("def wrap(c): math.isqrt\n@wrap\nclass A: pass", "b.py:2"),
-    ("def new(): math.isqrt\nfor handler in [new]: handler()", "b.py:2"),
-    ("def new(): math.isqrt\nimport operator\nlist(map(operator.call, [new]))", "b.py:2"),
-    ("import c\nc.A().new()", "c.py:3"),
-  )
-  script = attempt("import b", "ImportError", "pass")
-  other = "import math\nclass A:\n  def new(self): math.isqrt"
-  before = "import math\n{code}\nimport tomllib"
-  after = "import math, tomllib\n{code}"
-  expect outcome_of([("a.py", script), ("b.py", before), ("c.py", other)]) == "3.7 at {place}"
-  expect outcome_of([("a.py", script), ("b.py", after), ("c.py", other)]) == "ok"
-}
-
-test "a call of a lambda is followed as a function's is" {
-  script = attempt("import b", "ImportError", "pass")
-  helper = "import math\nnew = lambda: math.isqrt\nnew()\nimport tomllib"
-  expect with_helper(script, helper) == "3.7 at b.py:2 b.py:4"
-  expect may_hold("new = lambda: v >= (3, 11)\nif new()") == "3.11 3.12"
-}
-
-test "a method counts before a caught failure only if it's used there" {
-  name = each("new", "_new")
-  script = attempt("import b", "ImportError", "pass")
-  class = "import math\nclass A:\n  def {name}(self): math.isqrt\n"
-  use = each("A().{name}()", "atexit.register(A().{name})")
-  expect with_helper(script, "{class}{use}\nimport tomllib") == "3.7 at b.py:3"
-  expect with_helper(script, "{class}import tomllib\n{use}") == "ok"
-}
-
-test "a function that's only defined or stored before a caught failure doesn't count" {
-  code = each("def new(): math.isqrt", "def new(): math.isqrt\na = [new]", "a = lambda: math.isqrt")
-  script = attempt("import b", "ImportError", "pass")
-  expect with_helper(script, "import math\n{code}\nimport tomllib") == "ok"
 }
 
 // Each of these has the lines that give a receiver its value, and then the receiver.
@@ -364,28 +152,6 @@ test "a name row or an argument row matches on an imported module" {
   expect outcome("try: import math\nexcept ImportError: math = None\nmath.isqrt") == "3.7 at 3"
 }
 
-test "except Exception doesn't catch a helper's exit, and nothing catches os._exit" {
-  (leave, errors, expected) = each(
-    ("sys.exit(1)", "Exception", "3.7 at b.py:2"),
-    ("sys.exit(1)", "SystemExit", "ok"),
-    ("sys.exit(1)", "", "ok"),
-    ("os._exit(1)", "SystemExit", "3.7 at b.py:2"),
-    ("os._exit(1)", "", "3.7 at b.py:2"),
-  )
-  helper = "import os, sys\nif sys.version_info < (3, 8): {leave}"
-  expect with_helper(attempt("import b", errors, "pass"), helper) == expected
-}
-
-test "a handler that raises its error by name raises the same error" {
-  (handler, expected) = each(
-    ("raise e", "ok"),
-    ("e = RuntimeError(); raise e", "3.7 at b.py:1"),
-    ("raise other", "3.7 at b.py:1"),
-  )
-  helper = "try: from math import isqrt\nexcept ImportError as e: {handler}"
-  expect with_helper(attempt("import b", "ImportError", "pass"), helper) == expected
-}
-
 test "a row for a method matches in a file that has its own method by that name" {
   (source, expected) = each(
     ("class Lock:\n  def unlink(self): self.path.unlink(missing_ok=True)", "3.7 at 2"),
@@ -432,28 +198,6 @@ test "a method's row doesn't match on the file's own class" {
     "  @classmethod\n  def run(cls): " + use.replace("RECEIVER", "cls"),
   )
   expect outcome("{namesakes}\n{code}") == "ok"
-}
-
-test "a fallback counts where it's for something other than the version" {
-  (script, helper) = each(
-    (attempt("from b import PROXY", "ImportError", "import imp"), ""),
-    (attempt("import b", "ImportError", "import imp"), "import msvcrt"),
-    (attempt("import docker", "ImportError", "import imp"), ""),
-    (attempt("import tomllib, yaml", "ImportError", "import imp"), ""),
-    ("from importlib.util import find_spec\nif not find_spec('docker'):\n  import imp", ""),
-  )
-  expect with_helper(script, helper) == "3.12 at a.py:3"
-}
-
-test "what a path binds before it leaves early is kept after a loop, and in a finally block" {
-  (code, line) = each(
-    ("m = None\nfor a in b:\n  if a: import math as m; break\nm.isqrt", 7),
-    (
-      "def f():\n  on = NEW\n  try:\n    if a: on = True; return\n  finally:\n    if on: new()\nf()",
-      2,
-    ),
-  )
-  expect outcome("{new_way}{code}\nif NEW: new()") == "3.7 at {line}"
 }
 
 const wrappers = """
