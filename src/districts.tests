@@ -1,5 +1,5 @@
 // The set-up for tests that run the real main, with the real parser, on a simulated disk.
-import server/scenarios
+import server/scenarios { CommandResult }
 import ./main
 
 // The rows of the three tables, without their headings.
@@ -38,4 +38,9 @@ pub fn with_district(district: District, scene: fn()) {
     ("installed.csv", "image,system,modules\n{district.installed}"),
   ]
   scenarios.run(main.main, autostart: false, files: files.map(x => (x.0[..], x.1.bytes)), scene)
+}
+
+// How a run ends if it refuses its input.
+pub fn bad_input(message: Str) -> CommandResult {
+  CommandResult { exit_code: 2, stderr: "oldest: {message}\n" }
 }

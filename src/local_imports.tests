@@ -1,7 +1,7 @@
 // Imports of the project's own files and packages.
 import server/scenarios { CommandResult, run_command, write_file }
-import ./districts { District, inputs, with_district }
-import ./samples { attempt, bad_input, outcome, outcome_of, with_helper }
+import ./districts { District, bad_input, inputs, with_district }
+import ./samples { attempt, outcome, outcome_of, with_helper }
 
 test "an import brings in each file that Python would run" {
   (source, expected) = each(

@@ -1,7 +1,6 @@
 // The command itself: which scripts it finds, the report's layout and bad input.
 import server/scenarios { CommandResult, run_command, write_file }
-import ./districts { District, all_inputs, inputs, with_district }
-import ./samples { bad_input }
+import ./districts { District, all_inputs, bad_input, inputs, with_district }
 
 test "the grid is followed by the lines behind each failure" with scenarios {
   district = District { images: "staff,3.12\ncart,3.10\nlab,3.9\nlibrary,3.7.3\n" }

@@ -1,5 +1,4 @@
 // Helpers for tests that check Python source against a small table.
-import server/scenarios { CommandResult }
 import ./checker
 import ./features
 import ./images
@@ -90,10 +89,6 @@ pub fn reasons_on(image: Str, script: Str, helper: Str = "", rows: Str = table_c
 
 // A table that says nothing of any module.
 pub const bare_table = "kind,name,introduced,removed\nsyntax,walrus,3.8,"
-
-pub fn bad_input(message: Str) -> CommandResult {
-  CommandResult { exit_code: 2, stderr: "oldest: {message}\n" }
-}
 
 // Returns the versions on which the condition may hold. One of the two uses fails on each of them.
 pub fn may_hold(condition: Str) -> Text {
