@@ -12,11 +12,12 @@ import functools
 import itertools
 import os
 import random
-import subprocess
 import sys
 import traceback
 from collections import namedtuple
 from types import SimpleNamespace
+
+import harness
 
 CASES = int(os.environ.get("CASES", 600))
 SYSTEMS = {"windows": ("win32", "nt", "Windows"), "macos": ("darwin", "posix", "Darwin"),
@@ -25,7 +26,7 @@ STANDARD = {"json": SYSTEMS, "tomllib": SYSTEMS, "winreg": ["windows"], "msvcrt"
             "pwd": ["macos", "linux"], "_scproxy": ["macos"]}
 THIRD_PARTY = ["yaml", "docker", "rich"]
 INTRODUCED = {"tomllib": 11, "rich": 9, "winreg": 0}
-TABLE = "kind,name,introduced,removed\nmodule,docker,,\n"
+TABLE = "module,docker,,\n"
 TABLE += "".join(f"module,{name},3.{minor},\n" for name, minor in INTRODUCED.items())
 
 Laptop = namedtuple("Laptop", "name minor system modules")
@@ -102,7 +103,7 @@ def shortfall(module, laptop):
 
 
 def really_run(script, sources, laptop):
-    """Returns the cell, and the heading of the entry for any import that stopped the run."""
+    """Returns the cell, and the place and message of the entry for any import that stopped the run."""
     name, family, title = SYSTEMS[laptop.system]
     loaded = {
         "sys": SimpleNamespace(version_info=(3, laptop.minor, 0, "final", 0), platform=name, exit=sys.exit),
@@ -126,39 +127,21 @@ def really_run(script, sources, laptop):
     except ImportError as error:
         places = [(frame.f_code.co_filename, line) for frame, line in traceback.walk_tb(error.__traceback__)]
         path, line = [place for place in places if place[0] in sources][-1]
-        return "FAIL", f"{path}:{line}: {error}"
+        return "FAIL", ((path, line), str(error))
     except (AttributeError, NameError, SystemExit):
         return "FAIL", None
     return "ok", None
 
 
-def save(path, text):
-    with open(path, "w") as file:
-        file.write(text)
-
-
-def survey(rows):
-    """Returns the cells by script and image, each (script, image, heading) that's listed, and the
-    lines that are vouched for."""
-    command = [os.environ["PROGRAM"], "--table", "table.csv", "--images", "images.csv", "scripts"]
-    if rows is not None:
-        lines = [f"{row.name},{row.system},{' '.join(row.modules)}\n" for row in rows]
-        save("installed.csv", "image,system,modules\n" + "".join(lines))
-        command += ["--installed", "installed.csv"]
-    result = subprocess.run(command, capture_output=True, text=True)
-    assert (result.returncode, result.stderr) == (1, ""), result.stderr
-    grid, *sections = result.stdout.split("\n\n")
-    (_, *images, _), _, *lines = (line.split() for line in grid.splitlines())
-    cells = {(script, image): cell for script, *row in lines for image, cell in zip(images, row)}
-    listed = set()
-    for script, *lines in (section.splitlines() for section in sections):
-        for line in lines:
-            if not line.startswith("   "):
-                heading = line.strip()
-            elif line.startswith("      fails on "):
-                listed.update((script, image, heading) for image in line.removeprefix("      fails on ").split(", "))
-    vouched = result.stdout.partition("\nVouched for, and not counted:\n  ")[2].partition("\n")[0]
-    return cells, listed, vouched.split(", ")
+def survey(laptops):
+    """Runs the program with these laptops' rows, or with no --installed for None. Returns the cells by script and
+    image, each failure as (script, image, place, message), and the places that are vouched for."""
+    rows = None if laptops is None else [(each.name, each.system, each.modules) for each in laptops]
+    report = harness.run(installed=rows)
+    cells = {(script, image): cell for script, row in report.cells.items() for image, cell in row.items()}
+    listed = {(script, image, entry.place, entry.message) for script, entries in report.entries.items()
+              for entry in entries if entry.outcome == "fails" for image in entry.images}
+    return cells, listed, report.vouched
 
 
 def check_marks(rng, sources, laptops, before):
@@ -167,11 +150,7 @@ def check_marks(rng, sources, laptops, before):
     marked = {place for place in lines if rng.random() < 0.5}
     for path, source in sources.items():
         numbered = enumerate(source.splitlines(), 1)
-        save(f"scripts/{path}", "".join(line + "  # oldest: ok" * ((path, n) in marked) + "\n" for n, line in numbered))
-
-    def place_of(heading):
-        path, number, _ = heading.split(":", 2)
-        return path, int(number)
+        harness.write_scripts({path: "".join(line + "  # oldest: ok" * ((path, n) in marked) + "\n" for n, line in numbered)})
 
     def is_top_import(path, number):
         """One in a try is only listed if its handler gives up, and here that's always with an error."""
@@ -180,8 +159,8 @@ def check_marks(rng, sources, laptops, before):
         return (line.strip() if is_tried else line).startswith(("import ", "from "))
 
     def is_lifted(entry):
-        script, _, heading = entry
-        path, _ = place = place_of(heading)
+        script, _, place, _ = entry
+        path, _ = place
         if place not in marked or not is_top_import(*place):
             return place in marked
         load = f"import {path.removesuffix('.py')}"
@@ -193,7 +172,7 @@ def check_marks(rng, sources, laptops, before):
     cells, listed, vouched = survey(laptops)
     lifted = set(filter(is_lifted, before))
     assert listed == before - lifted, sorted(listed ^ (before - lifted))
-    assert vouched == [f"{path}:{number}" for path, number in sorted({place_of(each[2]) for each in lifted})]
+    assert vouched == sorted({place for _, _, place, _ in lifted})
     failing = {each[:2] for each in listed}
     assert cells == {key: "FAIL" if key in failing else "ok" for key in cells}
 
@@ -207,16 +186,13 @@ def main():
     for number in range(CASES):
         sources[f"case{number}.py"] = Writer(rng, [f"helper{number}"]).file()
         sources[f"helper{number}.py"] = Writer(rng, []).file()
-    os.makedirs("scripts")
-    for path, source in sources.items():
-        save(f"scripts/{path}", source)
-    save("table.csv", TABLE)
-    save("images.csv", "image,python\n" + "".join(f"{each.name},3.{each.minor}\n" for each in laptops))
+    harness.write_scripts(sources)
+    harness.write_tables(TABLE, {each.name: each.minor for each in laptops})
 
     cells, listed, _ = survey(laptops)
     for script, laptop in itertools.product(sources, laptops):
         cell, heading = really_run(script, sources, laptop)
-        if cells[script, laptop.name] != cell or heading and (script, laptop.name, heading) not in listed:
+        if cells[script, laptop.name] != cell or heading and (script, laptop.name, *heading) not in listed:
             helper = sources[script.replace("case", "helper")]
             sys.exit(f"{script} should be {cell} on {laptop} ({heading})\n{sources[script]}\n# helper\n{helper}")
 

@@ -22,14 +22,16 @@ import importlib.machinery
 import os
 import random
 import re
-import subprocess
 import sys
 import traceback
 import types
 from collections import namedtuple
 
+import harness
+
 CASES = int(os.environ.get("CASES", 1500))
 MINORS = range(7, 13)
+IMAGES = {f"i{minor}": minor for minor in MINORS}
 MODULES = {"since9": range(9, 99), "since10": range(10, 99), "until11": range(11)}
 NAMES = {"since8": range(8, 99), "since11": range(11, 99), "until10": range(10)}
 KEYWORDS = {"after9": range(9, 99), "before11": range(11)}
@@ -41,7 +43,7 @@ UNREAD = {
 }
 # A laptop may lack these on any version, whatever the table says, and the made-up one does.
 ABSENT = ["msvcrt", "fcntl", "docker", "yaml", "winreg", "_winreg", "tkinter", "crypt"]
-TABLE = """kind,name,introduced,removed
+TABLE = """\
 syntax,walrus,3.8,
 syntax,keyword_only_parameter,3.0,
 module,since9,3.9,
@@ -481,30 +483,6 @@ def syntax_places(error, sources):
     return {(error.filename, number) for number, line in enumerate(lines, 1) if ":=" in line}
 
 
-Entry = namedtuple("Entry", "place message quote through outcome minors")
-ENTRY = re.compile(r"  (\S+): (.*)\n +\| (.*)\n(?: +reached through (.*)\n)? +(fails|unknown) on (.*)\n")
-
-
-def read_report(text):
-    """Returns each script's cells, and the entries that explain them."""
-
-    def place(spelling):
-        path, line = spelling.split(":")
-        return path, int(line)
-
-    grid, *sections = text.rstrip().split("\n\n")
-    cells = {row.split()[0]: row.split()[1:-1] for row in grid.splitlines()[2:]}
-    entries = {script: [] for script in cells}
-    for section in sections:
-        script, body = f"{section}\n".split("\n", 1)
-        assert not ENTRY.sub("", body), section
-        for at, message, quote, through, outcome, images in ENTRY.findall(body):
-            route = [place(each) for each in through.split(", ") if each]
-            minors = [int(image.removeprefix("i")) for image in images.split(", ")]
-            entries[script].append(Entry(place(at), message, quote, route, outcome, minors))
-    return cells, entries
-
-
 def fair_messages(line, minor):
     """Yields what a line could be blamed for on a version, going by its text alone."""
     words = re.findall(r"\w+|:=", line)
@@ -532,7 +510,7 @@ def check_entry(entry, script, files):
 
     assert entry.quote == line_at(*entry.place), f"{entry} misquotes its line"
     assert (entry.outcome == "unknown") == entry.message.startswith("couldn't be read"), entry
-    for minor in entry.minors:
+    for minor in map(IMAGES.get, entry.images):
         assert entry.message in fair_messages(entry.quote, minor), f"{entry} is unfair on 3.{minor}"
 
     # The route starts in the script, and each line of it imports the next file.
@@ -549,8 +527,8 @@ def check_script(script, case, files, cells, entries, rng):
     for entry in entries:
         check_entry(entry, script, files)
     ranks = ["ok", "?", "FAIL"] if case.has_unread else ["ok", "FAIL"]
-    for minor, cell in zip(MINORS, cells, strict=True):
-        named = {entry.place: entry.outcome for entry in entries if minor in entry.minors}
+    for (image, minor), cell in zip(IMAGES.items(), cells.values(), strict=True):
+        named = {entry.place: entry.outcome for entry in entries if image in entry.images}
         explained = "FAIL" if "fails" in named.values() else "?" if named else "ok"
         assert cell == explained, f"it's {cell} on 3.{minor}, but its lines make it {explained}"
 
@@ -577,21 +555,16 @@ def main():
     files |= {path: source for path, source, _ in UNREAD.values()}
     files |= {"empty.py": "", "windows.py": "import msvcrt\n"}
     files |= {"registry.py": "try: import winreg\nexcept ImportError: import _winreg\n"}
-    inputs = {"table.csv": TABLE, "images.csv": "image,python\n" + "".join(f"i{m},3.{m}\n" for m in MINORS)}
-    for path, text in (inputs | {f"scripts/{path}": source for path, source in files.items()}).items():
-        os.makedirs(os.path.dirname(path) or ".", exist_ok=True)
-        with open(path, "w") as file:
-            file.write(text)
-    command = [os.environ["PROGRAM"], "--table", "table.csv", "--images", "images.csv", "--lib", "shared", "scripts"]
-    result = subprocess.run(command, capture_output=True, text=True)
-    assert (result.returncode, result.stderr) == (1, ""), result.stderr
-    cells, entries = read_report(result.stdout)
+    harness.write_scripts(files)
+    harness.write_tables(TABLE, IMAGES)
+    report = harness.run("--lib", "shared")
+    assert not report.vouched and not report.not_checked, (report.vouched, report.not_checked)
 
     sys.path_hooks = [importlib.machinery.FileFinder.path_hook((Loader, [".py"]))]
     for case in cases:
         for script in case.scripts:
             try:
-                check_script(script, case, files, cells[script], entries[script], rng)
+                check_script(script, case, files, report.cells[script], report.entries[script], rng)
             except AssertionError as error:
                 listing = "".join(f"\n# {path}\n{source}" for path, source in case.sources.items())
                 sys.exit(f"{script}: {error}\n{listing}")

@@ -8,10 +8,11 @@ import builtins
 import itertools
 import os
 import random
-import subprocess
 import sys
 from collections import namedtuple
 from types import SimpleNamespace
+
+import harness
 
 CASES = int(os.environ.get("CASES", 500))
 
@@ -320,40 +321,28 @@ def every_run(code, helper, laptop):
     return outcomes
 
 
-def save(path, lines):
-    with open(path, "w", encoding="utf-8") as file:
-        file.writelines(f"{line}\n" for line in lines)
-
-
 def survey(cases, mark):
     """Returns the cells by script and image, with this in place of each mark."""
     for path, case in cases.items():
         source = case.source.replace("HELPER", f"for_{path.removesuffix('.py')}")
-        save(f"scripts/{path}", [source.replace(MARK, mark)])
+        harness.write_scripts({path: source.replace(MARK, mark)})
         if case.helper:
-            save(f"scripts/for_{path}", [case.helper.replace(MARK, mark)])
-    options = ["--table", "table.csv", "--images", "images.csv", "--installed", "installed.csv"]
-    result = subprocess.run([os.environ["PROGRAM"], *options, "scripts"], capture_output=True, text=True)
-    assert (result.returncode, result.stderr) == (1, ""), result.stderr
-    (_, *images, _), _, *rows = (line.split() for line in result.stdout.split("\n\n")[0].splitlines())
-    return {(path, image): cell for path, *row in rows for image, cell in zip(images, row)}
+            harness.write_scripts({f"for_{path}": case.helper.replace(MARK, mark)})
+    return harness.run(installed=[(each.name, each.system, each.modules.split()) for each in LAPTOPS]).cells
 
 
 def main():
     rng = random.Random(int(os.environ.get("SEED", 1)))
     cases = {f"{kind.__name__}{number}.py": kind(rng) for kind in KINDS for number in range(CASES)}
-    os.makedirs("scripts")
-    save("table.csv", ["kind,name,introduced,removed", "name,math.lcm,3.9,"])
-    save("images.csv", ["image,python", *(f"{each.name},3.{each.minor}" for each in LAPTOPS)])
-    save("installed.csv", ["image,system,modules", *(f"{each.name},{each.system},{each.modules}" for each in LAPTOPS)])
+    harness.write_tables("name,math.lcm,3.9,\n", {each.name: each.minor for each in LAPTOPS})
     cells, unmarked = survey(cases, MARK), survey(cases, "")
 
     wrong = {}
     for path, case in cases.items():
         code, helper = (compile(source, path, "exec") for source in [case.source, case.helper])
         for laptop in LAPTOPS:
-            allowed = case.judge(every_run(code, helper, laptop), unmarked[path, laptop.name])
-            if cells[path, laptop.name] not in allowed:
+            allowed = case.judge(every_run(code, helper, laptop), unmarked[path][laptop.name])
+            if cells[path][laptop.name] not in allowed:
                 wrong[path] = f"{path} should be {' or '.join(allowed)} on {laptop.name}\n{case.source}\n{case.helper}"
     if wrong:
         sys.exit(f"{len(wrong)} of {len(cases)} scripts have a wrong cell. The shortest:\n{min(wrong.values(), key=len)}")

@@ -1,7 +1,6 @@
 #!/usr/bin/env python3
 """Runs the built program on far more, longer and deeper scripts than a district would have."""
-import os
-import subprocess
+import harness
 
 FILES = {
     "long.py": "".join(f"def f{n}(a):\n    return f{max(n - 1, 0)}(a)\nif a{n}: b{n} = {n}\n" for n in range(5000))
@@ -49,27 +48,14 @@ FILES = {
 FILES |= {f"chain/m{n}.py": f"from . import m{n + 1}\n" for n in range(1000)}
 FILES |= {f"job{n}.py": "import long\nlong.f100(1)\n" for n in range(200)}
 
-os.makedirs("scripts/chain")
-for path, source in FILES.items():
-    with open(f"scripts/{path}", "w") as file:
-        file.write(source)
-with open("table.csv", "w") as file:
-    file.write("kind,name,introduced,removed\nmodule,imp,,3.12\n")
-with open("images.csv", "w") as file:
-    file.write("image,python\n" + "".join(f"image{minor},3.{minor}\n" for minor in range(9, 13)))
+harness.write_scripts(FILES)
+harness.write_tables("module,imp,,3.12\n", {f"image{minor}": minor for minor in range(9, 13)})
+modules = [f"third{n}" for n in range(5000)]
+rows = [("image10", "windows", modules), ("image11", "macos", modules), ("image12", "linux", modules)]
 
-with open("installed.csv", "w") as file:
-    modules = " ".join(f"third{n}" for n in range(5000))
-    rows = [f"image{minor},{system},{modules}\n" for minor, system in [(10, "windows"), (11, "macos"), (12, "linux")]]
-    file.write("image,system,modules\n" + "".join(rows))
-
-for options in [[], ["--installed", "installed.csv"]]:
-    command = [os.environ["PROGRAM"], "--table", "table.csv", "--images", "images.csv", *options, "scripts"]
-    result = subprocess.run(command, capture_output=True, text=True, timeout=300)
-    assert (result.returncode, result.stderr) == (1, ""), result.stderr
-    rows = [row.split() for row in result.stdout.split("\n\n")[0].splitlines()[2:]]
-    assert len(rows) == 220, len(rows)
-    for row in rows:
-        assert row[1:] == ["ok", "ok", "ok", "FAIL", "3.9"], row
-    vouched = ", ".join(f"marks.py:{line}" for line in range(1, 20001))
-    assert f"\n\nVouched for, and not counted:\n  {vouched}\n" in result.stdout
+for installed in [None, rows]:
+    report = harness.run(installed=installed)
+    assert len(report.cells) == 220, len(report.cells)
+    for script, cells in report.cells.items():
+        assert [*cells.values(), report.oldest[script]] == ["ok", "ok", "ok", "FAIL", "3.9"], (script, cells)
+    assert report.vouched == [("marks.py", line) for line in range(1, 20001)]
