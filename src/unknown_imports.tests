@@ -180,7 +180,7 @@ table SampleFile | text: Str     | source: Str {
 
 type SamplePath { folders: List<SampleFolder>, file: SampleFile } where folders.size <= 3
 
-// A slow model of README.md's rule on unknown imports. It finds the folders that hold a match for
+// A slow model of NOTES.md's rule on unknown imports. It finds the folders that hold a match for
 // tz, from the paths alone.
 fn folders_with_tz(paths: [SamplePath]) -> List<Text> {
   var found = List<Text>()

@@ -60,12 +60,18 @@ touch short/tool.py
 ln -s tool.py short/tool
 "$PROGRAM" --table table.csv --images images.csv short > out
 
+# README.md's example runs as shown.
+project=$(dirname "$0")/..
+arguments=$(sed -n 's/^    tmp\/main //p' "$project/README.md")
+awk '/^```/ { fences++; next } fences == 1' "$project/README.md" > expected
+(cd "$project" && "$PROGRAM" $arguments) | diff expected -
+
 # README.md's command prints a row that's accepted, with a package that has no __init__.py, and with
 # nothing from the folder that it's run in.
 mkdir -p site/spaced/part site/not-a-name laptop
 touch site/single.py here.py
 printf 'import single, spaced.part\nimport here\n' > laptop/a.py
-command=$(sed -n 's/^    python \(-c .*\) cart-a$/\1/p' "$(dirname "$0")/../README.md")
+command=$(sed -n 's/^    python \(-c .*\) cart-a$/\1/p' "$project/README.md")
 echo image,system,modules > installed.csv
 PYTHONPATH=site sh -c "python3 $command new" >> installed.csv
 "$PROGRAM" --table table.csv --images images.csv --installed installed.csv laptop > out || true
