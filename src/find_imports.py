@@ -15,6 +15,8 @@ GUARDS = (ast.If, ast.IfExp, ast.Match, *FUNCTIONS)
 MAY_SKIP = (ast.BoolOp, ast.Assert, *COMPREHENSIONS, *LOOPS)
 TRIES = (ast.Try, ast.TryStar)
 IMPORT_FUNCTIONS = ("import_module", "__import__")
+# Many nodes are these, which hold no import, so passing over them saves time.
+LEAVES = (ast.Name, ast.Constant, ast.expr_context, ast.alias)
 
 
 def top_level_imports(tree):
@@ -23,7 +25,7 @@ def top_level_imports(tree):
     waiting = [(tree, unconditional)]
     while waiting:
         node, lines = waiting.pop()
-        if is_guard(node) or isinstance(node, MAY_SKIP):
+        if isinstance(node, LEAVES) or is_guard(node) or isinstance(node, MAY_SKIP):
             continue
         parts = ast.iter_child_nodes(node)
         if isinstance(node, TRIES) and any(may_catch_import(each.type) for each in node.handlers):
@@ -52,7 +54,7 @@ def note_import(node, lines):
 
 def handler_imports(node):
     """Yields the modules that a handler, or a part of one, imports outside any guard or try of its own."""
-    if is_guard(node) or isinstance(node, TRIES):
+    if isinstance(node, LEAVES) or is_guard(node) or isinstance(node, TRIES):
         return
     match node:
         case ast.Import():
